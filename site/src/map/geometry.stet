@@ -1,0 +1,134 @@
+// Points, edges and rings. Every map is drawn on the same sheet, in whole units, so that a corner
+// that two regions share is exactly the same point in both.
+import json { Json }
+
+pub const sheet_width = 10_000
+pub const sheet_height = 7000
+
+pub type Across = Int where 0 <= it <= sheet_width
+pub type Down = Int where 0 <= it <= sheet_height
+
+pub data Point is Json { x: Across, y: Down }
+
+pub fn Point.new(x: Across, y: Down) -> Point { Point { x, y } }
+
+// The point of the sheet that's closest to this position, which may be off the sheet.
+pub fn Point.nearest(x: F64, y: F64) -> Point {
+  Point(x.round().to_int_clamped(0, sheet_width), y.round().to_int_clamped(0, sheet_height))
+}
+
+pub fn Point.distance(self, other: Point) -> F64 {
+  (across, down) = (F64(other.x - @x), F64(other.y - @y))
+  (across * across + down * down).sqrt()
+}
+
+pub data Edge { from: Point, to: Point }
+
+pub fn Edge.across(self) -> Int { @to.x - @from.x }
+pub fn Edge.down(self) -> Int { @to.y - @from.y }
+pub fn Edge.length(self) -> F64 { @from.distance(@to) }
+
+// How far the point is to one side of the edge's line, times the edge's length.
+pub fn Edge.offset(self, point: Point) -> Int {
+  @across() * (point.y - @from.y) - @down() * (point.x - @from.x)
+}
+
+// How far the point is along the edge's line, times the edge's length.
+pub fn Edge.advance(self, point: Point) -> Int {
+  @across() * (point.x - @from.x) + @down() * (point.y - @from.y)
+}
+
+pub fn Edge.closest_to(self, point: Point) -> Point {
+  if @from == @to { return @from }
+  share = (F64(@advance(point)) / F64(@advance(@to))).clamp(0.0, 1.0)
+  Point.nearest(F64(@from.x) + share * F64(@across()), F64(@from.y) + share * F64(@down()))
+}
+
+// Whether a line that goes east from the point crosses this edge.
+fn Edge.is_east_of(self, point: Point) -> Bool {
+  if @from.y <= point.y < @to.y { return @offset(point) > 0 }
+  @to.y <= point.y < @from.y and @offset(point) < 0
+}
+
+pub data Bounds { left: Int, top: Int, right: Int, bottom: Int }
+
+pub fn Bounds.around(points: [Point]) -> Bounds {
+  var bounds = Bounds { left: sheet_width, top: sheet_height, right: 0, bottom: 0 }
+  for point in points {
+    bounds.left = min(bounds.left, point.x)
+    bounds.top = min(bounds.top, point.y)
+    bounds.right = max(bounds.right, point.x)
+    bounds.bottom = max(bounds.bottom, point.y)
+  }
+
+  bounds
+}
+
+pub fn Bounds.width(self) -> Int { @right - @left }
+pub fn Bounds.height(self) -> Int { @bottom - @top }
+pub fn Bounds.span(self) -> Int { max(@width(), @height()) }
+
+pub fn Bounds.middle(self) -> Point {
+  Point.nearest(F64(@left + @right) / 2.0, F64(@top + @bottom) / 2.0)
+}
+
+pub fn Bounds.is_near(self, other: Bounds, gap: Int) -> Bool {
+  is_near_across = @left <= other.right + gap and other.left <= @right + gap
+  is_near_across and @top <= other.bottom + gap and other.top <= @bottom + gap
+}
+
+pub fn Bounds.covers(self, other: Bounds) -> Bool {
+  @left <= other.left and other.right <= @right and @top <= other.top and other.bottom <= @bottom
+}
+
+// A closed outline. Its last corner is joined to its first.
+pub data Ring is Json { corners: List<Point> } where corners.size >= 3
+
+// Drops repeated corners, and returns none if those that are left enclose nothing.
+pub fn Ring.through(take corners: List<Point>) -> Ring? {
+  corners.dedup()
+  if corners.size > 1 and corners[0] == corners[corners.size - 1] { corners.pop() }
+  if corners.size < 3 { return none }
+  ring = Ring { corners }
+  if ring.signed_area() == 0.0 { none } else { ring }
+}
+
+pub fn Ring.edge(self, index: Int) -> Edge {
+  Edge { from: @corners[index], to: @corners[(index + 1) % @corners.size] }
+}
+
+pub fn Ring.edges(self) -> List<Edge> { List.filled_by(@corners.size, index => @edge(index)) }
+pub fn Ring.bounds(self) -> Bounds { Bounds.around(@corners) }
+
+// This is positive if the ring goes clockwise on the screen.
+pub fn Ring.signed_area(self) -> F64 { F64(@edges().sum(edge => edge.offset(@corners[0]))) / 2.0 }
+pub fn Ring.area(self) -> F64 { @signed_area().abs() }
+
+// A point on the border between two rings is in exactly one of them.
+pub fn Ring.encloses(self, point: Point) -> Bool {
+  @edges().count(edge => edge.is_east_of(point)) % 2 == 1
+}
+
+pub fn Ring.closest_to(self, point: Point) -> Point {
+  var closest = @corners[0]
+  for index in 0..@corners.size {
+    candidate = @edge(index).closest_to(point)
+    if candidate.distance(point) < closest.distance(point) { closest = candidate }
+  }
+
+  closest
+}
+
+pub fn Ring.distance(self, point: Point) -> F64 { @closest_to(point).distance(point) }
+
+// Where the ring crosses the level line at height `y`, in no particular order.
+pub fn Ring.crossings(self, y: F64) -> List<F64> {
+  var found = List<F64>()
+  for index in 0..@corners.size {
+    edge = @edge(index)
+    if (F64(edge.from.y) <= y) == (F64(edge.to.y) <= y) { continue }
+    found.push(F64(edge.from.x) + (y - F64(edge.from.y)) * F64(edge.across()) / F64(edge.down()))
+  }
+
+  found
+}

@@ -1,0 +1,93 @@
+// A region is a name and the pieces of land that belong to it.
+import json { Json }
+import ./geometry { Bounds, Point, Ring }
+
+// One piece of land. A hole in it is a lake, or another region's enclave.
+pub data Island is Json { shore: Ring, holes: List<Ring> = [] }
+
+pub fn Island.holds(self, point: Point) -> Bool {
+  @shore.encloses(point) and not @holes.any(hole => hole.encloses(point))
+}
+
+pub fn Island.rings(self) -> List<Ring> { [@shore].list() + @holes }
+pub fn Island.area(self) -> F64 { @shore.area() - @holes.sum(hole => hole.area()) }
+
+// The west and east ends of each run of land on the level line at height `y`.
+pub fn Island.runs(self, y: F64) -> List<(F64, F64)> {
+  ends = (@shore.crossings(y) + @holes.flat_map(hole => hole.crossings(y))).sorted()
+  List.filled_by(ends.size / 2, run => (ends[2 * run], ends[2 * run + 1]))
+}
+
+// A point that's well inside. The middle of a crescent's bounds would be in the sea.
+pub fn Island.heart(self) -> Point {
+  bounds = @shore.bounds()
+  var candidates = List<Point>()
+  for tenth in 1..10 {
+    y = F64(bounds.top + bounds.height() * tenth / 10)
+    runs = @runs(y)
+    (west, east) = runs.max_by(run => run.1 - run.0) else continue
+    candidates.push(Point.nearest(((west + east) / 2.0).floor(), y))
+  }
+
+  rings = @rings()
+  best = candidates.max_by(point => {
+    room = rings.map(ring => ring.distance(point)).min() else 0.0
+    room - point.distance(bounds.middle()) / 5.0
+  })
+
+  best else @shore.corners[0]
+}
+
+// Whether the ring lies wholly on this island's land. It may touch the shore.
+pub fn Island.surrounds(self, ring: Ring) -> Bool {
+  if not @shore.bounds().covers(ring.bounds()) or ring.area() >= @shore.area() { return false }
+  if not @holds(Island { shore: ring }.heart()) { return false }
+  ring.corners.all(corner => @shore.encloses(corner) or @shore.distance(corner) < 1.0)
+}
+
+// Sorts loose rings into islands, largest first. A ring that lies on an island is a hole in it.
+pub fn nest(rings: [Ring]) -> List<Island> {
+  var islands = List<Island>()
+  for ring in rings.sorted_by(ring => -ring.area()) {
+    match islands.find_where(island => island.surrounds(ring)) {
+      some(outer) => islands[outer].holes.push(ring)
+      none => islands.push(Island { shore: ring })
+    }
+  }
+
+  islands
+}
+
+pub data Region is Json { name: Text, islands: List<Island> } where islands.size >= 1
+
+pub fn Region.holds(self, point: Point) -> Bool { @islands.any(island => island.holds(point)) }
+pub fn Region.rings(self) -> List<Ring> { @islands.flat_map(island => island.rings()) }
+
+pub fn Region.bounds(self) -> Bounds {
+  Bounds.around(@islands.flat_map(island => island.shore.corners))
+}
+
+pub fn Region.mainland(self) -> Island {
+  @islands.max_by(island => island.area()) else panic("a region has at least one island")
+}
+
+fn Region.distance(self, point: Point) -> F64 {
+  @rings().map(ring => ring.distance(point)).min() else F64.infinity()
+}
+
+// The region that a click counts for. A click in the water counts for the nearest shore within
+// `reach`, so that a speck of an island can be hit.
+pub fn clicked(regions: [Region], point: Point, reach: F64) -> Int? {
+  claim if result is some(index) { 0 <= index < regions.size }
+
+  // A click on any island counts for a region that has land there.
+  claim every region in regions {
+    every island in region.islands {
+      if island.holds(point) { result is some(index) and regions[index].holds(point) }
+    }
+  }
+
+  if regions.find_last_where(region => region.holds(point)) is some(index) { return index }
+  nearest = try regions.find_min_by(region => region.distance(point))
+  if regions[nearest].distance(point) <= reach { nearest } else { none }
+}

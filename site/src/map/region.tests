@@ -1,0 +1,46 @@
+import ./samples { box, land, ring }
+
+test "a click on any island counts, and one on the water between them doesn't" {
+  regions = [
+    land("Main", [box(0, 0, 500, 500)]),
+    land("Isles", [box(1000, 0, 500, 500), box(3000, 3000, 20, 20)]),
+  ]
+  expect clicked(regions, Point(100, 100), 0.0) == 0
+  expect clicked(regions, Point(1100, 100), 0.0) == 1
+  expect clicked(regions, Point(3010, 3010), 0.0) == 1
+  expect clicked(regions, Point(2000, 2000), 50.0) is none
+}
+
+test "a click just offshore counts for the nearest shore" {
+  regions = [land("West", [box(0, 0, 500, 500)]), land("East", [box(560, 0, 500, 500)])]
+  expect clicked(regions, Point(520, 100), 50.0) == 0
+  expect clicked(regions, Point(540, 100), 50.0) == 1
+  expect clicked(regions, Point(100, 550), 50.0) == 0
+  expect clicked(regions, Point(100, 551), 50.0) is none
+}
+
+test "a lake isn't land, but an island in the lake is" {
+  lakeland =
+    land("Lakeland", [box(400, 400, 100, 100), box(0, 0, 900, 900), box(300, 300, 300, 300)])
+  expect lakeland.islands.map(island => island.area()) == [720_000.0, 10_000.0]
+  expect lakeland.holds(Point(100, 100)) and lakeland.holds(Point(450, 450))
+  expect not lakeland.holds(Point(350, 350))
+}
+
+test "a point on a slanting border belongs to exactly one side" {
+  step = each(1..10) * 10
+  sides = [ring([(0, 0), (100, 0), (100, 100)]), ring([(0, 0), (100, 100), (0, 100)])]
+  expect sides.count(side => side.encloses(Point(step, step))) == 1
+}
+
+test "the heart of a horseshoe is on its land" {
+  shore = ring([(0, 0), (100, 0), (100, 800), (800, 800), (800, 0), (900, 0), (900, 900), (0, 900)])
+  expect shore.encloses(Island { shore }.heart())
+}
+
+test "corners that enclose nothing aren't a ring" {
+  expect Ring.through([Point(0, 0), Point(5, 5), Point(9, 9)]) is none
+  expect Ring.through([Point(0, 0), Point(0, 0), Point(9, 0), Point(0, 0)]) is none
+  closed = Ring.through([Point(0, 0), Point(9, 0), Point(9, 0), Point(0, 9), Point(0, 0)])
+  expect closed == ring([(0, 0), (9, 0), (0, 9)])
+}
