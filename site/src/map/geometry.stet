@@ -27,6 +27,7 @@ pub data Edge { from: Point, to: Point }
 pub fn Edge.across(self) -> Int { @to.x - @from.x }
 pub fn Edge.down(self) -> Int { @to.y - @from.y }
 pub fn Edge.length(self) -> F64 { @from.distance(@to) }
+pub fn Edge.bounds(self) -> Bounds { Bounds.around([@from, @to]) }
 
 // How far the point is to one side of the edge's line, times the edge's length.
 pub fn Edge.offset(self, point: Point) -> Int {

@@ -1,6 +1,6 @@
 // A region is a name and the pieces of land that belong to it.
 import json { Json }
-import ./geometry { Bounds, Point, Ring }
+import ./geometry { Bounds, Edge, Point, Ring }
 
 // One piece of land. A hole in it is a lake, or another region's enclave.
 pub data Island is Json { shore: Ring, holes: List<Ring> = [] }
@@ -62,6 +62,7 @@ pub data Region is Json { name: Text, islands: List<Island> } where islands.size
 
 pub fn Region.holds(self, point: Point) -> Bool { @islands.any(island => island.holds(point)) }
 pub fn Region.rings(self) -> List<Ring> { @islands.flat_map(island => island.rings()) }
+pub fn Region.edges(self) -> List<Edge> { @rings().flat_map(ring => ring.edges()) }
 
 pub fn Region.bounds(self) -> Bounds {
   Bounds.around(@islands.flat_map(island => island.shore.corners))

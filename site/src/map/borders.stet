@@ -1,0 +1,74 @@
+// Works out which regions share a stretch of border. Meeting at a point isn't enough.
+import ./geometry { Bounds, Edge, Point }
+
+// Outlines that were drawn or rounded separately seldom agree exactly, so two edges may be this
+// many units apart and still run together. That's under a pixel while the whole map shows.
+pub const slack = 6
+
+// Slack can turn a shared corner into a tiny stretch, so an inexact border has to be this long.
+const shortest_inexact_border = 40.0
+
+data Stretch { edge: Edge, is_exact: Bool }
+
+// Whether the point is between the edge's ends, and no more than the slack to one side of it.
+fn lies_on(point: Point, edge: Edge) -> Bool {
+  is_beside = 0 <= edge.advance(point) <= edge.advance(edge.to)
+  is_beside and edge.offset(point).abs() <= slack * max(edge.across().abs(), edge.down().abs())
+}
+
+// A stretch has two different ends, and both are on the edge.
+fn runs_along(stretch: Edge, edge: Edge) -> Bool {
+  has_length = stretch.from != stretch.to and edge.from != edge.to
+  has_length and lies_on(stretch.from, edge) and lies_on(stretch.to, edge)
+}
+
+pub spec fn is_on_outline(stretch: Edge, edges: [Edge]) -> Bool {
+  any edge in edges { runs_along(stretch, edge) }
+}
+
+// This allows about 14 degrees.
+fn are_parallel(first: Edge, second: Edge) -> Bool {
+  along = first.across() * second.across() + first.down() * second.down()
+  aside = first.across() * second.down() - first.down() * second.across()
+  aside.abs() * 4 < along.abs()
+}
+
+// The part of their lengths that two edges have in common.
+fn overlap(first: Edge, second: Edge) -> Stretch? {
+  claim if result is some(stretch) {
+    runs_along(stretch.edge, first) and runs_along(stretch.edge, second)
+  }
+
+  if not are_parallel(first, second) { return none }
+  ends = [first.from, first.to, second.from, second.to]
+  common = ends.filter(end => lies_on(end, first) and lies_on(end, second))
+  from = try common.min_by(end => first.advance(end))
+  to = try common.max_by(end => first.advance(end))
+  if from == to { return none }
+  is_exact = first.offset(second.from) == 0 and first.offset(second.to) == 0
+  Stretch { edge: Edge { from, to }, is_exact }
+}
+
+// The stretches of border that two outlines share. It's empty unless they're neighbors.
+pub fn shared_border(ours: [Edge], theirs: [Edge]) -> List<Edge> {
+  claim every stretch in result {
+    is_on_outline(stretch, ours) and is_on_outline(stretch, theirs)
+  }
+
+  var stretches = List<Edge>(), is_exact = false
+  their_bounds = theirs.map(edge => edge.bounds())
+  reach = Bounds.around(theirs.map(edge => edge.from))
+  for our_edge in ours {
+    our_bounds = our_edge.bounds()
+    if not our_bounds.is_near(reach, slack) { continue }
+    for index, their_edge in theirs {
+      if not our_bounds.is_near(their_bounds[index], slack) { continue }
+      stretch = overlap(our_edge, their_edge) else continue
+      stretches.push(stretch.edge)
+      if stretch.is_exact { is_exact = true }
+    }
+  }
+
+  is_border = is_exact or stretches.sum(edge => edge.length()) >= shortest_inexact_border
+  if is_border { stretches } else { [] }
+}
