@@ -1,0 +1,25 @@
+import ./geometry { Ring }
+import ./samples { box, land, ring }
+
+fn likeness(first: Ring, second: Ring) -> Int {
+  Footprint([Island { shore: first }]).likeness(Footprint([Island { shore: second }]))
+}
+
+test "neither place, size nor the order of the corners changes a shape" {
+  small = ring([(0, 0), (100, 0), (100, 200), (300, 200), (300, 300), (0, 300)])
+  large = ring([(5000, 1900), (5900, 1900), (5900, 1600), (5300, 1600), (5300, 1000), (5000, 1000)])
+  expect likeness(small, large) == 100
+}
+
+test "likeness is the overlap as a share of the whole" {
+  // A 2 by 1/2 strip covers half of a unit square, and the two together cover one and a half.
+  expect likeness(box(0, 0, 500, 500), box(0, 0, 800, 200)) == 33
+
+  // Two such strips cross in 1/4, and cover 7/4.
+  expect likeness(box(0, 0, 200, 800), box(0, 0, 800, 200)) == 14
+}
+
+test "a silhouette keeps a nearby island, and leaves out a distant one" {
+  empire = land("Empire", [box(0, 0, 1000, 1000), box(1200, 0, 90, 90), box(8000, 0, 200, 200)])
+  expect silhouette_of(empire).bounds() == Bounds { left: 0, top: 0, right: 1290, bottom: 1000 }
+}
