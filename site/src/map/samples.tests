@@ -12,3 +12,30 @@ pub fn box(left: Int, top: Int, width: Int, height: Int) -> Ring {
 }
 
 pub fn land(name: Str, rings: [Ring]) -> Region { Region { name, islands: nest(rings) } }
+
+pub const ash = 0
+pub const birch = 1
+pub const cedar = 2
+pub const dogwood = 3
+pub const elm = 4
+pub const fir = 5
+
+// Ash and Elm are both squares. Ash meets Dogwood only at a corner, as Birch does Cedar. Cedar has
+// a distant islet, and Fir is an island.
+//
+//     A A B B B B E E
+//     A A B B B B E E
+//     C C D D D D
+//     C C
+//     C C             F
+//     C C     c       F
+pub fn woods() -> List<Region> {
+  [
+    land("Ash", [box(500, 500, 2000, 2000)]),
+    land("Birch", [box(2500, 500, 4000, 2000)]),
+    land("Cedar", [box(500, 2500, 2000, 4000), box(5000, 6000, 300, 300)]),
+    land("Dogwood", [box(2500, 2500, 4000, 800)]),
+    land("Elm", [box(6500, 500, 2000, 2000)]),
+    land("Fir", [box(9200, 4500, 300, 2000)]),
+  ]
+}

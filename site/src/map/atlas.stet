@@ -1,0 +1,130 @@
+// All that's worked out from a map's outlines: who borders whom, and who looks like whom. The rest
+// of the page knows a region by its index here.
+import ./borders { is_on_outline, shared_border, slack }
+import ./geometry { Bounds, Edge, Point }
+import ./region { Region }
+import ./silhouette { Footprint, silhouette_of }
+
+// Two far-apart regions are lookalikes if their shapes overlap by this percentage.
+pub const lookalike_percent = 70
+
+pub data Border { first: Int, second: Int, stretches: List<Edge> }
+
+pub data Shape { silhouette: Region, bounds: Bounds, heart: Point, footprint: Footprint }
+
+fn Shape.new(region: Region) -> Shape {
+  silhouette = silhouette_of(region)
+  (bounds, footprint) = (silhouette.bounds(), Footprint(silhouette.islands))
+  Shape { silhouette, bounds, heart: region.mainland().heart(), footprint }
+}
+
+spec fn is_shared(stretch: Edge, first: Region, second: Region) -> Bool {
+  is_on_outline(stretch, first.edges()) and is_on_outline(stretch, second.edges())
+}
+
+spec fn Border.is_real(self, regions: [Region]) -> Bool {
+  if not (0 <= @first < @second < regions.size) or @stretches.is_empty() { return false }
+  every stretch in @stretches { is_shared(stretch, regions[@first], regions[@second]) }
+}
+
+pub type Atlas {
+  pub readonly regions: List<Region>,
+  pub readonly shapes: List<Shape>,
+  pub readonly borders: List<Border>,
+}
+  claim every border in @borders { border.is_real(@regions) }
+
+pub fn Atlas.new(outlines: [Region]) -> Atlas {
+  regions = with_enclaves_cut_out(outlines)
+  Atlas { shapes: regions.map(Shape.new), borders: find_borders(regions), regions }
+}
+
+// A region that was drawn on top of another gets a hole to sit in, and so a border with it.
+fn with_enclaves_cut_out(outlines: [Region]) -> List<Region> {
+  var shores = outlines.flat_map(region => region.islands.map(island => island.shore))
+  shores.sort_by(shore => -shore.area())
+  shore_bounds = shores.map(shore => shore.bounds())
+
+  var regions = outlines.list()
+  for edit region in regions {
+    for edit island in region.islands {
+      bounds = island.shore.bounds()
+      for index, shore in shores {
+        if bounds.covers(shore_bounds[index]) and island.surrounds(shore) {
+          island.holes.push(shore)
+        }
+      }
+    }
+  }
+
+  regions
+}
+
+fn find_borders(regions: [Region]) -> List<Border> {
+  claim every border in result { border.is_real(regions) }
+
+  edges = regions.map(region => region.edges())
+  bounds = regions.map(region => region.bounds())
+  var found = List<Border>()
+  for second in 0..regions.size {
+    invariant every border in found { border.is_real(regions) }
+
+    for first in 0..second {
+      invariant every border in found { border.is_real(regions) }
+
+      if not bounds[first].is_near(bounds[second], slack) { continue }
+      stretches = shared_border(edges[first], edges[second])
+      if not stretches.is_empty() { found.push(Border { first, second, stretches }) }
+    }
+  }
+
+  found
+}
+
+pub fn Atlas.size(self) -> Int { @regions.size }
+pub fn Atlas.indexes(self) -> List<Int> { List.filled_by(@regions.size, index => index) }
+pub fn Atlas.name(self, region: Int) -> Str { @regions[region].name }
+
+pub fn Atlas.neighbors(self, region: Int) -> List<Int> {
+  // Regions count as neighbors only when they share a stretch of border.
+  claim every other in result {
+    other != region and any border in @borders {
+      is_shared(border.stretches[0], @regions[region], @regions[other])
+    }
+  }
+
+  var found = List<Int>()
+  for border in @borders {
+    if border.first == region { found.push(border.second) }
+    if border.second == region { found.push(border.first) }
+  }
+
+  found
+}
+
+pub fn Atlas.likeness(self, first: Int, second: Int) -> Int {
+  @shapes[first].footprint.likeness(@shapes[second].footprint)
+}
+
+// How one region stands to another, which is what a wrong answer gives away.
+pub type Relation = same | next_door | lookalike | unrelated
+
+pub fn Atlas.relation(self, region: Int, other: Int) -> Relation {
+  claim (result == :same) == (region == other)
+  claim (result == :next_door) == @neighbors(region).has(other)
+
+  if region == other { return :same }
+  if @neighbors(region).has(other) { return :next_door }
+  if @likeness(region, other) >= lookalike_percent { :lookalike } else { :unrelated }
+}
+
+// The regions that aren't next door, from the most like this one to the least.
+pub fn Atlas.distant(self, region: Int) -> List<Int> {
+  next_door = @neighbors(region)
+  others = @indexes().filter(other => other != region and not next_door.has(other))
+  others.map(other => (-@likeness(region, other), other)).sorted().map(ranked => ranked.1)
+}
+
+pub fn Atlas.lookalikes(self, region: Int) -> List<Int> {
+  @distant(region).filter(other => @likeness(region, other) >= lookalike_percent)
+}

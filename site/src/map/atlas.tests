@@ -1,0 +1,39 @@
+import ./region { clicked }
+import ./samples { ash, birch, box, cedar, dogwood, elm, fir, land, woods }
+
+test "each region's neighbors are those that share a side with it" {
+  atlas = Atlas(woods())
+  neighbors = atlas.indexes().map(region => atlas.neighbors(region))
+  expect neighbors
+    == [[birch, cedar], [ash, dogwood, elm], [ash, dogwood], [birch, cedar], [birch], []]
+}
+
+test "a region next door is told from a lookalike far away" {
+  atlas = Atlas(woods())
+  expect atlas.relation(ash, birch) == :next_door
+  expect atlas.relation(ash, elm) == :lookalike
+  expect atlas.relation(ash, dogwood) == :unrelated
+  expect atlas.lookalikes(ash) == [elm] and atlas.lookalikes(fir) == []
+  expect atlas.distant(ash) == [elm, dogwood, fir]
+}
+
+test "a twin that's next door is a neighbor, and not a lookalike" {
+  atlas = Atlas([land("West", [box(0, 0, 500, 500)]), land("East", [box(500, 0, 500, 500)])])
+  expect atlas.relation(0, 1) == :next_door and atlas.lookalikes(0) == []
+}
+
+test "a border on an island makes neighbors too" {
+  north = land("North", [box(0, 0, 900, 900), box(5000, 0, 100, 50)])
+  south = land("South", [box(0, 2000, 900, 900), box(5000, 50, 100, 50)])
+  expect Atlas([north, south]).neighbors(0) == [1]
+}
+
+test "an enclave borders only what's around it, and takes its own clicks" {
+  atlas = Atlas([
+    land("Inner", [box(400, 400, 100, 100)]),
+    land("Middle", [box(300, 300, 300, 300)]),
+    land("Outer", [box(0, 0, 900, 900)]),
+  ])
+  expect atlas.indexes().map(region => atlas.neighbors(region)) == [[1], [0, 2], [1]]
+  expect [450, 350, 50].map(x => clicked(atlas.regions, Point(x, 450), 0.0)) == [0, 1, 2]
+}
