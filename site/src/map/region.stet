@@ -76,6 +76,8 @@ fn Region.distance(self, point: Point) -> F64 {
   @rings().map(ring => ring.distance(point)).min() else F64.infinity()
 }
 
+pub data OutlineMap is Json { title: Text, regions: List<Region> }
+
 // The region that a click counts for. A click in the water counts for the nearest shore within
 // `reach`, so that a speck of an island can be hit.
 pub fn clicked(regions: [Region], point: Point, reach: F64) -> Int? {

@@ -1,0 +1,19 @@
+import ../map/atlas { Atlas }
+import ../map/region { clicked }
+
+test "every continent has sixteen named regions, with lookalikes and islands" (seed: u32) {
+  set_time_limit(120s)
+  atlas = Atlas(invent_continent(seed).regions)
+  expect Set.of(atlas.regions.map(region => region.name[0])).size == 16
+  expect atlas.regions.any(region => region.islands.size > 1)
+  expect atlas.indexes().any(region => not atlas.lookalikes(region).is_empty())
+  for index, shape in atlas.shapes {
+    expect clicked(atlas.regions, shape.heart, 0.0) == index
+    expect atlas.regions.count(region => region.holds(shape.heart)) == 1
+  }
+}
+
+test "a seed always gives the same continent, and another gives a different one" {
+  expect invent_continent(7) == invent_continent(7)
+  expect invent_continent(7).regions != invent_continent(8).regions
+}
