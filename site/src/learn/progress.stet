@@ -1,0 +1,86 @@
+// All that she knows of one map, and which region to turn to next.
+import json { Json }
+import ../map/atlas { Atlas }
+import ./card { Attempt, Card }
+
+// New regions wait while she has this many in hand.
+const most_in_hand = 4
+
+// While there's anything left to learn, one turn in this many may go to a review.
+const review_interval = 8
+
+data Entry is Json { card: Card, seen_at: Size }
+
+// The entries are kept by name, so that they outlast an edit of the map.
+pub type Progress { entries: Map<Text, Entry> = Map(), turn: Size = 0 }
+pub Progress is Json
+
+pub fn Progress.new() -> Progress { Progress {} }
+pub fn Progress.has_met(self, name: Str) -> Bool { @entries.has(name) }
+pub fn Progress.card(self, name: Str) -> Card { @entries.get(name)?.card else Card() }
+
+// Notes that a region was shown to her, which earns nothing.
+pub fn Progress.see(edit self, name: Str) {
+  claim every other: Text { @card(other) == old @card(other) }
+
+  @put(name, @card(name))
+}
+
+pub fn Progress.record(edit self, name: Str, attempt: Attempt) {
+  claim every other: Text { other == name or @card(other) == old @card(other) }
+
+  var card = @card(name)
+  card.record(attempt)
+  @put(name, card)
+}
+
+fn Progress.put(edit self, name: Str, card: Card) {
+  @turn += 1
+  @entries[name] = Entry { card, seen_at: @turn }
+}
+
+pub fn Progress.cards(self, atlas: Atlas) -> List<Card> {
+  atlas.regions.map(region => @card(region.name))
+}
+
+pub fn Progress.was_just_seen(self, name: Str) -> Bool { @entries.get(name)?.seen_at == @turn }
+
+// The better she knows a region, the longer it rests. This is negative once it's overdue.
+fn Progress.turns_until_due(self, name: Str) -> Int {
+  entry = @entries.get(name) else return 0
+  rest = if entry.card.is_learned() { 30 } else { 1 + entry.card.mastery() }
+  entry.seen_at + rest - @turn
+}
+
+pub fn Progress.next_region(self, atlas: Atlas) -> Int {
+  var rested = atlas.indexes()
+  rested.retain(region => @has_met(atlas.name(region)) and not @was_just_seen(atlas.name(region)))
+  rested.sort_by(region => @turns_until_due(atlas.name(region)))
+  review = rested.first_where(region => @card(atlas.name(region)).is_learned())
+  lesson = rested.first_where(region => not @card(atlas.name(region)).is_learned())
+
+  if review is some(region) and @turn % review_interval == 0 {
+    if @turns_until_due(atlas.name(region)) <= 0 { return region }
+  }
+
+  if lesson is some(region) {
+    if @turns_until_due(atlas.name(region)) <= 0 or @is_hand_full(atlas) { return region }
+  }
+
+  @next_stranger(atlas) else lesson else review else 0
+}
+
+fn Progress.is_hand_full(self, atlas: Atlas) -> Bool {
+  in_hand =
+    atlas.regions.count(region => @has_met(region.name) and not @card(region.name).is_learned())
+  in_hand >= most_in_hand
+}
+
+// What she knows grows outward, from the region that has the most neighbors.
+fn Progress.next_stranger(self, atlas: Atlas) -> Int? {
+  strangers = atlas.indexes().filter(region => not @has_met(atlas.name(region)))
+  strangers.max_by(region => {
+    neighbors = atlas.neighbors(region)
+    (neighbors.count(neighbor => @has_met(atlas.name(neighbor))), neighbors.size)
+  })
+}
