@@ -1,0 +1,37 @@
+// Works out which region a typed name means. The drill is of geography, so it forgives a typo.
+import text_search
+import ./region { Region }
+
+// In a shorter name, one letter makes too much difference, as in Iran and Iraq.
+const shortest_forgiven = 5
+
+// What's left of a name without its case, accents, spaces and punctuation.
+pub fn name_key(name: Str) -> Text {
+  var letters = ""
+  for letter in text_search.fold(name).chars {
+    if letter.is_space() or letter is '.' | ',' | '-' | '\'' | '’' { continue }
+    letters.push_char(letter)
+  }
+
+  letters
+}
+
+// Returns none if it isn't close to any name, or is as close to two.
+pub fn region_named(regions: [Region], typed: Str) -> Int? {
+  wanted = name_key(typed)
+  keys = regions.map(region => name_key(region.name))
+  if keys.find(wanted) is some(exact) { return exact }
+  if keys.count(name => is_typo(wanted, name)) != 1 { return none }
+  keys.find_where(name => is_typo(wanted, name))
+}
+
+// A typo adds, drops or changes one letter, or swaps two. It spares the first letter, so that
+// Zambia isn't taken for Gambia.
+fn is_typo(typed: Str, name: Str) -> Bool {
+  (given, wanted) = (typed.chars.list(), name.chars.list())
+  start = given.common_prefix(wanted).size
+  if wanted.size < shortest_forgiven or start == 0 { return false }
+  end = given[start..].common_suffix(wanted[start..]).size
+  (extra, missing) = (given[start..given.size - end], wanted[start..wanted.size - end])
+  (extra.size <= 1 and missing.size <= 1) or (extra.size == 2 and extra.reversed() == missing)
+}
