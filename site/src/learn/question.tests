@@ -1,0 +1,46 @@
+import ../map/samples { ash, birch, box, cedar, dogwood, elm, fir, land, woods }
+import ./card { Attempt }
+
+fn find(region: Int, clue: Clue = :shape, ink: Ink = :drawn) -> Question {
+  Question { region, task: :find, clue, ink }
+}
+
+test "five right answers try both clues and all three tasks, while the borders fade" {
+  atlas = Atlas(woods())
+  var card = Card(), asked = List<(Task, Clue, Ink)>()
+  while not card.is_learned() {
+    question = question_about(atlas, ash, card, asked.is_empty())
+    asked.push((question.task, question.clue, question.ink))
+    card.record(Attempt { skill: question.task.skill, clue: question.clue, verdict: :right })
+  }
+
+  expect asked == [
+    (:find, :shape, :drawn),
+    (:identify, :neighbors, :faint),
+    (:identify, :shape, :faint),
+    (:find, :neighbors, :faint),
+    (:place, :shape, :erased),
+  ]
+}
+
+test "a decoy gets landmarks and loses its borders, just as the answer does" {
+  atlas = Atlas(woods())
+  question = Question { ..find(cedar, clue: :neighbors), decoys: [elm] }
+  expect question.landmarks(atlas) == [ash, birch, dogwood]
+  drawn = atlas.borders.filter(border => question.ink_of(border) == :drawn)
+  expect drawn.map(border => (border.first, border.second)) == [(ash, birch), (birch, dogwood)]
+}
+
+test "each kind of answer gets its own verdict" {
+  atlas = Atlas(woods())
+  verdicts = [ash, birch, elm, dogwood, fir].map(picked => find(ash).judge(atlas, picked))
+  expect verdicts == [:right, :next_door, :lookalike, :lost, :lost]
+  expect find(ash).judge(atlas, none) == :lost
+}
+
+test "a click just beside a sliver counts for it only while its borders are hidden" {
+  atlas = Atlas([land("Sliver", [box(0, 0, 40, 40)]), land("Plain", [box(40, 0, 900, 900)])])
+  expect find(0).picked_at(atlas, Point(120, 20), 0.0) == 1
+  expect find(0, ink: :erased).picked_at(atlas, Point(120, 20), 0.0) == 0
+  expect find(0, ink: :erased).picked_at(atlas, Point(180, 20), 0.0) == 1
+}
