@@ -1,0 +1,93 @@
+// After a telling mistake, she goes over a neighborhood or a pair three times, with less of the
+// borders each time.
+import random { Rng }
+import ../map/atlas { Atlas }
+import ./card { Card, Clue, Verdict }
+import ./question { Question, Task, ink_after }
+
+pub const round_count = 3
+
+// Each kind gives her the clue that would have prevented the mistake.
+pub table Kind | clue: Clue {
+  neighborhood | :shape
+  pair         | :neighbors
+}
+
+pub type Drill {
+  pub readonly kind: Kind,
+  pub readonly members: List<Int>,
+  pub readonly round: Int = 0,
+  waiting: List<Int>,
+  missed: List<Int> = [],
+}
+
+// Returns none if the verdict calls for no drill.
+pub fn Drill.after(atlas: Atlas, verdict: Verdict, asked: Int, picked: Int) -> Drill? {
+  claim (result is not none) == (verdict is :next_door | :lookalike)
+  claim if result is some(drill) { drill.members.has(asked) and drill.members.has(picked) }
+
+  var members: List<Int> = [asked, picked]
+  kind = match verdict {
+    :next_door => Kind.neighborhood
+    :lookalike => Kind.pair
+    :right | :lost => return none
+  }
+
+  if kind == :neighborhood and third_neighbor(atlas, asked, picked) is some(third) {
+    members.push(third)
+  }
+
+  Drill { kind, waiting: members.reversed(), members }
+}
+
+// It's one that borders both, if there is one.
+fn third_neighbor(atlas: Atlas, asked: Int, picked: Int) -> Int? {
+  (ours, theirs) = (atlas.neighbors(asked), atlas.neighbors(picked))
+  others = (ours + theirs).filter(region => region != asked and region != picked)
+  others.max_by(region => (ours.has(region), theirs.has(region)))
+}
+
+pub fn Drill.is_over(self) -> Bool { @round == round_count }
+pub fn Drill.region(self) -> Int { @waiting[0] }
+
+table task_for(clue: Clue, round: Int) -> Task {
+  :shape     | 1 => :place
+  :neighbors | 1 => :identify
+  _          | _ => :find
+}
+
+// Only a first try in the last round counts. Otherwise a mistake would be a shortcut to mastery.
+pub fn Drill.question(self, card: Card) -> Question {
+  claim result.region == @region() and card.lean() != result.clue
+
+  region = @region()
+  clue = if card.lean() == @kind.clue { @kind.clue.other() } else { @kind.clue }
+  Question {
+    region,
+    task: task_for(clue, @round),
+    clue,
+    ink: ink_after(@round),
+    decoys: if task_for(clue, @round) == :find {
+      @members.filter(other => other != region)
+    } else {
+      []
+    },
+    is_practice: @round < round_count - 1 or @missed.has(region),
+  }
+}
+
+// A region that she misses goes to the back, so no more is erased until the round is all right.
+pub fn Drill.advance(edit self, was_right: Bool, edit rng: Rng) {
+  region = @waiting.remove(0)
+  if not was_right {
+    @waiting.push(region)
+    @missed.push_unique(region)
+  }
+
+  if not @waiting.is_empty() { return }
+  @round += 1
+  @missed.clear()
+  @waiting = @members
+  rng.shuffle(edit @waiting)
+  if @waiting[0] == region { @waiting.reverse() }
+}
