@@ -1,0 +1,108 @@
+// One sitting with a map: what's in front of her now, and what her answer leads to.
+import random { Rng }
+import ../map/atlas { Atlas }
+import ./card { Attempt, Card, Verdict }
+import ./drill { Drill }
+import ./progress { Progress }
+import ./question { Question, question_about }
+
+pub data Outcome {
+  question: Question,
+  picked: Int?,
+  verdict: Verdict,
+  before: Card,
+  after: Card,
+  // The drill that this answer sets off.
+  new_drill: Drill?,
+}
+
+pub type Stage = meeting(Int) | asking(Question) | answered(Outcome) | finished
+
+pub type Session {
+  pub readonly atlas: Frozen<Atlas>,
+  pub readonly progress: Progress,
+  pub readonly stage: Stage = :finished,
+  pub readonly drill: Drill? = none,
+  rng: Rng,
+}
+  // No question ever offers the clue that she leans on for its region.
+  claim if @stage is :asking(question) {
+    @progress.card(@atlas.name(question.region)).lean() != question.clue
+  }
+
+pub fn Session.new(atlas: Frozen<Atlas>, progress: Progress, seed: Int) -> Session {
+  var session = Session { atlas, progress, rng: random.new(seed) }
+  if not session.is_all_learned() { session.pose() }
+  session
+}
+
+pub fn Session.card(self, region: Int) -> Card { @progress.card(@atlas.name(region)) }
+
+fn Session.is_all_learned(self) -> Bool { @progress.cards(@atlas).all(card => card.is_learned()) }
+
+// `picked` is none if she gives up.
+pub fn Session.answer(edit self, picked: Int?) {
+  // A question can't be answered twice.
+  claim @stage is not :asking(_)
+  claim if old @stage is not :asking(_) { identical(self, old self) }
+
+  :asking(question) = copy @stage else return
+  name = @atlas.name(question.region)
+  verdict = question.judge(@atlas, picked)
+  before = @progress.card(name)
+  if question.is_practice {
+    @progress.see(name)
+  } else {
+    @progress.record(name, Attempt { skill: question.task.skill, clue: question.clue, verdict })
+  }
+
+  new_drill = if @drill is none and picked is some(other) {
+    Drill.after(@atlas, verdict, question.region, other)
+  } else {
+    none
+  }
+
+  @stage =
+    :answered(Outcome { question, picked, verdict, before, after: @progress.card(name), new_drill })
+}
+
+// Moves on from anything but an open question.
+pub fn Session.proceed(edit self) {
+  match copy @stage {
+    :asking(_) => return
+    :finished => {}
+    :meeting(region) => @progress.see(@atlas.name(region))
+    :answered(outcome) => {
+      @follow_up(outcome)
+      if @is_all_learned() and not outcome.before.is_learned() {
+        @stage = :finished
+        return
+      }
+    }
+  }
+
+  @pose()
+}
+
+fn Session.follow_up(edit self, outcome: Outcome) {
+  if edit @drill is some(drill) {
+    drill.advance(outcome.verdict == :right, edit @rng)
+    if drill.is_over() { @drill = none }
+  } else {
+    @drill = outcome.new_drill
+  }
+}
+
+fn Session.pose(edit self) {
+  if @drill is some(drill) {
+    @stage = :asking(drill.question(@card(drill.region())))
+    return
+  }
+
+  region = @progress.next_region(@atlas)
+  @stage = if @progress.has_met(@atlas.name(region)) {
+    :asking(question_about(@atlas, region, @card(region), @rng.chance(0.5)))
+  } else {
+    :meeting(region)
+  }
+}

@@ -1,0 +1,76 @@
+import ../invent/continent { invent_continent }
+import ../map/samples { woods }
+import ./card { Clue }
+
+// Plays until she has finished, or for this many steps, and returns every outcome.
+fn play(edit session: Session, steps: Int, student: fn(Question) -> Int?) -> List<Outcome> {
+  var outcomes = List<Outcome>()
+  for _ in 0..steps {
+    match copy session.stage {
+      :finished => break
+      :asking(question) => session.answer(student(question))
+      :meeting(_) => session.proceed()
+      :answered(outcome) => {
+        outcomes.push(outcome)
+        session.proceed()
+      }
+    }
+  }
+
+  outcomes
+}
+
+fn in_the_woods(seed: Int) -> Session { Session(Frozen.of(Atlas(woods())), Progress(), seed) }
+
+test "a student who's always right learns a continent in five answers a region, and a few reviews" {
+  var session = Session(Frozen.of(Atlas(invent_continent(each(1..4)).regions)), Progress(), 1)
+  outcomes = play(edit session, 1000, question => question.region)
+  expect session.stage is :finished
+  expect outcomes.count(outcome => not outcome.before.is_learned()) == 16 * 5
+  expect 1 <= outcomes.count(outcome => outcome.before.is_learned()) <= 12
+}
+
+test "a student who only knows one clue is found out, and then never gets it" (
+  clue: Clue,
+  seed: u8,
+) {
+  var session = in_the_woods(seed)
+  outcomes =
+    play(edit session, 200, question => if question.clue == clue { question.region } else { none })
+  expect outcomes.last_items(50)
+    .all(outcome => outcome.after.lean() == clue and outcome.question.clue != clue)
+  expect not outcomes.any(outcome => outcome.after.is_learned())
+}
+
+test "a student who can't name anything learns nothing" (seed: u8) {
+  var session = in_the_woods(seed)
+  outcomes = play(edit session, 200, question => if question.task == :identify {
+    none
+  } else {
+    question.region
+  })
+
+  expect outcomes.size > 50 and not outcomes.any(outcome => outcome.after.is_learned())
+}
+
+test "whatever she answers, she can finish, and only by recalling both" (
+  picks: List<u8>,
+  seed: u8,
+) {
+  var session = in_the_woods(seed), left = picks
+  outcomes = play(edit session, 400 + 40 * picks.size, question => {
+    pick = Int(left.pop() else return question.region) % 10
+    if pick < 6 { pick } else if pick == 6 { none } else { question.region }
+  })
+
+  expect session.stage is :finished
+  for index, outcome in outcomes {
+    if outcome.question.is_practice { expect outcome.after == outcome.before }
+    if not outcome.after.is_learned() { continue }
+    earned =
+      outcomes[..index + 1].filter(it => it.verdict == :right and not it.question.is_practice)
+    skills =
+      earned.filter(it => it.picked == outcome.question.region).map(it => it.question.task.skill)
+    expect skills.count(it => it == :naming) >= 2 and skills.count(it => it == :locating) >= 3
+  }
+}
