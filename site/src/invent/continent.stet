@@ -7,7 +7,7 @@ import ./hexes { Hex, lattice_height, lattice_width, outlines }
 import ./names { invent_names }
 import ./territories { territories }
 
-const points_per_side = 4
+const points_per_side = 5
 
 pub fn invent_continent(seed: Int) -> OutlineMap {
   var rng = random.new(seed)
@@ -70,7 +70,7 @@ fn Terrain.ring(self, corners: [Hex]) -> Ring? {
 }
 
 fn Terrain.roughen(self, spot: Spot) -> Point {
-  noise = perlin.Noise { grid_spacing: 520.0, seed: @seed, octaves: 4 }
+  noise = perlin.Noise { grid_spacing: 400.0, seed: @seed, octaves: 4 }
   (across, down) = (noise.sample(spot.x, spot.y), noise.sample(-spot.y, spot.x))
-  Point.nearest(spot.x + 62.0 * across, spot.y + 62.0 * down)
+  Point.nearest(spot.x + 85.0 * across, spot.y + 85.0 * down)
 }

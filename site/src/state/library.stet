@@ -1,0 +1,30 @@
+// Her maps and her progress with each, which are kept in the browser.
+import storage
+import ../invent/continent { invent_continent }
+import ../learn/progress { Progress }
+import ../map/region { OutlineMap }
+
+const first_seed = 1
+
+// Progress is kept apart from the outlines, which are too large to save after every answer.
+live maps = storage.records<OutlineMap>("maps")
+live progress = storage.records<Progress>("progress")
+live last_opened = storage.slot<Text>("last-opened", "")
+
+// Each tab has its own, so opening a map in one doesn't interrupt a drill in another.
+var chosen_id = @last_opened.value
+
+pub live is_loading = @maps.is_loading or @progress.is_loading
+pub live ids = @maps.all.keys().sorted_by(id => (@maps.all[id].title, id))
+pub live open_id = if @maps.all.has(@chosen_id) { @chosen_id } else { @ids.first() else "" }
+pub live open_map: OutlineMap? = if @is_loading { none } else { @maps.all.get(@open_id) }
+pub live open_progress = progress_with(@open_id)
+
+pub fn progress_with(id: Str) -> Progress { @progress.all.get(id) else Progress() }
+
+// There's always a map to drill, so a newcomer can start at once.
+task stock_empty_shelf {
+  run while not @is_loading and @ids.is_empty()
+
+  @maps.set("first", invent_continent(first_seed))
+}

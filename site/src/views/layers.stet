@@ -1,0 +1,66 @@
+// The things that are drawn on a sheet, from the bottom up.
+import ../learn/question { Ink }
+import ../map/atlas { Atlas }
+import ../map/paths { edges_path, region_path }
+
+// `shades` has each region's mastery. With none, the land is all one color, and gives away no
+// border.
+pub view Land(atlas: Frozen<Atlas>, shades: List<Int>? = none) {
+  live paths = atlas.regions.map(region_path)
+  live all_land = @paths.join("")
+
+  // These outline every region, but the land then covers all except the coast.
+  <path class="shallows" d={@all_land}/>
+  <path class="surf" d={@all_land}/>
+  <path class="coast" d={@all_land}/>
+  for region, path in @paths key region {
+    <path class="region shade-{shades?.get(region) else 0}" d={path}/>
+  }
+}
+
+// `inks` has an ink for each of the atlas's borders. With none, they're all drawn.
+pub view Borders(atlas: Frozen<Atlas>, inks: List<Ink>? = none) {
+  live paths = atlas.borders.map(border => edges_path(border.stretches))
+
+  for border, path in @paths key border {
+    ink = inks?.get(border) else Ink.drawn
+    <path class="border {ink.name}" d={path}/>
+  }
+}
+
+pub type Tint = chosen | right | wrong | neighbor | lookalike
+
+pub view Highlight(atlas: Frozen<Atlas>, region: Int, tint: Tint) {
+  <path class="highlight {tint.name}" d={region_path(atlas.regions[region])}/>
+}
+
+pub view Labels(atlas: Frozen<Atlas>, regions: List<Int>) {
+  for region in regions {
+    heart = atlas.shapes[region].heart
+    <g transform="translate({heart.x} {heart.y})">
+      <text class="label unzoomed">{atlas.name(region)}</text>
+    </g>
+  }
+}
+
+// The regions that have room for their names at this scale.
+pub fn roomy_regions(atlas: Atlas, scale: F64) -> List<Int> {
+  atlas.indexes().filter(region => {
+    F64(atlas.shapes[region].bounds.width()) * scale >= 75.0 * F64(atlas.name(region).char_count())
+  })
+}
+
+// Every silhouette fills the same square, so its size gives nothing away.
+pub view Silhouette(atlas: Frozen<Atlas>, region: Int) {
+  live shape = atlas.shapes[region]
+  live middle = @shape.bounds.middle()
+  live half = F64(@shape.bounds.span()) * 0.54
+
+  <svg
+    class="silhouette"
+    viewBox="{F64(@middle.x) - @half} {F64(@middle.y) - @half} {2.0 * @half} {2.0 * @half}"
+    aria-hidden="true"
+  >
+    <path d={region_path(@shape.silhouette)}/>
+  </svg>
+}

@@ -1,0 +1,97 @@
+// The sheet that every map is drawn on. It can be zoomed, and picked from by pointer or by keys.
+import page
+import extra/zoomable { Zoom, Zoomable }
+import ../map/geometry { Bounds, Point, sheet_height, sheet_width }
+
+// How far off a click may be, in the sheet's units. It's about the same on screen at any zoom.
+pub fn reach(zoom: Zoom) -> F64 { 130.0 / zoom.scale }
+
+// A view that's close enough to make out something of this size.
+pub fn zoom_on(bounds: Bounds) -> Zoom {
+  scale = min(900.0 / F64(bounds.span()), 12.0)
+  if scale < 1.5 { Zoom() } else { centered(scale, bounds.middle()) }
+}
+
+fn centered(scale: F64, middle: Point) -> Zoom {
+  Zoom(scale, F64(middle.x) / F64(sheet_width), F64(middle.y) / F64(sheet_height))
+}
+
+// The point of the sheet that's under the pointer, or none if that's outside the frame.
+pub fn point_under(event: PointerEvent) -> Point? {
+  (x, y) = (event.client_x, event.client_y)
+  frame = try page.rect(".sheet")
+  if not (0.0 <= x - frame.x <= frame.width and 0.0 <= y - frame.y <= frame.height) { return none }
+  drawn = try page.rect("#map")
+  scale = F64(sheet_width) / drawn.width
+  Point.nearest((x - drawn.x) * scale, (y - drawn.y) * scale)
+}
+
+// `aim` is where the pointer or the keyboard's crosshair is.
+pub view Sheet(
+  label: Str,
+  edit zoom: Zoom,
+  edit aim: Point? = none,
+  on.pick: Point,
+  children: view(),
+) {
+  var is_using_keys = false
+
+  fn steer(key: KeyEvent) {
+    (across, down) = match key.key {
+      "ArrowLeft" => (-1.0, 0.0)
+      "ArrowRight" => (1.0, 0.0)
+      "ArrowUp" => (0.0, -1.0)
+      "ArrowDown" => (0.0, 1.0)
+      else => return
+    }
+
+    key.prevent_default()
+    key.stop_propagation()
+    step = (if key.shift { 50.0 } else { 250.0 }) / @zoom.scale
+    from = @aim else Point.nearest(@zoom.x * F64(sheet_width), @zoom.y * F64(sheet_height))
+    to = Point.nearest(F64(from.x) + across * step, F64(from.y) + down * step)
+    @aim = to
+    @zoom = centered(@zoom.scale, to)
+    @is_using_keys = true
+  }
+
+  <div class="sheet" style.--zoom={@zoom.scale}>
+    <Zoomable label="Zoom and pan" zoom={edit @zoom} most={24.0}>
+      <svg
+        id="map"
+        viewBox="0 0 {sheet_width} {sheet_height}"
+        role="application"
+        aria-label="{label}. The arrow keys aim, and Enter picks."
+        tabindex="0"
+        // The second half of a double click would otherwise answer the next question.
+        on.click={
+          if event.click_count <= 1 and point_under(event) is some(point) { on.pick(point) }
+        }
+        on.pointermove={
+          @aim = point_under(event)
+          @is_using_keys = false
+        }
+        on.pointerleave={@aim = none}
+        on.keydown={steer(event)}
+        on.keydown.enter.prevent={
+          if @is_using_keys and not event.repeat and @aim is some(point) { on.pick(point) }
+        }
+      >
+        <Graticule/>
+        children()
+        if @is_using_keys and @aim is some(point) {
+          <g transform="translate({point.x} {point.y})">
+            <path class="crosshair unzoomed" d="M-170 0H-40M40 0H170M0-170V-40M0 40V170"/>
+          </g>
+        }
+      </svg>
+    </Zoomable>
+  </div>
+}
+
+view Graticule() {
+  <g class="graticule">
+    for x in 1000..sheet_width by 1000 { <line x1={x} x2={x} y2={sheet_height}/> }
+    for y in 1000..sheet_height by 1000 { <line y1={y} y2={y} x2={sheet_width}/> }
+  </g>
+}

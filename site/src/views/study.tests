@@ -1,0 +1,43 @@
+import test_tabs { css, wait }
+import ../visitor { aim_at, click_map, open_woods }
+
+with test_tabs
+
+test "a region's neighbors and lookalikes are listed and drawn" {
+  tab = open_woods()
+  click_map(tab, 1000, 1000)
+  expect tab.texts(css("h2")) == ["Ash"]
+  expect tab.texts(css(".neighbors li")) == ["Birch", "Cedar"]
+  expect tab.texts(css(".lookalikes li")) == ["Elm, 100%"]
+  expect tab.attribute(css(".highlight.lookalike"), "d")
+    == "M6500 500L8500 500L8500 2500L6500 2500Z"
+  expect tab.count(css(".highlight.neighbor")) == 2
+}
+
+test "a click on an islet chooses its region, and one on the sea chooses nothing" {
+  tab = open_woods()
+  click_map(tab, 5100, 6100)
+  expect tab.texts(css("h2")) == ["Cedar"]
+  click_map(tab, 7000, 5000)
+  expect tab.texts(css("h2")) == ["Look it over"]
+}
+
+test "clicks follow the zoom, and panning isn't a click" {
+  tab = open_woods()
+  tab.click("Zoom in")
+  wait(1s)
+  click_map(tab, 3000, 2700)
+  expect tab.texts(css("h2")) == ["Dogwood"]
+  aim_at(tab, 5000, 2200)
+  tab.pointer_down()
+  aim_at(tab, 5500, 2400)
+  tab.pointer_up()
+  expect tab.texts(css("h2")) == ["Dogwood"]
+}
+
+test "the keyboard can pick a region" {
+  tab = open_woods()
+  tab.focus(css("#map"))
+  for key in ["up", "up", "enter"] { tab.press(key) }
+  expect tab.texts(css("h2")) == ["Dogwood"]
+}

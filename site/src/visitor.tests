@@ -1,0 +1,32 @@
+// Steps that the page tests share.
+import json
+import test_tabs { BrowserTab, css, open_tab, wait }
+import ./learn/progress { Progress }
+import ./map/region { OutlineMap }
+import ./map/samples { woods }
+
+pub fn open_woods(progress: Progress = Progress()) -> BrowserTab {
+  tab = open_tab("/")
+  tab.resize(1280, 900)
+  tab.store_file(
+    "maps/woods",
+    json.encode(OutlineMap { title: "The Woods", regions: woods() }).bytes,
+  )
+  tab.store_file("progress/woods", json.encode(progress).bytes)
+  tab.store(:local, "last-opened", `"woods"`)
+  tab.reload()
+  wait(100ms)
+  tab
+}
+
+// Moves the pointer to a point of the sheet.
+pub fn aim_at(tab: BrowserTab, x: Int, y: Int) { tab.point_at(css("#map"), F64(x), F64(y)) }
+
+pub fn click_map(tab: BrowserTab, x: Int, y: Int) {
+  aim_at(tab, x, y)
+  tab.pointer_down()
+  tab.pointer_up()
+
+  // The next click mustn't make this a double one.
+  wait(600ms)
+}

@@ -1,0 +1,82 @@
+.sheet {
+  /* This is about a pixel on the screen, whatever the zoom. */
+  --hair: calc(10px * var(--boost) / var(--zoom));
+  --boost: 1;
+  overflow: hidden;
+  border-radius: 14px;
+  background: var(--sea);
+  box-shadow: 0 0 0 1px #0002;
+
+  .zoomable-frame { background: none }
+  &:has(#map:focus-visible) { outline: 2px solid var(--ring); outline-offset: 2px }
+}
+
+@media (width < 36rem) {
+  .sheet { --boost: 1.7 }
+}
+
+#map {
+  display: block;
+  width: 100%;
+  outline: none;
+  cursor: crosshair;
+  stroke-linecap: round;
+  stroke-linejoin: round;
+  user-select: none;
+
+  /* A click is judged by where it lands, and never by what's drawn there. */
+  * { pointer-events: none }
+}
+
+.unzoomed { scale: calc(var(--boost) / var(--zoom)) }
+.graticule { stroke: light-dark(#fff5, #fff1); stroke-width: var(--hair) }
+.crosshair { stroke: #c0271a; stroke-width: 30px }
+
+.shallows, .surf, .coast, .border { fill: none }
+.shallows { stroke: light-dark(#b8d8d8, #21454f); stroke-width: calc(var(--hair) * 38) }
+.surf { stroke: light-dark(#cbe4e0, #2a545d); stroke-width: calc(var(--hair) * 16) }
+.coast { stroke: light-dark(#4a5a55, #0d1a1e); stroke-width: calc(var(--hair) * 4.4) }
+
+/* The stroke hides the seam between two fills, which would show an erased border. */
+.region {
+  fill: var(--shade);
+  stroke: var(--shade);
+  stroke-width: calc(var(--hair) * 1.8);
+  transition: fill 0.5s, stroke 0.5s;
+}
+
+.border {
+  stroke: var(--ink);
+  stroke-width: calc(var(--hair) * 1.2);
+  transition: opacity 0.5s;
+
+  &.drawn { opacity: 0.8 }
+  &.faint { opacity: 0.4; stroke-dasharray: var(--hair) calc(var(--hair) * 6) }
+  &.erased { opacity: 0 }
+}
+
+.highlight {
+  stroke-width: calc(var(--hair) * 2);
+
+  &.chosen { fill: #f6c64f; stroke: #6d4c06 }
+  &.right { fill: #74d39b; stroke: #14532f }
+  &.wrong { fill: #f0917f; stroke: #8c2417 }
+  &.neighbor { fill: #f7d9ab; stroke: #9c5a08 }
+  &.lookalike { fill: #d3bff0; stroke: #6f47a8 }
+}
+
+.label {
+  fill: #2a2315;
+  stroke: #fffaebcc;
+  stroke-width: 36px;
+  paint-order: stroke;
+  font: 600 175px var(--font-heading);
+  text-anchor: middle;
+  dominant-baseline: central;
+}
+
+.silhouette { display: block; fill: var(--shape); stroke: none }
+
+@media (prefers-reduced-motion: reduce) {
+  .app * { animation: none !important; transition: none !important }
+}
