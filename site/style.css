@@ -1,6 +1,7 @@
 @import "stet/look";
 @import "./styles/layout.css";
 @import "./styles/map.css";
+@import "./styles/quiz.css";
 
 @palette { color: #1f6a63; gray: warm }
 

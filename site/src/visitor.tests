@@ -1,6 +1,7 @@
 // Steps that the page tests share.
 import json
 import test_tabs { BrowserTab, css, open_tab, wait }
+import ./learn/card { Attempt, Skill }
 import ./learn/progress { Progress }
 import ./map/region { OutlineMap }
 import ./map/samples { woods }
@@ -30,3 +31,22 @@ pub fn click_map(tab: BrowserTab, x: Int, y: Int) {
   // The next click mustn't make this a double one.
   wait(600ms)
 }
+
+// Progress in which Ash has had this many right answers, and is the next to be asked about.
+pub fn ash_after(right_answers: Int) -> Progress {
+  var progress = Progress()
+  answer_well(edit progress, "Ash", right_answers)
+  for name in ["Birch", "Cedar", "Dogwood", "Elm", "Fir"].repeat(3) { progress.see(name) }
+  progress
+}
+
+pub fn answer_well(edit progress: Progress, name: Str, right_answers: Int) {
+  skills: List<Skill> = [:locating, :naming, :naming, :locating, :locating]
+  progress.see(name)
+  for skill in skills[..right_answers] {
+    progress.record(name, Attempt { skill, clue: progress.card(name).next_clue(), verdict: :right })
+  }
+}
+
+pub fn heading(tab: BrowserTab) -> Text { tab.texts(css(".prompt h2")).join("") }
+pub fn labels(tab: BrowserTab) -> List<Text> { tab.texts(css("#map .label")).sorted() }

@@ -38,6 +38,10 @@ pub fn Session.new(atlas: Frozen<Atlas>, progress: Progress, seed: Int) -> Sessi
 
 pub fn Session.card(self, region: Int) -> Card { @progress.card(@atlas.name(region)) }
 
+pub fn Session.question(self) -> Question? {
+  if @stage is :asking(question) { question } else { none }
+}
+
 fn Session.is_all_learned(self) -> Bool { @progress.cards(@atlas).all(card => card.is_learned()) }
 
 // `picked` is none if she gives up.

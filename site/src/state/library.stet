@@ -21,6 +21,7 @@ pub live open_map: OutlineMap? = if @is_loading { none } else { @maps.all.get(@o
 pub live open_progress = progress_with(@open_id)
 
 pub fn progress_with(id: Str) -> Progress { @progress.all.get(id) else Progress() }
+pub fn save_progress(id: Str, made: Progress) { @progress.set(id, made) }
 
 // There's always a map to drill, so a newcomer can start at once.
 task stock_empty_shelf {

@@ -5,6 +5,7 @@ with test_tabs
 
 test "a region's neighbors and lookalikes are listed and drawn" {
   tab = open_woods()
+  tab.click("Study")
   click_map(tab, 1000, 1000)
   expect tab.texts(css("h2")) == ["Ash"]
   expect tab.texts(css(".neighbors li")) == ["Birch", "Cedar"]
@@ -16,6 +17,7 @@ test "a region's neighbors and lookalikes are listed and drawn" {
 
 test "a click on an islet chooses its region, and one on the sea chooses nothing" {
   tab = open_woods()
+  tab.click("Study")
   click_map(tab, 5100, 6100)
   expect tab.texts(css("h2")) == ["Cedar"]
   click_map(tab, 7000, 5000)
@@ -24,6 +26,7 @@ test "a click on an islet chooses its region, and one on the sea chooses nothing
 
 test "clicks follow the zoom, and panning isn't a click" {
   tab = open_woods()
+  tab.click("Study")
   tab.click("Zoom in")
   wait(1s)
   click_map(tab, 3000, 2700)
@@ -37,6 +40,7 @@ test "clicks follow the zoom, and panning isn't a click" {
 
 test "the keyboard can pick a region" {
   tab = open_woods()
+  tab.click("Study")
   tab.focus(css("#map"))
   for key in ["up", "up", "enter"] { tab.press(key) }
   expect tab.texts(css("h2")) == ["Dogwood"]

@@ -1,0 +1,126 @@
+// The card beside the map, at each stage of a session.
+import icons { Icon }
+import ../learn/question { Question }
+import ../learn/remarks
+import ../learn/session { Outcome }
+import ../map/atlas { Atlas }
+import ../map/spelling { region_named }
+import ../state/practice
+import ./layers { Silhouette }
+
+pub view Meeting(atlas: Frozen<Atlas>, region: Int) {
+  neighbors = atlas.neighbors(region).map(other => atlas.regions[other].name)
+
+  <p class="eyebrow">"A new region"</p>
+  <h2>"Meet {atlas.name(region)}"</h2>
+  <div class="tray"><Silhouette atlas={atlas} region={region}/></div>
+  <p class="detail">
+    if neighbors.is_empty() {
+      "It borders no other region."
+    } else {
+      "It borders {remarks.listed(neighbors)}."
+    }
+  </p>
+  <p class="muted">
+    "Notice its shape and its neighbors. Each question gives you just one of them, and if you lean on one, you’ll lose it."
+  </p>
+  <Onward label="Got it"/>
+}
+
+pub view Asking(atlas: Frozen<Atlas>, question: Question) {
+  name = atlas.name(question.region)
+
+  <h2>
+    match question.task {
+      :find => "Find {name}"
+      :place => "Place {name}"
+      :identify => "Name this region"
+    }
+  </h2>
+  <p class="detail">{remarks.instruction(question.task, question.clue)}</p>
+  if question.task == :identify {
+    <NameForm atlas={atlas}/>
+  } else if question.clue == :shape {
+    <div class="tray"><Silhouette atlas={atlas} region={question.region}/></div>
+  }
+
+  <button class="ghost" on.click={practice.answer(none)}>"I don’t know"</button>
+}
+
+view NameForm(atlas: Frozen<Atlas>) {
+  var typed = ""
+  var refused: Text? = none
+
+  fn submit() {
+    match region_named(atlas.regions, @typed) {
+      some(region) => practice.answer(region)
+      none => @refused = @typed
+    }
+  }
+
+  <form class="one-line" on.submit={submit()}>
+    <input
+      aria-label="Its name"
+      placeholder="Its name"
+      autocomplete="off"
+      spellcheck="false"
+      autofocus
+      value={edit @typed}
+    />
+    <button class="primary" disabled={@typed.is_blank()}>"Check"</button>
+  </form>
+  if @refused == @typed {
+    <p class="warning" role="alert">
+      "No region here has that name. Try again: it doesn’t count against you."
+    </p>
+  }
+}
+
+pub view Feedback(atlas: Frozen<Atlas>, outcome: Outcome) {
+  live news = remarks.news(atlas, outcome)
+  live is_routine = outcome.verdict == :right and @news is none
+
+  task move_on {
+    run while @is_routine
+
+    await sleep(1400ms)
+    practice.proceed()
+  }
+
+  <h2 class="verdict {outcome.verdict.name}">{remarks.headline(atlas, outcome)}</h2>
+  <div class="tray">
+    <Specimen class="right" atlas={atlas} region={outcome.question.region}/>
+    if outcome.verdict != :right and outcome.picked is some(picked) {
+      <Specimen class="wrong" atlas={atlas} region={picked}/>
+    }
+  </div>
+  if remarks.diagnosis(atlas, outcome) is some(diagnosis) { <p class="detail">{diagnosis}</p> }
+  if @news is some(news) { <p class="news">{news}</p> }
+  if outcome.new_drill is some(drill) {
+    <Onward label="Drill this {drill.kind.name}"/>
+  } else if not @is_routine {
+    <Onward label="Next"/>
+  }
+}
+
+view Specimen(atlas: Frozen<Atlas>, region: Int, ...figure) {
+  <figure ...>
+    <Silhouette atlas={atlas} region={region}/>
+    <figcaption>{atlas.name(region)}</figcaption>
+  </figure>
+}
+
+pub view Finished(region_count: Int) {
+  <p class="eyebrow">"The whole map"</p>
+  <h2>"You know it by heart"</h2>
+  <div class="tray trophy"><Icon name={icons.trophy}/></div>
+  <p class="detail">"You’ve recalled the name and the position of all {region_count} regions."</p>
+  <Onward label="Keep reviewing"/>
+}
+
+view Onward(label: Str) {
+  <button class="primary" autofocus on.click={practice.proceed()}>
+    {label}
+    <Icon name={icons.arrow_right}/>
+  </button>
+}

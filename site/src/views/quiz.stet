@@ -1,0 +1,85 @@
+// The drill: the map, and the card that asks about it.
+import extra/zoomable { Zoom }
+import ../learn/session { Session }
+import ../map/geometry { Point }
+import ../map/region { clicked }
+import ../state/practice
+import ./layers { Silhouette }
+import ./prompts { Asking, Feedback, Finished, Meeting }
+import ./quiz_map { QuizMap }
+import ./sheet { Sheet, reach, zoom_on }
+
+pub view Quiz(session: Session) {
+  var zoom = Zoom()
+  var has_hit_water = false
+  live atlas = session.atlas
+  live lone_region = if session.question() is some(question)
+      and question.task == :identify
+      and question.clue == :shape {
+    some(question.region)
+  } else {
+    none
+  }
+
+  task set_the_stage {
+    restart on session.stage
+
+    @has_hit_water = false
+    @zoom = best_zoom(session)
+    if session.question() is some(question) and question.task != :identify { Window.focus("map") }
+  }
+
+  fn pick(point: Point) {
+    match session.stage {
+      :meeting(region) => if clicked(@atlas.regions, point, reach(@zoom)) == region {
+        practice.proceed()
+      }
+      :asking(question) if question.task != :identify => match question.picked_at(
+        @atlas,
+        point,
+        reach(@zoom),
+      ) {
+        some(picked) => practice.answer(picked)
+        none => @has_hit_water = true
+      }
+      else => {}
+    }
+  }
+
+  <div class="desk">
+    <div class="stage" class.covered={@lone_region is not none}>
+      <Sheet label="The blank map" zoom={edit @zoom} on.pick={pick(value)}>
+        <QuizMap session={session}/>
+      </Sheet>
+      if @lone_region is some(region) {
+        <div class="lone" role="img" aria-label="A region’s silhouette">
+          <Silhouette atlas={@atlas} region={region}/>
+        </div>
+      }
+    </div>
+    <section class="panel prompt" aria-live="polite">
+      match session.stage {
+        :meeting(region) => <Meeting key={region} atlas={@atlas} region={region}/>
+        :asking(question) => <Asking atlas={@atlas} question={question}/>
+        :answered(outcome) => <Feedback atlas={@atlas} outcome={outcome}/>
+        :finished => <Finished region_count={@atlas.size()}/>
+      }
+      if @has_hit_water {
+        <p class="warning" role="alert">"That’s open water. Try again."</p>
+      }
+    </section>
+  </div>
+}
+
+// The view closes in on a small region, unless that would answer the question, or hide her mistake.
+fn best_zoom(session: Session) -> Zoom {
+  region = match session.stage {
+    :meeting(met) => met
+    :asking(question) if question.task == :identify => question.region
+    :answered(outcome) if outcome.picked is none or outcome.verdict is :right | :next_door =>
+      outcome.question.region
+    else => return Zoom()
+  }
+
+  zoom_on(session.atlas.shapes[region].bounds)
+}

@@ -1,0 +1,134 @@
+import test_tabs { BrowserTab, css, open_tab, role, wait }
+import ../learn/progress { Progress }
+import ../visitor { answer_well, ash_after, click_map, heading, labels, open_woods }
+
+with test_tabs
+
+// How many borders are drawn, faint and erased.
+fn inks(tab: BrowserTab) -> List<Int> {
+  [".border.drawn", ".border.faint", ".border.erased"].map(ink => tab.count(css(ink)))
+}
+
+test "a newcomer meets a region of an invented continent" {
+  tab = open_tab("/")
+  expect heading(tab).starts_with("Meet ") and tab.count(css(".region")) == 16
+}
+
+test "a new region is shown with its neighbors, and only a click on it moves on" {
+  tab = open_woods()
+  expect tab.is_visible("It borders Ash, Dogwood and Elm.")
+  expect labels(tab) == ["Ash", "Birch", "Dogwood", "Elm"]
+  click_map(tab, 1000, 1000)
+  expect heading(tab) == "Meet Birch"
+  click_map(tab, 4000, 1000)
+  expect heading(tab) == "Meet Ash"
+}
+
+test "a click next door takes the neighbors away" {
+  tab = open_woods(ash_after(0))
+  expect labels(tab) == [] and inks(tab) == [5, 0, 0]
+  click_map(tab, 4000, 1000)
+  expect heading(tab) == "Next door"
+  expect tab.is_visible("You chose Birch, which shares a border with Ash.")
+  expect tab.is_visible("You seem to know Ash by its neighbors, so that clue goes away for now.")
+  expect labels(tab) == ["Ash", "Birch", "Cedar"]
+  tab.click("Drill this neighborhood")
+  for expected in [[5, 0, 0], [0, 5, 0], [0, 0, 5]] {
+    for _ in 0..3 {
+      expect inks(tab) == expected and labels(tab) == []
+      expect tab.count(css(".prompt .silhouette")) == 1
+      match heading(tab).cut(' ').1 else "" {
+        "Ash" => click_map(tab, 1000, 1000)
+        "Birch" => click_map(tab, 4000, 1000)
+        else => click_map(tab, 5100, 6100)
+      }
+
+      expect heading(tab).starts_with("Yes, ")
+      wait(1s)
+    }
+  }
+}
+
+test "a click on a lookalike takes the shape away" {
+  tab = open_woods(ash_after(0))
+  click_map(tab, 7000, 1000)
+  expect tab.is_visible("You chose Elm. Its shape matches Ash by 100%, but they share no border.")
+  expect tab.is_visible("You seem to know Ash by its shape, so that clue goes away for now.")
+  expect tab.attribute(css(".highlight.right"), "d") == "M500 500L2500 500L2500 2500L500 2500Z"
+  tab.click("Drill this pair")
+  expect heading(tab) == "Find Elm" and labels(tab) == ["Birch", "Cedar"]
+  expect inks(tab) == [2, 0, 3] and tab.count(css(".silhouette")) == 0
+}
+
+test "a region that only touches a corner isn't next door, and water is no answer" {
+  tab = open_woods(ash_after(0))
+  click_map(tab, 7000, 5000)
+  expect tab.is_visible("That’s open water. Try again.")
+  click_map(tab, 3000, 3000)
+  expect tab.is_visible("You chose Dogwood, which neither borders Ash nor looks much like it.")
+  expect tab.is_focused("Next") and not tab.is_visible("That’s open water. Try again.")
+  click_map(tab, 1000, 1000)
+  wait(5s)
+  expect heading(tab) == "This is Ash"
+}
+
+test "a region under the fog is named from its neighbors" {
+  tab = open_woods(ash_after(1))
+  expect labels(tab) == ["Birch", "Cedar"] and inks(tab) == [0, 3, 2]
+  expect tab.count(css(".fog")) == 1 and tab.count(css(".silhouette")) == 0
+  expect tab.is_focused("Its name") and tab.is_disabled("Check")
+  tab.type("Its name", "Oak")
+  tab.press("enter")
+  expect tab.has_text(role(:alert), "No region here has that name.")
+  tab.type("Its name", " ash")
+  tab.press("enter")
+  expect heading(tab) == "Yes, Ash"
+}
+
+test "a lone silhouette is shown with no map" {
+  tab = open_woods(ash_after(2))
+  expect tab.attribute(css(".lone path"), "d") == "M500 500L2500 500L2500 2500L500 2500Z"
+  expect not tab.is_visible(css("#map")) and not tab.screen().contains("Ash")
+  tab.type("Its name", "Elm")
+  tab.click("Check")
+  expect heading(tab) == "A lookalike" and tab.is_visible(css("#map"))
+}
+
+test "shading would show erased borders, so it waits for the answer" {
+  tab = open_woods(ash_after(4))
+  expect inks(tab) == [0, 0, 5] and tab.count(css(".region.shade-0")) == 6
+  tab.click("I don’t know")
+  expect tab.attribute(css(".region.shade-3"), "d") == "M500 500L2500 500L2500 2500L500 2500Z"
+}
+
+test "the last answer finishes the map, which is still finished after a reload" {
+  var progress = Progress()
+  answer_well(edit progress, "Ash", 4)
+  for name in ["Birch", "Cedar", "Dogwood", "Elm", "Fir"] { answer_well(edit progress, name, 5) }
+  tab = open_woods(progress)
+  click_map(tab, 1000, 1000)
+  expect tab.is_visible("Ash is learned. You’ve recalled both its name and its position.")
+  tab.click("Next")
+  expect heading(tab) == "You know it by heart"
+  tab.reload()
+  expect heading(tab) == "You know it by heart" and tab.count(css(".region.shade-5")) == 6
+  tab.click("Keep reviewing")
+  expect tab.is_visible("I don’t know")
+}
+
+test "a double click doesn't skip the next region" {
+  tab = open_woods()
+  tab.double_click("Got it")
+  expect heading(tab) == "Meet Ash"
+}
+
+test "two tabs build on each other's progress" {
+  first = open_woods()
+  second = open_tab("/")
+  first.click("Got it")
+  wait(1s)
+  expect heading(second) == "Meet Ash"
+  second.click("Got it")
+  wait(1s)
+  expect heading(first).ends_with(" Birch") and first.is_visible("I don’t know")
+}

@@ -1,0 +1,61 @@
+// The map as it's shown in a drill. It's blank while a question is open, and shaded otherwise.
+import ../learn/question { Question }
+import ../learn/session { Outcome, Session }
+import ../map/atlas { Atlas, Shape }
+import ./layers { Borders, Highlight, Labels, Land }
+
+pub view QuizMap(session: Session) {
+  live atlas = session.atlas
+  live shades = session.progress.cards(@atlas).map(card => card.mastery())
+  live inks =
+    session.question().map(question => @atlas.borders.map(border => question.ink_of(border)))
+
+  <Land atlas={@atlas} shades={if session.question() is none { some(@shades) } else { none }}/>
+  <Borders atlas={@atlas} inks={@inks}/>
+  match session.stage {
+    :meeting(region) => {
+      <Highlight atlas={@atlas} region={region} tint={:chosen}/>
+      <Labels atlas={@atlas} regions={@atlas.neighbors(region) + [region]}/>
+    }
+    :asking(question) => <Hints atlas={@atlas} question={question}/>
+    :answered(outcome) => <Answer atlas={@atlas} outcome={outcome}/>
+    :finished => {}
+  }
+}
+
+view Hints(atlas: Frozen<Atlas>, question: Question) {
+  if question.task == :identify and question.clue == :neighbors {
+    <Fog shape={atlas.shapes[question.region]}/>
+  }
+  <Labels atlas={atlas} regions={question.landmarks(atlas)}/>
+}
+
+// Erasing a region's borders would still leave its coast to go by.
+view Fog(shape: Shape) {
+  middle = shape.bounds.middle()
+
+  <radialGradient id="fog">
+    <stop offset="0.75" stop-color="#fbfaf6"/>
+    <stop offset="1" stop-color="#fbfaf6" stop-opacity="0"/>
+  </radialGradient>
+  <circle class="fog" cx={middle.x} cy={middle.y} r={F64(shape.bounds.span()) * 0.75}/>
+  <g class="pin" transform="translate({shape.heart.x} {shape.heart.y})">
+    <g class="unzoomed"><circle r="150"/><text>"?"</text></g>
+  </g>
+}
+
+view Answer(atlas: Frozen<Atlas>, outcome: Outcome) {
+  live region = outcome.question.region
+  live mistaken = if outcome.verdict == :right { none } else { outcome.picked }
+  live others = (outcome.new_drill?.members else []).filter(it => it != @region and it != @mistaken)
+
+  for other in @others {
+    <Highlight atlas={atlas} region={other} tint={:neighbor}/>
+  }
+  if @mistaken is some(picked) {
+    <Highlight atlas={atlas} region={picked} tint={:wrong}/>
+  }
+  <Highlight atlas={atlas} region={@region} tint={:right}/>
+  if @mistaken is some(picked) { <Labels atlas={atlas} regions={[picked]}/> }
+  <Labels atlas={atlas} regions={@others + [@region]}/>
+}

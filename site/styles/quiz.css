@@ -1,0 +1,57 @@
+.stage { position: relative }
+.covered .sheet { visibility: hidden }
+
+.lone {
+  position: absolute;
+  inset: 0;
+  padding: 8%;
+  border: 1px solid var(--rule);
+  border-radius: 14px;
+  background: radial-gradient(circle, var(--panel) 35%, color-mix(in srgb, var(--shape) 14%, var(--panel)));
+
+  .silhouette { width: 100%; height: 100%; animation: appear 0.3s }
+}
+
+.fog { fill: url(#fog) }
+.pin circle { fill: #9c5a08 }
+.pin text { fill: white; font: 700 200px var(--font-sans); text-anchor: middle; dominant-baseline: central }
+
+.tray {
+  display: flex;
+  justify-content: space-evenly;
+  gap: 0.5rem;
+  padding: 0.75rem;
+  border-radius: var(--radius);
+  background: var(--paper);
+
+  .silhouette { width: 7.5rem; height: 7.5rem; margin-inline: auto }
+  figure .silhouette { width: 6rem; height: 6rem; fill: currentColor }
+  figcaption { font-weight: 600; text-align: center; color: inherit }
+  .right { color: var(--right) }
+  .wrong { color: var(--wrong) }
+}
+
+.trophy svg { width: 5rem; height: 5rem; margin: 1rem; color: #c8921a; stroke-width: 1.2 }
+
+.verdict {
+  &.right { color: var(--right) }
+  &.next_door { color: var(--neighbors) }
+  &.lookalike { color: var(--shape) }
+}
+
+.detail { font-size: 1rem }
+
+.news {
+  padding: 0.6rem 0.8rem;
+  border-radius: var(--radius);
+  background: color-mix(in srgb, var(--primary) 13%, transparent);
+  font-weight: 500;
+}
+
+@keyframes appear {
+  from { opacity: 0; scale: 0.94 }
+}
+
+@media (width < 56rem) {
+  .tray .silhouette, .tray figure .silhouette { width: 4.5rem; height: 4.5rem }
+}
