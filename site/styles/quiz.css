@@ -31,6 +31,21 @@
   .wrong { color: var(--wrong) }
 }
 
+.loose {
+  outline: 2px dashed color-mix(in srgb, var(--shape) 45%, transparent);
+  outline-offset: -2px;
+  cursor: grab;
+  touch-action: none;
+  user-select: none;
+
+  .silhouette { filter: drop-shadow(0 3px 3px #0005) }
+  &.lifted { cursor: grabbing }
+  &.lifted > .silhouette { opacity: 0.15 }
+}
+
+.in-hand { position: fixed; z-index: 5; translate: -50% -50%; pointer-events: none }
+.piece { fill: #6f47a8b0; stroke: #40246b; stroke-width: calc(var(--hair) * 2) }
+
 .trophy svg { width: 5rem; height: 5rem; margin: 1rem; color: #c8921a; stroke-width: 1.2 }
 
 .verdict {

@@ -48,7 +48,7 @@ pub fn news(atlas: Atlas, outcome: Outcome) -> Text? {
 pub table instruction(task: Task, clue: Clue) -> Str {
   :find     | :shape     => "Click it on the map."
   :find     | :neighbors => "Its borders are erased. Go by the names, and click where it lies."
-  :place    | _          => "Click where it belongs."
+  :place    | _          => "Drag the shape to where it belongs."
   :identify | :shape     => "Here it is alone, with north at the top."
   :identify | :neighbors => "It’s under the fog. Go by what’s around it."
 }

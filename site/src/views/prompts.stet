@@ -4,6 +4,8 @@ import ../learn/question { Question }
 import ../learn/remarks
 import ../learn/session { Outcome }
 import ../map/atlas { Atlas }
+import ../map/geometry { Point }
+import ./piece { PieceInTray }
 import ../map/spelling { region_named }
 import ../state/practice
 import ./layers { Silhouette }
@@ -27,7 +29,7 @@ pub view Meeting(atlas: Frozen<Atlas>, region: Int) {
   <Onward label="Got it"/>
 }
 
-pub view Asking(atlas: Frozen<Atlas>, question: Question) {
+pub view Asking(atlas: Frozen<Atlas>, question: Question, edit aim: Point?, on.place: Point) {
   name = atlas.name(question.region)
 
   <h2>
@@ -40,6 +42,8 @@ pub view Asking(atlas: Frozen<Atlas>, question: Question) {
   <p class="detail">{remarks.instruction(question.task, question.clue)}</p>
   if question.task == :identify {
     <NameForm atlas={atlas}/>
+  } else if question.task == :place {
+    <PieceInTray atlas={atlas} region={question.region} aim={edit @aim} on.place={on.place(value)}/>
   } else if question.clue == :shape {
     <div class="tray"><Silhouette atlas={atlas} region={question.region}/></div>
   }

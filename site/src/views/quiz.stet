@@ -5,12 +5,14 @@ import ../map/geometry { Point }
 import ../map/region { clicked }
 import ../state/practice
 import ./layers { Silhouette }
+import ./piece { PieceOnMap }
 import ./prompts { Asking, Feedback, Finished, Meeting }
 import ./quiz_map { QuizMap }
 import ./sheet { Sheet, reach, zoom_on }
 
 pub view Quiz(session: Session) {
   var zoom = Zoom()
+  var aim: Point? = none
   var has_hit_water = false
   live atlas = session.atlas
   live lone_region = if session.question() is some(question)
@@ -48,8 +50,11 @@ pub view Quiz(session: Session) {
 
   <div class="desk">
     <div class="stage" class.covered={@lone_region is not none}>
-      <Sheet label="The blank map" zoom={edit @zoom} on.pick={pick(value)}>
+      <Sheet label="The blank map" zoom={edit @zoom} aim={edit @aim} on.pick={pick(value)}>
         <QuizMap session={session}/>
+        if session.question() is some(question) and question.task == :place and @aim is some(aim) {
+          <PieceOnMap shape={@atlas.shapes[question.region]} aim={aim}/>
+        }
       </Sheet>
       if @lone_region is some(region) {
         <div class="lone" role="img" aria-label="A region’s silhouette">
@@ -60,7 +65,12 @@ pub view Quiz(session: Session) {
     <section class="panel prompt" aria-live="polite">
       match session.stage {
         :meeting(region) => <Meeting key={region} atlas={@atlas} region={region}/>
-        :asking(question) => <Asking atlas={@atlas} question={question}/>
+        :asking(question) => <Asking
+          atlas={@atlas}
+          question={question}
+          aim={edit @aim}
+          on.place={pick(value)}
+        />
         :answered(outcome) => <Feedback atlas={@atlas} outcome={outcome}/>
         :finished => <Finished region_count={@atlas.size()}/>
       }
