@@ -2,6 +2,7 @@
 @import "./styles/layout.css";
 @import "./styles/map.css";
 @import "./styles/quiz.css";
+@import "./styles/standing.css";
 
 @palette { color: #1f6a63; gray: warm }
 

@@ -9,6 +9,7 @@ import ./piece { PieceOnMap }
 import ./prompts { Asking, Feedback, Finished, Meeting }
 import ./quiz_map { QuizMap }
 import ./sheet { Sheet, reach, zoom_on }
+import ./standing { Standing }
 
 pub view Quiz(session: Session) {
   var zoom = Zoom()
@@ -78,6 +79,7 @@ pub view Quiz(session: Session) {
         <p class="warning" role="alert">"That’s open water. Try again."</p>
       }
     </section>
+    <Standing session={session}/>
   </div>
 }
 

@@ -5,6 +5,8 @@ import ../map/atlas { Atlas }
 import ../map/region { clicked }
 import ./layers { Borders, Highlight, Labels, Land, Silhouette, roomy_regions }
 import ./sheet { Sheet, reach, zoom_on }
+import ./region_table { RegionTable }
+import ./standing { Standing }
 
 pub view Study(session: Session) {
   var zoom = Zoom()
@@ -49,7 +51,9 @@ pub view Study(session: Session) {
         <p>"Click a region to see who borders it, and which faraway regions look like it."</p>
       }
     </section>
+    <Standing session={session}/>
   </div>
+  <RegionTable session={session} on.choose={go_to(value)}/>
 }
 
 view Facts(atlas: Frozen<Atlas>, region: Int, on.choose: Int) {

@@ -1,0 +1,51 @@
+import test_tabs { css }
+import ../learn/card { Attempt }
+import ../learn/progress { Progress }
+import ../visitor { answer_well, heading, open_woods }
+
+with test_tabs
+
+fn midway() -> Progress {
+  var progress = Progress()
+  for (name, right_answers) in [
+    ("Ash", 5), ("Birch", 5), ("Cedar", 4), ("Dogwood", 4), ("Elm", 0),
+  ] {
+    answer_well(edit progress, name, right_answers)
+  }
+
+  progress.record("Birch", Attempt { skill: :naming, clue: :shape, verdict: :lookalike })
+  progress.record("Cedar", Attempt { skill: :locating, clue: :shape, verdict: :next_door })
+  progress.record("Dogwood", Attempt { skill: :locating, clue: :shape, verdict: :lost })
+  progress
+}
+
+test "the totals count names, positions and leans apart" {
+  tab = open_woods(midway())
+  expect tab.texts(css(".totals dd")) == ["1 of 6", "3", "2"]
+  expect tab.texts(css(".leaning p")) == ["1 by shape", "2 by neighbors"]
+  expect tab.is_visible("You lean more on neighbors.")
+  expect (tab.attribute(css(".scales g"), "style") else "").contains(" 6deg")
+}
+
+test "a newcomer has learned nothing, and leans on nothing" {
+  tab = open_woods()
+  expect tab.texts(css(".totals dd")) == ["0 of 6", "0", "0"]
+  expect tab.is_visible("You aren’t leaning on either clue.")
+}
+
+test "the table and the shading give each region's standing" {
+  tab = open_woods(midway())
+  tab.click("Study")
+  cells = tab.texts(css("tbody td, tbody th"))
+  expect cells.chunks(6).list().map(row => row.join(" | ")) == [
+    "Ash | Learned | 2 of 2 | 3 of 3 | – | 2",
+    "Birch | Learning | 1 of 2 | 3 of 3 | shape | 3",
+    "Cedar | Learning | 2 of 2 | 1 of 3 | neighbors | 2",
+    "Dogwood | Learning | 2 of 2 | 1 of 3 | neighbors | 2",
+    "Elm | Learning | 0 of 2 | 0 of 3 | – | 1",
+    "Fir | Not met | 0 of 2 | 0 of 3 | – | 0",
+  ]
+  expect [0, 3, 4, 5].map(shade => tab.count(css(".region.shade-{shade}"))) == [2, 2, 1, 1]
+  tab.click(css("td button, th button", text: "Fir"))
+  expect heading(tab) == "Fir" and tab.is_visible("No other region.")
+}
