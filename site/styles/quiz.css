@@ -48,6 +48,35 @@
 
 .trophy svg { width: 5rem; height: 5rem; margin: 1rem; color: #c8921a; stroke-width: 1.2 }
 
+.clues { margin: 0 }
+
+.clue {
+  display: flex;
+  align-items: center;
+  gap: 0.35rem;
+  margin: 0;
+  padding: 0.15rem 0.6rem;
+  border-radius: 1rem;
+  background: color-mix(in srgb, currentColor 11%, transparent);
+  color: var(--muted-foreground);
+  font-size: 0.78rem;
+  font-weight: 600;
+
+  &.shape { color: var(--shape) }
+  &.neighbors { color: var(--neighbors) }
+}
+
+.drill-banner {
+  display: flex;
+  align-items: center;
+  justify-content: space-between;
+  margin: -0.5rem 0 0;
+  padding-bottom: 0.6rem;
+  border-bottom: 1px solid var(--rule);
+
+  span { display: block; color: var(--muted-foreground) }
+}
+
 .verdict {
   &.right { color: var(--right) }
   &.next_door { color: var(--neighbors) }

@@ -88,6 +88,12 @@ pub fn Session.proceed(edit self) {
   @pose()
 }
 
+pub fn Session.leave_drill(edit self) {
+  if @drill is none { return }
+  @drill = none
+  @pose()
+}
+
 fn Session.follow_up(edit self, outcome: Outcome) {
   if edit @drill is some(drill) {
     drill.advance(outcome.verdict == :right, edit @rng)

@@ -39,6 +39,10 @@ pub fn proceed() {
   save()
 }
 
+pub fn leave_drill() {
+  if edit @current is some(session) { session.leave_drill() }
+}
+
 fn save() {
   if @current is some(session) and session.progress != library.open_progress {
     library.save_progress(library.open_id, session.progress)

@@ -4,6 +4,7 @@ import ../learn/session { Session }
 import ../map/geometry { Point }
 import ../map/region { clicked }
 import ../state/practice
+import ./conditions { ClueBadges, DrillBanner }
 import ./layers { Silhouette }
 import ./piece { PieceOnMap }
 import ./prompts { Asking, Feedback, Finished, Meeting }
@@ -64,6 +65,10 @@ pub view Quiz(session: Session) {
       }
     </div>
     <section class="panel prompt" aria-live="polite">
+      if session.question() is some(question) {
+        if session.drill is some(drill) { <DrillBanner drill={drill} question={question}/> }
+        <ClueBadges given={question.clue} lean={session.card(question.region).lean()}/>
+      }
       match session.stage {
         :meeting(region) => <Meeting key={region} atlas={@atlas} region={region}/>
         :asking(question) => <Asking

@@ -25,6 +25,7 @@ test "a new region is shown with its neighbors, and only a click on it moves on"
 }
 
 test "a click next door takes the neighbors away" {
+  set_time_limit(120s)
   tab = open_woods(ash_after(0))
   expect labels(tab) == [] and inks(tab) == [5, 0, 0]
   click_map(tab, 4000, 1000)
@@ -33,8 +34,10 @@ test "a click next door takes the neighbors away" {
   expect tab.is_visible("You seem to know Ash by its neighbors, so that clue goes away for now.")
   expect labels(tab) == ["Ash", "Birch", "Cedar"]
   tab.click("Drill this neighborhood")
-  for expected in [[5, 0, 0], [0, 5, 0], [0, 0, 5]] {
+  for round, expected in [[5, 0, 0], [0, 5, 0], [0, 0, 5]] {
     for _ in 0..3 {
+      stakes = if round == 2 { "This one counts." } else { "Just practice." }
+      expect tab.is_visible("Round {round + 1} of 3. {stakes}")
       expect inks(tab) == expected and labels(tab) == []
       expect tab.count(css(".prompt .silhouette")) == 1
       match heading(tab).cut(' ').1 else "" {
@@ -58,6 +61,22 @@ test "a click on a lookalike takes the shape away" {
   tab.click("Drill this pair")
   expect heading(tab) == "Find Elm" and labels(tab) == ["Birch", "Cedar"]
   expect inks(tab) == [2, 0, 3] and tab.count(css(".silhouette")) == 0
+  expect tab.texts(css(".clue")) == ["Clue: neighbors"]
+  click_map(tab, 7000, 1000)
+  wait(1s)
+  expect heading(tab) == "Find Ash"
+  expect tab.texts(css(".clue")) == ["Clue: neighbors", "Taken away: shape"]
+}
+
+test "leaving a drill doesn't bring the clue back" {
+  tab = open_woods(ash_after(2))
+  tab.type("Its name", "Elm")
+  tab.click("Check")
+  tab.click("Drill this pair")
+  expect tab.is_visible("Round 1 of 3. Just practice.")
+  tab.click("Leave")
+  expect not tab.is_visible("Round 1 of 3. Just practice.") and tab.is_visible("I don’t know")
+  expect tab.texts(css(".leaning p")) == ["1 by shape", "0 by neighbors"]
 }
 
 test "a region that only touches a corner isn't next door, and water is no answer" {
