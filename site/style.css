@@ -3,6 +3,7 @@
 @import "./styles/map.css";
 @import "./styles/quiz.css";
 @import "./styles/standing.css";
+@import "./styles/shelf.css";
 
 @palette { color: #1f6a63; gray: warm }
 

@@ -1,16 +1,23 @@
 import icons { Icon }
 import site
+import widgets/dialog
 import widgets/tabs
 import ./state/library
 import ./state/practice
 import ./views/quiz { Quiz }
+import ./views/shelf { Shelf }
 import ./views/study { Study }
 
 const config = site.Config { base: "./" }
 
+// Neither a map nor her progress with it is deleted without a yes.
+claim before library.delete(_) { dialog.confirm returned true }
+claim before library.forget_progress(_) { dialog.confirm returned true }
+
 table Screen | label: Str {
   drill      | "Drill"
   study      | "Study"
+  maps       | "Maps"
 }
 
 view Page() {
@@ -36,9 +43,11 @@ view Page() {
           match @screen {
             :drill => <Quiz key={practice.edition} session={session}/>
             :study => <Study key={practice.edition} session={session}/>
+            :maps => <Shelf on.open={@screen = :drill}/>
           }
         }
       </tabs.Panel>
     </main>
+    <dialog.ConfirmDialog/>
   </div>
 }

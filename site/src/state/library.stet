@@ -1,9 +1,11 @@
 // Her maps and her progress with each, which are kept in the browser.
+import page
 import storage
 import ../invent/continent { invent_continent }
 import ../learn/progress { Progress }
 import ../map/region { OutlineMap }
 
+// Every newcomer starts with this continent.
 const first_seed = 1
 
 // Progress is kept apart from the outlines, which are too large to save after every answer.
@@ -20,8 +22,28 @@ pub live open_id = if @maps.all.has(@chosen_id) { @chosen_id } else { @ids.first
 pub live open_map: OutlineMap? = if @is_loading { none } else { @maps.all.get(@open_id) }
 pub live open_progress = progress_with(@open_id)
 
+pub fn map_with(id: Str) -> OutlineMap? { @maps.all.get(id) }
 pub fn progress_with(id: Str) -> Progress { @progress.all.get(id) else Progress() }
 pub fn save_progress(id: Str, made: Progress) { @progress.set(id, made) }
+pub fn forget_progress(id: Str) { @progress.remove(id) }
+
+// Returns the new map's id.
+pub fn add(map: OutlineMap) -> Text {
+  id = "{page.uuid()}"
+  @maps.set(id, map)
+  id
+}
+
+pub fn open(id: Str) {
+  @chosen_id = id
+  @last_opened.set(id)
+}
+
+pub fn delete(id: Str) {
+  if @ids == [id] { open(add(invent_continent(Random.below(1 << 32)))) }
+  @maps.remove(id)
+  @progress.remove(id)
+}
 
 // There's always a map to drill, so a newcomer can start at once.
 task stock_empty_shelf {

@@ -2,6 +2,8 @@
 import ../learn/question { Ink }
 import ../map/atlas { Atlas }
 import ../map/paths { edges_path, region_path }
+import ../map/geometry { sheet_height, sheet_width }
+import ../map/region { Region }
 
 // `shades` has each region's mastery. With none, the land is all one color, and gives away no
 // border.
@@ -62,5 +64,15 @@ pub view Silhouette(atlas: Frozen<Atlas>, region: Int) {
     aria-hidden="true"
   >
     <path d={region_path(@shape.silhouette)}/>
+  </svg>
+}
+
+pub view Thumbnail(regions: [Region], shades: [Int] = []) {
+  live paths = regions.map(region_path)
+
+  <svg class="thumbnail" viewBox="0 0 {sheet_width} {sheet_height}" aria-hidden="true">
+    for region, path in @paths key region {
+      <path class="shade-{shades.get(region) else 0}" d={path}/>
+    }
   </svg>
 }

@@ -1,0 +1,94 @@
+// Her maps, and the ways to get another.
+import icons { Icon }
+import widgets/dialog
+import widgets/menus { Menu, MenuItem }
+import ../invent/continent { invent_continent }
+import ../map/region { OutlineMap }
+import ../state/library
+import ./layers { Thumbnail }
+
+// `on.open` comes once she has chosen a map to drill.
+pub view Shelf(on.open) {
+  fn open(id: Str) {
+    library.open(id)
+    on.open()
+  }
+
+  <div class="shelf">
+    <h2>"Start a new map"</h2>
+    <div class="ways">
+      <Way
+        name="Invent a continent"
+        icon={icons.sparkles}
+        on.click={open(library.add(invent_continent(Random.below(1 << 32))))}
+      >
+        "Sixteen regions that nobody has seen, with lookalikes hidden among them."
+      </Way>
+    </div>
+    <h2>"Your maps"</h2>
+    <ul class="map-cards">
+      for id in library.ids {
+        map = library.map_with(id) else continue
+        <MapCard id={id} map={map} on.open={open(id)}/>
+      }
+    </ul>
+  </div>
+}
+
+view Way(name: Str, icon: icons.Drawing, children: view(), ...button) {
+  <button class="plain panel way" aria-label={name} ...>
+    <Icon name={icon}/>
+    <b>{name}</b>
+    <span class="muted">children()</span>
+  </button>
+}
+
+view MapCard(id: Str, map: OutlineMap, on.open) {
+  live progress = library.progress_with(id)
+  live cards = map.regions.map(region => @progress.card(region.name))
+
+  <li class="panel map-card" aria-current={if id == library.open_id { "true" }}>
+    <button class="plain" aria-label="Open {map.title}" on.click={on.open()}>
+      <Thumbnail regions={map.regions} shades={@cards.map(card => card.mastery())}/>
+    </button>
+    <header>
+      <div>
+        <h3>{map.title}</h3>
+        <p class="muted">"{@cards.count(card => card.is_learned())} of {@cards.size} learned"</p>
+      </div>
+      <Menu class="ghost icon" aria-label="More for {map.title}">
+        view label() { <Icon name={icons.ellipsis}/> }
+        <MenuItem on.click={ask_to_start_over(id, map.title)}>"Start over"</MenuItem>
+        <MenuItem on.click={ask_to_delete(id, map.title)}>"Delete"</MenuItem>
+      </Menu>
+    </header>
+  </li>
+}
+
+action ask_to_start_over(id: Text, title: Text) {
+  skip if running
+
+  detail = "The map stays, and your progress with it is forgotten."
+  if await dialog.confirm(
+    "Start {title} over?",
+    detail: detail,
+    accept: "Forget my progress",
+    is_destructive: true,
+  ) {
+    library.forget_progress(id)
+  }
+}
+
+action ask_to_delete(id: Text, title: Text) {
+  skip if running
+
+  detail = "Your progress with it goes too."
+  if await dialog.confirm(
+    "Delete {title}?",
+    detail: detail,
+    accept: "Delete the map",
+    is_destructive: true,
+  ) {
+    library.delete(id)
+  }
+}

@@ -1,0 +1,43 @@
+import test_tabs { css, open_tab, wait }
+import ../visitor { ash_after, heading, open_woods }
+
+with test_tabs
+
+test "each map has its own progress, and the last one opened comes back" {
+  tab = open_woods(ash_after(5))
+  tab.click("Maps")
+  tab.click("Invent a continent")
+  expect heading(tab).starts_with("Meet ")
+  tab.click("Got it")
+  tab.reload()
+  expect tab.texts(css(".totals dd"))[0] == "0 of 16"
+  tab.click("Maps")
+  expect tab.texts(css(".map-card p")) == ["0 of 16 learned", "0 of 16 learned", "1 of 6 learned"]
+  tab.click("Open The Woods")
+  expect tab.texts(css(".totals dd"))[0] == "1 of 6"
+}
+
+test "starting over needs a yes, and then begins the drill again" {
+  tab = open_woods(ash_after(5))
+  for step in ["Maps", "More for The Woods", "Start over", "Cancel"] { tab.click(step) }
+  expect tab.is_visible("1 of 6 learned")
+  for step in ["More for The Woods", "Start over", "Forget my progress"] { tab.click(step) }
+  expect tab.is_visible("0 of 6 learned")
+  tab.click("Drill")
+  expect heading(tab) == "Meet Birch"
+}
+
+test "a tab whose map is deleted elsewhere moves to another" {
+  first = open_woods(ash_after(1))
+  second = open_tab("/")
+  for step in ["Maps", "More for The Woods", "Delete", "Delete the map"] { second.click(step) }
+  wait(1s)
+  expect first.texts(css(".totals dd"))[0] == "0 of 16"
+}
+
+test "deleting the only map leaves a newly invented one" {
+  tab = open_tab("/")
+  title = tab.texts(css(".map-title"))[0]
+  for step in ["Maps", "More for {title}", "Delete", "Delete the map"] { tab.click(step) }
+  expect tab.count(css(".map-card")) == 1 and not tab.is_visible(title)
+}
