@@ -60,7 +60,7 @@ pub view Sheet(
       <svg
         id="map"
         viewBox="0 0 {sheet_width} {sheet_height}"
-        role="application"
+        role="button"
         aria-label="{label}. The arrow keys aim, and Enter picks."
         tabindex="0"
         // The second half of a double click would otherwise answer the next question.
