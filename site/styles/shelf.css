@@ -40,3 +40,14 @@
 
   path { fill: var(--shade); stroke: var(--ink); stroke-width: 0.7px; vector-effect: non-scaling-stroke }
 }
+
+.paste {
+  width: min(38rem, 100vw - 1.5rem);
+
+  form { gap: 0.75rem; margin-top: 0.75rem }
+  .drop-zone { padding: 0; border: 0; text-align: start }
+  .dropping textarea { outline: 2px dashed var(--primary) }
+  textarea { height: 6rem; font-family: ui-monospace, monospace; font-size: 0.8rem; field-sizing: fixed }
+}
+
+.preview { display: grid; grid-template-columns: 2fr 3fr; align-items: center; gap: 1rem }

@@ -76,7 +76,14 @@ fn Region.distance(self, point: Point) -> F64 {
   @rings().map(ring => ring.distance(point)).min() else F64.infinity()
 }
 
+// With fewer, there would be nothing to tell apart.
+pub const fewest_regions = 2
+
 pub data OutlineMap is Json { title: Text, regions: List<Region> }
+
+pub fn OutlineMap.new(title: Str, regions: List<Region>) -> OutlineMap {
+  OutlineMap { title: if title.is_blank() { "Untitled map" } else { title.trim() }, regions }
+}
 
 // The region that a click counts for. A click in the water counts for the nearest shore within
 // `reach`, so that a speck of an island can be hit.

@@ -1,14 +1,19 @@
 // Her maps, and the ways to get another.
+import browser
 import icons { Icon }
 import widgets/dialog
 import widgets/menus { Menu, MenuItem }
 import ../invent/continent { invent_continent }
 import ../map/region { OutlineMap }
+import ../paste/lines { write_lines }
+import ./paste_dialog { PasteDialog }
 import ../state/library
 import ./layers { Thumbnail }
 
 // `on.open` comes once she has chosen a map to drill.
 pub view Shelf(on.open) {
+  var is_pasting = false
+
   fn open(id: Str) {
     library.open(id)
     on.open()
@@ -24,6 +29,9 @@ pub view Shelf(on.open) {
       >
         "Sixteen regions that nobody has seen, with lookalikes hidden among them."
       </Way>
+      <Way name="Paste outlines" icon={icons.clipboard_paste} on.click={@is_pasting = true}>
+        "Bring the countries or provinces that you’re studying, as GeoJSON or as lists of corners."
+      </Way>
     </div>
     <h2>"Your maps"</h2>
     <ul class="map-cards">
@@ -33,6 +41,9 @@ pub view Shelf(on.open) {
       }
     </ul>
   </div>
+  if @is_pasting {
+    <PasteDialog on.add={open(library.add(value))} on.close={@is_pasting = false}/>
+  }
 }
 
 view Way(name: Str, icon: icons.Drawing, children: view(), ...button) {
@@ -58,6 +69,9 @@ view MapCard(id: Str, map: OutlineMap, on.open) {
       </div>
       <Menu class="ghost icon" aria-label="More for {map.title}">
         view label() { <Icon name={icons.ellipsis}/> }
+        <MenuItem on.click={Files.download(File([write_lines(map.regions)], "{map.title}.txt"))}>
+          "Download the outlines"
+        </MenuItem>
         <MenuItem on.click={ask_to_start_over(id, map.title)}>"Start over"</MenuItem>
         <MenuItem on.click={ask_to_delete(id, map.title)}>"Delete"</MenuItem>
       </Menu>

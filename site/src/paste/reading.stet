@@ -1,0 +1,28 @@
+// Turns pasted text, in either format, into regions that can be drilled.
+import ../map/region { fewest_regions }
+import ./geojson { read_geojson }
+import ./lines { read_lines }
+import ./outline { Fitted, fit }
+
+const byte_order_mark = "\u{feff}"
+
+pub type Reading = blank | refused(Text) | ready(Fitted)
+
+pub fn read_pasted(text: Str) -> Reading {
+  content = text.strip_prefix(byte_order_mark) else text
+  if content.is_blank() { return :blank }
+  outlines = (if content.trim().starts_with("\{") {
+    read_geojson(content)
+  } else {
+    read_lines(content)
+  }) catch problem {
+    return :refused(problem.reason)
+  }
+
+  fitted = fit(outlines)
+  if fitted.regions.size < fewest_regions {
+    return :refused("A map needs at least two named outlines.")
+  }
+
+  :ready(fitted)
+}

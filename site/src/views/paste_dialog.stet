@@ -1,0 +1,106 @@
+// Where she pastes outlines or opens a file of them, and sees the map before it's added.
+import uploads { DropZone, FileButton }
+import widgets/dialog { Dialog }
+import ../learn/remarks { listed }
+import ../map/region { OutlineMap }
+import ../paste/geojson { american_west }
+import ../paste/reading { Reading, read_pasted }
+import ./layers { Thumbnail }
+
+const placeholder = "Arden: 0,0 4,0 4,3 0,3\nBrevia: 4,0 7,1 4,3 | 8,0 9,0 9,1"
+
+// These outlast the dialog, so a stray click outside it loses nothing.
+var title = ""
+var typed = ""
+
+// A file may have megabytes, which would choke the text box.
+var file_text: Text? = none
+var is_file_unreadable = false
+
+live reading = read_pasted(@file_text else @typed)
+
+action open_file(file: File) {
+  restart if running
+
+  text = await Files.read_text(file)
+  @is_file_unreadable = text is none
+  if text is none { return }
+  name = Files.name(file)
+  fill(name.cut_last('.').0, "")
+  @file_text = text
+}
+
+fn fill(new_title: Str, text: Str) {
+  @title = new_title
+  @typed = text
+  drop_file()
+}
+
+fn drop_file() {
+  @file_text = none
+  @is_file_unreadable = false
+}
+
+pub view PasteDialog(on.add: OutlineMap, on.close) {
+  fn add() {
+    :ready(fitted) = @reading else return
+    map = OutlineMap(@title, fitted.regions)
+    fill("", "")
+    on.add(map)
+  }
+
+  <Dialog class="paste" aria-label="Paste outlines" on.close={on.close()}>
+    <h2>"Paste outlines"</h2>
+    <form on.submit={add()}>
+      <DropZone class="plain" on.files={for file in value { open_file(file) }}>
+        <label>
+          "Outlines"
+          <textarea
+            spellcheck="false"
+            placeholder={placeholder}
+            value={edit @typed}
+            on.input={drop_file()}
+          ></textarea>
+        </label>
+      </DropZone>
+      <p class="muted">
+        "Paste GeoJSON, or give each region a line with its name, a colon and its corners as x,y. Put a | before each island."
+      </p>
+      <div class="row">
+        <FileButton class="small" multiple={false} on.files={for file in value { open_file(file) }}>
+          "Open a file"
+        </FileButton>
+        <button
+          type="button"
+          class="small"
+          on.click={fill("The American West, roughly", american_west)}
+        >
+          "Try an example"
+        </button>
+      </div>
+      if @is_file_unreadable { <p class="danger" role="alert">"That file isn’t text."</p> }
+      <Preview reading={@reading}/>
+      <label>"Title" <input value={edit @title}/></label>
+      <footer>
+        <button type="button" on.click={on.close()}>"Cancel"</button>
+        <button class="primary" disabled={@reading is not :ready(_)}>"Add this map"</button>
+      </footer>
+    </form>
+  </Dialog>
+}
+
+view Preview(reading: Reading) {
+  match reading {
+    :blank => {}
+    :refused(reason) => <p class="danger" role="status">{reason}</p>
+    :ready(fitted) => <div class="preview" role="status">
+      <Thumbnail regions={fitted.regions}/>
+      <div>
+        <p><b>"Found {fitted.regions.size} regions."</b></p>
+        if not fitted.left_out.is_empty() {
+          <p class="warning">"Left out, as too small to draw: {listed(fitted.left_out)}."</p>
+        }
+      </div>
+    </div>
+  }
+}

@@ -1,0 +1,56 @@
+import test_tabs { BrowserTab, css, open_tab }
+import ../visitor { heading, open_woods }
+
+with test_tabs
+
+fn open_dialog() -> BrowserTab {
+  tab = open_tab("/")
+  tab.click("Maps")
+  tab.click("Paste outlines")
+  tab
+}
+
+test "pasted lines are checked as she types, and become the map that's drilled" {
+  tab = open_dialog()
+  tab.type("Outlines", "West: 0,0 1,0 1,1 0,1")
+  expect tab.is_visible("A map needs at least two named outlines.")
+    and tab.is_disabled("Add this map")
+  tab.type("Outlines", "West: 0,0 1,0 1,1 0,1\nEast: 1,0 2,0")
+  expect tab.is_visible("Line 2 has an outline with fewer than three corners.")
+  tab.type("Outlines", "West: 0,0 1,0 1,1 0,1\nEast: 1,0 2,0 1,1\nDot: 1,1 1,1 1,1")
+  expect tab.texts(css(".preview p"))
+    == ["Found 2 regions.", "Left out, as too small to draw: Dot."]
+  tab.click("Add this map")
+  expect heading(tab) == "Meet West" and tab.is_visible("It borders East.")
+  expect tab.texts(css(".map-title")) == ["Untitled map"]
+}
+
+test "closing the dialog keeps what's in it, and adding the map clears that" {
+  tab = open_dialog()
+  tab.click("Try an example")
+  tab.press("escape")
+  tab.click("Paste outlines")
+  tab.click("Add this map")
+  expect heading(tab) == "Meet Idaho"
+  tab.click("Maps")
+  tab.click("Paste outlines")
+  expect tab.value("Outlines") == ""
+    and tab.value("Title") == ""
+    and tab.is_disabled("Add this map")
+}
+
+test "a map that's downloaded can be opened again, and a picture can't" {
+  tab = open_woods()
+  for step in ["Maps", "More for The Woods", "Download the outlines", "Paste outlines"] {
+    tab.click(step)
+  }
+
+  tab.add_file("photo.jpg", "image/jpeg", [0xff, 0xd8, 0xff])
+  tab.drop_files("Outlines", ["photo.jpg"])
+  expect tab.is_visible("That file isn’t text.")
+  download = tab.downloads()[0]
+  tab.add_file(download.name, "text/plain", download.body)
+  tab.drop_files("Outlines", [download.name])
+  expect tab.is_visible("Found 6 regions.") and tab.value("Title") == "The Woods"
+  expect not tab.is_visible("That file isn’t text.")
+}
