@@ -1,0 +1,54 @@
+// Helps a traced outline to meet the others exactly, which no hand could do alone.
+import ../map/geometry { Edge, Point, Ring }
+
+// The corner that's within reach, or else the point of an edge that is, or else the point itself.
+pub fn snapped(point: Point, rings: [Ring], reach: F64) -> Point {
+  corners = rings.flat_map(ring => ring.corners)
+  on_edges = rings.map(ring => ring.closest_to(point))
+  nearest(corners, point, reach) else nearest(on_edges, point, reach) else point
+}
+
+fn nearest(candidates: [Point], point: Point, reach: F64) -> Point? {
+  best = try candidates.min_by(candidate => candidate.distance(point))
+  if best.distance(point) <= reach { best } else { none }
+}
+
+// If both points are on one ring, the corners that lie between them the shorter way around it.
+pub fn corners_between(from: Point, to: Point, rings: [Ring]) -> List<Point> {
+  var ways = List<List<Point>>()
+  for ring in rings {
+    start = edge_under(from, ring) else continue
+    end = edge_under(to, ring) else continue
+    ways.push(corners_onward(ring, start, end))
+    ways.push(corners_onward(ring, end, start).reversed())
+  }
+
+  shortest = ways.min_by(way => length([from].list() + way + [to])) else return []
+  shortest.filter(corner => corner != from and corner != to)
+}
+
+// A point that was snapped to a slanting edge has been rounded, so it may be just off it.
+fn edge_under(point: Point, ring: Ring) -> Int? {
+  ring.edges().find_where(edge => edge.closest_to(point).distance(point) <= 1.5)
+}
+
+fn corners_onward(ring: Ring, from_edge: Int, to_edge: Int) -> List<Point> {
+  count = ring.corners.size
+  List.filled_by((to_edge - from_edge).floor_mod(count), step => ring.corners[(from_edge + 1 + step) % count])
+}
+
+fn length(path: [Point]) -> F64 {
+  var total = 0.0
+  for index in 1..path.size { total += path[index - 1].distance(path[index]) }
+  total
+}
+
+pub fn crosses_itself(ring: Ring) -> Bool {
+  edges = ring.edges()
+  edges.any(first => edges.any(second => straddles(first, second) and straddles(second, first)))
+}
+
+fn straddles(edge: Edge, line: Edge) -> Bool {
+  (before, after) = (line.offset(edge.from), line.offset(edge.to))
+  before < 0 < after or after < 0 < before
+}
