@@ -4,6 +4,7 @@
 @import "./styles/quiz.css";
 @import "./styles/standing.css";
 @import "./styles/shelf.css";
+@import "./styles/tracer.css";
 
 @palette { color: #1f6a63; gray: warm }
 

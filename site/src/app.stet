@@ -2,11 +2,13 @@ import icons { Icon }
 import site
 import widgets/dialog
 import widgets/tabs
+import widgets/toasts
 import ./state/library
 import ./state/practice
 import ./views/quiz { Quiz }
 import ./views/shelf { Shelf }
 import ./views/study { Study }
+import ./views/tracer { Tracer }
 
 const config = site.Config { base: "./" }
 
@@ -18,10 +20,16 @@ table Screen | label: Str {
   drill      | "Drill"
   study      | "Study"
   maps       | "Maps"
+  trace      | "Trace"
 }
 
 view Page() {
   var screen = Screen.drill
+
+  fn open(id: Str) {
+    library.open(id)
+    @screen = :drill
+  }
 
   <div class="app">
     <header class="masthead">
@@ -43,11 +51,13 @@ view Page() {
           match @screen {
             :drill => <Quiz key={practice.edition} session={session}/>
             :study => <Study key={practice.edition} session={session}/>
-            :maps => <Shelf on.open={@screen = :drill}/>
+            :maps => <Shelf on.open={open(value)} on.trace={@screen = :trace}/>
+            :trace => <Tracer on.finish={open(library.add(value))}/>
           }
         }
       </tabs.Panel>
     </main>
     <dialog.ConfirmDialog/>
+    <toasts.ToastList/>
   </div>
 }

@@ -64,6 +64,15 @@ h1, h2, h3 { font-family: var(--font-heading) }
   &.lookalike { color: var(--shape) }
 }
 
+.one-line {
+  display: flex;
+  flex-direction: row;
+  gap: 0.5rem;
+
+  input { flex: 1; min-width: 0 }
+  button { flex: none }
+}
+
 .titled-shape {
   display: flex;
   align-items: center;

@@ -102,6 +102,10 @@ pub fn Atlas.neighbors(self, region: Int) -> List<Int> {
   found
 }
 
+pub fn Atlas.neighbor_names(self, region: Int) -> List<Text> {
+  @neighbors(region).map(other => @regions[other].name)
+}
+
 pub fn Atlas.likeness(self, first: Int, second: Int) -> Int {
   @shapes[first].footprint.likeness(@shapes[second].footprint)
 }

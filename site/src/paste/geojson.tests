@@ -10,7 +10,7 @@ fn feature(properties: Str, ring: Str = "[0,0],[1,0],[1,1]") -> Text {
 test "the western states have their real neighbors, and none across the Four Corners" {
   atlas = Atlas(fit(read_geojson(american_west)).regions)
   borders = atlas.indexes().map(state => {
-    "{atlas.name(state)}: {atlas.neighbors(state).map(other => atlas.regions[other].name).join(", ")}"
+    "{atlas.name(state)}: {atlas.neighbor_names(state).join(", ")}"
   })
 
   expect borders == [

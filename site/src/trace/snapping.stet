@@ -34,7 +34,10 @@ fn edge_under(point: Point, ring: Ring) -> Int? {
 
 fn corners_onward(ring: Ring, from_edge: Int, to_edge: Int) -> List<Point> {
   count = ring.corners.size
-  List.filled_by((to_edge - from_edge).floor_mod(count), step => ring.corners[(from_edge + 1 + step) % count])
+  List.filled_by(
+    (to_edge - from_edge).floor_mod(count),
+    step => ring.corners[(from_edge + 1 + step) % count],
+  )
 }
 
 fn length(path: [Point]) -> F64 {

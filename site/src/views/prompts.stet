@@ -11,7 +11,7 @@ import ../state/practice
 import ./layers { Silhouette }
 
 pub view Meeting(atlas: Frozen<Atlas>, region: Int) {
-  neighbors = atlas.neighbors(region).map(other => atlas.regions[other].name)
+  neighbors = atlas.neighbor_names(region)
 
   <p class="eyebrow">"A new region"</p>
   <h2>"Meet {atlas.name(region)}"</h2>

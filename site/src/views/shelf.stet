@@ -6,18 +6,13 @@ import widgets/menus { Menu, MenuItem }
 import ../invent/continent { invent_continent }
 import ../map/region { OutlineMap }
 import ../paste/lines { write_lines }
-import ./paste_dialog { PasteDialog }
 import ../state/library
 import ./layers { Thumbnail }
+import ./paste_dialog { PasteDialog }
 
-// `on.open` comes once she has chosen a map to drill.
-pub view Shelf(on.open) {
+// `on.open` gives the id of the map that she has chosen to drill.
+pub view Shelf(on.open: Text, on.trace) {
   var is_pasting = false
-
-  fn open(id: Str) {
-    library.open(id)
-    on.open()
-  }
 
   <div class="shelf">
     <h2>"Start a new map"</h2>
@@ -25,24 +20,27 @@ pub view Shelf(on.open) {
       <Way
         name="Invent a continent"
         icon={icons.sparkles}
-        on.click={open(library.add(invent_continent(Random.below(1 << 32))))}
+        on.click={on.open(library.add(invent_continent(Random.below(1 << 32))))}
       >
         "Sixteen regions that nobody has seen, with lookalikes hidden among them."
       </Way>
       <Way name="Paste outlines" icon={icons.clipboard_paste} on.click={@is_pasting = true}>
         "Bring the countries or provinces that you’re studying, as GeoJSON or as lists of corners."
       </Way>
+      <Way name="Trace your own" icon={icons.pen_tool} on.click={on.trace()}>
+        "Click out the corners of each region, over a picture of your worksheet if you have one."
+      </Way>
     </div>
     <h2>"Your maps"</h2>
     <ul class="map-cards">
       for id in library.ids {
         map = library.map_with(id) else continue
-        <MapCard id={id} map={map} on.open={open(id)}/>
+        <MapCard id={id} map={map} on.open={on.open(id)}/>
       }
     </ul>
   </div>
   if @is_pasting {
-    <PasteDialog on.add={open(library.add(value))} on.close={@is_pasting = false}/>
+    <PasteDialog on.add={on.open(library.add(value))} on.close={@is_pasting = false}/>
   }
 }
 

@@ -1,0 +1,66 @@
+// The map that she's tracing, which outlasts a reload.
+import json { Json }
+import storage
+import extra/undo { History }
+import ../map/geometry { Point }
+import ../map/region { OutlineMap, fewest_regions }
+import ../trace/sketch { Sketch }
+
+const undo_steps = 200
+
+pub data Tracing is Json { title: Text = "", sketch: Sketch = Sketch {} }
+
+var history = History<Sketch>.new(undo_steps)
+live saved = storage.slot("tracing", Tracing {}, on.outside_change: @history.clear())
+
+pub live title = @saved.value.title
+pub live sketch = @saved.value.sketch
+pub live is_under_way = @sketch != Sketch {}
+pub live can_undo = @history.can_undo()
+pub live can_finish = @sketch.regions.size >= fewest_regions and @sketch.clicks.is_empty()
+
+pub fn set_title(typed: Str) { @saved.change(it => it.title = typed) }
+
+pub fn add_click(point: Point) {
+  if @sketch.clicks.last() != point {
+    step_to(Sketch { ..@sketch, clicks: @sketch.clicks + [point] })
+  }
+}
+
+pub fn close_outline(name: Str) {
+  var next = copy @sketch
+  next.close_outline(name)
+  step_to(next)
+}
+
+pub fn rename(index: Int, name: Str) {
+  var next = copy @sketch
+  next.rename(index, name)
+  step_to(next)
+}
+
+pub fn remove(index: Int) {
+  var next = copy @sketch
+  next.regions.remove(index)
+  step_to(next)
+}
+
+pub fn clear() { step_to(Sketch {}) }
+
+pub fn undo() {
+  var earlier = copy @sketch
+  if @history.undo(edit earlier) { @saved.change(it => it.sketch = earlier) }
+}
+
+fn step_to(next: Sketch) {
+  @history.record(@sketch)
+  @saved.change(it => it.sketch = next)
+}
+
+// Hands over the finished map, and leaves a clean sheet.
+pub fn finish() -> OutlineMap {
+  map = OutlineMap(@title, @sketch.regions)
+  @saved.set(Tracing {})
+  @history.clear()
+  map
+}

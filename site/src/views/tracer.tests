@@ -1,0 +1,87 @@
+import json
+import test_tabs { BrowserTab, css, open_tab, role, wait }
+import ../map/samples { woods }
+import ../state/tracing { Tracing }
+import ../trace/sketch { Sketch }
+import ../visitor { click_map, heading }
+
+with test_tabs
+
+fn open_tracer() -> BrowserTab {
+  tab = open_tab("/")
+  tab.resize(1280, 900)
+  tab.click("Maps")
+  tab.click("Trace your own")
+  tab
+}
+
+fn open_traced_woods() -> BrowserTab {
+  tab = open_tracer()
+  tab.store(:local, "tracing", json.encode(Tracing { sketch: Sketch { regions: woods() } }))
+  tab
+}
+
+fn trace(tab: BrowserTab, name: Str, clicks: [(Int, Int)]) {
+  for (x, y) in clicks { click_map(tab, x, y) }
+  tab.type("Region’s name", name)
+  tab.press("enter")
+}
+
+test "sloppy clicks still make neighbors, and a name that's used again makes an island" {
+  set_time_limit(120s)
+  tab = open_tracer()
+  trace(tab, "West", [(1000, 1000), (3000, 1000), (3400, 2000), (3000, 3000), (1000, 3000)])
+  expect tab.is_disabled("Drill this map")
+  trace(tab, "East", [(3050, 960), (6000, 2000), (3060, 3050)])
+  trace(tab, "west", [(7000, 5000), (8000, 5000), (7500, 6000)])
+  expect tab.texts(css(".traced-regions small")) == ["Borders East", "Borders West"]
+  tab.type("Title", "Twoland")
+  tab.click("Drill this map")
+  expect tab.texts(css(".map-title")) == ["Twoland"] and heading(tab) == "Meet West"
+  click_map(tab, 7500, 5300)
+  expect heading(tab) == "Meet East"
+  tab.click("Trace")
+  expect tab.count(css(".traced")) == 0 and tab.is_disabled("Undo")
+}
+
+test "a half-traced outline outlasts a reload, and is closed at its first corner" {
+  set_time_limit(120s)
+  tab = open_traced_woods()
+  trace(tab, "Gum", [(7000, 4000), (8000, 4000)])
+  expect tab.has_text(role(:alert), "at least three corners") and tab.is_disabled("Drill this map")
+  tab.reload()
+  tab.click("Trace")
+  click_map(tab, 8000, 5000)
+  click_map(tab, 7030, 4020)
+  expect tab.is_focused("Region’s name")
+  trace(tab, "Gum", [])
+  expect tab.count(css(".traced")) == 7 and tab.is_enabled("Drill this map")
+}
+
+test "removing, renaming and clearing can all be undone" {
+  tab = open_traced_woods()
+  tab.click("Remove Birch")
+  tab.type("Rename Cedar", "Yew")
+  tab.press("enter")
+  expect tab.texts(css(".traced-regions small"))[0] == "Borders Yew"
+  tab.click("Clear")
+  expect tab.count(css(".traced")) == 0
+  for _ in 0..3 { tab.click("Undo") }
+  expect tab.texts(css(".traced-regions small"))[0] == "Borders Birch and Cedar"
+}
+
+test "a name that's taken is refused" {
+  tab = open_traced_woods()
+  tab.type("Rename Cedar", "ash")
+  tab.press("enter")
+  expect tab.is_visible("Another region has that name.") and tab.value("Rename Cedar") == "Cedar"
+}
+
+test "undo doesn't erase what another tab has done" {
+  first = open_traced_woods()
+  first.click("Remove Birch")
+  second = open_tracer()
+  second.click("Remove Fir")
+  wait(1s)
+  expect first.count(css(".traced")) == 4 and first.is_disabled("Undo")
+}
