@@ -25,7 +25,7 @@ pub fn diagnosis(atlas: Atlas, outcome: Outcome) -> Text? {
       percent = atlas.likeness(region, picked)
       "You chose {other}. Its shape matches {name} by {percent}%, but they share no border."
     }
-    :lost => "You chose {other}, which neither borders {name} nor looks much like it."
+    :lost => "You chose {other}, which neither borders {name} nor closely matches its shape."
   }
 }
 

@@ -5,9 +5,6 @@ import ./geometry { Bounds, Edge, Point }
 import ./region { Region }
 import ./silhouette { Footprint, silhouette_of }
 
-// Two far-apart regions are lookalikes if their shapes overlap by this percentage.
-pub const lookalike_percent = 70
-
 pub data Border { first: Int, second: Int, stretches: List<Edge> }
 
 pub data Shape { silhouette: Region, bounds: Bounds, heart: Point, footprint: Footprint }
@@ -110,6 +107,10 @@ pub fn Atlas.likeness(self, first: Int, second: Int) -> Int {
   @shapes[first].footprint.likeness(@shapes[second].footprint)
 }
 
+fn Atlas.resembles(self, first: Int, second: Int) -> Bool {
+  @shapes[first].footprint.resembles(@shapes[second].footprint)
+}
+
 // How one region stands to another, which is what a wrong answer gives away.
 pub type Relation = same | next_door | lookalike | unrelated
 
@@ -119,7 +120,7 @@ pub fn Atlas.relation(self, region: Int, other: Int) -> Relation {
 
   if region == other { return :same }
   if @neighbors(region).has(other) { return :next_door }
-  if @likeness(region, other) >= lookalike_percent { :lookalike } else { :unrelated }
+  if @resembles(region, other) { :lookalike } else { :unrelated }
 }
 
 // The regions that aren't next door, from the most like this one to the least.
@@ -130,5 +131,5 @@ pub fn Atlas.distant(self, region: Int) -> List<Int> {
 }
 
 pub fn Atlas.lookalikes(self, region: Int) -> List<Int> {
-  @distant(region).filter(other => @likeness(region, other) >= lookalike_percent)
+  @distant(region).filter(other => @resembles(region, other))
 }

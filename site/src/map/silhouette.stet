@@ -1,4 +1,5 @@
 // A region's shape with its place and size left out, and how alike two such shapes are.
+import math
 import ./geometry { Bounds }
 import ./region { Island, Region }
 
@@ -56,6 +57,25 @@ fn center_of_mass(islands: [Island]) -> (F64, F64) {
   }
 
   (x / mass, y / mass)
+}
+
+// Its likeness to a disc of the same area.
+fn Footprint.roundness(self) -> Int {
+  disc_area = body_size * body_size
+  half = F64(grid_size - 1) / 2.0
+  both = F64(@cells.count(cell => {
+    (across, down) = (F64(cell % grid_size) - half, F64(cell / grid_size) - half)
+    math.pi * (across * across + down * down) <= disc_area
+  }))
+
+  (100.0 * both / (F64(@cells.size) + disc_area - both)).to_int_clamped(0, 100)
+}
+
+// Any two blobs overlap well, and any two thin shapes badly. So lookalikes have to be clearly more
+// like each other than they are like a disc.
+pub fn Footprint.resembles(self, other: Footprint) -> Bool {
+  by_chance = (@roundness() + other.roundness()) / 2
+  @likeness(other) >= (by_chance + (100 - by_chance) / 4).clamp(50, 80)
 }
 
 // Of the cells that either shape covers, the percentage that both do.

@@ -1,9 +1,9 @@
 import ./geometry { Ring }
 import ./samples { box, land, ring }
 
-fn likeness(first: Ring, second: Ring) -> Int {
-  Footprint([Island { shore: first }]).likeness(Footprint([Island { shore: second }]))
-}
+fn footprint(shore: Ring) -> Footprint { Footprint([Island { shore }]) }
+
+fn likeness(first: Ring, second: Ring) -> Int { footprint(first).likeness(footprint(second)) }
 
 test "neither place, size nor the order of the corners changes a shape" {
   small = ring([(0, 0), (100, 0), (100, 200), (300, 200), (300, 300), (0, 300)])
@@ -17,6 +17,13 @@ test "likeness is the overlap as a share of the whole" {
 
   // Two such strips cross in 1/4, and cover 7/4.
   expect likeness(box(0, 0, 200, 800), box(0, 0, 800, 200)) == 14
+}
+
+test "thin shapes are lookalikes with less overlap than blobs need" {
+  (strip, thinner) = (footprint(box(0, 0, 200, 1000)), footprint(box(0, 0, 200, 1600)))
+  (square, oblong) = (footprint(box(0, 0, 500, 500)), footprint(box(0, 0, 750, 500)))
+  expect strip.likeness(thinner) <= square.likeness(oblong)
+  expect strip.resembles(thinner) and not square.resembles(oblong) and not strip.resembles(square)
 }
 
 test "a silhouette keeps a nearby island, and leaves out a distant one" {

@@ -84,7 +84,9 @@ test "a region that only touches a corner isn't next door, and water is no answe
   click_map(tab, 7000, 5000)
   expect tab.is_visible("That’s open water. Try again.")
   click_map(tab, 3000, 3000)
-  expect tab.is_visible("You chose Dogwood, which neither borders Ash nor looks much like it.")
+  expect tab.is_visible(
+    "You chose Dogwood, which neither borders Ash nor closely matches its shape."
+  )
   expect tab.is_focused("Next") and not tab.is_visible("That’s open water. Try again.")
   click_map(tab, 1000, 1000)
   wait(5s)
