@@ -88,6 +88,11 @@ pub fn Session.proceed(edit self) {
   @pose()
 }
 
+// An answer that she has looked up isn't recalled, so the open question becomes practice.
+pub fn Session.peek(edit self) {
+  if edit @stage is :asking(question) { question.is_practice = true }
+}
+
 pub fn Session.leave_drill(edit self) {
   if @drill is none { return }
   @drill = none

@@ -39,6 +39,10 @@ pub fn proceed() {
   save()
 }
 
+pub fn peek() {
+  if edit @current is some(session) { session.peek() }
+}
+
 pub fn leave_drill() {
   if edit @current is some(session) { session.leave_drill() }
 }

@@ -66,7 +66,11 @@ pub view Quiz(session: Session) {
     </div>
     <section class="panel prompt" aria-live="polite">
       if session.question() is some(question) {
-        if session.drill is some(drill) { <DrillBanner drill={drill} question={question}/> }
+        if session.drill is some(drill) {
+          <DrillBanner drill={drill} question={question}/>
+        } else if question.is_practice {
+          <p class="muted">"You’ve just seen the names, so this one is practice."</p>
+        }
         <ClueBadges given={question.clue} lean={session.card(question.region).lean()}/>
       }
       match session.stage {

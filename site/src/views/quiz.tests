@@ -106,6 +106,17 @@ test "a region under the fog is named from its neighbors" {
   expect heading(tab) == "Yes, Ash"
 }
 
+test "an answer that she looks up earns nothing" {
+  (has_peeked, names_known) = each((false, "1"), (true, "0"))
+  tab = open_woods(ash_after(2))
+  tab.click(if has_peeked { "Study" } else { "Maps" })
+  tab.click("Drill")
+  expect tab.is_visible("You’ve just seen the names, so this one is practice.") == has_peeked
+  tab.type("Its name", "Ash")
+  tab.click("Check")
+  expect tab.texts(css(".totals dd")) == ["0 of 6", names_known, "0"]
+}
+
 test "a lone silhouette is shown with no map" {
   tab = open_woods(ash_after(2))
   expect tab.attribute(css(".lone path"), "d") == "M500 500L2500 500L2500 2500L500 2500Z"

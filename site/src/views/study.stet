@@ -3,6 +3,7 @@ import extra/zoomable { Zoom }
 import ../learn/session { Session }
 import ../map/atlas { Atlas }
 import ../map/region { clicked }
+import ../state/practice
 import ./layers { Borders, Highlight, Labels, Land, Silhouette, roomy_regions }
 import ./sheet { Sheet, reach, zoom_on }
 import ./region_table { RegionTable }
@@ -13,6 +14,8 @@ pub view Study(session: Session) {
   var chosen: Int? = none
   live atlas = session.atlas
   live roomy = roomy_regions(@atlas, @zoom.scale)
+
+  task own_up { practice.peek() }
 
   fn go_to(region: Int) {
     @chosen = region
