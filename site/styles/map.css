@@ -13,6 +13,9 @@
 
 @media (width < 36rem) {
   .sheet { --boost: 1.7 }
+
+  /* The zoom buttons get a strip of their own, or they would cover whole regions. */
+  .sheet > div { padding-bottom: 2.25rem }
 }
 
 #map {
@@ -51,7 +54,7 @@
   transition: opacity 0.5s;
 
   &.drawn { opacity: 0.8 }
-  &.faint { opacity: 0.4; stroke-dasharray: var(--hair) calc(var(--hair) * 6) }
+  &.faint { opacity: 0.55; stroke-dasharray: var(--hair) calc(var(--hair) * 6) }
   &.erased { opacity: 0 }
 }
 
@@ -59,7 +62,7 @@
   stroke-width: calc(var(--hair) * 2);
 
   &.chosen { fill: #f6c64f; stroke: #6d4c06 }
-  &.right { fill: #74d39b; stroke: #14532f }
+  &.right { fill: #8cf0b4; stroke: #14532f; stroke-width: calc(var(--hair) * 3.5) }
   &.wrong { fill: #f0917f; stroke: #8c2417 }
   &.neighbor { fill: #f7d9ab; stroke: #9c5a08 }
   &.lookalike { fill: #d3bff0; stroke: #6f47a8 }

@@ -28,6 +28,7 @@
   figure .silhouette { width: 6rem; height: 6rem; fill: currentColor }
   figcaption { font-weight: 600; text-align: center; color: inherit }
   .right { color: var(--right) }
+  .missed { color: light-dark(#96690a, #f6c64f) }
   .wrong { color: var(--wrong) }
 }
 
@@ -84,6 +85,17 @@
 }
 
 .detail { font-size: 1rem }
+.prompt > button { margin-top: auto; order: 1 }
+
+.scores {
+  display: flex;
+  justify-content: space-evenly;
+
+  p { display: flex; align-items: center; gap: 0.35rem }
+}
+
+.pip { width: 0.8rem; height: 0.8rem; border: 2px solid var(--right); border-radius: 50% }
+.pip.earned { background: var(--right) }
 
 .news {
   padding: 0.6rem 0.8rem;

@@ -39,7 +39,7 @@
 .scales g { transition: rotate 0.7s cubic-bezier(0.3, 1.8, 0.5, 1) }
 .habit { text-align: center }
 
-.regions { margin-top: 1rem }
+.regions { margin-top: 1rem; --background: var(--panel) }
 
 .swatch::before {
   content: "";

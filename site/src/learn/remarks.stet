@@ -50,7 +50,12 @@ pub table instruction(task: Task, clue: Clue) -> Str {
   :find     | :neighbors => "Its borders are erased. Go by the names, and click where it lies."
   :place    | _          => "Drag the shape to where it belongs."
   :identify | :shape     => "Here it is alone, with north at the top."
-  :identify | :neighbors => "It’s under the fog. Go by what’s around it."
+  :identify | :neighbors => "It’s under the fog."
+}
+
+pub fn surroundings(atlas: Atlas, region: Int) -> Text {
+  names = atlas.neighbor_names(region)
+  if names.is_empty() { "It borders no other region." } else { "It borders {listed(names)}." }
 }
 
 pub fn listed(names: [Text]) -> Text {

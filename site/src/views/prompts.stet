@@ -1,5 +1,6 @@
 // The card beside the map, at each stage of a session.
 import icons { Icon }
+import ../learn/card { name_goal, position_goal }
 import ../learn/question { Question }
 import ../learn/remarks
 import ../learn/session { Outcome }
@@ -11,18 +12,10 @@ import ../state/practice
 import ./layers { Silhouette }
 
 pub view Meeting(atlas: Frozen<Atlas>, region: Int) {
-  neighbors = atlas.neighbor_names(region)
-
   <p class="eyebrow">"A new region"</p>
   <h2>"Meet {atlas.name(region)}"</h2>
   <div class="tray"><Silhouette atlas={atlas} region={region}/></div>
-  <p class="detail">
-    if neighbors.is_empty() {
-      "It borders no other region."
-    } else {
-      "It borders {remarks.listed(neighbors)}."
-    }
-  </p>
+  <p class="detail">{remarks.surroundings(atlas, region)}</p>
   <p class="muted">
     "Notice its shape and its neighbors. Each question gives you just one of them, and if you lean on one, you’ll lose it."
   </p>
@@ -41,6 +34,9 @@ pub view Asking(atlas: Frozen<Atlas>, question: Question, edit aim: Point?, on.p
   </h2>
   <p class="detail">{remarks.instruction(question.task, question.clue)}</p>
   if question.task == :identify {
+    if question.clue == :neighbors {
+      <p class="detail">{remarks.surroundings(atlas, question.region)}</p>
+    }
     <NameForm atlas={atlas}/>
   } else if question.task == :place {
     <PieceInTray atlas={atlas} region={question.region} aim={edit @aim} on.place={on.place(value)}/>
@@ -48,7 +44,7 @@ pub view Asking(atlas: Frozen<Atlas>, question: Question, edit aim: Point?, on.p
     <div class="tray"><Silhouette atlas={atlas} region={question.region}/></div>
   }
 
-  <button class="ghost" on.click={practice.answer(none)}>"I don’t know"</button>
+  <button on.click={practice.answer(none)}>"I don’t know"</button>
 }
 
 view NameForm(atlas: Frozen<Atlas>) {
@@ -93,18 +89,35 @@ pub view Feedback(atlas: Frozen<Atlas>, outcome: Outcome) {
 
   <h2 class="verdict {outcome.verdict.name}">{remarks.headline(atlas, outcome)}</h2>
   <div class="tray">
-    <Specimen class="right" atlas={atlas} region={outcome.question.region}/>
+    <Specimen
+      class={if outcome.verdict == :right { "right" } else { "missed" }}
+      atlas={atlas}
+      region={outcome.question.region}
+    />
     if outcome.verdict != :right and outcome.picked is some(picked) {
       <Specimen class="wrong" atlas={atlas} region={picked}/>
     }
   </div>
   if remarks.diagnosis(atlas, outcome) is some(diagnosis) { <p class="detail">{diagnosis}</p> }
+  if outcome.verdict == :right {
+    <div class="scores">
+      <Score label="Name" score={outcome.after.name_score} goal={name_goal}/>
+      <Score label="Position" score={outcome.after.position_score} goal={position_goal}/>
+    </div>
+  }
   if @news is some(news) { <p class="news">{news}</p> }
   if outcome.new_drill is some(drill) {
     <Onward label="Drill this {drill.kind.name}"/>
   } else if not @is_routine {
     <Onward label="Next"/>
   }
+}
+
+view Score(label: Str, score: Int, goal: Int) {
+  <p role="img" aria-label="{label}: {score} of {goal}">
+    {label}
+    for step in 0..goal { <span class="pip" class.earned={step < score}></span> }
+  </p>
 }
 
 view Specimen(atlas: Frozen<Atlas>, region: Int, ...figure) {

@@ -57,7 +57,7 @@ test "a click on a lookalike takes the shape away" {
   click_map(tab, 7000, 1000)
   expect tab.is_visible("You chose Elm. Its shape matches Ash by 100%, but they share no border.")
   expect tab.is_visible("You seem to know Ash by its shape, so that clue goes away for now.")
-  expect tab.attribute(css(".highlight.right"), "d") == "M500 500L2500 500L2500 2500L500 2500Z"
+  expect tab.attribute(css(".highlight.chosen"), "d") == "M500 500L2500 500L2500 2500L500 2500Z"
   tab.click("Drill this pair")
   expect heading(tab) == "Find Elm" and labels(tab) == ["Birch", "Cedar"]
   expect inks(tab) == [2, 0, 3] and tab.count(css(".silhouette")) == 0
@@ -97,13 +97,16 @@ test "a region under the fog is named from its neighbors" {
   tab = open_woods(ash_after(1))
   expect labels(tab) == ["Birch", "Cedar"] and inks(tab) == [0, 3, 2]
   expect tab.count(css(".fog")) == 1 and tab.count(css(".silhouette")) == 0
+  expect tab.is_visible("It borders Birch and Cedar.")
   expect tab.is_focused("Its name") and tab.is_disabled("Check")
   tab.type("Its name", "Oak")
   tab.press("enter")
   expect tab.has_text(role(:alert), "No region here has that name.")
   tab.type("Its name", " ash")
   tab.press("enter")
-  expect heading(tab) == "Yes, Ash"
+  expect heading(tab) == "Yes, Ash" and tab.count(css(".pip.earned")) == 2
+  expect tab.is_visible(role(:img, "Name: 1 of 2"))
+    and tab.is_visible(role(:img, "Position: 1 of 3"))
 }
 
 test "an answer that she looks up earns nothing" {

@@ -55,7 +55,11 @@ view Answer(atlas: Frozen<Atlas>, outcome: Outcome) {
   if @mistaken is some(picked) {
     <Highlight atlas={atlas} region={picked} tint={:wrong}/>
   }
-  <Highlight atlas={atlas} region={@region} tint={:right}/>
+  <Highlight
+    atlas={atlas}
+    region={@region}
+    tint={if outcome.verdict == :right { :right } else { :chosen }}
+  />
   if @mistaken is some(picked) { <Labels atlas={atlas} regions={[picked]}/> }
   <Labels atlas={atlas} regions={@others + [@region]}/>
 }

@@ -1,0 +1,21 @@
+import test_tabs { css, open_tab }
+import ./visitor { ash_after, open_woods }
+
+with test_tabs
+
+test "every screen fits a phone" {
+  set_time_limit(120s)
+  tab = open_tab("/")
+  tab.resize(360, 740)
+  for screen in ["Study", "Maps", "Trace", "Drill"] {
+    tab.click(screen)
+    expect not tab.overflows_horizontally(css("html"))
+  }
+}
+
+test "nothing that she does at random breaks the page" {
+  set_time_limit(120s)
+  tab = open_woods(ash_after(each(0, 1, 4)))
+  tab.run_random_steps(60)
+  expect tab.count(css("h1")) == 1
+}
