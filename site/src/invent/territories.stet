@@ -97,14 +97,15 @@ fn spread(edit territories: List<List<Hex>>, edit free: Set<Hex>, edit rng: Rng)
   }
 }
 
-fn add_islets(edit territories: List<List<Hex>>, take land: List<Hex>, edit rng: Rng) {
+fn add_islets(edit territories: List<List<Hex>>, land: [Hex], edit rng: Rng) {
+  var shallows = all_cells().filter(cell => is_on_sheet(cell) and not land.has(cell))
+  shallows.retain(cell => 1.9 < distance_to(land, cell) < 3.1)
   for _ in 0..islet_count {
-    shallows = all_cells().filter(cell => is_on_sheet(cell) and 1.9 < distance_to(land, cell) < 3.1)
     peak = rng.choice(shallows) else return
     slopes = peak.neighbors().filter(cell => shallows.has(cell))
     islet = [peak].list() + rng.sample(slopes, 2)
     owner = territories.find_min_by(cells => distance_to(cells, peak)) else return
     territories[owner].extend(islet)
-    land.extend(islet)
+    shallows.retain(cell => distance_to(islet, cell) > 1.9)
   }
 }

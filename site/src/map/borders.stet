@@ -8,6 +8,9 @@ pub const slack = 6
 // Slack can turn a shared corner into a tiny stretch, so an inexact border has to be this long.
 const shortest_inexact_border = 40.0
 
+// A real outline has thousands of edges, so distant ones are passed over this many at a time.
+const run_size = 64
+
 data Stretch { edge: Edge, is_exact: Bool }
 
 // Whether the point is between the edge's ends, and no more than the slack to one side of it.
@@ -56,16 +59,21 @@ pub fn shared_border(ours: [Edge], theirs: [Edge]) -> List<Edge> {
   }
 
   var stretches = List<Edge>(), is_exact = false
-  their_bounds = theirs.map(edge => edge.bounds())
-  reach = Bounds.around(theirs.map(edge => edge.from))
+  runs = List.filled_by(theirs.size.ceil_div(run_size), run => {
+    Bounds.around(theirs[run * run_size..].first_items(run_size)
+      .flat_map(edge => [edge.from, edge.to]))
+  })
+
   for our_edge in ours {
     our_bounds = our_edge.bounds()
-    if not our_bounds.is_near(reach, slack) { continue }
-    for index, their_edge in theirs {
-      if not our_bounds.is_near(their_bounds[index], slack) { continue }
-      stretch = overlap(our_edge, their_edge) else continue
-      stretches.push(stretch.edge)
-      if stretch.is_exact { is_exact = true }
+    for run, bounds in runs {
+      if not our_bounds.is_near(bounds, slack) { continue }
+      for index in run * run_size..min((run + 1) * run_size, theirs.size) {
+        if not our_bounds.is_near(theirs[index].bounds(), slack) { continue }
+        stretch = overlap(our_edge, theirs[index]) else continue
+        stretches.push(stretch.edge)
+        if stretch.is_exact { is_exact = true }
+      }
     }
   }
 

@@ -45,3 +45,9 @@ test "outlines that nearly agree share a border, though they have no corner in c
   slope = ring([(0, 0), (1000, 333), (0, 333)])
   expect border_length(slope, ring([(300, 100), (700, 233), (700, 0)])).round() == 422.0
 }
+
+test "none of a border is lost where it has hundreds of edges" {
+  stairs = List.filled_by(501, step => ((step + 1) / 2 * 10, 100 + step / 2 * 10))
+  expect border_length(ring(stairs + [(0, 4000)]), ring(stairs + [(4000, 2600), (4000, 0), (0, 0)]))
+    == 5000.0
+}

@@ -23,6 +23,18 @@ fn ring_path(ring: Ring, is_clockwise: Bool) -> Text {
   line_path(if is_backward { ring.corners.reversed() } else { ring.corners }) + "Z"
 }
 
+// A rough outline, which is far quicker to paint with a wide brush.
+pub fn rough_path(region: Region) -> Text {
+  var path = ""
+  for ring in region.rings() {
+    var kept = copy ring.corners
+    kept.dedup_by(corner => (corner.x / 80, corner.y / 80))
+    path.add(line_path(kept) + "Z")
+  }
+
+  path
+}
+
 // Edges that follow each other are joined, so that a dashed line keeps its rhythm.
 pub fn edges_path(edges: [Edge]) -> Text {
   var path = ""

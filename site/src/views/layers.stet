@@ -1,7 +1,7 @@
 // The things that are drawn on a sheet, from the bottom up.
 import ../learn/question { Ink }
 import ../map/atlas { Atlas }
-import ../map/paths { edges_path, region_path }
+import ../map/paths { edges_path, region_path, rough_path }
 import ../map/geometry { sheet_height, sheet_width }
 import ../map/region { Region }
 
@@ -9,12 +9,12 @@ import ../map/region { Region }
 // border.
 pub view Land(atlas: Frozen<Atlas>, shades: List<Int>? = none) {
   live paths = atlas.regions.map(region_path)
-  live all_land = @paths.join("")
+  live rough = atlas.regions.map(rough_path).join("")
 
   // These outline every region, but the land then covers all except the coast.
-  <path class="shallows" d={@all_land}/>
-  <path class="surf" d={@all_land}/>
-  <path class="coast" d={@all_land}/>
+  <path class="shallows" d={@rough}/>
+  <path class="surf" d={@rough}/>
+  for region, path in @paths key region { <path class="coast" d={path}/> }
   for region, path in @paths key region {
     <path class="region shade-{shades?.get(region) else 0}" d={path}/>
   }
