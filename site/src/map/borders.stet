@@ -5,7 +5,9 @@ import ./geometry { Bounds, Edge, Point }
 // many units apart and still run together. That's under a pixel while the whole map shows.
 pub const slack = 6
 
-// Slack can turn a shared corner into a tiny stretch, so an inexact border has to be this long.
+// Rounding to the sheet's units can smear a shared corner into a tiny stretch, and slack can smear
+// it further. So a border has to be this long.
+const shortest_exact_border = 12.0
 const shortest_inexact_border = 40.0
 
 // A real outline has thousands of edges, so distant ones are passed over this many at a time.
@@ -58,12 +60,8 @@ pub fn shared_border(ours: [Edge], theirs: [Edge]) -> List<Edge> {
     is_on_outline(stretch, ours) and is_on_outline(stretch, theirs)
   }
 
-  var stretches = List<Edge>(), is_exact = false
-  runs = List.filled_by(theirs.size.ceil_div(run_size), run => {
-    Bounds.around(theirs[run * run_size..].first_items(run_size)
-      .flat_map(edge => [edge.from, edge.to]))
-  })
-
+  var stretches = List<Edge>(), exact_length = 0.0
+  runs = bounds_of_runs(theirs)
   for our_edge in ours {
     our_bounds = our_edge.bounds()
     for run, bounds in runs {
@@ -72,11 +70,19 @@ pub fn shared_border(ours: [Edge], theirs: [Edge]) -> List<Edge> {
         if not our_bounds.is_near(theirs[index].bounds(), slack) { continue }
         stretch = overlap(our_edge, theirs[index]) else continue
         stretches.push(stretch.edge)
-        if stretch.is_exact { is_exact = true }
+        if stretch.is_exact { exact_length += stretch.edge.length() }
       }
     }
   }
 
-  is_border = is_exact or stretches.sum(edge => edge.length()) >= shortest_inexact_border
+  // A speck of a region can't have a border of the usual length.
+  enough = min(shortest_exact_border, min(length(ours), length(theirs)) / 4.0)
+  is_border = exact_length >= enough or length(stretches) >= shortest_inexact_border
   if is_border { stretches } else { [] }
+}
+
+fn length(edges: [Edge]) -> F64 { edges.sum(edge => edge.length()) }
+
+fn bounds_of_runs(edges: [Edge]) -> List<Bounds> {
+  edges.chunks(run_size).map(run => Bounds.around(run.flat_map(edge => [edge.from, edge.to])))
 }

@@ -36,8 +36,16 @@ test "nor are two shores of a strait" {
   expect border_length(box(0, 0, 500, 500), box(507, 0, 500, 500)) == 0.0
 }
 
-test "an exact border counts, however short it is" {
-  expect border_length(box(0, 0, 500, 500), box(500, 499, 500, 500)) == 1.0
+test "an exact border counts once it's longer than rounding could have made it" {
+  expect border_length(box(0, 0, 500, 500), box(500, 489, 500, 500)) == 0.0
+  expect border_length(box(0, 0, 500, 500), box(500, 488, 500, 500)) == 12.0
+}
+
+test "a speck of a region still borders what's beside it" {
+  expect border_length(box(0, 0, 500, 500), box(500, 100, 7, 10)) == 10.0
+
+  // This one is narrower than the slack, so its far side runs along the border too.
+  expect border_length(box(0, 0, 500, 500), box(500, 100, 3, 3)) == 6.0
 }
 
 test "outlines that nearly agree share a border, though they have no corner in common" {
