@@ -3,15 +3,15 @@ import json
 import test_tabs { BrowserTab, css, open_tab, wait }
 import ./learn/card { Attempt, Skill }
 import ./learn/progress { Progress }
-import ./map/region { OutlineMap }
+import ./map/region { OutlineMap, Region }
 import ./map/samples { woods }
 
-pub fn open_woods(progress: Progress = Progress()) -> BrowserTab {
+pub fn open_woods(progress: Progress = Progress(), more: List<Region> = []) -> BrowserTab {
   tab = open_tab("/")
   tab.resize(1280, 900)
   tab.store_file(
     "maps/woods",
-    json.encode(OutlineMap { title: "The Woods", regions: woods() }).bytes,
+    json.encode(OutlineMap { title: "The Woods", regions: woods() + more }).bytes,
   )
   tab.store_file("progress/woods", json.encode(progress).bytes)
   tab.store(:local, "last-opened", `"woods"`)

@@ -48,6 +48,8 @@
   transition: fill 0.5s, stroke 0.5s;
 }
 
+.hairline { fill: none; stroke: #3d342360; stroke-width: calc(var(--hair) * 0.8) }
+
 .border {
   stroke: var(--ink);
   stroke-width: calc(var(--hair) * 1.2);

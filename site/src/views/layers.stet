@@ -23,7 +23,12 @@ pub view Land(atlas: Frozen<Atlas>, shades: List<Int>? = none) {
 // `inks` has an ink for each of the atlas's borders. With none, they're all drawn.
 pub view Borders(atlas: Frozen<Atlas>, inks: List<Ink>? = none) {
   live paths = atlas.borders.map(border => edges_path(border.stretches))
+  live outlines = atlas.regions.map(region_path)
 
+  // Outlines that overlap share no border, and would look like one region without these.
+  if inks?.all(ink => ink == :drawn) else true {
+    for region, path in @outlines key region { <path class="hairline" d={path}/> }
+  }
   for border, path in @paths key border {
     ink = inks?.get(border) else Ink.drawn
     <path class="border {ink.name}" d={path}/>

@@ -1,5 +1,6 @@
 import test_tabs { BrowserTab, css, open_tab, role, wait }
 import ../learn/progress { Progress }
+import ../map/samples { box, land }
 import ../visitor { answer_well, ash_after, click_map, heading, labels, open_woods }
 
 with test_tabs
@@ -39,6 +40,7 @@ test "a click next door takes the neighbors away" {
       stakes = if round == 2 { "This one counts." } else { "Just practice." }
       expect tab.is_visible("Round {round + 1} of 3. {stakes}")
       expect inks(tab) == expected and labels(tab) == []
+      expect tab.count(css(".hairline")) == if round == 0 { 6 } else { 0 }
       expect tab.count(css(".prompt .silhouette")) == 1
       match heading(tab).cut(' ').1 else "" {
         "Ash" => click_map(tab, 1000, 1000)
@@ -60,7 +62,7 @@ test "a click on a lookalike takes the shape away" {
   expect tab.attribute(css(".highlight.chosen"), "d") == "M500 500L2500 500L2500 2500L500 2500Z"
   tab.click("Drill this pair")
   expect heading(tab) == "Find Elm" and labels(tab) == ["Birch", "Cedar"]
-  expect inks(tab) == [2, 0, 3] and tab.count(css(".silhouette")) == 0
+  expect inks(tab) == [2, 0, 3] and tab.count(css(".silhouette, .hairline")) == 0
   expect tab.texts(css(".clue")) == ["Clue: neighbors"]
   click_map(tab, 7000, 1000)
   wait(1s)
@@ -149,6 +151,18 @@ test "the last answer finishes the map, which is still finished after a reload" 
   expect heading(tab) == "You know it by heart" and tab.count(css(".region.shade-5")) == 6
   tab.click("Keep reviewing")
   expect tab.is_visible("I don’t know")
+}
+
+test "the view closes in on a speck only once that gives nothing away" {
+  var progress = Progress()
+  for name in ["Gum", "Ash", "Birch"] { progress.see(name) }
+  tab = open_woods(progress, more: [land("Gum", [box(0, 0, 140, 140)])])
+  frame = tab.bounding_box(css(".sheet"))
+  expect tab.bounding_box(css("#map")).width.is_near(frame.width, 1.0)
+  tab.click("I don’t know")
+  wait(1s)
+  drawn = tab.bounding_box(css("#map"))
+  expect drawn.width.is_near(10.0 * frame.width, 1.0) and drawn.x.is_near(frame.x, 1.0)
 }
 
 test "a double click doesn't skip the next region" {

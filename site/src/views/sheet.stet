@@ -8,12 +8,15 @@ pub fn reach(zoom: Zoom) -> F64 { 130.0 / zoom.scale }
 
 // A view that's close enough to make out something of this size.
 pub fn zoom_on(bounds: Bounds) -> Zoom {
-  scale = min(900.0 / F64(bounds.span()), 12.0)
+  scale = min(1400.0 / F64(bounds.span()), 12.0)
   if scale < 1.5 { Zoom() } else { centered(scale, bounds.middle()) }
 }
 
+// The view stops at the sheet's edges.
 fn centered(scale: F64, middle: Point) -> Zoom {
-  Zoom(scale, F64(middle.x) / F64(sheet_width), F64(middle.y) / F64(sheet_height))
+  margin = min(0.5 / scale, 0.5)
+  (x, y) = (F64(middle.x) / F64(sheet_width), F64(middle.y) / F64(sheet_height))
+  Zoom(scale, x.clamp(margin, 1.0 - margin), y.clamp(margin, 1.0 - margin))
 }
 
 // The point of the sheet that's under the pointer, or none if that's outside the frame.
