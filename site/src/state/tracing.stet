@@ -8,6 +8,9 @@ import ../trace/sketch { Sketch }
 
 const undo_steps = 200
 
+// The whole tracing is saved after each click, which would be too slow with many more.
+const most_corners_to_copy = 10_000
+
 pub data Tracing is Json { title: Text = "", sketch: Sketch = Sketch {} }
 
 var history = History<Sketch>.new(undo_steps)
@@ -55,6 +58,15 @@ pub fn undo() {
 fn step_to(next: Sketch) {
   @history.record(@sketch)
   @saved.change(it => it.sketch = next)
+}
+
+pub fn can_copy(map: OutlineMap) -> Bool {
+  map.regions.sum(region => region.rings().sum(ring => ring.corners.size)) <= most_corners_to_copy
+}
+
+pub fn start_from(map: OutlineMap) {
+  step_to(Sketch { regions: map.regions })
+  set_title("{map.title}, revised")
 }
 
 // Hands over the finished map, and leaves a clean sheet.

@@ -7,6 +7,7 @@ import ../invent/continent { invent_continent }
 import ../map/region { OutlineMap }
 import ../paste/lines { write_lines }
 import ../state/library
+import ../state/tracing
 import ./layers { Thumbnail }
 import ./paste_dialog { PasteDialog }
 
@@ -35,7 +36,7 @@ pub view Shelf(on.open: Text, on.trace) {
     <ul class="map-cards">
       for id in library.ids {
         map = library.map_with(id) else continue
-        <MapCard id={id} map={map} on.open={on.open(id)}/>
+        <MapCard id={id} map={map} on.open={on.open(id)} on.trace={on.trace()}/>
       }
     </ul>
   </div>
@@ -52,9 +53,22 @@ view Way(name: Str, icon: icons.Drawing, children: view(), ...button) {
   </button>
 }
 
-view MapCard(id: Str, map: OutlineMap, on.open) {
+view MapCard(id: Str, map: OutlineMap, on.open, on.trace) {
   live progress = library.progress_with(id)
   live cards = map.regions.map(region => @progress.card(region.name))
+
+  action revise() {
+    skip if running
+
+    if tracing.is_under_way {
+      if not await dialog.confirm("Replace the map that you’re tracing?", accept: "Replace it") {
+        return
+      }
+    }
+
+    tracing.start_from(map)
+    await on.trace()
+  }
 
   <li class="panel map-card" aria-current={if id == library.open_id { "true" }}>
     <button class="plain" aria-label="Open {map.title}" on.click={on.open()}>
@@ -67,6 +81,7 @@ view MapCard(id: Str, map: OutlineMap, on.open) {
       </div>
       <Menu class="ghost icon" aria-label="More for {map.title}">
         view label() { <Icon name={icons.ellipsis}/> }
+        if tracing.can_copy(map) { <MenuItem on.click={revise()}>"Revise a copy"</MenuItem> }
         <MenuItem on.click={Files.download(File([write_lines(map.regions)], "{map.title}.txt"))}>
           "Download the outlines"
         </MenuItem>

@@ -77,6 +77,16 @@ test "a name that's taken is refused" {
   expect tab.is_visible("Another region has that name.") and tab.value("Rename Cedar") == "Cedar"
 }
 
+test "a map can be revised, but not over an unfinished tracing without a yes" {
+  tab = open_traced_woods()
+  (answer, regions) = each(("Cancel", 6), ("Replace it", 16))
+  for step in ["Maps", css(".map-card header button"), "Revise a copy", answer, "Trace"] {
+    tab.click(step)
+  }
+
+  expect tab.count(css(".traced")) == regions
+}
+
 test "undo doesn't erase what another tab has done" {
   first = open_traced_woods()
   first.click("Remove Birch")
