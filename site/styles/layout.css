@@ -52,7 +52,7 @@ h1, h2, h3 { font-family: var(--font-heading) }
   h2 { font-size: 1.9rem; line-height: 1.1; overflow-wrap: anywhere }
 }
 
-.prompt { grid-area: prompt }
+.prompt { grid-area: prompt; outline: none }
 
 .eyebrow {
   color: var(--muted-foreground);

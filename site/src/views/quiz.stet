@@ -64,7 +64,7 @@ pub view Quiz(session: Session) {
         </div>
       }
     </div>
-    <section class="panel prompt" aria-live="polite">
+    <section class="panel prompt" aria-live="polite" tabindex="-1">
       if session.question() is some(question) {
         if session.drill is some(drill) {
           <DrillBanner drill={drill} question={question}/>

@@ -149,6 +149,7 @@ test "the last answer finishes the map, which is still finished after a reload" 
   expect heading(tab) == "You know it by heart"
   tab.reload()
   expect heading(tab) == "You know it by heart" and tab.count(css(".region.shade-5")) == 6
+  expect labels(tab) == ["Ash", "Birch", "Cedar", "Dogwood", "Elm", "Fir"]
   tab.click("Keep reviewing")
   expect tab.is_visible("I don’t know")
 }

@@ -2,7 +2,7 @@
 import ../learn/question { Question }
 import ../learn/session { Outcome, Session }
 import ../map/atlas { Atlas, Shape }
-import ./layers { Borders, Highlight, Labels, Land }
+import ./layers { Borders, Highlight, Labels, Land, roomy_regions }
 
 pub view QuizMap(session: Session) {
   live atlas = session.atlas
@@ -19,7 +19,7 @@ pub view QuizMap(session: Session) {
     }
     :asking(question) => <Hints atlas={@atlas} question={question}/>
     :answered(outcome) => <Answer atlas={@atlas} outcome={outcome}/>
-    :finished => {}
+    :finished => <Labels atlas={@atlas} regions={roomy_regions(@atlas, 1.0)}/>
   }
 }
 
