@@ -21,3 +21,20 @@ test "rounding a map of 96,000 corners neither loses a border nor makes one from
   expect atlas.borders.size == 19 * 12 + 20 * 11
   expect atlas.borders.all(border => border.second - border.first is 1 | 12)
 }
+
+test "even tangled, overlapping scribbles make an atlas that agrees with itself" (
+  scribbles: List<List<(u8, u8)>>,
+) {
+  set_time_limit(120s)
+  outlines = List.filled_by(min(scribbles.size, 6), index => Outline {
+    name: "Region {index % 4}",
+    rings: [scribbles[index].map(((x, y)) => Position { x: F64(x), y: F64(y) })],
+  })
+
+  atlas = Atlas(fit(outlines).regions)
+  for first in atlas.indexes() {
+    for second in atlas.indexes() {
+      expect atlas.relation(first, second) == atlas.relation(second, first)
+    }
+  }
+}
