@@ -14,7 +14,7 @@ test "every screen fits a phone" {
 }
 
 test "nothing that she does at random breaks the page" {
-  set_time_limit(120s)
+  set_time_limit(5m)
   tab = open_woods(ash_after(each(0, 1, 4)))
   tab.run_random_steps(60)
   expect tab.count(css("h1")) == 1

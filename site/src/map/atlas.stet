@@ -83,6 +83,8 @@ pub fn Atlas.indexes(self) -> List<Int> { List.filled_by(@regions.size, index =>
 pub fn Atlas.name(self, region: Int) -> Str { @regions[region].name }
 
 pub fn Atlas.neighbors(self, region: Int) -> List<Int> {
+  claim every other in result { 0 <= region < @regions.size and 0 <= other < @regions.size }
+
   // Regions count as neighbors only when they share a stretch of border.
   claim every other in result {
     other != region and any border in @borders {
@@ -90,13 +92,8 @@ pub fn Atlas.neighbors(self, region: Int) -> List<Int> {
     }
   }
 
-  var found = List<Int>()
-  for border in @borders {
-    if border.first == region { found.push(border.second) }
-    if border.second == region { found.push(border.first) }
-  }
-
-  found
+  ours = @borders.filter(border => border.first == region or border.second == region)
+  ours.map(border => if border.first == region { border.second } else { border.first })
 }
 
 pub fn Atlas.neighbor_names(self, region: Int) -> List<Text> {
