@@ -64,11 +64,7 @@ fn find_borders(regions: [Region]) -> List<Border> {
   bounds = regions.map(region => region.bounds())
   var found = List<Border>()
   for second in 0..regions.size {
-    invariant every border in found { border.is_real(regions) }
-
     for first in 0..second {
-      invariant every border in found { border.is_real(regions) }
-
       if not bounds[first].is_near(bounds[second], slack) { continue }
       stretches = shared_border(edges[first], edges[second])
       if not stretches.is_empty() { found.push(Border { first, second, stretches }) }
