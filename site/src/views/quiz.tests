@@ -100,6 +100,11 @@ test "a region under the fog is named from its neighbors" {
   expect labels(tab) == ["Birch", "Cedar"] and inks(tab) == [0, 3, 2]
   expect tab.count(css(".fog")) == 1 and tab.count(css(".silhouette")) == 0
   expect tab.is_visible("It borders Birch and Cedar.")
+  expect ["cx", "cy", "r"].all(name => tab.attribute(css(".fog"), name) == "1500")
+  for side in ["M2500 500L2500 2500", "M2500 2500L500 2500"] {
+    expect tab.count(css(".border.erased[d='{side}']")) == 1
+  }
+
   expect tab.is_focused("Its name") and tab.is_disabled("Check")
   tab.type("Its name", "Oak")
   tab.press("enter")
@@ -136,6 +141,13 @@ test "shading would show erased borders, so it waits for the answer" {
   expect inks(tab) == [0, 0, 5] and tab.count(css(".region.shade-0")) == 6
   tab.click("I don’t know")
   expect tab.attribute(css(".region.shade-3"), "d") == "M500 500L2500 500L2500 2500L500 2500Z"
+}
+
+test "reloading doesn't take back a miss" {
+  tab = open_woods(ash_after(4))
+  tab.click("I don’t know")
+  tab.reload()
+  expect tab.texts(css(".leaning p")) == ["0 by shape", "1 by neighbors"]
 }
 
 test "the last answer finishes the map, which is still finished after a reload" {

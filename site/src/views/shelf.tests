@@ -13,6 +13,7 @@ test "each map has its own progress, and the last one opened comes back" {
   expect tab.texts(css(".totals dd"))[0] == "0 of 16"
   tab.click("Maps")
   expect tab.texts(css(".map-card p")) == ["0 of 16 learned", "0 of 16 learned", "1 of 6 learned"]
+  expect tab.attribute(css(".thumbnail .shade-5"), "d") == "M500 500L2500 500L2500 2500L500 2500Z"
   tab.click("Open The Woods")
   expect tab.texts(css(".totals dd"))[0] == "1 of 6"
 }

@@ -1,4 +1,5 @@
 import test_tabs { css, wait }
+import ../map/samples { box, land }
 import ../visitor { aim_at, click_map, open_woods }
 
 with test_tabs
@@ -36,6 +37,14 @@ test "clicks follow the zoom, and panning isn't a click" {
   aim_at(tab, 5500, 2400)
   tab.pointer_up()
   expect tab.texts(css("h2")) == ["Dogwood"]
+}
+
+test "a lake is drawn the other way around from its shore, which leaves it unfilled" {
+  tab = open_woods(more: [land("Gum", [box(6000, 4000, 2500, 2000), box(6500, 4300, 1500, 1400)])])
+  tab.click("Study")
+  shore = "M6000 4000L8500 4000L8500 6000L6000 6000Z"
+  lake = "M6500 5700L8000 5700L8000 4300L6500 4300Z"
+  expect tab.count(css(".region[d='{shore}{lake}']")) == 1
 }
 
 test "the keyboard can pick a region" {
