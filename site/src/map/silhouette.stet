@@ -1,6 +1,5 @@
 // A region's shape with its place and size left out, and how alike two such shapes are.
 import math
-import ./geometry { Bounds }
 import ./region { Island, Region }
 
 // The mainland and the islands near it. With a distant colony too, the rest would be a speck.

@@ -1,4 +1,4 @@
-import ./geometry { Ring }
+import ./geometry { Bounds, Ring }
 import ./samples { box, land, ring }
 
 fn footprint(shore: Ring) -> Footprint { Footprint([Island { shore }]) }
