@@ -7,17 +7,29 @@ import ./map/region { OutlineMap, Region }
 import ./map/samples { woods }
 
 pub fn open_woods(progress: Progress = Progress(), more: List<Region> = []) -> BrowserTab {
+  open_map(OutlineMap { title: "The Woods", regions: woods() + more }, progress)
+}
+
+pub fn open_map(map: OutlineMap, progress: Progress) -> BrowserTab {
   tab = open_tab("/")
   tab.resize(1280, 900)
-  tab.store_file(
-    "maps/woods",
-    json.encode(OutlineMap { title: "The Woods", regions: woods() + more }).bytes,
-  )
-  tab.store_file("progress/woods", json.encode(progress).bytes)
-  tab.store(:local, "last-opened", `"woods"`)
+  tab.store_file("maps/sample", json.encode(map).bytes)
+  tab.store_file("progress/sample", json.encode(progress).bytes)
+  tab.store(:local, "last-opened", `"sample"`)
   tab.reload()
   wait(100ms)
   tab
+}
+
+// A coin decides whether she finds a region or places it, and each visit tosses it again.
+pub fn reload_until(tab: BrowserTab, wanted: Str) {
+  for _ in 0..20 {
+    if heading(tab) == wanted { break }
+    tab.reload()
+    wait(100ms)
+  }
+
+  expect heading(tab) == wanted
 }
 
 // Moves the pointer to a point of the sheet.
@@ -30,6 +42,12 @@ pub fn click_map(tab: BrowserTab, x: Int, y: Int) {
 
   // The next click mustn't make this a double one.
   wait(600ms)
+}
+
+pub fn drag_to(tab: BrowserTab, x: Int, y: Int) {
+  tab.point_at(css(".loose"), 50.0, 50.0)
+  tab.pointer_down()
+  aim_at(tab, x, y)
 }
 
 // Progress in which Ash has had this many right answers, and is the next to be asked about.

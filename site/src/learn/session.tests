@@ -1,5 +1,5 @@
 import ../invent/continent { invent_continent }
-import ../map/samples { woods }
+import ../map/samples { in_world, togo, woods, world }
 import ./card { Clue }
 
 // Plays until she has finished, or for this many steps, and returns every outcome.
@@ -73,4 +73,17 @@ test "whatever she answers, she can finish, and only by recalling both" (
       earned.filter(it => it.picked == outcome.question.region).map(it => it.question.task.skill)
     expect skills.count(it => it == :naming) >= 2 and skills.count(it => it == :locating) >= 3
   }
+}
+
+test "a student who always picks Benin for Togo never learns where Togo is" (seed: u8) {
+  atlas = Frozen.of(Atlas(world()))
+  var session = Session(atlas, Progress(), seed)
+  outcomes = play(edit session, 400, question => {
+    if question.region != togo or question.task == :identify { return question.region }
+    question.picked_at(atlas, in_world(183.0, 23.0), 130.0)
+  })
+
+  expect not session.card(togo).is_learned()
+  about_togo = outcomes.filter(outcome => outcome.question.region == togo)
+  expect about_togo.size > 10 and about_togo.all(outcome => outcome.after.position_score == 0)
 }

@@ -1,4 +1,5 @@
 // Small outlines for tests.
+import ../paste/reading { read_pasted }
 import ./geometry { Point, Ring }
 import ./region { Region, nest }
 
@@ -38,4 +39,29 @@ pub fn woods() -> List<Region> {
     land("Elm", [box(6500, 500, 2000, 2000)]),
     land("Fir", [box(9200, 4500, 300, 2000)]),
   ]
+}
+
+pub const west = 0
+pub const ghana = 1
+pub const togo = 2
+pub const benin = 3
+
+// Three small countries lie side by side on a map as wide as the world. `more` has lines to add.
+pub fn world(more: Str = "") -> List<Region> {
+  text = """
+    West: 0,0 60,0 60,60 0,60
+    Ghana: 177,20 181,20 181,26 177,26
+    Togo: 181,20 182,20 182,26 181,26
+    Benin: 182,20 184,20 184,26 182,26
+    East: 300,0 360,0 330,60
+    {more}
+    """
+  :ready(fitted) = read_pasted(text) else panic("the sample can be read")
+  fitted.regions
+}
+
+// Where a point in the world's pasted coordinates is on the sheet.
+pub fn in_world(x: F64, y: F64) -> Point {
+  scale = 9300.0 / 360.0
+  Point.nearest(5000.0 + (x - 180.0) * scale, 3500.0 + (y - 30.0) * scale)
 }

@@ -1,25 +1,12 @@
-import test_tabs { BrowserTab, css, wait }
-import ../visitor { aim_at, ash_after, click_map, heading, open_woods }
+import test_tabs { BrowserTab, css }
+import ../visitor { ash_after, drag_to, heading, open_woods, reload_until }
 
 with test_tabs
 
-// A coin decides whether she finds Ash or places it, and each visit tosses it again.
 fn open_at_placing() -> BrowserTab {
   tab = open_woods(ash_after(0))
-  for _ in 0..20 {
-    if heading(tab) == "Place Ash" { break }
-    tab.reload()
-    wait(100ms)
-  }
-
-  expect heading(tab) == "Place Ash"
+  reload_until(tab, "Place Ash")
   tab
-}
-
-fn drag_to(tab: BrowserTab, x: Int, y: Int) {
-  tab.point_at(css(".loose"), 50.0, 50.0)
-  tab.pointer_down()
-  aim_at(tab, x, y)
 }
 
 test "a piece that's dragged over its home covers it, and is right when it's dropped" {

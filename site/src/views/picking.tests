@@ -1,0 +1,85 @@
+// Picking small regions on a wide map.
+import test_tabs { BrowserTab, css, wait }
+import ../learn/progress { Progress }
+import ../map/geometry { Point }
+import ../map/region { OutlineMap, Region }
+import ../map/samples { in_world, world }
+import ../visitor { aim_at, answer_well, click_map, drag_to, heading, open_map, reload_until }
+
+with test_tabs
+
+const isles = "Nevis: 200,40 201,40 201,41 200,41\nSaba: 203,40 204,40 204,41 203,41"
+
+fn open_asking_about(name: Str, right_answers: Int, regions: List<Region>) -> BrowserTab {
+  var progress = Progress()
+  answer_well(edit progress, name, right_answers)
+  for region in regions.repeat(3) {
+    if region.name != name { progress.see(region.name) }
+  }
+
+  open_map(OutlineMap { title: "The World", regions }, progress)
+}
+
+// The borders are drawn.
+fn open_placing(name: Str, more: Str = "") -> BrowserTab {
+  tab = open_asking_about(name, 0, world(more: more))
+  reload_until(tab, "Place {name}")
+  tab
+}
+
+fn open_finding_by_neighbors(name: Str, more: Str = "") -> BrowserTab {
+  tab = open_asking_about(name, 3, world(more: more))
+  expect heading(tab) == "Find {name}" and tab.texts(css(".clue")) == ["Clue: neighbors"]
+  tab
+}
+
+fn click(tab: BrowserTab, point: Point) { click_map(tab, point.x, point.y) }
+
+fn drop_piece(tab: BrowserTab, point: Point) {
+  drag_to(tab, point.x, point.y)
+  tab.pointer_up()
+}
+
+// The arrow keys bring the point to the middle of the view.
+fn zoom_to_8(tab: BrowserTab, point: Point) {
+  aim_at(tab, point.x, point.y)
+  for key in ["+", "+", "+", "left", "right"] { tab.press(key) }
+  wait(1s)
+  frame = tab.bounding_box(css(".sheet"))
+  expect tab.bounding_box(css("#map")).width.is_near(8.0 * frame.width, 1.0)
+}
+
+test "Togo dropped on Benin is next door, at any zoom, and earns nothing" {
+  set_time_limit(120s)
+  is_zoomed = each(false, true)
+  tab = open_placing("Togo")
+  if is_zoomed { zoom_to_8(tab, in_world(183.0, 23.0)) }
+  drop_piece(tab, in_world(183.0, 23.0))
+  expect heading(tab) == "Next door" and tab.is_visible("Drill this neighborhood")
+  expect tab.is_visible("You chose Benin, which shares a border with Togo.")
+  tab.click("Study")
+  rows = tab.texts(css("tbody td, tbody th")).chunks(6).list().map(row => row.join(" | "))
+  expect rows.has("Togo | Learning | 0 of 2 | 0 of 3 | neighbors | 2")
+}
+
+test "with its borders erased, a small region's land still counts for itself" {
+  set_time_limit(120s)
+  (x, owner) = each((183.0, "Benin"), (179.0, "Ghana"), (181.5, "Togo"), (182.1, "Benin"))
+  tab = open_finding_by_neighbors("Togo")
+  click(tab, in_world(x, 23.0))
+  if owner == "Togo" {
+    expect heading(tab) == "Yes, Togo"
+  } else {
+    expect heading(tab) == "Next door"
+    expect tab.is_visible("You chose {owner}, which shares a border with Togo.")
+  }
+}
+
+test "a drop on an islet, or just off it, counts for that islet" {
+  set_time_limit(120s)
+  (x, verdict) = each((203.5, "A lookalike"), (202.7, "A lookalike"), (201.3, "Yes, Nevis"))
+  tab = open_placing("Nevis", more: isles)
+  drop_piece(tab, in_world(x, 40.5))
+  expect heading(tab) == verdict
+  expect tab.texts(css("figcaption")).has("Saba") == (verdict == "A lookalike")
+}
