@@ -84,6 +84,11 @@ pub fn Question.picked_at(self, atlas: Atlas, point: Point, reach: F64) -> Int? 
     if island.holds(point) { result == @region }
   }
 
+  // A pick on any island counts for a region that has land there.
+  claim if atlas.regions.any(region => region.holds(point)) {
+    result is some(picked) and atlas.regions[picked].holds(point)
+  }
+
   if atlas.regions[@region].holds(point) { return @region }
   can_aim = @task == :find and @clue == :shape and @ink != :erased
   if not can_aim and point.distance(atlas.shapes[@region].heart) <= bullseye { return @region }

@@ -1,3 +1,5 @@
+import random
+import ../map/geometry { Bounds }
 import ../map/samples { ash, birch, box, cedar, dogwood, elm, fir, land, woods }
 import ./card { Attempt }
 
@@ -43,4 +45,44 @@ test "a click just beside a sliver counts for it only while its borders are hidd
   expect find(0).picked_at(atlas, Point(120, 20), 0.0) == 1
   expect find(0, ink: :erased).picked_at(atlas, Point(120, 20), 0.0) == 0
   expect find(0, ink: :erased).picked_at(atlas, Point(180, 20), 0.0) == 1
+}
+
+fn gap(bounds: Bounds, point: Point) -> F64 {
+  (x, y) = (point.x.clamp(bounds.left, bounds.right), point.y.clamp(bounds.top, bounds.bottom))
+  point.distance(Point(x, y))
+}
+
+test "on a crowded map, a pick counts for what's there, whatever was asked" (
+  seed: u16,
+  is_drop: Bool,
+  clue: Clue,
+  ink: Ink,
+) {
+  // On so coarse a grid, boxes often touch, overlap and nest.
+  var rng = random.new(seed)
+  boxes = List.filled_by(6, _ => {
+    box(30 * rng.below(12), 30 * rng.below(12), 30 + 30 * rng.below(8), 30 + 30 * rng.below(8))
+  })
+
+  atlas = Atlas(boxes.map(shore => land("Box", [shore])))
+  question = Question {
+    region: rng.below(6),
+    task: if is_drop { :place } else { :find },
+    clue,
+    ink,
+  }
+
+  for _ in 0..100 {
+    point = Point(rng.below(700), rng.below(700))
+    picked = question.picked_at(atlas, point, 130.0)
+    owners = atlas.indexes().filter(region => atlas.regions[region].holds(point))
+    if owners.has(question.region) {
+      expect picked == question.region
+    } else if not owners.is_empty() {
+      expect picked is some(region) and owners.has(region)
+    } else {
+      near = atlas.indexes().filter(region => gap(boxes[region].bounds(), point) <= 130.0)
+      expect picked == near.min_by(region => gap(boxes[region].bounds(), point))
+    }
+  }
 }
