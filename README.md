@@ -31,7 +31,7 @@ The brief leaves these open.
 - **Learned** is a score of two for the name and three for the position. A right answer adds one, and a miss takes one away. A question doesn't count if you look at Study while it's open.
 - **Borders.** A map is rounded to a sheet that's 10,000 units wide. Rounding can smear a corner, so outlines have to coincide for 12 units (less for a speck of a region), or stay within 6 units of each other for 40. So a strait that's narrower than that is a border, and outlines that merely overlap aren't neighbors.
 - **Lookalikes** share no border, and overlap well when they're centered, north up, at the same area. Thin shapes need 50%, and round ones up to 80%.
-- **What's forgiven.** A click just offshore counts for the nearest shore. When you drop a piece, or the region's borders are erased, being very near its middle is enough. A name may have any case, accents and spacing, and one typo if it has five letters. Open water, or a name that isn't on the map, costs nothing.
+- **What's forgiven.** A click just offshore counts for the nearest shore. A name may have any case, accents and spacing, and one typo if it has five letters. Open water, or a name that isn't on the map, costs nothing.
 
 Coasts are never erased, so when you find a coastal region or an island by its neighbors, its coast still shows. Fog covers it when you name one. A gap between two pasted outlines is drawn as a coast too.
 

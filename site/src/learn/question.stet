@@ -4,9 +4,6 @@ import ../map/geometry { Point }
 import ../map/region { clicked }
 import ./card { Card, Clue, Skill, Verdict, name_goal }
 
-// Nobody can hit a sliver whose borders are hidden, so this close to its heart is close enough.
-const bullseye = 150.0
-
 const decoy_count = 2
 
 pub table Task | skill: Skill {
@@ -90,8 +87,6 @@ pub fn Question.picked_at(self, atlas: Atlas, point: Point, reach: F64) -> Int? 
   }
 
   if atlas.regions[@region].holds(point) { return @region }
-  can_aim = @task == :find and @clue == :shape and @ink != :erased
-  if not can_aim and point.distance(atlas.shapes[@region].heart) <= bullseye { return @region }
   clicked(atlas.regions, point, reach)
 }
 

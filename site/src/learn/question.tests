@@ -40,10 +40,10 @@ test "each kind of answer gets its own verdict" {
   expect find(ash).judge(atlas, none) == :lost
 }
 
-test "a click just beside a sliver counts for it only while its borders are hidden" {
+test "being near the middle of the region that's asked for isn't enough" {
   atlas = Atlas([land("Sliver", [box(0, 0, 40, 40)]), land("Plain", [box(40, 0, 900, 900)])])
   expect find(0).picked_at(atlas, Point(120, 20), 0.0) == 1
-  expect find(0, ink: :erased).picked_at(atlas, Point(120, 20), 0.0) == 0
+  expect find(0, ink: :erased).picked_at(atlas, Point(120, 20), 0.0) == 1
   expect find(0, ink: :erased).picked_at(atlas, Point(180, 20), 0.0) == 1
 }
 

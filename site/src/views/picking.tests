@@ -4,7 +4,7 @@ import ../learn/progress { Progress }
 import ../map/geometry { Point }
 import ../map/region { OutlineMap, Region }
 import ../map/samples { in_world, world }
-import ../visitor { aim_at, answer_well, click_map, drag_to, heading, open_map, reload_until }
+import ../visitor { answer_well, click_map, drag_to, heading, open_map, reload_until }
 
 with test_tabs
 
@@ -40,11 +40,12 @@ fn drop_piece(tab: BrowserTab, point: Point) {
   tab.pointer_up()
 }
 
-// The arrow keys bring the point to the middle of the view.
-fn zoom_to_8(tab: BrowserTab, point: Point) {
-  aim_at(tab, point.x, point.y)
-  for key in ["+", "+", "+", "left", "right"] { tab.press(key) }
-  wait(1s)
+fn zoom_to_8(tab: BrowserTab) {
+  for _ in 0..3 {
+    tab.click("Zoom in")
+    wait(1s)
+  }
+
   frame = tab.bounding_box(css(".sheet"))
   expect tab.bounding_box(css("#map")).width.is_near(8.0 * frame.width, 1.0)
 }
@@ -53,7 +54,7 @@ test "Togo dropped on Benin is next door, at any zoom, and earns nothing" {
   set_time_limit(120s)
   is_zoomed = each(false, true)
   tab = open_placing("Togo")
-  if is_zoomed { zoom_to_8(tab, in_world(183.0, 23.0)) }
+  if is_zoomed { zoom_to_8(tab) }
   drop_piece(tab, in_world(183.0, 23.0))
   expect heading(tab) == "Next door" and tab.is_visible("Drill this neighborhood")
   expect tab.is_visible("You chose Benin, which shares a border with Togo.")
