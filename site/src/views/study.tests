@@ -39,6 +39,21 @@ test "clicks follow the zoom, and panning isn't a click" {
   expect tab.texts(css("h2")) == ["Dogwood"]
 }
 
+test "a click counts for its own side of a border, wherever in a pixel that falls" {
+  set_time_limit(120s)
+  offset = each(0, 4, 8)
+  (x, y) = (7000 + offset, 5000 + offset)
+  around = land("Gum", [box(6000, 4000, 2500, 2000)])
+  tab = open_woods(more: [around, land("Holly", [box(x, y, 100, 100)])])
+  tab.click("Study")
+  for (step, owner) in [(-2, "Gum"), (2, "Holly"), (98, "Holly"), (102, "Gum")] {
+    click_map(tab, x + step, y + 50)
+    expect tab.texts(css("h2")) == [owner]
+    click_map(tab, x + 50, y + step)
+    expect tab.texts(css("h2")) == [owner]
+  }
+}
+
 test "a lake is drawn the other way around from its shore, which leaves it unfilled" {
   tab = open_woods(more: [land("Gum", [box(6000, 4000, 2500, 2000), box(6500, 4300, 1500, 1400)])])
   tab.click("Study")
