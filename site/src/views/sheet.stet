@@ -39,6 +39,16 @@ pub view Sheet(
 ) {
   var is_using_keys = false
 
+  // A click's own position is cut down to whole pixels, and a small region is only a few wide.
+  var pressed_at: Point? = none
+
+  fn click(pointer: PointerEvent) {
+    point = @pressed_at.take() else point_under(pointer) else return
+
+    // The second half of a double click would otherwise answer the next question.
+    if pointer.click_count <= 1 { on.pick(point) }
+  }
+
   fn steer(key: KeyEvent) {
     (across, down) = match key.key {
       "ArrowLeft" => (-1.0, 0.0)
@@ -66,10 +76,8 @@ pub view Sheet(
         role="button"
         aria-label="{label}. The arrow keys aim, and Enter picks."
         tabindex="0"
-        // The second half of a double click would otherwise answer the next question.
-        on.click={
-          if event.click_count <= 1 and point_under(event) is some(point) { on.pick(point) }
-        }
+        on.pointerdown={@pressed_at = point_under(event)}
+        on.click={click(event)}
         on.pointermove={
           @aim = point_under(event)
           @is_using_keys = false

@@ -32,10 +32,12 @@ test "clicks follow the zoom, and panning isn't a click" {
   wait(1s)
   click_map(tab, 3000, 2700)
   expect tab.texts(css("h2")) == ["Dogwood"]
+  before = tab.bounding_box(css("#map"))
   aim_at(tab, 5000, 2200)
   tab.pointer_down()
   aim_at(tab, 5500, 2400)
   tab.pointer_up()
+  expect tab.bounding_box(css("#map")).x > before.x + 50.0
   expect tab.texts(css("h2")) == ["Dogwood"]
 }
 
