@@ -60,6 +60,8 @@
   &.erased { opacity: 0 }
 }
 
+.dot { fill: var(--ink) }
+
 .highlight {
   stroke-width: calc(var(--hair) * 2);
 

@@ -74,20 +74,49 @@ pub fn Question.ink_of(self, border: Border) -> Ink {
   if @clue == :neighbors and outlines_it { :erased } else { @ink }
 }
 
+// The regions that show a dot at their heart, since nobody could hit them with no borders to go by.
+pub fn Question.dotted(self, atlas: Atlas) -> List<Int> {
+  // Every small region has one or none does, so a dot never gives the answer away.
+  claim every region in 0..atlas.size() {
+    result.has(region) == (atlas.is_small(region) and not result.is_empty())
+  }
+
+  if @task == :identify or atlas.borders.all(border => @ink_of(border) != :erased) { return [] }
+  atlas.indexes().filter(region => atlas.is_small(region))
+}
+
+// The region whose dot the point is on. Of several, it's the one whose dot is nearest.
+fn Question.dot_at(self, atlas: Atlas, point: Point, dot_radius: F64) -> Int? {
+  nearest = try @dotted(atlas).min_by(region => point.distance(atlas.shapes[region].heart))
+  if point.distance(atlas.shapes[nearest].heart) <= dot_radius { nearest } else { none }
+}
+
 // The region that a click or a drop picks. It's none in open water.
-pub fn Question.picked_at(self, atlas: Atlas, point: Point, reach: F64) -> Int? {
-  // A click on any of the right region's islands is never marked wrong.
+pub fn Question.picked_at(self, atlas: Atlas, point: Point, reach: F64, dot_radius: F64) -> Int? {
+  spec is_on_dot = any region in @dotted(atlas) {
+    point.distance(atlas.shapes[region].heart) <= dot_radius
+  }
+
+  // A pick on any of a region's islands counts for a region that has land there, unless it's a
+  // large region's land under a dot.
+  claim every region in 0..atlas.size() {
+    if atlas.regions[region].holds(point) and (atlas.is_small(region) or not is_on_dot) {
+      result is some(picked) and atlas.regions[picked].holds(point)
+    }
+  }
+
+  // With that same exception, a pick on any of the right region's islands is never marked wrong.
   claim every island in atlas.regions[@region].islands {
-    if island.holds(point) { result == @region }
+    if island.holds(point) and (atlas.is_small(@region) or not is_on_dot) { result == @region }
   }
 
-  // A pick on any island counts for a region that has land there.
-  claim if atlas.regions.any(region => region.holds(point)) {
-    result is some(picked) and atlas.regions[picked].holds(point)
+  dot = @dot_at(atlas, point, dot_radius)
+  if atlas.regions[@region].holds(point) and (atlas.is_small(@region) or dot is none) {
+    return @region
   }
 
-  if atlas.regions[@region].holds(point) { return @region }
-  clicked(atlas.regions, point, reach)
+  small_owner = @dotted(atlas).last_where(region => atlas.regions[region].holds(point))
+  small_owner else dot else clicked(atlas.regions, point, reach)
 }
 
 // `picked` is none if she gave up.

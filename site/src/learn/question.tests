@@ -42,9 +42,34 @@ test "each kind of answer gets its own verdict" {
 
 test "being near the middle of the region that's asked for isn't enough" {
   atlas = Atlas([land("Sliver", [box(0, 0, 40, 40)]), land("Plain", [box(40, 0, 900, 900)])])
-  expect find(0).picked_at(atlas, Point(120, 20), 0.0) == 1
-  expect find(0, ink: :erased).picked_at(atlas, Point(120, 20), 0.0) == 1
-  expect find(0, ink: :erased).picked_at(atlas, Point(180, 20), 0.0) == 1
+  expect find(0).picked_at(atlas, Point(120, 20), 0.0, 50.0) == 1
+  expect find(0, ink: :erased).picked_at(atlas, Point(120, 20), 0.0, 50.0) == 1
+  expect find(0, ink: :erased).picked_at(atlas, Point(180, 20), 0.0, 50.0) == 1
+}
+
+test "a region is small by the area of its largest island" {
+  atlas = Atlas([
+    land("Square", [box(0, 0, 150, 150)]),
+    land("Nearly", [box(150, 0, 149, 151)]),
+    land("Isles", [box(1000, 0, 140, 140), box(2000, 0, 145, 145)]),
+    land("Strip", [box(0, 1000, 2000, 10)]),
+    land("Empire", [box(0, 2000, 900, 900), box(2000, 2000, 10, 10)]),
+  ])
+  expect find(0, ink: :erased).dotted(atlas) == [1, 2, 3]
+  expect find(0, ink: :erased).dot_at(atlas, Point(2072, 72), 50.0) == 2
+}
+
+test "there are dots only while she locates a region with some border erased" {
+  speck = 6
+  atlas = Atlas(woods() + [land("Speck", [box(9000, 100, 20, 20)])])
+  expect find(ash).dotted(atlas) == [] and find(ash, ink: :faint).dotted(atlas) == []
+  expect find(ash, clue: :neighbors).dotted(atlas) == [speck]
+  erased = find(ash, ink: :erased)
+  expect Task.all.map(task => Question { ..erased, task }.dotted(atlas)) == [[speck], [speck], []]
+
+  // An island has no borders to erase, but its decoy may.
+  expect find(fir, clue: :neighbors).dotted(atlas) == []
+  expect Question { ..find(fir, clue: :neighbors), decoys: [elm] }.dotted(atlas) == [speck]
 }
 
 fn gap(bounds: Bounds, point: Point) -> F64 {
@@ -72,14 +97,23 @@ test "on a crowded map, a pick counts for what's there, whatever was asked" (
     ink,
   }
 
+  has_dots = atlas.borders.any(border => question.ink_of(border) == :erased)
+  dotted = atlas.indexes().filter(region => {
+    has_dots and atlas.regions[region].islands.all(island => island.area() < 22_500.0)
+  })
+
   for _ in 0..100 {
     point = Point(rng.below(700), rng.below(700))
-    picked = question.picked_at(atlas, point, 130.0)
-    owners = atlas.indexes().filter(region => atlas.regions[region].holds(point))
+    picked = question.picked_at(atlas, point, 130.0, 50.0)
+    dots = dotted.filter(region => point.distance(atlas.shapes[region].heart) <= 50.0)
+    var owners = atlas.indexes().filter(region => atlas.regions[region].holds(point))
+    if not dots.is_empty() { owners.retain(region => dotted.has(region)) }
     if owners.has(question.region) {
       expect picked == question.region
     } else if not owners.is_empty() {
       expect picked is some(region) and owners.has(region)
+    } else if not dots.is_empty() {
+      expect picked == dots.min_by(region => point.distance(atlas.shapes[region].heart))
     } else {
       near = atlas.indexes().filter(region => gap(boxes[region].bounds(), point) <= 130.0)
       expect picked == near.min_by(region => gap(boxes[region].bounds(), point))

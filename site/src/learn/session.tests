@@ -80,7 +80,7 @@ test "a student who always picks Benin for Togo never learns where Togo is" (see
   var session = Session(atlas, Progress(), seed)
   outcomes = play(edit session, 400, question => {
     if question.region != togo or question.task == :identify { return question.region }
-    question.picked_at(atlas, in_world(183.0, 23.0), 130.0)
+    question.picked_at(atlas, in_world(183.0, 23.0), 130.0, 50.0)
   })
 
   expect not session.card(togo).is_learned()

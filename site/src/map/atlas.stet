@@ -5,14 +5,24 @@ import ./geometry { Bounds, Edge, Point }
 import ./region { Region }
 import ./silhouette { Footprint, silhouette_of }
 
+// A region is small if its largest island has less area than this.
+const small_area = 150.0 * 150.0
+
 pub data Border { first: Int, second: Int, stretches: List<Edge> }
 
-pub data Shape { silhouette: Region, bounds: Bounds, heart: Point, footprint: Footprint }
+pub data Shape {
+  silhouette: Region,
+  bounds: Bounds,
+  heart: Point,
+  footprint: Footprint,
+  is_small: Bool,
+}
 
 fn Shape.new(region: Region) -> Shape {
-  silhouette = silhouette_of(region)
+  (silhouette, mainland) = (silhouette_of(region), region.mainland())
   (bounds, footprint) = (silhouette.bounds(), Footprint(silhouette.islands))
-  Shape { silhouette, bounds, heart: region.mainland().heart(), footprint }
+  is_small = mainland.area() < small_area
+  Shape { silhouette, bounds, heart: mainland.heart(), footprint, is_small }
 }
 
 spec fn is_shared(stretch: Edge, first: Region, second: Region) -> Bool {
@@ -29,6 +39,7 @@ pub type Atlas {
   pub readonly shapes: List<Shape>,
   pub readonly borders: List<Border>,
 }
+  claim @shapes.size == @regions.size
   claim every border in @borders { border.is_real(@regions) }
 
 pub fn Atlas.new(outlines: [Region]) -> Atlas {
@@ -77,6 +88,7 @@ fn find_borders(regions: [Region]) -> List<Border> {
 pub fn Atlas.size(self) -> Int { @regions.size }
 pub fn Atlas.indexes(self) -> List<Int> { List.filled_by(@regions.size, index => index) }
 pub fn Atlas.name(self, region: Int) -> Str { @regions[region].name }
+pub fn Atlas.is_small(self, region: Int) -> Bool { @shapes[region].is_small }
 
 pub fn Atlas.neighbors(self, region: Int) -> List<Int> {
   claim every other in result { 0 <= region < @regions.size and 0 <= other < @regions.size }

@@ -41,11 +41,12 @@ pub view Highlight(atlas: Frozen<Atlas>, region: Int, tint: Tint) {
   <path class="highlight {tint.name}" d={region_path(atlas.regions[region])}/>
 }
 
-pub view Labels(atlas: Frozen<Atlas>, regions: List<Int>) {
+// The name of a region that's `dotted` is raised, or its dot would hide a letter.
+pub view Labels(atlas: Frozen<Atlas>, regions: List<Int>, dotted: [Int] = []) {
   for region in regions {
     heart = atlas.shapes[region].heart
     <g transform="translate({heart.x} {heart.y})">
-      <text class="label unzoomed">{atlas.name(region)}</text>
+      <text class="label unzoomed" y={if dotted.has(region) { -150 } else { 0 }}>{atlas.name(region)}</text>
     </g>
   }
 }

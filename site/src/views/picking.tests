@@ -9,6 +9,7 @@ import ../visitor { answer_well, click_map, drag_to, heading, open_map, reload_u
 with test_tabs
 
 const isles = "Nevis: 200,40 201,40 201,41 200,41\nSaba: 203,40 204,40 204,41 203,41"
+const speck = "Speck: 30,30 30.2,30 30.2,30.2 30,30.2"
 
 fn open_asking_about(name: Str, right_answers: Int, regions: List<Region>) -> BrowserTab {
   var progress = Progress()
@@ -83,4 +84,47 @@ test "a drop on an islet, or just off it, counts for that islet" {
   drop_piece(tab, in_world(x, 40.5))
   expect heading(tab) == verdict
   expect tab.texts(css("figcaption")).has("Saba") == (verdict == "A lookalike")
+}
+
+test "every small region shows the same dot, whichever is asked for, until she answers" {
+  tab = open_finding_by_neighbors(each("Togo", "Ghana"))
+  expect tab.count(css("#map .dot")) == 3
+  for x in [4974, 5039, 5077] {
+    expect tab.count(css("#map [class='dot'][cx='{x}'][cy='3319'][r='50']")) == 1
+  }
+
+  tab.click("I don’t know")
+  expect tab.count(css("#map .dot")) == 0
+}
+
+test "a question with every border drawn shows no dots" {
+  expect open_placing("Togo").count(css("#map .dot")) == 0
+}
+
+test "a dot keeps its size on screen when zoomed, and is no larger a part of a phone's map" {
+  set_time_limit(120s)
+  tab = open_finding_by_neighbors("Togo")
+  tab.resize(each(1280, 390), 900)
+  width = tab.bounding_box(css("#map")).width / 100.0
+  expect tab.bounding_box(css(".dot[cx='5039']")).width.is_near(width, 0.1)
+  zoom_to_8(tab)
+  expect tab.bounding_box(css(".dot[cx='5039']")).width.is_near(width, 0.1)
+}
+
+test "a click on a speck's dot counts for it, and one off the dot for the land around it" {
+  set_time_limit(120s)
+  (x, is_zoomed, is_on_dot) = each((31.0, false, true), (34.0, false, false), (31.0, true, false))
+  tab = open_finding_by_neighbors("Speck", more: speck)
+  if is_zoomed {
+    zoom_to_8(tab)
+
+    // The view follows the crosshair west.
+    tab.focus(css("#map"))
+    for _ in 0..110 { tab.press("left") }
+    wait(1s)
+  }
+
+  click(tab, in_world(x, 30.0))
+  expect heading(tab) == if is_on_dot { "Yes, Speck" } else { "Next door" }
+  expect tab.is_visible("You chose West, which shares a border with Speck.") != is_on_dot
 }

@@ -9,7 +9,7 @@ import ./layers { Silhouette }
 import ./piece { PieceOnMap }
 import ./prompts { Asking, Feedback, Finished, Meeting }
 import ./quiz_map { QuizMap }
-import ./sheet { Sheet, reach, zoom_on }
+import ./sheet { Sheet, dot_radius, reach, zoom_on }
 import ./standing { Standing }
 
 pub view Quiz(session: Session) {
@@ -42,6 +42,7 @@ pub view Quiz(session: Session) {
         @atlas,
         point,
         reach(@zoom),
+        dot_radius(@zoom),
       ) {
         some(picked) => practice.answer(picked)
         none => @has_hit_water = true
@@ -53,7 +54,7 @@ pub view Quiz(session: Session) {
   <div class="desk">
     <div class="stage" class.covered={@lone_region is not none}>
       <Sheet label="The blank map" zoom={edit @zoom} aim={edit @aim} on.pick={pick(value)}>
-        <QuizMap session={session}/>
+        <QuizMap session={session} dot_radius={dot_radius(@zoom)}/>
         if session.question() is some(question) and question.task == :place and @aim is some(aim) {
           <PieceOnMap shape={@atlas.shapes[question.region]} aim={aim}/>
         }

@@ -4,7 +4,7 @@ import ../learn/session { Outcome, Session }
 import ../map/atlas { Atlas, Shape }
 import ./layers { Borders, Highlight, Labels, Land, roomy_regions }
 
-pub view QuizMap(session: Session) {
+pub view QuizMap(session: Session, dot_radius: F64) {
   live atlas = session.atlas
   live shades = session.progress.cards(@atlas).map(card => card.mastery())
   live inks =
@@ -17,17 +17,24 @@ pub view QuizMap(session: Session) {
       <Highlight atlas={@atlas} region={region} tint={:chosen}/>
       <Labels atlas={@atlas} regions={@atlas.neighbors(region) + [region]}/>
     }
-    :asking(question) => <Hints atlas={@atlas} question={question}/>
+    :asking(question) => <Hints atlas={@atlas} question={question} dot_radius={dot_radius}/>
     :answered(outcome) => <Answer atlas={@atlas} outcome={outcome}/>
     :finished => <Labels atlas={@atlas} regions={roomy_regions(@atlas, 1.0)}/>
   }
 }
 
-view Hints(atlas: Frozen<Atlas>, question: Question) {
+view Hints(atlas: Frozen<Atlas>, question: Question, dot_radius: F64) {
+  live dotted = question.dotted(atlas)
+  live landmarks = question.landmarks(atlas)
+
   if question.task == :identify and question.clue == :neighbors {
     <Fog shape={atlas.shapes[question.region]}/>
   }
-  <Labels atlas={atlas} regions={question.landmarks(atlas)}/>
+  <Labels atlas={atlas} regions={@landmarks} dotted={@dotted}/>
+  for region in @dotted {
+    heart = atlas.shapes[region].heart
+    <circle class="dot" cx={heart.x} cy={heart.y} r={dot_radius}/>
+  }
 }
 
 // Erasing a region's borders would still leave its coast to go by.

@@ -6,6 +6,9 @@ import ../map/geometry { Bounds, Point, sheet_height, sheet_width }
 // How far off a click may be, in the sheet's units. It's about the same on screen at any zoom.
 pub fn reach(zoom: Zoom) -> F64 { 130.0 / zoom.scale }
 
+// A small region's dot keeps its size on screen too.
+pub fn dot_radius(zoom: Zoom) -> F64 { 50.0 / zoom.scale }
+
 // A view that's close enough to make out something of this size.
 pub fn zoom_on(bounds: Bounds) -> Zoom {
   scale = min(1400.0 / F64(bounds.span()), 12.0)
