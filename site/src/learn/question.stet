@@ -101,7 +101,7 @@ pub fn Question.picked_at(self, atlas: Atlas, point: Point, reach: F64, dot_radi
   // large region's land under a dot.
   claim every region in 0..atlas.size() {
     if atlas.regions[region].holds(point) and (atlas.is_small(region) or not is_on_dot) {
-      result is some(picked) and atlas.regions[picked].holds(point)
+      result is some(picked) and atlas.has_land_at(picked, point)
     }
   }
 
@@ -110,12 +110,21 @@ pub fn Question.picked_at(self, atlas: Atlas, point: Point, reach: F64, dot_radi
     if island.holds(point) and (atlas.is_small(@region) or not is_on_dot) { result == @region }
   }
 
+  // However small a region is, every question about it has a point that's right.
+  claim if atlas.is_small(@region) and point == atlas.shapes[@region].heart { result == @region }
+
+  // Away from land and dots, it makes no difference which region was asked for.
+  claim if not is_on_dot
+      and every region in 0..atlas.size() { not atlas.has_land_at(region, point) } {
+    result == clicked(atlas.regions, point, reach)
+  }
+
   dot = @dot_at(atlas, point, dot_radius)
-  if atlas.regions[@region].holds(point) and (atlas.is_small(@region) or dot is none) {
+  if atlas.has_land_at(@region, point) and (atlas.is_small(@region) or dot is none) {
     return @region
   }
 
-  small_owner = @dotted(atlas).last_where(region => atlas.regions[region].holds(point))
+  small_owner = @dotted(atlas).last_where(region => atlas.has_land_at(region, point))
   small_owner else dot else clicked(atlas.regions, point, reach)
 }
 

@@ -1,6 +1,6 @@
 import random
 import ../map/geometry { Bounds }
-import ../map/samples { ash, birch, box, cedar, dogwood, elm, fir, land, woods }
+import ../map/samples { ash, birch, box, cedar, dogwood, elm, fir, land, ring, woods }
 import ./card { Attempt }
 
 fn find(region: Int, clue: Clue = :shape, ink: Ink = :drawn) -> Question {
@@ -45,6 +45,12 @@ test "being near the middle of the region that's asked for isn't enough" {
   expect find(0).picked_at(atlas, Point(120, 20), 0.0, 50.0) == 1
   expect find(0, ink: :erased).picked_at(atlas, Point(120, 20), 0.0, 50.0) == 1
   expect find(0, ink: :erased).picked_at(atlas, Point(180, 20), 0.0, 50.0) == 1
+}
+
+test "a region that's too thin to hold a point is picked on its outline, and no further out" {
+  thread = land("Thread", [ring([(700, 200), (700, 201), (300, 201)])])
+  atlas = Atlas([thread, land("Plain", [box(0, 0, 900, 900)])])
+  expect [200, 201, 202].map(y => find(0).picked_at(atlas, Point(350, y), 130.0, 50.0)) == [1, 0, 1]
 }
 
 test "a region is small by the area of its largest island" {

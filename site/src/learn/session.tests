@@ -1,5 +1,5 @@
 import ../invent/continent { invent_continent }
-import ../map/samples { in_world, togo, woods, world }
+import ../map/samples { box, in_world, land, ring, togo, woods, world }
 import ./card { Clue }
 
 // Plays until she has finished, or for this many steps, and returns every outcome.
@@ -86,4 +86,21 @@ test "a student who always picks Benin for Togo never learns where Togo is" (see
   expect not session.card(togo).is_learned()
   about_togo = outcomes.filter(outcome => outcome.question.region == togo)
   expect about_togo.size > 10 and about_togo.all(outcome => outcome.after.position_score == 0)
+}
+
+test "a student who picks the middle of each region learns them all, however small" (seed: u8) {
+  atlas = Frozen.of(Atlas([
+    land("Plain", [box(0, 0, 900, 900)]),
+    land("Duchy", [box(400, 400, 100, 100)]),
+    land("Keep", [box(450, 450, 1, 1)]),
+    land("Mote", [ring([(101, 100), (101, 101), (100, 101)])]),
+    land("Thread", [ring([(700, 200), (700, 201), (300, 201)])]),
+  ]))
+  var session = Session(atlas, Progress(), seed)
+  outcomes = play(edit session, 400, question => {
+    if question.task == :identify { return question.region }
+    question.picked_at(atlas, atlas.shapes[question.region].heart, 130.0 / 24.0, 50.0 / 24.0)
+  })
+
+  expect session.stage is :finished and outcomes.all(outcome => outcome.verdict == :right)
 }

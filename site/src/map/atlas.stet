@@ -90,6 +90,19 @@ pub fn Atlas.indexes(self) -> List<Int> { List.filled_by(@regions.size, index =>
 pub fn Atlas.name(self, region: Int) -> Str { @regions[region].name }
 pub fn Atlas.is_small(self, region: Int) -> Bool { @shapes[region].is_small }
 
+// Points are whole units, and a region may be too thin to hold even its own heart. Then a pick on it
+// is rounded to its outline, so that and its heart stand for its land.
+pub fn Atlas.has_land_at(self, region: Int, point: Point) -> Bool {
+  claim if @regions[region].holds(@shapes[region].heart) {
+    result == @regions[region].holds(point)
+  }
+
+  land = @regions[region]
+  heart = @shapes[region].heart
+  if land.holds(point) { return true }
+  not land.holds(heart) and (point == heart or land.distance(point) == 0.0)
+}
+
 pub fn Atlas.neighbors(self, region: Int) -> List<Int> {
   claim every other in result { 0 <= region < @regions.size and 0 <= other < @regions.size }
 

@@ -72,7 +72,7 @@ pub fn Region.mainland(self) -> Island {
   @islands.max_by(island => island.area()) else panic("a region has at least one island")
 }
 
-fn Region.distance(self, point: Point) -> F64 {
+pub fn Region.distance(self, point: Point) -> F64 {
   @rings().map(ring => ring.distance(point)).min() else F64.infinity()
 }
 

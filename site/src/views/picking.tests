@@ -3,7 +3,7 @@ import test_tabs { BrowserTab, css, wait }
 import ../learn/progress { Progress }
 import ../map/geometry { Point }
 import ../map/region { OutlineMap, Region }
-import ../map/samples { in_world, world }
+import ../map/samples { box, in_world, land, ring, world }
 import ../visitor { answer_well, click_map, drag_to, heading, open_map, reload_until }
 
 with test_tabs
@@ -127,4 +127,18 @@ test "a click on a speck's dot counts for it, and one off the dot for the land a
   click(tab, in_world(x, 30.0))
   expect heading(tab) == if is_on_dot { "Yes, Speck" } else { "Next door" }
   expect tab.is_visible("You chose West, which shares a border with Speck.") != is_on_dot
+}
+
+test "the smallest region that a sheet can have is hit by zooming in, with no dot to help" {
+  set_time_limit(120s)
+  mote = land("Mote", [ring([(5001, 3500), (5001, 3501), (5000, 3501)])])
+  tab = open_asking_about("Mote", 0, world() + [land("Plain", [box(4800, 3450, 400, 400)]), mote])
+  reload_until(tab, "Find Mote")
+  for _ in 0..5 {
+    tab.click("Zoom in")
+    wait(1s)
+  }
+
+  click_map(tab, 5001, 3501)
+  expect heading(tab) == "Yes, Mote"
 }
