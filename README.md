@@ -36,7 +36,7 @@ The brief leaves these open.
 - **A pick on a dot** counts for that dot's region, or the nearest dot's if there are several. That holds over water, and over a large region's land even if it's the one asked for. But a small region's own land always counts for itself.
 - **Names** may have any case, accents and spacing, and one typo if they have five letters. A name that isn't on the map costs nothing.
 
-Coasts are never erased, so when you find a coastal region or an island by its neighbors, its coast still shows. Fog covers it when you name one. A gap between two pasted outlines is drawn as a coast too.
+Coasts are never erased, so when you find a coastal region or an island by its neighbors, its coast still shows. Fog covers it when you name one. A gap between two pasted outlines is drawn as a coast too. A small region that shares no border keeps a thin outline until its dot appears.
 
 ## The rules, and how they're checked
 

@@ -28,6 +28,13 @@ pub view Borders(atlas: Frozen<Atlas>, inks: List<Ink>? = none) {
   // Outlines that overlap share no border, and would look like one region without these.
   if inks?.all(ink => ink == :drawn) else true {
     for region, path in @outlines key region { <path class="hairline" d={path}/> }
+  } else if inks?.has(:erased) == false {
+    // There are no dots yet, so a small region with no border would vanish into what it overlaps.
+    for region, path in @outlines key region {
+      if atlas.is_small(region) and atlas.neighbors(region).is_empty() {
+        <path class="hairline" d={path}/>
+      }
+    }
   }
   for border, path in @paths key border {
     ink = inks?.get(border) else Ink.drawn

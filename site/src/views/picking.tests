@@ -142,3 +142,18 @@ test "the smallest region that a sheet can have is hit by zooming in, with no do
   click_map(tab, 5001, 3501)
   expect heading(tab) == "Yes, Mote"
 }
+
+test "a speck that has no border of its own still shows while the borders are faint" {
+  regions = [
+    land("Pass", [box(1990, 1500, 20, 20)]),
+    land("Hither", [box(1000, 1000, 1000, 3000)]),
+    land("Yon", [box(2000, 1000, 1000, 3000)]),
+    land("Near Isle", [box(5000, 1000, 500, 500)]),
+    land("Far Isle", [box(7000, 1000, 500, 500)]),
+  ]
+  tab = open_asking_about("Pass", 3, regions)
+  expect tab.count(css(".border.faint")) == 1 and tab.count(css("#map .dot")) == 0
+  expect tab.attribute(css(".hairline"), "d") == "M1990 1500L2010 1500L2010 1520L1990 1520Z"
+  click_map(tab, 2005, 1510)
+  expect heading(tab) == "Yes, Pass"
+}
