@@ -31,7 +31,7 @@ The brief leaves these open.
 - **Learned** is a score of two for the name and three for the position. A right answer adds one, and a miss takes one away. A question doesn't count if you look at Study while it's open.
 - **Borders.** A map is rounded to a sheet that's 10,000 units wide. Rounding can smear a corner, so outlines have to coincide for 12 units (less for a speck of a region), or stay within 6 units of each other for 40. So a strait that's narrower than that is a border, and outlines that merely overlap aren't neighbors.
 - **Lookalikes** share no border, and overlap well when they're centered, north up, at the same area. Thin shapes need 50%, and round ones up to 80%.
-- **Picks.** A click or a drop on a region's land counts for that region, at any zoom, with borders drawn, faint or erased. Where outlines overlap, the region asked for wins. A pick just offshore counts for the nearest shore, whichever region was asked for. Open water costs nothing. A pick is rounded to the sheet's units, so a region that's under a unit thick is picked on its outline.
+- **Picks.** A click or a drop on a region's land counts for that region, at any zoom, with borders drawn, faint or erased. Where outlines overlap, the region asked for wins. A pick just offshore counts for the nearest shore, whichever region was asked for. Open water costs nothing. A pick is rounded to the sheet's units, so a region that's under a unit thick is picked on its outline. While there are no dots, you have to zoom in to hit a speck.
 - **Dots.** In a find or place question with any border erased, every small region shows an unnamed dot at its middle. Small means that its largest island, less any lakes and enclaves, has less area than a square of 150 units a side. All dots look alike, have a radius of 50 units on the whole map, and keep their size on screen when zoomed. A name that's given as a clue still shows, above the dot.
 - **A pick on a dot** counts for that dot's region, or the nearest dot's if there are several. That holds over water, and over a large region's land even if it's the one asked for. But a small region's own land always counts for itself.
 - **Names** may have any case, accents and spacing, and one typo if they have five letters. A name that isn't on the map costs nothing.
@@ -43,7 +43,8 @@ Coasts are never erased, so when you find a coastal region or an island by its n
 | Rule | Proved | Only tested |
 |-|-|-|
 | Regions are neighbors only when they share a stretch of border. | For any two neighbors, there are two different points that both lie on one edge of each, to within the 6 units. | That a stretch is long enough, so that a corner doesn't pass for one. That every real border is found. Fitting outlines to the sheet, and cutting out enclaves. |
-| A click on any of a region's islands counts for it. | A point that's inside any island of the region asked for picks that region, and that pick is judged right. In Study, a point on any island picks a region that has land there. | Whether a point is inside an island, and which point is under the pointer. |
+| A click on any of a region's islands counts for it. | Unless it's a large region's land under a dot, a point on any island picks a region that has land there, and a point on any island of the region asked for picks that region and is judged right. A region that's too thin to hold its own middle takes that and its outline as land. Away from land and dots, a pick doesn't depend on which region was asked for. In Study, a point on any island picks a region that has land there. | Whether a point is inside an island or on an outline, and which point is under the pointer. That a pick offshore goes to the nearest shore, and one on a dot to the nearest dot. |
+| Every region, however small, can be learned. | In any question about a small region, a pick on its very middle is right. Either every small region has a dot or none does, and no large one has. | Which regions are small, where their middles are, when dots show, and that they're drawn where they count. That the pointer can reach that middle. |
 | A region is learned only once its name and its position have been recalled. | Whatever answers are recorded on a new region, it's learned only after two right names and three right positions. A miss never raises its mastery, and leaves it unlearned. Being shown a region, or answering about another, changes nothing. | That the page records the right answer on the right region, and none for practice. That a student can finish. |
 | The clue that you lean on is removed. | No open question has the clue that you lean on for its region. A shape question has no names for the map, and a neighbors question erases all of the region's borders. The answer is never among those names. | Working out a lean from a run of answers, and that the page draws just what the question allows. |
 | A click next door is told from a lookalike. | An answer is "next door" exactly when it picks a neighbor. A lookalike always sets a lean on shape. Either verdict gives a drill that has both regions in it. | Likeness, and how the page runs a drill. |
