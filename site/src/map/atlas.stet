@@ -90,12 +90,10 @@ pub fn Atlas.indexes(self) -> List<Int> { List.filled_by(@regions.size, index =>
 pub fn Atlas.name(self, region: Int) -> Str { @regions[region].name }
 pub fn Atlas.is_small(self, region: Int) -> Bool { @shapes[region].is_small }
 
-// Points are whole units, and a region may be too thin to hold even its own heart. Then a pick on it
-// is rounded to its outline, so that and its heart stand for its land.
+// Points are whole units, and a region may be too thin to hold even its own heart. Then a pick on
+// it is rounded to its outline, so that and its heart stand for its land.
 pub fn Atlas.has_land_at(self, region: Int, point: Point) -> Bool {
-  claim if @regions[region].holds(@shapes[region].heart) {
-    result == @regions[region].holds(point)
-  }
+  claim if @regions[region].holds(@shapes[region].heart) { result == @regions[region].holds(point) }
 
   land = @regions[region]
   heart = @shapes[region].heart

@@ -53,7 +53,9 @@ pub view Labels(atlas: Frozen<Atlas>, regions: List<Int>, dotted: [Int] = []) {
   for region in regions {
     heart = atlas.shapes[region].heart
     <g transform="translate({heart.x} {heart.y})">
-      <text class="label unzoomed" y={if dotted.has(region) { -150 } else { 0 }}>{atlas.name(region)}</text>
+      <text class="label unzoomed" y={if dotted.has(region) { -150 } else { 0 }}>
+        {atlas.name(region)}
+      </text>
     </g>
   }
 }
