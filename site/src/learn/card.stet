@@ -36,9 +36,19 @@ pub type Card {
 
 pub Card is Json
 
-pub fn Card.new() -> Card { Card {} }
+pub fn Card.new() -> Card {
+  claim result.reflects([])
+
+  Card {}
+}
+
 pub fn Card.mastery(self) -> Int { @name_score + @position_score }
-pub fn Card.is_learned(self) -> Bool { @mastery() == full_mastery }
+
+pub fn Card.is_learned(self) -> Bool {
+  claim result == (@name_score == 2 and @position_score == 3)
+
+  @mastery() == full_mastery
+}
 
 // She leans on a clue if it's enough for her, and the other one isn't.
 pub fn Card.lean(self) -> Clue? {
@@ -53,6 +63,8 @@ pub fn Card.lean(self) -> Clue? {
 pub fn Card.next_clue(self) -> Clue { (@lean() else @last_clue).other() }
 
 pub fn Card.record(edit self, attempt: Attempt) {
+  claim @adds(attempt, old self)
+
   // A wrong answer never raises mastery, and a right one never lowers it.
   claim if attempt.verdict != :right { @mastery() <= old @mastery() and not @is_learned() }
   claim if attempt.verdict == :right { @mastery() >= old @mastery() }
@@ -86,8 +98,60 @@ spec fn recalls(attempts: [Attempt], skill: Skill) -> Int {
   attempts.count(attempt => attempt.skill == skill and attempt.verdict == :right)
 }
 
+// A right answer adds one, up to the goal, and a miss takes one away. Other skills don't count.
+spec fn score(attempts: [Attempt], skill: Skill, goal: Size) -> Int {
+  claim 0 <= result <= min(goal, recalls(attempts, skill))
+
+  last = attempts.last() else return 0
+  earlier = score(attempts[..attempts.size - 1], skill, goal)
+  if last.skill != skill { return earlier }
+  if last.verdict == :right { min(earlier + 1, goal) } else { max(earlier - 1, 0) }
+}
+
+// Whether this is the card that these answers should have earned.
+pub spec fn Card.reflects(self, attempts: [Attempt]) -> Bool {
+  @name_score == score(attempts, :naming, 2) and @position_score == score(attempts, :locating, 3)
+}
+
+// Whether this card reflects all the answers that `before` did, and then this one.
+pub spec fn Card.adds(self, attempt: Attempt, before: Card) -> Bool {
+  every earlier: List<Attempt> {
+    if before.reflects(earlier) { @reflects(earlier + [attempt]) }
+  }
+}
+
+pub proof fn learned_only_after_both(card: Card, attempts: [Attempt]) {
+  require card.reflects(attempts), card.is_learned()
+
+  claim recalls(attempts, :naming) >= 2 and recalls(attempts, :locating) >= 3
+}
+
+// However badly she began, two names and three positions with no miss among them are enough.
+pub proof fn learned_after_both(card: Card, earlier: [Attempt], streak: [Attempt]) {
+  require card.reflects(earlier + streak)
+  require every attempt in streak { attempt.verdict == :right }
+  require recalls(streak, :naming) >= 2, recalls(streak, :locating) >= 3
+
+  claim card.is_learned()
+
+  streak_adds_up(earlier, streak, :naming, 2)
+  streak_adds_up(earlier, streak, :locating, 3)
+}
+
+proof fn streak_adds_up(earlier: [Attempt], streak: [Attempt], skill: Skill, goal: Size) {
+  require every attempt in streak { attempt.verdict == :right }
+
+  claim score(earlier + streak, skill, goal) >= min(goal, recalls(streak, skill))
+
+  if streak.size > 0 {
+    streak_adds_up(earlier, streak[..streak.size - 1], skill, goal)
+  }
+}
+
 // Only `record` changes a card, so this covers every card that answers can lead to.
 pub fn Card.after(attempts: [Attempt]) -> Card {
+  claim result.reflects(attempts)
+
   // A region is learned only once both its name and its position have been recalled.
   claim if result.is_learned() {
     recalls(attempts, :naming) >= 2 and recalls(attempts, :locating) >= 3
@@ -95,8 +159,7 @@ pub fn Card.after(attempts: [Attempt]) -> Card {
 
   var card = Card()
   for index, attempt in attempts {
-    invariant card.name_score <= recalls(attempts[..index], :naming)
-    invariant card.position_score <= recalls(attempts[..index], :locating)
+    invariant card.reflects(attempts[..index])
 
     card.record(attempt)
   }
