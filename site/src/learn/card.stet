@@ -1,6 +1,8 @@
 // What the student knows of one region, and which clue she knows it by.
 import json { Json }
 
+part card_history
+
 pub const name_goal = 2
 pub const position_goal = 3
 pub const full_mastery = name_goal + position_goal
@@ -9,6 +11,8 @@ pub type Clue = shape | neighbors
 pub Clue is Json
 
 pub fn Clue.other(self) -> Clue {
+  claim result != self
+
   if self == :shape { :neighbors } else { :shape }
 }
 
@@ -92,60 +96,6 @@ pub fn Card.record(edit self, attempt: Attempt) {
 
 fn tightened(grip: Grip) -> Grip {
   if grip == :slipped { :recovering } else { :firm }
-}
-
-spec fn recalls(attempts: [Attempt], skill: Skill) -> Int {
-  attempts.count(attempt => attempt.skill == skill and attempt.verdict == :right)
-}
-
-// A right answer adds one, up to the goal, and a miss takes one away. Other skills don't count.
-spec fn score(attempts: [Attempt], skill: Skill, goal: Size) -> Int {
-  claim 0 <= result <= min(goal, recalls(attempts, skill))
-
-  last = attempts.last() else return 0
-  earlier = score(attempts[..attempts.size - 1], skill, goal)
-  if last.skill != skill { return earlier }
-  if last.verdict == :right { min(earlier + 1, goal) } else { max(earlier - 1, 0) }
-}
-
-// Whether this is the card that these answers should have earned.
-pub spec fn Card.reflects(self, attempts: [Attempt]) -> Bool {
-  @name_score == score(attempts, :naming, 2) and @position_score == score(attempts, :locating, 3)
-}
-
-// Whether this card reflects all the answers that `before` did, and then this one.
-pub spec fn Card.adds(self, attempt: Attempt, before: Card) -> Bool {
-  every earlier: List<Attempt> {
-    if before.reflects(earlier) { @reflects(earlier + [attempt]) }
-  }
-}
-
-pub proof fn learned_only_after_both(card: Card, attempts: [Attempt]) {
-  require card.reflects(attempts), card.is_learned()
-
-  claim recalls(attempts, :naming) >= 2 and recalls(attempts, :locating) >= 3
-}
-
-// However badly she began, two names and three positions with no miss among them are enough.
-pub proof fn learned_after_both(card: Card, earlier: [Attempt], streak: [Attempt]) {
-  require card.reflects(earlier + streak)
-  require every attempt in streak { attempt.verdict == :right }
-  require recalls(streak, :naming) >= 2, recalls(streak, :locating) >= 3
-
-  claim card.is_learned()
-
-  streak_adds_up(earlier, streak, :naming, 2)
-  streak_adds_up(earlier, streak, :locating, 3)
-}
-
-proof fn streak_adds_up(earlier: [Attempt], streak: [Attempt], skill: Skill, goal: Size) {
-  require every attempt in streak { attempt.verdict == :right }
-
-  claim score(earlier + streak, skill, goal) >= min(goal, recalls(streak, skill))
-
-  if streak.size > 0 {
-    streak_adds_up(earlier, streak[..streak.size - 1], skill, goal)
-  }
 }
 
 // Only `record` changes a card, so this covers every card that answers can lead to.
