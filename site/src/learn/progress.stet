@@ -13,20 +13,34 @@ data Entry is Json { card: Card, seen_at: Size }
 
 // The entries are kept by name, so that they outlast an edit of the map.
 pub type Progress { entries: Map<Text, Entry> = Map(), turn: Size = 0 }
+  // Nothing but a recorded answer changes a card.
+  claim every pub method except [record] { @has_cards_of(old self) }
+
 pub Progress is Json
 
-pub fn Progress.new() -> Progress { Progress {} }
+pub spec fn Progress.has_cards_of(self, other: Progress) -> Bool {
+  every name: Text { @card(name) == other.card(name) }
+}
+
+pub fn Progress.new() -> Progress {
+  claim every name: Text { result.card(name).reflects([]) and not result.has_met(name) }
+
+  Progress {}
+}
+
 pub fn Progress.has_met(self, name: Str) -> Bool { @entries.has(name) }
 pub fn Progress.card(self, name: Str) -> Card { @entries.get(name)?.card else Card() }
 
 // Notes that a region was shown to her, which earns nothing.
 pub fn Progress.see(edit self, name: Str) {
   claim every other: Text { @card(other) == old @card(other) }
+  claim every other: Text { @has_met(other) == (other == name or old @has_met(other)) }
 
   @put(name, @card(name))
 }
 
 pub fn Progress.record(edit self, name: Str, attempt: Attempt) {
+  claim @card(name).adds(attempt, old @card(name))
   claim every other: Text { other == name or @card(other) == old @card(other) }
 
   var card = @card(name)

@@ -29,8 +29,13 @@ pub type Session {
   claim if @stage is :asking(question) {
     @progress.card(@atlas.name(question.region)).lean() != question.clue
   }
+  // Only an answer changes a card. Meeting a region, moving on or leaving a drill doesn't.
+  claim every method except [answer] { @progress.has_cards_of(old @progress) }
+  claim every method { identical(@atlas, old @atlas) }
 
 pub fn Session.new(atlas: Frozen<Atlas>, progress: Progress, seed: Int) -> Session {
+  claim result.progress.has_cards_of(progress)
+
   var session = Session { atlas, progress, rng: random.new(seed) }
   if not session.is_all_learned() { session.pose() }
   session
@@ -44,11 +49,51 @@ pub fn Session.question(self) -> Question? {
 
 fn Session.is_all_learned(self) -> Bool { @progress.cards(@atlas).all(card => card.is_learned()) }
 
+spec fn attempt_at(question: Question, atlas: Atlas, picked: Int?) -> Attempt {
+  Attempt {
+    skill: if question.task == :identify { :naming } else { :locating },
+    clue: question.clue,
+    verdict: question.judge(atlas, picked),
+  }
+}
+
 // `picked` is none if she gives up.
 pub fn Session.answer(edit self, picked: Int?) {
   // A question can't be answered twice.
   claim @stage is not :asking(_)
   claim if old @stage is not :asking(_) { identical(self, old self) }
+
+  // Her answer goes on the card of the region that was asked for, and practice goes on none.
+  claim if old @stage is :asking(asked) {
+    if asked.is_practice {
+      @progress.has_cards_of(old @progress)
+    } else {
+      @card(asked.region).adds(attempt_at(asked, @atlas, picked), (old self).card(asked.region))
+    }
+  }
+
+  // No other card changes, not even that of a region that she picked by mistake.
+  claim if old @stage is :asking(asked) {
+    every other: Text {
+      other == @atlas.name(asked.region) or @progress.card(other) == old @progress.card(other)
+    }
+  }
+
+  // A name is earned only by naming that very region, and a position only by finding or placing it.
+  claim if old @stage is :asking(asked) {
+    (was, now) = ((old self).card(asked.region), @card(asked.region))
+    is_recalled = picked == asked.region and not asked.is_practice
+    (now.name_score <= was.name_score or (is_recalled and asked.task == :identify))
+      and (now.position_score <= was.position_score or (is_recalled and asked.task != :identify))
+  }
+
+  // She's told what was recorded.
+  claim if old @stage is :asking(asked) {
+    @stage is :answered(outcome)
+      and (outcome.question, outcome.picked) == (asked, picked)
+      and outcome.verdict == asked.judge(@atlas, picked)
+      and (outcome.before, outcome.after) == ((old self).card(asked.region), @card(asked.region))
+  }
 
   :asking(question) = copy @stage else return
   name = @atlas.name(question.region)
@@ -90,6 +135,10 @@ pub fn Session.proceed(edit self) {
 
 // An answer that she has looked up isn't recalled, so the open question becomes practice.
 pub fn Session.peek(edit self) {
+  claim if old @stage is :asking(asked) {
+    @stage == :asking(Question { ..asked, is_practice: true })
+  }
+
   if edit @stage is :asking(question) { question.is_practice = true }
 }
 
