@@ -20,11 +20,22 @@ pub type Drill {
   waiting: List<Int>,
   missed: List<Int> = [],
 }
+  claim not @waiting.is_empty()
+  claim every region in @waiting { @members.has(region) }
+
+spec fn Drill.is_at_start_of_round(self) -> Bool {
+  @missed.is_empty() and every region in @members { @waiting.has(region) }
+}
 
 // Returns none if the verdict calls for no drill.
 pub fn Drill.after(atlas: Atlas, verdict: Verdict, asked: Int, picked: Int) -> Drill? {
   claim (result is not none) == (verdict is :next_door | :lookalike)
   claim if result is some(drill) { drill.members.has(asked) and drill.members.has(picked) }
+  claim if result is some(drill) {
+    (drill.kind == :pair) == (verdict == :lookalike)
+      and drill.round == 0
+      and drill.is_at_start_of_round()
+  }
 
   var members: List<Int> = [asked, picked]
   kind = match verdict {
@@ -59,6 +70,9 @@ table task_for(clue: Clue, round: Int) -> Task {
 // Only a first try in the last round counts. Otherwise a mistake would be a shortcut to mastery.
 pub fn Drill.question(self, card: Card) -> Question {
   claim result.region == @region() and card.lean() != result.clue
+  claim if result.task == :place { result.clue == :shape }
+  claim result.ink == if @round == 0 { :drawn } else if @round == 1 { :faint } else { :erased }
+  claim result.is_practice == (@round < 2 or @missed.has(result.region))
 
   region = @region()
   clue = if card.lean() == @kind.clue { @kind.clue.other() } else { @kind.clue }
@@ -78,6 +92,18 @@ pub fn Drill.question(self, card: Card) -> Question {
 
 // A region that she misses goes to the back, so no more is erased until the round is all right.
 pub fn Drill.advance(edit self, was_right: Bool, edit rng: Rng) {
+  claim @kind == old @kind and @members == old @members
+  claim if was_right and old @waiting.size == 1 {
+    @round == old @round + 1 and @is_at_start_of_round()
+  } else {
+    @round == old @round
+      and @waiting == (old @waiting)[1..] + (if was_right { [] } else { [old @region()] })
+      and every region: Int {
+        @missed.has(region)
+          == ((old @missed).has(region) or (region == old @region() and not was_right))
+      }
+  }
+
   region = @waiting.remove(0)
   if not was_right {
     @waiting.push(region)

@@ -35,6 +35,15 @@ pub data Question {
 // while the borders fade. Where two tasks would do, the coin decides.
 pub fn question_about(atlas: Atlas, region: Int, card: Card, coin: Bool) -> Question {
   claim result.region == region and card.lean() != result.clue
+  claim result.clue == card.next_clue() and result.ink == ink_after(card.position_score)
+
+  // A right answer always brings her closer: it counts, and toward a score that still has room.
+  claim not result.is_practice
+  claim card.is_learned()
+    or if result.task == :identify { card.name_score < 2 } else { card.position_score < 3 }
+
+  // A loose piece is a shape, so it mustn't come with the other clue.
+  claim if result.task == :place { result.clue == :shape }
 
   clue = card.next_clue()
   ink = ink_after(card.position_score)

@@ -29,12 +29,16 @@ pub type Session {
   claim if @stage is :asking(question) {
     @progress.card(@atlas.name(question.region)).lean() != question.clue
   }
+  // A loose piece would show the shape, so it never comes with the other clue.
+  claim if @stage is :asking(question) and question.task == :place { question.clue == :shape }
   // Only an answer changes a card. Meeting a region, moving on or leaving a drill doesn't.
   claim every method except [answer] { @progress.has_cards_of(old @progress) }
   claim every method { identical(@atlas, old @atlas) }
 
 pub fn Session.new(atlas: Frozen<Atlas>, progress: Progress, seed: Int) -> Session {
   claim result.progress.has_cards_of(progress)
+  claim (result.stage is :finished) == result.is_all_learned()
+  claim if result.stage is :asking(question) { not question.is_practice }
 
   var session = Session { atlas, progress, rng: random.new(seed) }
   if not session.is_all_learned() { session.pose() }
@@ -47,7 +51,11 @@ pub fn Session.question(self) -> Question? {
   if @stage is :asking(question) { question } else { none }
 }
 
-fn Session.is_all_learned(self) -> Bool { @progress.cards(@atlas).all(card => card.is_learned()) }
+fn Session.is_all_learned(self) -> Bool {
+  claim result == every region in 0..@atlas.size() { @card(region).is_learned() }
+
+  @progress.cards(@atlas).all(card => card.is_learned())
+}
 
 spec fn attempt_at(question: Question, atlas: Atlas, picked: Int?) -> Attempt {
   Attempt {
@@ -95,6 +103,18 @@ pub fn Session.answer(edit self, picked: Int?) {
       and (outcome.before, outcome.after) == ((old self).card(asked.region), @card(asked.region))
   }
 
+  // A telling mistake calls for a drill of both regions, unless she's in one already.
+  claim if old @stage is :asking(asked) and @stage is :answered(outcome) {
+    if @drill is none and outcome.verdict is :next_door | :lookalike {
+      picked is some(other)
+        and outcome.new_drill == Drill.after(@atlas, outcome.verdict, asked.region, other)
+    } else {
+      outcome.new_drill is none
+    }
+  }
+
+  claim @drill == old @drill
+
   :asking(question) = copy @stage else return
   name = @atlas.name(question.region)
   verdict = question.judge(@atlas, picked)
@@ -117,6 +137,19 @@ pub fn Session.answer(edit self, picked: Int?) {
 
 // Moves on from anything but an open question.
 pub fn Session.proceed(edit self) {
+  claim if old @stage is :asking(_) {
+    identical(self, old self)
+  } else {
+    @stage is not :answered(_)
+  }
+
+  // She's told that she has finished only if every region is learned.
+  claim if @stage is :finished { @is_all_learned() }
+
+  // The drill that an answer called for begins. A new question is the drill's, or else it counts.
+  claim if old @stage is :answered(outcome) and old @drill is none { @drill == outcome.new_drill }
+  claim if old @stage is not :asking(_) and @stage is not :finished { @is_freshly_posed() }
+
   match copy @stage {
     :asking(_) => return
     :finished => {}
@@ -157,7 +190,20 @@ fn Session.follow_up(edit self, outcome: Outcome) {
   }
 }
 
+spec fn Session.is_freshly_posed(self) -> Bool {
+  if @drill is some(drill) {
+    return @stage == :asking(drill.question(@card(drill.region())))
+  }
+
+  if @stage is :meeting(region) { return not @progress.has_met(@atlas.name(region)) }
+  @stage is :asking(question) and any coin: Bool {
+    question == question_about(@atlas, question.region, @card(question.region), coin)
+  }
+}
+
 fn Session.pose(edit self) {
+  claim @is_freshly_posed()
+
   if @drill is some(drill) {
     @stage = :asking(drill.question(@card(drill.region())))
     return
