@@ -3,6 +3,8 @@ import site
 import widgets/dialog
 import widgets/tabs
 import widgets/toasts
+import ./learn/progress { Progress }
+import ./learn/session { Session }
 import ./state/library
 import ./state/practice
 import ./views/quiz { Quiz }
@@ -15,6 +17,10 @@ const config = site.Config { base: "./" }
 // Neither a map nor her progress with it is deleted without a yes.
 claim before library.delete(_) { dialog.confirm returned true }
 claim before library.forget_progress(_) { dialog.confirm returned true }
+
+// Nothing gets around a session, to record an answer or to save progress of its own.
+claim never uses Progress.record except [Session.answer]
+claim never uses library.save_progress except [practice.answer, practice.proceed]
 
 table Screen | label: Str {
   drill      | "Drill"

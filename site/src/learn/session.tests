@@ -1,3 +1,4 @@
+import json
 import ../invent/continent { invent_continent }
 import ../map/samples { box, in_world, land, ring, togo, woods, world }
 import ./card { Clue }
@@ -103,4 +104,55 @@ test "a student who picks the middle of each region learns them all, however sma
   })
 
   expect session.stage is :finished and outcomes.all(outcome => outcome.verdict == :right)
+}
+
+type Step = recall | pick(u8) | give_up | peek | leave_drill | reload
+
+test "her scores match a plain tally, through looks at Study, abandoned drills and reloads" (
+  steps: List<Step>,
+  seed: u8,
+) {
+  var session = in_the_woods(seed), has_peeked = false
+  var names = [0; 6], positions = [0; 6]
+  for step in steps {
+    session.proceed()
+    match step {
+      :peek => {
+        has_peeked = session.question() is not none
+        session.peek()
+      }
+      :leave_drill => {
+        if session.drill is not none { has_peeked = false }
+        session.leave_drill()
+      }
+      :reload => {
+        has_peeked = false
+        session = Session(session.atlas, json.decode<Progress>(json.encode(session.progress)), seed)
+      }
+      :recall | :pick(_) | :give_up => {
+        question = session.question() else continue
+        region = question.region
+        picked: Int? = match step {
+          :recall => region
+          :pick(number) => Int(number) % 6
+          else => none
+        }
+
+        is_warm_up = session.drill is not none and question.is_practice
+        change = if has_peeked or is_warm_up { 0 } else if picked == region { 1 } else { -1 }
+        if question.task == :identify {
+          names[region] = (names[region] + change).clamp(0, 2)
+        } else {
+          positions[region] = (positions[region] + change).clamp(0, 3)
+        }
+
+        session.answer(picked)
+        has_peeked = false
+      }
+    }
+
+    cards = session.progress.cards(session.atlas)
+    expect cards.map(card => card.name_score) == names
+    expect cards.map(card => card.position_score) == positions
+  }
 }

@@ -194,3 +194,17 @@ test "two tabs build on each other's progress" {
   wait(1s)
   expect heading(first).ends_with(" Birch") and first.is_visible("I don’t know")
 }
+
+test "two tabs that have the same question open get one answer's worth between them" {
+  first = open_woods(ash_after(1))
+  second = open_tab("/")
+  for tab in [first, second] { tab.type("Its name", "Ash") }
+  first.click("Check")
+  if second.is_visible("Check") { second.click("Check") }
+  wait(1s)
+  for tab in [first, second] {
+    tab.reload()
+    tab.click("Study")
+    expect tab.texts(css("tbody td, tbody th"))[..4] == ["Ash", "Learning", "1 of 2", "1 of 3"]
+  }
+}
