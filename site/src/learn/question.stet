@@ -45,6 +45,9 @@ pub fn question_about(atlas: Atlas, region: Int, card: Card, coin: Bool) -> Ques
   // A loose piece is a shape, so it mustn't come with the other clue.
   claim if result.task == :place { result.clue == :shape }
 
+  // A decoy's name is hidden, so a neighbor that was one would go missing from the clue.
+  claim every decoy in result.decoys { decoy != region and not atlas.neighbors(region).has(decoy) }
+
   clue = card.next_clue()
   ink = ink_after(card.position_score)
   needs_name = card.position_score > 0 and card.name_score < name_goal
@@ -62,15 +65,29 @@ pub fn question_about(atlas: Atlas, region: Int, card: Card, coin: Bool) -> Ques
   }
 }
 
-fn Question.is_about(self, region: Int) -> Bool { region == @region or @decoys.has(region) }
+fn Question.is_about(self, region: Int) -> Bool {
+  claim result == ([@region] + @decoys).has(region)
+
+  region == @region or @decoys.has(region)
+}
+
+spec fn Question.is_beside(self, atlas: Atlas, other: Int) -> Bool {
+  atlas.neighbors(@region).has(other) or any decoy in @decoys { atlas.neighbors(decoy).has(other) }
+}
 
 // The regions whose names are on the map while she thinks.
 pub fn Question.landmarks(self, atlas: Atlas) -> List<Int> {
   claim not result.has(@region)
   claim if @clue != :neighbors { result.is_empty() }
+  claim if @clue == :neighbors {
+    every other: Int {
+      result.has(other) == (not @is_about(other) and @is_beside(atlas, other))
+    }
+  }
 
   if @clue != :neighbors { return [] }
   around = atlas.neighbors(@region) + @decoys.flat_map(decoy => atlas.neighbors(decoy))
+  prove every other: Int { around.has(other) == @is_beside(atlas, other) }
   atlas.indexes().filter(region => around.has(region) and not @is_about(region))
 }
 
@@ -78,6 +95,15 @@ pub fn Question.ink_of(self, border: Border) -> Ink {
   claim if @clue != :shape and (border.first == @region or border.second == @region) {
     result == :erased
   }
+
+  // A decoy loses its borders too, and every other border has the question's own ink.
+  claim result
+    == if @clue == :neighbors
+        and any side in [border.first, border.second] { side == @region or @decoys.has(side) } {
+          :erased
+        } else {
+          @ink
+        }
 
   outlines_it = @is_about(border.first) or @is_about(border.second)
   if @clue == :neighbors and outlines_it { :erased } else { @ink }
@@ -88,6 +114,13 @@ pub fn Question.dotted(self, atlas: Atlas) -> List<Int> {
   // Every small region has one or none does, so a dot never gives the answer away.
   claim every region in 0..atlas.size() {
     result.has(region) == (atlas.is_small(region) and not result.is_empty())
+  }
+
+  // They show just when she has to locate a region with some border erased.
+  spec has_dots = @task.skill == :locating
+    and any border in atlas.borders { @ink_of(border) == :erased }
+  claim every region: Int {
+    result.has(region) == (has_dots and 0 <= region < atlas.size() and atlas.is_small(region))
   }
 
   if @task == :identify or atlas.borders.all(border => @ink_of(border) != :erased) { return [] }
@@ -141,6 +174,8 @@ pub fn Question.picked_at(self, atlas: Atlas, point: Point, reach: F64, dot_radi
 pub fn Question.judge(self, atlas: Atlas, picked: Int?) -> Verdict {
   claim (result == :right) == (picked == @region)
   claim (result == :next_door) == (picked is some(other) and atlas.neighbors(@region).has(other))
+  claim (result == :lookalike)
+    == (picked is some(other) and atlas.relation(@region, other) == :lookalike)
 
   match atlas.relation(@region, picked else return :lost) {
     :same => :right

@@ -86,7 +86,13 @@ fn find_borders(regions: [Region]) -> List<Border> {
 }
 
 pub fn Atlas.size(self) -> Int { @regions.size }
-pub fn Atlas.indexes(self) -> List<Int> { List.filled_by(@regions.size, index => index) }
+
+pub fn Atlas.indexes(self) -> List<Int> {
+  claim every region: Int { result.has(region) == (0 <= region < @size()) }
+
+  List.filled_by(@regions.size, index => index)
+}
+
 pub fn Atlas.name(self, region: Int) -> Str { @regions[region].name }
 pub fn Atlas.is_small(self, region: Int) -> Bool { @shapes[region].is_small }
 
@@ -133,6 +139,7 @@ pub type Relation = same | next_door | lookalike | unrelated
 pub fn Atlas.relation(self, region: Int, other: Int) -> Relation {
   claim (result == :same) == (region == other)
   claim (result == :next_door) == @neighbors(region).has(other)
+  claim if result is :lookalike | :unrelated { (result == :lookalike) == @resembles(region, other) }
 
   if region == other { return :same }
   if @neighbors(region).has(other) { return :next_door }
@@ -141,6 +148,11 @@ pub fn Atlas.relation(self, region: Int, other: Int) -> Relation {
 
 // The regions that aren't next door, from the most like this one to the least.
 pub fn Atlas.distant(self, region: Int) -> List<Int> {
+  claim every other: Int {
+    result.has(other)
+      == (0 <= other < @size() and other != region and not @neighbors(region).has(other))
+  }
+
   next_door = @neighbors(region)
   others = @indexes().filter(other => other != region and not next_door.has(other))
   others.map(other => (-@likeness(region, other), other)).sorted().map(ranked => ranked.1)
