@@ -127,17 +127,28 @@ pub fn Question.dotted(self, atlas: Atlas) -> List<Int> {
   atlas.indexes().filter(region => atlas.is_small(region))
 }
 
+spec fn Question.is_on_dot(self, atlas: Atlas, point: Point, dot_radius: F64) -> Bool {
+  any region in @dotted(atlas) { point.distance(atlas.shapes[region].heart) <= dot_radius }
+}
+
+spec fn Question.has_nearest_dot(self, atlas: Atlas, region: Int, point: Point) -> Bool {
+  @dotted(atlas).has(region) and every other in @dotted(atlas) {
+    point.distance(atlas.shapes[region].heart) <= point.distance(atlas.shapes[other].heart)
+  }
+}
+
 // The region whose dot the point is on. Of several, it's the one whose dot is nearest.
 fn Question.dot_at(self, atlas: Atlas, point: Point, dot_radius: F64) -> Int? {
+  claim (result is not none) == @is_on_dot(atlas, point, dot_radius)
+  claim if result is some(region) { @has_nearest_dot(atlas, region, point) }
+
   nearest = try @dotted(atlas).min_by(region => point.distance(atlas.shapes[region].heart))
   if point.distance(atlas.shapes[nearest].heart) <= dot_radius { nearest } else { none }
 }
 
 // The region that a click or a drop picks. It's none in open water.
 pub fn Question.picked_at(self, atlas: Atlas, point: Point, reach: F64, dot_radius: F64) -> Int? {
-  spec is_on_dot = any region in @dotted(atlas) {
-    point.distance(atlas.shapes[region].heart) <= dot_radius
-  }
+  spec is_on_dot = @is_on_dot(atlas, point, dot_radius)
 
   // A pick on any of a region's islands counts for a region that has land there, unless it's a
   // large region's land under a dot.
@@ -155,7 +166,12 @@ pub fn Question.picked_at(self, atlas: Atlas, point: Point, reach: F64, dot_radi
   // However small a region is, every question about it has a point that's right.
   claim if atlas.is_small(@region) and point == atlas.shapes[@region].heart { result == @region }
 
-  // Away from land and dots, it makes no difference which region was asked for.
+  // A pick on a dot counts for the nearest dot, unless it's on a small region's own land.
+  claim if is_on_dot and every region in @dotted(atlas) { not atlas.has_land_at(region, point) } {
+    result is some(picked) and @has_nearest_dot(atlas, picked, point)
+  }
+
+  // Away from land and dots, it goes to the nearest shore, whichever region was asked for.
   claim if not is_on_dot
       and every region in 0..atlas.size() { not atlas.has_land_at(region, point) } {
     result == clicked(atlas.regions, point, reach)

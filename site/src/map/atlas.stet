@@ -100,6 +100,9 @@ pub fn Atlas.is_small(self, region: Int) -> Bool { @shapes[region].is_small }
 // it is rounded to its outline, so that and its heart stand for its land.
 pub fn Atlas.has_land_at(self, region: Int, point: Point) -> Bool {
   claim if @regions[region].holds(@shapes[region].heart) { result == @regions[region].holds(point) }
+  claim if result and not @regions[region].holds(point) {
+    point == @shapes[region].heart or @regions[region].distance(point) == 0.0
+  }
 
   land = @regions[region]
   heart = @shapes[region].heart

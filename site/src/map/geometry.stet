@@ -17,7 +17,14 @@ pub fn Point.nearest(x: F64, y: F64) -> Point {
   Point(x.round().to_int_clamped(0, sheet_width), y.round().to_int_clamped(0, sheet_height))
 }
 
+spec fn squared_distance(from: Point, to: Point) -> Int {
+  (to.x - from.x) * (to.x - from.x) + (to.y - from.y) * (to.y - from.y)
+}
+
 pub fn Point.distance(self, other: Point) -> F64 {
+  claim result >= 0.0
+  claim (result * result - F64(squared_distance(self, other))).abs() <= 0.001
+
   (across, down) = (F64(other.x - @x), F64(other.y - @y))
   (across * across + down * down).sqrt()
 }
@@ -111,6 +118,12 @@ pub fn Ring.encloses(self, point: Point) -> Bool {
 }
 
 pub fn Ring.closest_to(self, point: Point) -> Point {
+  claim result == @corners[0]
+    or any index in 0..@corners.size { result == @edge(index).closest_to(point) }
+  claim every index in 0..@corners.size {
+    result.distance(point) <= @edge(index).closest_to(point).distance(point)
+  }
+
   var closest = @corners[0]
   for index in 0..@corners.size {
     candidate = @edge(index).closest_to(point)
@@ -120,7 +133,11 @@ pub fn Ring.closest_to(self, point: Point) -> Point {
   closest
 }
 
-pub fn Ring.distance(self, point: Point) -> F64 { @closest_to(point).distance(point) }
+pub fn Ring.distance(self, point: Point) -> F64 {
+  claim result >= 0.0 and result == @closest_to(point).distance(point)
+
+  @closest_to(point).distance(point)
+}
 
 // Where the ring crosses the level line at height `y`, in no particular order.
 pub fn Ring.crossings(self, y: F64) -> List<F64> {

@@ -9,7 +9,12 @@ pub fn Island.holds(self, point: Point) -> Bool {
   @shore.encloses(point) and not @holes.any(hole => hole.encloses(point))
 }
 
-pub fn Island.rings(self) -> List<Ring> { [@shore].list() + @holes }
+pub fn Island.rings(self) -> List<Ring> {
+  claim result.has(@shore) and every hole in @holes { result.has(hole) }
+
+  [@shore].list() + @holes
+}
+
 pub fn Island.area(self) -> F64 { @shore.area() - @holes.sum(hole => hole.area()) }
 
 // The west and east ends of each run of land on the level line at height `y`.
@@ -61,7 +66,15 @@ pub fn nest(rings: [Ring]) -> List<Island> {
 pub data Region is Json { name: Text, islands: List<Island> } where islands.size >= 1
 
 pub fn Region.holds(self, point: Point) -> Bool { @islands.any(island => island.holds(point)) }
-pub fn Region.rings(self) -> List<Ring> { @islands.flat_map(island => island.rings()) }
+
+pub fn Region.rings(self) -> List<Ring> {
+  claim every island in @islands {
+    result.has(island.shore) and every hole in island.holes { result.has(hole) }
+  }
+
+  @islands.flat_map(island => island.rings())
+}
+
 pub fn Region.edges(self) -> List<Edge> { @rings().flat_map(ring => ring.edges()) }
 
 pub fn Region.bounds(self) -> Bounds {
@@ -73,6 +86,10 @@ pub fn Region.mainland(self) -> Island {
 }
 
 pub fn Region.distance(self, point: Point) -> F64 {
+  // It's to the nearest shore of any of its islands or lakes.
+  claim result >= 0.0 and any ring in @rings() { result == ring.distance(point) }
+  claim every ring in @rings() { result <= ring.distance(point) }
+
   @rings().map(ring => ring.distance(point)).min() else F64.infinity()
 }
 
@@ -94,6 +111,16 @@ pub fn clicked(regions: [Region], point: Point, reach: F64) -> Int? {
   claim every region in regions {
     every island in region.islands {
       if island.holds(point) { result is some(index) and regions[index].holds(point) }
+    }
+  }
+
+  // Off the land, it counts for the nearest shore, and for nothing only if none is within reach.
+  claim if every region in regions { not region.holds(point) } {
+    if result is some(index) {
+      gap = regions[index].distance(point)
+      gap <= reach and every region in regions { gap <= region.distance(point) }
+    } else {
+      not any region in regions { region.distance(point) <= reach }
     }
   }
 
