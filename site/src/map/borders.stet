@@ -10,6 +10,9 @@ pub const slack = 6
 const shortest_exact_border = 12.0
 const shortest_inexact_border = 40.0
 
+// Outlines that wobble run together in pieces, which are one border if they're this close.
+const widest_break = 40
+
 // A real outline has thousands of edges, so distant ones are passed over this many at a time.
 const run_size = 64
 
@@ -60,7 +63,37 @@ pub fn shared_border(ours: [Edge], theirs: [Edge]) -> List<Edge> {
     is_on_outline(stretch, ours) and is_on_outline(stretch, theirs)
   }
 
-  var stretches = List<Edge>(), exact_length = 0.0
+  found = overlaps(ours, theirs)
+  stretches = found.map(stretch => stretch.edge)
+  exact = found.filter(stretch => stretch.is_exact).map(stretch => stretch.edge)
+
+  // A speck of a region can't have a border of the usual length.
+  enough = min(shortest_exact_border, min(length(ours), length(theirs)) / 4.0)
+  is_border = goes_on_for(stretches, shortest_inexact_border, widest_break)
+    or goes_on_for(exact, enough, slack)
+  if is_border { stretches } else { [] }
+}
+
+// Length alone isn't enough. Two smeared corners would add up, and so would both sides of a sharp
+// tip that run along the same edge.
+fn goes_on_for(stretches: [Edge], needed: F64, gap: u8) -> Bool {
+  length(stretches) >= needed
+    and stretches.any(middle => F64(spread_around(middle, stretches, gap)) >= needed)
+}
+
+// The width plus the height of the stretches that are within `gap` of this one.
+fn spread_around(middle: Edge, stretches: [Edge], gap: u8) -> Int {
+  place = middle.bounds()
+  bounds = Bounds.of_edges(stretches.filter(stretch => stretch.bounds().is_near(place, gap)))
+  bounds.width() + bounds.height()
+}
+
+fn overlaps(ours: [Edge], theirs: [Edge]) -> List<Stretch> {
+  claim every stretch in result {
+    is_on_outline(stretch.edge, ours) and is_on_outline(stretch.edge, theirs)
+  }
+
+  var found = List<Stretch>()
   runs = bounds_of_runs(theirs)
   for our_edge in ours {
     our_bounds = our_edge.bounds()
@@ -68,21 +101,16 @@ pub fn shared_border(ours: [Edge], theirs: [Edge]) -> List<Edge> {
       if not our_bounds.is_near(bounds, slack) { continue }
       for index in run * run_size..min((run + 1) * run_size, theirs.size) {
         if not our_bounds.is_near(theirs[index].bounds(), slack) { continue }
-        stretch = overlap(our_edge, theirs[index]) else continue
-        stretches.push(stretch.edge)
-        if stretch.is_exact { exact_length += stretch.edge.length() }
+        found.push(overlap(our_edge, theirs[index]) else continue)
       }
     }
   }
 
-  // A speck of a region can't have a border of the usual length.
-  enough = min(shortest_exact_border, min(length(ours), length(theirs)) / 4.0)
-  is_border = exact_length >= enough or length(stretches) >= shortest_inexact_border
-  if is_border { stretches } else { [] }
+  found
 }
 
 fn length(edges: [Edge]) -> F64 { edges.sum(edge => edge.length()) }
 
 fn bounds_of_runs(edges: [Edge]) -> List<Bounds> {
-  edges.chunks(run_size).map(run => Bounds.around(run.flat_map(edge => [edge.from, edge.to])))
+  edges.chunks(run_size).map(run => Bounds.of_edges(run))
 }

@@ -1,3 +1,4 @@
+import random
 import ./geometry { Ring }
 import ./samples { box, ring }
 
@@ -32,6 +33,22 @@ test "nor is a tip that touches a side, or two wedges that meet at a sharp angle
   expect border_length(box(0, 0, 900, 500), ring([(0, 500), (900, 520), (0, 900)])) == 0.0
 }
 
+test "nor are two smudged corners, though together they're as long as a border" {
+  side = each(20, 500)
+  islands = box(0, 6, 500, 500).edges() + box(500 + side, 494 + side, 500, 500).edges()
+  between = box(500, 500, side, side).edges()
+  expect shared_border(between, islands) == [] and shared_border(islands, between) == []
+}
+
+test "a sharp tip doesn't make a border by having two sides" {
+  (first, second) = each(
+    (ring([(0, 490), (505, 500), (0, 510)]), ring([(1000, 490), (495, 500), (1000, 510)])),
+    (box(0, 0, 500, 500), ring([(503, 480), (505, 1000), (503, 1000)])),
+    (box(0, 0, 500, 500), ring([(500, 494), (500, 510), (520, 1000), (500, 1000), (500, 510)])),
+  )
+  expect border_length(first, second) == 0.0 and border_length(second, first) == 0.0
+}
+
 test "nor are two shores of a strait" {
   expect border_length(box(0, 0, 500, 500), box(507, 0, 500, 500)) == 0.0
 }
@@ -39,6 +56,32 @@ test "nor are two shores of a strait" {
 test "an exact border counts once it's longer than rounding could have made it" {
   expect border_length(box(0, 0, 500, 500), box(500, 489, 500, 500)) == 0.0
   expect border_length(box(0, 0, 500, 500), box(500, 488, 500, 500)) == 12.0
+}
+
+test "an inexact border has to be longer" {
+  expect border_length(box(0, 0, 500, 500), box(501, 461, 500, 500)) == 0.0
+  expect border_length(box(0, 0, 500, 500), box(501, 460, 500, 500)).round() == 40.0
+}
+
+test "a short border counts though it turns a corner, or is made of many edges" {
+  notched = ring([(0, 0), (500, 0), (500, 494), (494, 494), (494, 500), (0, 500)])
+  expect border_length(notched, box(494, 494, 500, 500)) == 12.0
+  stairs = List.filled_by(13, step => (500 + (step + 1) / 2, 500 + step / 2))
+  expect border_length(ring(stairs + [(0, 1000)]), ring(stairs + [(1000, 0)])) == 12.0
+}
+
+test "a border is found when its two sides were drawn separately, by shaky hands" (seed: u16) {
+  var rng = random.new(seed)
+  step = 2 + rng.below(20)
+  sides = [0, 3000].map(inland => {
+    side = List.filled_by(300 / step, index => {
+      (1000 + index * step / 3 + rng.below(4), index * step + rng.below(step))
+    })
+
+    ring(side + [(inland, 0)])
+  })
+
+  expect border_length(sides[0], sides[1]) > 0.0
 }
 
 test "a speck of a region still borders what's beside it" {

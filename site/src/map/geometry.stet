@@ -72,6 +72,10 @@ pub fn Bounds.around(points: [Point]) -> Bounds {
   bounds
 }
 
+pub fn Bounds.of_edges(edges: [Edge]) -> Bounds {
+  Bounds.around(edges.flat_map(edge => [edge.from, edge.to]))
+}
+
 pub fn Bounds.width(self) -> Int { @right - @left }
 pub fn Bounds.height(self) -> Int { @bottom - @top }
 pub fn Bounds.span(self) -> Int { max(@width(), @height()) }
