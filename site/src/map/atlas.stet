@@ -1,6 +1,6 @@
 // All that's worked out from a map's outlines: who borders whom, and who looks like whom. The rest
 // of the page knows a region by its index here.
-import ./borders { is_on_outline, shared_border, slack }
+import ./borders { is_more_than_corners, is_on_outline, is_speck, shared_border, slack }
 import ./geometry { Bounds, Edge, Point }
 import ./region { Region }
 import ./silhouette { Footprint, silhouette_of }
@@ -25,13 +25,17 @@ fn Shape.new(region: Region) -> Shape {
   Shape { silhouette, bounds, heart: mainland.heart(), footprint, is_small }
 }
 
-spec fn is_shared(stretch: Edge, first: Region, second: Region) -> Bool {
-  is_on_outline(stretch, first.edges()) and is_on_outline(stretch, second.edges())
+spec fn is_border_between(stretches: [Edge], first: Region, second: Region) -> Bool {
+  (ours, theirs) = (first.edges(), second.edges())
+  is_long = is_more_than_corners(stretches) or is_speck(ours) or is_speck(theirs)
+  is_long and not stretches.is_empty() and every stretch in stretches {
+    is_on_outline(stretch, ours) and is_on_outline(stretch, theirs)
+  }
 }
 
 spec fn Border.is_real(self, regions: [Region]) -> Bool {
-  if not (0 <= @first < @second < regions.size) or @stretches.is_empty() { return false }
-  every stretch in @stretches { is_shared(stretch, regions[@first], regions[@second]) }
+  if not (0 <= @first < @second < regions.size) { return false }
+  is_border_between(@stretches, regions[@first], regions[@second])
 }
 
 pub type Atlas {
@@ -116,7 +120,7 @@ pub fn Atlas.neighbors(self, region: Int) -> List<Int> {
   // Regions count as neighbors only when they share a stretch of border.
   claim every other in result {
     other != region and any border in @borders {
-      is_shared(border.stretches[0], @regions[region], @regions[other])
+      is_border_between(border.stretches, @regions[region], @regions[other])
     }
   }
 

@@ -9,6 +9,7 @@ pub const slack = 6
 // it further. So a border has to be this long.
 const shortest_exact_border = 12.0
 const shortest_inexact_border = 40.0
+const speck_perimeter = 4.0 * shortest_exact_border
 
 // Outlines that wobble run together in pieces, which are one border if they're this close.
 const widest_break = 40
@@ -33,6 +34,25 @@ fn runs_along(stretch: Edge, edge: Edge) -> Bool {
 pub spec fn is_on_outline(stretch: Edge, edges: [Edge]) -> Bool {
   any edge in edges { runs_along(stretch, edge) }
 }
+
+// Somewhere, the stretches within 40 units of one of them are too spread out for a smeared corner,
+// which fits in a box whose width and height add up to less than 12.
+pub spec fn is_more_than_corners(stretches: [Edge]) -> Bool {
+  any middle in stretches {
+    every box: Bounds {
+      if holds_all_near(box, middle, stretches, 40) { box.width() + box.height() >= 12 }
+    }
+  }
+}
+
+spec fn holds_all_near(box: Bounds, middle: Edge, stretches: [Edge], gap: u8) -> Bool {
+  every stretch in stretches {
+    if stretch.bounds().is_near(middle.bounds(), gap) { box.holds_edge(stretch) }
+  }
+}
+
+// A speck's whole side may be no longer than a smeared corner.
+pub spec fn is_speck(outline: [Edge]) -> Bool { length(outline) < 48.0 }
 
 // This allows about 14 degrees.
 fn are_parallel(first: Edge, second: Edge) -> Bool {
@@ -63,12 +83,17 @@ pub fn shared_border(ours: [Edge], theirs: [Edge]) -> List<Edge> {
     is_on_outline(stretch, ours) and is_on_outline(stretch, theirs)
   }
 
+  claim result.is_empty() or is_more_than_corners(result) or is_speck(ours) or is_speck(theirs)
+
   found = overlaps(ours, theirs)
   stretches = found.map(stretch => stretch.edge)
   exact = found.filter(stretch => stretch.is_exact).map(stretch => stretch.edge)
+  prove every stretch in exact { stretches.has(stretch) }
+  prove if is_more_than_corners(exact) { is_more_than_corners(stretches) }
 
   // A speck of a region can't have a border of the usual length.
-  enough = min(shortest_exact_border, min(length(ours), length(theirs)) / 4.0)
+  perimeter = min(length(ours), length(theirs))
+  enough = if perimeter < speck_perimeter { perimeter / 4.0 } else { shortest_exact_border }
   is_border = goes_on_for(stretches, shortest_inexact_border, widest_break)
     or goes_on_for(exact, enough, slack)
   if is_border { stretches } else { [] }
@@ -77,12 +102,20 @@ pub fn shared_border(ours: [Edge], theirs: [Edge]) -> List<Edge> {
 // Length alone isn't enough. Two smeared corners would add up, and so would both sides of a sharp
 // tip that run along the same edge.
 fn goes_on_for(stretches: [Edge], needed: F64, gap: u8) -> Bool {
+  claim if result and needed >= 12.0 and gap <= 40 { is_more_than_corners(stretches) }
+
   length(stretches) >= needed
     and stretches.any(middle => F64(spread_around(middle, stretches, gap)) >= needed)
 }
 
 // The width plus the height of the stretches that are within `gap` of this one.
 fn spread_around(middle: Edge, stretches: [Edge], gap: u8) -> Int {
+  proved require stretches.has(middle)
+
+  claim every box: Bounds {
+    if holds_all_near(box, middle, stretches, gap) { result <= box.width() + box.height() }
+  }
+
   place = middle.bounds()
   bounds = Bounds.of_edges(stretches.filter(stretch => stretch.bounds().is_near(place, gap)))
   bounds.width() + bounds.height()

@@ -34,7 +34,15 @@ pub data Edge { from: Point, to: Point }
 pub fn Edge.across(self) -> Int { @to.x - @from.x }
 pub fn Edge.down(self) -> Int { @to.y - @from.y }
 pub fn Edge.length(self) -> F64 { @from.distance(@to) }
-pub fn Edge.bounds(self) -> Bounds { Bounds.around([@from, @to]) }
+
+pub fn Edge.bounds(self) -> Bounds {
+  Bounds {
+    left: min(@from.x, @to.x),
+    top: min(@from.y, @to.y),
+    right: max(@from.x, @to.x),
+    bottom: max(@from.y, @to.y),
+  }
+}
 
 // How far the point is to one side of the edge's line, times the edge's length.
 pub fn Edge.offset(self, point: Point) -> Int {
@@ -58,9 +66,22 @@ fn Edge.is_east_of(self, point: Point) -> Bool {
   @to.y <= point.y < @from.y and @offset(point) < 0
 }
 
-pub data Bounds { left: Int, top: Int, right: Int, bottom: Int }
+pub data Bounds { left: Across, top: Down, right: Across, bottom: Down }
+
+pub spec fn Bounds.holds(self, point: Point) -> Bool {
+  @left <= point.x <= @right and @top <= point.y <= @bottom
+}
+
+pub spec fn Bounds.holds_edge(self, edge: Edge) -> Bool { @holds(edge.from) and @holds(edge.to) }
 
 pub fn Bounds.around(points: [Point]) -> Bounds {
+  claim every point in points { result.holds(point) }
+  claim every other: Bounds {
+    if not points.is_empty() and every point in points { other.holds(point) } {
+      other.covers(result)
+    }
+  }
+
   var bounds = Bounds { left: sheet_width, top: sheet_height, right: 0, bottom: 0 }
   for point in points {
     bounds.left = min(bounds.left, point.x)
@@ -73,6 +94,13 @@ pub fn Bounds.around(points: [Point]) -> Bounds {
 }
 
 pub fn Bounds.of_edges(edges: [Edge]) -> Bounds {
+  claim every edge in edges { result.holds_edge(edge) }
+  claim every other: Bounds {
+    if not edges.is_empty() and every edge in edges { other.holds_edge(edge) } {
+      other.covers(result)
+    }
+  }
+
   Bounds.around(edges.flat_map(edge => [edge.from, edge.to]))
 }
 
