@@ -1,6 +1,8 @@
 // All that's worked out from a map's outlines: who borders whom, and who looks like whom. The rest
 // of the page knows a region by its index here.
-import ./borders { is_more_than_corners, is_on_outline, is_speck, shared_border, slack }
+import ./borders {
+  is_a_border_alone, is_more_than_corners, is_on_outline, is_speck, shared_border, slack,
+}
 import ./geometry { Bounds, Edge, Point }
 import ./region { Region }
 import ./silhouette { Footprint, silhouette_of }
@@ -38,6 +40,24 @@ spec fn Border.is_real(self, regions: [Region]) -> Bool {
   is_border_between(@stretches, regions[@first], regions[@second])
 }
 
+// Whether `shared_border` finds any for these two, without the shortcut that `find_borders` takes.
+spec fn do_touch(regions: [Region], first: Int, second: Int) -> Bool {
+  0 <= first < second < regions.size
+    and not shared_border(regions[first].edges(), regions[second].edges()).is_empty()
+}
+
+spec fn is_listed(borders: [Border], first: Int, second: Int) -> Bool {
+  any border in borders { border.first == first and border.second == second }
+}
+
+spec fn has_every_border(borders: [Border], regions: [Region], size: Int) -> Bool {
+  every second in 0..size {
+    every first in 0..second {
+      if do_touch(regions, first, second) { is_listed(borders, first, second) }
+    }
+  }
+}
+
 pub type Atlas {
   pub readonly regions: List<Region>,
   pub readonly shapes: List<Shape>,
@@ -45,8 +65,18 @@ pub type Atlas {
 }
   claim @shapes.size == @regions.size
   claim every border in @borders { border.is_real(@regions) }
+  claim has_every_border(@borders, @regions, @regions.size)
+
+spec fn has_same_shores(region: Region, outline: Region) -> Bool {
+  region.name == outline.name
+    and region.islands.size == outline.islands.size
+    and every index, island in outline.islands { region.islands[index].shore == island.shore }
+}
 
 pub fn Atlas.new(outlines: [Region]) -> Atlas {
+  claim result.regions.size == outlines.size
+  claim every index, outline in outlines { has_same_shores(result.regions[index], outline) }
+
   regions = with_enclaves_cut_out(outlines)
   Atlas { shapes: regions.map(Shape.new), borders: find_borders(regions), regions }
 }
@@ -74,12 +104,19 @@ fn with_enclaves_cut_out(outlines: [Region]) -> List<Region> {
 
 fn find_borders(regions: [Region]) -> List<Border> {
   claim every border in result { border.is_real(regions) }
+  claim has_every_border(result, regions, regions.size)
 
   edges = regions.map(region => region.edges())
-  bounds = regions.map(region => region.bounds())
+  bounds = edges.map(outline => Bounds.of_edges(outline))
   var found = List<Border>()
   for second in 0..regions.size {
+    invariant has_every_border(found, regions, second)
+
     for first in 0..second {
+      invariant every done in 0..first {
+        if do_touch(regions, done, second) { is_listed(found, done, second) }
+      }
+
       if not bounds[first].is_near(bounds[second], slack) { continue }
       stretches = shared_border(edges[first], edges[second])
       if not stretches.is_empty() { found.push(Border { first, second, stretches }) }
@@ -124,8 +161,31 @@ pub fn Atlas.neighbors(self, region: Int) -> List<Int> {
     }
   }
 
+  // Every border is seen from both of its sides.
+  claim every other: Int {
+    result.has(other) == is_listed(@borders, min(region, other), max(region, other))
+  }
+
   ours = @borders.filter(border => border.first == region or border.second == region)
   ours.map(border => if border.first == region { border.second } else { border.first })
+}
+
+pub proof fn long_border_makes_neighbors(
+  atlas: Atlas,
+  first: Int,
+  second: Int,
+  ours: Edge,
+  theirs: Edge,
+) {
+  require 0 <= first < second < atlas.size()
+  require atlas.regions[first].edges().has(ours), atlas.regions[second].edges().has(theirs)
+  require is_a_border_alone(ours, theirs)
+  require shared_border(atlas.regions[first].edges(), atlas.regions[second].edges()) returns _
+
+  claim atlas.neighbors(first).has(second) and atlas.neighbors(second).has(first)
+
+  prove do_touch(atlas.regions, first, second)
+  prove is_listed(atlas.borders, first, second)
 }
 
 pub fn Atlas.neighbor_names(self, region: Int) -> List<Text> {

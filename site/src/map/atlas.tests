@@ -1,4 +1,5 @@
-import ./region { clicked }
+import random
+import ./region { Island, clicked }
 import ./samples { ash, birch, box, cedar, dogwood, elm, fir, land, woods }
 
 test "each region's neighbors are those that share a side with it" {
@@ -36,4 +37,29 @@ test "an enclave borders only what's around it, and takes its own clicks" {
   ])
   expect atlas.indexes().map(region => atlas.neighbors(region)) == [[1], [0, 2], [1]]
   expect [450, 350, 50].map(x => clicked(atlas.regions, Point(x, 450), 0.0)) == [0, 1, 2]
+}
+
+test "in a patchwork with smeared corners, neighbors are those that have patches side by side" (
+  seed: u16,
+) {
+  var rng = random.new(seed), owners = List.filled_by(25, patch => patch % 9)
+  rng.shuffle(edit owners)
+  shifts = List.filled_by(5, _ => rng.below(12))
+  patches = List.filled_by(25, patch => (patch % 5, patch / 5))
+  holdings = List.filled_by(9, owner => patches.filter(((x, y)) => owners[5 * y + x] == owner))
+  atlas = Atlas(holdings.map(held => Region {
+    name: "Estate",
+    islands: held.map(((x, y)) => Island { shore: box(200 * x + shifts[y], 200 * y, 200, 200) }),
+  }))
+
+  for region, ours in holdings {
+    beside = atlas.indexes().filter(other => {
+      other != region
+        and holdings[other].any(
+          ((x, y)) => ours.any(it => (it.0 - x).abs() + (it.1 - y).abs() == 1)
+        )
+    })
+
+    expect atlas.neighbors(region) == beside
+  }
 }

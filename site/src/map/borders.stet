@@ -1,5 +1,7 @@
 // Works out which regions share a stretch of border. Meeting at a point isn't enough.
-import ./geometry { Bounds, Edge, Point }
+import ./geometry { Bounds, Edge, Point, squared_distance }
+
+part border_lemmas
 
 // Outlines that were drawn or rounded separately seldom agree exactly, so two edges may be this
 // many units apart and still run together. That's under a pixel while the whole map shows.
@@ -61,10 +63,49 @@ fn are_parallel(first: Edge, second: Edge) -> Bool {
   aside.abs() * 4 < along.abs()
 }
 
+pub spec fn is_same_side(first: Edge, second: Edge) -> Bool {
+  first == second or first == Edge { from: second.to, to: second.from }
+}
+
+spec fn Stretch.is_long(self) -> Bool {
+  @edge.length() >= if @is_exact { 12.0 } else { 40.0 }
+}
+
+// Two edges that make a border by themselves, whatever the rest of their outlines do.
+pub spec fn is_a_border_alone(first: Edge, second: Edge) -> Bool {
+  if is_same_side(first, second) and first.from != first.to and first.length() >= 12.0 {
+    return true
+  }
+
+  overlap(first, second) is some(stretch) and stretch.is_long()
+}
+
 // The part of their lengths that two edges have in common.
 fn overlap(first: Edge, second: Edge) -> Stretch? {
   claim if result is some(stretch) {
     runs_along(stretch.edge, first) and runs_along(stretch.edge, second)
+  }
+
+  // It runs from one end to another, so the two edges are near each other.
+  claim if result is not none { first.bounds().is_near(second.bounds(), slack) }
+
+  // It takes in every end that's on both edges.
+  claim every from in [first.from, first.to, second.from, second.to] {
+    every to in [first.from, first.to, second.from, second.to] {
+      part = Edge { from, to }
+      if are_parallel(first, second)
+          and runs_along(part, first)
+          and runs_along(part, second)
+          and first.advance(from) < first.advance(to) {
+        result is some(stretch)
+          and first.advance(stretch.edge.from) <= first.advance(from)
+          and first.advance(to) <= first.advance(stretch.edge.to)
+      }
+    }
+  }
+
+  claim if first.from != first.to and is_same_side(first, second) {
+    result == Stretch { edge: first, is_exact: true }
   }
 
   if not are_parallel(first, second) { return none }
@@ -73,6 +114,8 @@ fn overlap(first: Edge, second: Edge) -> Stretch? {
   from = try common.min_by(end => first.advance(end))
   to = try common.max_by(end => first.advance(end))
   if from == to { return none }
+  proof is_near_its_edge(from, first)
+  proof is_near_its_edge(from, second)
   is_exact = first.offset(second.from) == 0 and first.offset(second.to) == 0
   Stretch { edge: Edge { from, to }, is_exact }
 }
@@ -84,18 +127,47 @@ pub fn shared_border(ours: [Edge], theirs: [Edge]) -> List<Edge> {
   }
 
   claim result.is_empty() or is_more_than_corners(result) or is_speck(ours) or is_speck(theirs)
+  claim every our_edge in ours {
+    every their_edge in theirs {
+      if is_a_border_alone(our_edge, their_edge) { not result.is_empty() }
+    }
+  }
+
+  // None of a border is left out.
+  claim result.is_empty() or every our_edge in ours {
+    every their_edge in theirs {
+      if overlap(our_edge, their_edge) is some(stretch) { result.has(stretch.edge) }
+    }
+  }
+
+  // A caller can pass over outlines that are far apart.
+  claim result.is_empty() or any our_edge in ours {
+    any their_edge in theirs { our_edge.bounds().is_near(their_edge.bounds(), slack) }
+  }
 
   found = overlaps(ours, theirs)
   stretches = found.map(stretch => stretch.edge)
   exact = found.filter(stretch => stretch.is_exact).map(stretch => stretch.edge)
   prove every stretch in exact { stretches.has(stretch) }
-  prove if is_more_than_corners(exact) { is_more_than_corners(stretches) }
+  prove every stretch in found {
+    stretches.has(stretch.edge) and (exact.has(stretch.edge) or not stretch.is_exact)
+  }
+
+  proof more_stretches_spread_further(exact, stretches)
 
   // A speck of a region can't have a border of the usual length.
   perimeter = min(length(ours), length(theirs))
   enough = if perimeter < speck_perimeter { perimeter / 4.0 } else { shortest_exact_border }
+  prove perimeter >= 0.0
+  prove enough <= 12.0
   is_border = goes_on_for(stretches, shortest_inexact_border, widest_break)
     or goes_on_for(exact, enough, slack)
+  prove every stretch in found {
+    if stretch.is_long() { is_border }
+  } by {
+    long_stretch_spreads_far(stretch.edge)
+  }
+
   if is_border { stretches } else { [] }
 }
 
@@ -103,15 +175,21 @@ pub fn shared_border(ours: [Edge], theirs: [Edge]) -> List<Edge> {
 // tip that run along the same edge.
 fn goes_on_for(stretches: [Edge], needed: F64, gap: u8) -> Bool {
   claim if result and needed >= 12.0 and gap <= 40 { is_more_than_corners(stretches) }
+  claim every stretch in stretches {
+    if stretch.length() >= needed and F64(spread_of(stretch)) >= needed { result }
+  }
 
   length(stretches) >= needed
     and stretches.any(middle => F64(spread_around(middle, stretches, gap)) >= needed)
 }
 
+spec fn spread_of(stretch: Edge) -> Int { stretch.across().abs() + stretch.down().abs() }
+
 // The width plus the height of the stretches that are within `gap` of this one.
 fn spread_around(middle: Edge, stretches: [Edge], gap: u8) -> Int {
   proved require stretches.has(middle)
 
+  claim result >= spread_of(middle)
   claim every box: Bounds {
     if holds_all_near(box, middle, stretches, gap) { result <= box.width() + box.height() }
   }
@@ -121,18 +199,35 @@ fn spread_around(middle: Edge, stretches: [Edge], gap: u8) -> Int {
   bounds.width() + bounds.height()
 }
 
+spec fn has_overlaps(found: [Stretch], our_edge: Edge, theirs: [Edge]) -> Bool {
+  every their_edge in theirs {
+    if overlap(our_edge, their_edge) is some(stretch) { found.has(stretch) }
+  }
+}
+
 fn overlaps(ours: [Edge], theirs: [Edge]) -> List<Stretch> {
   claim every stretch in result {
-    is_on_outline(stretch.edge, ours) and is_on_outline(stretch.edge, theirs)
+    any our_edge in ours {
+      any their_edge in theirs { overlap(our_edge, their_edge) == stretch }
+    }
   }
+
+  // Passing over distant edges loses nothing.
+  claim every our_edge in ours { has_overlaps(result, our_edge, theirs) }
 
   var found = List<Stretch>()
   runs = bounds_of_runs(theirs)
-  for our_edge in ours {
+  for done, our_edge in ours {
+    invariant every edge in ours[..done] { has_overlaps(found, edge, theirs) }
+
     our_bounds = our_edge.bounds()
     for run, bounds in runs {
+      invariant has_overlaps(found, our_edge, theirs[..min(run * run_size, theirs.size)])
+
       if not our_bounds.is_near(bounds, slack) { continue }
       for index in run * run_size..min((run + 1) * run_size, theirs.size) {
+        invariant has_overlaps(found, our_edge, theirs[..index])
+
         if not our_bounds.is_near(theirs[index].bounds(), slack) { continue }
         found.push(overlap(our_edge, theirs[index]) else continue)
       }
@@ -142,8 +237,15 @@ fn overlaps(ours: [Edge], theirs: [Edge]) -> List<Stretch> {
   found
 }
 
-fn length(edges: [Edge]) -> F64 { edges.sum(edge => edge.length()) }
+fn length(edges: [Edge]) -> F64 {
+  claim result >= 0.0 and every edge in edges { edge.length() <= result }
+
+  edges.sum(edge => edge.length())
+}
 
 fn bounds_of_runs(edges: [Edge]) -> List<Bounds> {
+  claim result.size == edges.size.ceil_div(run_size)
+  claim every index, edge in edges { result[index / run_size].holds_edge(edge) }
+
   edges.chunks(run_size).map(run => Bounds.of_edges(run))
 }

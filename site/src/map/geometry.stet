@@ -17,7 +17,7 @@ pub fn Point.nearest(x: F64, y: F64) -> Point {
   Point(x.round().to_int_clamped(0, sheet_width), y.round().to_int_clamped(0, sheet_height))
 }
 
-spec fn squared_distance(from: Point, to: Point) -> Int {
+pub spec fn squared_distance(from: Point, to: Point) -> Int {
   (to.x - from.x) * (to.x - from.x) + (to.y - from.y) * (to.y - from.y)
 }
 
