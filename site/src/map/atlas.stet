@@ -110,8 +110,6 @@ fn find_borders(regions: [Region]) -> List<Border> {
   bounds = edges.map(outline => Bounds.of_edges(outline))
   var found = List<Border>()
   for second in 0..regions.size {
-    invariant has_every_border(found, regions, second)
-
     for first in 0..second {
       invariant every done in 0..first {
         if do_touch(regions, done, second) { is_listed(found, done, second) }
@@ -185,7 +183,6 @@ pub proof fn long_border_makes_neighbors(
   claim atlas.neighbors(first).has(second) and atlas.neighbors(second).has(first)
 
   prove do_touch(atlas.regions, first, second)
-  prove is_listed(atlas.borders, first, second)
 }
 
 pub fn Atlas.neighbor_names(self, region: Int) -> List<Text> {

@@ -5,12 +5,6 @@ proof fn more_stretches_spread_further(few: [Edge], more: [Edge]) {
   require every stretch in few { more.has(stretch) }
 
   claim if is_more_than_corners(few) { is_more_than_corners(more) }
-
-  prove every middle in few {
-    every box: Bounds {
-      if holds_all_near(box, middle, more, 40) { holds_all_near(box, middle, few, 40) }
-    }
-  }
 }
 
 proof fn is_near_its_edge(point: Point, edge: Edge) {
@@ -26,6 +20,7 @@ proof fn is_near_its_edge(point: Point, edge: Edge) {
   stays_within(-down, across, -y, x)
 }
 
+// This bounds the point on the east. Mirroring the edge gives the other three sides.
 proof fn stays_within(across: Int, down: Int, x: Int, y: Int) {
   require across != 0 or down != 0
   require 0 <= across * x + down * y <= across * across + down * down
@@ -38,8 +33,9 @@ proof fn stays_within(across: Int, down: Int, x: Int, y: Int) {
   prove square > 0
   prove x * square == across * advance - down * offset
   prove across * advance <= max(across, 0) * square
-  prove down.abs() * max(across.abs(), down.abs()) <= square
   prove -down * offset <= down.abs() * offset.abs()
+
+  // So going along the edge can't pass its end, and going aside adds no more than the slack.
   prove -down * offset <= slack * square
 }
 
@@ -49,8 +45,8 @@ proof fn long_stretch_spreads_far(stretch: Edge) {
 
   square = squared_distance(stretch.from, stretch.to)
   prove square <= spread_of(stretch) * spread_of(stretch)
-  prove if spread_of(stretch) <= 11 { square <= 121 }
-  prove if spread_of(stretch) <= 39 { square <= 1521 }
-  prove if square <= 121 { stretch.length() < 12.0 }
-  prove if square <= 1521 { stretch.length() < 40.0 }
+
+  // A spread is a whole number, so one that falls short leaves room for the length's rounding.
+  prove if square <= 11 * 11 { stretch.length() < 12.0 }
+  prove if square <= 39 * 39 { stretch.length() < 40.0 }
 }

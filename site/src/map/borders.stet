@@ -148,7 +148,6 @@ pub fn shared_border(ours: [Edge], theirs: [Edge]) -> List<Edge> {
   found = overlaps(ours, theirs)
   stretches = found.map(stretch => stretch.edge)
   exact = found.filter(stretch => stretch.is_exact).map(stretch => stretch.edge)
-  prove every stretch in exact { stretches.has(stretch) }
   prove every stretch in found {
     stretches.has(stretch.edge) and (exact.has(stretch.edge) or not stretch.is_exact)
   }
@@ -158,7 +157,6 @@ pub fn shared_border(ours: [Edge], theirs: [Edge]) -> List<Edge> {
   // A speck of a region can't have a border of the usual length.
   perimeter = min(length(ours), length(theirs))
   enough = if perimeter < speck_perimeter { perimeter / 4.0 } else { shortest_exact_border }
-  prove perimeter >= 0.0
   prove enough <= 12.0
   is_border = goes_on_for(stretches, shortest_inexact_border, widest_break)
     or goes_on_for(exact, enough, slack)
