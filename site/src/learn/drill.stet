@@ -90,19 +90,24 @@ pub fn Drill.question(self, card: Card) -> Question {
   }
 }
 
+pub spec fn Drill.ends_round(self, was_right: Bool) -> Bool { was_right and @waiting.size == 1 }
+
+// Whether this is how `before` should stand after one more answer.
+pub spec fn Drill.follows(self, before: Drill, was_right: Bool) -> Bool {
+  if @kind != before.kind or @members != before.members { return false }
+  if before.ends_round(was_right) {
+    return @round == before.round + 1 and @is_at_start_of_round()
+  }
+
+  again = before.waiting[..if was_right { 0 } else { 1 }]
+  @round == before.round and @waiting == before.waiting[1..] + again and every region: Int {
+    @missed.has(region) == (before.missed.has(region) or again.has(region))
+  }
+}
+
 // A region that she misses goes to the back, so no more is erased until the round is all right.
 pub fn Drill.advance(edit self, was_right: Bool, edit rng: Rng) {
-  claim @kind == old @kind and @members == old @members
-  claim if was_right and old @waiting.size == 1 {
-    @round == old @round + 1 and @is_at_start_of_round()
-  } else {
-    @round == old @round
-      and @waiting == (old @waiting)[1..] + (if was_right { [] } else { [old @region()] })
-      and every region: Int {
-        @missed.has(region)
-          == ((old @missed).has(region) or (region == old @region() and not was_right))
-      }
-  }
+  claim @follows(old self, was_right)
 
   region = @waiting.remove(0)
   if not was_right {

@@ -31,6 +31,8 @@ pub type Session {
   }
   // A loose piece would show the shape, so it never comes with the other clue.
   claim if @stage is :asking(question) and question.task == :place { question.clue == :shape }
+  claim if @drill is some(drill) { 0 <= drill.round < 3 }
+  claim if @stage is :answered(outcome) and outcome.new_drill is some(drill) { drill.round == 0 }
   // Only an answer changes a card. Meeting a region, moving on or leaving a drill doesn't.
   claim every method except [answer] { @progress.has_cards_of(old @progress) }
   claim every method { identical(@atlas, old @atlas) }
@@ -150,6 +152,16 @@ pub fn Session.proceed(edit self) {
   claim if old @stage is :answered(outcome) and old @drill is none { @drill == outcome.new_drill }
   claim if old @stage is not :asking(_) and @stage is not :finished { @is_freshly_posed() }
 
+  // A drill takes her answer as it was judged, and ends just when its third round is all right.
+  claim if old @stage is :answered(outcome) and old @drill is some(before) {
+    was_right = outcome.verdict == :right
+    if before.round == 2 and before.ends_round(was_right) {
+      @drill is none
+    } else {
+      @drill is some(drill) and drill.follows(before, was_right)
+    }
+  }
+
   match copy @stage {
     :asking(_) => return
     :finished => {}
@@ -176,12 +188,17 @@ pub fn Session.peek(edit self) {
 }
 
 pub fn Session.leave_drill(edit self) {
+  claim @drill is none
+  claim if old @drill is none { identical(self, old self) } else { @is_freshly_posed() }
+
   if @drill is none { return }
   @drill = none
   @pose()
 }
 
 fn Session.follow_up(edit self, outcome: Outcome) {
+  proved require @stage == :answered(outcome)
+
   if edit @drill is some(drill) {
     drill.advance(outcome.verdict == :right, edit @rng)
     if drill.is_over() { @drill = none }
