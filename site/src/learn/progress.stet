@@ -54,6 +54,9 @@ fn Progress.put(edit self, name: Str, card: Card) {
 }
 
 pub fn Progress.cards(self, atlas: Atlas) -> List<Card> {
+  claim result.size == atlas.size()
+  claim every region, card in result { card == @card(atlas.name(region)) }
+
   atlas.regions.map(region => @card(region.name))
 }
 

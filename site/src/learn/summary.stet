@@ -14,6 +14,11 @@ pub fn Summary.new(cards: [Card]) -> Summary {
   // The count of what's learned never runs ahead of either half of it.
   claim result.learned <= result.names and result.learned <= result.positions
 
+  claim result.regions == cards.size
+  claim result.learned == cards.count(card => card.name_score == 2 and card.position_score == 3)
+  claim result.names == cards.count(card => card.name_score == 2)
+  claim result.positions == cards.count(card => card.position_score == 3)
+
   Summary {
     regions: cards.size,
     learned: cards.count(card => card.is_learned()),
