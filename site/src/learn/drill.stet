@@ -59,7 +59,13 @@ fn third_neighbor(atlas: Atlas, asked: Int, picked: Int) -> Int? {
 }
 
 pub fn Drill.is_over(self) -> Bool { @round == round_count }
-pub fn Drill.region(self) -> Int { @waiting[0] }
+
+pub fn Drill.region(self) -> Int {
+  // The region that's asked about is the one that `advance` then crosses off.
+  claim @waiting.first() == result
+
+  @waiting[0]
+}
 
 table task_for(clue: Clue, round: Int) -> Task {
   :shape     | 1 => :place

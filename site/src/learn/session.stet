@@ -41,6 +41,7 @@ pub fn Session.new(atlas: Frozen<Atlas>, progress: Progress, seed: Int) -> Sessi
   claim result.progress.has_cards_of(progress)
   claim (result.stage is :finished) == result.is_all_learned()
   claim if result.stage is :asking(question) { not question.is_practice }
+  claim result.stage is :finished or result.is_freshly_posed()
 
   var session = Session { atlas, progress, rng: random.new(seed) }
   if not session.is_all_learned() { session.pose() }
@@ -182,7 +183,11 @@ pub fn Session.proceed(edit self) {
 pub fn Session.peek(edit self) {
   claim if old @stage is :asking(asked) {
     @stage == :asking(Question { ..asked, is_practice: true })
+  } else {
+    identical(self, old self)
   }
+
+  claim @drill == old @drill
 
   if edit @stage is :asking(question) { question.is_practice = true }
 }

@@ -63,3 +63,9 @@ test "in a patchwork with smeared corners, neighbors are those that have patches
     expect atlas.neighbors(region) == beside
   }
 }
+
+test "a large region's exclave makes a border only if it's larger than a smeared corner" {
+  side = each(5, 6)
+  empire = land("Empire", [box(2000, 0, 900, 900), box(400, 400, side, side)])
+  expect Atlas([empire, land("Host", [box(0, 0, 900, 900)])]).neighbors(0).has(1) == (side == 6)
+}

@@ -86,7 +86,7 @@ fn overlap(first: Edge, second: Edge) -> Stretch? {
     runs_along(stretch.edge, first) and runs_along(stretch.edge, second)
   }
 
-  // It runs from one end to another, so the two edges are near each other.
+  // This lets a search pass over edges that are far apart.
   claim if result is not none { first.bounds().is_near(second.bounds(), slack) }
 
   // It takes in every end that's on both edges.
