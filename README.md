@@ -26,10 +26,11 @@ Outlines can be a GeoJSON FeatureCollection, or lines like these, where y grows 
 The brief leaves these open.
 
 - **Clues.** Each question gives one. *Shape* is the silhouette, with no names on the map. *Neighbors* is the names around the region, with its own borders erased. They take turns.
-- **Leaning.** You lean on a clue for a region if you succeed with it and fail with the other. Picking a faraway lookalike is leaning on shape. Picking next door while the shape is on show is leaning on neighbors. The clue comes back after two right answers without it.
+- **Leaning.** You lean on a clue for a region if you succeed with it and fail with the other. Picking a faraway lookalike is leaning on shape. Picking next door while the shape is on show is leaning on neighbors. After a failure with a clue, it takes two right answers running to succeed with it. So the clue that you lean on comes back after two right answers without it.
 - **Drills.** A pick next door starts a drill of that neighborhood, and a lookalike starts one of that pair. Its three rounds have borders that are drawn, faint and then erased. Only a first try in the last round counts. A reload ends a drill, but keeps your progress.
-- **Learned** is a score of two for the name and three for the position. A right answer adds one, and a miss takes one away. A question doesn't count if you look at Study while it's open.
-- **Borders.** A map is rounded to a sheet that's 10,000 units wide. Rounding can smear a corner, so outlines have to coincide for 12 units (less for a speck of a region), or stay within 6 units of each other for 40. The contact also has to spread that far in one place, as its width plus its height, so neither two smeared corners nor the two sides of a sharp tip add up to a border. So a strait that's narrower than that is a border, and outlines that merely overlap aren't neighbors.
+- **Learned** is a score of two for the name and three for the position. A right answer adds one, and a miss takes one away. A question doesn't count if you look at Study while it's open. A reload asks afresh, and forgets that you looked.
+- **Borders.** A map is rounded to a sheet that's 10,000 units wide. Rounding can smear a corner, so outlines have to coincide for 12 units, or stay within 6 units of each other for 40. A speck, which is under 48 units around, needs to coincide for only a quarter of its outline. So a strait of 6 units or less is a border, and outlines that merely overlap aren't neighbors.
+- **A border is in one place.** Its width plus its height has to come to that same 12 or 40, counting one piece and the others within 6 units of it, or within 40 if the outlines are only close. So neither two smeared corners nor both sides of a sharp tip add up to a border. Nor does a large region's exclave, if it's under 6 units each way.
 - **Lookalikes** share no border, and overlap well when they're centered, north up, at the same area. Thin shapes need 50%, and round ones up to 80%.
 - **Picks.** A click or a drop on a region's land counts for that region, at any zoom, with borders drawn, faint or erased. Where outlines overlap, the region asked for wins. A pick just offshore counts for the nearest shore, whichever region was asked for. Open water costs nothing. A pick is rounded to the sheet's units, so a region that's under a unit thick is picked on its outline. While there are no dots, you have to zoom in to hit a speck.
 - **Dots.** In a find or place question with any border erased, every small region shows an unnamed dot at its middle. Small means that its largest island, less any lakes and enclaves, has less area than a square of 150 units a side. All dots look alike, have a radius of 50 units on the whole map, and keep their size on screen when zoomed. A name that's given as a clue still shows, above the dot.
@@ -40,16 +41,39 @@ Coasts are never erased, so when you find a coastal region or an island by its n
 
 ## The rules, and how they're checked
 
-| Rule | Proved | Only tested |
-|-|-|-|
-| Regions are neighbors only when they share a stretch of border. | For any two neighbors, there are two different points that both lie on one edge of each, to within the 6 units. | That a stretch is long enough, so that a corner doesn't pass for one. That every real border is found. Fitting outlines to the sheet, and cutting out enclaves. |
-| A click on any of a region's islands counts for it. | Unless it's a large region's land under a dot, a point on any island picks a region that has land there, and a point on any island of the region asked for picks that region and is judged right. A region that's too thin to hold its own middle takes that and its outline as land. Away from land and dots, a pick doesn't depend on which region was asked for. In Study, a point on any island picks a region that has land there. | Whether a point is inside an island or on an outline, and which point is under the pointer. That a pick offshore goes to the nearest shore, and one on a dot to the nearest dot. |
-| Every region, however small, can be learned. | In any question about a small region, a pick on its very middle is right. Either every small region has a dot or none does, and no large one has. | Which regions are small, where their middles are, when dots show, and that they're drawn where they count. That the pointer can reach that middle. |
-| A region is learned only once its name and its position have been recalled. | Whatever answers are recorded on a new region, it's learned only after two right names and three right positions. A miss never raises its mastery, and leaves it unlearned. Being shown a region, or answering about another, changes nothing. | That the page records the right answer on the right region, and none for practice. That a student can finish. |
-| The clue that you lean on is removed. | No open question has the clue that you lean on for its region. A shape question has no names for the map, and a neighbors question erases all of the region's borders. The answer is never among those names. | Working out a lean from a run of answers, and that the page draws just what the question allows. |
-| A click next door is told from a lookalike. | An answer is "next door" exactly when it picks a neighbor. A lookalike always sets a lean on shape. Either verdict gives a drill that has both regions in it. | Likeness, and how the page runs a drill. |
+The proofs say nothing of a call that panics, or of what a view draws.
 
-It's also proved that the page's steps to delete a map or to forget its progress run only after a yes. Everything else is only tested: the shading and the totals, typed names, pasting, tracing, inventing, saving and using two tabs. Tracing over a picture has only been looked at. The proofs say nothing of a call that panics.
+**Regions are neighbors only when they share a stretch of border.**
+
+- *Proved:* Any two neighbors have stretches that lie on both outlines, to within the 6 units. Unless one is a speck, those spread over at least 12 units in one place, so smeared corners don't pass for a border. Regions are always neighbors, each of the other, if they have a whole edge of 12 units in common, or if an edge of each is measured to coincide for 12 units or run together for 40. Passing over distant edges and regions loses nothing.
+- *Only tested:* That a border is found when it's made wholly of shorter pieces. That one which is only close needs all 40 units, and how much a speck needs. Whether two different edges count as parallel or as coinciding. Listing an outline's edges, fitting outlines to the sheet, and cutting out enclaves.
+
+**A click on any of a region's islands counts for it.**
+
+- *Proved:* Unless it's a large region's land under a dot, a point on any island picks a region that has land there, and a point on any island of the region asked for picks that region and is judged right. Only a region that's too thin to hold its own middle has more land than its islands, and then at most that middle and its outline. A pick on a dot goes to the nearest dot, unless it's on a small region's land. Away from land and dots, it goes to the nearest shore of any island or lake, whichever region was asked for, and to nothing just when no shore is within reach. Study's picks follow the same rules, with no dots and no thin regions' extra land.
+- *Only tested:* Whether a point is inside an island, which point of an edge is nearest, and which point is under the pointer. The reach and the dots' radius that the page passes in.
+
+**Every region, however small, can be learned.**
+
+- *Proved:* In any question about a small region, a pick on its very middle is right. Every small region has a dot just when a find or place question has a border erased, and no large one ever has. Outside a drill, each new question counts, toward a score that still has room if there is one. After any history, two right names and three right positions with no miss among them make a region learned.
+- *Only tested:* Which regions are small, where their middles are, and that dots are drawn where they count. That the pointer can reach that middle. That every region gets its turn, so that a student can finish.
+
+**A region is learned only once its name and its position have been recalled.**
+
+- *Proved:* From a fresh start, a region's scores are exactly what its answers add up to, so it's learned only after two right names and three right positions. A session records each answer once, as it was judged, under the name of the region asked for and no other. Only naming that region raises its name's score, and only finding or placing it raises its position's. A miss that counts leaves it unlearned. Practice changes no score, and nor does any other step of a session. The totals count those scores, and a session is finished only if every region is learned. The compiler checks that the page records an answer only through a session, and saves progress only when it answers or moves on.
+- *Only tested:* That the page hands the session the region that you picked or typed, and tells it when you look at Study. That no two regions of a map have one name. That progress is saved with the right map, and read back after a reload or in another tab.
+
+**The clue that you lean on is removed.**
+
+- *Proved:* After any run of answers, your lean is exactly the one that "Leaning" above describes, and right answers alone never give one. No open question has the clue that you lean on for its region, and two right answers without that clue end the lean. A shape question has no names for the map. A neighbors question names exactly the regions that border the answer or a decoy, other than those themselves. It erases all of their borders, and never has a loose piece. Every other border has the question's own ink.
+- *Only tested:* That the page draws just what the question allows.
+
+**A click next door is told from a lookalike, and drilled.**
+
+- *Proved:* An answer is "next door" exactly when it picks a neighbor, and "a lookalike" exactly when it picks another region that resembles the right one. Unless you're in a drill, either starts one that has both regions in it. Its rounds are drawn, faint and erased, each lasts until all of its regions have been answered rightly, and only a first try in the third counts.
+- *Only tested:* Which shapes resemble each other, and the choice of a neighborhood's third region.
+
+It's also proved that the page's steps to delete a map or to forget its progress run only after a yes. Everything else is only tested: the shading, typed names, pasting, tracing and inventing. Tracing over a picture has only been looked at. A few limits are checked at run time, as when saved data is read: a point is on the sheet, a ring has three corners, a region has an island, and a score is within its goal.
 
 ## The code
 
