@@ -1,6 +1,6 @@
 import json
 import ../invent/continent { invent_continent }
-import ../map/samples { box, in_world, land, ring, togo, woods, world }
+import ../map/samples { ash, birch, box, cedar, in_world, land, ring, togo, woods, world }
 import ./card { Clue }
 
 // Plays until she has finished, or for this many steps, and returns every outcome.
@@ -104,6 +104,19 @@ test "a student who picks the middle of each region learns them all, however sma
   })
 
   expect session.stage is :finished and outcomes.all(outcome => outcome.verdict == :right)
+}
+
+test "a neighborhood's drill names every neighbor of a region whose shape has been taken away" {
+  var progress = Progress()
+  progress.record("Ash", Attempt { skill: :locating, clue: :shape, verdict: :lookalike })
+  progress.see("Birch")
+  var session = Session(Frozen.of(Atlas(woods())), progress, 1)
+  session.answer(birch)
+  session.proceed()
+  outcomes = play(edit session, 18, question => question.region)
+  counted = outcomes.map(it => it.question).filter(it => it.region == ash and not it.is_practice)
+  expect counted.size == 1 and counted[0].clue == :neighbors
+  expect [birch, cedar].all(neighbor => counted[0].landmarks(session.atlas).has(neighbor))
 }
 
 type Step = recall | pick(u8) | give_up | peek | leave_drill | reload
