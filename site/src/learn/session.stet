@@ -31,6 +31,10 @@ pub type Session {
   }
   // A loose piece would show the shape, so it never comes with the other clue.
   claim if @stage is :asking(question) and question.task == :place { question.clue == :shape }
+  // If the neighbors are all that she has to go by, she's given every one of them.
+  claim if @stage is :asking(question) and question.clue == :neighbors {
+    every other in @atlas.neighbors(question.region) { question.landmarks(@atlas).has(other) }
+  }
   claim if @drill is some(drill) { 0 <= drill.round < 3 }
   claim if @stage is :answered(outcome) and outcome.new_drill is some(drill) { drill.round == 0 }
   // Only an answer changes a card. Meeting a region, moving on or leaving a drill doesn't.
