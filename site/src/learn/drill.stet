@@ -3,7 +3,7 @@
 import random { Rng }
 import ../map/atlas { Atlas }
 import ./card { Card, Clue, Verdict }
-import ./question { Question, Task, ink_after }
+import ./question { Question, Task, decoys_for, ink_after }
 
 pub const round_count = 3
 
@@ -74,7 +74,7 @@ table task_for(clue: Clue, round: Int) -> Task {
 }
 
 // Only a first try in the last round counts. Otherwise a mistake would be a shortcut to mastery.
-pub fn Drill.question(self, card: Card) -> Question {
+pub fn Drill.question(self, atlas: Atlas, card: Card) -> Question {
   claim result.region == @region() and card.lean() != result.clue
   claim if result.task == :place { result.clue == :shape }
   claim result.ink == if @round == 0 { :drawn } else if @round == 1 { :faint } else { :erased }
@@ -87,8 +87,8 @@ pub fn Drill.question(self, card: Card) -> Question {
     task: task_for(clue, @round),
     clue,
     ink: ink_after(@round),
-    decoys: if task_for(clue, @round) == :find {
-      @members.filter(other => other != region)
+    decoys: if task_for(clue, @round) == :find and clue == :neighbors {
+      decoys_for(atlas, region, @members)
     } else {
       []
     },

@@ -6,7 +6,7 @@ fn play(take drill: Drill, answers: [Bool]) -> List<Question> {
   var rng = random.new(1), asked = List<Question>()
   for was_right in answers {
     expect not drill.is_over()
-    asked.push(drill.question(Card()))
+    asked.push(drill.question(Atlas(woods()), Card()))
     drill.advance(was_right, edit rng)
   }
 

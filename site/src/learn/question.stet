@@ -57,12 +57,18 @@ pub fn question_about(atlas: Atlas, region: Int, card: Card, coin: Bool) -> Ques
 
   match clue {
     :shape => Question { region, task: if coin { :find } else { :place }, clue, ink }
-    :neighbors => {
-      var decoys = atlas.distant(region)
-      decoys.truncate(decoy_count)
-      Question { region, task: :find, clue, ink, decoys }
-    }
+    :neighbors => Question { region, task: :find, clue, ink, decoys: decoys_for(atlas, region, []) }
   }
+}
+
+// They're those of `rivals` that aren't next door, or else the distant regions most like this one.
+pub fn decoys_for(atlas: Atlas, region: Int, rivals: [Int]) -> List<Int> {
+  claim every decoy in result { decoy != region and not atlas.neighbors(region).has(decoy) }
+
+  var decoys = atlas.distant(region)
+  if decoys.any(decoy => rivals.has(decoy)) { decoys.retain(decoy => rivals.has(decoy)) }
+  decoys.truncate(decoy_count)
+  decoys
 }
 
 fn Question.is_about(self, region: Int) -> Bool {

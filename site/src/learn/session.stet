@@ -33,7 +33,9 @@ pub type Session {
   claim if @stage is :asking(question) and question.task == :place { question.clue == :shape }
   // If the neighbors are all that she has to go by, she's given every one of them.
   claim if @stage is :asking(question) and question.clue == :neighbors {
-    every other in @atlas.neighbors(question.region) { question.landmarks(@atlas).has(other) }
+    if question.landmarks(@atlas) returns named {
+      every other in @atlas.neighbors(question.region) { named.has(other) }
+    }
   }
   claim if @drill is some(drill) { 0 <= drill.round < 3 }
   claim if @stage is :answered(outcome) and outcome.new_drill is some(drill) { drill.round == 0 }
@@ -218,7 +220,7 @@ fn Session.follow_up(edit self, outcome: Outcome) {
 
 spec fn Session.is_freshly_posed(self) -> Bool {
   if @drill is some(drill) {
-    return @stage == :asking(drill.question(@card(drill.region())))
+    return @stage == :asking(drill.question(@atlas, @card(drill.region())))
   }
 
   if @stage is :meeting(region) { return not @progress.has_met(@atlas.name(region)) }
@@ -231,7 +233,7 @@ fn Session.pose(edit self) {
   claim @is_freshly_posed()
 
   if @drill is some(drill) {
-    @stage = :asking(drill.question(@card(drill.region())))
+    @stage = :asking(drill.question(@atlas, @card(drill.region())))
     return
   }
 
