@@ -69,3 +69,14 @@ test "a large region's exclave makes a border only if it's larger than a smeared
   empire = land("Empire", [box(2000, 0, 900, 900), box(400, 400, side, side)])
   expect Atlas([empire, land("Host", [box(0, 0, 900, 900)])]).neighbors(0).has(1) == (side == 6)
 }
+
+test "a region has neither a border nor a shape where another was drawn over it" {
+  atlas = Atlas([
+    land("Rump", [box(0, 0, 1000, 1000)]),
+    land("Breakaway", [box(300, 0, 700, 1000)]),
+    land("Beyond", [box(1000, 0, 1000, 1000)]),
+    land("Strip", [box(3000, 0, 300, 1000)]),
+  ])
+  expect atlas.indexes().map(region => atlas.neighbors(region)) == [[1], [0, 2], [1], []]
+  expect atlas.likeness(0, 3) == 100
+}
