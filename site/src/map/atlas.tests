@@ -1,6 +1,7 @@
 import random
+import ./geometry { Ring }
 import ./region { Island, clicked }
-import ./samples { ash, birch, box, cedar, dogwood, elm, fir, land, woods }
+import ./samples { ash, birch, box, cedar, dogwood, elm, fir, land, ring, woods }
 
 test "each region's neighbors are those that share a side with it" {
   atlas = Atlas(woods())
@@ -53,12 +54,8 @@ test "in a patchwork with smeared corners, neighbors are those that have patches
   }))
 
   for region, ours in holdings {
-    beside = atlas.indexes().filter(other => {
-      other != region
-        and holdings[other].any(
-          ((x, y)) => ours.any(it => (it.0 - x).abs() + (it.1 - y).abs() == 1)
-        )
-    })
+    beside = atlas.indexes()
+      .filter(other => { other != region and are_side_by_side(ours, holdings[other]) })
 
     expect atlas.neighbors(region) == beside
   }
@@ -79,4 +76,42 @@ test "a region has neither a border nor a shape where another was drawn over it"
   ])
   expect atlas.indexes().map(region => atlas.neighbors(region)) == [[1], [0, 2], [1], []]
   expect atlas.likeness(0, 3) == 100
+}
+
+fn are_side_by_side(ours: [(Int, Int)], theirs: [(Int, Int)]) -> Bool {
+  theirs.any(((x, y)) => ours.any(it => (it.0 - x).abs() + (it.1 - y).abs() == 1))
+}
+
+test "with plots drawn on and around a country, neighbors are those whose land is side by side" (
+  seed: u16,
+) {
+  // The grid slants, so a plot's corners are rounded to one side or the other of the country's
+  // edge.
+  var rng = random.new(seed)
+  slant = (F64(rng.between(-400, 400)) / 4.0, F64(rng.between(-400, 400)) / 4.0)
+  var cells = List.filled_by(36, cell => (cell % 6 - 1, cell / 6 - 1))
+  rng.shuffle(edit cells)
+  (plots, rest) = (cells[..24], cells[24..].filter(((x, y)) => 0 <= x < 4 and 0 <= y < 4))
+  outlines = plots.map(cell => slanted(cell, 1, slant)) + [slanted((0, 0), 4, slant)]
+  atlas = Atlas(outlines.map(shore => land("Plot", [shore])))
+  holdings = plots.map(cell => [cell].list()) + [rest]
+  for region, ours in holdings {
+    expect atlas.neighbors(region) == atlas.indexes()
+      .filter(other => other != region and are_side_by_side(ours, holdings[other]))
+  }
+}
+
+fn slanted(cell: (Int, Int), side: Int, slant: (F64, F64)) -> Ring {
+  corners = [(0, 0), (side, 0), (side, side), (0, side)].map(((across, down)) => {
+    (x, y) = (F64(cell.0 + across), F64(cell.1 + down))
+    Point.nearest(2000.0 + 200.25 * x + slant.0 * y, 2000.0 + 200.25 * y + slant.1 * x)
+  })
+
+  Ring { corners }
+}
+
+test "an enclave that's too thin to hold a point borders a region that came with a hole for it" {
+  corners: List<(Int, Int)> = [(101, 100), (101, 101), (100, 101)]
+  host = land("Host", [box(0, 0, 900, 900), ring(corners.reversed())])
+  expect Atlas([host, land("Mote", [ring(corners)])]).neighbors(0) == [1]
 }

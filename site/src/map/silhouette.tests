@@ -30,3 +30,14 @@ test "a silhouette keeps a nearby island, and leaves out a distant one" {
   empire = land("Empire", [box(0, 0, 1000, 1000), box(1200, 0, 90, 90), box(8000, 0, 200, 200)])
   expect silhouette_of(empire).bounds() == Bounds { left: 0, top: 0, right: 1290, bottom: 1000 }
 }
+
+type Bite = Int where 1 <= it <= 950
+
+test "a shape is the same whether a corner was cut out of it or never drawn" (
+  width: Bite,
+  height: Bite,
+) {
+  cut = Island { shore: box(0, 0, 1000, 1000), holes: [box(0, 0, width, height)] }
+  drawn = ring([(width, 0), (1000, 0), (1000, 1000), (0, 1000), (0, height), (width, height)])
+  expect Footprint([cut]).likeness(footprint(drawn)) == 100
+}
