@@ -5,6 +5,9 @@ import json { Json }
 pub const sheet_width = 10_000
 pub const sheet_height = 7000
 
+// This is how far rounding to whole units can move a point off an edge.
+pub const rounding = 1.5
+
 pub type Across = Int where 0 <= it <= sheet_width
 pub type Down = Int where 0 <= it <= sheet_height
 
@@ -58,6 +61,30 @@ pub fn Edge.closest_to(self, point: Point) -> Point {
   if @from == @to { return @from }
   share = (F64(@advance(point)) / F64(@advance(@to))).clamp(0.0, 1.0)
   Point.nearest(F64(@from.x) + share * F64(@across()), F64(@from.y) + share * F64(@down()))
+}
+
+// A point that was put on a slanting edge has been rounded, so it may be just off it.
+pub fn Edge.touches(self, point: Point) -> Bool { @closest_to(point).distance(point) <= rounding }
+
+// The parts of this edge that none of the others runs along.
+pub fn Edge.without(self, others: [Edge]) -> List<Edge> {
+  covered = others.filter_map(other => @part_along(other)).sorted_by(part => @advance(part.from))
+  var parts = List<Edge>(), from = @from
+  for part in covered {
+    if @advance(from) < @advance(part.from) { parts.push(Edge { from, to: part.from }) }
+    if @advance(from) < @advance(part.to) { from = part.to }
+  }
+
+  if @advance(from) < @advance(@to) { parts.push(Edge { from, to: @to }) }
+  parts
+}
+
+fn Edge.part_along(self, other: Edge) -> Edge? {
+  if not @bounds().is_near(other.bounds(), 1) { return none }
+  ends = [@from, @to, other.from, other.to].filter(end => @touches(end) and other.touches(end))
+  from = try ends.min_by(end => @advance(end))
+  to = try ends.max_by(end => @advance(end))
+  if @advance(from) < @advance(to) { Edge { from, to } } else { none }
 }
 
 // Whether a line that goes east from the point crosses this edge.
@@ -139,6 +166,10 @@ pub fn Ring.edge(self, index: Int) -> Edge {
 
 pub fn Ring.edges(self) -> List<Edge> { List.filled_by(@corners.size, index => @edge(index)) }
 pub fn Ring.bounds(self) -> Bounds { Bounds.around(@corners) }
+
+pub fn Ring.has_corners_of(self, other: Ring) -> Bool {
+  @corners.size == other.corners.size and other.corners.all(corner => @corners.has(corner))
+}
 
 // This is positive if the ring goes clockwise on the screen.
 pub fn Ring.signed_area(self) -> F64 { F64(@edges().sum(edge => edge.offset(@corners[0]))) / 2.0 }

@@ -1,6 +1,6 @@
 // A region is a name and the pieces of land that belong to it.
 import json { Json }
-import ./geometry { Bounds, Edge, Point, Ring }
+import ./geometry { Bounds, Edge, Point, Ring, rounding }
 
 // One piece of land. A hole in it is a lake, or another region's enclave.
 pub data Island is Json { shore: Ring, holes: List<Ring> = [] }
@@ -13,6 +13,36 @@ pub fn Island.rings(self) -> List<Ring> {
   claim result.has(@shore) and every hole in @holes { result.has(hole) }
 
   [@shore].list() + @holes
+}
+
+// The edges of its land. Where a hole runs along the shore or another hole, there's none between.
+fn Island.edges(self) -> List<Edge> {
+  rings = @rings()
+  (edges, bounds) = (rings.map(ring => ring.edges()), rings.map(ring => ring.bounds()))
+  var kept = List<Edge>()
+  for ring, ours in edges {
+    var nearby = List<Edge>()
+    for other, theirs in edges {
+      if other == ring or not bounds[other].is_near(bounds[ring], 1) { continue }
+      nearby.append(theirs.filter(edge => edge.bounds().is_near(bounds[ring], 1)))
+    }
+
+    kept.append(if nearby.is_empty() { ours } else { uncovered(ours, nearby) })
+  }
+
+  kept
+}
+
+// A real ring has thousands of edges, so distant covers are passed over for a run at a time.
+fn uncovered(edges: [Edge], covers: [Edge]) -> List<Edge> {
+  var kept = List<Edge>()
+  for run in edges.chunks(64) {
+    bounds = Bounds.of_edges(run)
+    nearby = covers.filter(cover => cover.bounds().is_near(bounds, 1))
+    for edge in run { kept.append(edge.without(nearby)) }
+  }
+
+  kept
 }
 
 pub fn Island.area(self) -> F64 { @shore.area() - @holes.sum(hole => hole.area()) }
@@ -47,7 +77,10 @@ pub fn Island.heart(self) -> Point {
 pub fn Island.surrounds(self, ring: Ring) -> Bool {
   if not @shore.bounds().covers(ring.bounds()) or ring.area() >= @shore.area() { return false }
   if not @holds(Island { shore: ring }.heart()) { return false }
-  ring.corners.all(corner => @shore.encloses(corner) or @shore.distance(corner) < 1.0)
+
+  // A hole may be too thin to hold its own heart.
+  if @holes.any(hole => hole.has_corners_of(ring)) { return false }
+  ring.corners.all(corner => @shore.encloses(corner) or @shore.distance(corner) <= rounding)
 }
 
 // Sorts loose rings into islands, largest first. A ring that lies on an island is a hole in it.
@@ -75,7 +108,7 @@ pub fn Region.rings(self) -> List<Ring> {
   @islands.flat_map(island => island.rings())
 }
 
-pub fn Region.edges(self) -> List<Edge> { @rings().flat_map(ring => ring.edges()) }
+pub fn Region.edges(self) -> List<Edge> { @islands.flat_map(island => island.edges()) }
 
 pub fn Region.bounds(self) -> Bounds {
   Bounds.around(@islands.flat_map(island => island.shore.corners))

@@ -26,7 +26,7 @@ const body_size = 16.0
 pub type Footprint { cells: List<Int>, is_covered: List<Bool> }
 
 pub fn Footprint.new(islands: [Island]) -> Footprint {
-  cell_size = islands.sum(island => island.shore.area()).sqrt() / body_size
+  cell_size = islands.sum(island => island.area()).sqrt() / body_size
   (center_x, center_y) = center_of_mass(islands)
   half = F64(grid_size - 1) / 2.0
   var is_covered = List.filled(grid_size * grid_size, false), cells = List<Int>()
@@ -46,12 +46,14 @@ pub fn Footprint.new(islands: [Island]) -> Footprint {
 fn center_of_mass(islands: [Island]) -> (F64, F64) {
   var x = 0.0, y = 0.0, mass = 0.0
   for island in islands {
-    direction = island.shore.signed_area().sign()
-    for edge in island.shore.edges() {
-      weight = direction * F64(edge.from.x * edge.to.y - edge.to.x * edge.from.y)
-      x += weight * F64(edge.from.x + edge.to.x) / 3.0
-      y += weight * F64(edge.from.y + edge.to.y) / 3.0
-      mass += weight
+    for ring in island.rings() {
+      direction = ring.signed_area().sign() * if ring == island.shore { 1.0 } else { -1.0 }
+      for edge in ring.edges() {
+        weight = direction * F64(edge.from.x * edge.to.y - edge.to.x * edge.from.y)
+        x += weight * F64(edge.from.x + edge.to.x) / 3.0
+        y += weight * F64(edge.from.y + edge.to.y) / 3.0
+        mass += weight
+      }
     }
   }
 

@@ -27,9 +27,8 @@ pub fn corners_between(from: Point, to: Point, rings: [Ring]) -> List<Point> {
   shortest.filter(corner => corner != from and corner != to)
 }
 
-// A point that was snapped to a slanting edge has been rounded, so it may be just off it.
 fn edge_under(point: Point, ring: Ring) -> Int? {
-  ring.edges().find_where(edge => edge.closest_to(point).distance(point) <= 1.5)
+  ring.edges().find_where(edge => edge.touches(point))
 }
 
 fn corners_onward(ring: Ring, from_edge: Int, to_edge: Int) -> List<Point> {
