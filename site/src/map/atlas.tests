@@ -1,7 +1,7 @@
 import random
 import ./geometry { Ring }
 import ./region { Island, clicked }
-import ./samples { ash, birch, box, cedar, dogwood, elm, fir, land, ring, woods }
+import ./samples { ash, birch, box, cedar, dogwood, elm, fir, land, ring, woods, world }
 
 test "each region's neighbors are those that share a side with it" {
   atlas = Atlas(woods())
@@ -114,4 +114,14 @@ test "an enclave that's too thin to hold a point borders a region that came with
   corners: List<(Int, Int)> = [(101, 100), (101, 101), (100, 101)]
   host = land("Host", [box(0, 0, 900, 900), ring(corners.reversed())])
   expect Atlas([host, land("Mote", [ring(corners)])]).neighbors(0) == [1]
+}
+
+test "countries on either side of a narrow corridor aren't neighbors" {
+  more = """
+    Tajikistan: 70,0 75,0 75,3 70,3
+    Wakhan: 70,3 75,3 75,3.2 70,3.2
+    Pakistan: 70,3.2 75,3.2 75,9 70,9
+    """
+  atlas = Atlas(world(more: more))
+  expect atlas.name(5) == "Tajikistan" and atlas.neighbor_names(5) == ["Wakhan"]
 }
