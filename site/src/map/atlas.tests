@@ -125,3 +125,18 @@ test "countries on either side of a narrow corridor aren't neighbors" {
   atlas = Atlas(world(more: more))
   expect atlas.name(5) == "Tajikistan" and atlas.neighbor_names(5) == ["Wakhan"]
 }
+
+test "however narrow some stripes are, each borders just those on either side of it" (seed: u16) {
+  var rng = random.new(seed), sides: List<Int> = [3000]
+  for _ in 0..6 { sides.push(sides[sides.size - 1] + rng.between(3, 9)) }
+  (slant, is_upright) = (rng.between(-100, 100), rng.chance(0.5))
+  atlas = Atlas(List.filled_by(6, stripe => {
+    (near, far) = (sides[stripe], sides[stripe + 1])
+    corners = [(near, 0), (far, 0), (far + slant, 500), (near + slant, 500)]
+    land("Stripe", [ring(corners.map(((x, y)) => if is_upright { (x, y) } else { (y, x) }))])
+  }))
+
+  for stripe in atlas.indexes() {
+    expect atlas.neighbors(stripe) == atlas.indexes().filter(other => (other - stripe).abs() == 1)
+  }
+}
