@@ -1,7 +1,7 @@
 // All that's worked out from a map's outlines: who borders whom, and who looks like whom. The rest
 // of the page knows a region by its index here.
 import ./borders {
-  is_a_border_alone, is_more_than_corners, is_on_outline, is_speck, shared_border, slack,
+  Setting, is_a_border_alone, is_more_than_corners, is_on_outline, is_speck, shared_border, slack,
 }
 import ./geometry { Bounds, Edge, Point }
 import ./region { Region }
@@ -42,8 +42,9 @@ spec fn Border.is_real(self, regions: [Region]) -> Bool {
 
 // Whether `shared_border` finds any for these two, without the shortcut that `find_borders` takes.
 spec fn do_touch(regions: [Region], first: Int, second: Int) -> Bool {
+  setting = Setting { regions, first, second }
   0 <= first < second < regions.size
-    and not shared_border(regions[first].edges(), regions[second].edges()).is_empty()
+    and not shared_border(regions[first].edges(), regions[second].edges(), setting).is_empty()
 }
 
 spec fn is_listed(borders: [Border], first: Int, second: Int) -> Bool {
@@ -116,7 +117,7 @@ fn find_borders(regions: [Region]) -> List<Border> {
       }
 
       if not bounds[first].is_near(bounds[second], slack) { continue }
-      stretches = shared_border(edges[first], edges[second])
+      stretches = shared_border(edges[first], edges[second], Setting { regions, first, second })
       if not stretches.is_empty() { found.push(Border { first, second, stretches }) }
     }
   }
@@ -175,10 +176,16 @@ pub proof fn long_border_makes_neighbors(
   ours: Edge,
   theirs: Edge,
 ) {
+  spec setting = Setting { regions: atlas.regions, first, second }
+
   require 0 <= first < second < atlas.size()
   require atlas.regions[first].edges().has(ours), atlas.regions[second].edges().has(theirs)
-  require is_a_border_alone(ours, theirs)
-  require shared_border(atlas.regions[first].edges(), atlas.regions[second].edges()) returns _
+  require is_a_border_alone(ours, theirs, setting)
+  require shared_border(
+    atlas.regions[first].edges(),
+    atlas.regions[second].edges(),
+    setting,
+  ) returns _
 
   claim atlas.neighbors(first).has(second) and atlas.neighbors(second).has(first)
 

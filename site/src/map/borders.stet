@@ -1,5 +1,6 @@
 // Works out which regions share a stretch of border. Meeting at a point isn't enough.
-import ./geometry { Bounds, Edge, Point, squared_distance }
+import ./geometry { Bounds, Edge, Point, rounding, squared_distance }
+import ./region { Region }
 
 part border_lemmas
 
@@ -19,7 +20,44 @@ const widest_break = 40
 // A real outline has thousands of edges, so distant ones are passed over this many at a time.
 const run_size = 64
 
-data Stretch { edge: Edge, is_exact: Bool }
+// `gap` has points between the two outlines, if they're further apart than rounding explains.
+data Stretch { edge: Edge, is_exact: Bool, gap: List<Point> = [] }
+
+// The map that two outlines are on, and which of its regions they belong to.
+pub data Setting { regions: [Region], first: Int, second: Int }
+
+spec fn Setting.has_nobody_in(self, gap: [Point]) -> Bool {
+  every other, region in @regions {
+    other == @first or other == @second or every point in gap { not region.holds(point) }
+  }
+}
+
+// The stretches where no third region has land between the two outlines.
+fn Setting.unparted(self, stretches: [Stretch]) -> List<Edge> {
+  claim every edge in result {
+    any stretch in stretches { stretch.edge == edge }
+  }
+
+  claim every stretch in stretches {
+    if @has_nobody_in(stretch.gap) { result.has(stretch.edge) }
+  }
+
+  place = Bounds.of_edges(stretches.map(stretch => stretch.edge))
+  var kept = stretches.list()
+  for other, region in @regions {
+    invariant every stretch in stretches {
+      if @has_nobody_in(stretch.gap) { kept.has(stretch) }
+    }
+
+    bounds = region.bounds()
+    if other == @first or other == @second or not bounds.is_near(place, slack) { continue }
+    kept.retain(
+      stretch => not stretch.gap.any(point => bounds.holds(point) and region.holds(point))
+    )
+  }
+
+  kept.map(stretch => stretch.edge)
+}
 
 // Whether the point is between the edge's ends, and no more than the slack to one side of it.
 fn lies_on(point: Point, edge: Edge) -> Bool {
@@ -72,12 +110,14 @@ spec fn Stretch.is_long(self) -> Bool {
 }
 
 // Two edges that make a border by themselves, whatever the rest of their outlines do.
-pub spec fn is_a_border_alone(first: Edge, second: Edge) -> Bool {
+pub spec fn is_a_border_alone(first: Edge, second: Edge, setting: Setting) -> Bool {
   if is_same_side(first, second) and first.from != first.to and first.length() >= 12.0 {
     return true
   }
 
-  overlap(first, second) is some(stretch) and stretch.is_long()
+  overlap(first, second) is some(stretch)
+    and stretch.is_long()
+    and setting.has_nobody_in(stretch.gap)
 }
 
 // The part of their lengths that two edges have in common.
@@ -117,11 +157,22 @@ fn overlap(first: Edge, second: Edge) -> Stretch? {
   proof is_near_its_edge(from, first)
   proof is_near_its_edge(from, second)
   is_exact = first.offset(second.from) == 0 and first.offset(second.to) == 0
-  Stretch { edge: Edge { from, to }, is_exact }
+  edge = Edge { from, to }
+  Stretch {
+    edge,
+    is_exact,
+    gap: if is_exact { [] } else { gap_at(edge.bounds().middle(), first, second) },
+  }
+}
+
+// One of these two points is on any land that fills half of the gap.
+fn gap_at(point: Point, first: Edge, second: Edge) -> List<Point> {
+  crossing = Edge { from: first.closest_to(point), to: second.closest_to(point) }
+  if crossing.length() <= rounding { [] } else { [crossing.at(1.0 / 3.0), crossing.at(2.0 / 3.0)] }
 }
 
 // The stretches of border that two outlines share. It's empty unless they're neighbors.
-pub fn shared_border(ours: [Edge], theirs: [Edge]) -> List<Edge> {
+pub fn shared_border(ours: [Edge], theirs: [Edge], setting: Setting) -> List<Edge> {
   claim every stretch in result {
     is_on_outline(stretch, ours) and is_on_outline(stretch, theirs)
   }
@@ -129,7 +180,7 @@ pub fn shared_border(ours: [Edge], theirs: [Edge]) -> List<Edge> {
   claim result.is_empty() or is_more_than_corners(result) or is_speck(ours) or is_speck(theirs)
   claim every our_edge in ours {
     every their_edge in theirs {
-      if is_a_border_alone(our_edge, their_edge) { not result.is_empty() }
+      if is_a_border_alone(our_edge, their_edge, setting) { not result.is_empty() }
     }
   }
 
@@ -158,15 +209,21 @@ pub fn shared_border(ours: [Edge], theirs: [Edge]) -> List<Edge> {
   perimeter = min(length(ours), length(theirs))
   enough = if perimeter < speck_perimeter { perimeter / 4.0 } else { shortest_exact_border }
   prove enough <= 12.0
-  is_border = goes_on_for(stretches, shortest_inexact_border, widest_break)
-    or goes_on_for(exact, enough, slack)
   prove every stretch in found {
-    if stretch.is_long() { is_border }
+    if stretch.is_long() {
+      F64(spread_of(stretch.edge)) >= if stretch.is_exact { 12.0 } else { 40.0 }
+    }
   } by {
     long_stretch_spreads_far(stretch.edge)
   }
 
-  if is_border { stretches } else { [] }
+  if goes_on_for(exact, enough, slack) { return stretches }
+  if length(stretches) < shortest_inexact_border { return [] }
+
+  // Outlines that are only close may have a narrow region between them.
+  close = setting.unparted(found)
+  proof more_stretches_spread_further(close, stretches)
+  if goes_on_for(close, shortest_inexact_border, widest_break) { stretches } else { [] }
 }
 
 // Length alone isn't enough. Two smeared corners would add up, and so would both sides of a sharp

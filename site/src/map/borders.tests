@@ -2,8 +2,12 @@ import random
 import ./geometry { Ring }
 import ./samples { box, ring }
 
+fn border_alone(ours: [Edge], theirs: [Edge]) -> List<Edge> {
+  shared_border(ours, theirs, Setting { regions: [], first: 0, second: 1 })
+}
+
 fn border_length(first: Ring, second: Ring) -> F64 {
-  shared_border(first.edges(), second.edges()).sum(edge => edge.length())
+  border_alone(first.edges(), second.edges()).sum(edge => edge.length())
 }
 
 type Place = Int where 0 <= it <= 3
@@ -37,7 +41,7 @@ test "nor are two smudged corners, though together they're as long as a border" 
   side = each(20, 500)
   islands = box(0, 6, 500, 500).edges() + box(500 + side, 494 + side, 500, 500).edges()
   between = box(500, 500, side, side).edges()
-  expect shared_border(between, islands) == [] and shared_border(islands, between) == []
+  expect border_alone(between, islands) == [] and border_alone(islands, between) == []
 }
 
 test "a sharp tip doesn't make a border by having two sides" {

@@ -59,7 +59,11 @@ pub fn Edge.advance(self, point: Point) -> Int {
 
 pub fn Edge.closest_to(self, point: Point) -> Point {
   if @from == @to { return @from }
-  share = (F64(@advance(point)) / F64(@advance(@to))).clamp(0.0, 1.0)
+  @at((F64(@advance(point)) / F64(@advance(@to))).clamp(0.0, 1.0))
+}
+
+// The point that's this share of the way along.
+pub fn Edge.at(self, share: F64) -> Point {
   Point.nearest(F64(@from.x) + share * F64(@across()), F64(@from.y) + share * F64(@down()))
 }
 
@@ -95,7 +99,7 @@ fn Edge.is_east_of(self, point: Point) -> Bool {
 
 pub data Bounds { left: Across, top: Down, right: Across, bottom: Down }
 
-pub spec fn Bounds.holds(self, point: Point) -> Bool {
+pub fn Bounds.holds(self, point: Point) -> Bool {
   @left <= point.x <= @right and @top <= point.y <= @bottom
 }
 
