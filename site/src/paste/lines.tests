@@ -47,3 +47,8 @@ test "a map that's written out and pasted back has the same neighbors" {
       and after.neighbors(region) == before.neighbors(region)
   }
 }
+
+test "provinces whose names differ only by an accent stay apart" {
+  fitted = fit(read_lines("Shānxī: 0,0 1,0 1,1\nShǎnxī: 0,0 1,1 0,1"))
+  expect fitted.regions.map(region => region.name) == ["Shānxī", "Shǎnxī"]
+}
