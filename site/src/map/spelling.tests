@@ -1,3 +1,6 @@
+import ../paste/lines { read_lines }
+import ../paste/outline { fit }
+import ../trace/sketch { Sketch }
 import ./samples { box, land }
 
 fn meant(typed: Str) -> Text? {
@@ -21,4 +24,31 @@ test "another region's name is never taken for a typo" {
 
 test "what's unclear means nothing" {
   expect meant(each("", "Nigera", "Iraq", "Zambia", "Gembie", "Iseland")) is none
+}
+
+table Mark | text: Str {
+  plain    | "a"
+  accent   | "á"
+  digit    | "1"
+  hyphen   | "-"
+  stop     | "."
+  word     | " a"
+}
+
+test "pasted or traced, each different name is a region, which typing that name means" (
+  endings: List<(Mark, Mark, Mark)>,
+) {
+  var names = List<Text>()
+  for (a, b, c) in endings.first_items(30) { names.push_unique("Ward{a.text}{b.text}{c.text}") }
+  var lines = "", sketch = Sketch {}
+  for index, name in names {
+    lines.add("{name}: {index},0 {index + 1},0 {index},1\n")
+    sketch.clicks = box(100 * index, 0, 50, 50).corners
+    sketch.close_outline(name)
+  }
+
+  for regions in [fit(read_lines(lines)).regions, sketch.regions] {
+    expect regions.map(region => region.name) == names
+    for index, name in names { expect region_named(regions, name) == index }
+  }
 }
