@@ -1,9 +1,13 @@
 // Works out which region a typed name means. The drill is of geography, so it forgives a typo.
 import text_search
+import unicode
 import ./region { Region }
 
 // In a shorter name, one letter makes too much difference, as in Iran and Iraq.
 const shortest_forgiven = 5
+
+// Two names are the same if they differ only in case, or in how much space is around their words.
+pub fn identity(name: Str) -> Text { unicode.name_key(name.words().list().join(" ")) }
 
 // What's left of a name without its case, accents, spaces and punctuation.
 pub fn name_key(name: Str) -> Text {
@@ -18,9 +22,14 @@ pub fn name_key(name: Str) -> Text {
 
 // Returns none if it isn't close to any name, or is as close to two.
 pub fn region_named(regions: [Region], typed: Str) -> Int? {
+  if regions.find_where(region => identity(region.name) == identity(typed)) is some(exact) {
+    return exact
+  }
+
   wanted = name_key(typed)
   keys = regions.map(region => name_key(region.name))
-  if keys.find(wanted) is some(exact) { return exact }
+  if keys.count(name => name == wanted) > 1 { return none }
+  if keys.find(wanted) is some(alike) { return alike }
   if keys.count(name => is_typo(wanted, name)) != 1 { return none }
   keys.find_where(name => is_typo(wanted, name))
 }

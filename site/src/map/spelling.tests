@@ -26,6 +26,11 @@ test "what's unclear means nothing" {
   expect meant(each("", "Nigera", "Iraq", "Zambia", "Gembie", "Iseland")) is none
 }
 
+test "accents matter where they're all that tells two names apart" {
+  regions = ["Shānxī", "Shǎnxī"].map(name => land(name, [box(0, 0, 9, 9)]))
+  expect region_named(regions, " SHǍNXĪ ") == 1 and region_named(regions, "Shanxi") is none
+}
+
 table Mark | text: Str {
   plain    | "a"
   accent   | "á"

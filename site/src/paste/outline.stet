@@ -2,7 +2,7 @@
 import unicode
 import ../map/geometry { Point, Ring, sheet_height, sheet_width }
 import ../map/region { Region, nest }
-import ../map/spelling { name_key }
+import ../map/spelling { identity }
 
 const margin = 350
 
@@ -37,7 +37,7 @@ fn merged_by_name(take outlines: List<Outline>) -> List<Outline> {
   var by_name = Map<Text, Outline>()
   for outline in take outlines {
     name = unicode.trim(outline.name)
-    by_name.get_or_insert(name_key(name), Outline { name, rings: [] }).rings.extend(outline.rings)
+    by_name.get_or_insert(identity(name), Outline { name, rings: [] }).rings.extend(outline.rings)
   }
 
   by_name.values()

@@ -3,7 +3,7 @@ import json { Json }
 import unicode
 import ../map/geometry { Point, Ring }
 import ../map/region { Region, nest }
-import ../map/spelling { name_key }
+import ../map/spelling { identity, name_key }
 import ./snapping { corners_between, crosses_itself }
 
 pub table Refusal | message: Str {
@@ -31,7 +31,7 @@ pub fn Sketch.outline(self) -> List<Point> {
 }
 
 fn Sketch.find(self, name: Str) -> Int? {
-  @regions.find_where(region => name_key(region.name) == name_key(name))
+  @regions.find_where(region => identity(region.name) == identity(name))
 }
 
 // Makes the outline a region, or an island of the one that has this name.
