@@ -59,3 +59,15 @@ test "a city is passed over, but a nameless or broken outline is refused" {
   expect read_geojson(collection([feature(`{"name":"A"}`, "[0],[1,1]")])) fails Unreadable { .. }
   expect read_geojson(`{"features":[`) fails Unreadable { .. }
 }
+
+fn read_geometry(geometry: Str) -> List<Outline> {
+  read_geojson(collection([`{"properties":{"name":"A"},"geometry":` + geometry + "}"]))
+}
+
+test "a region that's a GeometryCollection is read" {
+  outlines = read_geometry(
+    `{"type":"GeometryCollection","geometries":[{"type":"LineString","coordinates":[[0,0],[1,1]]},`
+      + `{"type":"Polygon","coordinates":[[[0,0],[1,0],[1,1]]]}]}`
+  )
+  expect outlines.map(outline => (outline.name, outline.rings.size)) == [("A", 1)]
+}
