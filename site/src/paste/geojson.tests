@@ -71,3 +71,28 @@ test "a region that's a GeometryCollection is read" {
   )
   expect outlines.map(outline => (outline.name, outline.rings.size)) == [("A", 1)]
 }
+
+// These are all the types that GeoJSON has, apart from a collection of them.
+table Geometry | type_name: Str    | coordinates: Str                                | rings: Int {
+  point        | "Point"           | "[0,0]"                                         | 0
+  points       | "MultiPoint"      | "[[0,0],[1,0],[1,1]]"                           | 0
+  line         | "LineString"      | "[[0,0],[1,0],[1,1]]"                           | 0
+  lines        | "MultiLineString" | "[[[0,0],[1,0],[1,1]]]"                         | 0
+  polygon      | "Polygon"         | "[[[0,0],[1,0],[1,1]]]"                         | 1
+  polygons     | "MultiPolygon"    | "[[[[0,0],[1,0],[1,1]]],[[[2,0],[3,0],[3,1]]]]" | 2
+}
+
+test "every ring is read, however its geometries are nested" (parts: List<(Geometry, Bool)>) {
+  var members = List<Text>(), rings = 0
+  for (part, is_nested) in parts.first_items(10) {
+    members.push("\{\"type\":\"{part.type_name}\",\"coordinates\":{part.coordinates}}")
+    rings += part.rings
+    if is_nested { members = [gathered(members)] }
+  }
+
+  expect read_geometry(gathered(members)).sum(outline => outline.rings.size) == rings
+}
+
+fn gathered(members: [Text]) -> Text {
+  `{"type":"GeometryCollection","geometries":[` + members.join(",") + "]}"
+}
