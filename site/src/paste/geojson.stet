@@ -32,6 +32,7 @@ fn rings_of(geometry: Node) -> List<List<Position>> {
   match geometry.at("type").as_text() else "" {
     "Polygon" => polygon(coordinates)
     "MultiPolygon" => coordinates.list(part => polygon(part)).flatten()
+    "GeometryCollection" => geometry.at("geometries").list(part => rings_of(part)).flatten()
     else => []
   }
 }

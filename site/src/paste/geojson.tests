@@ -96,3 +96,8 @@ test "every ring is read, however its geometries are nested" (parts: List<(Geome
 fn gathered(members: [Text]) -> Text {
   `{"type":"GeometryCollection","geometries":[` + members.join(",") + "]}"
 }
+
+test "collections that are nested without end are refused" {
+  opening = `{"type":"GeometryCollection","geometries":[`
+  expect read_geometry(opening.repeat(20_000) + "]}".repeat(20_000)) fails Unreadable { .. }
+}
