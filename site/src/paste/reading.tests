@@ -1,4 +1,5 @@
 import ../map/atlas { Atlas }
+import ../map/geometry { Point, Ring }
 import ../map/region { Region }
 import ../map/samples { land, ring }
 import ./lines { write_lines }
@@ -14,4 +15,12 @@ test "a small tracing keeps its borders when it's downloaded and opened again" {
   ]
   expect Atlas(regions).neighbors(0) == [1]
   expect Atlas(pasted_back(regions)).neighbors(0) == [1]
+}
+
+test "a download opens as the very same map" (triangles: List<(Point, Point, Point)>) {
+  name = each("Ward", "\{Ward}", "Ward: 1,2 | 3")
+  shores = triangles.filter_map(((a, b, c)) => Ring.through([a, b, c]))
+  if shores.size < fewest_regions { return }
+  regions = List.filled_by(shores.size, index => land("{name} {index}", [shores[index]]))
+  expect pasted_back(regions) == regions
 }
