@@ -2,10 +2,13 @@
 import ../map/region { Region }
 import ./outline { Outline, Position, Unreadable }
 
+// A download begins with this line, since fitting it again would change which outlines meet.
+pub const fitted_heading: Str = "Already fitted to the sheet"
+
 pub fn read_lines(text: Str) -> List<Outline> {
   var outlines = List<Outline>()
   for index, line in text.lines() {
-    if line.is_blank() { continue }
+    if line.is_blank() or line.trim() == fitted_heading { continue }
     outlines.push(read_line(line) catch problem {
       fail Unreadable { reason: "Line {index + 1} {problem.reason}." }
     })
@@ -45,7 +48,7 @@ fn read_ring(text: Str) -> List<Position> {
 }
 
 pub fn write_lines(regions: [Region]) -> Text {
-  var text = ""
+  var text = "{fitted_heading}\n"
   for region in regions {
     rings =
       region.rings().map(ring => ring.corners.map(corner => "{corner.x},{corner.y}").join(" "))

@@ -15,8 +15,10 @@ pub data Unreadable { reason: Text }
 // `left_out` names the outlines that enclose nothing at the sheet's scale.
 pub data Fitted { regions: List<Region> = [], left_out: List<Text> = [] }
 
-pub fn fit(take outlines: List<Outline>) -> Fitted {
-  frame = Frame(outlines.flat_map(outline => outline.rings.flatten()))
+// Outlines that were fitted before stay where they are, unless some have strayed off the sheet.
+pub fn fit(take outlines: List<Outline>, was_fitted: Bool = false) -> Fitted {
+  positions = outlines.flat_map(outline => outline.rings.flatten())
+  frame = if was_fitted and positions.all(is_on_sheet) { whole_sheet } else { Frame(positions) }
   var fitted = Fitted {}
   for outline in merged_by_name(outlines) {
     rings =
@@ -51,6 +53,15 @@ pub fn Extent.new(numbers: [F64]) -> Extent {
 }
 
 type Frame { middle: Position, scale: F64 }
+
+const whole_sheet = Frame {
+  middle: Position { x: F64(sheet_width / 2), y: F64(sheet_height / 2) },
+  scale: 1.0,
+}
+
+fn is_on_sheet(position: Position) -> Bool {
+  0.0 <= position.x <= F64(sheet_width) and 0.0 <= position.y <= F64(sheet_height)
+}
 
 fn Frame.new(positions: [Position]) -> Frame {
   across = Extent(positions.map(position => position.x))

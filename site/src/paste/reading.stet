@@ -1,7 +1,7 @@
 // Turns pasted text, in either format, into regions that can be drilled.
 import ../map/region { fewest_regions }
 import ./geojson { read_geojson }
-import ./lines { read_lines }
+import ./lines { fitted_heading, read_lines }
 import ./outline { Fitted, fit }
 
 const byte_order_mark = "\u{feff}"
@@ -19,7 +19,7 @@ pub fn read_pasted(text: Str) -> Reading {
     return :refused(problem.reason)
   }
 
-  fitted = fit(outlines)
+  fitted = fit(outlines, was_fitted: content.trim().starts_with(fitted_heading))
   if fitted.regions.size < fewest_regions {
     return :refused("A map needs at least two named outlines.")
   }

@@ -24,3 +24,9 @@ test "a download opens as the very same map" (triangles: List<(Point, Point, Poi
   regions = List.filled_by(shores.size, index => land("{name} {index}", [shores[index]]))
   expect pasted_back(regions) == regions
 }
+
+test "a download is fitted again if she adds a region that's off the sheet" {
+  text = "{fitted_heading}\nWest: 0,0 10000,0 0,10000\nEast: 10000,0 20000,0 10000,10000"
+  :ready(fitted) = read_pasted(text) else panic("it can be read")
+  expect fitted.regions[1].rings() == [ring([(5000, 1175), (9650, 1175), (5000, 5825)])]
+}
