@@ -17,3 +17,10 @@ test "a seed always gives the same continent, and another gives a different one"
   expect invent_continent(7) == invent_continent(7)
   expect invent_continent(7).regions != invent_continent(8).regions
 }
+
+test "no land on the fifteenth continent belongs to two regions" {
+  set_time_limit(120s)
+  regions = invent_continent(15).regions
+  points = List.filled_by(100 * 70, index => Point(index % 100 * 100, index / 100 * 100))
+  expect points.filter(point => regions.count(region => region.holds(point)) > 1) == []
+}
