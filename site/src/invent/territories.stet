@@ -16,7 +16,9 @@ pub fn territories(edit rng: Rng) -> List<List<Hex>> {
   var twins = List<List<Hex>>()
   for _ in 0..twin_pairs { twins.append(plant_twins(edit free, edit rng)) }
 
-  var others = choose_capitals(territory_count - twins.size, free, twins).map(cell => [cell].list())
+  capitals = choose_capitals(territory_count - twins.size, free, twins)
+  for cell in capitals { free.swap_remove(cell) }
+  var others = capitals.map(cell => [cell].list())
   spread(edit others, edit free, edit rng)
   add_islets(edit others, land, edit rng)
   twins + others
