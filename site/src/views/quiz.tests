@@ -127,6 +127,15 @@ test "an answer that she looks up earns nothing" {
   expect tab.texts(css(".totals dd")) == ["0 of 6", names_known, "0"]
 }
 
+test "an answer that she looks up earns nothing after a reload either" {
+  tab = open_woods(ash_after(2))
+  tab.click("Study")
+  tab.reload()
+  tab.type("Its name", "Ash")
+  tab.click("Check")
+  expect heading(tab) == "Yes, Ash" and tab.texts(css(".totals dd")) == ["0 of 6", "0", "0"]
+}
+
 test "a lone silhouette is shown with no map" {
   tab = open_woods(ash_after(2))
   expect tab.attribute(css(".lone path"), "d") == "M500 500L2500 500L2500 2500L500 2500Z"
