@@ -1,4 +1,6 @@
 // The session with the map that's open.
+import json { Json }
+import storage
 import ../learn/session { Session }
 import ../map/atlas { Atlas }
 import ./library
@@ -7,6 +9,11 @@ pub var current: Session? = none
 
 // This counts the sessions, so that a view can drop what it knew of the last one.
 pub var edition = 0
+
+// The ids of the maps whose open question she has looked up. A new session would ask it again.
+data LookedUp is Json { ids: List<Text> = [] }
+
+live looked_up = storage.slot("looked-up", LookedUp {})
 
 task follow_open_map {
   restart on library.open_id, library.open_map
@@ -27,6 +34,7 @@ task follow_saved_progress {
 fn begin(atlas: Frozen<Atlas>) {
   @edition += 1
   @current = Session(atlas, library.open_progress, Random.below(1 << 32))
+  if @looked_up.value.ids.has(library.open_id) { peek() }
 }
 
 pub fn answer(picked: Int?) {
@@ -41,6 +49,13 @@ pub fn proceed() {
 
 pub fn peek() {
   if edit @current is some(session) { session.peek() }
+  if @current is some(session) and session.question() is not none { set_looked_up(true) }
+}
+
+fn set_looked_up(is_so: Bool) {
+  id = copy library.open_id
+  if @looked_up.value.ids.has(id) == is_so { return }
+  @looked_up.change(it => if is_so { it.ids.push_unique(id) } else { it.ids.retain(other => other != id) })
 }
 
 pub fn leave_drill() {
@@ -49,6 +64,7 @@ pub fn leave_drill() {
 
 fn save() {
   if @current is some(session) and session.progress != library.open_progress {
+    set_looked_up(false)
     library.save_progress(library.open_id, session.progress)
   }
 }

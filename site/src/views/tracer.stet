@@ -5,6 +5,7 @@ import widgets/toasts
 import ../learn/remarks { listed }
 import ../map/atlas { Atlas }
 import ../map/region { OutlineMap }
+import ../state/practice
 import ../state/tracing
 import ../trace/sketch { Refusal }
 import ./tracing_sheet { TracingSheet }
@@ -15,6 +16,17 @@ var picture: File? = none
 pub view Tracer(on.finish: OutlineMap) {
   live regions = tracing.sketch.regions
   live atlas = Frozen.of(Atlas(@regions))
+  live shows_answer = practice.current is some(session)
+    and session.question() is some(question)
+    and @regions.any(region => region.name == session.atlas.name(question.region))
+
+  // A copy of the map that she's drilling gives away as much as Study does.
+  task own_up {
+    run while @shows_answer
+    restart on practice.edition
+
+    practice.peek()
+  }
 
   <div class="desk tracer">
     <TracingSheet atlas={@atlas} picture={@picture} on.close={Window.focus("region-name")}/>
