@@ -58,6 +58,17 @@ test "a half-traced outline outlasts a reload, and is closed at its first corner
   expect tab.count(css(".traced")) == 7 and tab.is_enabled("Drill this map")
 }
 
+test "a stray click can be undone after a reload" {
+  set_time_limit(120s)
+  tab = open_traced_woods()
+  click_map(tab, 7000, 4000)
+  tab.reload()
+  tab.click("Trace")
+  expect tab.is_visible("Name the outline that you’re on, or undo it.") and tab.is_enabled("Undo")
+  tab.click("Undo")
+  expect tab.count(css(".traced")) == 6 and tab.is_enabled("Drill this map")
+}
+
 test "removing, renaming and clearing can all be undone" {
   tab = open_traced_woods()
   tab.click("Remove Birch")
