@@ -1,6 +1,6 @@
 import json
 import test_tabs { BrowserTab, css, open_tab, role, wait }
-import ../map/samples { woods }
+import ../map/samples { box, woods }
 import ../state/tracing { Tracing }
 import ../trace/sketch { Sketch }
 import ../visitor { click_map, heading }
@@ -67,6 +67,22 @@ test "a stray click can be undone after a reload" {
   expect tab.is_visible("Name the outline that you’re on, or undo it.") and tab.is_enabled("Undo")
   tab.click("Undo")
   expect tab.count(css(".traced")) == 6 and tab.is_enabled("Drill this map")
+}
+
+test "an open outline is undone a click at a time, whatever left it there" {
+  set_time_limit(120s)
+  (count, is_reloaded) = (each(1, 4), each(false, true))
+  tab = open_tracer()
+  sketch = Sketch { regions: woods(), clicks: box(7000, 4000, 900, 900).corners[..count] }
+  tab.store(:local, "tracing", json.encode(Tracing { sketch }))
+  if is_reloaded { tab.reload() }
+  for step in ["Trace", "Remove Fir", "Undo"] { tab.click(step) }
+  for left in reverse 0..count {
+    tab.click("Undo")
+    expect tab.count(css(".corner")) == left and tab.count(css(".traced")) == 6
+  }
+
+  expect tab.is_disabled("Undo") and tab.is_enabled("Drill this map")
 }
 
 test "removing, renaming and clearing can all be undone" {
