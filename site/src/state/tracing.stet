@@ -19,7 +19,7 @@ live saved = storage.slot("tracing", Tracing {}, on.outside_change: @history.cle
 pub live title = @saved.value.title
 pub live sketch = @saved.value.sketch
 pub live is_under_way = @sketch != Sketch {}
-pub live can_undo = @history.can_undo()
+pub live can_undo = @history.can_undo() or not @sketch.clicks.is_empty()
 pub live can_finish = @sketch.regions.size >= fewest_regions and @sketch.clicks.is_empty()
 
 pub fn set_title(typed: Str) { @saved.change(it => it.title = typed) }
@@ -52,7 +52,10 @@ pub fn clear() { step_to(Sketch {}) }
 
 pub fn undo() {
   var earlier = copy @sketch
-  if @history.undo(edit earlier) { @saved.change(it => it.sketch = earlier) }
+
+  // A reload or another tab ends the history, but an open outline is its own record.
+  if not @history.undo(edit earlier) { earlier.clicks.pop() }
+  @saved.change(it => it.sketch = earlier)
 }
 
 fn step_to(next: Sketch) {
