@@ -1,4 +1,4 @@
-import test_tabs { css, open_tab, wait }
+import test_tabs { BrowserTab, css, open_tab, wait }
 import ../visitor { ash_after, heading, open_woods }
 
 with test_tabs
@@ -41,4 +41,18 @@ test "deleting the only map leaves a newly invented one" {
   title = tab.texts(css(".map-title"))[0]
   for step in ["Maps", "More for {title}", "Delete", "Delete the map"] { tab.click(step) }
   expect tab.count(css(".map-card")) == 1 and not tab.is_visible(title)
+}
+
+fn add_example(tab: BrowserTab, title: Str) {
+  for step in ["Maps", "Paste outlines", "Try an example"] { tab.click(step) }
+  tab.type("Title", title)
+  tab.click("Add this map")
+  wait(1s)
+}
+
+test "a newcomer keeps her continent when she adds a map in another tab" {
+  set_time_limit(120s)
+  first = open_tab("/")
+  add_example(open_tab("/"), "America")
+  expect first.texts(css(".totals dd"))[0] == "0 of 16"
 }
