@@ -56,3 +56,16 @@ test "a newcomer keeps her continent when she adds a map in another tab" {
   add_example(open_tab("/"), "America")
   expect first.texts(css(".totals dd"))[0] == "0 of 16"
 }
+
+test "however a tab came to its map, it keeps it while another tab adds more" {
+  set_time_limit(120s)
+  steps = each("Drill", "Maps,Invent a continent", "Maps,More for The Woods,Delete,Delete the map")
+  first = open_woods()
+  for step in steps.split(',') { first.click(step) }
+  title = first.texts(css(".map-title"))
+  second = open_tab("/")
+  for added in ["Zululand", "America"] {
+    add_example(second, added)
+    expect first.texts(css(".map-title")) == title and second.texts(css(".map-title")) == [added]
+  }
+}
