@@ -45,6 +45,13 @@ pub fn delete(id: Str) {
   @progress.remove(id)
 }
 
+// A tab that has fallen back on the first map keeps it, even if another comes to sort before it.
+task keep_open_map {
+  restart on @open_map, @open_id
+
+  if @open_map is not none { @chosen_id = @open_id }
+}
+
 // There's always a map to drill, so a newcomer can start at once.
 task stock_empty_shelf {
   run while not @is_loading and @ids.is_empty()
