@@ -54,3 +54,13 @@ test "a map that's downloaded can be opened again, and a picture can't" {
   expect tab.is_visible("Found 6 regions.") and tab.value("Title") == "The Woods"
   expect not tab.is_visible("That file isn’t text.")
 }
+
+const homework: Str = "West: 0,0 1,0 1,1 0,1\nEast: 1,0 2,0 1,1"
+
+test "outlines that she has typed outlast a reload" {
+  tab = open_dialog()
+  tab.type("Outlines", homework)
+  tab.reload()
+  for step in ["Maps", "Paste outlines"] { tab.click(step) }
+  expect tab.value("Outlines") == homework
+}
