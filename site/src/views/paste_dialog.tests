@@ -64,3 +64,35 @@ test "outlines that she has typed outlast a reload" {
   for step in ["Maps", "Paste outlines"] { tab.click(step) }
   expect tab.value("Outlines") == homework
 }
+
+type Interruption = cancel | example | file | added_file | closed_tab
+
+test "nothing but adding her typed outlines takes them away" {
+  set_time_limit(120s)
+  var tab = open_dialog()
+  tab.type("Outlines", homework)
+  tab.add_file("more.txt", "text/plain", "{homework}\nIsle: 5,5 6,5 6,6".bytes)
+  interruption = each(Interruption.all)
+  match interruption {
+    :cancel => {}
+    :example => if tab.is_enabled("Try an example") { tab.click("Try an example") }
+    :file | :added_file => {
+      tab.drop_files("Outlines", ["more.txt"])
+      expect tab.is_visible("Found 3 regions.")
+    }
+    :closed_tab => {
+      tab.close()
+      tab = open_dialog()
+    }
+  }
+
+  tab.click(if interruption == :added_file { "Add this map" } else { "Cancel" })
+  for step in ["Maps", "Paste outlines"] { tab.click(step) }
+  expect tab.value("Outlines") == homework
+  if interruption == :file { tab.click("Use what’s typed") }
+  tab.click("Add this map")
+  expect tab.texts(css(".totals dd"))[0] == "0 of 2"
+  tab.reload()
+  for step in ["Maps", "Paste outlines"] { tab.click(step) }
+  expect tab.value("Outlines") == ""
+}
