@@ -9,9 +9,14 @@ import ./layers { Thumbnail }
 
 const placeholder = "Arden: 0,0 4,0 4,3 0,3\nBrevia: 4,0 7,1 4,3 | 8,0 9,0 9,1"
 
+const draft_key = "typed-outlines"
+
+// Anything longer was pasted from somewhere else, and would crowd her tracing out of storage.
+const longest_draft = 200_000
+
 // These outlast the dialog, so a stray click outside it loses nothing.
 var title = ""
-var typed = ""
+var typed = Storage.get(:local, draft_key) else ""
 
 // A file may have megabytes, which would choke the text box.
 var file_text: Text? = none
@@ -26,13 +31,18 @@ action open_file(file: File) {
   @is_file_unreadable = text is none
   if text is none { return }
   name = Files.name(file)
-  fill(name.cut_last('.').0, "")
+  @title = name.cut_last('.').0
   @file_text = text
 }
 
 fn fill(new_title: Str, text: Str) {
   @title = new_title
+  set_typed(text)
+}
+
+fn set_typed(text: Str) {
   @typed = text
+  _ = Storage.set(:local, draft_key, if text.size <= longest_draft { text } else { none })
   drop_file()
 }
 
@@ -45,7 +55,8 @@ pub view PasteDialog(on.add: OutlineMap, on.close) {
   fn add() {
     :ready(fitted) = @reading else return
     map = OutlineMap(@title, fitted.regions)
-    fill("", "")
+    @title = ""
+    if @file_text is none { set_typed("") } else { drop_file() }
     on.add(map)
   }
 
@@ -58,8 +69,8 @@ pub view PasteDialog(on.add: OutlineMap, on.close) {
           <textarea
             spellcheck="false"
             placeholder={placeholder}
-            value={edit @typed}
-            on.input={drop_file()}
+            value={@typed}
+            on.input={set_typed(value)}
           ></textarea>
         </label>
       </DropZone>
@@ -73,10 +84,14 @@ pub view PasteDialog(on.add: OutlineMap, on.close) {
         <button
           type="button"
           class="small"
+          disabled={not @typed.is_blank()}
           on.click={fill("The American West, roughly", american_west)}
         >
           "Try an example"
         </button>
+        if @file_text is not none and not @typed.is_blank() {
+          <button type="button" class="small" on.click={drop_file()}>"Use what’s typed"</button>
+        }
       </div>
       if @is_file_unreadable { <p class="danger" role="alert">"That file isn’t text."</p> }
       <Preview reading={@reading}/>
