@@ -122,3 +122,13 @@ test "undo doesn't erase what another tab has done" {
   wait(1s)
   expect first.count(css(".traced")) == 4 and first.is_disabled("Undo")
 }
+
+test "a tracing stays on the sheet if its map can't be saved" {
+  set_time_limit(120s)
+  tab = open_traced_woods()
+  tab.set_storage_full(true)
+  tab.click("Drill this map")
+  wait(1s)
+  tab.click("Trace")
+  expect tab.count(css(".traced")) == 6
+}
