@@ -17,6 +17,7 @@ live last_opened = storage.slot<Text>("last-opened", "")
 var chosen_id = @last_opened.value
 
 pub live is_loading = @maps.is_loading or @progress.is_loading
+pub live are_maps_saved = @maps.is_saved
 pub live ids = @maps.all.keys().sorted_by(id => (@maps.all[id].title, id))
 pub live open_id = if @maps.all.has(@chosen_id) { @chosen_id } else { @ids.first() else "" }
 pub live open_map: OutlineMap? = if @is_loading { none } else { @maps.all.get(@open_id) }

@@ -5,6 +5,7 @@ import extra/undo { History }
 import ../map/geometry { Point }
 import ../map/region { OutlineMap, fewest_regions }
 import ../trace/sketch { Sketch }
+import ./library
 
 const undo_steps = 200
 
@@ -72,10 +73,15 @@ pub fn start_from(map: OutlineMap) {
   set_title("{map.title}, revised")
 }
 
-// Hands over the finished map, and leaves a clean sheet.
-pub fn finish() -> OutlineMap {
-  map = OutlineMap(@title, @sketch.regions)
+pub fn as_map() -> OutlineMap { OutlineMap(@title, @sketch.regions) }
+
+// Until the map that she has added is on disk, the tracing is her only copy.
+pub action clear_once_saved() {
+  restart if running
+
+  added = copy @saved.value
+  await until library.are_maps_saved
+  if @saved.value != added { return }
   @saved.set(Tracing {})
   @history.clear()
-  map
 }

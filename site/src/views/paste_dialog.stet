@@ -5,6 +5,7 @@ import ../learn/remarks { listed }
 import ../map/region { OutlineMap }
 import ../paste/geojson { american_west }
 import ../paste/reading { Reading, read_pasted }
+import ../state/library
 import ./layers { Thumbnail }
 
 const placeholder = "Arden: 0,0 4,0 4,3 0,3\nBrevia: 4,0 7,1 4,3 | 8,0 9,0 9,1"
@@ -46,6 +47,15 @@ fn set_typed(text: Str) {
   drop_file()
 }
 
+// Until the map that she has added is on disk, what she typed is her only copy.
+action clear_once_saved() {
+  restart if running
+
+  added = copy @typed
+  await until library.are_maps_saved
+  if @typed == added { set_typed("") }
+}
+
 fn drop_file() {
   @file_text = none
   @is_file_unreadable = false
@@ -54,10 +64,9 @@ fn drop_file() {
 pub view PasteDialog(on.add: OutlineMap, on.close) {
   fn add() {
     :ready(fitted) = @reading else return
-    map = OutlineMap(@title, fitted.regions)
+    on.add(OutlineMap(@title, fitted.regions))
     @title = ""
-    if @file_text is none { set_typed("") } else { drop_file() }
-    on.add(map)
+    if @file_text is none { clear_once_saved() } else { drop_file() }
   }
 
   <Dialog class="paste" aria-label="Paste outlines" on.close={on.close()}>

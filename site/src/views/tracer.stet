@@ -62,7 +62,8 @@ pub view Tracer(on.finish: OutlineMap) {
       class="panel finish"
       on.submit={
         @picture = none
-        on.finish(tracing.finish())
+        on.finish(tracing.as_map())
+        tracing.clear_once_saved()
       }
     >
       <div class="one-line">
