@@ -21,6 +21,16 @@ pub fn open_map(map: OutlineMap, progress: Progress) -> BrowserTab {
   tab
 }
 
+pub fn open_asking_about(name: Str, right_answers: Int, regions: List<Region>) -> BrowserTab {
+  var progress = Progress()
+  answer_well(edit progress, name, right_answers)
+  for region in regions.repeat(3) {
+    if region.name != name { progress.see(region.name) }
+  }
+
+  open_map(OutlineMap { title: "The World", regions }, progress)
+}
+
 // A coin decides whether she finds a region or places it, and each visit tosses it again.
 pub fn reload_until(tab: BrowserTab, wanted: Str) {
   for _ in 0..20 {

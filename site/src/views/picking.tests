@@ -1,25 +1,13 @@
 // Picking small regions on a wide map.
 import test_tabs { BrowserTab, css, wait }
-import ../learn/progress { Progress }
 import ../map/geometry { Point }
-import ../map/region { OutlineMap, Region }
 import ../map/samples { box, in_world, land, ring, world }
-import ../visitor { answer_well, click_map, drag_to, heading, open_map, reload_until }
+import ../visitor { click_map, drag_to, heading, open_asking_about, reload_until }
 
 with test_tabs
 
 const isles = "Nevis: 200,40 201,40 201,41 200,41\nSaba: 203,40 204,40 204,41 203,41"
 const speck = "Speck: 30,30 30.2,30 30.2,30.2 30,30.2"
-
-fn open_asking_about(name: Str, right_answers: Int, regions: List<Region>) -> BrowserTab {
-  var progress = Progress()
-  answer_well(edit progress, name, right_answers)
-  for region in regions.repeat(3) {
-    if region.name != name { progress.see(region.name) }
-  }
-
-  open_map(OutlineMap { title: "The World", regions }, progress)
-}
 
 // The borders are drawn.
 fn open_placing(name: Str, more: Str = "") -> BrowserTab {
