@@ -1,6 +1,6 @@
 import test_tabs { BrowserTab, css }
 import ../map/geometry { Point }
-import ../map/samples { woods }
+import ../map/samples { box, land, ring, woods }
 import ../visitor { open_asking_about }
 
 with test_tabs
@@ -17,4 +17,17 @@ fn is_in_thick_fog(tab: BrowserTab, point: Point) -> Bool {
 
 test "the corner of a square's coast doesn't show through the fog" {
   expect is_in_thick_fog(open_asking_about("Ash", 1, woods()), Point(500, 500))
+}
+
+test "the fog hides all of a region's silhouette" {
+  set_time_limit(120s)
+  shores = each(
+    [box(500, 500, 3000, 50)].list(),
+    [ring([(500, 500), (1500, 1450), (1450, 1500)])].list(),
+    [box(500, 500, 1000, 1000), box(1800, 1800, 50, 50)].list(),
+    [box(500, 500, 1, 1)].list(),
+  )
+  regions = [land("Isle", shores), land("Main", [box(5000, 3000, 2000, 2000)])]
+  tab = open_asking_about("Isle", 1, regions)
+  for corner in shores.flat_map(shore => shore.corners) { expect is_in_thick_fog(tab, corner) }
 }
