@@ -2,6 +2,7 @@
 import ../learn/question { Question }
 import ../learn/session { Outcome, Session }
 import ../map/atlas { Atlas, Shape }
+import ../map/geometry { Point }
 import ./layers { Borders, Highlight, Labels, Land, roomy_regions }
 
 pub view QuizMap(session: Session, dot_radius: F64) {
@@ -41,11 +42,14 @@ view Hints(atlas: Frozen<Atlas>, question: Question, dot_radius: F64) {
 view Fog(shape: Shape) {
   middle = shape.bounds.middle()
 
+  // It's thick as far out as the shape's corners, and only then begins to thin.
+  radius = (1.2 * middle.distance(Point(shape.bounds.left, shape.bounds.top))).ceil()
+
   <radialGradient id="fog">
-    <stop offset="0.75" stop-color="#fbfaf6"/>
+    <stop offset="0.86" stop-color="#fbfaf6"/>
     <stop offset="1" stop-color="#fbfaf6" stop-opacity="0"/>
   </radialGradient>
-  <circle class="fog" cx={middle.x} cy={middle.y} r={F64(shape.bounds.span()) * 0.75}/>
+  <circle class="fog" cx={middle.x} cy={middle.y} r={radius}/>
   <g class="pin" transform="translate({shape.heart.x} {shape.heart.y})">
     <g class="unzoomed"><circle r="150"/><text>"?"</text></g>
   </g>
