@@ -45,12 +45,13 @@ pub fn news(atlas: Atlas, outcome: Outcome) -> Text? {
   "You no longer lean on one clue for {name}, so both are back in play."
 }
 
-pub table instruction(task: Task, clue: Clue) -> Str {
-  :find     | :shape     => "Click it on the map."
-  :find     | :neighbors => "Its borders are erased. Go by the names, and click where it lies."
-  :place    | _          => "Drag the shape to where it belongs."
-  :identify | :shape     => "Here it is alone, with north at the top."
-  :identify | :neighbors => "It’s under the fog."
+pub table instruction(task: Task, clue: Clue, has_neighbors: Bool) -> Str {
+  :find     | :shape     | _     => "Click it on the map."
+  :find     | :neighbors | true  => "Its borders are erased. Go by the names, and click where it lies."
+  :find     | :neighbors | false => "It borders no other region. Click where it lies."
+  :place    | _          | _     => "Drag the shape to where it belongs."
+  :identify | :shape     | _     => "Here it is alone, with north at the top."
+  :identify | :neighbors | _     => "It’s under the fog."
 }
 
 pub fn surroundings(atlas: Atlas, region: Int) -> Text {

@@ -24,6 +24,7 @@ pub view Meeting(atlas: Frozen<Atlas>, region: Int) {
 
 pub view Asking(atlas: Frozen<Atlas>, question: Question, edit aim: Point?, on.place: Point) {
   name = atlas.name(question.region)
+  has_neighbors = not atlas.neighbors(question.region).is_empty()
 
   <h2>
     match question.task {
@@ -32,7 +33,7 @@ pub view Asking(atlas: Frozen<Atlas>, question: Question, edit aim: Point?, on.p
       :identify => "Name this region"
     }
   </h2>
-  <p class="detail">{remarks.instruction(question.task, question.clue)}</p>
+  <p class="detail">{remarks.instruction(question.task, question.clue, has_neighbors)}</p>
   if question.task == :identify {
     if question.clue == :neighbors {
       <p class="detail">{remarks.surroundings(atlas, question.region)}</p>
