@@ -65,6 +65,11 @@ pub fn question_about(atlas: Atlas, region: Int, card: Card, coin: Bool) -> Ques
 pub fn decoys_for(atlas: Atlas, region: Int, rivals: [Int]) -> List<Int> {
   claim every decoy in result { decoy != region and not atlas.neighbors(region).has(decoy) }
 
+  // With none, the one blank patch would be the answer.
+  claim if result.is_empty() {
+    every other in 0..atlas.size() { other == region or atlas.neighbors(region).has(other) }
+  }
+
   var decoys = atlas.distant(region)
   if decoys.any(decoy => rivals.has(decoy)) { decoys.retain(decoy => rivals.has(decoy)) }
   decoys.truncate(decoy_count)
