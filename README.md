@@ -7,6 +7,16 @@ A map drill that works out whether you know a region by its shape or by its neig
     stet prove          # proves its claims
     stet release        # writes the site to site/dist
 
+## Open questions for the owner
+
+1. **Should coasts be hidden when she finds a region by its neighbors?** They're never erased, so a coastal region keeps part of its shape and an island keeps all of it, even under "Taken away: shape". Fog could cover it and its decoys, but would mark where they are.
+2. **Should borders come from the pasted coordinates?** They come from the rounded sheet. On a map of the world, a long strait of 0.2° is a border, and a true border of 0.4° isn't. Nor is one whose outlines overlap by more than 6 units. Exact coordinates would mend the first two for clean data, but would have to be saved too.
+3. **Should a region that's wholly covered by others be left out?** A country that's pasted along with all of its provinces is still asked about, with an empty silhouette and no land to click.
+4. **Should a piece that's dropped exactly in place always be right?** If its middle is under another region's dot, the dot wins until she zooms in.
+5. **Should specks have dots while the borders are drawn or faint?** A region of one unit is under a pixel wide on a phone, even at the greatest zoom.
+6. **Should Study in another tab make this tab's open question practice?** It doesn't until this one is reloaded, since a forgotten tab would stop every answer from counting.
+7. **Should a revised copy keep her progress, and should Clear ask first?** A copy starts from nothing, and Clear can be undone only until a reload.
+
 ## Using it
 
 - **Drill** starts at once on an invented continent. You meet regions a few at a time, and then click them, name them and drag them into place while the borders fade. Between questions, the map is shaded by mastery.
@@ -21,6 +31,10 @@ Outlines can be a GeoJSON FeatureCollection, or lines like these, where y grows 
     Arden: 0,0 4,0 4,3 0,3
     Brevia: 4,0 7,1 4,3 | 8,0 9,0 9,1
 
+A name is repeated if it differs only in case, or in the amount of space around its words. A region that's drawn wholly on another is cut out of it. A download has a first line that keeps it from being scaled again.
+
+A tracing, or up to 200 KB of typed outlines, is kept until its map has been saved.
+
 ## How it decides
 
 The brief leaves these open.
@@ -28,16 +42,16 @@ The brief leaves these open.
 - **Clues.** Each question gives one. *Shape* is the silhouette, with no names on the map. *Neighbors* is the names around the region, with its own borders erased. They take turns.
 - **Leaning.** You lean on a clue for a region if you succeed with it and fail with the other. Picking a faraway lookalike is leaning on shape. Picking next door while the shape is on show is leaning on neighbors. After a failure with a clue, it takes two right answers running to succeed with it. So the clue that you lean on comes back after two right answers without it.
 - **Drills.** A pick next door starts a drill of that neighborhood, and a lookalike starts one of that pair. Its three rounds have borders that are drawn, faint and then erased. Only a first try in the last round counts. A reload ends a drill, but keeps your progress.
-- **Learned** is a score of two for the name and three for the position. A right answer adds one, and a miss takes one away. A question doesn't count if you look at Study while it's open. A reload asks afresh, and forgets that you looked.
-- **Borders.** A map is rounded to a sheet that's 10,000 units wide. Rounding can smear a corner, so outlines have to coincide for 12 units, or stay within 6 units of each other for 40. A speck, which is under 48 units around, needs to coincide for only a quarter of its outline. So a strait of 6 units or less is a border, and outlines that merely overlap aren't neighbors.
+- **Learned** is a score of two for the name and three for the position. A right answer adds one, and a miss takes one away. A question doesn't count if, while it's open, you look at Study or at a tracing that has its region's name. That holds after a reload too.
+- **Borders.** A map is rounded to a sheet that's 10,000 units wide. Rounding can smear a corner, so outlines have to coincide for 12 units, or stay within 6 units of each other for 40. A speck, which is under 48 units around, needs to coincide for only a quarter of its outline. So a strait of 6 units or less is a border, and outlines that merely overlap aren't neighbors. A third region that lies between two outlines parts them, though one under 3 units wide may not.
 - **A border is in one place.** Its width plus its height has to come to that same 12 or 40, counting one piece and the others within 6 units of it, or within 40 if the outlines are only close. So neither two smeared corners nor both sides of a sharp tip add up to a border. Nor does a large region's exclave, if it's under 6 units each way.
 - **Lookalikes** share no border, and overlap well when they're centered, north up, at the same area. Thin shapes need 50%, and round ones up to 80%.
 - **Picks.** A click or a drop on a region's land counts for that region, at any zoom, with borders drawn, faint or erased. Where outlines overlap, the region asked for wins. A pick just offshore counts for the nearest shore, whichever region was asked for. Open water costs nothing. A pick is rounded to the sheet's units, so a region that's under a unit thick is picked on its outline. While there are no dots, you have to zoom in to hit a speck.
 - **Dots.** In a find or place question with any border erased, every small region shows an unnamed dot at its middle. Small means that its largest island, less any lakes and enclaves, has less area than a square of 150 units a side. All dots look alike, have a radius of 50 units on the whole map, and keep their size on screen when zoomed. A name that's given as a clue still shows, above the dot.
 - **A pick on a dot** counts for that dot's region, or the nearest dot's if there are several. That holds over water, and over a large region's land even if it's the one asked for. But a small region's own land always counts for itself.
-- **Names** may have any case, accents and spacing, and one typo if they have five letters. A name that isn't on the map costs nothing.
+- **Names** may have any case, accents and spacing, and one typo if they have five letters. Where only accents, spaces or punctuation tell two names apart, you have to type them. A name that isn't on the map costs nothing.
 
-Coasts are never erased, so when you find a coastal region or an island by its neighbors, its coast still shows. Fog covers it when you name one. A gap between two pasted outlines is drawn as a coast too. A small region that shares no border keeps a thin outline until its dot appears.
+Coasts are never erased, but fog covers a region's when you name it by its neighbors. A gap between two pasted outlines is drawn as a coast too. A small region that shares no border keeps a thin outline until its dot appears.
 
 ## The rules, and how they're checked
 
@@ -45,8 +59,8 @@ The proofs say nothing of a call that panics, or of what a view draws.
 
 **Regions are neighbors only when they share a stretch of border.**
 
-- *Proved:* Any two neighbors have stretches that lie on both outlines, to within the 6 units. Unless one is a speck, those spread over at least 12 units in one place, so smeared corners don't pass for a border. Regions are always neighbors, each of the other, if they have a whole edge of 12 units in common, or if an edge of each is measured to coincide for 12 units or run together for 40. Passing over distant edges and regions loses nothing.
-- *Only tested:* That a border is found when it's made wholly of shorter pieces. That one which is only close needs all 40 units, and how much a speck needs. Whether two different edges count as parallel or as coinciding. Listing an outline's edges, fitting outlines to the sheet, and cutting out enclaves.
+- *Proved:* Any two neighbors have stretches that lie on both outlines, to within the 6 units. Unless one is a speck, those spread over at least 12 units in one place, so smeared corners don't pass for a border. Regions are always neighbors, each of the other, if they have a whole edge of 12 units in common, or if an edge of each is measured to coincide for 12 units or to run together for 40 with no third region found in the gap. Passing over distant edges and regions loses nothing.
+- *Only tested:* That a border is found when it's made wholly of shorter pieces. That one which is only close needs all 40 units, and how much a speck needs. Whether two different edges count as parallel or as coinciding. That a third region in the gap parts two others. Listing the edges that have a region's land beside them, fitting outlines to the sheet, and cutting out enclaves.
 
 **A click on any of a region's islands counts for it.**
 
@@ -55,17 +69,17 @@ The proofs say nothing of a call that panics, or of what a view draws.
 
 **Every region, however small, can be learned.**
 
-- *Proved:* In any question about a small region, a pick on its very middle is right. Every small region has a dot just when a find or place question has a border erased, and no large one ever has. Outside a drill, each new question counts, toward a score that still has room if there is one. After any history, two right names and three right positions with no miss among them make a region learned.
+- *Proved:* In any question about a small region, a pick on its very middle is right. Every small region has a dot just when a find or place question has a border erased, and no large one ever has. Outside a drill, each new question counts unless you look it up, toward a score that still has room if there is one. After any history, two right names and three right positions with no miss among them make a region learned.
 - *Only tested:* Which regions are small, where their middles are, and that dots are drawn where they count. That the pointer can reach that middle. That every region gets its turn, so that a student can finish.
 
 **A region is learned only once its name and its position have been recalled.**
 
 - *Proved:* From a fresh start, a region's scores are exactly what its answers add up to, so it's learned only after two right names and three right positions. A session records each answer once, as it was judged, under the name of the region asked for and no other. Only naming that region raises its name's score, and only finding or placing it raises its position's. A miss that counts leaves it unlearned. Practice changes no score, and nor does any other step of a session. The totals count those scores, and a session is finished only if every region is learned. The compiler checks that the page records an answer only through a session, and saves progress only when it answers or moves on.
-- *Only tested:* That the page hands the session the region that you picked or typed, and tells it when you look at Study. That no two regions of a map have one name. That progress is saved with the right map, and read back after a reload or in another tab.
+- *Only tested:* That the page hands the session the region that you picked or typed, and tells it when you've seen the names. That no two regions of a map have one name. That progress is saved with the right map, and read back after a reload or in another tab.
 
 **The clue that you lean on is removed.**
 
-- *Proved:* After any run of answers, your lean is exactly the one that "Leaning" above describes, and right answers alone never give one. No open question has the clue that you lean on for its region, and two right answers without that clue end the lean. A shape question has no names for the map. A neighbors question names exactly the regions that border the answer or a decoy, other than those themselves. It erases all of their borders, and never has a loose piece. Every other border has the question's own ink.
+- *Proved:* After any run of answers, your lean is exactly the one that "Leaning" above describes, and right answers alone never give one. No open question has the clue that you lean on for its region, and two right answers without that clue end the lean. A shape question has no names for the map. A neighbors question names exactly the regions that border the answer or a decoy, other than those themselves, and that includes every neighbor of the answer. It erases all of their borders, and never has a loose piece. Every other border has the question's own ink.
 - *Only tested:* That the page draws just what the question allows.
 
 **A click next door is told from a lookalike, and drilled.**

@@ -11,7 +11,7 @@ const review_interval = 8
 
 data Entry is Json { card: Card, seen_at: Size }
 
-// The entries are kept by name, so that they outlast an edit of the map.
+// The entries are kept by their regions' names.
 pub type Progress { entries: Map<Text, Entry> = Map(), turn: Size = 0 }
   // Nothing but a recorded answer changes a card.
   claim every pub method except [record] { @has_cards_of(old self) }
