@@ -117,7 +117,7 @@ pub spec fn is_a_border_alone(first: Edge, second: Edge, setting: Setting) -> Bo
 
   overlap(first, second) is some(stretch)
     and stretch.is_long()
-    and setting.has_nobody_in(stretch.gap)
+    and (stretch.is_exact or setting.has_nobody_in(stretch.gap))
 }
 
 // The part of their lengths that two edges have in common.
