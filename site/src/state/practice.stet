@@ -55,7 +55,10 @@ pub fn peek() {
 fn set_looked_up(is_so: Bool) {
   id = copy library.open_id
   if @looked_up.value.ids.has(id) == is_so { return }
-  @looked_up.change(it => if is_so { it.ids.push_unique(id) } else { it.ids.retain(other => other != id) })
+  @looked_up.change(it => {
+    it.ids.retain(other => other != id)
+    if is_so { it.ids.push(id) }
+  })
 }
 
 pub fn leave_drill() {
