@@ -111,7 +111,10 @@ fn find_borders(regions: [Region]) -> List<Border> {
   bounds = edges.map(outline => Bounds.of_edges(outline))
   var found = List<Border>()
   for second in 0..regions.size {
+    invariant has_every_border(found, regions, second)
+
     for first in 0..second {
+      invariant has_every_border(found, regions, second)
       invariant every done in 0..first {
         if do_touch(regions, done, second) { is_listed(found, done, second) }
       }
