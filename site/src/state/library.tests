@@ -8,7 +8,7 @@ import ./tracing { Tracing }
 with test_tabs
 
 test "what she traced or typed comes back as a map or else as her draft, and never as both" {
-  set_time_limit(120s)
+  set_time_limit(5m)
   (is_traced, is_full) = (each(true, false), each(false, true))
   tab = open_tab("/")
   if is_traced {

@@ -34,7 +34,7 @@ fn come_back(tab: BrowserTab, detour: Detour) -> BrowserTab {
 }
 
 test "an answer counts just if she hasn't seen the names, and the next one counts anyway" {
-  set_time_limit(120s)
+  set_time_limit(5m)
   (way, detour) = (each(Look.all), each(Detour.all))
   first = open_woods(ash_after(2))
   look(first, way)

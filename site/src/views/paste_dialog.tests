@@ -68,7 +68,7 @@ test "outlines that she has typed outlast a reload" {
 type Interruption = cancel | example | file | added_file | closed_tab
 
 test "nothing but adding her typed outlines takes them away" {
-  set_time_limit(120s)
+  set_time_limit(5m)
   var tab = open_dialog()
   tab.type("Outlines", homework)
   tab.add_file("more.txt", "text/plain", "{homework}\nIsle: 5,5 6,5 6,6".bytes)

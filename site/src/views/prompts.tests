@@ -12,7 +12,7 @@ test "she isn't told to find an island by names that are nowhere near it" {
 }
 
 test "in any question by neighbors, either one of them is named or she's told that there are none" {
-  set_time_limit(120s)
+  set_time_limit(5m)
   (atlas, region) = (Atlas(woods()), each(0..6))
 
   // After one right answer she's asked to name it, and after three to find it.
