@@ -3,6 +3,7 @@ import json
 import test_tabs { BrowserTab, css, open_tab, wait }
 import ./learn/card { Attempt, Skill }
 import ./learn/progress { Progress }
+import ./map/geometry { Point }
 import ./map/region { OutlineMap, Region }
 import ./map/samples { woods }
 
@@ -53,6 +54,8 @@ pub fn click_map(tab: BrowserTab, x: Int, y: Int) {
   // The next click mustn't make this a double one.
   wait(600ms)
 }
+
+pub fn click(tab: BrowserTab, point: Point) { click_map(tab, point.x, point.y) }
 
 pub fn drag_to(tab: BrowserTab, x: Int, y: Int) {
   tab.point_at(css(".loose"), 50.0, 50.0)

@@ -56,9 +56,18 @@ pub fn world(more: Str = "") -> List<Region> {
     East: 300,0 360,0 330,60
     {more}
     """
+  pasted(text)
+}
+
+pub fn pasted(text: Str) -> List<Region> {
   :ready(fitted) = read_pasted(text) else panic("the sample can be read")
   fitted.regions
 }
+
+// These lines, after two that make the map as wide as the world.
+pub fn widened(lines: Str) -> Text { "West: 0,0 60,0 60,60 0,60\nEast: 300,0 360,0 330,60\n{lines}" }
+
+pub const twins: Str = "Cuba: 100,20 130,20 130,26 100,26\nJava: 200,20 230,20 230,26 200,26"
 
 // Where a point in the world's pasted coordinates is on the sheet.
 pub fn in_world(x: F64, y: F64) -> Point {

@@ -2,7 +2,7 @@
 import test_tabs { BrowserTab, css, wait }
 import ../map/geometry { Point }
 import ../map/samples { box, in_world, land, ring, world }
-import ../visitor { click_map, drag_to, heading, open_asking_about, reload_until }
+import ../visitor { click, click_map, drag_to, heading, open_asking_about, reload_until }
 
 with test_tabs
 
@@ -21,8 +21,6 @@ fn open_finding_by_neighbors(name: Str, more: Str = "") -> BrowserTab {
   expect heading(tab) == "Find {name}" and tab.texts(css(".clue")) == ["Clue: neighbors"]
   tab
 }
-
-fn click(tab: BrowserTab, point: Point) { click_map(tab, point.x, point.y) }
 
 fn drop_piece(tab: BrowserTab, point: Point) {
   drag_to(tab, point.x, point.y)
