@@ -1,7 +1,10 @@
 import test_tabs { BrowserTab, css, wait }
+import ../learn/card { Attempt }
+import ../learn/progress { Progress }
 import ../map/geometry { Point }
+import ../map/region { OutlineMap }
 import ../map/samples { box, in_world, land, pasted, ring, twins, widened, woods }
-import ../visitor { click, heading, open_asking_about }
+import ../visitor { answer_well, click, heading, open_asking_about, open_map }
 
 with test_tabs
 
@@ -9,13 +12,14 @@ fn number(tab: BrowserTab, selector: Str, attribute: Str) -> F64 {
   tab.attribute(css(selector), attribute)?.to_float() else panic("the fog has that number")
 }
 
-fn is_in_thick_fog(tab: BrowserTab, point: Point) -> Bool {
+// So is all that's within `margin` of the point.
+fn is_in_thick_fog(tab: BrowserTab, point: Point, margin: F64 = 0.0) -> Bool {
   List
     .filled_by(tab.count(css(".fog")), index => "circle.fog:nth-of-type({index + 1})")
     .any(fog => {
       (x, y) = (number(tab, fog, "cx"), number(tab, fog, "cy"))
       thick = number(tab, fog, "r") * number(tab, "#fog stop:first-child", "offset")
-      (F64(point.x) - x).hypot(F64(point.y) - y) <= thick
+      (F64(point.x) - x).hypot(F64(point.y) - y) + margin <= thick
     })
 }
 
@@ -69,4 +73,44 @@ test "with no lean, there's no fog while she finds a region by its neighbors" {
   tab = open_asking_about("Cuba", 3, pasted(widened(twins)))
   expect heading(tab) == "Find Cuba" and tab.texts(css(".clue")) == ["Clue: neighbors"]
   expect tab.count(css(".fog")) == 0
+}
+
+// The shallows are the widest of the strokes that follow a coast.
+fn reach_of_shallows(tab: BrowserTab, is_phone: Bool) -> F64 {
+  zoom = tab.bounding_box(css("#map")).width / tab.bounding_box(css(".sheet")).width
+  (if is_phone { 323.0 } else { 190.0 }) / zoom
+}
+
+test "while a shape is taken away, nothing that follows its coast or a decoy's can be seen" {
+  set_time_limit(5m)
+  (is_naming, is_phone) = (each(false, true), each(false, true))
+  shores = each(
+    [ring([(500, 500), (1500, 1450), (1450, 1500)])].list(),
+    [box(500, 500, 1000, 1000), box(1800, 1800, 50, 50)].list(),
+    [box(500, 500, 90, 30)].list(),
+  )
+  decoys = [box(5000, 3000, 2000, 2000), box(9000, 500, 10, 200)]
+  regions = [land("Isle", shores), land("Main", decoys[..1]), land("Spit", decoys[1..])]
+
+  // She's asked for its name if a position is left after her mistake.
+  var progress = Progress()
+  for _ in 0..if is_naming { 2 } else { 0 } { answer_well(edit progress, "Isle", 1) }
+  progress.record("Isle", Attempt { skill: :locating, clue: :shape, verdict: :lookalike })
+  for name in ["Main", "Spit"].repeat(3) { progress.see(name) }
+  tab = open_map(OutlineMap { title: "The Isles", regions }, progress)
+  if is_phone { tab.resize(390, 800) }
+  wait(1s)
+
+  expect heading(tab) == if is_naming { "Name this region" } else { "Find Isle" }
+  expect tab.is_visible("Taken away: shape") and tab.count(css(".silhouette")) == 0
+  expect tab.count(css(".pin")) == if is_naming { 1 } else { 0 }
+  expect tab.count(css(".fog")) == if is_naming { 1 } else { 3 }
+  margin = reach_of_shallows(tab, is_phone)
+  for shore in if is_naming { shores } else { shores + decoys } {
+    for corner in shore.corners { expect is_in_thick_fog(tab, corner, margin: margin) }
+  }
+
+  // What's drawn before a patch of fog is under it.
+  expect tab.count(css(".fog ~ :is(.shallows, .coast, .region, .hairline, .border)")) == 0
+  expect tab.count(css(":is(.dot, :has(.label)) ~ .fog")) == 0
 }
