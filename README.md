@@ -9,7 +9,6 @@ A map drill that works out whether you know a region by its shape or by its neig
 
 ## Open questions for the owner
 
-1. **Should coasts be hidden when she finds a region by its neighbors?** They're never erased, so a coastal region keeps part of its shape and an island keeps all of it, even under "Taken away: shape". Fog could cover it and its decoys, but would mark where they are.
 2. **Should borders come from the pasted coordinates?** They come from the rounded sheet. On a map of the world, a long strait of 0.2° is a border, and a true border of 0.4° isn't. Nor is one whose outlines overlap by more than 6 units. Exact coordinates would mend the first two for clean data, but would have to be saved too.
 3. **Should a region that's wholly covered by others be left out?** A country that's pasted along with all of its provinces is still asked about, with an empty silhouette and no land to click.
 4. **Should a piece that's dropped exactly in place always be right?** If its middle is under another region's dot, the dot wins until she zooms in.
@@ -41,6 +40,7 @@ The brief leaves these open.
 
 - **Clues.** Each question gives one. *Shape* is the silhouette, with no names on the map. *Neighbors* is the names around the region, with its own borders erased. They take turns.
 - **Leaning.** You lean on a clue for a region if you succeed with it and fail with the other. Picking a faraway lookalike is leaning on shape. Picking next door while the shape is on show is leaning on neighbors. After a failure with a clue, it takes two right answers running to succeed with it. So the clue that you lean on comes back after two right answers without it.
+- **Fog** covers a region's silhouette, and the shallows around it, while you name it by its neighbors. A pin marks it then. While its shape is taken away, fog also covers it in a find question, and each of its decoys alike, with no pin. Names and dots show above the fog, and picks count as they do without it. Other find questions have no fog, and it lifts once you answer.
 - **Drills.** A pick next door starts a drill of that neighborhood, and a lookalike starts one of that pair. Its three rounds have borders that are drawn, faint and then erased. Only a first try in the last round counts. A reload ends a drill, but keeps your progress.
 - **Learned** is a score of two for the name and three for the position. A right answer adds one, and a miss takes one away. A question doesn't count if, while it's open, you look at Study or at a tracing that has its region's name. That holds after a reload too.
 - **Borders.** A map is rounded to a sheet that's 10,000 units wide. Rounding can smear a corner, so outlines have to coincide for 12 units, or stay within 6 units of each other for 40. A speck, which is under 48 units around, needs to coincide for only a quarter of its outline. So a strait of 6 units or less is a border, and outlines that merely overlap aren't neighbors. A third region that lies between two outlines parts them, though one under 3 units wide may not.
@@ -51,7 +51,7 @@ The brief leaves these open.
 - **A pick on a dot** counts for that dot's region, or the nearest dot's if there are several. That holds over water, and over a large region's land even if it's the one asked for. But a small region's own land always counts for itself.
 - **Names** may have any case, accents and spacing, and one typo if they have five letters. Where only accents, spaces or punctuation tell two names apart, you have to type them. A name that isn't on the map costs nothing.
 
-Coasts are never erased, but fog covers a region's when you name it by its neighbors. A gap between two pasted outlines is drawn as a coast too. A small region that shares no border keeps a thin outline until its dot appears.
+Coasts are never erased. A gap between two pasted outlines is drawn as a coast too. A small region that shares no border keeps a thin outline until its dot appears.
 
 ## The rules, and how they're checked
 
@@ -79,8 +79,8 @@ The proofs say nothing of a call that panics, or of what a view draws.
 
 **The clue that you lean on is removed.**
 
-- *Proved:* After any run of answers, your lean is exactly the one that "Leaning" above describes, and right answers alone never give one. No open question has the clue that you lean on for its region, and two right answers without that clue end the lean. A shape question has no names for the map. A neighbors question names exactly the regions that border the answer or a decoy, other than those themselves, and that includes every neighbor of the answer. It erases all of their borders, and never has a loose piece. Every other border has the question's own ink.
-- *Only tested:* That the page draws just what the question allows.
+- *Proved:* After any run of answers, your lean is exactly the one that "Leaning" above describes, and right answers alone never give one. No open question has the clue that you lean on for its region, and two right answers without that clue end the lean. A shape question has no names for the map. A neighbors question names exactly the regions that border the answer or a decoy, other than those themselves, and that includes every neighbor of the answer. It erases all of their borders, and never has a loose piece. Every other border has the question's own ink. While a region's shape is taken away, any question about it puts just that region and its decoys under fog. Otherwise only a region that's to be named by its neighbors is.
+- *Only tested:* That the page draws just what the question allows, and that the fog hides all of a silhouette's outline.
 
 **A click next door is told from a lookalike, and drilled.**
 

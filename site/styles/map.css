@@ -1,7 +1,6 @@
 .sheet {
   /* This is about a pixel on the screen, whatever the zoom. */
   --hair: calc(10px * var(--boost) / var(--zoom));
-  --boost: 1;
   overflow: hidden;
   border-radius: 14px;
   background: var(--sea);
@@ -12,8 +11,6 @@
 }
 
 @media (width < 36rem) {
-  .sheet { --boost: 1.7 }
-
   /* The zoom buttons get a strip of their own, or they would cover whole regions. */
   .sheet > div { padding-bottom: 2.25rem }
 }
@@ -36,6 +33,8 @@
 .crosshair { stroke: #c0271a; stroke-width: 30px }
 
 .shallows, .surf, .coast, .border { fill: none }
+
+/* The fog in quiz_map.stet has to reach as far as this does. */
 .shallows { stroke: light-dark(#b8d8d8, #21454f); stroke-width: calc(var(--hair) * 38) }
 .surf { stroke: light-dark(#cbe4e0, #2a545d); stroke-width: calc(var(--hair) * 16) }
 .coast { stroke: light-dark(#4a5a55, #0d1a1e); stroke-width: calc(var(--hair) * 4.4) }

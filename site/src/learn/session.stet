@@ -60,6 +60,28 @@ pub fn Session.question(self) -> Question? {
   if @stage is :asking(question) { question } else { none }
 }
 
+// The regions that are under fog, since erasing their borders would still leave their coasts.
+pub fn Session.fogged(self) -> List<Int> {
+  claim if @stage is not :asking(_) { result.is_empty() }
+
+  // While a shape is taken away, it's hidden, and so is each decoy's.
+  claim if @stage is :asking(asked) and @card(asked.region).lean() == :shape {
+    every region: Int { result.has(region) == (region == asked.region or asked.decoys.has(region)) }
+  }
+
+  // Otherwise there's fog only on a region that she's to name by its neighbors.
+  claim if @stage is :asking(asked) and @card(asked.region).lean() != :shape {
+    every region: Int {
+      result.has(region)
+        == (region == asked.region and asked.task == :identify and asked.clue == :neighbors)
+    }
+  }
+
+  :asking(question) = @stage else return []
+  if @card(question.region).lean() == :shape { return question.decoys + [question.region] }
+  if question.task == :identify and question.clue == :neighbors { [question.region] } else { [] }
+}
+
 fn Session.is_all_learned(self) -> Bool {
   claim result == every region in 0..@atlas.size() { @card(region).is_learned() }
 

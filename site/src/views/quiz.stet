@@ -54,7 +54,7 @@ pub view Quiz(session: Session) {
   <div class="desk">
     <div class="stage" class.covered={@lone_region is not none}>
       <Sheet label="The blank map" zoom={edit @zoom} aim={edit @aim} on.pick={pick(value)}>
-        <QuizMap session={session} dot_radius={dot_radius(@zoom)}/>
+        <QuizMap session={session} zoom={@zoom}/>
         if session.question() is some(question) and question.task == :place and @aim is some(aim) {
           <PieceOnMap shape={@atlas.shapes[question.region]} aim={aim}/>
         }

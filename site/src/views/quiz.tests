@@ -101,7 +101,7 @@ test "a region under the fog is named from its neighbors" {
   expect tab.count(css(".fog")) == 1 and tab.count(css(".silhouette")) == 0
   expect tab.is_visible("It borders Birch and Cedar.")
   expect ["cx", "cy", "r"].map(name => tab.attribute(css(".fog"), name) else "")
-    == ["1500", "1500", "1698"]
+    == ["1500", "1500", "1866"]
   for side in ["M2500 500L2500 2500", "M2500 2500L500 2500"] {
     expect tab.count(css(".border.erased[d='{side}']")) == 1
   }

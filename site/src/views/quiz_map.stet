@@ -1,11 +1,19 @@
 // The map as it's shown in a drill. It's blank while a question is open, and shaded otherwise.
+import extra/zoomable { Zoom }
 import ../learn/question { Question }
 import ../learn/session { Outcome, Session }
-import ../map/atlas { Atlas, Shape }
+import ../map/atlas { Atlas }
 import ../map/geometry { Point }
 import ./layers { Borders, Highlight, Labels, Land, roomy_regions }
+import ./sheet { dot_radius, pen_unit }
 
-pub view QuizMap(session: Session, dot_radius: F64) {
+// The shallows echo a coast this far out to sea, in the pen's units.
+const shallows_reach = 190.0
+
+// Fog is thick for this share of its radius, and only then begins to thin.
+const thick_share = 0.86
+
+pub view QuizMap(session: Session, zoom: Zoom) {
   live atlas = session.atlas
   live shades = session.progress.cards(@atlas).map(card => card.mastery())
   live inks =
@@ -18,41 +26,48 @@ pub view QuizMap(session: Session, dot_radius: F64) {
       <Highlight atlas={@atlas} region={region} tint={:chosen}/>
       <Labels atlas={@atlas} regions={@atlas.neighbors(region) + [region]}/>
     }
-    :asking(question) => <Hints atlas={@atlas} question={question} dot_radius={dot_radius}/>
+    :asking(question) => {
+      <Fog
+        atlas={@atlas}
+        regions={session.fogged()}
+        has_pin={question.task == :identify}
+        zoom={zoom}
+      />
+      <Hints atlas={@atlas} question={question} zoom={zoom}/>
+    }
     :answered(outcome) => <Answer atlas={@atlas} outcome={outcome}/>
     :finished => <Labels atlas={@atlas} regions={roomy_regions(@atlas, 1.0)}/>
   }
 }
 
-view Hints(atlas: Frozen<Atlas>, question: Question, dot_radius: F64) {
+view Hints(atlas: Frozen<Atlas>, question: Question, zoom: Zoom) {
   live dotted = question.dotted(atlas)
   live landmarks = question.landmarks(atlas)
 
-  if question.task == :identify and question.clue == :neighbors {
-    <Fog shape={atlas.shapes[question.region]}/>
-  }
   <Labels atlas={atlas} regions={@landmarks} dotted={@dotted}/>
   for region in @dotted {
     heart = atlas.shapes[region].heart
-    <circle class="dot" cx={heart.x} cy={heart.y} r={dot_radius}/>
+    <circle class="dot" cx={heart.x} cy={heart.y} r={dot_radius(zoom)}/>
   }
 }
 
-// Erasing a region's borders would still leave its coast to go by.
-view Fog(shape: Shape) {
-  middle = shape.bounds.middle()
-
-  // It's thick as far out as the shape's corners, and only then begins to thin.
-  radius = (1.2 * middle.distance(Point(shape.bounds.left, shape.bounds.top))).ceil()
-
+view Fog(atlas: Frozen<Atlas>, regions: List<Int>, has_pin: Bool, zoom: Zoom) {
   <radialGradient id="fog">
-    <stop offset="0.86" stop-color="#fbfaf6"/>
+    <stop offset={thick_share} stop-color="#fbfaf6"/>
     <stop offset="1" stop-color="#fbfaf6" stop-opacity="0"/>
   </radialGradient>
-  <circle class="fog" cx={middle.x} cy={middle.y} r={radius}/>
-  <g class="pin" transform="translate({shape.heart.x} {shape.heart.y})">
-    <g class="unzoomed"><circle r="150"/><text>"?"</text></g>
-  </g>
+  for region in regions {
+    shape = atlas.shapes[region]
+    middle = shape.bounds.middle()
+    to_corner = middle.distance(Point(shape.bounds.left, shape.bounds.top))
+    radius = ((to_corner + shallows_reach * pen_unit(zoom)) / thick_share).ceil()
+    <circle class="fog" cx={middle.x} cy={middle.y} r={radius}/>
+    if has_pin {
+      <g class="pin" transform="translate({shape.heart.x} {shape.heart.y})">
+        <g class="unzoomed"><circle r="150"/><text>"?"</text></g>
+      </g>
+    }
+  }
 }
 
 view Answer(atlas: Frozen<Atlas>, outcome: Outcome) {

@@ -3,6 +3,19 @@ import page
 import extra/zoomable { Zoom, Zoomable }
 import ../map/geometry { Bounds, Point, sheet_height, sheet_width }
 
+// On a phone, the map is so small that its lines and names are drawn larger.
+var boost = 1.0
+
+task follow_window {
+  loop {
+    @boost = if Window.matches_media("(width < 36rem)") { 1.7 } else { 1.0 }
+    await Window.wait_for(["resize"])
+  }
+}
+
+// Lines and names keep their size on screen. This is one of their units, in the sheet's.
+pub fn pen_unit(zoom: Zoom) -> F64 { @boost / zoom.scale }
+
 // How far off a click may be, in the sheet's units. It's about the same on screen at any zoom.
 pub fn reach(zoom: Zoom) -> F64 { 130.0 / zoom.scale }
 
@@ -71,7 +84,7 @@ pub view Sheet(
     @is_using_keys = true
   }
 
-  <div class="sheet" style.--zoom={@zoom.scale}>
+  <div class="sheet" style.--zoom={@zoom.scale} style.--boost={@boost}>
     <Zoomable label="Zoom and pan" zoom={edit @zoom} most={24.0}>
       <svg
         id="map"
