@@ -32,6 +32,13 @@ pub fn open_asking_about(name: Str, right_answers: Int, regions: List<Region>) -
   open_map(OutlineMap { title: "The World", regions }, progress)
 }
 
+pub fn open_dialog() -> BrowserTab {
+  tab = open_tab("/")
+  tab.click("Maps")
+  tab.click("Paste outlines")
+  tab
+}
+
 // A coin decides whether she finds a region or places it, and each visit tosses it again.
 pub fn reload_until(tab: BrowserTab, wanted: Str) {
   for _ in 0..20 {

@@ -74,3 +74,9 @@ pub fn in_world(x: F64, y: F64) -> Point {
   scale = 9300.0 / 360.0
   Point.nearest(5000.0 + (x - 180.0) * scale, 3500.0 + (y - 30.0) * scale)
 }
+
+// These have an edge in common that's 10 units long on a widened map.
+pub const barely_joined: Str = """
+  A: 100,20 110,20 110,29.6 110,30 100,30
+  B: 110,29.6 120,29.6 120,40 110,40 110,30
+  """

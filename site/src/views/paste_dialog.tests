@@ -1,14 +1,8 @@
-import test_tabs { BrowserTab, css, open_tab }
-import ../visitor { heading, open_woods }
+import test_tabs { BrowserTab, css, wait }
+import ../map/samples { barely_joined, widened }
+import ../visitor { heading, open_dialog, open_woods }
 
 with test_tabs
-
-fn open_dialog() -> BrowserTab {
-  tab = open_tab("/")
-  tab.click("Maps")
-  tab.click("Paste outlines")
-  tab
-}
 
 test "pasted lines are checked as she types, and become the map that's drilled" {
   tab = open_dialog()
@@ -95,4 +89,36 @@ test "nothing but adding her typed outlines takes them away" {
   tab.reload()
   for step in ["Maps", "Paste outlines"] { tab.click(step) }
   expect tab.value("Outlines") == ""
+}
+
+fn neighbors_in_study(tab: BrowserTab, name: Str) -> List<Text> {
+  wait(1s)
+  for step in ["Study", css("tbody button", text: name)] { tab.click(step) }
+  tab.texts(css(".neighbors li"))
+}
+
+test "a short edge in common makes neighbors, after a reload, a download and a revision too" {
+  set_time_limit(120s)
+  tab = open_dialog()
+  tab.type("Outlines", widened(barely_joined))
+  tab.type("Title", "Pair")
+  tab.click("Add this map")
+  expect neighbors_in_study(tab, "A") == ["B"]
+  tab.reload()
+  expect neighbors_in_study(tab, "B") == ["A"]
+
+  for step in ["Maps", "More for Pair", "Download the outlines", "Paste outlines"] {
+    tab.click(step)
+  }
+
+  tab.add_file("Again.txt", "text/plain", tab.downloads()[0].body)
+  tab.drop_files("Outlines", ["Again.txt"])
+  tab.click("Add this map")
+  expect neighbors_in_study(tab, "A") == ["B"] and tab.texts(css(".map-title")) == ["Again"]
+
+  for step in ["Maps", "More for Again", "Revise a copy", "Remove West"] { tab.click(step) }
+  tab.type("Rename B", "Brevia")
+  tab.press("enter")
+  tab.click("Drill this map")
+  expect neighbors_in_study(tab, "A") == ["Brevia"]
 }
