@@ -1,3 +1,5 @@
+import json
+import random
 import ../map/atlas { Atlas }
 import ../map/geometry { Point, Ring }
 import ../map/region { Region }
@@ -35,4 +37,55 @@ test "picking a region that has a short edge in common is next door, and a corne
   expect Atlas(pasted(widened(barely_joined))).relation(2, 3) == :next_door
   cornered = "A: 100,20 110,20 110,29.6 110,30 100,30\nB: 110,30 120,30 120,40 110,40"
   expect Atlas(pasted(widened(cornered))).borders == []
+}
+
+// A wall of two rows, with three bricks in each. The joints of one row miss the other's by a little
+// or by nothing, and every brick has a corner at each joint that it touches.
+data Wall { upper: List<F64>, lower: List<F64>, slant: F64 }
+
+fn Wall.outline(self, from: F64, to: F64, height: F64, edit rng: random.Rng) -> Text {
+  joints = (@upper + @lower).filter(joint => from <= joint <= to).sorted()
+  var corners = joints.map(joint => (joint, 0.0)) + [(to, height), (from, height)]
+  corners.rotate_left(rng.below(corners.size))
+  if rng.chance(0.5) { corners.reverse() }
+  corners.map(((x, y)) => "{x},{30.0 + y + (x - 100.0) * @slant}").join(" ")
+}
+
+test "bricks are neighbors just when they have an edge in common, however they're kept" (
+  seed: u16,
+) {
+  var rng = random.new(seed)
+  misses = [0.0, 0.0, 0.000001, -0.001, 0.02, -0.04, 0.07, -0.2, 0.4]
+  upper: List<F64> = [100.0, 110.0, 120.0, 130.0]
+  var lower = copy upper
+  for joint in 1..3 { lower[joint] += misses[rng.below(misses.size)] }
+  wall = Wall { upper, lower, slant: F64(rng.between(-50, 50)) / 100.0 }
+
+  // The upper row is drawn on an empire, which is left with the land of one of its bricks.
+  kept = rng.below(3)
+  var lines = ""
+  for brick in 0..3 {
+    outline = if brick == kept {
+      wall.outline(100.0, 130.0, -14.0, edit rng)
+    } else {
+      wall.outline(upper[brick], upper[brick + 1], -7.0, edit rng)
+    }
+
+    lines.add("Upper {brick}: {outline}\n")
+  }
+
+  for brick in 0..3 {
+    lines.add("Lower {brick}: {wall.outline(lower[brick], lower[brick + 1], 7.0, edit rng)}\n")
+  }
+
+  regions = pasted(widened(lines))
+  for copied in [regions, json.decode<List<Region>>(json.encode(regions)), pasted_back(regions)] {
+    atlas = Atlas(copied)
+    for above in 0..3 {
+      for below in 0..3 {
+        common = min(upper[above + 1], lower[below + 1]) - max(upper[above], lower[below])
+        expect atlas.neighbor_names(2 + above).has("Lower {below}") == (common > 0.0)
+      }
+    }
+  }
 }
