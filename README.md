@@ -9,7 +9,6 @@ A map drill that works out whether you know a region by its shape or by its neig
 
 ## Open questions for the owner
 
-2. **Should borders come from the pasted coordinates?** They come from the rounded sheet. On a map of the world, a long strait of 0.2° is a border, and a true border of 0.4° isn't. Nor is one whose outlines overlap by more than 6 units. Exact coordinates would mend the first two for clean data, but would have to be saved too.
 3. **Should a region that's wholly covered by others be left out?** A country that's pasted along with all of its provinces is still asked about, with an empty silhouette and no land to click.
 4. **Should a piece that's dropped exactly in place always be right?** If its middle is under another region's dot, the dot wins until she zooms in.
 5. **Should specks have dots while the borders are drawn or faint?** A region of one unit is under a pixel wide on a phone, even at the greatest zoom.
@@ -30,7 +29,7 @@ Outlines can be a GeoJSON FeatureCollection, or lines like these, where y grows 
     Arden: 0,0 4,0 4,3 0,3
     Brevia: 4,0 7,1 4,3 | 8,0 9,0 9,1
 
-A name is repeated if it differs only in case, or in the amount of space around its words. A region that's drawn wholly on another is cut out of it. A download has a first line that keeps it from being scaled again.
+A name is repeated if it differs only in case, or in the amount of space around its words. A region that's drawn wholly on another is cut out of it. A download has a first line that keeps it from being scaled again, and lists each region's seams after its rings.
 
 A tracing, or up to 200 KB of typed outlines, is kept until its map has been saved.
 
@@ -44,6 +43,7 @@ The brief leaves these open.
 - **Drills.** A pick next door starts a drill of that neighborhood, and a lookalike starts one of that pair. Its three rounds have borders that are drawn, faint and then erased. Only a first try in the last round counts. A reload ends a drill, but keeps your progress.
 - **Learned** is a score of two for the name and three for the position. A right answer adds one, and a miss takes one away. A question doesn't count if, while it's open, you look at Study or at a tracing that has its region's name. That holds after a reload too.
 - **Borders.** A map is rounded to a sheet that's 10,000 units wide. Rounding can smear a corner, so outlines have to coincide for 12 units, or stay within 6 units of each other for 40. A speck, which is under 48 units around, needs to coincide for only a quarter of its outline. So a strait of 6 units or less is a border, and outlines that merely overlap aren't neighbors. A third region that lies between two outlines parts them, though one under 3 units wide may not.
+- **Seams.** Outlines that have an edge in common as they're pasted, with the same two corners, are neighbors however short it is. Both regions keep it as a seam, so they stay neighbors after a reload, in a download and in a revised copy. It doesn't count where another region is cut out of one of them. A download is rounded already, so it gains no new seams, and nor does a map that was saved before there were any, until its outlines are pasted again.
 - **A border is in one place.** Its width plus its height has to come to that same 12 or 40, counting one piece and the others within 6 units of it, or within 40 if the outlines are only close. So neither two smeared corners nor both sides of a sharp tip add up to a border. Nor does a large region's exclave, if it's under 6 units each way.
 - **Lookalikes** share no border, and overlap well when they're centered, north up, at the same area. Thin shapes need 50%, and round ones up to 80%.
 - **Picks.** A click or a drop on a region's land counts for that region, at any zoom, with borders drawn, faint or erased. Where outlines overlap, the region asked for wins. A pick just offshore counts for the nearest shore, whichever region was asked for. Open water costs nothing. A pick is rounded to the sheet's units, so a region that's under a unit thick is picked on its outline. While there are no dots, you have to zoom in to hit a speck.

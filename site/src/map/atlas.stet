@@ -5,6 +5,7 @@ import ./borders {
 }
 import ./geometry { Bounds, Edge, Point }
 import ./region { Region }
+import ./short_borders { is_seam_between, seams_between }
 import ./silhouette { Footprint, silhouette_of }
 
 // A region is small if its largest island has less area than this.
@@ -27,12 +28,17 @@ fn Shape.new(region: Region) -> Shape {
   Shape { silhouette, bounds, heart: mainland.heart(), footprint, is_small }
 }
 
-spec fn is_border_between(stretches: [Edge], first: Region, second: Region) -> Bool {
-  (ours, theirs) = (first.edges(), second.edges())
+spec fn is_measured_border(stretches: [Edge], ours: [Edge], theirs: [Edge]) -> Bool {
   is_long = is_more_than_corners(stretches) or is_speck(ours) or is_speck(theirs)
-  is_long and not stretches.is_empty() and every stretch in stretches {
+  is_long and every stretch in stretches {
     is_on_outline(stretch, ours) and is_on_outline(stretch, theirs)
   }
+}
+
+spec fn is_border_between(stretches: [Edge], first: Region, second: Region) -> Bool {
+  if stretches.is_empty() { return false }
+  is_measured_border(stretches, first.edges(), second.edges())
+    or every stretch in stretches { is_seam_between(stretch, first, second) }
 }
 
 spec fn Border.is_real(self, regions: [Region]) -> Bool {
@@ -40,11 +46,15 @@ spec fn Border.is_real(self, regions: [Region]) -> Bool {
   is_border_between(@stretches, regions[@first], regions[@second])
 }
 
-// Whether `shared_border` finds any for these two, without the shortcut that `find_borders` takes.
+// Whether these two have a seam, or `shared_border` finds any for them, without the shortcut that
+// `find_borders` takes.
 spec fn do_touch(regions: [Region], first: Int, second: Int) -> Bool {
+  if not (0 <= first < second < regions.size) { return false }
   setting = Setting { regions, first, second }
-  0 <= first < second < regions.size
-    and not shared_border(regions[first].edges(), regions[second].edges(), setting).is_empty()
+  not shared_border(regions[first].edges(), regions[second].edges(), setting).is_empty()
+    or any seam in regions[first].seams {
+      is_seam_between(seam.edge(), regions[first], regions[second])
+    }
 }
 
 spec fn is_listed(borders: [Border], first: Int, second: Int) -> Bool {
@@ -83,7 +93,7 @@ pub fn Atlas.new(outlines: [Region]) -> Atlas {
 }
 
 // A region that was drawn on top of another gets a hole to sit in, and so a border with it.
-fn with_enclaves_cut_out(outlines: [Region]) -> List<Region> {
+pub fn with_enclaves_cut_out(outlines: [Region]) -> List<Region> {
   var shores = outlines.flat_map(region => region.islands.map(island => island.shore))
   shores.sort_by(shore => -shore.area())
   shore_bounds = shores.map(shore => shore.bounds())
@@ -120,12 +130,19 @@ fn find_borders(regions: [Region]) -> List<Border> {
       }
 
       if not bounds[first].is_near(bounds[second], slack) { continue }
-      stretches = shared_border(edges[first], edges[second], Setting { regions, first, second })
+      stretches = border_between(edges[first], edges[second], Setting { regions, first, second })
       if not stretches.is_empty() { found.push(Border { first, second, stretches }) }
     }
   }
 
   found
+}
+
+// `ours` and `theirs` are the edges of the setting's two regions.
+fn border_between(ours: [Edge], theirs: [Edge], setting: Setting) -> List<Edge> {
+  measured = shared_border(ours, theirs, setting)
+  if not measured.is_empty() { return measured }
+  seams_between(setting.regions[setting.first], setting.regions[setting.second], ours, theirs)
 }
 
 pub fn Atlas.size(self) -> Int { @regions.size }

@@ -70,6 +70,12 @@ pub fn Edge.at(self, share: F64) -> Point {
 // A point that was put on a slanting edge has been rounded, so it may be just off it.
 pub fn Edge.touches(self, point: Point) -> Bool { @closest_to(point).distance(point) <= rounding }
 
+// Whether one edge of the outline touches both ends of this one, which may have no length.
+pub fn Edge.is_part_of(self, outline: [Edge]) -> Bool {
+  start = Edge { from: @from, to: @from }.bounds()
+  outline.any(edge => edge.bounds().is_near(start, 2) and edge.touches(@from) and edge.touches(@to))
+}
+
 // The parts of this edge that none of the others runs along.
 pub fn Edge.without(self, others: [Edge]) -> List<Edge> {
   covered = others.filter_map(other => @part_along(other)).sorted_by(part => @advance(part.from))

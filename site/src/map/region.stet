@@ -96,7 +96,15 @@ pub fn nest(rings: [Ring]) -> List<Island> {
   islands
 }
 
-pub data Region is Json { name: Text, islands: List<Island> } where islands.size >= 1
+// A short edge that two regions had in common as they were pasted. Each of them keeps it, since on
+// the sheet it looks like a smeared corner, or is just a point. The number tells it from any other
+// that was rounded to the same place.
+pub data Seam is Json { number: Int, from: Point, to: Point }
+
+pub fn Seam.edge(self) -> Edge { Edge { from: @from, to: @to } }
+
+pub data Region is Json { name: Text, islands: List<Island>, seams: List<Seam> = [] }
+  where islands.size >= 1
 
 pub fn Region.holds(self, point: Point) -> Bool { @islands.any(island => island.holds(point)) }
 

@@ -29,6 +29,7 @@ test "a mistake is reported with its line" {
     ("B: 0,0 1,o 1,1", "Line 3 has “o” where a number should be."),
     ("B: 0,0 1,0 1,1 7", "Line 3 has an x without its y."),
     ("B: 0,0 1,0", "Line 3 has an outline with fewer than three corners."),
+    ("B: 0,0 1,0 1,1 | seam 1 0,0", "Line 3 has a seam without its number and its two ends."),
   )
 
   said = { "{read_lines("A: 0,0 1,0 1,1\n\n{line}").size}" } catch problem { problem.reason }

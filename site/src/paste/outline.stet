@@ -1,14 +1,19 @@
 // Outlines as they were pasted, in coordinates of their own, and how they're fitted to the sheet.
 import unicode
+import ../map/atlas { with_enclaves_cut_out }
 import ../map/geometry { Point, Ring, sheet_height, sheet_width }
-import ../map/region { Region, nest }
+import ../map/region { Region, Seam, nest }
 import ../map/spelling { identity }
+import ./seams { add_seams }
 
 const margin = 350
 
 // y grows downward, as it does on the sheet.
 pub data Position { x: F64, y: F64 }
-pub data Outline { name: Text, rings: List<List<Position>> }
+
+// Only a download lists its seams.
+pub data ListedSeam { number: Int, from: Position, to: Position }
+pub data Outline { name: Text, rings: List<List<Position>>, seams: List<ListedSeam> = [] }
 
 pub data Unreadable { reason: Text }
 
@@ -19,16 +24,19 @@ pub data Fitted { regions: List<Region> = [], left_out: List<Text> = [] }
 pub fn fit(take outlines: List<Outline>, was_fitted: Bool = false) -> Fitted {
   positions = outlines.flat_map(outline => outline.rings.flatten())
   frame = if was_fitted and positions.all(is_on_sheet) { whole_sheet } else { Frame(positions) }
-  var fitted = Fitted {}
+  var fitted = Fitted {}, drawn = List<Outline>()
   for outline in merged_by_name(outlines) {
-    rings =
-      outline.rings.filter_map(ring => Ring.through(ring.map(position => frame.place(position))))
-    islands = nest(rings)
-    if islands.is_empty() {
-      fitted.left_out.push(outline.name)
+    if frame.region(outline) is some(region) {
+      fitted.regions.push(region)
+      drawn.push(outline)
     } else {
-      fitted.regions.push(Region { name: outline.name, islands })
+      fitted.left_out.push(outline.name)
     }
+  }
+
+  // A download has been rounded already, so a short edge in common may be just a smeared corner.
+  if not was_fitted {
+    add_seams(edit fitted.regions, drawn, with_enclaves_cut_out(fitted.regions), frame)
   }
 
   fitted
@@ -39,7 +47,9 @@ fn merged_by_name(take outlines: List<Outline>) -> List<Outline> {
   var by_name = Map<Text, Outline>()
   for outline in take outlines {
     name = unicode.trim(outline.name)
-    by_name.get_or_insert(identity(name), Outline { name, rings: [] }).rings.extend(outline.rings)
+    edit merged = by_name.get_or_insert(identity(name), Outline { name, rings: [] })
+    merged.rings.extend(outline.rings)
+    merged.seams.extend(outline.seams)
   }
 
   by_name.values()
@@ -52,7 +62,7 @@ pub fn Extent.new(numbers: [F64]) -> Extent {
   Extent { middle: (least + most) / 2.0, length: most - least }
 }
 
-type Frame { middle: Position, scale: F64 }
+pub type Frame { middle: Position, scale: F64 }
 
 const whole_sheet = Frame {
   middle: Position { x: F64(sheet_width / 2), y: F64(sheet_height / 2) },
@@ -73,8 +83,22 @@ fn Frame.new(positions: [Position]) -> Frame {
   }
 }
 
-fn Frame.place(self, position: Position) -> Point {
+pub fn Frame.place(self, position: Position) -> Point {
   x = F64(sheet_width / 2) + (position.x - @middle.x) * @scale
   y = F64(sheet_height / 2) + (position.y - @middle.y) * @scale
   Point.nearest(x, y)
+}
+
+// Returns none if the outline encloses nothing at the sheet's scale.
+fn Frame.region(self, outline: Outline) -> Region? {
+  rings = outline.rings.filter_map(ring => Ring.through(ring.map(position => @place(position))))
+  islands = nest(rings)
+  if islands.is_empty() { return none }
+  seams = outline.seams.map(seam => Seam {
+    number: seam.number,
+    from: @place(seam.from),
+    to: @place(seam.to),
+  })
+
+  Region { name: outline.name, islands, seams }
 }

@@ -3,7 +3,7 @@ import random
 import ../map/atlas { Atlas }
 import ../map/geometry { Point, Ring }
 import ../map/region { Region }
-import ../map/samples { barely_joined, land, pasted, ring, widened }
+import ../map/samples { barely_joined, box, land, pasted, ring, widened }
 import ./lines { write_lines }
 
 fn pasted_back(regions: [Region]) -> List<Region> {
@@ -88,4 +88,27 @@ test "bricks are neighbors just when they have an edge in common, however they'r
       }
     }
   }
+}
+
+test "corners that rounding has smeared into an edge don't become a border in a download" {
+  regions = pasted(widened("""
+    A: 100,20 110,20 110,29.8 110,30 100,30
+    B: 110.001,29.8 120,29.8 120,40 110.001,40 110.001,30
+    """))
+  (ours, theirs) = (regions[2].edges()[2], regions[3].edges()[4])
+  expect ours.from == theirs.to and ours.to == theirs.from
+  expect Atlas(regions).borders == [] and Atlas(pasted_back(regions)).borders == []
+}
+
+test "a seam stops counting once another region is traced over it" {
+  regions = pasted(widened(barely_joined))
+  expect regions[2].seams.size == 1 and regions[2].seams == regions[3].seams
+  corner = regions[2].seams[0].to
+  atlas = Atlas(regions + [land("C", [box(corner.x - 100, corner.y - 100, 100, 100)])])
+  expect atlas.neighbor_names(2) == ["C"]
+}
+
+test "a map that was saved before there were seams still opens" {
+  saved = `{"name":"A","islands":[{"shore":{"corners":[{"x":0,"y":0},{"x":9,"y":0},{"x":0,"y":9}]},"holes":[]}]}`
+  expect json.decode<Region>(saved) == land("A", [ring([(0, 0), (9, 0), (0, 9)])])
 }
