@@ -1,7 +1,9 @@
 import random
 import ./geometry { Ring }
 import ./region { Island, clicked }
-import ./samples { ash, birch, box, cedar, dogwood, elm, fir, land, ring, woods, world }
+import ./samples {
+  ash, birch, box, cedar, dogwood, elm, fir, land, pasted, ring, widened, woods, world,
+}
 
 test "each region's neighbors are those that share a side with it" {
   atlas = Atlas(woods())
@@ -65,6 +67,14 @@ test "a large region's exclave makes a border only if it's larger than a smeared
   side = each(5, 6)
   empire = land("Empire", [box(2000, 0, 900, 900), box(400, 400, side, side)])
   expect Atlas([empire, land("Host", [box(0, 0, 900, 900)])]).neighbors(0).has(1) == (side == 6)
+}
+
+test "a tiny exclave makes neighbors of its region and the one around it" {
+  atlas = Atlas(pasted(widened("""
+    A: 100,20 110,20 110,30 100,30 | 125,25 125.15,25 125.15,25.15 125,25.15
+    B: 120,20 130,20 130,30 120,30
+    """)))
+  expect atlas.neighbor_names(2) == ["B"] and atlas.neighbor_names(3) == ["A"]
 }
 
 test "a region has neither a border nor a shape where another was drawn over it" {
