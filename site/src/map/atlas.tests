@@ -63,10 +63,44 @@ test "in a patchwork with smeared corners, neighbors are those that have patches
   }
 }
 
-test "a large region's exclave makes a border only if it's larger than a smeared corner" {
-  side = each(5, 6)
-  empire = land("Empire", [box(2000, 0, 900, 900), box(400, 400, side, side)])
-  expect Atlas([empire, land("Host", [box(0, 0, 900, 900)])]).neighbors(0).has(1) == (side == 6)
+type Breadth = Int where 1 <= it <= 8
+type Site = inland | near_coast | on_coast | beside_lake | in_own_hole | in_careless_hole
+
+test "an exclave of any size borders the region that it's in" (
+  width: Breadth,
+  height: Breadth,
+  is_triangle: Bool,
+  site: Site,
+) {
+  left = match site {
+    :near_coast => 1
+    :on_coast => 0
+    else => 400
+  }
+
+  corners = box(left, 400, width, height).corners
+  exclave = Ring { corners: corners[if is_triangle { 1 } else { 0 }..] }
+  holes: List<Ring> = match site {
+    :beside_lake => [box(400 + width, 300, 200, 200)]
+    :in_own_hole => [Ring { corners: exclave.corners.reversed() }]
+    :in_careless_hole => [Ring { corners: exclave.corners.map(it => Point(it.x + 1, it.y)) }]
+    else => []
+  }
+
+  host = Region { name: "Host", islands: [Island { shore: box(0, 0, 900, 900), holes }] }
+  empire = land("Empire", [box(2000, 0, 900, 900), exclave])
+  expect Atlas([empire, host]).neighbors(0) == [1] and Atlas([host, empire]).neighbors(0) == [1]
+}
+
+test "an islet is no exclave if it's off a corner, out in a lake or inside an enclave" (
+  width: Breadth,
+  height: Breadth,
+) {
+  (x, y) = each((900, 899), (203, 203), (603, 603))
+  host = land("Host", [box(0, 0, 900, 900), box(200, 200, width + 6, height + 6)])
+  enclave = land("Enclave", [box(600, 600, width + 6, height + 6)])
+  empire = land("Empire", [box(2000, 0, 900, 900), box(x, y, width, height)])
+  expect Atlas([empire, host, enclave]).neighbors(0) == if x == 603 { [2].list() } else { [] }
 }
 
 test "a tiny exclave makes neighbors of its region and the one around it" {
