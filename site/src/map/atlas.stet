@@ -5,7 +5,7 @@ import ./borders {
 }
 import ./geometry { Bounds, Edge, Point }
 import ./region { Region }
-import ./short_borders { is_seam_between, seams_between }
+import ./short_borders { exclave_borders, is_around_exclave, is_seam_between, seams_between }
 import ./silhouette { Footprint, silhouette_of }
 
 // A region is small if its largest island has less area than this.
@@ -35,10 +35,16 @@ spec fn is_measured_border(stretches: [Edge], ours: [Edge], theirs: [Edge]) -> B
   }
 }
 
+spec fn is_known_border(stretch: Edge, first: Region, second: Region) -> Bool {
+  is_seam_between(stretch, first, second)
+    or is_around_exclave(stretch, first, second)
+    or is_around_exclave(stretch, second, first)
+}
+
 spec fn is_border_between(stretches: [Edge], first: Region, second: Region) -> Bool {
   if stretches.is_empty() { return false }
   is_measured_border(stretches, first.edges(), second.edges())
-    or every stretch in stretches { is_seam_between(stretch, first, second) }
+    or every stretch in stretches { is_known_border(stretch, first, second) }
 }
 
 spec fn Border.is_real(self, regions: [Region]) -> Bool {
@@ -142,7 +148,10 @@ fn find_borders(regions: [Region]) -> List<Border> {
 fn border_between(ours: [Edge], theirs: [Edge], setting: Setting) -> List<Edge> {
   measured = shared_border(ours, theirs, setting)
   if not measured.is_empty() { return measured }
-  seams_between(setting.regions[setting.first], setting.regions[setting.second], ours, theirs)
+  (first, second) = (setting.regions[setting.first], setting.regions[setting.second])
+  seams_between(first, second, ours, theirs)
+    + exclave_borders(first, second, ours)
+    + exclave_borders(second, first, theirs)
 }
 
 pub fn Atlas.size(self) -> Int { @regions.size }

@@ -103,6 +103,21 @@ test "an islet is no exclave if it's off a corner, out in a lake or inside an en
   expect Atlas([empire, host, enclave]).neighbors(0) == if x == 603 { [2].list() } else { [] }
 }
 
+test "the smallest exclave borders its host from a lake's shore, but not past other enclaves" {
+  empire = land("Empire", [box(2000, 0, 900, 900), box(400, 400, 1, 1)])
+  lakeland = land("Host", [box(0, 0, 900, 900), box(401, 300, 200, 200)])
+  expect Atlas([empire, lakeland]).neighbors(0) == [1]
+  sliver = land("Empire", [box(2000, 0, 900, 900), ring([(401, 400), (401, 402), (400, 402)])])
+  expect Atlas([sliver, lakeland]).neighbors(0) == [1]
+
+  // These leave the host just its corners.
+  arms = [
+    box(300, 400, 100, 1), box(401, 400, 100, 1), box(400, 300, 1, 100), box(400, 401, 1, 100),
+  ]
+  atlas = Atlas([empire, land("Host", [box(0, 0, 900, 900)]), land("Cross", arms)])
+  expect not atlas.neighbors(0).has(1)
+}
+
 test "a tiny exclave makes neighbors of its region and the one around it" {
   atlas = Atlas(pasted(widened("""
     A: 100,20 110,20 110,30 100,30 | 125,25 125.15,25 125.15,25.15 125,25.15

@@ -67,6 +67,14 @@ pub fn Edge.at(self, share: F64) -> Point {
   Point.nearest(F64(@from.x) + share * F64(@across()), F64(@from.y) + share * F64(@down()))
 }
 
+// The points that are this far to either side of its middle.
+pub fn Edge.flanks(self, distance: F64) -> List<Point> {
+  (x, y) = (F64(@from.x + @to.x) / 2.0, F64(@from.y + @to.y) / 2.0)
+  [distance / @length(), -distance / @length()].map(share => {
+    Point.nearest((x - share * F64(@down())).floor(), (y + share * F64(@across())).floor())
+  })
+}
+
 // A point that was put on a slanting edge has been rounded, so it may be just off it.
 pub fn Edge.touches(self, point: Point) -> Bool { @closest_to(point).distance(point) <= rounding }
 
@@ -179,6 +187,13 @@ pub fn Ring.bounds(self) -> Bounds { Bounds.around(@corners) }
 
 pub fn Ring.has_corners_of(self, other: Ring) -> Bool {
   @corners.size == other.corners.size and other.corners.all(corner => @corners.has(corner))
+}
+
+// Whether the two are the same, but for rounding.
+pub fn Ring.matches(self, other: Ring) -> Bool {
+  if self == other { return true }
+  @corners.all(corner => other.distance(corner) <= rounding)
+    and other.corners.all(corner => @distance(corner) <= rounding)
 }
 
 // This is positive if the ring goes clockwise on the screen.

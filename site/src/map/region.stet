@@ -73,10 +73,21 @@ pub fn Island.heart(self) -> Point {
   best else @shore.corners[0]
 }
 
+// A point that stands for its land. If it's too thin to hold its heart, that may be on whatever is
+// beside it, so this is the corner of a unit square that its land passes through.
+fn Island.sample(self) -> Point {
+  heart = @heart()
+  if @holds(heart) { return heart }
+  bounds = @shore.bounds()
+  y = F64((bounds.top + bounds.bottom) / 2)
+  (west, east) = @runs(y + 0.5).max_by(run => run.1 - run.0) else return heart
+  Point.nearest(((west + east) / 2.0).floor(), y)
+}
+
 // Whether the ring lies wholly on this island's land. It may touch the shore.
 pub fn Island.surrounds(self, ring: Ring) -> Bool {
   if not @shore.bounds().covers(ring.bounds()) or ring.area() >= @shore.area() { return false }
-  if not @holds(Island { shore: ring }.heart()) { return false }
+  if not @holds(Island { shore: ring }.sample()) { return false }
 
   // A hole may be too thin to hold its own heart.
   if @holes.any(hole => hole.has_corners_of(ring)) { return false }

@@ -1,6 +1,9 @@
 // Borders that are too short to be told from a smeared corner by measuring, but are known to be real.
-import ./geometry { Edge }
+import ./geometry { Edge, Ring, rounding }
 import ./region { Region }
+
+// An exclave that's at least this wide each way has sides that can be measured.
+const narrow = 12
 
 // Both regions had this edge as they were pasted, and both still have land beside it.
 pub spec fn is_seam_between(stretch: Edge, first: Region, second: Region) -> Bool {
@@ -17,4 +20,45 @@ pub fn seams_between(first: Region, second: Region, ours: [Edge], theirs: [Edge]
 
   common = first.seams.filter(seam => second.seams.has(seam)).map(seam => seam.edge())
   common.filter(edge => edge.is_part_of(ours) and edge.is_part_of(theirs))
+}
+
+spec fn fills_hole(shore: Ring, host: Region) -> Bool {
+  any island in host.islands { any hole in island.holes { hole.matches(shore) } }
+}
+
+// It's on the shore of one of the owner's islands, which fills a hole in the host.
+pub spec fn is_around_exclave(stretch: Edge, owner: Region, host: Region) -> Bool {
+  any island in owner.islands {
+    island.shore.edges().has(stretch) and fills_hole(island.shore, host)
+  }
+}
+
+// The border around each island that `owner` has inside `host`. `ours` is the owner's edges.
+pub fn exclave_borders(owner: Region, host: Region, ours: [Edge]) -> List<Edge> {
+  claim every stretch in result { is_around_exclave(stretch, owner, host) }
+
+  holes = host.islands.flat_map(island => island.holes)
+  if holes.is_empty() { return [] }
+  hole_bounds = holes.map(hole => hole.bounds())
+  var found = List<Edge>()
+  for island in owner.islands {
+    (shore, bounds) = (island.shore, island.shore.bounds())
+    var nearby = List<Ring>()
+    for index, hole in holes {
+      if hole_bounds[index].is_near(bounds, 2) { nearby.push(hole) }
+    }
+
+    if not nearby.any(hole => hole.matches(shore)) { continue }
+
+    if island.holes.is_empty() and nearby.all(hole => hole.matches(shore)) {
+      found.append(shore.edges())
+    } else if min(bounds.width(), bounds.height()) < narrow {
+      // Other holes, in either region, may have taken the land from beside some of its edges.
+      found.append(shore.edges().filter(edge => {
+        edge.flanks(rounding).any(point => host.holds(point)) and ours.has(edge)
+      }))
+    }
+  }
+
+  found
 }
