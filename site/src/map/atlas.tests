@@ -199,3 +199,15 @@ test "however narrow some stripes are, each borders just those on either side of
     expect atlas.neighbors(stripe) == atlas.indexes().filter(other => (other - stripe).abs() == 1)
   }
 }
+
+// The corners that cut the way from 100,20 to 110,24 into this many edges.
+fn cut_side(edges: Int) -> Text {
+  shares = List.filled_by(edges + 1, corner => F64(corner) / F64(edges))
+  shares.map(share => "{100.0 + 10.0 * share},{20.0 + 4.0 * share}").join(" ")
+}
+
+test "a border is found though one side of it has hundreds of corners, or both have" {
+  (ours, theirs) = each((200, 1), (250, 1), (400, 1), (400, 100))
+  lines = "B: {cut_side(theirs)} 110,10\nA: {cut_side(ours)} 100,30"
+  expect Atlas(pasted(widened(lines))).neighbor_names(2) == ["A"]
+}
