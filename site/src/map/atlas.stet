@@ -1,7 +1,7 @@
 // All that's worked out from a map's outlines: who borders whom, and who looks like whom. The rest
 // of the page knows a region by its index here.
 import ./borders {
-  Setting, is_a_border_alone, is_more_than_corners, is_on_outline, is_speck, shared_border, slack,
+  Setting, has_ends_near_both, trailed_border, is_a_border_alone, is_more_than_corners, is_on_outline, is_speck, shared_border, slack,
 }
 import ./geometry { Bounds, Edge, Point }
 import ./region { Region }
@@ -31,7 +31,8 @@ fn Shape.new(region: Region) -> Shape {
 spec fn is_measured_border(stretches: [Edge], ours: [Edge], theirs: [Edge]) -> Bool {
   is_long = is_more_than_corners(stretches) or is_speck(ours) or is_speck(theirs)
   is_long and every stretch in stretches {
-    is_on_outline(stretch, ours) and is_on_outline(stretch, theirs)
+    (is_on_outline(stretch, ours) and is_on_outline(stretch, theirs))
+      or has_ends_near_both(stretch, ours, theirs)
   }
 }
 
@@ -148,6 +149,8 @@ fn find_borders(regions: [Region]) -> List<Border> {
 fn border_between(ours: [Edge], theirs: [Edge], setting: Setting) -> List<Edge> {
   measured = shared_border(ours, theirs, setting)
   if not measured.is_empty() { return measured }
+  trailed = trailed_border(ours, theirs, setting)
+  if not trailed.is_empty() { return trailed }
   (first, second) = (setting.regions[setting.first], setting.regions[setting.second])
   seams_between(first, second, ours, theirs)
     + exclave_borders(first, second, ours)

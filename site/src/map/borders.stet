@@ -3,6 +3,7 @@ import ./geometry { Bounds, Edge, Point, rounding, squared_distance }
 import ./region { Region }
 
 part border_lemmas
+part trails
 
 // Outlines that were drawn or rounded separately seldom agree exactly, so two edges may be this
 // many units apart and still run together. That's under a pixel while the whole map shows.
@@ -165,13 +166,17 @@ fn overlap(first: Edge, second: Edge) -> Stretch? {
   }
 }
 
-// One of these two points is on any land that fills half of the gap.
 fn gap_at(point: Point, first: Edge, second: Edge) -> List<Point> {
-  crossing = Edge { from: first.closest_to(point), to: second.closest_to(point) }
+  gap_between(first.closest_to(point), second.closest_to(point))
+}
+
+// One of these two points is on any land that fills half of the gap.
+fn gap_between(from: Point, to: Point) -> List<Point> {
+  crossing = Edge { from, to }
   if crossing.length() <= rounding { [] } else { [crossing.at(1.0 / 3.0), crossing.at(2.0 / 3.0)] }
 }
 
-// The stretches of border that two outlines share. It's empty unless they're neighbors.
+// The stretches where edges of two outlines run together. It's empty unless those make a border.
 pub fn shared_border(ours: [Edge], theirs: [Edge], setting: Setting) -> List<Edge> {
   claim every stretch in result {
     is_on_outline(stretch, ours) and is_on_outline(stretch, theirs)
