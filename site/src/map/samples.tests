@@ -80,3 +80,10 @@ pub const barely_joined: Str = """
   A: 100,20 110,20 110,29.6 110,30 100,30
   B: 110,29.6 120,29.6 120,40 110,40 110,30
   """
+
+// On a widened map, Tiny's dot covers the middle of Chile, and Speck is in West.
+pub const specks: Str = """
+  Chile: 100,10 102,10 102,50 100,50
+  Tiny: 102,29 103,29 103,31 102,31
+  Speck: 30,30 30.2,30 30.2,30.2 30,30.2
+  """

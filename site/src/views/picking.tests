@@ -1,7 +1,7 @@
 // Picking small regions on a wide map.
 import test_tabs { BrowserTab, css, wait }
 import ../map/geometry { Point }
-import ../map/samples { box, in_world, land, ring, world }
+import ../map/samples { box, in_world, land, pasted, ring, specks, widened, world }
 import ../visitor { click, click_map, drag_to, heading, open_asking_about, reload_until }
 
 with test_tabs
@@ -142,4 +142,22 @@ test "a speck that has no border of its own still shows while the borders are fa
   expect tab.attribute(css(".hairline"), "d") == "M1990 1500L2010 1500L2010 1520L1990 1520Z"
   click_map(tab, 2005, 1510)
   expect heading(tab) == "Yes, Pass"
+}
+
+test "a piece that's dropped exactly in place is right, though a dot covers its middle" {
+  set_time_limit(120s)
+  tab = open_asking_about("Chile", each(0, 4), pasted(widened(specks)))
+  reload_until(tab, "Place Chile")
+  drop_piece(tab, in_world(101.0, 30.0))
+  expect heading(tab) == "Yes, Chile"
+}
+
+test "for a click, the dot still wins" {
+  set_time_limit(120s)
+  (y, is_on_dot) = each((30.0, true), (15.0, false))
+  tab = open_asking_about("Chile", 4, pasted(widened(specks)))
+  reload_until(tab, "Find Chile")
+  click(tab, in_world(101.0, y))
+  expect heading(tab) == if is_on_dot { "Next door" } else { "Yes, Chile" }
+  expect tab.is_visible("You chose Tiny, which shares a border with Chile.") == is_on_dot
 }
