@@ -66,7 +66,9 @@ pub fn Session.fogged(self) -> List<Int> {
 
   // While a shape is taken away, it's hidden, and so is each decoy's.
   claim if @stage is :asking(asked) and @card(asked.region).lean() == :shape {
-    every region: Int { result.has(region) == (region == asked.region or asked.decoys.has(region)) }
+    every region: Int {
+      result.has(region) == (region == asked.region or asked.decoys.has(region))
+    }
   }
 
   // Otherwise there's fog only on a region that she's to name by its neighbors.

@@ -1,7 +1,8 @@
 // All that's worked out from a map's outlines: who borders whom, and who looks like whom. The rest
 // of the page knows a region by its index here.
 import ./borders {
-  Setting, has_ends_near_both, trailed_border, is_a_border_alone, is_more_than_corners, is_on_outline, is_speck, shared_border, slack,
+  Setting, has_ends_near_both, trailed_border, is_a_border_alone, is_more_than_corners,
+  is_on_outline, is_speck, shared_border, slack,
 }
 import ./geometry { Bounds, Edge, Point }
 import ./region { Region }

@@ -65,7 +65,9 @@ pub fn pasted(text: Str) -> List<Region> {
 }
 
 // These lines, after two that make the map as wide as the world.
-pub fn widened(lines: Str) -> Text { "West: 0,0 60,0 60,60 0,60\nEast: 300,0 360,0 330,60\n{lines}" }
+pub fn widened(lines: Str) -> Text {
+  "West: 0,0 60,0 60,60 0,60\nEast: 300,0 360,0 330,60\n{lines}"
+}
 
 pub const twins: Str = "Cuba: 100,20 130,20 130,26 100,26\nJava: 200,20 230,20 230,26 200,26"
 

@@ -1,4 +1,5 @@
-// Borders that are too short to be told from a smeared corner by measuring, but are known to be real.
+// Borders that are too short to be told from a smeared corner by measuring, but are known to be
+// real.
 import ./geometry { Edge, Ring, rounding }
 import ./region { Region }
 
@@ -16,14 +17,18 @@ pub spec fn is_seam_between(stretch: Edge, first: Region, second: Region) -> Boo
 pub fn seams_between(first: Region, second: Region, ours: [Edge], theirs: [Edge]) -> List<Edge> {
   proved require ours == first.edges() and theirs == second.edges()
 
-  claim every stretch: Edge { result.has(stretch) == is_seam_between(stretch, first, second) }
+  claim every stretch: Edge {
+    result.has(stretch) == is_seam_between(stretch, first, second)
+  }
 
   common = first.seams.filter(seam => second.seams.has(seam)).map(seam => seam.edge())
   common.filter(edge => edge.is_part_of(ours) and edge.is_part_of(theirs))
 }
 
 spec fn fills_hole(shore: Ring, host: Region) -> Bool {
-  any island in host.islands { any hole in island.holes { hole.matches(shore) } }
+  any island in host.islands {
+    any hole in island.holes { hole.matches(shore) }
+  }
 }
 
 // It's on the shore of one of the owner's islands, which fills a hole in the host.

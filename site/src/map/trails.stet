@@ -24,8 +24,8 @@ pub spec fn has_ends_near_both(stretch: Edge, ours: [Edge], theirs: [Edge]) -> B
   is_near_both(stretch.from, ours, theirs) and is_near_both(stretch.to, ours, theirs)
 }
 
-// The stretches where two outlines stay close. It's empty unless they do so for long enough, with no
-// break and no third region between them.
+// The stretches where two outlines stay close. It's empty unless they do so for long enough, with
+// no break and no third region between them.
 pub fn trailed_border(ours: [Edge], theirs: [Edge], setting: Setting) -> List<Edge> {
   claim every stretch in result { has_ends_near_both(stretch, ours, theirs) }
   claim result.is_empty() or is_more_than_corners(result)
@@ -104,7 +104,9 @@ fn border_along(found: [Contact], setting: Setting) -> List<Edge> {
 
 // Splits the contacts wherever they jump.
 fn trails(found: [Contact]) -> List<List<Contact>> {
-  claim every trail in result { every contact in trail { found.has(contact) } }
+  claim every trail in result {
+    every contact in trail { found.has(contact) }
+  }
 
   var all = List<List<Contact>>(), trail = List<Contact>()
   for index, contact in found {
@@ -113,7 +115,7 @@ fn trails(found: [Contact]) -> List<List<Contact>> {
 
     // A ring may begin partway along a trail.
     match all.find_where(earlier => contact.leads_to(earlier[0])) {
-      some(rest) => all[rest] = trail + all[rest]
+      some(rest) => all[rest] = trail + copy all[rest]
       none => all.push(trail)
     }
 
