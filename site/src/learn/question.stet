@@ -174,6 +174,12 @@ pub fn Question.picked_at(self, atlas: Atlas, point: Point, reach: F64, dot_radi
     if island.holds(point) and (atlas.is_small(@region) or not is_on_dot) { result == @region }
   }
 
+  // A piece that's dropped on its own land, or exactly in place, is right even under a dot.
+  claim if @task == :place
+      and (atlas.regions[@region].holds(point) or point == atlas.shapes[@region].heart) {
+    result == @region
+  }
+
   // However small a region is, every question about it has a point that's right.
   claim if atlas.is_small(@region) and point == atlas.shapes[@region].heart { result == @region }
 
