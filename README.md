@@ -10,7 +10,6 @@ A map drill that works out whether you know a region by its shape or by its neig
 ## Open questions for the owner
 
 3. **Should a region that's wholly covered by others be left out?** A country that's pasted along with all of its provinces is still asked about, with an empty silhouette and no land to click.
-4. **Should a piece that's dropped exactly in place always be right?** If its middle is under another region's dot, the dot wins until she zooms in.
 5. **Should specks have dots while the borders are drawn or faint?** A region of one unit is under a pixel wide on a phone, even at the greatest zoom.
 6. **Should Study in another tab make this tab's open question practice?** It doesn't until this one is reloaded, since a forgotten tab would stop every answer from counting.
 7. **Should a revised copy keep her progress, and should Clear ask first?** A copy starts from nothing, and Clear can be undone only until a reload.
@@ -50,7 +49,7 @@ The brief leaves these open.
 - **Lookalikes** share no border, and overlap well when they're centered, north up, at the same area. Thin shapes need 50%, and round ones up to 80%.
 - **Picks.** A click or a drop on a region's land counts for that region, at any zoom, with borders drawn, faint or erased. Where outlines overlap, the region asked for wins. A pick just offshore counts for the nearest shore, whichever region was asked for. Open water costs nothing. A pick is rounded to the sheet's units, so a region that's under a unit thick is picked on its outline. While there are no dots, you have to zoom in to hit a speck.
 - **Dots.** In a find or place question with any border erased, every small region shows an unnamed dot at its middle. Small means that its largest island, less any lakes and enclaves, has less area than a square of 150 units a side. All dots look alike, have a radius of 50 units on the whole map, and keep their size on screen when zoomed. A name that's given as a clue still shows, above the dot.
-- **A pick on a dot** counts for that dot's region, or the nearest dot's if there are several. That holds over water, and over a large region's land even if it's the one asked for. But a small region's own land always counts for itself.
+- **A pick on a dot** counts for that dot's region, or the nearest dot's if there are several. That holds over water, and over a large region's land even if it's the one asked for. But a small region's own land always counts for itself, and a drop on the dragged region's own land is always right.
 - **Names** may have any case, accents and spacing, and one typo if they have five letters. Where only accents, spaces or punctuation tell two names apart, you have to type them. A name that isn't on the map costs nothing.
 
 Coasts are never erased. A gap between two pasted outlines is drawn as a coast too. A small region that shares no border keeps a thin outline until its dot appears.
@@ -66,7 +65,7 @@ The proofs say nothing of a call that panics, or of what a view draws.
 
 **A click on any of a region's islands counts for it.**
 
-- *Proved:* Unless it's a large region's land under a dot, a point on any island picks a region that has land there, and a point on any island of the region asked for picks that region and is judged right. Only a region that's too thin to hold its own middle has more land than its islands, and then at most that middle and its outline. A pick on a dot goes to the nearest dot, unless it's on a small region's land. Away from land and dots, it goes to the nearest shore of any island or lake, whichever region was asked for, and to nothing just when no shore is within reach. Study's picks follow the same rules, with no dots and no thin regions' extra land.
+- *Proved:* Unless it's a large region's land under a dot, a point on any island picks a region that has land there, and a point on any island of the region asked for picks that region and is judged right. Only a region that's too thin to hold its own middle has more land than its islands, and then at most that middle and its outline. A drop on the dragged region's own land, or exactly in place, is right even under a dot. Any other pick on a dot goes to the nearest dot, unless it's on a small region's land. Away from land and dots, it goes to the nearest shore of any island or lake, whichever region was asked for, and to nothing just when no shore is within reach. Study's picks follow the same rules, with no dots and no thin regions' extra land.
 - *Only tested:* Whether a point is inside an island, which point of an edge is nearest, and which point is under the pointer. The reach and the dots' radius that the page passes in.
 
 **Every region, however small, can be learned.**

@@ -183,8 +183,10 @@ pub fn Question.picked_at(self, atlas: Atlas, point: Point, reach: F64, dot_radi
   // However small a region is, every question about it has a point that's right.
   claim if atlas.is_small(@region) and point == atlas.shapes[@region].heart { result == @region }
 
-  // A pick on a dot counts for the nearest dot, unless it's on a small region's own land.
-  claim if is_on_dot and every region in @dotted(atlas) { not atlas.has_land_at(region, point) } {
+  // Any other pick on a dot counts for the nearest dot, unless it's on a small region's own land.
+  claim if is_on_dot
+      and not (@task == :place and atlas.has_land_at(@region, point))
+      and every region in @dotted(atlas) { not atlas.has_land_at(region, point) } {
     result is some(picked) and @has_nearest_dot(atlas, picked, point)
   }
 
@@ -195,9 +197,8 @@ pub fn Question.picked_at(self, atlas: Atlas, point: Point, reach: F64, dot_radi
   }
 
   dot = @dot_at(atlas, point, dot_radius)
-  if atlas.has_land_at(@region, point) and (atlas.is_small(@region) or dot is none) {
-    return @region
-  }
+  beats_dot = @task == :place or atlas.is_small(@region)
+  if atlas.has_land_at(@region, point) and (beats_dot or dot is none) { return @region }
 
   small_owner = @dotted(atlas).last_where(region => atlas.has_land_at(region, point))
   small_owner else dot else clicked(atlas.regions, point, reach)

@@ -113,7 +113,8 @@ test "on a crowded map, a pick counts for what's there, whatever was asked" (
     picked = question.picked_at(atlas, point, 130.0, 50.0)
     dots = dotted.filter(region => point.distance(atlas.shapes[region].heart) <= 50.0)
     var owners = atlas.indexes().filter(region => atlas.regions[region].holds(point))
-    if not dots.is_empty() { owners.retain(region => dotted.has(region)) }
+    is_in_place = is_drop and owners.has(question.region)
+    if not dots.is_empty() and not is_in_place { owners.retain(region => dotted.has(region)) }
     if owners.has(question.region) {
       expect picked == question.region
     } else if not owners.is_empty() {
