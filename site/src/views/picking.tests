@@ -1,5 +1,6 @@
 // Picking small regions on a wide map.
 import test_tabs { BrowserTab, css, wait }
+import ../map/atlas { Atlas }
 import ../map/geometry { Point }
 import ../map/samples { box, in_world, land, pasted, ring, specks, widened, world }
 import ../visitor { click, click_map, drag_to, heading, open_asking_about, reload_until }
@@ -160,4 +161,35 @@ test "for a click, the dot still wins" {
   click(tab, in_world(101.0, y))
   expect heading(tab) == if is_on_dot { "Next door" } else { "Yes, Chile" }
   expect tab.is_visible("You chose Tiny, which shares a border with Chile.") == is_on_dot
+}
+
+test "a speck's dot is there to click while the borders are drawn" {
+  set_time_limit(120s)
+  tab = open_asking_about("Speck", 0, pasted(widened(specks)))
+  reload_until(tab, "Find Speck")
+  expect tab.count(css(".border.drawn")) == 2
+  click(tab, in_world(31.0, 30.0))
+  expect heading(tab) == "Yes, Speck"
+}
+
+test "Tiny and Speck have the only dots, whether the borders are drawn, faint or erased" {
+  set_time_limit(120s)
+  regions = pasted(widened(specks))
+  atlas = Atlas(regions)
+  tab = open_asking_about("Chile", 0, regions)
+  click(tab, in_world(102.5, 30.0))
+  tab.click("Drill this neighborhood")
+  for ink in ["drawn", "drawn", "faint", "faint", "erased", "erased"] {
+    expect tab.count(css(".border.{ink}")) == 2 and tab.count(css("#map .dot")) == 2
+    for shape in atlas.shapes[3..] {
+      expect tab.count(css(".dot[cx='{shape.heart.x}'][cy='{shape.heart.y}']")) == 1
+    }
+
+    click(
+      tab,
+      if heading(tab).ends_with("Chile") { in_world(101.0, 15.0) } else { in_world(102.5, 30.0) },
+    )
+    expect heading(tab).starts_with("Yes, ")
+    wait(1s)
+  }
 }
