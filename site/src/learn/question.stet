@@ -127,9 +127,8 @@ pub fn Question.dotted(self, atlas: Atlas) -> List<Int> {
     result.has(region) == (atlas.is_small(region) and not result.is_empty())
   }
 
-  // They show just when she has to locate a region with some border erased.
+  // They show just when she has to locate a region, whatever the borders' ink.
   spec has_dots = @task.skill == :locating
-    and any border in atlas.borders { @ink_of(border) == :erased }
   claim every region: Int {
     result.has(region) == (has_dots and 0 <= region < atlas.size() and atlas.is_small(region))
   }
