@@ -10,7 +10,6 @@ A map drill that works out whether you know a region by its shape or by its neig
 ## Open questions for the owner
 
 3. **Should a region that's wholly covered by others be left out?** A country that's pasted along with all of its provinces is still asked about, with an empty silhouette and no land to click.
-5. **Should specks have dots while the borders are drawn or faint?** A region of one unit is under a pixel wide on a phone, even at the greatest zoom.
 6. **Should Study in another tab make this tab's open question practice?** It doesn't until this one is reloaded, since a forgotten tab would stop every answer from counting.
 7. **Should a revised copy keep her progress, and should Clear ask first?** A copy starts from nothing, and Clear can be undone only until a reload.
 
@@ -47,12 +46,12 @@ The brief leaves these open.
 - **A border is in one place.** Its width plus its height has to come to that same 12 or 40, counting one piece and the others within 6 units of it, or within 40 if the outlines are only close. So neither two smeared corners nor both sides of a sharp tip add up to a border.
 - **An exclave** inside another region makes them neighbors, however small it is, if it can be drawn. An island out in a lake is no exclave.
 - **Lookalikes** share no border, and overlap well when they're centered, north up, at the same area. Thin shapes need 50%, and round ones up to 80%.
-- **Picks.** A click or a drop on a region's land counts for that region, at any zoom, with borders drawn, faint or erased. Where outlines overlap, the region asked for wins. A pick just offshore counts for the nearest shore, whichever region was asked for. Open water costs nothing. A pick is rounded to the sheet's units, so a region that's under a unit thick is picked on its outline. While there are no dots, you have to zoom in to hit a speck.
-- **Dots.** In a find or place question with any border erased, every small region shows an unnamed dot at its middle. Small means that its largest island, less any lakes and enclaves, has less area than a square of 150 units a side. All dots look alike, have a radius of 50 units on the whole map, and keep their size on screen when zoomed. A name that's given as a clue still shows, above the dot.
+- **Picks.** A click or a drop on a region's land counts for that region, at any zoom, with borders drawn, faint or erased. Where outlines overlap, the region asked for wins. A pick just offshore counts for the nearest shore, whichever region was asked for. Open water costs nothing. A pick is rounded to the sheet's units, so a region that's under a unit thick is picked on its outline.
+- **Dots.** In every find or place question, with borders drawn, faint or erased, every small region shows an unnamed dot at its middle. Small means that its largest island, less any lakes and enclaves, has less area than a square of 150 units a side. All dots look alike, have a radius of 50 units on the whole map, and keep their size on screen when zoomed. A name that's given as a clue still shows, above the dot.
 - **A pick on a dot** counts for that dot's region, or the nearest dot's if there are several. That holds over water, and over a large region's land even if it's the one asked for. But a small region's own land always counts for itself, and a drop on the dragged region's own land is always right.
 - **Names** may have any case, accents and spacing, and one typo if they have five letters. Where only accents, spaces or punctuation tell two names apart, you have to type them. A name that isn't on the map costs nothing.
 
-Coasts are never erased. A gap between two pasted outlines is drawn as a coast too. A small region that shares no border keeps a thin outline until its dot appears.
+Coasts are never erased. A gap between two pasted outlines is drawn as a coast too. A small region that shares no border keeps a thin outline until some border is erased.
 
 ## The rules, and how they're checked
 
@@ -70,7 +69,7 @@ The proofs say nothing of a call that panics, or of what a view draws.
 
 **Every region, however small, can be learned.**
 
-- *Proved:* In any question about a small region, a pick on its very middle is right. Every small region has a dot just when a find or place question has a border erased, and no large one ever has. Outside a drill, each new question counts unless you look it up, toward a score that still has room if there is one. After any history, two right names and three right positions with no miss among them make a region learned.
+- *Proved:* In any question about a small region, a pick on its very middle is right. Every small region has a dot in every find or place question and in no other, and no large one ever has. Outside a drill, each new question counts unless you look it up, toward a score that still has room if there is one. After any history, two right names and three right positions with no miss among them make a region learned.
 - *Only tested:* Which regions are small, where their middles are, and that dots are drawn where they count. That the pointer can reach that middle. That every region gets its turn, so that a student can finish.
 
 **A region is learned only once its name and its position have been recalled.**

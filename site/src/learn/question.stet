@@ -120,7 +120,7 @@ pub fn Question.ink_of(self, border: Border) -> Ink {
   if @clue == :neighbors and outlines_it { :erased } else { @ink }
 }
 
-// The regions that show a dot at their heart, since nobody could hit them with no borders to go by.
+// The regions that show a dot at their heart, since they may be too small to see or to hit.
 pub fn Question.dotted(self, atlas: Atlas) -> List<Int> {
   // Every small region has one or none does, so a dot never gives the answer away.
   claim every region in 0..atlas.size() {
@@ -133,7 +133,7 @@ pub fn Question.dotted(self, atlas: Atlas) -> List<Int> {
     result.has(region) == (has_dots and 0 <= region < atlas.size() and atlas.is_small(region))
   }
 
-  if @task == :identify or atlas.borders.all(border => @ink_of(border) != :erased) { return [] }
+  if @task == :identify { return [] }
   atlas.indexes().filter(region => atlas.is_small(region))
 }
 

@@ -65,17 +65,11 @@ test "a region is small by the area of its largest island" {
   expect find(0, ink: :erased).dot_at(atlas, Point(2072, 72), 50.0) == 2
 }
 
-test "there are dots only while she locates a region with some border erased" {
+test "there are dots just while she locates a region" (clue: Clue, ink: Ink) {
   speck = 6
   atlas = Atlas(woods() + [land("Speck", [box(9000, 100, 20, 20)])])
-  expect find(ash).dotted(atlas) == [] and find(ash, ink: :faint).dotted(atlas) == []
-  expect find(ash, clue: :neighbors).dotted(atlas) == [speck]
-  erased = find(ash, ink: :erased)
-  expect Task.all.map(task => Question { ..erased, task }.dotted(atlas)) == [[speck], [speck], []]
-
-  // An island has no borders to erase, but its decoy may.
-  expect find(fir, clue: :neighbors).dotted(atlas) == []
-  expect Question { ..find(fir, clue: :neighbors), decoys: [elm] }.dotted(atlas) == [speck]
+  question = find(each(ash, fir), clue: clue, ink: ink)
+  expect Task.all.map(task => Question { ..question, task }.dotted(atlas)) == [[speck], [speck], []]
 }
 
 fn gap(bounds: Bounds, point: Point) -> F64 {
@@ -103,9 +97,8 @@ test "on a crowded map, a pick counts for what's there, whatever was asked" (
     ink,
   }
 
-  has_dots = atlas.borders.any(border => question.ink_of(border) == :erased)
   dotted = atlas.indexes().filter(region => {
-    has_dots and atlas.regions[region].islands.all(island => island.area() < 22_500.0)
+    atlas.regions[region].islands.all(island => island.area() < 22_500.0)
   })
 
   for _ in 0..100 {

@@ -29,7 +29,7 @@ pub view Borders(atlas: Frozen<Atlas>, inks: List<Ink>? = none) {
   if inks?.all(ink => ink == :drawn) else true {
     for region, path in @outlines key region { <path class="hairline" d={path}/> }
   } else if inks?.has(:erased) == false {
-    // There are no dots yet, so a small region with no border would vanish into what it overlaps.
+    // A small region with no border would lose its outline in what it overlaps.
     for region, path in @outlines key region {
       if atlas.is_small(region) and atlas.neighbors(region).is_empty() {
         <path class="hairline" d={path}/>

@@ -84,8 +84,8 @@ test "every small region shows the same dot, whichever is asked for, until she a
   expect tab.count(css("#map .dot")) == 0
 }
 
-test "a question with every border drawn shows no dots" {
-  expect open_placing("Togo").count(css("#map .dot")) == 0
+test "a question with every border drawn shows the dots too" {
+  expect open_placing("Togo").count(css("#map .dot")) == 3
 }
 
 test "a dot keeps its size on screen when zoomed, and is no larger a part of a phone's map" {
@@ -116,7 +116,7 @@ test "a click on a speck's dot counts for it, and one off the dot for the land a
   expect tab.is_visible("You chose West, which shares a border with Speck.") != is_on_dot
 }
 
-test "the smallest region that a sheet can have is hit by zooming in, with no dot to help" {
+test "the smallest region that a sheet can have is hit by zooming in" {
   set_time_limit(120s)
   mote = land("Mote", [ring([(5001, 3500), (5001, 3501), (5000, 3501)])])
   tab = open_asking_about("Mote", 0, world() + [land("Plain", [box(4800, 3450, 400, 400)]), mote])
@@ -139,7 +139,7 @@ test "a speck that has no border of its own still shows while the borders are fa
     land("Far Isle", [box(7000, 1000, 500, 500)]),
   ]
   tab = open_asking_about("Pass", 3, regions)
-  expect tab.count(css(".border.faint")) == 1 and tab.count(css("#map .dot")) == 0
+  expect tab.count(css(".border.faint")) == 1 and tab.count(css("#map .dot")) == 1
   expect tab.attribute(css(".hairline"), "d") == "M1990 1500L2010 1500L2010 1520L1990 1520Z"
   click_map(tab, 2005, 1510)
   expect heading(tab) == "Yes, Pass"
