@@ -64,6 +64,16 @@ pub fn click_map(tab: BrowserTab, x: Int, y: Int) {
 
 pub fn click(tab: BrowserTab, point: Point) { click_map(tab, point.x, point.y) }
 
+pub fn zoom_to_8(tab: BrowserTab) {
+  for _ in 0..3 {
+    tab.click("Zoom in")
+    wait(1s)
+  }
+
+  frame = tab.bounding_box(css(".sheet"))
+  expect tab.bounding_box(css("#map")).width.is_near(8.0 * frame.width, 1.0)
+}
+
 pub fn drag_to(tab: BrowserTab, x: Int, y: Int) {
   tab.point_at(css(".loose"), 50.0, 50.0)
   tab.pointer_down()

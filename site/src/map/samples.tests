@@ -89,3 +89,11 @@ pub const specks: Str = """
   Tiny: 102,29 103,29 103,31 102,31
   Speck: 30,30 30.2,30 30.2,30.2 30,30.2
   """
+
+// On a widened map, the names of Togo and Benin are far wider than they are.
+pub const gulf: Str = """
+  Ghana: 177,20 181,20 181,26 177,26
+  Togo: 181,20 182,20 182,26 181,26
+  Benin: 182,20 184,20 184,26 182,26
+  Nigeria: 184,16 196,16 196,27 184,27
+  """

@@ -3,7 +3,7 @@ import test_tabs { BrowserTab, css, wait }
 import ../map/atlas { Atlas }
 import ../map/geometry { Point }
 import ../map/samples { box, in_world, land, pasted, ring, specks, widened, world }
-import ../visitor { click, click_map, drag_to, heading, open_asking_about, reload_until }
+import ../visitor { click, click_map, drag_to, heading, open_asking_about, reload_until, zoom_to_8 }
 
 with test_tabs
 
@@ -26,16 +26,6 @@ fn open_finding_by_neighbors(name: Str, more: Str = "") -> BrowserTab {
 fn drop_piece(tab: BrowserTab, point: Point) {
   drag_to(tab, point.x, point.y)
   tab.pointer_up()
-}
-
-fn zoom_to_8(tab: BrowserTab) {
-  for _ in 0..3 {
-    tab.click("Zoom in")
-    wait(1s)
-  }
-
-  frame = tab.bounding_box(css(".sheet"))
-  expect tab.bounding_box(css("#map")).width.is_near(8.0 * frame.width, 1.0)
 }
 
 test "Togo dropped on Benin is next door, at any zoom, and earns nothing" {
