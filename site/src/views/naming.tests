@@ -1,8 +1,12 @@
 // The names on the drill's map, as they're drawn.
 import page { Rect }
-import test_tabs { BrowserTab, css }
-import ../map/samples { gulf, pasted, widened }
-import ../visitor { heading, labels, open_asking_about, zoom_to_8 }
+import test_tabs { BrowserTab, css, wait }
+import ../learn/progress { Progress }
+import ../map/atlas { Atlas }
+import ../map/geometry { Point }
+import ../map/region { OutlineMap }
+import ../map/samples { box, gulf, in_world, land, pasted, widened }
+import ../visitor { answer_well, click, heading, labels, open_asking_about, open_map, zoom_to_8 }
 
 with test_tabs
 
@@ -21,6 +25,39 @@ fn drawn_names(tab: BrowserTab) -> Map<Text, Rect> {
   boxes
 }
 
+// A square around a point of the sheet, which reaches this many pixels each way.
+fn on_screen(point: Point, map: Rect, reach: F64) -> Rect {
+  scale = map.width / 10_000.0
+  (x, y) = (map.x + F64(point.x) * scale, map.y + F64(point.y) * scale)
+  Rect { x: x - reach, y: y - reach, width: 2.0 * reach, height: 2.0 * reach }
+}
+
+fn grown(box: Rect, by: F64) -> Rect {
+  Rect { x: box.x - by, y: box.y - by, width: box.width + 2.0 * by, height: box.height + 2.0 * by }
+}
+
+// No two names overlap. Each is centered on its region's middle or just above it, or else a line
+// goes from there to the name.
+fn expect_clear_names(tab: BrowserTab, atlas: Atlas) {
+  (map, names) = (rect(tab, "#map"), drawn_names(tab))
+  lines = List.filled_by(tab.count(css("#map .leader")), index => {
+    rect(tab, "#map :nth-child({index + 1} of :has(> .leader)) > .leader")
+  })
+
+  for region, shape in atlas.shapes {
+    box = names.get(atlas.name(region)) else continue
+    for other, others_box in names {
+      expect other == atlas.name(region) or not box.overlaps(others_box)
+    }
+
+    heart = on_screen(shape.heart, map, 1.0)
+    home = Rect { x: box.x + box.width / 2.0, y: box.y, width: 0.1, height: box.height * 1.5 }
+    expect home.overlaps(heart) or lines.any(line => {
+      grown(line, 0.1).overlaps(heart) and grown(box, box.height / 3.0).overlaps(grown(line, 0.1))
+    })
+  }
+}
+
 test "Togo and Benin can both be read, on the whole map and at a zoom of 8" {
   set_time_limit(120s)
   tab = open_asking_about("Ghana", 3, pasted(widened(gulf)))
@@ -28,4 +65,60 @@ test "Togo and Benin can both be read, on the whole map and at a zoom of 8" {
   if each(false, true) { zoom_to_8(tab) }
   names = drawn_names(tab)
   expect not names["Togo"].overlaps(names["Benin"])
+  expect_clear_names(tab, Atlas(pasted(widened(gulf))))
+}
+
+type Moment = meeting | finding | naming | corrected
+
+test "on a crowded map, every name can be read and marks its own region, at any zoom" {
+  set_time_limit(10m)
+  (moment, is_phone) = (each(Moment.all), each(false, true))
+
+  // Eight small regions, with names of all widths, lie along both sides of a long one.
+  names = [
+    "Ili",
+    "WWWWWWWWWW",
+    "São Tomé and Príncipe",
+    "中华人民共和国",
+    "Mm",
+    "Togo",
+    "Benin",
+    "Chad",
+  ]
+  regions = [land("Spine", [box(3000, 2000, 400, 60)])].list() + List.filled_by(8, index => {
+    land(names[index], [box(3000 + index / 2 * 100, 1900 + index % 2 * 160, 100, 100)])
+  })
+
+  tab = match moment {
+    :meeting => open_map(OutlineMap { title: "Crowd", regions }, Progress())
+    :finding => open_asking_about("Spine", 3, regions)
+    :naming => open_asking_about("Spine", 1, regions)
+    :corrected => open_asking_about("Spine", 0, regions)
+  }
+
+  if moment == :corrected { click(tab, Point(3150, 1950)) }
+  if is_phone { tab.resize(390, 800) }
+  wait(1s)
+  expect labels(tab).size == match moment {
+    :meeting => 9
+    :finding | :naming => 8
+    :corrected => 3
+  }
+
+  for key in ["0", "+", "+", "+"] {
+    tab.press_in(css("#map"), key)
+    wait(1s)
+    expect_clear_names(tab, Atlas(regions))
+  }
+}
+
+test "the names of a finished map don't overlap, though its regions are thin" {
+  set_time_limit(120s)
+  names = ["Upper Reach", "Middle Reach", "Lower Reach"]
+  regions = List.filled_by(3, index => land(names[index], [box(1000, 3000 + 90 * index, 3000, 90)]))
+  var progress = Progress()
+  for name in names { answer_well(edit progress, name, 5) }
+  tab = open_map(OutlineMap { title: "Reaches", regions }, progress)
+  expect heading(tab) == "You know it by heart" and labels(tab).size == 3
+  expect_clear_names(tab, Atlas(regions))
 }
