@@ -48,6 +48,7 @@ The brief leaves these open.
 - **Lookalikes** share no border, and overlap well when they're centered, north up, at the same area. Thin shapes need 50%, and round ones up to 80%.
 - **Picks.** A click or a drop on a region's land counts for that region, at any zoom, with borders drawn, faint or erased. Where outlines overlap, the region asked for wins. A pick just offshore counts for the nearest shore, whichever region was asked for. Open water costs nothing. A pick is rounded to the sheet's units, so a region that's under a unit thick is picked on its outline.
 - **Dots.** In every find or place question, with borders drawn, faint or erased, every small region shows an unnamed dot at its middle. Small means that its largest island, less any lakes and enclaves, has less area than a square of 150 units a side. All dots look alike, have a radius of 50 units on the whole map, and keep their size on screen when zoomed. A name that's given as a clue still shows, above the dot.
+- **Names on the drill's map** don't overlap each other, at any zoom. One that would cover another, a dot, the pin or the middle of another named region, or would run off the sheet, is moved to a free place nearby, and has a line to its region. If there are more than the sheet can hold, some run off it until you zoom in.
 - **A pick on a dot** counts for that dot's region, or the nearest dot's if there are several. That holds over water, and over a large region's land even if it's the one asked for. But a small region's own land always counts for itself, and a drop on the dragged region's own land is always right.
 - **Names** may have any case, accents and spacing, and one typo if they have five letters. Where only accents, spaces or punctuation tell two names apart, you have to type them. A name that isn't on the map costs nothing.
 

@@ -71,6 +71,10 @@
   &.lookalike { fill: #d3bff0; stroke: #6f47a8 }
 }
 
+/* It has to show on the sea too. */
+.leader { stroke: light-dark(var(--ink), #b8651b); stroke-width: 14px }
+
+/* The sizes in lettering.stet go by this font size. */
 .label {
   fill: #2a2315;
   stroke: #fffaebcc;

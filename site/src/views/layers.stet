@@ -3,6 +3,7 @@ import ../learn/question { Ink }
 import ../map/atlas { Atlas }
 import ../map/paths { edges_path, region_path, rough_path }
 import ../map/geometry { sheet_height, sheet_width }
+import ../map/lettering { Offset }
 import ../map/region { Region }
 
 // `shades` has each region's mastery. With none, the land is all one color, and gives away no
@@ -48,12 +49,28 @@ pub view Highlight(atlas: Frozen<Atlas>, region: Int, tint: Tint) {
   <path class="highlight {tint.name}" d={region_path(atlas.regions[region])}/>
 }
 
-// The name of a region that's `dotted` is raised, or its dot would hide a letter.
-pub view Labels(atlas: Frozen<Atlas>, regions: List<Int>, dotted: [Int] = []) {
-  for region in regions {
+// `leader` is where the line to a name ends, if it has been moved.
+pub data Place { offset: Offset, width: Int, leader: Offset? }
+
+// `places` has a place for each name. With none, each is at its region's heart.
+pub view Labels(atlas: Frozen<Atlas>, regions: List<Int>, places: [Place] = []) {
+  for index, region in regions key region {
+    end = places.get(index)?.leader else continue
     heart = atlas.shapes[region].heart
     <g transform="translate({heart.x} {heart.y})">
-      <text class="label unzoomed" y={if dotted.has(region) { -150 } else { 0 }}>
+      <line class="leader unzoomed" x2={end.x} y2={end.y}/>
+    </g>
+  }
+  for index, region in regions key region {
+    (heart, place) = (atlas.shapes[region].heart, places.get(index))
+    <g transform="translate({heart.x} {heart.y})">
+      <text
+        class="label unzoomed"
+        x={place?.offset.x}
+        y={place?.offset.y}
+        textLength={place?.width}
+        lengthAdjust="spacingAndGlyphs"
+      >
         {atlas.name(region)}
       </text>
     </g>

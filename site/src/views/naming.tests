@@ -110,6 +110,8 @@ test "on a crowded map, every name can be read and marks its own region, at any 
     wait(1s)
     expect_clear_names(tab, Atlas(regions))
   }
+
+  expect rect(tab, "#map").width > 2.0 * rect(tab, ".sheet").width
 }
 
 test "the names of a finished map don't overlap, though its regions are thin" {

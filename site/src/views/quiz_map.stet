@@ -4,7 +4,8 @@ import ../learn/question { Question }
 import ../learn/session { Outcome, Session }
 import ../map/atlas { Atlas }
 import ../map/geometry { Point }
-import ./layers { Borders, Highlight, Labels, Land, roomy_regions }
+import ./layers { Borders, Highlight, Land, roomy_regions }
+import ./names { Names, pin_radius }
 import ./sheet { dot_radius, pen_unit }
 
 // The shallows echo a coast this far out to sea, in the pen's units.
@@ -24,7 +25,7 @@ pub view QuizMap(session: Session, zoom: Zoom) {
   match session.stage {
     :meeting(region) => {
       <Highlight atlas={@atlas} region={region} tint={:chosen}/>
-      <Labels atlas={@atlas} regions={@atlas.neighbors(region) + [region]}/>
+      <Names atlas={@atlas} regions={[region].list() + @atlas.neighbors(region)} zoom={zoom}/>
     }
     :asking(question) => {
       <Fog
@@ -35,8 +36,8 @@ pub view QuizMap(session: Session, zoom: Zoom) {
       />
       <Hints atlas={@atlas} question={question} zoom={zoom}/>
     }
-    :answered(outcome) => <Answer atlas={@atlas} outcome={outcome}/>
-    :finished => <Labels atlas={@atlas} regions={roomy_regions(@atlas, 1.0)}/>
+    :answered(outcome) => <Answer atlas={@atlas} outcome={outcome} zoom={zoom}/>
+    :finished => <Names atlas={@atlas} regions={roomy_regions(@atlas, 1.0)} zoom={zoom}/>
   }
 }
 
@@ -44,7 +45,7 @@ view Hints(atlas: Frozen<Atlas>, question: Question, zoom: Zoom) {
   live dotted = question.dotted(atlas)
   live landmarks = question.landmarks(atlas)
 
-  <Labels atlas={atlas} regions={@landmarks} dotted={@dotted}/>
+  <Names atlas={atlas} regions={@landmarks} zoom={zoom} dotted={@dotted} pinned={if question.task == :identify { question.region } else { none }}/>
   for region in @dotted {
     heart = atlas.shapes[region].heart
     <circle class="dot" cx={heart.x} cy={heart.y} r={dot_radius(zoom)}/>
@@ -64,16 +65,17 @@ view Fog(atlas: Frozen<Atlas>, regions: List<Int>, has_pin: Bool, zoom: Zoom) {
     <circle class="fog" cx={middle.x} cy={middle.y} r={radius}/>
     if has_pin {
       <g class="pin" transform="translate({shape.heart.x} {shape.heart.y})">
-        <g class="unzoomed"><circle r="150"/><text>"?"</text></g>
+        <g class="unzoomed"><circle r={pin_radius}/><text>"?"</text></g>
       </g>
     }
   }
 }
 
-view Answer(atlas: Frozen<Atlas>, outcome: Outcome) {
+view Answer(atlas: Frozen<Atlas>, outcome: Outcome, zoom: Zoom) {
   live region = outcome.question.region
   live mistaken = if outcome.verdict == :right { none } else { outcome.picked }
   live others = (outcome.new_drill?.members else []).filter(it => it != @region and it != @mistaken)
+  live named = [some(@region), @mistaken].filter_map(it => it) + @others
 
   for other in @others {
     <Highlight atlas={atlas} region={other} tint={:neighbor}/>
@@ -86,6 +88,5 @@ view Answer(atlas: Frozen<Atlas>, outcome: Outcome) {
     region={@region}
     tint={if outcome.verdict == :right { :right } else { :chosen }}
   />
-  if @mistaken is some(picked) { <Labels atlas={atlas} regions={[picked]}/> }
-  <Labels atlas={atlas} regions={@others + [@region]}/>
+  <Names atlas={atlas} regions={@named} zoom={zoom}/>
 }

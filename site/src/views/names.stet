@@ -1,0 +1,54 @@
+// The names on the drill's map, which keep clear of each other at any zoom.
+import extra/zoomable { Zoom }
+import ../map/atlas { Atlas }
+import ../map/geometry { Point, sheet_height, sheet_width }
+import ../map/lettering { Box, Name, arrange, width_of }
+import ./layers { Labels, Place }
+import ./sheet { pen_unit }
+
+pub const pin_radius = 150
+
+// The name of a region that has a dot is raised this far, or the dot would hide a letter.
+const lift = 150
+
+// This much of a dot has to be kept clear. The rest fits in the air around a name.
+const dot_core = 30
+
+// `dotted` has the regions that show a dot, and `pinned` the one that has the pin.
+pub view Names(
+  atlas: Frozen<Atlas>,
+  regions: List<Int>,
+  zoom: Zoom,
+  dotted: List<Int> = [],
+  pinned: Int? = none,
+) {
+  live unit = pen_unit(zoom)
+  live places = places_for(atlas, regions, dotted, pinned, @unit)
+
+  <Labels atlas={atlas} regions={regions} places={@places}/>
+}
+
+fn places_for(atlas: Atlas, regions: [Int], dotted: [Int], pinned: Int?, unit: F64) -> List<Place> {
+  names = regions.map(region => {
+    (x, y) = in_units(atlas.shapes[region].heart, unit)
+    Name { x, y, lift: if dotted.has(region) { lift } else { 0 }, width: width_of(atlas.name(region)) }
+  })
+
+  var marks = dotted.map(region => mark_at(atlas.shapes[region].heart, dot_core, unit))
+  if pinned is some(region) { marks.push(mark_at(atlas.shapes[region].heart, pin_radius, unit)) }
+  (right, bottom) = in_units(Point(sheet_width, sheet_height), unit)
+  offsets = arrange(names, marks, Box { left: 0, top: 0, right, bottom })
+  List.filled_by(names.size, index => {
+    (name, offset) = (names[index], offsets[index])
+    Place { offset, width: name.width, leader: name.leader(offset) }
+  })
+}
+
+fn mark_at(point: Point, radius: Int, unit: F64) -> Box {
+  (x, y) = in_units(point, unit)
+  Box.around(x, y, radius, radius)
+}
+
+fn in_units(point: Point, unit: F64) -> (Int, Int) {
+  ((F64(point.x) / unit).round().to_int_clamped(), (F64(point.y) / unit).round().to_int_clamped())
+}
