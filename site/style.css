@@ -24,6 +24,9 @@
 
   --sea: light-dark(#a9cdd0, #1c3a44);
   --ink: #3d3423;
+
+  /* This is for what has to show on the sea as well as the land. */
+  --mark: light-dark(var(--ink), #b8651b);
 }
 
 /* Mastery runs from bare parchment to forest. */

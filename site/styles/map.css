@@ -59,7 +59,7 @@
   &.erased { opacity: 0 }
 }
 
-.dot { fill: var(--ink) }
+.dot { fill: var(--mark) }
 
 .highlight {
   stroke-width: calc(var(--hair) * 2);
@@ -71,8 +71,7 @@
   &.lookalike { fill: #d3bff0; stroke: #6f47a8 }
 }
 
-/* It has to show on the sea too. */
-.leader { stroke: light-dark(var(--ink), #b8651b); stroke-width: 14px }
+.leader { stroke: var(--mark); stroke-width: 14px }
 
 /* The sizes in lettering.stet go by this font size. */
 .label {
