@@ -105,13 +105,19 @@ test "on a crowded map, every name can be read and marks its own region, at any 
     :corrected => 3
   }
 
-  for key in ["0", "+", "+", "+"] {
-    tab.press_in(css("#map"), key)
+  // The view may have closed in on the region.
+  expect_clear_names(tab, Atlas(regions))
+  for _ in 0..3 {
+    if tab.is_enabled("Zoom out") { tab.click("Zoom out") }
     wait(1s)
-    expect_clear_names(tab, Atlas(regions))
   }
 
-  expect rect(tab, "#map").width > 2.0 * rect(tab, ".sheet").width
+  for scale in [1.0, 2.0, 4.0, 8.0] {
+    expect rect(tab, "#map").width.is_near(scale * rect(tab, ".sheet").width, 1.0)
+    expect_clear_names(tab, Atlas(regions))
+    tab.click("Zoom in")
+    wait(1s)
+  }
 }
 
 test "the names of a finished map don't overlap, though its regions are thin" {
