@@ -97,3 +97,11 @@ pub const gulf: Str = """
   Benin: 182,20 184,20 184,26 182,26
   Nigeria: 184,16 196,16 196,27 184,27
   """
+
+// Aragon covers the half of Spain that's next to France, and Leon would cover the rest.
+pub const iberia: Str = """
+  Spain: 100,20 120,20 120,40 100,40
+  Aragon: 110,20 120,20 120,40 110,40
+  France: 120,20 140,20 140,40 120,40
+  """
+pub const leon: Str = "Leon: 100,20 110,20 110,40 100,40"

@@ -1,5 +1,5 @@
 import test_tabs { BrowserTab, css, wait }
-import ../map/samples { barely_joined, widened }
+import ../map/samples { barely_joined, iberia, leon, widened }
 import ../visitor { heading, open_dialog, open_woods }
 
 with test_tabs
@@ -121,4 +121,21 @@ test "a short edge in common makes neighbors, after a reload, a download and a r
   tab.press("enter")
   tab.click("Drill this map")
   expect neighbors_in_study(tab, "A") == ["Brevia"]
+}
+
+test "a country that its provinces cover is left out, and the dialog says why" {
+  tab = open_dialog()
+  tab.type("Outlines", widened("{leon}\n{iberia}"))
+  expect tab.texts(css(".preview p"))
+    == ["Found 5 regions.", "Spain is left out because others cover it."]
+  tab.click("Add this map")
+  expect neighbors_in_study(tab, "Aragon") == ["Leon", "France"]
+}
+
+test "a country that has land left stays, and borders only what that land does" {
+  tab = open_dialog()
+  tab.type("Outlines", widened(iberia))
+  expect tab.texts(css(".preview p")) == ["Found 5 regions."]
+  tab.click("Add this map")
+  expect neighbors_in_study(tab, "Spain") == ["Aragon"]
 }
