@@ -112,3 +112,27 @@ test "a map that was saved before there were seams still opens" {
   saved = `{"name":"A","islands":[{"shore":{"corners":[{"x":0,"y":0},{"x":9,"y":0},{"x":0,"y":9}]},"holes":[]}]}`
   expect json.decode<Region>(saved) == land("A", [ring([(0, 0), (9, 0), (0, 9)])])
 }
+
+fn strip(from: F64, to: F64) -> Text { "{from},20 {to},20 {to},60 {from},60" }
+
+test "a country is left out just when under 1% of it is left" (
+  has_lake: Bool,
+  has_island: Bool,
+  do_provinces_overlap: Bool,
+  is_in_empire: Bool,
+) {
+  percent_left = each(0.0, 0.3, 0.7, 1.4, 3.0, 20.0)
+  var country = strip(100.0, 200.0), provinces = "North: {strip(100.0, 140.0)}\n"
+  provinces += "South: {strip(if do_provinces_overlap { 130.0 } else { 140.0 }, 200.0 - percent_left)}\n"
+  if has_lake { country += " | 102,22 112,22 112,42 102,42" }
+  if has_island {
+    country += " | {strip(220.0, 230.0)}"
+    provinces += "Isle: {strip(220.0, 230.0)}\n"
+  }
+
+  empire = if is_in_empire { "Empire: {strip(100.0, 210.0)}\n" } else { "" }
+  names = pasted(widened("{empire}Country: {country}\n{provinces}")).map(region => region.name)
+  expect names.has("Country") == (percent_left > 1.0)
+  expect names.has("North") and names.has("South")
+  expect names.has("Isle") == has_island and names.has("Empire") == is_in_empire
+}
