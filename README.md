@@ -9,7 +9,6 @@ A map drill that works out whether you know a region by its shape or by its neig
 
 ## Open questions for the owner
 
-3. **Should a region that's wholly covered by others be left out?** A country that's pasted along with all of its provinces is still asked about, with an empty silhouette and no land to click.
 6. **Should Study in another tab make this tab's open question practice?** It doesn't until this one is reloaded, since a forgotten tab would stop every answer from counting.
 7. **Should a revised copy keep her progress, and should Clear ask first?** A copy starts from nothing, and Clear can be undone only until a reload.
 
@@ -27,7 +26,7 @@ Outlines can be a GeoJSON FeatureCollection, or lines like these, where y grows 
     Arden: 0,0 4,0 4,3 0,3
     Brevia: 4,0 7,1 4,3 | 8,0 9,0 9,1
 
-A name is repeated if it differs only in case, or in the amount of space around its words. A region that's drawn wholly on another is cut out of it. A download has a first line that keeps it from being scaled again, and lists each region's seams after its rings.
+A name is repeated if it differs only in case, or in the amount of space around its words. A region that's drawn wholly on another is cut out of it. When outlines are pasted, one that has under 1% of its area left after that is left out, and the dialog says so. An island that's also the whole island of a smaller region counts as covered. A download has a first line that keeps it from being scaled again, and lists each region's seams after its rings.
 
 A tracing, or up to 200 KB of typed outlines, is kept until its map has been saved.
 

@@ -59,6 +59,11 @@ pub fn surroundings(atlas: Atlas, region: Int) -> Text {
   if names.is_empty() { "It borders no other region." } else { "It borders {listed(names)}." }
 }
 
+pub fn covered_notice(names: [Text]) -> Text {
+  (verb, pronoun) = if names.size == 1 { ("is", "it") } else { ("are", "them") }
+  "{listed(names)} {verb} left out because others cover {pronoun}."
+}
+
 pub fn listed(names: [Text]) -> Text {
   if names.size <= 1 { return names.join("") }
   "{names[..names.size - 1].join(", ")} and {names[names.size - 1]}"

@@ -67,6 +67,11 @@ pub fn Edge.at(self, share: F64) -> Point {
   Point.nearest(F64(@from.x) + share * F64(@across()), F64(@from.y) + share * F64(@down()))
 }
 
+// Where its line is at height `y`.
+pub fn Edge.x_at(self, y: F64) -> F64 {
+  F64(@from.x) + (y - F64(@from.y)) * F64(@across()) / F64(@down())
+}
+
 // The points that are this far to either side of its middle.
 pub fn Edge.flanks(self, distance: F64) -> List<Point> {
   (x, y) = (F64(@from.x + @to.x) / 2.0, F64(@from.y + @to.y) / 2.0)
@@ -233,7 +238,7 @@ pub fn Ring.crossings(self, y: F64) -> List<F64> {
   for index in 0..@corners.size {
     edge = @edge(index)
     if (F64(edge.from.y) <= y) == (F64(edge.to.y) <= y) { continue }
-    found.push(F64(edge.from.x) + (y - F64(edge.from.y)) * F64(edge.across()) / F64(edge.down()))
+    found.push(edge.x_at(y))
   }
 
   found

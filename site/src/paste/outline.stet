@@ -4,6 +4,7 @@ import ../map/atlas { with_enclaves_cut_out }
 import ../map/geometry { Point, Ring, sheet_height, sheet_width }
 import ../map/region { Region, Seam, nest }
 import ../map/spelling { identity }
+import ./covering { is_covered }
 import ./seams { add_seams }
 
 const margin = 350
@@ -17,8 +18,9 @@ pub data Outline { name: Text, rings: List<List<Position>>, seams: List<ListedSe
 
 pub data Unreadable { reason: Text }
 
-// `left_out` names the outlines that enclose nothing at the sheet's scale.
-pub data Fitted { regions: List<Region> = [], left_out: List<Text> = [] }
+// `left_out` names the outlines that enclose nothing at the sheet's scale, and `covered` those that
+// are left out because others cover them.
+pub data Fitted { regions: List<Region> = [], left_out: List<Text> = [], covered: List<Text> = [] }
 
 // Outlines that were fitted before stay where they are, unless some have strayed off the sheet.
 pub fn fit(take outlines: List<Outline>, was_fitted: Bool = false) -> Fitted {
@@ -34,11 +36,24 @@ pub fn fit(take outlines: List<Outline>, was_fitted: Bool = false) -> Fitted {
     }
   }
 
-  // A download has been rounded already, so a short edge in common may be just a smeared corner.
-  if not was_fitted {
-    add_seams(edit fitted.regions, drawn, with_enclaves_cut_out(fitted.regions), frame)
+  // Leaving one out can change what's cut out of the rest.
+  var lands = with_enclaves_cut_out(fitted.regions)
+  loop {
+    indexes = List.filled_by(lands.size, index => index)
+    covered =
+      indexes.filter(index => is_covered(fitted.regions[index], lands[index], fitted.regions))
+    if covered.is_empty() { break }
+    fitted.covered.append(covered.map(index => fitted.regions[index].name))
+    for index in reverse covered {
+      fitted.regions.remove(index)
+      drawn.remove(index)
+    }
+
+    lands = with_enclaves_cut_out(fitted.regions)
   }
 
+  // A download has been rounded already, so a short edge in common may be just a smeared corner.
+  if not was_fitted { add_seams(edit fitted.regions, drawn, lands, frame) }
   fitted
 }
 

@@ -1,4 +1,5 @@
 // Turns pasted text, in either format, into regions that can be drilled.
+import ../learn/remarks { covered_notice }
 import ../map/region { fewest_regions }
 import ./geojson { read_geojson }
 import ./lines { fitted_heading, read_lines }
@@ -21,7 +22,8 @@ pub fn read_pasted(text: Str) -> Reading {
 
   fitted = fit(outlines, was_fitted: content.trim().starts_with(fitted_heading))
   if fitted.regions.size < fewest_regions {
-    return :refused("A map needs at least two named outlines.")
+    why = if fitted.covered.is_empty() { "" } else { " {covered_notice(fitted.covered)}" }
+    return :refused("A map needs at least two named outlines.{why}")
   }
 
   :ready(fitted)

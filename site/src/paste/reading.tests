@@ -19,12 +19,20 @@ test "a small tracing keeps its borders when it's downloaded and opened again" {
   expect Atlas(pasted_back(regions)).neighbors(0) == [1]
 }
 
-test "a download opens as the very same map" (triangles: List<(Point, Point, Point)>) {
+test "a download opens as the very same map, less any region that others cover" (
+  triangles: List<(Point, Point, Point)>,
+) {
   name = each("Ward", "\{Ward}", "Ward: 1,2 | 3")
   shores = triangles.filter_map(((a, b, c)) => Ring.through([a, b, c]))
   if shores.size < fewest_regions { return }
   regions = List.filled_by(shores.size, index => land("{name} {index}", [shores[index]]))
-  expect pasted_back(regions) == regions
+  covered = fit(read_lines(write_lines(regions)), was_fitted: true).covered
+  kept = regions.filter(region => not covered.has(region.name))
+  expect pasted_back(regions) == if kept.size < fewest_regions { [] } else { kept }
+  for region in regions.filter(region => covered.has(region.name)) {
+    others = regions.filter(other => other != region and region.bounds().covers(other.bounds()))
+    expect others.sum(other => other.mainland().area()) > 0.99 * region.mainland().area()
+  }
 }
 
 test "a download is fitted again if she adds a region that's off the sheet" {
@@ -135,4 +143,15 @@ test "a country is left out just when under 1% of it is left" (
   expect names.has("Country") == (percent_left > 1.0)
   expect names.has("North") and names.has("South")
   expect names.has("Isle") == has_island and names.has("Empire") == is_in_empire
+}
+
+test "she's told why, if leaving out what's covered leaves too few regions" {
+  lines = "Realm: {strip(0.0, 100.0)}\nState: {strip(0.0, 99.8)}\nShire: {strip(0.0, 99.6)}"
+  expect read_pasted(lines) == :refused(
+    "A map needs at least two named outlines. Realm and State are left out because others cover them."
+  )
+}
+
+test "two regions that have the very same outline both stay" {
+  expect pasted("Monaco: {strip(0.0, 9.0)}\nIts City: {strip(0.0, 9.0)}").size == 2
 }

@@ -1,7 +1,7 @@
 // Where she pastes outlines or opens a file of them, and sees the map before it's added.
 import uploads { DropZone, FileButton }
 import widgets/dialog { Dialog }
-import ../learn/remarks { listed }
+import ../learn/remarks { covered_notice, listed }
 import ../map/region { OutlineMap }
 import ../paste/geojson { american_west }
 import ../paste/reading { Reading, read_pasted }
@@ -124,6 +124,7 @@ view Preview(reading: Reading) {
         if not fitted.left_out.is_empty() {
           <p class="warning">"Left out, as too small to draw: {listed(fitted.left_out)}."</p>
         }
+        if not fitted.covered.is_empty() { <p class="warning">{covered_notice(fitted.covered)}</p> }
       </div>
     </div>
   }

@@ -1,0 +1,45 @@
+// Finds the regions that others leave next to no land, such as a country under all of its provinces.
+import ../map/region { Island, Region }
+
+const least_share_left = 0.01
+
+// `land` is the region with its enclaves cut out.
+pub fn is_covered(region: Region, land: Region, regions: [Region]) -> Bool {
+  area = area_of(region)
+  needed = least_share_left * area
+
+  // An island that's a province by itself leaves nothing to put a hole in, but is just as covered.
+  left = land.islands.filter(island => not regions.any(other => {
+    other.islands.any(theirs => theirs.shore.has_corners_of(island.shore)) and area_of(other) < area
+  }))
+
+  // The quick sum is too low where holes overlap, but never too high.
+  left.sum(island => island.area()) < needed and left.sum(island => dry_area(island)) < needed
+}
+
+fn area_of(region: Region) -> F64 { region.islands.sum(island => island.area()) }
+
+// The area that's in none of its holes, added up a row at a time.
+fn dry_area(island: Island) -> F64 {
+  var rows = Map<Int, List<(F64, Int)>>()
+  for index, ring in island.rings() {
+    for edge in ring.edges() {
+      for y in min(edge.from.y, edge.to.y)..max(edge.from.y, edge.to.y) {
+        rows.get_or_insert(y, []).push((edge.x_at(F64(y) + 0.5), index))
+      }
+    }
+  }
+
+  var area = 0.0
+  for _, crossings in rows {
+    var inside = Set<Int>(), west = 0.0
+    for (x, ring) in crossings.sorted() {
+      // The first ring is the shore.
+      if inside.size == 1 and inside.has(0) { area += x - west }
+      if inside.has(ring) { inside.swap_remove(ring) } else { inside.add(ring) }
+      west = x
+    }
+  }
+
+  area
+}
