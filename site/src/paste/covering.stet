@@ -1,23 +1,29 @@
 // Finds the regions that others leave next to no land, such as a country under all of its provinces.
+import ../map/geometry { Ring }
 import ../map/region { Island, Region }
 
 const least_share_left = 0.01
 
-// `land` is the region with its enclaves cut out.
-pub fn is_covered(region: Region, land: Region, regions: [Region]) -> Bool {
-  area = area_of(region)
-  needed = least_share_left * area
+// `lands` has the same regions with their enclaves cut out.
+pub fn covered_among(regions: [Region], lands: [Region]) -> List<Int> {
+  areas = regions.map(region => region.islands.sum(island => island.area()))
+  var shores = List<(Int, Ring)>()
+  for owner, region in regions { shores.append(region.islands.map(island => (owner, island.shore))) }
+  shores_by_bounds = shores.group_by(((_, shore)) => shore.bounds())
 
-  // An island that's a province by itself leaves nothing to put a hole in, but is just as covered.
-  left = land.islands.filter(island => not regions.any(other => {
-    other.islands.any(theirs => theirs.shore.has_corners_of(island.shore)) and area_of(other) < area
-  }))
+  List.filled_by(lands.size, index => index).filter(index => {
+    // An island that's a province by itself leaves nothing to put a hole in, but is just as covered.
+    left = lands[index].islands.filter(island => {
+      not shores_by_bounds[island.shore.bounds()].any(((owner, shore)) => {
+        areas[owner] < areas[index] and shore.has_corners_of(island.shore)
+      })
+    })
 
-  // The quick sum is too low where holes overlap, but never too high.
-  left.sum(island => island.area()) < needed and left.sum(island => dry_area(island)) < needed
+    // The quick sum is too low where holes overlap, but never too high.
+    needed = least_share_left * areas[index]
+    left.sum(island => island.area()) < needed and left.sum(island => dry_area(island)) < needed
+  })
 }
-
-fn area_of(region: Region) -> F64 { region.islands.sum(island => island.area()) }
 
 // The area that's in none of its holes, added up a row at a time.
 fn dry_area(island: Island) -> F64 {

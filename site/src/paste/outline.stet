@@ -4,7 +4,7 @@ import ../map/atlas { with_enclaves_cut_out }
 import ../map/geometry { Point, Ring, sheet_height, sheet_width }
 import ../map/region { Region, Seam, nest }
 import ../map/spelling { identity }
-import ./covering { is_covered }
+import ./covering { covered_among }
 import ./seams { add_seams }
 
 const margin = 350
@@ -39,9 +39,7 @@ pub fn fit(take outlines: List<Outline>, was_fitted: Bool = false) -> Fitted {
   // Leaving one out can change what's cut out of the rest.
   var lands = with_enclaves_cut_out(fitted.regions)
   loop {
-    indexes = List.filled_by(lands.size, index => index)
-    covered =
-      indexes.filter(index => is_covered(fitted.regions[index], lands[index], fitted.regions))
+    covered = covered_among(fitted.regions, lands)
     if covered.is_empty() { break }
     fitted.covered.append(covered.map(index => fitted.regions[index].name))
     for index in reverse covered {

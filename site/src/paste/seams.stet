@@ -49,7 +49,8 @@ fn common_edges(
   enclaves: [Set<Int>],
   frame: Frame,
 ) -> Map<(Int, Int), List<Edge>> {
-  sides = sides_of(outlines).sorted_by(side => side.ends())
+  var sides = sides_of(outlines)
+  sides.sort_with((side, other) => side.ends() < other.ends())
   var found = Map<(Int, Int), List<Edge>>()
   for same in sides.chunks_by(side => side.ends()) {
     // An edge that a country has in common with its own province is the province's.
