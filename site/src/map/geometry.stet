@@ -210,6 +210,22 @@ pub fn Ring.encloses(self, point: Point) -> Bool {
   @edges().count(edge => edge.is_east_of(point)) % 2 == 1
 }
 
+// Whether every point is inside the ring or touches it. A real ring has thousands of edges, so only
+// those that are level with a run of points are tried.
+pub fn Ring.takes_in(self, points: [Point]) -> Bool {
+  edges = @edges()
+  for run in points.chunks(64) {
+    band = Bounds { ..Bounds.around(run), left: 0, right: sheet_width }
+    level = edges.filter(edge => edge.bounds().is_near(band, 2))
+    for point in run {
+      is_inside = level.count(edge => edge.is_east_of(point)) % 2 == 1
+      if not is_inside and not level.any(edge => edge.touches(point)) { return false }
+    }
+  }
+
+  true
+}
+
 pub fn Ring.closest_to(self, point: Point) -> Point {
   claim result == @corners[0]
     or any index in 0..@corners.size { result == @edge(index).closest_to(point) }

@@ -58,3 +58,13 @@ test "the closest point of an edge is within a unit of the closest of many along
 
   expect gaps.min() is some(least) and edge.closest_to(point).distance(point).is_near(least, 1.0)
 }
+
+test "a ring takes in the points that it encloses, or that are within rounding of it" (
+  corners: (Spot, Spot, Spot, Spot),
+  spots: List<Spot>,
+) {
+  ring = Ring { corners: [corners.0, corners.1, corners.2, corners.3].map(spot => spot.point()) }
+  points = spots.first_items(2).map(spot => spot.point())
+  expect ring.takes_in(points)
+    == points.all(point => ring.encloses(point) or ring.distance(point) <= rounding)
+}

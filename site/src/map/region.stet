@@ -1,6 +1,6 @@
 // A region is a name and the pieces of land that belong to it.
 import json { Json }
-import ./geometry { Bounds, Edge, Point, Ring, rounding }
+import ./geometry { Bounds, Edge, Point, Ring }
 
 // One piece of land. A hole in it is a lake, or another region's enclave.
 pub data Island is Json { shore: Ring, holes: List<Ring> = [] }
@@ -91,7 +91,7 @@ pub fn Island.surrounds(self, ring: Ring) -> Bool {
 
   // A hole may be too thin to hold its own heart.
   if @holes.any(hole => hole.has_corners_of(ring)) { return false }
-  ring.corners.all(corner => @shore.encloses(corner) or @shore.distance(corner) <= rounding)
+  @shore.takes_in(ring.corners)
 }
 
 // Sorts loose rings into islands, largest first. A ring that lies on an island is a hole in it.
