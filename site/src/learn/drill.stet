@@ -79,6 +79,7 @@ pub fn Drill.question(self, atlas: Atlas, card: Card) -> Question {
   claim if result.task == :place { result.clue == :shape }
   claim result.ink == if @round == 0 { :drawn } else if @round == 1 { :faint } else { :erased }
   claim result.is_practice == (@round < 2 or @missed.has(result.region))
+  claim result.has_decoys_if_needed(atlas)
 
   region = @region()
   clue = if card.lean() == @kind.clue { @kind.clue.other() } else { @kind.clue }

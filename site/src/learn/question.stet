@@ -31,6 +31,13 @@ pub data Question {
   is_practice: Bool = false,
 }
 
+// If she's to find a region by its neighbors, the one blank patch mustn't be the answer. So there's a
+// decoy, unless every other region is next door.
+pub spec fn Question.has_decoys_if_needed(self, atlas: Atlas) -> Bool {
+  if @task != :find or @clue != :neighbors or not @decoys.is_empty() { return true }
+  every other in 0..atlas.size() { other == @region or atlas.neighbors(@region).has(other) }
+}
+
 // Asks for a position first, then for the name until it's known, and then for the position again
 // while the borders fade. Where two tasks would do, the coin decides.
 pub fn question_about(atlas: Atlas, region: Int, card: Card, coin: Bool) -> Question {
@@ -47,6 +54,7 @@ pub fn question_about(atlas: Atlas, region: Int, card: Card, coin: Bool) -> Ques
 
   // A decoy's name is hidden, so a neighbor that was one would go missing from the clue.
   claim every decoy in result.decoys { decoy != region and not atlas.neighbors(region).has(decoy) }
+  claim result.has_decoys_if_needed(atlas)
 
   clue = card.next_clue()
   ink = ink_after(card.position_score)

@@ -45,7 +45,13 @@ view Hints(atlas: Frozen<Atlas>, question: Question, zoom: Zoom) {
   live dotted = question.dotted(atlas)
   live landmarks = question.landmarks(atlas)
 
-  <Names atlas={atlas} regions={@landmarks} zoom={zoom} dotted={@dotted} pinned={if question.task == :identify { question.region } else { none }}/>
+  <Names
+    atlas={atlas}
+    regions={@landmarks}
+    zoom={zoom}
+    dotted={@dotted}
+    pinned={if question.task == :identify { question.region } else { none }}
+  />
   for region in @dotted {
     heart = atlas.shapes[region].heart
     <circle class="dot" cx={heart.x} cy={heart.y} r={dot_radius(zoom)}/>

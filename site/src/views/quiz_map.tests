@@ -3,8 +3,8 @@ import ../learn/card { Attempt }
 import ../learn/progress { Progress }
 import ../map/geometry { Point }
 import ../map/region { OutlineMap }
-import ../map/samples { box, in_world, land, pasted, ring, twins, widened, woods }
-import ../visitor { answer_well, click, heading, open_asking_about, open_map }
+import ../map/samples { box, gulf, in_world, land, pasted, ring, twins, widened, woods }
+import ../visitor { answer_well, click, heading, labels, open_asking_about, open_map }
 
 with test_tabs
 
@@ -113,4 +113,14 @@ test "while a shape is taken away, nothing that follows its coast or a decoy's c
   // What's drawn before a patch of fog is under it.
   expect tab.count(css(".fog ~ :is(.shallows, .coast, .region, .hairline, .border)")) == 0
   expect tab.count(css(":is(.dot, :has(.label)) ~ .fog")) == 0
+}
+
+test "a decoy has its neighbor named and their border erased, just as the answer has" {
+  tab = open_asking_about("Ghana", 3, pasted(widened(gulf)))
+  expect heading(tab) == "Find Ghana" and labels(tab) == ["Benin", "Togo"]
+
+  // These are Ghana's border with Togo, Togo's with Benin, and Benin's with Nigeria.
+  for (x, ink) in [(181.0, "erased"), (182.0, "faint"), (184.0, "erased")] {
+    expect tab.count(css(".border.{ink}[d^='M{in_world(x, 20.0).x} ']")) == 1
+  }
 }
