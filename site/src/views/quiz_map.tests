@@ -124,3 +124,15 @@ test "a decoy has its neighbor named and their border erased, just as the answer
     expect tab.count(css(".border.{ink}[d^='M{in_world(x, 20.0).x} ']")) == 1
   }
 }
+
+test "the pin is on the land of the region that she's to name" {
+  set_time_limit(120s)
+  regions = pasted(widened(twins))
+  region = regions[each(1, 2, 3)]
+  tab = open_asking_about(region.name, 1, regions)
+  wait(1s)
+  expect heading(tab) == "Name this region" and tab.is_visible("Clue: neighbors")
+  (map, pin) = (tab.bounding_box(css("#map")), tab.bounding_box(css(".pin circle")))
+  (x, y) = (pin.x + pin.width / 2.0 - map.x, pin.y + pin.height / 2.0 - map.y)
+  expect region.holds(Point.nearest(x * 10_000.0 / map.width, y * 10_000.0 / map.width))
+}
