@@ -31,8 +31,8 @@ pub data Question {
   is_practice: Bool = false,
 }
 
-// If she's to find a region by its neighbors, the one blank patch mustn't be the answer. So there's a
-// decoy, unless every other region is next door.
+// If she's to find a region by its neighbors, the one blank patch mustn't be the answer. So there's
+// a decoy, unless every other region is next door.
 pub spec fn Question.has_decoys_if_needed(self, atlas: Atlas) -> Bool {
   if @task != :find or @clue != :neighbors or not @decoys.is_empty() { return true }
   every other in 0..atlas.size() { other == @region or atlas.neighbors(@region).has(other) }

@@ -5,7 +5,7 @@ import ./borders {
   is_on_outline, is_speck, shared_border, slack,
 }
 import ./geometry { Bounds, Edge, Point }
-import ./region { Region }
+import ./region { Region, Seam }
 import ./short_borders { exclave_borders, is_around_exclave, is_seam_between, seams_between }
 import ./silhouette { Footprint, silhouette_of }
 
@@ -37,16 +37,15 @@ spec fn is_measured_border(stretches: [Edge], ours: [Edge], theirs: [Edge]) -> B
   }
 }
 
-spec fn is_known_border(stretch: Edge, first: Region, second: Region) -> Bool {
-  is_seam_between(stretch, first, second)
-    or is_around_exclave(stretch, first, second)
-    or is_around_exclave(stretch, second, first)
-}
-
 spec fn is_border_between(stretches: [Edge], first: Region, second: Region) -> Bool {
-  if stretches.is_empty() { return false }
-  is_measured_border(stretches, first.edges(), second.edges())
-    or every stretch in stretches { is_known_border(stretch, first, second) }
+  (ours, theirs) = (first.edges(), second.edges())
+  is_known = every stretch in stretches {
+    is_seam_between(stretch, first, second, ours, theirs)
+      or is_around_exclave(stretch, first, second)
+      or is_around_exclave(stretch, second, first)
+  }
+
+  not stretches.is_empty() and (is_known or is_measured_border(stretches, ours, theirs))
 }
 
 spec fn Border.is_real(self, regions: [Region]) -> Bool {
@@ -58,10 +57,10 @@ spec fn Border.is_real(self, regions: [Region]) -> Bool {
 // `find_borders` takes.
 spec fn do_touch(regions: [Region], first: Int, second: Int) -> Bool {
   if not (0 <= first < second < regions.size) { return false }
-  setting = Setting { regions, first, second }
-  not shared_border(regions[first].edges(), regions[second].edges(), setting).is_empty()
+  (ours, theirs) = (regions[first].edges(), regions[second].edges())
+  not shared_border(ours, theirs, Setting { regions, first, second }).is_empty()
     or any seam in regions[first].seams {
-      is_seam_between(seam.edge(), regions[first], regions[second])
+      is_seam_between(seam.edge(), regions[first], regions[second], ours, theirs)
     }
 }
 
@@ -148,6 +147,14 @@ fn find_borders(regions: [Region]) -> List<Border> {
 
 // `ours` and `theirs` are the edges of the setting's two regions.
 fn border_between(ours: [Edge], theirs: [Edge], setting: Setting) -> List<Edge> {
+  proved require 0 <= setting.first < setting.second < setting.regions.size
+  proved require ours == setting.regions[setting.first].edges()
+  proved require theirs == setting.regions[setting.second].edges()
+
+  claim result.is_empty()
+    or is_border_between(result, setting.regions[setting.first], setting.regions[setting.second])
+  claim if do_touch(setting.regions, setting.first, setting.second) { not result.is_empty() }
+
   measured = shared_border(ours, theirs, setting)
   if not measured.is_empty() { return measured }
   trailed = trailed_border(ours, theirs, setting)
@@ -186,11 +193,10 @@ pub fn Atlas.has_land_at(self, region: Int, point: Point) -> Bool {
 pub fn Atlas.neighbors(self, region: Int) -> List<Int> {
   claim every other in result { 0 <= region < @regions.size and 0 <= other < @regions.size }
 
-  // Regions count as neighbors only when they share a stretch of border.
+  // Regions count as neighbors only when they share a stretch of border, since the atlas claims
+  // that every border which it lists is real.
   claim every other in result {
-    other != region and any border in @borders {
-      is_border_between(border.stretches, @regions[region], @regions[other])
-    }
+    other != region and is_listed(@borders, min(region, other), max(region, other))
   }
 
   // Every border is seen from both of its sides.
@@ -219,6 +225,22 @@ pub proof fn long_border_makes_neighbors(
     atlas.regions[second].edges(),
     setting,
   ) returns _
+
+  claim atlas.neighbors(first).has(second) and atlas.neighbors(second).has(first)
+
+  prove do_touch(atlas.regions, first, second)
+}
+
+pub proof fn seam_makes_neighbors(atlas: Atlas, first: Int, second: Int, seam: Seam) {
+  require 0 <= first < second < atlas.size()
+  require atlas.regions[first].seams.has(seam), atlas.regions[second].seams.has(seam)
+  require seam.edge().is_part_of(atlas.regions[first].edges())
+  require seam.edge().is_part_of(atlas.regions[second].edges())
+  require shared_border(atlas.regions[first].edges(), atlas.regions[second].edges(), Setting {
+    regions: atlas.regions,
+    first,
+    second,
+  }) returns _
 
   claim atlas.neighbors(first).has(second) and atlas.neighbors(second).has(first)
 

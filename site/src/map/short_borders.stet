@@ -1,24 +1,28 @@
 // Borders that are too short to be told from a smeared corner by measuring, but are known to be
 // real.
 import ./geometry { Edge, Ring, rounding }
-import ./region { Region }
+import ./region { Island, Region }
 
 // An exclave that's at least this wide each way has sides that can be measured.
 const narrow = 12
 
-// Both regions had this edge as they were pasted, and both still have land beside it.
-pub spec fn is_seam_between(stretch: Edge, first: Region, second: Region) -> Bool {
-  stretch.is_part_of(first.edges())
-    and stretch.is_part_of(second.edges())
+// Both regions had this edge as they were pasted, and both still have land beside it. `ours` and
+// `theirs` are their edges.
+pub spec fn is_seam_between(
+  stretch: Edge,
+  first: Region,
+  second: Region,
+  ours: [Edge],
+  theirs: [Edge],
+) -> Bool {
+  stretch.is_part_of(ours)
+    and stretch.is_part_of(theirs)
     and any seam in first.seams { second.seams.has(seam) and seam.edge() == stretch }
 }
 
-// `ours` and `theirs` are the two regions' edges.
 pub fn seams_between(first: Region, second: Region, ours: [Edge], theirs: [Edge]) -> List<Edge> {
-  proved require ours == first.edges() and theirs == second.edges()
-
   claim every stretch: Edge {
-    result.has(stretch) == is_seam_between(stretch, first, second)
+    result.has(stretch) == is_seam_between(stretch, first, second, ours, theirs)
   }
 
   common = first.seams.filter(seam => second.seams.has(seam)).map(seam => seam.edge())
@@ -44,26 +48,27 @@ pub fn exclave_borders(owner: Region, host: Region, ours: [Edge]) -> List<Edge> 
 
   holes = host.islands.flat_map(island => island.holes)
   if holes.is_empty() { return [] }
-  hole_bounds = holes.map(hole => hole.bounds())
-  var found = List<Edge>()
-  for island in owner.islands {
-    (shore, bounds) = (island.shore, island.shore.bounds())
-    var nearby = List<Ring>()
-    for index, hole in holes {
-      if hole_bounds[index].is_near(bounds, 2) { nearby.push(hole) }
-    }
+  placed = holes.map(hole => (hole.bounds(), hole))
+  owner.islands.flat_map(island => {
+    bounds = island.shore.bounds()
+    nearby = placed.filter(it => it.0.is_near(bounds, 2)).map(it => it.1)
+    exclave_border(island, nearby, host, ours)
+  })
+}
 
-    if not nearby.any(hole => hole.matches(shore)) { continue }
-
-    if island.holes.is_empty() and nearby.all(hole => hole.matches(shore)) {
-      found.append(shore.edges())
-    } else if min(bounds.width(), bounds.height()) < narrow {
-      // Other holes, in either region, may have taken the land from beside some of its edges.
-      found.append(shore.edges().filter(edge => {
-        edge.flanks(rounding).any(point => host.holds(point)) and ours.has(edge)
-      }))
-    }
+// `nearby` has the host's holes that are near the island.
+fn exclave_border(island: Island, nearby: [Ring], host: Region, ours: [Edge]) -> List<Edge> {
+  claim every stretch in result {
+    island.shore.edges().has(stretch) and any hole in nearby { hole.matches(island.shore) }
   }
 
-  found
+  shore = island.shore
+  if not nearby.any(hole => hole.matches(shore)) { return [] }
+  if island.holes.is_empty() and nearby.all(hole => hole.matches(shore)) { return shore.edges() }
+
+  // Other holes, in either region, may have taken the land from beside some of its edges.
+  bounds = shore.bounds()
+  if min(bounds.width(), bounds.height()) >= narrow { return [] }
+  shore.edges()
+    .filter(edge => edge.flanks(rounding).any(point => host.holds(point)) and ours.has(edge))
 }

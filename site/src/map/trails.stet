@@ -37,6 +37,8 @@ pub fn trailed_border(ours: [Edge], theirs: [Edge], setting: Setting) -> List<Ed
 }
 
 fn edges_near(edges: [Edge], bounds: Bounds) -> List<Edge> {
+  claim every edge in result { edges.has(edge) }
+
   edges.filter(edge => edge.bounds().is_near(bounds, slack))
 }
 
@@ -45,19 +47,30 @@ fn contacts(ours: [Edge], theirs: [Edge]) -> List<Contact> {
   claim every contact in result { is_near_both(contact.point, ours, theirs) }
 
   var found = List<Contact>()
-  for run in ours.chunks(run_size) {
-    near_run = edges_near(theirs, Bounds.of_edges(run))
-    for edge in run {
-      nearby = edges_near(near_run, edge.bounds())
-      if nearby.is_empty() { continue }
-      steps = (edge.length() / pace).ceil().to_int_clamped(low: 1)
-      for step in 0..=steps {
-        found.push(contact_at(edge.at(F64(step) / F64(steps)), edge, nearby) else continue)
-      }
+  for start in 0..ours.size by run_size {
+    end = min(start + run_size, ours.size)
+    nearby = edges_near(theirs, Bounds.of_edges(ours[start..end]))
+    for index in start..end {
+      more = contacts_along(ours[index], nearby)
+      prove every contact in more { is_near_both(contact.point, ours, theirs) }
+      found.append(more)
     }
   }
 
   found
+}
+
+fn contacts_along(our_edge: Edge, theirs: [Edge]) -> List<Contact> {
+  claim every contact in result {
+    is_within_slack(contact.point, our_edge)
+      and any edge in theirs { is_within_slack(contact.point, edge) }
+  }
+
+  nearby = edges_near(theirs, our_edge.bounds())
+  if nearby.is_empty() { return [] }
+  steps = (our_edge.length() / pace).ceil().to_int_clamped(low: 1)
+  points = List.filled_by(steps + 1, step => our_edge.at(F64(step) / F64(steps)))
+  points.filter_map(point => contact_at(point, our_edge, nearby))
 }
 
 fn contact_at(facing: Point, our_edge: Edge, theirs: [Edge]) -> Contact? {

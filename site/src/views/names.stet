@@ -31,11 +31,19 @@ pub view Names(
 fn places_for(atlas: Atlas, regions: [Int], dotted: [Int], pinned: Int?, unit: F64) -> List<Place> {
   names = regions.map(region => {
     (x, y) = in_units(atlas.shapes[region].heart, unit)
-    Name { x, y, lift: if dotted.has(region) { lift } else { 0 }, width: width_of(atlas.name(region)) }
+    Name {
+      x,
+      y,
+      lift: if dotted.has(region) { lift } else { 0 },
+      width: width_of(atlas.name(region)),
+    }
   })
 
   var marks = dotted.map(region => mark_at(atlas.shapes[region].heart, dot_core, unit))
-  if pinned is some(region) { marks.push(mark_at(atlas.shapes[region].heart, pin_radius, unit)) }
+  if pinned is some(region) {
+    marks.push(mark_at(atlas.shapes[region].heart, pin_radius, unit))
+  }
+
   (right, bottom) = in_units(Point(sheet_width, sheet_height), unit)
   offsets = arrange(names, marks, Box { left: 0, top: 0, right, bottom })
   List.filled_by(names.size, index => {
