@@ -93,3 +93,11 @@ test "nor if they meet at a tip, or have a third region between them" (seed: u32
   (beyond, strip) = (rectangle(-100.0, gap, 100.0, 50.0), rectangle(-100.0, 0.0, 100.0, gap))
   expect not are_neighbors([side, beyond, strip], edit rng)
 }
+
+test "a strait that widens is a border for as long as it's narrow" (seed: u32) {
+  var rng = random.new(seed)
+  (side, is_long) = (rectangle(0.0, -50.0, 400.0, 0.0), rng.chance(0.5))
+  far_gap = if is_long { between(8.0, 14.0, edit rng) } else { between(130.0, 200.0, edit rng) }
+  across = [(0.0, 3.6), (400.0, far_gap), (0.0, 300.0)].list()
+  expect are_neighbors([side, across], edit rng) == is_long
+}

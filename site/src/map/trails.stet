@@ -140,13 +140,14 @@ fn trails(found: [Contact]) -> List<List<Contact>> {
 
 fn Contact.leads_to(self, next: Contact) -> Bool { @point.distance(next.point) <= F64(slack) }
 
-// They go from the trail's first corner to its last. Two straight sides that draw apart from one
-// corner are a wedge, and have only met there.
 fn strides_along(trail: [Contact]) -> List<Stretch> {
   claim every stretch in result { is_between_contacts(stretch.edge, trail) }
 
-  first = trail.find_where(contact => contact.is_at_corner) else return []
-  last = trail.find_last_where(contact => contact.is_at_corner) else return []
+  // Two straight sides that touch and then draw apart are a wedge, and have only met at its tip. So
+  // if the outlines touch, the trail goes from its first corner to its last.
+  do_touch = trail.any(contact => contact.point.distance(contact.facing) <= rounding)
+  first = trail.find_where(contact => contact.is_at_corner or not do_touch) else return []
+  last = trail.find_last_where(contact => contact.is_at_corner or not do_touch) else return []
   var stretches = List<Stretch>(), from = first
   for to in first + 1..=last {
     edge = Edge { from: trail[from].point, to: trail[to].point }
