@@ -7,11 +7,6 @@ A map drill that works out whether you know a region by its shape or by its neig
     stet prove          # proves its claims
     stet release        # writes the site to site/dist
 
-## Open questions for the owner
-
-6. **Should Study in another tab make this tab's open question practice?** It doesn't until this one is reloaded, since a forgotten tab would stop every answer from counting.
-7. **Should a revised copy keep her progress, and should Clear ask first?** A copy starts from nothing, and Clear can be undone only until a reload.
-
 ## Using it
 
 - **Drill** starts at once on an invented continent. You meet regions a few at a time, and then click them, name them and drag them into place while the borders fade. Between questions, the map is shaded by mastery.
@@ -26,9 +21,11 @@ Outlines can be a GeoJSON FeatureCollection, or lines like these, where y grows 
     Arden: 0,0 4,0 4,3 0,3
     Brevia: 4,0 7,1 4,3 | 8,0 9,0 9,1
 
-A name is repeated if it differs only in case, or in the amount of space around its words. A region that's drawn wholly on another is cut out of it. When outlines are pasted, one that has under 1% of its area left after that is left out, and the dialog says so. An island that's also the whole island of a smaller region counts as covered. A download has a first line that keeps it from being scaled again, and lists each region's seams after its rings.
+A name is repeated if it differs only in case, or in the amount of space around its words. A region that's drawn wholly on another is cut out of it. When outlines are pasted, one that has under 1% of its area left after that is left out, and the dialog says so. An island that's also an island of a smaller region counts as covered.
 
-A tracing, or up to 200 KB of typed outlines, is kept until its map has been saved.
+A download has a first line that keeps it from being scaled again, and lists each region's seams after its rings.
+
+A tracing, or up to 200 KB of typed outlines, is kept until its map has been saved. A revised copy starts with no progress. Clear doesn't ask first, and can be undone until a reload.
 
 ## How it decides
 
@@ -38,7 +35,7 @@ The brief leaves these open.
 - **Leaning.** You lean on a clue for a region if you succeed with it and fail with the other. Picking a faraway lookalike is leaning on shape. Picking next door while the shape is on show is leaning on neighbors. After a failure with a clue, it takes two right answers running to succeed with it. So the clue that you lean on comes back after two right answers without it.
 - **Fog** covers a region's silhouette, and the shallows around it, while you name it by its neighbors. A pin marks it then. While its shape is taken away, fog also covers it in a find question, and each of its decoys alike, with no pin. Names and dots show above the fog, and picks count as they do without it. Other find questions have no fog, and it lifts once you answer.
 - **Drills.** A pick next door starts a drill of that neighborhood, and a lookalike starts one of that pair. Its three rounds have borders that are drawn, faint and then erased. Only a first try in the last round counts. A reload ends a drill, but keeps your progress.
-- **Learned** is a score of two for the name and three for the position. A right answer adds one, and a miss takes one away. A question doesn't count if, while it's open, you look at Study or at a tracing that has its region's name. That holds after a reload too.
+- **Learned** is a score of two for the name and three for the position. A right answer adds one, and a miss takes one away. A question doesn't count if, while it's open, you look at Study or at a tracing that has its region's name. That holds after a reload too. Study in another tab doesn't make this tab's open question practice until this one is reloaded, since a forgotten tab would stop every answer from counting.
 - **Borders.** A map is rounded to a sheet that's 10,000 units wide, and measured there. Rounding can smear a corner, so outlines have to coincide for 12 units, or stay within 6 units of each other for 40, however many corners either has. A speck, which is under 48 units around, needs to coincide for only a quarter of its outline. Meeting at a corner or a tip isn't a border. So where outlines touch and then draw apart in a wedge, they're measured only as far as the last corner that's within 6 units. A third region that lies between two outlines parts them, though one under 3 units wide may not.
 - **Two limits.** A strait of 6 units or less can't be told from a careless outline, so it's a border. On a map of the world, that's about 0.2°. And outlines that merely overlap, by more than 6 units, aren't neighbors.
 - **Seams.** Outlines that have an edge in common as they're pasted, with the same two corners, are neighbors however short it is. Both regions keep it as a seam, so they stay neighbors after a reload, in a download and in a revised copy. It doesn't count where another region is cut out of one of them. A download is rounded already, so it gains no new seams, and nor does a map that was saved before there were any, until its outlines are pasted again.
@@ -59,8 +56,8 @@ The proofs say nothing of a call that panics, or of what a view draws.
 
 **Regions are neighbors only when they share a stretch of border.**
 
-- *Proved:* Any two neighbors have stretches that lie on both outlines, to within the 6 units. Unless one is a speck, those spread over at least 12 units in one place, so smeared corners don't pass for a border. Regions are always neighbors, each of the other, if they have a whole edge of 12 units in common, or if an edge of each is measured to coincide for 12 units or to run together for 40 with no third region found in the gap. Passing over distant edges and regions loses nothing.
-- *Only tested:* That a border is found when it's made wholly of shorter pieces. That one which is only close needs all 40 units, and how much a speck needs. Whether two different edges count as parallel or as coinciding. That a third region in the gap parts two others. Listing the edges that have a region's land beside them, fitting outlines to the sheet, and cutting out enclaves.
+- *Proved:* Any two neighbors have a seam that's on both outlines, or an island of one fills a hole in the other, or they have stretches whose ends lie on both outlines, to within the 6 units. Unless one is a speck, those stretches spread over at least 12 units in one place, so smeared corners don't pass for a border. Regions are always neighbors, each of the other, if they have a seam that's on both outlines, or a whole edge of 12 units in common, or if an edge of each is measured to coincide for 12 units or to run together for 40 with no third region found in the gap. Passing over distant edges and regions loses none of those.
+- *Only tested:* Finding the seams as outlines are pasted, and keeping them. That every exclave makes a border, and whether an island fills a hole. That a border is found when it's made wholly of shorter pieces, however many corners it has, and that the outlines stay close between a stretch's ends. That one which is only close needs all 40 units, and how much a speck needs. Whether two different edges count as parallel or as coinciding. That a third region in the gap parts two others. Listing the edges that have a region's land beside them, fitting outlines to the sheet, and cutting out enclaves.
 
 **A click on any of a region's islands counts for it.**
 
@@ -70,7 +67,7 @@ The proofs say nothing of a call that panics, or of what a view draws.
 **Every region, however small, can be learned.**
 
 - *Proved:* In any question about a small region, a pick on its very middle is right. Every small region has a dot in every find or place question and in no other, and no large one ever has. Outside a drill, each new question counts unless you look it up, toward a score that still has room if there is one. After any history, two right names and three right positions with no miss among them make a region learned.
-- *Only tested:* Which regions are small, where their middles are, and that dots are drawn where they count. That the pointer can reach that middle. That every region gets its turn, so that a student can finish.
+- *Only tested:* Which regions are small, where their middles are, and that dots are drawn where they count. That the pointer can reach that middle. That every region gets its turn, so that a student can finish. That a pasted region with next to no land is left out.
 
 **A region is learned only once its name and its position have been recalled.**
 
@@ -79,8 +76,13 @@ The proofs say nothing of a call that panics, or of what a view draws.
 
 **The clue that you lean on is removed.**
 
-- *Proved:* After any run of answers, your lean is exactly the one that "Leaning" above describes, and right answers alone never give one. No open question has the clue that you lean on for its region, and two right answers without that clue end the lean. A shape question has no names for the map. A neighbors question names exactly the regions that border the answer or a decoy, other than those themselves, and that includes every neighbor of the answer. It erases all of their borders, and never has a loose piece. Every other border has the question's own ink. While a region's shape is taken away, any question about it puts just that region and its decoys under fog. Otherwise only a region that's to be named by its neighbors is.
-- *Only tested:* That the page draws just what the question allows, and that the fog hides all of a silhouette's outline.
+- *Proved:* After any run of answers, your lean is exactly the one that "Leaning" above describes, and right answers alone never give one. No open question has the clue that you lean on for its region, and two right answers without that clue end the lean. A shape question has no names for the map. A neighbors question names exactly the regions that border the answer or a decoy, other than those themselves, and that includes every neighbor of the answer. It erases all of their borders, and never has a loose piece. If you're to find the region, it has a decoy, unless every other region is next door. Every other border has the question's own ink. While a region's shape is taken away, any question about it puts just that region and its decoys under fog. Otherwise only a region that's to be named by its neighbors is.
+- *Only tested:* That the page draws just what the question allows, that the fog hides all of a silhouette's outline, and that the pin is on its region.
+
+**The names on the drill's map can be read.**
+
+- *Proved:* The places that are chosen for any names leave no two overlapping, and a name gets a line just when it has been moved.
+- *Only tested:* That the page draws each name at that place and size, at any zoom, and each line from its own region. That names keep off the dots and stay on the sheet.
 
 **A click next door is told from a lookalike, and drilled.**
 
