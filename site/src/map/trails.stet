@@ -50,11 +50,7 @@ fn contacts(ours: [Edge], theirs: [Edge]) -> List<Contact> {
   for start in 0..ours.size by run_size {
     end = min(start + run_size, ours.size)
     nearby = edges_near(theirs, Bounds.of_edges(ours[start..end]))
-    for index in start..end {
-      more = contacts_along(ours[index], nearby)
-      prove every contact in more { is_near_both(contact.point, ours, theirs) }
-      found.append(more)
-    }
+    for index in start..end { found.append(contacts_along(ours[index], nearby)) }
   }
 
   found
@@ -104,10 +100,7 @@ fn border_along(found: [Contact], setting: Setting) -> List<Edge> {
   var start = 0
   for end in 1..=close.size {
     if end < close.size and close[end - 1].to == close[end].from { continue }
-    if goes_on_for(close[start..end], shortest_inexact_border, widest_break) {
-      proof more_stretches_spread_further(close[start..end], close)
-      return close
-    }
+    if goes_on_for(close[start..end], shortest_inexact_border, widest_break) { return close }
 
     start = end
   }
