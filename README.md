@@ -9,8 +9,8 @@ A map drill that works out whether you know a region by its shape or by its neig
 
 ## Using it
 
-- **Drill** starts at once on an invented continent. You meet regions a few at a time, and then click them, name them and drag them into place while the borders fade. Between questions, the map is shaded by mastery.
-- **Study** shows the names, each region's neighbors and lookalikes, and how well you know it.
+- **Drill** starts at once on an invented continent. You meet regions a few at a time, and then click them, name them and drag them into place while the borders fade. Between questions, the map is shaded by mastery. Once a map has units, you choose one of them or the whole map.
+- **Study** shows the names, each region's neighbors and lookalikes, and how well you know it. It's also where you make, change and delete units.
 - **Maps** invents another continent, or takes your outlines. You can also download a map, revise a copy of it, start it over or delete it.
 - **Trace** lets you click out your own regions, over a picture if you like. Clicks snap to the borders that are there, and follow them.
 
@@ -23,9 +23,25 @@ Outlines can be a GeoJSON FeatureCollection, or lines like these, where y grows 
 
 A name is repeated if it differs only in case, or in the amount of space around its words. A region that's drawn wholly on another is cut out of it. When outlines are pasted, one that has under 1% of its area left after that is left out, and the dialog says so. An island that's also an island of a smaller region counts as covered.
 
-A download has a first line that keeps it from being scaled again, and lists each region's seams after its rings.
+A download has a first line that keeps it from being scaled again, and lists each region's seams after its rings. It ends with a line for each unit:
+
+    Unit {"name":"The coast","members":["Arden","Brevia"]}
 
 A tracing, or up to 200 KB of typed outlines, is kept until its map has been saved. A revised copy starts with no progress. Clear doesn't ask first, and can be undone until a reload.
+
+## Units
+
+A unit is a named part of a map, such as what's on Friday's test. Its regions are its members, and the others are outsiders.
+
+- **Making one.** Click regions on and off, search for them, or paste a list with one name a line. The list adds to the members as you type, and a click overrules it. Its names are matched as typed answers are. Blank lines and repeats are skipped, and lines that match nothing are listed back. A unit needs two members, and a name that isn't blank or another unit's, ignoring case and extra spaces. Units may overlap. Renaming, changing or deleting one changes no progress.
+- **Choosing one.** Each map remembers the last choice after a reload. Until then each tab has its own, as it has its own map. Changing the choice or its members ends any drill, and a new name doesn't. If the chosen unit is deleted, in any tab, you're back on the whole map.
+- **A question that such a change interrupts stays open.** So if you look it up, before the change or after it, the next question about its region is practice, in whichever unit that comes.
+- **Progress.** A region has one score and one lean, whichever unit you earned them in. Only members are met, asked and reviewed, and half-learned outsiders don't hold them up. Drill's totals and scales count just the members, and once all are learned it offers more review or the whole map. Study always shows and counts the whole map, and gives each unit's count beside its name.
+- **Outsiders** are named as neighbors, have their dots, and can be picked or typed, with the same verdicts. They're drawn like members while a question is open, and are grey between questions. One that's next door or a lookalike starts a drill, in which its own questions are always practice, and it counts as a member for the view and the decoys. Its scores, lean and status never change.
+- **Decoys** are members, so there's none if every other member is next door. A neighborhood's third region is a member too, or there's none.
+- **The view.** Wherever Drill would open on the whole map, it closes in on the members' silhouettes, with a margin, up to a zoom of 12. So a find or place question's view never depends on which member is asked. You can still zoom out. After a wrong pick of an outsider, the answer's view takes in all of that outsider's islands.
+- **Names stay in view** while you drill a unit, however you zoom or pan, and keep clear of the zoom buttons. If a region's middle is outside the view, its name comes inside, with a line toward it. A finished unit names just those members that have room.
+- **Keeping them.** Units are saved with their map and deleted with it. Start over keeps them, a download carries them, and a revised copy has none. When a download is reopened, a member that's missing or left out is dropped, with no allowance for typos. So is a unit that would then be refused, and the dialog says so.
 
 ## How it decides
 
@@ -37,7 +53,7 @@ The brief leaves these open.
 - **Drills.** A pick next door starts a drill of that neighborhood, and a lookalike starts one of that pair. Its three rounds have borders that are drawn, faint and then erased. Only a first try in the last round counts. A reload ends a drill, but keeps your progress.
 - **Learned** is a score of two for the name and three for the position. A right answer adds one, and a miss takes one away. A question doesn't count if, while it's open, you look at Study or at a tracing that has its region's name. That holds after a reload too. Study in another tab doesn't make this tab's open question practice until this one is reloaded, since a forgotten tab would stop every answer from counting.
 - **Borders.** A map is rounded to a sheet that's 10,000 units wide, and measured there. Rounding can smear a corner, so outlines have to coincide for 12 units, or stay within 6 units of each other for 40, however many corners either has. A speck, which is under 48 units around, needs to coincide for only a quarter of its outline. Meeting at a corner or a tip isn't a border. So where outlines touch and then draw apart in a wedge, they're measured only as far as the last corner that's within 6 units. A third region that lies between two outlines parts them, though one under 3 units wide may not.
-- **Two limits.** A strait of 6 units or less can't be told from a careless outline, so it's a border. On a map of the world, that's about 0.2°. And outlines that merely overlap, by more than 6 units, aren't neighbors.
+- **Three limits.** A strait of 6 units or less can't be told from a careless outline, so it's a border. On a map of the world, that's about 0.2°. A finely drawn wedge of under about 10° stays that close for long enough, so it's a border too. And outlines that merely overlap, by more than 6 units, aren't neighbors.
 - **Seams.** Outlines that have an edge in common as they're pasted, with the same two corners, are neighbors however short it is. Both regions keep it as a seam, so they stay neighbors after a reload, in a download and in a revised copy. It doesn't count where another region is cut out of one of them. A download is rounded already, so it gains no new seams, and nor does a map that was saved before there were any, until its outlines are pasted again.
 - **A border is in one place.** Its width plus its height has to come to that same 12 or 40, counting one piece and the others within 6 units of it, or within 40 if the outlines are only close. So neither two smeared corners nor both sides of a sharp tip add up to a border.
 - **An exclave** inside another region makes them neighbors, however small it is, if it can be drawn. An island out in a lake is no exclave.
