@@ -20,18 +20,29 @@ pub fn name_key(name: Str) -> Text {
   letters
 }
 
-// Returns none if it isn't close to any name, or is as close to two.
-pub fn region_named(regions: [Region], typed: Str) -> Int? {
-  if regions.find_where(region => identity(region.name) == identity(typed)) is some(exact) {
-    return exact
+// A map's names in both forms, so that a long list can be matched without working them out again.
+pub type Spellings { identities: List<Text>, keys: List<Text> }
+
+pub fn Spellings.new(regions: [Region]) -> Spellings {
+  Spellings {
+    identities: regions.map(region => identity(region.name)),
+    keys: regions.map(region => name_key(region.name)),
   }
+}
+
+// Returns none if it isn't close to any name, or is as close to two.
+pub fn Spellings.region_named(self, typed: Str) -> Int? {
+  if @identities.find(identity(typed)) is some(exact) { return exact }
 
   wanted = name_key(typed)
-  keys = regions.map(region => name_key(region.name))
-  if keys.count(name => name == wanted) > 1 { return none }
-  if keys.find(wanted) is some(alike) { return alike }
-  if keys.count(name => is_typo(wanted, name)) != 1 { return none }
-  keys.find_where(name => is_typo(wanted, name))
+  if @keys.count(name => name == wanted) > 1 { return none }
+  if @keys.find(wanted) is some(alike) { return alike }
+  if @keys.count(name => is_typo(wanted, name)) != 1 { return none }
+  @keys.find_where(name => is_typo(wanted, name))
+}
+
+pub fn region_named(regions: [Region], typed: Str) -> Int? {
+  Spellings(regions).region_named(typed)
 }
 
 // A typo adds, drops or changes one letter, or swaps two. It spares the first letter, so that
