@@ -3,6 +3,7 @@
 @import "./styles/map.css";
 @import "./styles/quiz.css";
 @import "./styles/standing.css";
+@import "./styles/units.css";
 @import "./styles/shelf.css";
 @import "./styles/tracer.css";
 

@@ -14,8 +14,9 @@ import ./views/tracer { Tracer }
 
 const config = site.Config { base: "./" }
 
-// Neither a map nor her progress with it is deleted without a yes.
+// No map, unit or progress is deleted without a yes.
 claim before library.delete(_) { dialog.confirm returned true }
+claim before library.delete_unit(_, _) { dialog.confirm returned true }
 claim before library.forget_progress(_) { dialog.confirm returned true }
 
 // Nothing gets around a session, to record an answer or to save progress of its own.
@@ -56,7 +57,7 @@ view Page() {
         if practice.current is some(session) {
           match @screen {
             :drill => <Quiz key={practice.edition} session={session}/>
-            :study => <Study key={practice.edition} session={session}/>
+            :study => <Study key={library.open_id} session={session}/>
             :maps => <Shelf on.open={open(value)} on.trace={@screen = :trace}/>
             :trace => <Tracer on.finish={open(library.add(value))}/>
           }

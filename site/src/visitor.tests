@@ -5,10 +5,14 @@ import ./learn/card { Attempt, Skill }
 import ./learn/progress { Progress }
 import ./map/geometry { Point }
 import ./map/region { OutlineMap, Region }
-import ./map/samples { woods }
+import ./map/samples { school, woods }
 
 pub fn open_woods(progress: Progress = Progress(), more: List<Region> = []) -> BrowserTab {
   open_map(OutlineMap { title: "The Woods", regions: woods() + more }, progress)
+}
+
+pub fn open_school_map(progress: Progress = Progress()) -> BrowserTab {
+  open_map(OutlineMap { title: "School", regions: school() }, progress)
 }
 
 pub fn open_map(map: OutlineMap, progress: Progress) -> BrowserTab {
@@ -98,3 +102,18 @@ pub fn answer_well(edit progress: Progress, name: Str, right_answers: Int) {
 
 pub fn heading(tab: BrowserTab) -> Text { tab.texts(css(".prompt h2")).join("") }
 pub fn labels(tab: BrowserTab) -> List<Text> { tab.texts(css("#map .label")).sorted() }
+
+// `members` has their names, with spaces between. This leaves her in Study.
+pub fn make_unit(tab: BrowserTab, name: Str, members: Str) {
+  for step in ["Study", "New unit"] { tab.click(step) }
+  tab.type("Unit’s name", name)
+  tab.type("Or paste a list, one name a line", members.replace(" ", "\n"))
+  tab.click("Save the unit")
+}
+
+// Each region's status, scores and lean, by its name. This leaves her in Study.
+pub fn rows_in_study(tab: BrowserTab) -> Map<Text, Text> {
+  tab.click("Study")
+  cells = tab.texts(css("tbody td, tbody th"))
+  Map.of(cells.chunks(6).list(), row => (row[0], row[1..5].join(" | ")))
+}

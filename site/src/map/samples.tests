@@ -105,3 +105,8 @@ pub const iberia: Str = """
   France: 120,20 140,20 140,40 120,40
   """
 pub const leon: Str = "Leon: 100,20 110,20 110,40 100,40"
+
+// The Gulf's four countries, with Mali next to Ghana, and Laos shaped like Ghana but far away.
+pub fn school() -> List<Region> {
+  pasted(widened("Mali: 100,10 177,10 177,26 100,26\n{gulf}\nLaos: 250,40 254,40 254,46 250,46"))
+}

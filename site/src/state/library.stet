@@ -1,32 +1,46 @@
-// Her maps and her progress with each, which are kept in the browser.
+// Her maps, with their units and her progress, which are kept in the browser.
 import page
 import storage
 import ../invent/continent { invent_continent }
 import ../learn/progress { Progress }
 import ../map/region { OutlineMap }
+import ../units/units { Units }
 
 // Every newcomer starts with this continent.
 const first_seed = 1
 
-// Progress is kept apart from the outlines, which are too large to save after every answer.
+// Progress and units are kept apart from the outlines, which are too large to save at every change.
 live maps = storage.records<OutlineMap>("maps")
 live progress = storage.records<Progress>("progress")
+live units = storage.records<Units>("units")
 live last_opened = storage.slot<Text>("last-opened", "")
 
 // Each tab has its own, so opening a map in one doesn't interrupt a drill in another.
 var chosen_id = @last_opened.value
 
-pub live is_loading = @maps.is_loading or @progress.is_loading
+pub live is_loading = @maps.is_loading or @progress.is_loading or @units.is_loading
 pub live are_maps_saved = @maps.is_saved
 pub live ids = @maps.all.keys().sorted_by(id => (@maps.all[id].title, id))
 pub live open_id = if @maps.all.has(@chosen_id) { @chosen_id } else { @ids.first() else "" }
 pub live open_map: OutlineMap? = if @is_loading { none } else { @maps.all.get(@open_id) }
 pub live open_progress = progress_with(@open_id)
+pub live open_units = units_with(@open_id)
 
 pub fn map_with(id: Str) -> OutlineMap? { @maps.all.get(id) }
 pub fn progress_with(id: Str) -> Progress { @progress.all.get(id) else Progress() }
 pub fn save_progress(id: Str, made: Progress) { @progress.set(id, made) }
 pub fn forget_progress(id: Str) { @progress.remove(id) }
+
+pub fn units_with(id: Str) -> Units { @units.all.get(id) else Units() }
+
+// Adds a unit to the open map, or changes the one that has this id.
+pub fn save_unit(unit_id: Str, name: Str, members: Set<Text>) {
+  var changed = units_with(@open_id)
+  changed.save(unit_id, name, members)
+  @units.set(@open_id, changed)
+}
+
+pub fn delete_unit(id: Str, unit_id: Str) { @units.change(id, it => it.delete(unit_id)) }
 
 // Returns the new map's id.
 pub fn add(map: OutlineMap) -> Text {
@@ -43,6 +57,7 @@ pub fn open(id: Str) {
 pub fn delete(id: Str) {
   if @ids == [id] { open(add(invent_continent(Random.below(1 << 32)))) }
   @maps.remove(id)
+  @units.remove(id)
   @progress.remove(id)
 }
 

@@ -109,7 +109,13 @@ action ask_to_start_over(id: Text, title: Text) {
 action ask_to_delete(id: Text, title: Text) {
   skip if running
 
-  detail = "Your progress with it goes too."
+  has_units = not library.units_with(id).all.is_empty()
+  detail = if has_units {
+    "Its units and your progress go too."
+  } else {
+    "Your progress with it goes too."
+  }
+
   if await dialog.confirm(
     "Delete {title}?",
     detail: detail,

@@ -1,21 +1,51 @@
-// The whole map with its names, to look over at leisure.
+// The whole map with its names, to look over at leisure and to make units of.
 import extra/zoomable { Zoom }
 import ../learn/session { Session }
 import ../map/atlas { Atlas }
+import ../map/geometry { Point }
 import ../map/region { clicked }
+import ../state/library
 import ../state/practice
+import ../units/roster { Roster }
 import ./layers { Borders, Highlight, Labels, Land, Silhouette, roomy_regions }
 import ./sheet { Sheet, reach, zoom_on }
 import ./region_table { RegionTable }
 import ./standing { Standing }
+import ./unit_editor { UnitEditor }
+import ./unit_list { UnitList }
 
 pub view Study(session: Session) {
   var zoom = Zoom()
   var chosen: Int? = none
+
+  // While she makes or changes a unit, these are its id and its members.
+  var edited_id: Text? = none
+  var roster = Roster()
   live atlas = session.atlas
   live roomy = roomy_regions(@atlas, @zoom.scale)
 
-  task own_up { practice.peek() }
+  task own_up {
+    restart on practice.edition
+
+    practice.peek()
+  }
+
+  fn pick(point: Point) {
+    @chosen = clicked(@atlas.regions, point, reach(@zoom))
+    if @edited_id is not none and @chosen is some(region) { @roster.toggle(region) }
+  }
+
+  fn edit_unit(id: Str) {
+    members = library.open_units.all.get(id)?.members else Set()
+    @roster = Roster(@atlas.indexes().filter(region => members.has(@atlas.name(region))))
+    @edited_id = id
+  }
+
+  fn close_editor() {
+    @edited_id = none
+    @chosen = none
+    Window.focus("new-unit")
+  }
 
   fn go_to(region: Int) {
     @chosen = region
@@ -24,14 +54,14 @@ pub view Study(session: Session) {
   }
 
   <div class="desk" id="desk">
-    <Sheet
-      label="The map with its names"
-      zoom={edit @zoom}
-      on.pick={@chosen = clicked(@atlas.regions, value, reach(@zoom))}
-    >
+    <Sheet label="The map with its names" zoom={edit @zoom} on.pick={pick(value)}>
       <Land atlas={@atlas} shades={session.progress.cards(@atlas).map(card => card.mastery())}/>
       <Borders atlas={@atlas}/>
-      if @chosen is some(region) {
+      if @edited_id is not none {
+        for member in @atlas.indexes().filter(region => @roster.has(region)) {
+          <Highlight atlas={@atlas} region={member} tint={:chosen}/>
+        }
+      } else if @chosen is some(region) {
         for other in @atlas.neighbors(region) {
           <Highlight atlas={@atlas} region={other} tint={:neighbor}/>
         }
@@ -45,15 +75,20 @@ pub view Study(session: Session) {
         regions={@atlas.indexes().filter(region => region == @chosen or @roomy.has(region))}
       />
     </Sheet>
-    <section class="panel prompt" aria-live="polite">
-      if @chosen is some(region) {
-        <Facts atlas={@atlas} region={region} on.choose={go_to(value)}/>
-      } else {
-        <p class="eyebrow">"Study"</p>
-        <h2>"Look it over"</h2>
-        <p>"Click a region to see who borders it, and which faraway regions look like it."</p>
-      }
-    </section>
+    if @edited_id is some(id) {
+      <UnitEditor key={id} atlas={@atlas} id={id} roster={edit @roster} on.close={close_editor()}/>
+    } else {
+      <section class="panel prompt" aria-live="polite">
+        if @chosen is some(region) {
+          <Facts atlas={@atlas} region={region} on.choose={go_to(value)}/>
+        } else {
+          <p class="eyebrow">"Study"</p>
+          <h2>"Look it over"</h2>
+          <p>"Click a region to see who borders it, and which faraway regions look like it."</p>
+        }
+        <UnitList progress={session.progress} on.edit={edit_unit(value)}/>
+      </section>
+    }
     <Standing session={session}/>
   </div>
   <RegionTable session={session} on.choose={go_to(value)}/>
