@@ -4,6 +4,7 @@ import random { Rng }
 import ../map/atlas { Atlas }
 import ./card { Card, Clue, Verdict }
 import ./question { Question, Task, decoys_for, ink_after }
+import ./scope { Scope }
 
 pub const round_count = 3
 
@@ -28,9 +29,19 @@ spec fn Drill.is_at_start_of_round(self) -> Bool {
 }
 
 // Returns none if the verdict calls for no drill.
-pub fn Drill.after(atlas: Atlas, verdict: Verdict, asked: Int, picked: Int) -> Drill? {
+pub fn Drill.after(
+  atlas: Atlas,
+  scope: Scope,
+  verdict: Verdict,
+  asked: Int,
+  picked: Int,
+) -> Drill? {
   claim (result is not none) == (verdict is :next_door | :lookalike)
   claim if result is some(drill) { drill.members.has(asked) and drill.members.has(picked) }
+  claim if result is some(drill) {
+    every region in drill.members { region == asked or region == picked or scope.has(region) }
+  }
+
   claim if result is some(drill) {
     (drill.kind == :pair) == (verdict == :lookalike)
       and drill.round == 0
@@ -44,17 +55,18 @@ pub fn Drill.after(atlas: Atlas, verdict: Verdict, asked: Int, picked: Int) -> D
     :right | :lost => return none
   }
 
-  if kind == :neighborhood and third_neighbor(atlas, asked, picked) is some(third) {
+  if kind == :neighborhood and third_neighbor(atlas, scope, asked, picked) is some(third) {
     members.push(third)
   }
 
   Drill { kind, waiting: members.reversed(), members }
 }
 
-// It's one that borders both, if there is one.
-fn third_neighbor(atlas: Atlas, asked: Int, picked: Int) -> Int? {
+// It's a member, and one that borders both if there is one.
+fn third_neighbor(atlas: Atlas, scope: Scope, asked: Int, picked: Int) -> Int? {
   (ours, theirs) = (atlas.neighbors(asked), atlas.neighbors(picked))
-  others = (ours + theirs).filter(region => region != asked and region != picked)
+  others =
+    (ours + theirs).filter(region => region != asked and region != picked and scope.has(region))
   others.max_by(region => (ours.has(region), theirs.has(region)))
 }
 
@@ -74,12 +86,15 @@ table task_for(clue: Clue, round: Int) -> Task {
 }
 
 // Only a first try in the last round counts. Otherwise a mistake would be a shortcut to mastery.
-pub fn Drill.question(self, atlas: Atlas, card: Card) -> Question {
+// An outsider's question never counts, but the outsider may be a decoy.
+pub fn Drill.question(self, atlas: Atlas, scope: Scope, card: Card) -> Question {
   claim result.region == @region() and card.lean() != result.clue
   claim if result.task == :place { result.clue == :shape }
   claim result.ink == if @round == 0 { :drawn } else if @round == 1 { :faint } else { :erased }
-  claim result.is_practice == (@round < 2 or @missed.has(result.region))
-  claim result.has_decoys_if_needed(atlas)
+  claim result.is_practice
+    == (@round < 2 or @missed.has(result.region) or not scope.has(result.region))
+  claim every decoy in result.decoys { scope.has(decoy) or @members.has(decoy) }
+  claim result.has_decoys_if_needed(atlas, scope.including(@members))
 
   region = @region()
   clue = if card.lean() == @kind.clue { @kind.clue.other() } else { @kind.clue }
@@ -89,11 +104,11 @@ pub fn Drill.question(self, atlas: Atlas, card: Card) -> Question {
     clue,
     ink: ink_after(@round),
     decoys: if task_for(clue, @round) == :find and clue == :neighbors {
-      decoys_for(atlas, region, @members)
+      decoys_for(atlas, scope.including(@members), region, @members)
     } else {
       []
     },
-    is_practice: @round < round_count - 1 or @missed.has(region),
+    is_practice: @round < round_count - 1 or @missed.has(region) or not scope.has(region),
   }
 }
 

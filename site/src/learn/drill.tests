@@ -6,7 +6,7 @@ fn play(take drill: Drill, answers: [Bool]) -> List<Question> {
   var rng = random.new(1), asked = List<Question>()
   for was_right in answers {
     expect not drill.is_over()
-    asked.push(drill.question(Atlas(woods()), Card()))
+    asked.push(drill.question(Atlas(woods()), :whole_map, Card()))
     drill.advance(was_right, edit rng)
   }
 
@@ -15,7 +15,7 @@ fn play(take drill: Drill, answers: [Bool]) -> List<Question> {
 }
 
 test "a neighborhood is drilled by shape, with less ink in each round" {
-  drill = Drill.after(Atlas(woods()), :next_door, ash, birch) else panic("no drill")
+  drill = Drill.after(Atlas(woods()), :whole_map, :next_door, ash, birch) else panic("no drill")
   asked = play(drill, [true; 9])
   expect asked.all(question => question.clue == :shape)
   for round, ink in Ink.all {
@@ -26,7 +26,7 @@ test "a neighborhood is drilled by shape, with less ink in each round" {
 }
 
 test "a pair is drilled by neighbors, and a miss comes round again as practice" {
-  drill = Drill.after(Atlas(woods()), :lookalike, ash, elm) else panic("no drill")
+  drill = Drill.after(Atlas(woods()), :whole_map, :lookalike, ash, elm) else panic("no drill")
   asked = play(drill, [true, true, true, true, false, true, true])
   expect asked.all(question => question.clue == :neighbors)
   last_round = asked[4..].map(question => (question.region, question.ink, question.is_practice))

@@ -2,6 +2,7 @@
 import json { Json }
 import ../map/atlas { Atlas }
 import ./card { Attempt, Card }
+import ./scope { Scope }
 
 // New regions wait while she has this many in hand.
 const most_in_hand = 4
@@ -42,6 +43,7 @@ pub fn Progress.see(edit self, name: Str) {
 pub fn Progress.record(edit self, name: Str, attempt: Attempt) {
   claim @card(name).adds(attempt, old @card(name))
   claim every other: Text { other == name or @card(other) == old @card(other) }
+  claim every other: Text { @has_met(other) == (other == name or old @has_met(other)) }
 
   var card = @card(name)
   card.record(attempt)
@@ -69,8 +71,11 @@ fn Progress.turns_until_due(self, name: Str) -> Int {
   entry.seen_at + rest - @turn
 }
 
-pub fn Progress.next_region(self, atlas: Atlas) -> Int {
-  var rested = atlas.indexes()
+pub fn Progress.next_region(self, atlas: Atlas, scope: Scope) -> Int {
+  claim scope.has(result)
+
+  members = scope.members(atlas)
+  var rested = copy members
   rested.retain(region => @has_met(atlas.name(region)) and not @was_just_seen(atlas.name(region)))
   rested.sort_by(region => @turns_until_due(atlas.name(region)))
   review = rested.first_where(region => @card(atlas.name(region)).is_learned())
@@ -81,21 +86,22 @@ pub fn Progress.next_region(self, atlas: Atlas) -> Int {
   }
 
   if lesson is some(region) {
-    if @turns_until_due(atlas.name(region)) <= 0 or @is_hand_full(atlas) { return region }
+    if @turns_until_due(atlas.name(region)) <= 0 or @is_hand_full(atlas, members) { return region }
   }
 
-  @next_stranger(atlas) else lesson else review else 0
+  @next_stranger(atlas, members) else lesson else review else members[0]
 }
 
-fn Progress.is_hand_full(self, atlas: Atlas) -> Bool {
-  in_hand =
-    atlas.regions.count(region => @has_met(region.name) and not @card(region.name).is_learned())
+fn Progress.is_hand_full(self, atlas: Atlas, members: [Int]) -> Bool {
+  in_hand = members.count(
+    region => @has_met(atlas.name(region)) and not @card(atlas.name(region)).is_learned()
+  )
   in_hand >= most_in_hand
 }
 
 // What she knows grows outward, from the region that has the most neighbors.
-fn Progress.next_stranger(self, atlas: Atlas) -> Int? {
-  strangers = atlas.indexes().filter(region => not @has_met(atlas.name(region)))
+fn Progress.next_stranger(self, atlas: Atlas, members: [Int]) -> Int? {
+  strangers = members.filter(region => not @has_met(atlas.name(region)))
   strangers.max_by(region => {
     neighbors = atlas.neighbors(region)
     (neighbors.count(neighbor => @has_met(atlas.name(neighbor))), neighbors.size)

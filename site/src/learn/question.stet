@@ -3,6 +3,7 @@ import ../map/atlas { Atlas, Border }
 import ../map/geometry { Point }
 import ../map/region { clicked }
 import ./card { Card, Clue, Skill, Verdict, name_goal }
+import ./scope { Scope }
 
 const decoy_count = 2
 
@@ -32,15 +33,17 @@ pub data Question {
 }
 
 // If she's to find a region by its neighbors, the one blank patch mustn't be the answer. So there's
-// a decoy, unless every other region is next door.
-pub spec fn Question.has_decoys_if_needed(self, atlas: Atlas) -> Bool {
+// a decoy, unless every other member is next door.
+pub spec fn Question.has_decoys_if_needed(self, atlas: Atlas, scope: Scope) -> Bool {
   if @task != :find or @clue != :neighbors or not @decoys.is_empty() { return true }
-  every other in 0..atlas.size() { other == @region or atlas.neighbors(@region).has(other) }
+  every other in 0..atlas.size() {
+    other == @region or not scope.has(other) or atlas.neighbors(@region).has(other)
+  }
 }
 
 // Asks for a position first, then for the name until it's known, and then for the position again
 // while the borders fade. Where two tasks would do, the coin decides.
-pub fn question_about(atlas: Atlas, region: Int, card: Card, coin: Bool) -> Question {
+pub fn question_about(atlas: Atlas, scope: Scope, region: Int, card: Card, coin: Bool) -> Question {
   claim result.region == region and card.lean() != result.clue
   claim result.clue == card.next_clue() and result.ink == ink_after(card.position_score)
 
@@ -54,7 +57,8 @@ pub fn question_about(atlas: Atlas, region: Int, card: Card, coin: Bool) -> Ques
 
   // A decoy's name is hidden, so a neighbor that was one would go missing from the clue.
   claim every decoy in result.decoys { decoy != region and not atlas.neighbors(region).has(decoy) }
-  claim result.has_decoys_if_needed(atlas)
+  claim every decoy in result.decoys { scope.has(decoy) }
+  claim result.has_decoys_if_needed(atlas, scope)
 
   clue = card.next_clue()
   ink = ink_after(card.position_score)
@@ -65,20 +69,29 @@ pub fn question_about(atlas: Atlas, region: Int, card: Card, coin: Bool) -> Ques
 
   match clue {
     :shape => Question { region, task: if coin { :find } else { :place }, clue, ink }
-    :neighbors => Question { region, task: :find, clue, ink, decoys: decoys_for(atlas, region, []) }
+    :neighbors => Question {
+      region,
+      task: :find,
+      clue,
+      ink,
+      decoys: decoys_for(atlas, scope, region, []),
+    }
   }
 }
 
-// They're those of `rivals` that aren't next door, or else the distant regions most like this one.
-pub fn decoys_for(atlas: Atlas, region: Int, rivals: [Int]) -> List<Int> {
+// They're those of `rivals` that aren't next door, or else the distant members most like this one.
+pub fn decoys_for(atlas: Atlas, scope: Scope, region: Int, rivals: [Int]) -> List<Int> {
+  claim every decoy in result { scope.has(decoy) }
   claim every decoy in result { decoy != region and not atlas.neighbors(region).has(decoy) }
 
   // With none, the one blank patch would be the answer.
   claim if result.is_empty() {
-    every other in 0..atlas.size() { other == region or atlas.neighbors(region).has(other) }
+    every other in 0..atlas.size() {
+      other == region or not scope.has(other) or atlas.neighbors(region).has(other)
+    }
   }
 
-  var decoys = atlas.distant(region)
+  var decoys = atlas.distant(region).filter(other => scope.has(other))
   if decoys.any(decoy => rivals.has(decoy)) { decoys.retain(decoy => rivals.has(decoy)) }
   decoys.truncate(decoy_count)
   decoys

@@ -11,7 +11,7 @@ test "five right answers try both clues and all three tasks, while the borders f
   atlas = Atlas(woods())
   var card = Card(), asked = List<(Task, Clue, Ink)>()
   while not card.is_learned() {
-    question = question_about(atlas, ash, card, asked.is_empty())
+    question = question_about(atlas, :whole_map, ash, card, asked.is_empty())
     asked.push((question.task, question.clue, question.ink))
     card.record(Attempt { skill: question.task.skill, clue: question.clue, verdict: :right })
   }

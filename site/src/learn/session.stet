@@ -5,6 +5,7 @@ import ./card { Attempt, Card, Verdict }
 import ./drill { Drill }
 import ./progress { Progress }
 import ./question { Question, question_about }
+import ./scope { Scope }
 
 pub data Outcome {
   question: Question,
@@ -20,6 +21,7 @@ pub type Stage = meeting(Int) | asking(Question) | answered(Outcome) | finished
 
 pub type Session {
   pub readonly atlas: Frozen<Atlas>,
+  pub readonly scope: Scope,
   pub readonly progress: Progress,
   pub readonly stage: Stage = :finished,
   pub readonly drill: Drill? = none,
@@ -41,15 +43,37 @@ pub type Session {
   claim if @stage is :answered(outcome) and outcome.new_drill is some(drill) { drill.round == 0 }
   // Only an answer changes a card. Meeting a region, moving on or leaving a drill doesn't.
   claim every method except [answer] { @progress.has_cards_of(old @progress) }
-  claim every method { identical(@atlas, old @atlas) }
+  claim every method {
+    identical(@atlas, old @atlas) and identical(@scope, old @scope)
+  }
+  // Only members are met and asked. An outsider comes up only in a drill, and as practice.
+  claim if @stage is :meeting(region) { @scope.has(region) }
+  claim if @stage is :asking(question) and not @scope.has(question.region) {
+    question.is_practice and @drill is some(drill) and drill.members.has(question.region)
+  }
+  // Nothing that she does changes an outsider's scores, its lean, or whether she has met it.
+  claim every method { @leaves_outsiders_as_in(old @progress) }
 
-pub fn Session.new(atlas: Frozen<Atlas>, progress: Progress, seed: Int) -> Session {
-  claim result.progress.has_cards_of(progress)
+spec fn Session.leaves_outsiders_as_in(self, before: Progress) -> Bool {
+  every name: Text {
+    (@progress.card(name) == before.card(name) and @progress.has_met(name) == before.has_met(name))
+      or any member in 0..@atlas.size() { @scope.has(member) and @atlas.name(member) == name }
+  }
+}
+
+pub fn Session.new(
+  atlas: Frozen<Atlas>,
+  progress: Progress,
+  seed: Int,
+  scope: Scope = :whole_map,
+) -> Session {
+  claim identical(result.progress, progress) and identical(result.scope, scope)
+  claim result.progress.has_cards_of(progress) and result.drill is none
   claim (result.stage is :finished) == result.is_all_learned()
   claim if result.stage is :asking(question) { not question.is_practice }
   claim result.stage is :finished or result.is_freshly_posed()
 
-  var session = Session { atlas, progress, rng: random.new(seed) }
+  var session = Session { atlas, scope, progress, rng: random.new(seed) }
   if not session.is_all_learned() { session.pose() }
   session
 }
@@ -84,10 +108,17 @@ pub fn Session.fogged(self) -> List<Int> {
   if question.task == :identify and question.clue == :neighbors { [question.region] } else { [] }
 }
 
-fn Session.is_all_learned(self) -> Bool {
-  claim result == every region in 0..@atlas.size() { @card(region).is_learned() }
+pub fn Session.member_cards(self) -> List<Card> {
+  claim result == @scope.members(@atlas).map(region => @card(region))
 
-  @progress.cards(@atlas).all(card => card.is_learned())
+  @scope.members(@atlas).map(region => @card(region))
+}
+
+fn Session.is_all_learned(self) -> Bool {
+  claim result
+    == every region in 0..@atlas.size() { not @scope.has(region) or @card(region).is_learned() }
+
+  @scope.members(@atlas).all(region => @card(region).is_learned())
 }
 
 spec fn attempt_at(question: Question, atlas: Atlas, picked: Int?) -> Attempt {
@@ -140,7 +171,7 @@ pub fn Session.answer(edit self, picked: Int?) {
   claim if old @stage is :asking(asked) and @stage is :answered(outcome) {
     if @drill is none and outcome.verdict is :next_door | :lookalike {
       picked is some(other)
-        and outcome.new_drill == Drill.after(@atlas, outcome.verdict, asked.region, other)
+        and outcome.new_drill == Drill.after(@atlas, @scope, outcome.verdict, asked.region, other)
     } else {
       outcome.new_drill is none
     }
@@ -152,14 +183,14 @@ pub fn Session.answer(edit self, picked: Int?) {
   name = @atlas.name(question.region)
   verdict = question.judge(@atlas, picked)
   before = @progress.card(name)
-  if question.is_practice {
-    @progress.see(name)
-  } else {
+  if not question.is_practice {
     @progress.record(name, Attempt { skill: question.task.skill, clue: question.clue, verdict })
+  } else if @scope.has(question.region) {
+    @progress.see(name)
   }
 
   new_drill = if @drill is none and picked is some(other) {
-    Drill.after(@atlas, verdict, question.region, other)
+    Drill.after(@atlas, @scope, verdict, question.region, other)
   } else {
     none
   }
@@ -176,8 +207,12 @@ pub fn Session.proceed(edit self) {
     @stage is not :answered(_)
   }
 
-  // She's told that she has finished only if every region is learned.
+  // She's told that she has finished only if every member is learned, and as soon as the last is.
   claim if @stage is :finished { @is_all_learned() }
+  claim if old @stage is :answered(outcome) {
+    has_learned_one = outcome.after.is_learned() and not outcome.before.is_learned()
+    (@stage is :finished) == (has_learned_one and @is_all_learned())
+  }
 
   // The drill that an answer called for begins. A new question is the drill's, or else it counts.
   claim if old @stage is :answered(outcome) and old @drill is none { @drill == outcome.new_drill }
@@ -199,7 +234,7 @@ pub fn Session.proceed(edit self) {
     :meeting(region) => @progress.see(@atlas.name(region))
     :answered(outcome) => {
       @follow_up(outcome)
-      if @is_all_learned() and not outcome.before.is_learned() {
+      if outcome.after.is_learned() and not outcome.before.is_learned() and @is_all_learned() {
         @stage = :finished
         return
       }
@@ -244,12 +279,12 @@ fn Session.follow_up(edit self, outcome: Outcome) {
 
 spec fn Session.is_freshly_posed(self) -> Bool {
   if @drill is some(drill) {
-    return @stage == :asking(drill.question(@atlas, @card(drill.region())))
+    return @stage == :asking(drill.question(@atlas, @scope, @card(drill.region())))
   }
 
   if @stage is :meeting(region) { return not @progress.has_met(@atlas.name(region)) }
   @stage is :asking(question) and any coin: Bool {
-    question == question_about(@atlas, question.region, @card(question.region), coin)
+    question == question_about(@atlas, @scope, question.region, @card(question.region), coin)
   }
 }
 
@@ -257,13 +292,13 @@ fn Session.pose(edit self) {
   claim @is_freshly_posed()
 
   if @drill is some(drill) {
-    @stage = :asking(drill.question(@atlas, @card(drill.region())))
+    @stage = :asking(drill.question(@atlas, @scope, @card(drill.region())))
     return
   }
 
-  region = @progress.next_region(@atlas)
+  region = @progress.next_region(@atlas, @scope)
   @stage = if @progress.has_met(@atlas.name(region)) {
-    :asking(question_about(@atlas, region, @card(region), @rng.chance(0.5)))
+    :asking(question_about(@atlas, @scope, region, @card(region), @rng.chance(0.5)))
   } else {
     :meeting(region)
   }
