@@ -37,3 +37,4 @@
 .shade-3 { --shade: light-dark(#a8ce8e, #97bc80) }
 .shade-4 { --shade: light-dark(#80ba84, #74ab78) }
 .shade-5 { --shade: light-dark(#4c9e7a, #469270) }
+.outsider { --shade: light-dark(#cfcfcf, #8e8e8e) }

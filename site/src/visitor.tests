@@ -3,9 +3,12 @@ import json
 import test_tabs { BrowserTab, css, open_tab, wait }
 import ./learn/card { Attempt, Skill }
 import ./learn/progress { Progress }
+import ./map/atlas { Atlas }
 import ./map/geometry { Point }
 import ./map/region { OutlineMap, Region }
 import ./map/samples { school, woods }
+import ./map/paths { region_path }
+import ./units/units { Units }
 
 pub fn open_woods(progress: Progress = Progress(), more: List<Region> = []) -> BrowserTab {
   open_map(OutlineMap { title: "The Woods", regions: woods() + more }, progress)
@@ -15,11 +18,27 @@ pub fn open_school_map(progress: Progress = Progress()) -> BrowserTab {
   open_map(OutlineMap { title: "School", regions: school() }, progress)
 }
 
-pub fn open_map(map: OutlineMap, progress: Progress) -> BrowserTab {
+pub const gulf_members: Str = "Ghana Togo Benin Nigeria"
+
+// She has made a unit called Gulf, and has chosen it. `members` has its names, with spaces between.
+pub fn open_unit(
+  members: Str = gulf_members,
+  progress: Progress = Progress(),
+  regions: List<Region> = school(),
+) -> BrowserTab {
+  var units = Units()
+  units.save("gulf", "Gulf", Set.of(members.words().list().map(name => "{name}")))
+  tab = open_map(OutlineMap { title: "School", regions }, progress, units: units)
+  choose(tab, "Gulf")
+  tab
+}
+
+pub fn open_map(map: OutlineMap, progress: Progress, units: Units? = none) -> BrowserTab {
   tab = open_tab("/")
   tab.resize(1280, 900)
   tab.store_file("maps/sample", json.encode(map).bytes)
   tab.store_file("progress/sample", json.encode(progress).bytes)
+  if units is some(made) { tab.store_file("units/sample", json.encode(made).bytes) }
   tab.store(:local, "last-opened", `"sample"`)
   tab.reload()
   wait(100ms)
@@ -116,4 +135,56 @@ pub fn rows_in_study(tab: BrowserTab) -> Map<Text, Text> {
   tab.click("Study")
   cells = tab.texts(css("tbody td, tbody th"))
   Map.of(cells.chunks(6).list(), row => (row[0], row[1..5].join(" | ")))
+}
+
+pub fn choose(tab: BrowserTab, unit: Str) {
+  tab.click("Drill")
+  tab.type("Drilling", unit)
+  wait(1s)
+}
+
+pub fn learned(tab: BrowserTab) -> Text { tab.texts(css(".totals dd"))[0] }
+
+// Progress in which this region has had this many right answers, and is Gulf's next to be asked.
+pub fn next_in_gulf(name: Str, right_answers: Int) -> Progress {
+  var progress = Progress()
+  answer_well(edit progress, name, right_answers)
+  for other in gulf_members.words().list().repeat(3) {
+    if other != name { progress.see(other) }
+  }
+
+  progress
+}
+
+// The name of the region that she's meeting or being asked about.
+pub fn subject(tab: BrowserTab, atlas: Atlas) -> Text {
+  if heading(tab) != "Name this region" { return heading(tab).cut(' ').1 else "" }
+  found = atlas.shapes.find_where(shape => {
+    pin = ".pin[transform='translate({shape.heart.x} {shape.heart.y})']"
+    tab.count(css("{pin}, .lone path[d='{region_path(shape.silhouette)}']")) == 1
+  })
+
+  atlas.name(found else panic("a region is shown"))
+}
+
+// Meets a region or answers rightly, and goes on to what's next. Returns the region's name.
+pub fn do_well(tab: BrowserTab, atlas: Atlas) -> Text {
+  name = subject(tab, atlas)
+  if heading(tab).starts_with("Meet ") {
+    tab.click("Got it")
+  } else {
+    if heading(tab) == "Name this region" {
+      tab.type("Its name", name)
+      tab.click("Check")
+    } else {
+      region = atlas.regions.find_where(it => it.name == name) else panic("it's on the map")
+      click(tab, atlas.shapes[region].heart)
+    }
+
+    expect heading(tab) == "Yes, {name}"
+    if tab.count(css(".news")) > 0 { tab.click("Next") }
+  }
+
+  wait(2s)
+  name
 }

@@ -86,6 +86,7 @@
 
 .detail { font-size: 1rem }
 .prompt > button { margin-top: auto; order: 1 }
+.prompt > button + button { margin-top: 0 }
 
 .scores {
   display: flex;

@@ -23,3 +23,14 @@
 
 .unmatched ul { max-height: 5rem; margin: 0; overflow-y: auto; overflow-wrap: anywhere }
 .unmatched li { margin: 0 }
+
+.unit-choice {
+  display: flex;
+  align-items: center;
+  gap: 0.6rem;
+  padding-bottom: 0.75rem;
+  border-bottom: 1px solid var(--rule);
+
+  select { flex: 1; min-width: 0; text-overflow: ellipsis }
+  + .drill-banner { margin-top: 0 }
+}

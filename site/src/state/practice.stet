@@ -1,6 +1,7 @@
 // The session with the map that's open.
 import json { Json }
 import storage
+import ../learn/scope { Scope }
 import ../learn/session { Session }
 import ../map/atlas { Atlas }
 import ./library
@@ -15,11 +16,33 @@ data LookedUp is Json { ids: List<Text> = [] }
 
 live looked_up = storage.slot("looked-up", LookedUp {})
 
+// What she has chosen to drill. A unit's name is no part of it, so renaming one ends no drill.
+data Choice { map_id: Text, unit_id: Text?, members: Set<Text>? }
+
+live choice = Choice {
+  map_id: library.open_id,
+  unit_id: library.chosen_unit_id,
+  members: library.chosen_unit?.members,
+}
+
+var begun_with: Choice? = none
+
 task follow_open_map {
   restart on library.open_id, library.open_map
 
   @current = none
   if library.open_map is some(map) { begin(Frozen.of(Atlas(map.regions))) }
+}
+
+task follow_choice {
+  restart on @choice
+
+  if @current is some(session) and has_new_choice() { begin(copy session.atlas) }
+}
+
+// Whether the session is with the map that's open, but no longer with the part that's chosen.
+fn has_new_choice() -> Bool {
+  @begun_with is some(begun) and begun.map_id == @choice.map_id and begun != @choice
 }
 
 // If another tab has moved on, the next save from here mustn't undo its work.
@@ -33,7 +56,13 @@ task follow_saved_progress {
 
 fn begin(atlas: Frozen<Atlas>) {
   @edition += 1
-  @current = Session(atlas, library.open_progress, Random.below(1 << 32))
+  @begun_with = @choice
+  scope: Scope = match @choice.members {
+    some(names) => :unit(Set.of(atlas.indexes().filter(region => names.has(atlas.name(region)))))
+    none => :whole_map
+  }
+
+  @current = Session(atlas, library.open_progress, Random.below(1 << 32), scope: scope)
   if @looked_up.value.ids.has(library.open_id) { peek() }
 }
 

@@ -1,5 +1,6 @@
 // The things that are drawn on a sheet, from the bottom up.
 import ../learn/question { Ink }
+import ../learn/scope { Scope }
 import ../map/atlas { Atlas }
 import ../map/paths { edges_path, region_path, rough_path }
 import ../map/geometry { sheet_height, sheet_width }
@@ -7,8 +8,8 @@ import ../map/lettering { Offset }
 import ../map/region { Region }
 
 // `shades` has each region's mastery. With none, the land is all one color, and gives away no
-// border.
-pub view Land(atlas: Frozen<Atlas>, shades: List<Int>? = none) {
+// border. Otherwise the outsiders of `scope` are grey.
+pub view Land(atlas: Frozen<Atlas>, shades: List<Int>? = none, scope: Scope = :whole_map) {
   live paths = atlas.regions.map(region_path)
   live rough = atlas.regions.map(rough_path).join("")
 
@@ -17,7 +18,11 @@ pub view Land(atlas: Frozen<Atlas>, shades: List<Int>? = none) {
   <path class="surf" d={@rough}/>
   for region, path in @paths key region { <path class="coast" d={path}/> }
   for region, path in @paths key region {
-    <path class="region shade-{shades?.get(region) else 0}" d={path}/>
+    <path
+      class="region shade-{shades?.get(region) else 0}"
+      class.outsider={shades is not none and not scope.has(region)}
+      d={path}
+    />
   }
 }
 

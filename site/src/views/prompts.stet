@@ -8,6 +8,7 @@ import ../map/atlas { Atlas }
 import ../map/geometry { Point }
 import ./piece { PieceInTray }
 import ../map/spelling { region_named }
+import ../state/library
 import ../state/practice
 import ./layers { Silhouette }
 
@@ -128,12 +129,18 @@ view Specimen(atlas: Frozen<Atlas>, region: Int, ...figure) {
   </figure>
 }
 
-pub view Finished(region_count: Int) {
-  <p class="eyebrow">"The whole map"</p>
-  <h2>"You know it by heart"</h2>
+// `unit_name` is none if it's the whole map that she has finished.
+pub view Finished(unit_name: Text?, region_count: Int) {
+  <p class="eyebrow">
+    if unit_name is none { "The whole map" } else { "The whole unit" }
+  </p>
+  <h2>"You know {unit_name else "it"} by heart"</h2>
   <div class="tray trophy"><Icon name={icons.trophy}/></div>
   <p class="detail">"You’ve recalled the name and the position of all {region_count} regions."</p>
   <Onward label="Keep reviewing"/>
+  if unit_name is not none {
+    <button on.click={library.choose_unit(none)}>"Drill the whole map"</button>
+  }
 }
 
 view Onward(label: Str) {

@@ -3,6 +3,7 @@ import extra/zoomable { Zoom }
 import ../learn/session { Session }
 import ../map/geometry { Point }
 import ../map/region { clicked }
+import ../state/library
 import ../state/practice
 import ./conditions { ClueBadges, DrillBanner }
 import ./layers { Silhouette }
@@ -11,6 +12,7 @@ import ./prompts { Asking, Feedback, Finished, Meeting }
 import ./quiz_map { QuizMap }
 import ./sheet { Sheet, dot_radius, reach, zoom_on }
 import ./standing { Standing }
+import ./unit_choice { UnitChoice }
 
 pub view Quiz(session: Session) {
   var zoom = Zoom()
@@ -66,6 +68,7 @@ pub view Quiz(session: Session) {
       }
     </div>
     <section class="panel prompt" aria-live="polite" tabindex="-1">
+      <UnitChoice/>
       if session.question() is some(question) {
         if session.drill is some(drill) {
           <DrillBanner drill={drill} question={question}/>
@@ -83,13 +86,16 @@ pub view Quiz(session: Session) {
           on.place={pick(value)}
         />
         :answered(outcome) => <Feedback atlas={@atlas} outcome={outcome}/>
-        :finished => <Finished region_count={@atlas.size()}/>
+        :finished => <Finished
+          unit_name={library.chosen_unit?.name}
+          region_count={session.member_cards().size}
+        />
       }
       if @has_hit_water {
         <p class="warning" role="alert">"That’s open water. Try again."</p>
       }
     </section>
-    <Standing session={session}/>
+    <Standing cards={session.member_cards()}/>
   </div>
 }
 

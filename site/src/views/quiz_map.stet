@@ -20,7 +20,11 @@ pub view QuizMap(session: Session, zoom: Zoom) {
   live inks =
     session.question().map(question => @atlas.borders.map(border => question.ink_of(border)))
 
-  <Land atlas={@atlas} shades={if session.question() is none { some(@shades) } else { none }}/>
+  <Land
+    atlas={@atlas}
+    shades={if session.question() is none { some(@shades) } else { none }}
+    scope={session.scope}
+  />
   <Borders atlas={@atlas} inks={@inks}/>
   match session.stage {
     :meeting(region) => {

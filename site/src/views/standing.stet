@@ -1,11 +1,9 @@
 // How much she has learned, and which way she leans.
-import ../learn/card { full_mastery }
-import ../learn/session { Session }
+import ../learn/card { Card, full_mastery }
 import ../learn/summary { Summary }
 
-pub view Standing(session: Session) {
-  live cards = session.progress.cards(session.atlas)
-  live summary = Summary(@cards)
+pub view Standing(cards: [Card]) {
+  live summary = Summary(cards)
 
   <section class="panel standing" aria-label="Your progress">
     <dl class="totals">

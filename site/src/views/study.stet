@@ -89,7 +89,7 @@ pub view Study(session: Session) {
         <UnitList progress={session.progress} on.edit={edit_unit(value)}/>
       </section>
     }
-    <Standing session={session}/>
+    <Standing cards={session.progress.cards(@atlas)}/>
   </div>
   <RegionTable session={session} on.choose={go_to(value)}/>
 }
