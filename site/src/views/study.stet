@@ -27,7 +27,7 @@ pub view Study(session: Session) {
   task own_up {
     restart on practice.edition
 
-    practice.peek()
+    practice.peek(@atlas.regions.map(region => region.name))
   }
 
   fn pick(point: Point) {

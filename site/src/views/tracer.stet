@@ -16,16 +16,13 @@ var picture: File? = none
 pub view Tracer(on.finish: OutlineMap) {
   live regions = tracing.sketch.regions
   live atlas = Frozen.of(Atlas(@regions))
-  live shows_answer = practice.current is some(session)
-    and session.question() is some(question)
-    and @regions.any(region => region.name == session.atlas.name(question.region))
+  live names = @regions.map(region => region.name)
 
   // A copy of the map that she's drilling gives away as much as Study does.
   task own_up {
-    run while @shows_answer
-    restart on practice.edition
+    restart on practice.edition, @names
 
-    practice.peek()
+    practice.peek(@names)
   }
 
   <div class="desk tracer">
