@@ -4,7 +4,7 @@ import test_tabs { BrowserTab, css, open_tab, wait }
 import ./learn/card { Attempt, Skill }
 import ./learn/progress { Progress }
 import ./map/atlas { Atlas }
-import ./map/geometry { Point }
+import ./map/geometry { Bounds, Point }
 import ./map/region { OutlineMap, Region }
 import ./map/samples { school, woods }
 import ./map/paths { region_path }
@@ -187,4 +187,15 @@ pub fn do_well(tab: BrowserTab, atlas: Atlas) -> Text {
 
   wait(2s)
   name
+}
+
+// The part of the sheet that's in the frame, as it's laid out on the screen.
+pub fn drawn_view(tab: BrowserTab) -> Bounds {
+  wait(1s)
+  (frame, map) = (tab.bounding_box(css(".sheet .zoomable-frame")), tab.bounding_box(css("#map")))
+  (x, y, scale) = (frame.x - map.x, frame.y - map.y, 10_000.0 / map.width)
+  Bounds.around([
+    Point.nearest(x * scale, y * scale),
+    Point.nearest((x + frame.width) * scale, (y + frame.height) * scale),
+  ])
 }

@@ -158,6 +158,9 @@ pub fn Bounds.width(self) -> Int { @right - @left }
 pub fn Bounds.height(self) -> Int { @bottom - @top }
 pub fn Bounds.span(self) -> Int { max(@width(), @height()) }
 
+// Its top left and bottom right corners.
+pub fn Bounds.ends(self) -> List<Point> { [Point(@left, @top), Point(@right, @bottom)] }
+
 pub fn Bounds.middle(self) -> Point {
   Point.nearest(F64(@left + @right) / 2.0, F64(@top + @bottom) / 2.0)
 }

@@ -7,10 +7,11 @@ import ../state/library
 import ../state/practice
 import ./conditions { ClueBadges, DrillBanner }
 import ./layers { Silhouette }
+import ./opening { opening_zoom }
 import ./piece { PieceOnMap }
 import ./prompts { Asking, Feedback, Finished, Meeting }
 import ./quiz_map { QuizMap }
-import ./sheet { Sheet, dot_radius, reach, zoom_on }
+import ./sheet { Sheet, dot_radius, in_view, reach }
 import ./standing { Standing }
 import ./unit_choice { UnitChoice }
 
@@ -28,11 +29,15 @@ pub view Quiz(session: Session) {
   }
 
   task set_the_stage {
-    restart on session.stage
+    restart on session.stage, session.drill
 
     @has_hit_water = false
-    @zoom = best_zoom(session)
-    if session.question() is some(question) and question.task != :identify { Window.focus("map") }
+    @zoom = opening_zoom(session)
+    if session.question() is some(question) and question.task != :identify {
+      // Enter mustn't pick where the crosshair was left, if she can't see it there.
+      if @aim is some(point) and not in_view(@zoom).holds(point) { @aim = none }
+      Window.focus("map")
+    }
   }
 
   fn pick(point: Point) {
@@ -97,17 +102,4 @@ pub view Quiz(session: Session) {
     </section>
     <Standing cards={session.member_cards()}/>
   </div>
-}
-
-// The view closes in on a small region, unless that would answer the question, or hide her mistake.
-fn best_zoom(session: Session) -> Zoom {
-  region = match session.stage {
-    :meeting(met) => met
-    :asking(question) if question.task == :identify => question.region
-    :answered(outcome) if outcome.picked is none or outcome.verdict is :right | :next_door =>
-      outcome.question.region
-    else => return Zoom()
-  }
-
-  zoom_on(session.atlas.shapes[region].bounds)
 }

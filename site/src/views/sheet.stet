@@ -3,6 +3,12 @@ import page
 import extra/zoomable { Zoom, Zoomable }
 import ../map/geometry { Bounds, Point, sheet_height, sheet_width }
 
+// The view never closes in by itself any further than this.
+const closest = 12.0
+
+// A unit takes up this share of the view's width or height, and the rest is its margin.
+const unit_share = 0.75
+
 // On a phone, the map is so small that its lines and names are drawn larger.
 var boost = 1.0
 
@@ -24,8 +30,23 @@ pub fn dot_radius(zoom: Zoom) -> F64 { 50.0 / zoom.scale }
 
 // A view that's close enough to make out something of this size.
 pub fn zoom_on(bounds: Bounds) -> Zoom {
-  scale = min(1400.0 / F64(bounds.span()), 12.0)
+  scale = min(1400.0 / F64(bounds.span()), closest)
   if scale < 1.5 { Zoom() } else { centered(scale, bounds.middle()) }
+}
+
+// The closest view that shows all of this, with a margin.
+pub fn zoom_around(bounds: Bounds) -> Zoom {
+  fit = min(F64(sheet_width) / F64(bounds.width()), F64(sheet_height) / F64(bounds.height()))
+  centered((unit_share * fit).clamp(1.0, closest), bounds.middle())
+}
+
+// The part of the sheet that's in view.
+pub fn in_view(zoom: Zoom) -> Bounds {
+  half = 0.5 / zoom.scale
+  (x, y) = (zoom.x.clamp(half, 1.0 - half), zoom.y.clamp(half, 1.0 - half))
+  Bounds.around([-half, half].map(side => {
+    Point.nearest((x + side) * F64(sheet_width), (y + side) * F64(sheet_height))
+  }))
 }
 
 // The view stops at the sheet's edges.
