@@ -8,11 +8,16 @@ const air = 30
 // A name that's moved leaves this much room for its line, and looks this far for a place.
 const shortest_leader = 140
 const farthest_move = 3000
+const sideways_step = 200
 
 pub data Box { left: Int, top: Int, right: Int, bottom: Int }
 
 pub fn Box.around(x: Int, y: Int, across: Int, down: Int) -> Box {
   Box { left: x - across, top: y - down, right: x + across, bottom: y + down }
+}
+
+fn Box.shrunk(self, by: Int) -> Box {
+  Box { left: @left + by, top: @top + by, right: @right - by, bottom: @bottom - by }
 }
 
 fn Box.overlaps(self, other: Box) -> Bool {
@@ -63,9 +68,15 @@ fn letter_width(letter: Char) -> Int {
   }
 }
 
+// The part of the sheet that's on the screen, and the corner of it that the zoom buttons cover.
+pub data View { box: Box, buttons: Box }
+
+// A name that's wider than this has to be squeezed to fit in the view.
+pub fn View.widest_name(self) -> Int { @box.right - @box.left - 2 * (shortest_leader + air) }
+
 // Where to draw each name. If there's room, they stay on the sheet, and keep off the `marks` and
-// the middles of each other's regions.
-pub fn arrange(names: [Name], marks: [Box], sheet: Box) -> List<Offset> {
+// the middles of each other's regions. Given a `view`, they stay in that.
+pub fn arrange(names: [Name], marks: [Box], sheet: Box, view: View? = none) -> List<Offset> {
   claim result.size == names.size
 
   // No name is ever printed over another.
@@ -84,10 +95,15 @@ pub fn arrange(names: [Name], marks: [Box], sheet: Box) -> List<Offset> {
   var offsets = List<Offset>(), taken = List<Box>()
   for index, name in names {
     in_the_way = taken + marks + middles[..index] + middles[index + 1..]
-    var wanted = name.home()
-    if not fits(homes[index], in_the_way, sheet) {
-      // It mustn't take the place of a name that's still to come.
-      wanted = best_move(name, moves, in_the_way + homes[index + 1..], sheet) else wanted
+
+    // If it moves, it mustn't take the place of a name that's still to come.
+    reserved = homes[index + 1..]
+    wanted = if view is some(shown) {
+      place_in_view(name, moves, in_the_way, reserved, taken, shown)
+    } else if fits(homes[index], in_the_way, sheet) {
+      name.home()
+    } else {
+      best_move(name, moves, in_the_way + reserved, sheet) else name.home()
     }
 
     offset = first_gap_below(name, wanted, taken)
@@ -96,6 +112,50 @@ pub fn arrange(names: [Name], marks: [Box], sheet: Box) -> List<Offset> {
   }
 
   offsets
+}
+
+fn place_in_view(
+  name: Name,
+  moves: [Offset],
+  in_the_way: [Box],
+  reserved: [Box],
+  taken: [Box],
+  view: View,
+) -> Offset {
+  avoided = in_the_way.filter(other => other.overlaps(view.box)) + [view.buttons]
+  is_in_view = view.box.covers(Box.around(name.x, name.y, 0, 0))
+  if is_in_view and fits(name.box(name.home()), avoided, view.box) { return name.home() }
+
+  // A line that leaves the view needs room to be seen before it does.
+  room = if is_in_view { view.box } else { view.box.shrunk(shortest_leader) }
+  (least, most) = name.offsets_within(room)
+  start = if is_in_view {
+    Offset { x: 0, y: 0 }
+  } else {
+    Offset { x: max(least.x, min(0, most.x)), y: max(least.y, min(0, most.y)) }
+  }
+
+  nearby = moves.map(move => Offset { x: start.x + move.x, y: start.y + move.y })
+  if best_move(name, nearby, avoided + reserved, room) is some(move) { return move }
+
+  // It's better far off, or among the dots, than out of sight.
+  var free = List<Offset>()
+  for y in least.y..=most.y by line_height / 2 {
+    for x in least.x..=most.x by sideways_step { free.push(Offset { x, y }) }
+  }
+
+  blocked = taken + [view.buttons]
+  free.retain(move => move != name.home() and fits(name.box(move), blocked, room))
+  free.min_by(move => move.cost()) else name.home()
+}
+
+// The offsets that put it in the top left and the bottom right corners of the room.
+fn Name.offsets_within(self, room: Box) -> (Offset, Offset) {
+  box = @box(Offset { x: 0, y: 0 })
+  (
+    Offset { x: room.left - box.left, y: room.top - box.top },
+    Offset { x: room.right - box.right, y: room.bottom - box.bottom },
+  )
 }
 
 // The nearest place that's free. A line that passed under a dot would seem to end there, so it's
@@ -133,13 +193,15 @@ fn fits(box: Box, in_the_way: [Box], sheet: Box) -> Bool {
 }
 
 // Names are wide, so going sideways counts for half.
+fn Offset.cost(self) -> Int { @x * @x + 4 * @y * @y }
+
 fn moves_by_distance() -> List<Offset> {
   var moves = List<Offset>()
   for y in -farthest_move..=farthest_move by line_height / 2 {
-    for x in -farthest_move..=farthest_move by 200 { moves.push(Offset { x, y }) }
+    for x in -farthest_move..=farthest_move by sideways_step { moves.push(Offset { x, y }) }
   }
 
-  moves.sorted_by(move => move.x * move.x + 4 * move.y * move.y)
+  moves.sorted_by(move => move.cost())
 }
 
 // This is `wanted` itself, unless the map is so crowded that no good place was found.

@@ -42,3 +42,45 @@ test "the line to a name doesn't run under the dots that are in a row with its o
   dots = [4974, 5039, 5077, 5120].map(x => Box.around(x, 3319, 30, 30))
   expect names[1].leader(arrange(names, dots, sheet)[1]) == Offset { x: 0, y: 270 }
 }
+
+const close_up = View {
+  box: Box { left: 50_000, top: 30_000, right: 60_000, bottom: 37_000 },
+  buttons: Box { left: 57_600, top: 36_100, right: 60_000, bottom: 37_000 },
+}
+
+const zoomed_sheet = Box { left: 0, top: 0, right: 120_000, bottom: 84_000 }
+
+test "a name whose region is out of view comes just inside, and one that's in view stays" {
+  names = [
+    named(40_000, 33_000),
+    named(55_000, 33_000),
+    Name { ..named(55_000, 37_020), lift: 150 },
+  ]
+  offsets = arrange(names, [], zoomed_sheet, view: close_up)
+  expect offsets.map(offset => (offset.x, offset.y)) == [(10_375, 0), (0, 0), (0, -280)]
+  expect names[0].leader(offsets[0]) == Offset { x: 10_140, y: 0 }
+}
+
+test "however their regions lie, forty names all come into view, and clear of the buttons" (
+  seed: u16,
+  is_full_of_dots: Bool,
+) {
+  var rng = random.new(seed)
+  (x, y) = (rng.between(40_000, 70_000), rng.between(20_000, 47_000))
+  spread = [100, 4000, 20_000][rng.below(3)]
+  names = List.filled_by(40, index => {
+    text = if index == 7 { "W".repeat(60) } else { "Montenegro" }
+    named(x + rng.between(-spread, spread), y + rng.between(-spread, spread), text: text)
+  })
+
+  dots = List.filled_by(if is_full_of_dots { 20 * 35 } else { 0 }, index => {
+    Box.around(50_000 + index % 20 * 500, 30_000 + index / 20 * 200, 30, 30)
+  })
+
+  for index, offset in arrange(names, dots, zoomed_sheet, view: close_up) {
+    (name, box) = (names[index], names[index].box(offset))
+    expect close_up.box.covers(box) and not close_up.buttons.overlaps(box)
+    if close_up.box.covers(Box.around(name.x, name.y, 0, 0)) { continue }
+    expect name.leader(offset) is not none and close_up.box.shrunk(140).covers(box)
+  }
+}

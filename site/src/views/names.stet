@@ -2,9 +2,9 @@
 import extra/zoomable { Zoom }
 import ../map/atlas { Atlas }
 import ../map/geometry { Point, sheet_height, sheet_width }
-import ../map/lettering { Box, Name, arrange, width_of }
+import ../map/lettering { Box, Name, View, arrange, width_of }
 import ./layers { Labels, Place }
-import ./sheet { pen_unit }
+import ./sheet { buttons_size, in_view, pen_unit }
 
 pub const pin_radius = 150
 
@@ -14,28 +14,50 @@ const lift = 150
 // This much of a dot has to be kept clear. The rest fits in the air around a name.
 const dot_core = 30
 
-// `dotted` has the regions that show a dot, and `pinned` the one that has the pin.
+// `dotted` has the regions that show a dot, and `pinned` the one that has the pin. With
+// `stay_in_view`, the name of a region that's out of view comes inside.
 pub view Names(
   atlas: Frozen<Atlas>,
   regions: List<Int>,
   zoom: Zoom,
   dotted: List<Int> = [],
   pinned: Int? = none,
+  stay_in_view: Bool = false,
 ) {
   live unit = pen_unit(zoom)
-  live places = places_for(atlas, regions, dotted, pinned, @unit)
+  live shown = if stay_in_view { some(view_at(zoom, @unit)) } else { none }
+  live places = places_for(atlas, regions, dotted, pinned, @unit, @shown)
 
   <Labels atlas={atlas} regions={regions} places={@places}/>
 }
 
-fn places_for(atlas: Atlas, regions: [Int], dotted: [Int], pinned: Int?, unit: F64) -> List<Place> {
+fn view_at(zoom: Zoom, unit: F64) -> View {
+  bounds = in_view(zoom)
+  (left, top) = in_units(Point(bounds.left, bounds.top), unit)
+  (right, bottom) = in_units(Point(bounds.right, bounds.bottom), unit)
+  (across, down) = buttons_size()
+  View {
+    box: Box { left, top, right, bottom },
+    buttons: Box { left: right - across, top: bottom - down, right, bottom },
+  }
+}
+
+fn places_for(
+  atlas: Atlas,
+  regions: [Int],
+  dotted: [Int],
+  pinned: Int?,
+  unit: F64,
+  shown: View?,
+) -> List<Place> {
   names = regions.map(region => {
     (x, y) = in_units(atlas.shapes[region].heart, unit)
+    width = width_of(atlas.name(region))
     Name {
       x,
       y,
       lift: if dotted.has(region) { lift } else { 0 },
-      width: width_of(atlas.name(region)),
+      width: if shown is some(it) { min(width, it.widest_name()) } else { width },
     }
   })
 
@@ -45,7 +67,7 @@ fn places_for(atlas: Atlas, regions: [Int], dotted: [Int], pinned: Int?, unit: F
   }
 
   (right, bottom) = in_units(Point(sheet_width, sheet_height), unit)
-  offsets = arrange(names, marks, Box { left: 0, top: 0, right, bottom })
+  offsets = arrange(names, marks, Box { left: 0, top: 0, right, bottom }, view: shown)
   List.filled_by(names.size, index => {
     (name, offset) = (names[index], offsets[index])
     Place { offset, width: name.width, leader: name.leader(offset) }

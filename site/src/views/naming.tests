@@ -5,8 +5,11 @@ import ../learn/progress { Progress }
 import ../map/atlas { Atlas }
 import ../map/geometry { Point }
 import ../map/region { OutlineMap }
-import ../map/samples { box, gulf, in_world, land, pasted, widened }
-import ../visitor { answer_well, click, heading, labels, open_asking_about, open_map, zoom_to_8 }
+import ../map/samples { box, gulf, in_world, land, pasted, school, widened }
+import ../visitor {
+  answer_well, click, heading, labels, next_in_gulf, open_asking_about, open_map, open_unit,
+  zoom_to_8,
+}
 
 with test_tabs
 
@@ -129,4 +132,67 @@ test "the names of a finished map don't overlap, though its regions are thin" {
   tab = open_map(OutlineMap { title: "Reaches", regions }, progress)
   expect heading(tab) == "You know it by heart" and labels(tab).size == 3
   expect_clear_names(tab, Atlas(regions))
+}
+
+// All of each name is in the frame, and none is under a zoom button.
+fn expect_names_in_view(tab: BrowserTab, atlas: Atlas) {
+  wait(1s)
+  frame = grown(rect(tab, ".sheet .zoomable-frame"), 0.5)
+  buttons =
+    ["Zoom in", "Zoom out", "Show all"].map(label => rect(tab, ".sheet [aria-label='{label}']"))
+  for _, box in drawn_names(tab) {
+    expect frame.x <= box.x and box.x + box.width <= frame.x + frame.width
+    expect frame.y <= box.y and box.y + box.height <= frame.y + frame.height
+    expect not buttons.any(button => button.overlaps(box))
+  }
+
+  expect_clear_names(tab, atlas)
+}
+
+test "in a unit, Mali's name comes into view with a line, and goes home once she zooms out" {
+  set_time_limit(120s)
+  (tab, atlas) = (open_unit(progress: next_in_gulf("Ghana", 3)), Atlas(school()))
+  expect heading(tab) == "Find Ghana" and labels(tab) == ["Mali", "Togo"]
+  expect_names_in_view(tab, atlas)
+  heart = atlas.shapes[2].heart
+  line_to_mali = css("[transform='translate({heart.x} {heart.y})'] > .leader")
+  expect tab.count(line_to_mali) == 1
+  tab.click("Show all")
+  expect_names_in_view(tab, atlas)
+  expect tab.count(line_to_mali) == 0
+}
+
+test "in a unit, the names of large neighbors on every side can be read, on any screen" {
+  set_time_limit(10m)
+  moment = each(Moment.all)
+  long_name = "The United Kingdom of Great Britain and Northern Ireland and its Territories"
+  regions = [
+    land("Ghana", [box(5000, 3500, 100, 100)]),
+    land("Togo", [box(5100, 3500, 100, 100)]),
+    land(long_name, [box(1000, 500, 4050, 3000)]),
+    land("Northeast", [box(5050, 500, 4000, 3000)]),
+    land("Southwest", [box(1000, 3500, 4000, 3000)]),
+    land("Southeast", [box(5000, 3600, 4000, 3000)]),
+  ]
+  progress = match moment {
+    :meeting => Progress()
+    :finding => next_in_gulf("Ghana", 3)
+    :naming => next_in_gulf("Ghana", 1)
+    :corrected => next_in_gulf("Ghana", 0)
+  }
+
+  tab = open_unit(members: "Ghana Togo", progress: progress, regions: regions)
+  if moment == :corrected { click(tab, Point(4900, 3400)) }
+  expect labels(tab).size
+    == if moment == :meeting { 6 } else if moment == :corrected { 3 } else { 5 }
+  for width in [1280, 900, 600, 360] {
+    tab.resize(width, 800)
+    expect_names_in_view(tab, Atlas(regions))
+  }
+}
+
+test "a finished unit names its members, and no outsider" {
+  var progress = Progress()
+  for region in school() { answer_well(edit progress, region.name, 5) }
+  expect labels(open_unit(progress: progress)) == ["Benin", "Ghana", "Nigeria", "Togo"]
 }

@@ -6,6 +6,7 @@ import ../map/atlas { Atlas }
 import ../map/geometry { Point }
 import ./layers { Borders, Highlight, Land, roomy_regions }
 import ./names { Names, pin_radius }
+import ./opening { opening_zoom }
 import ./sheet { dot_radius, pen_unit }
 
 // The shallows echo a coast this far out to sea, in the pen's units.
@@ -16,6 +17,7 @@ const thick_share = 0.86
 
 pub view QuizMap(session: Session, zoom: Zoom) {
   live atlas = session.atlas
+  live is_unit = session.scope is :unit(_)
   live shades = session.progress.cards(@atlas).map(card => card.mastery())
   live inks =
     session.question().map(question => @atlas.borders.map(border => question.ink_of(border)))
@@ -29,7 +31,12 @@ pub view QuizMap(session: Session, zoom: Zoom) {
   match session.stage {
     :meeting(region) => {
       <Highlight atlas={@atlas} region={region} tint={:chosen}/>
-      <Names atlas={@atlas} regions={[region].list() + @atlas.neighbors(region)} zoom={zoom}/>
+      <Names
+        atlas={@atlas}
+        regions={[region].list() + @atlas.neighbors(region)}
+        zoom={zoom}
+        stay_in_view={@is_unit}
+      />
     }
     :asking(question) => {
       <Fog
@@ -38,14 +45,24 @@ pub view QuizMap(session: Session, zoom: Zoom) {
         has_pin={question.task == :identify}
         zoom={zoom}
       />
-      <Hints atlas={@atlas} question={question} zoom={zoom}/>
+      <Hints atlas={@atlas} question={question} zoom={zoom} stay_in_view={@is_unit}/>
     }
-    :answered(outcome) => <Answer atlas={@atlas} outcome={outcome} zoom={zoom}/>
-    :finished => <Names atlas={@atlas} regions={roomy_regions(@atlas, 1.0)} zoom={zoom}/>
+    :answered(outcome) => <Answer
+      atlas={@atlas}
+      outcome={outcome}
+      zoom={zoom}
+      stay_in_view={@is_unit}
+    />
+    :finished => <Names atlas={@atlas} regions={roomy_members(session)} zoom={zoom}/>
   }
 }
 
-view Hints(atlas: Frozen<Atlas>, question: Question, zoom: Zoom) {
+fn roomy_members(session: Session) -> List<Int> {
+  roomy_regions(session.atlas, opening_zoom(session).scale)
+    .filter(region => session.scope.has(region))
+}
+
+view Hints(atlas: Frozen<Atlas>, question: Question, zoom: Zoom, stay_in_view: Bool) {
   live dotted = question.dotted(atlas)
   live landmarks = question.landmarks(atlas)
 
@@ -55,6 +72,7 @@ view Hints(atlas: Frozen<Atlas>, question: Question, zoom: Zoom) {
     zoom={zoom}
     dotted={@dotted}
     pinned={if question.task == :identify { question.region } else { none }}
+    stay_in_view={stay_in_view}
   />
   for region in @dotted {
     heart = atlas.shapes[region].heart
@@ -81,7 +99,7 @@ view Fog(atlas: Frozen<Atlas>, regions: List<Int>, has_pin: Bool, zoom: Zoom) {
   }
 }
 
-view Answer(atlas: Frozen<Atlas>, outcome: Outcome, zoom: Zoom) {
+view Answer(atlas: Frozen<Atlas>, outcome: Outcome, zoom: Zoom, stay_in_view: Bool) {
   live region = outcome.question.region
   live mistaken = if outcome.verdict == :right { none } else { outcome.picked }
   live others = (outcome.new_drill?.members else []).filter(it => it != @region and it != @mistaken)
@@ -98,5 +116,5 @@ view Answer(atlas: Frozen<Atlas>, outcome: Outcome, zoom: Zoom) {
     region={@region}
     tint={if outcome.verdict == :right { :right } else { :chosen }}
   />
-  <Names atlas={atlas} regions={@named} zoom={zoom}/>
+  <Names atlas={atlas} regions={@named} zoom={zoom} stay_in_view={stay_in_view}/>
 }

@@ -22,6 +22,12 @@ task follow_window {
 // Lines and names keep their size on screen. This is one of their units, in the sheet's.
 pub fn pen_unit(zoom: Zoom) -> F64 { @boost / zoom.scale }
 
+// How much of the view's bottom right corner the zoom buttons may cover, in the pen's units. On a
+// phone, they have a strip of their own.
+pub fn buttons_size() -> (Int, Int) {
+  if @boost > 1.0 { (0, 0) } else { (2400, 900) }
+}
+
 // How far off a click may be, in the sheet's units. It's about the same on screen at any zoom.
 pub fn reach(zoom: Zoom) -> F64 { 130.0 / zoom.scale }
 
