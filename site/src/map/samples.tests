@@ -60,7 +60,7 @@ pub fn world(more: Str = "") -> List<Region> {
 }
 
 pub fn pasted(text: Str) -> List<Region> {
-  :ready(fitted) = read_pasted(text) else panic("the sample can be read")
+  :ready(fitted, _) = read_pasted(text) else panic("the sample can be read")
   fitted.regions
 }
 

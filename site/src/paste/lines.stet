@@ -1,7 +1,9 @@
 // Outlines as lines of text, as in "Arden: 0,0 4,0 4,3 | 6,0 7,0 7,1". A bar begins another ring.
 import ../map/geometry { Point }
 import ../map/region { Region }
+import ../units/units { Units }
 import ./outline { ListedSeam, Outline, Position, Unreadable }
+import ./unit_lines { is_unit_line, write_units }
 
 // A download begins with this line, since fitting it again would change which outlines meet.
 pub const fitted_heading: Str = "Already fitted to the sheet"
@@ -12,7 +14,7 @@ const seam_word = "seam "
 pub fn read_lines(text: Str) -> List<Outline> {
   var outlines = List<Outline>()
   for index, line in text.lines() {
-    if line.is_blank() or line.trim() == fitted_heading { continue }
+    if line.is_blank() or line.trim() == fitted_heading or is_unit_line(line) { continue }
     outlines.push(read_line(line) catch problem {
       fail Unreadable { reason: "Line {index + 1} {problem.reason}." }
     })
@@ -73,7 +75,7 @@ fn read_positions(text: Str) -> List<Position> {
   })
 }
 
-pub fn write_lines(regions: [Region]) -> Text {
+pub fn write_lines(regions: [Region], units: Units = Units()) -> Text {
   var text = "{fitted_heading}\n"
   for region in regions {
     rings = region.rings().map(ring => write_points(ring.corners))
@@ -82,7 +84,7 @@ pub fn write_lines(regions: [Region]) -> Text {
     text.add("{region.name}: {(rings + seams).join(" | ")}\n")
   }
 
-  text
+  text + write_units(units)
 }
 
 fn write_points(points: [Point]) -> Text { points.map(point => "{point.x},{point.y}").join(" ") }

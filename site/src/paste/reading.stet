@@ -4,18 +4,19 @@ import ../map/region { fewest_regions }
 import ./geojson { read_geojson }
 import ./lines { fitted_heading, read_lines }
 import ./outline { Fitted, fit }
+import ./unit_lines { KeptUnits, ListedUnit, keep_units, read_units }
 
 const byte_order_mark = "\u{feff}"
 
-pub type Reading = blank | refused(Text) | ready(Fitted)
+pub type Reading = blank | refused(Text) | ready(Fitted, KeptUnits)
 
 pub fn read_pasted(text: Str) -> Reading {
   content = text.strip_prefix(byte_order_mark) else text
   if content.is_blank() { return :blank }
-  outlines = (if content.trim().starts_with("\{") {
-    read_geojson(content)
+  (outlines, units) = (if content.trim().starts_with("\{") {
+    (read_geojson(content), List<ListedUnit>())
   } else {
-    read_lines(content)
+    (read_lines(content), read_units(content))
   }) catch problem {
     return :refused(problem.reason)
   }
@@ -26,5 +27,5 @@ pub fn read_pasted(text: Str) -> Reading {
     return :refused("A map needs at least two named outlines.{why}")
   }
 
-  :ready(fitted)
+  :ready(fitted, keep_units(units, fitted.regions))
 }

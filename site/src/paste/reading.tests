@@ -7,7 +7,7 @@ import ../map/samples { barely_joined, box, land, pasted, ring, widened }
 import ./lines { write_lines }
 
 fn pasted_back(regions: [Region]) -> List<Region> {
-  if read_pasted(write_lines(regions)) is :ready(fitted) { fitted.regions } else { [] }
+  if read_pasted(write_lines(regions)) is :ready(fitted, _) { fitted.regions } else { [] }
 }
 
 test "a small tracing keeps its borders when it's downloaded and opened again" {
@@ -37,7 +37,7 @@ test "a download opens as the very same map, less any region that others cover" 
 
 test "a download is fitted again if she adds a region that's off the sheet" {
   text = "{fitted_heading}\nWest: 0,0 10000,0 0,10000\nEast: 10000,0 20000,0 10000,10000"
-  :ready(fitted) = read_pasted(text) else panic("it can be read")
+  :ready(fitted, _) = read_pasted(text) else panic("it can be read")
   expect fitted.regions[1].rings() == [ring([(5000, 1175), (9650, 1175), (5000, 5825)])]
 }
 

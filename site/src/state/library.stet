@@ -26,7 +26,7 @@ var chosen_id = @last_opened.value
 var choices = @last_choices.value
 
 pub live is_loading = @maps.is_loading or @progress.is_loading or @units.is_loading
-pub live are_maps_saved = @maps.is_saved
+pub live are_maps_saved = @maps.is_saved and @units.is_saved
 pub live ids = @maps.all.keys().sorted_by(id => (@maps.all[id].title, id))
 pub live open_id = if @maps.all.has(@chosen_id) { @chosen_id } else { @ids.first() else "" }
 pub live open_map: OutlineMap? = if @is_loading { none } else { @maps.all.get(@open_id) }
@@ -76,9 +76,10 @@ fn Choices.set(edit self, id: Str, unit_id: Text?) {
 }
 
 // Returns the new map's id.
-pub fn add(map: OutlineMap) -> Text {
+pub fn add(map: OutlineMap, its_units: Units = Units()) -> Text {
   id = "{page.uuid()}"
   @maps.set(id, map)
+  if not its_units.all.is_empty() { @units.set(id, its_units) }
   id
 }
 

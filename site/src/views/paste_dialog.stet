@@ -6,6 +6,7 @@ import ../map/region { OutlineMap }
 import ../paste/geojson { american_west }
 import ../paste/reading { Reading, read_pasted }
 import ../state/library
+import ../units/units { Units }
 import ./layers { Thumbnail }
 
 const placeholder = "Arden: 0,0 4,0 4,3 0,3\nBrevia: 4,0 7,1 4,3 | 8,0 9,0 9,1"
@@ -61,10 +62,10 @@ fn drop_file() {
   @is_file_unreadable = false
 }
 
-pub view PasteDialog(on.add: OutlineMap, on.close) {
+pub view PasteDialog(on.add: (OutlineMap, Units), on.close) {
   fn add() {
-    :ready(fitted) = @reading else return
-    on.add(OutlineMap(@title, fitted.regions))
+    :ready(fitted, kept) = @reading else return
+    on.add((OutlineMap(@title, fitted.regions), kept.units))
     @title = ""
     if @file_text is none { clear_once_saved() } else { drop_file() }
   }
@@ -107,7 +108,7 @@ pub view PasteDialog(on.add: OutlineMap, on.close) {
       <label>"Title" <input value={edit @title}/></label>
       <footer>
         <button type="button" on.click={on.close()}>"Cancel"</button>
-        <button class="primary" disabled={@reading is not :ready(_)}>"Add this map"</button>
+        <button class="primary" disabled={@reading is not :ready(_, _)}>"Add this map"</button>
       </footer>
     </form>
   </Dialog>
@@ -117,14 +118,18 @@ view Preview(reading: Reading) {
   match reading {
     :blank => {}
     :refused(reason) => <p class="danger" role="status">{reason}</p>
-    :ready(fitted) => <div class="preview" role="status">
+    :ready(fitted, kept) => <div class="preview" role="status">
       <Thumbnail regions={fitted.regions}/>
       <div>
         <p><b>"Found {fitted.regions.size} regions."</b></p>
+        if not kept.units.all.is_empty() {
+          <p>"Units: {listed(kept.units.ids().map(id => kept.units.all[id].name))}."</p>
+        }
         if not fitted.left_out.is_empty() {
           <p class="warning">"Left out, as too small to draw: {listed(fitted.left_out)}."</p>
         }
         if not fitted.covered.is_empty() { <p class="warning">{covered_notice(fitted.covered)}</p> }
+        for index, notice in kept.notices key index { <p class="warning">{notice}</p> }
       </div>
     </div>
   }

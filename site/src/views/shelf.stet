@@ -41,7 +41,10 @@ pub view Shelf(on.open: Text, on.trace) {
     </ul>
   </div>
   if @is_pasting {
-    <PasteDialog on.add={on.open(library.add(value))} on.close={@is_pasting = false}/>
+    <PasteDialog
+      on.add={on.open(library.add(value.0, its_units: value.1))}
+      on.close={@is_pasting = false}
+    />
   }
 }
 
@@ -56,6 +59,11 @@ view Way(name: Str, icon: icons.Drawing, children: view(), ...button) {
 view MapCard(id: Str, map: OutlineMap, on.open, on.trace) {
   live progress = library.progress_with(id)
   live cards = map.regions.map(region => @progress.card(region.name))
+
+  fn download() {
+    text = write_lines(map.regions, units: library.units_with(id))
+    Files.download(File([text], "{map.title}.txt"))
+  }
 
   action revise() {
     skip if running
@@ -82,9 +90,7 @@ view MapCard(id: Str, map: OutlineMap, on.open, on.trace) {
       <Menu class="ghost icon" aria-label="More for {map.title}">
         view label() { <Icon name={icons.ellipsis}/> }
         if tracing.can_copy(map) { <MenuItem on.click={revise()}>"Revise a copy"</MenuItem> }
-        <MenuItem on.click={Files.download(File([write_lines(map.regions)], "{map.title}.txt"))}>
-          "Download the outlines"
-        </MenuItem>
+        <MenuItem on.click={download()}>"Download the outlines"</MenuItem>
         <MenuItem on.click={ask_to_start_over(id, map.title)}>"Start over"</MenuItem>
         <MenuItem on.click={ask_to_delete(id, map.title)}>"Delete"</MenuItem>
       </Menu>

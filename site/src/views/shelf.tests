@@ -1,5 +1,5 @@
 import test_tabs { BrowserTab, css, open_tab, wait }
-import ../visitor { ash_after, heading, open_woods }
+import ../visitor { ash_after, choose, heading, learned, next_in_gulf, open_unit, open_woods }
 
 with test_tabs
 
@@ -68,4 +68,43 @@ test "however a tab came to its map, it keeps it while another tab adds more" {
     add_example(second, added)
     expect first.texts(css(".map-title")) == title and second.texts(css(".map-title")) == [added]
   }
+}
+
+test "a download carries a map's units, less any member that she takes out of it" {
+  set_time_limit(120s)
+  has_benin = each(true, false)
+  tab = open_unit(progress: next_in_gulf("Ghana", 5))
+  for step in ["Maps", "More for School", "Download the outlines", "Paste outlines"] {
+    tab.click(step)
+  }
+
+  lines = tab.downloads()[0].body.utf8_lossy().lines().map(line => "{line}")
+  tab.type("Outlines", lines.filter(line => has_benin or not line.starts_with("Benin:")).join("\n"))
+  expect tab.texts(css(".preview p")).join(" ")
+    == if has_benin {
+      "Found 8 regions. Units: Gulf."
+    } else {
+      "Found 7 regions. Units: Gulf. Benin was dropped from Gulf, since it isn’t on this map."
+    }
+
+  tab.click("Add this map")
+  wait(1s)
+  tab.reload()
+  expect learned(tab) == if has_benin { "0 of 8" } else { "0 of 7" }
+  choose(tab, "Gulf")
+  expect learned(tab) == if has_benin { "0 of 4" } else { "0 of 3" }
+  expect heading(tab).starts_with("Meet ")
+}
+
+test "starting over keeps a map's units, and a revised copy has none" {
+  set_time_limit(120s)
+  tab = open_unit(progress: next_in_gulf("Ghana", 5))
+  expect learned(tab) == "1 of 4"
+  for step in ["Maps", "More for School", "Start over", "Forget my progress", "Drill"] {
+    tab.click(step)
+  }
+
+  expect learned(tab) == "0 of 4" and tab.value("Drilling") == "gulf"
+  for step in ["Maps", "More for School", "Revise a copy", "Drill this map"] { tab.click(step) }
+  expect learned(tab) == "0 of 8" and tab.count(css("select")) == 0
 }
