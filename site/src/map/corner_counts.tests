@@ -1,4 +1,5 @@
 // Whether two regions are neighbors mustn't turn on how many corners their outlines were given.
+import math
 import random { Rng }
 import ./atlas { Atlas }
 import ./geometry { Point, Ring }
@@ -100,4 +101,16 @@ test "a strait that widens is a border for as long as it's narrow" (seed: u32) {
   far_gap = if is_long { between(8.0, 14.0, edit rng) } else { between(130.0, 200.0, edit rng) }
   across = [(0.0, 3.6), (400.0, far_gap), (0.0, 300.0)].list()
   expect are_neighbors([side, across], edit rng) == is_long
+}
+
+// README.md gives the limit as about 10°.
+test "a finely drawn wedge is a border only if it's very sharp" (seed: u32) {
+  var rng = random.new(seed)
+  is_sharp = rng.chance(0.5)
+  degrees = if is_sharp { between(2.0, 7.0, edit rng) } else { between(13.0, 30.0, edit rng) }
+  slope = (degrees * math.pi / 180.0).tan()
+  side = List.filled_by(100, step => (3.0 * F64(step), 0.0))
+  slant = side.map(((x, _)) => (x, slope * x))
+  outlines = [side + [(297.0, -50.0), (0.0, -50.0)], slant + [(297.0, 250.0), (0.0, 250.0)]]
+  expect are_neighbors(outlines, edit rng) == is_sharp
 }
