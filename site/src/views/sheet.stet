@@ -23,9 +23,9 @@ task follow_window {
 pub fn pen_unit(zoom: Zoom) -> F64 { @boost / zoom.scale }
 
 // How much of the view's bottom right corner the zoom buttons may cover, in the pen's units. On a
-// phone, they have a strip of their own.
+// phone, they only just stick out of their own strip.
 pub fn buttons_size() -> (Int, Int) {
-  if @boost > 1.0 { (0, 0) } else { (2400, 900) }
+  if @boost > 1.0 { (2400, 120) } else { (2400, 900) }
 }
 
 // How far off a click may be, in the sheet's units. It's about the same on screen at any zoom.
