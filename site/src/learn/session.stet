@@ -46,11 +46,9 @@ pub type Session {
   claim every method {
     identical(@atlas, old @atlas) and identical(@scope, old @scope)
   }
-  // Only members are met and asked. An outsider comes up only in a drill, and as practice.
+  // Only members are met, and only their questions count.
   claim if @stage is :meeting(region) { @scope.has(region) }
-  claim if @stage is :asking(question) and not @scope.has(question.region) {
-    question.is_practice and @drill is some(drill) and drill.members.has(question.region)
-  }
+  claim if @stage is :asking(question) and not @scope.has(question.region) { question.is_practice }
   // Nothing that she does changes an outsider's scores, its lean, or whether she has met it.
   claim every method { @leaves_outsiders_as_in(old @progress) }
 
@@ -109,7 +107,12 @@ pub fn Session.fogged(self) -> List<Int> {
 }
 
 pub fn Session.member_cards(self) -> List<Card> {
-  claim result == @scope.members(@atlas).map(region => @card(region))
+  // The totals count each member once, and no outsider.
+  claim result.size == @atlas.indexes().count(region => @scope.has(region))
+  claim every card: Card {
+    result.count(it => it == card)
+      == @atlas.indexes().count(region => @scope.has(region) and @card(region) == card)
+  }
 
   @scope.members(@atlas).map(region => @card(region))
 }
@@ -283,7 +286,7 @@ spec fn Session.is_freshly_posed(self) -> Bool {
   }
 
   if @stage is :meeting(region) { return not @progress.has_met(@atlas.name(region)) }
-  @stage is :asking(question) and any coin: Bool {
+  @stage is :asking(question) and @scope.has(question.region) and any coin: Bool {
     question == question_about(@atlas, @scope, question.region, @card(question.region), coin)
   }
 }

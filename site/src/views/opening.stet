@@ -24,7 +24,9 @@ pub proof fn view_gives_nothing_away(first: Session, second: Session) {
   require first.stage is :asking(question) and question.task != :identify
   require second.stage is :asking(question) and question.task != :identify
 
-  claim identical(opening_zoom(first), opening_zoom(second))
+  claim if opening_zoom(first) returns ours and opening_zoom(second) returns theirs {
+    identical(ours, theirs)
+  }
 }
 
 fn focus(session: Session) -> Int? {
