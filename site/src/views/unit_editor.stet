@@ -83,6 +83,7 @@ view Members(atlas: Frozen<Atlas>, edit roster: Roster) {
       <button type="button" class="small ghost" on.click={@roster = Roster()}>"Clear"</button>
     </header>
     <p class="muted">"Click regions on the map to add them or take them out."</p>
+    // A search that finds nothing would leave Enter to the form, which would save the unit.
     <MultiSelect
       aria-label="Members"
       placeholder="Search"
@@ -90,6 +91,7 @@ view Members(atlas: Frozen<Atlas>, edit roster: Roster) {
       options={@found}
       on.search={@query = value}
       on.change={choose(value)}
+      on.keydown.enter={event.prevent_default()}
     />
   </div>
 }

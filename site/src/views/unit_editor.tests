@@ -103,3 +103,13 @@ test "units belong to their map, and are deleted with it" {
   wait(1s)
   expect tab.stored_file("units/sample") is none
 }
+
+test "Enter in the search for members never saves the unit" {
+  (typed, expected) = each(("lao", "Ghana Togo Laos"), ("Narnia", "Ghana Togo"))
+  tab = open_school_map()
+  make_unit(tab, "Gulf", "Ghana Togo")
+  tab.click("Change Gulf")
+  tab.type("Members", typed)
+  tab.press("enter")
+  expect members(tab).join(" ") == expected and tab.is_visible("Save the unit")
+}
