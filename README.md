@@ -34,13 +34,13 @@ A tracing, or up to 200 KB of typed outlines, is kept until its map has been sav
 A unit is a named part of a map, such as what's on Friday's test. Its regions are its members, and the others are outsiders.
 
 - **Making one.** Click regions on and off, search for them, or paste a list with one name a line. The list adds to the members as you type, and a click overrules it. Its names are matched as typed answers are. Blank lines and repeats are skipped, and lines that match nothing are listed back. A unit needs two members, and a name that isn't blank or another unit's, ignoring case and extra spaces. Units may overlap. Renaming, changing or deleting one changes no progress.
-- **Choosing one.** Each map remembers the last choice after a reload. Until then each tab has its own, as it has its own map. Changing the choice or its members ends any drill, and a new name doesn't. If the chosen unit is deleted, in any tab, you're back on the whole map.
-- **A question that such a change interrupts stays open.** So if you look it up, before the change or after it, the next question about its region is practice, in whichever unit that comes.
+- **Choosing one.** Each map remembers the last choice after a reload. Until then each tab keeps its own choice, as it keeps its own map. Changing the choice or its members ends any drill, and a new name doesn't. If the chosen unit is deleted, in any tab, you're back on the whole map.
+- **A question that such a change interrupts stays open.** So if you look it up, before the change or after it, the next question about its region is practice, in whichever unit that comes. Meeting one of its neighbors in another unit isn't looking it up.
 - **Progress.** A region has one score and one lean, whichever unit you earned them in. Only members are met, asked and reviewed, and half-learned outsiders don't hold them up. Drill's totals and scales count just the members, and once all are learned it offers more review or the whole map. Study always shows and counts the whole map, and gives each unit's count beside its name.
 - **Outsiders** are named as neighbors, have their dots, and can be picked or typed, with the same verdicts. They're drawn like members while a question is open, and are grey between questions. One that's next door or a lookalike starts a drill, in which its own questions are always practice, and it counts as a member for the view and the decoys. Its scores, lean and status never change.
 - **Decoys** are members, so there's none if every other member is next door. A neighborhood's third region is a member too, or there's none.
 - **The view.** Wherever Drill would open on the whole map, it closes in on the members' silhouettes, with a margin, up to a zoom of 12. So a find or place question's view never depends on which member is asked. You can still zoom out. After a wrong pick of an outsider, the answer's view takes in all of that outsider's islands.
-- **Names stay in view** while you drill a unit, however you zoom or pan, and keep clear of the zoom buttons. If a region's middle is outside the view, its name comes inside, with a line toward it. A finished unit names just those members that have room.
+- **Names stay in view** while you drill a unit, however you zoom or pan, and keep clear of the zoom buttons. If a region's middle is outside the view, its name comes inside, with a line toward it. On the whole map, they stay by their regions. A finished unit names just those members that have room.
 - **Keeping them.** Units are saved with their map and deleted with it. Start over keeps them, a download carries them, and a revised copy has none. When a download is reopened, a member that's missing or left out is dropped, with no allowance for typos. So is a unit that would then be refused, and the dialog says so.
 
 ## How it decides
@@ -87,12 +87,12 @@ The proofs say nothing of a call that panics, or of what a view draws.
 
 **A region is learned only once its name and its position have been recalled.**
 
-- *Proved:* From a fresh start, a region's scores are exactly what its answers add up to, so it's learned only after two right names and three right positions. A session records each answer once, as it was judged, under the name of the region asked for and no other. Only naming that region raises its name's score, and only finding or placing it raises its position's. A miss that counts leaves it unlearned. Practice changes no score, and nor does any other step of a session. The totals count those scores, and a session is finished only if every region is learned. The compiler checks that the page records an answer only through a session, and saves progress only when it answers or moves on.
+- *Proved:* From a fresh start, a region's scores are exactly what its answers add up to, so it's learned only after two right names and three right positions. A session records each answer once, as it was judged, under the name of the region asked for and no other. Only naming that region raises its name's score, and only finding or placing it raises its position's. A miss that counts leaves it unlearned. Practice changes no score, and nor does any other step of a session. The totals count those scores, and a session is finished only if every region that it drills is learned. The compiler checks that the page records an answer only through a session, and saves progress only when it answers or moves on.
 - *Only tested:* That the page hands the session the region that you picked or typed, and tells it when you've seen the names. That no two regions of a map have one name. That progress is saved with the right map, and read back after a reload or in another tab.
 
 **The clue that you lean on is removed.**
 
-- *Proved:* After any run of answers, your lean is exactly the one that "Leaning" above describes, and right answers alone never give one. No open question has the clue that you lean on for its region, and two right answers without that clue end the lean. A shape question has no names for the map. A neighbors question names exactly the regions that border the answer or a decoy, other than those themselves, and that includes every neighbor of the answer. It erases all of their borders, and never has a loose piece. If you're to find the region, it has a decoy, unless every other region is next door. Every other border has the question's own ink. While a region's shape is taken away, any question about it puts just that region and its decoys under fog. Otherwise only a region that's to be named by its neighbors is.
+- *Proved:* After any run of answers, your lean is exactly the one that "Leaning" above describes, and right answers alone never give one. No open question has the clue that you lean on for its region, and two right answers without that clue end the lean. A shape question has no names for the map. A neighbors question names exactly the regions that border the answer or a decoy, other than those themselves, and that includes every neighbor of the answer. It erases all of their borders, and never has a loose piece. If you're to find the region, it has a decoy, unless every other region that you're drilling is next door. Every other border has the question's own ink. While a region's shape is taken away, any question about it puts just that region and its decoys under fog. Otherwise only a region that's to be named by its neighbors is.
 - *Only tested:* That the page draws just what the question allows, that the fog hides all of a silhouette's outline, and that the pin is on its region.
 
 **The names on the drill's map can be read.**
@@ -102,18 +102,38 @@ The proofs say nothing of a call that panics, or of what a view draws.
 
 **A click next door is told from a lookalike, and drilled.**
 
-- *Proved:* An answer is "next door" exactly when it picks a neighbor, and "a lookalike" exactly when it picks another region that resembles the right one. Unless you're in a drill, either starts one that has both regions in it. Its rounds are drawn, faint and erased, each lasts until all of its regions have been answered rightly, and only a first try in the third counts.
+- *Proved:* An answer is "next door" exactly when it picks a neighbor, and "a lookalike" exactly when it picks another region that resembles the right one. Unless you're in a drill, either starts one that has both regions in it. Its rounds are drawn, faint and erased, each lasts until all of its regions have been answered rightly, and only a member's first try in the third counts. On the whole map, every region is a member.
 - *Only tested:* Which shapes resemble each other, and the choice of a neighborhood's third region.
 
-It's also proved that the page's steps to delete a map or to forget its progress run only after a yes. Everything else is only tested: the shading, typed names, pasting, tracing and inventing. Tracing over a picture has only been looked at. A few limits are checked at run time, as when saved data is read: a point is on the sheet, a ring has three corners, a region has an island, and a score is within its goal.
+**Drilling a unit never changes an outsider's scores, lean or status.**
+
+- *Proved:* No step of a session changes the scores or the lean under any name but a member's, or whether it has been met. Only members are met, and outside a drill only they are asked. An outsider's question is always practice. Every decoy is a member or is in the drill, and a drill has no outsider but the regions that were asked for and picked. The cards that Drill's totals are given have each member's once, and no outsider's.
+- *Only tested:* That the session is given the members of the unit that you chose, and begins again when they change. That outsiders are grey just between questions.
+
+**The view that a find or place question opens on never depends on which member is asked.**
+
+- *Proved:* Any two find or place questions open on the very same view, if they have the same map and members, and the same regions are in a drill.
+- *Only tested:* That it closes in, and shows every member's silhouette. That an answer's view shows a picked outsider. That the page opens on that view, and that names come inside it and keep clear of the buttons.
+
+**Every unit can be finished, and is finished only when all its members are learned.**
+
+- *Proved:* A session opens as finished just when all its members are learned. After that, it finishes just when you move on from an answer that made a region learned, and they all are.
+- *Only tested:* That every member gets its turn, whatever you did before and however the outsiders stand.
+
+**A unit has two members and a name of its own.**
+
+- *Proved:* Saving a unit is refused just when its name is blank or another unit's, or it has fewer than two members. Saving or deleting one changes no other, and a click changes just that region's membership.
+- *Only tested:* Which names count as the same. Matching a list, downloads, and remembering the choice. That a looked-up question stays practice when you change what you drill.
+
+It's also proved that the page's steps to delete a map or a unit, or to forget its progress, run only after a yes. Everything else is only tested: the shading, typed names, pasting, tracing and inventing. Tracing over a picture has only been looked at. A few limits are checked at run time, as when saved data is read: a point is on the sheet, a ring has three corners, a region has an island, and a score is within its goal.
 
 ## The code
 
-In site/src, map/ has the geometry, learn/ has the student's model and the questions, and invent/, paste/ and trace/ are the three sources of maps. None of those has a var or a view. state/ holds and saves what the page knows, and views/ draws it.
+In site/src, map/ has the geometry, learn/ has the student's model and the questions, units/ has a map's units and the choosing of their members, and invent/, paste/ and trace/ are the three sources of maps. None of those has a var or a view. state/ holds and saves what the page knows, and views/ draws it.
 
-The page uses Stet's look, zoomable, data_table, undo, uploads, icons, tabs, dialog, menus and toasts. It leaves out these:
+The page uses Stet's look, zoomable, data_table, undo, uploads, icons, tabs, dialog, menus and toasts, and combobox for a unit's members. It leaves out these:
 
-- combobox, since suggesting names would turn recall into recognition.
+- combobox for answers, since suggesting names would turn recall into recognition.
 - tooltips, which on the map would give answers away.
 - shortcuts, since the only keys belong to the map while it has the focus.
 - panes, since the map has fixed proportions and already takes the room that there is.
