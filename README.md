@@ -107,8 +107,8 @@ The proofs say nothing of a call that panics, or of what a view draws.
 
 **Drilling a unit never changes an outsider's scores, lean or status.**
 
-- *Proved:* No step of a session changes the scores or the lean under any name but a member's, or whether it has been met. Only members are met, and outside a drill only they are asked. An outsider's question is always practice. Every decoy is a member or is in the drill, and a drill has no outsider but the regions that were asked for and picked. The cards that Drill's totals are given have each member's once, and no outsider's.
-- *Only tested:* That the session is given the members of the unit that you chose, and begins again when they change. That outsiders are grey just between questions.
+- *Proved:* No step of a session changes the scores or the lean under any name but a member's, or whether it has been met. Only members are met, and outside a drill only they are asked. An outsider's question is always practice. Every decoy is a member or is in the drill, and a drill has no outsider but the regions that were asked for and picked. The scores that a session gives for the totals are each member's once, and no outsider's.
+- *Only tested:* That the session is given the members of the unit that you chose, and begins again when they change. That Drill shows those totals, and that outsiders are grey just between questions.
 
 **The view that a find or place question opens on never depends on which member is asked.**
 
