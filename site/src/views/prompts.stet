@@ -23,7 +23,13 @@ pub view Meeting(atlas: Frozen<Atlas>, region: Int) {
   <Onward label="Got it"/>
 }
 
-pub view Asking(atlas: Frozen<Atlas>, question: Question, edit aim: Point?, on.place: Point) {
+pub view Asking(
+  atlas: Frozen<Atlas>,
+  question: Question,
+  has_fog: Bool,
+  edit aim: Point?,
+  on.place: Point,
+) {
   name = atlas.name(question.region)
   has_neighbors = not atlas.neighbors(question.region).is_empty()
 
@@ -35,6 +41,7 @@ pub view Asking(atlas: Frozen<Atlas>, question: Question, edit aim: Point?, on.p
     }
   </h2>
   <p class="detail">{remarks.instruction(question.task, question.clue, has_neighbors)}</p>
+  if question.task == :find and has_fog { <p class="detail">"It’s somewhere under the fog."</p> }
   if question.task == :identify {
     if question.clue == :neighbors {
       <p class="detail">{remarks.surroundings(atlas, question.region)}</p>

@@ -87,6 +87,7 @@ pub view Quiz(session: Session) {
         :asking(question) => <Asking
           atlas={@atlas}
           question={question}
+          has_fog={not session.fogged().is_empty()}
           aim={edit @aim}
           on.place={pick(value)}
         />
