@@ -106,6 +106,22 @@ pub fn Session.fogged(self) -> List<Int> {
   if question.task == :identify and question.clue == :neighbors { [question.region] } else { [] }
 }
 
+// The regions whose land isn't grey.
+pub fn Session.colored(self) -> Scope {
+  // A member is never grey, and nor is the region that she's asked about in a drill.
+  claim every region: Int { if @scope.has(region) { result.has(region) } }
+  claim if @stage is :asking(_) and @drill is some(drill) { result.has(drill.region()) }
+
+  // An outsider is grey, unless it's in the drill and a question is open.
+  claim every region: Int {
+    @scope.has(region)
+      or result.has(region)
+        == (@stage is :asking(_) and @drill is some(drill) and drill.members.has(region))
+  }
+
+  if @stage is :asking(_) and @drill is some(drill) { @scope.including(drill.members) } else { @scope }
+}
+
 pub fn Session.member_cards(self) -> List<Card> {
   // The totals count each member once, and no outsider.
   claim result.size == @atlas.indexes().count(region => @scope.has(region))

@@ -7,9 +7,9 @@ import ../map/geometry { sheet_height, sheet_width }
 import ../map/lettering { Offset }
 import ../map/region { Region }
 
-// `shades` has each region's mastery. With none, the land is all one color, and gives away no
-// border. Otherwise the outsiders of `scope` are grey.
-pub view Land(atlas: Frozen<Atlas>, shades: List<Int>? = none, scope: Scope = :whole_map) {
+// `shades` has each region's mastery. With none, the `colored` regions are all one color, and give
+// away no border. The others are grey.
+pub view Land(atlas: Frozen<Atlas>, shades: List<Int>? = none, colored: Scope = :whole_map) {
   live paths = atlas.regions.map(region_path)
   live rough = atlas.regions.map(rough_path).join("")
 
@@ -17,12 +17,15 @@ pub view Land(atlas: Frozen<Atlas>, shades: List<Int>? = none, scope: Scope = :w
   <path class="shallows" d={@rough}/>
   <path class="surf" d={@rough}/>
   for region, path in @paths key region { <path class="coast" d={path}/> }
+
+  // The grey goes first, so that it covers no member where outlines overlap.
   for region, path in @paths key region {
-    <path
-      class="region shade-{shades?.get(region) else 0}"
-      class.outsider={shades is not none and not scope.has(region)}
-      d={path}
-    />
+    if not colored.has(region) {
+      <path class="region shade-{shades?.get(region) else 0} outsider" d={path}/>
+    }
+  }
+  for region, path in @paths key region {
+    if colored.has(region) { <path class="region shade-{shades?.get(region) else 0}" d={path}/> }
   }
 }
 

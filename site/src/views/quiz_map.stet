@@ -1,4 +1,4 @@
-// The map as it's shown in a drill. It's blank while a question is open, and shaded otherwise.
+// The map as it's shown in a drill. Its members are blank during a question, and shaded otherwise.
 import extra/zoomable { Zoom }
 import ../learn/question { Question }
 import ../learn/session { Outcome, Session }
@@ -25,7 +25,7 @@ pub view QuizMap(session: Session, zoom: Zoom) {
   <Land
     atlas={@atlas}
     shades={if session.question() is none { some(@shades) } else { none }}
-    scope={session.scope}
+    colored={session.colored()}
   />
   <Borders atlas={@atlas} inks={@inks}/>
   match session.stage {

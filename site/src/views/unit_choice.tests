@@ -63,7 +63,7 @@ test "half-learned outsiders don't hold a unit up, and stay as they were" {
   for name in outsiders { expect after[name] == before[name] }
 }
 
-test "outsiders are grey only between questions, and Drill's totals and scales leave them out" {
+test "outsiders are grey, and Drill's totals and scales leave them out" {
   var progress = next_in_gulf("Ghana", 1)
   for _ in 0..3 {
     progress.record("Laos", Attempt { skill: :locating, clue: :shape, verdict: :right })
@@ -74,7 +74,7 @@ test "outsiders are grey only between questions, and Drill's totals and scales l
   tab = open_unit(progress: progress)
   expect tab.texts(css(".totals dd")) == ["0 of 4", "0", "0"]
   expect tab.texts(css(".leaning p")) == ["0 by shape", "0 by neighbors"]
-  expect tab.count(css(".region[class='region shade-0']")) == 8
+  expect tab.count(css(".region[class='region shade-0']")) == 4 and tab.count(css(".outsider")) == 4
   tab.click("I don’t know")
   expect tab.count(css(".outsider")) == 4 and tab.count(css(".outsider.shade-3")) == 1
 
