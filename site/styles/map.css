@@ -40,12 +40,15 @@
 .coast { stroke: light-dark(#4a5a55, #0d1a1e); stroke-width: calc(var(--hair) * 4.4) }
 
 /* The stroke hides the seam between two fills, which would show an erased border. */
-.region {
+.region, .under-grey {
   fill: var(--shade);
   stroke: var(--shade);
   stroke-width: calc(var(--hair) * 1.8);
   transition: fill 0.5s, stroke 0.5s;
 }
+
+.cleared { mask: url(#clearings) }
+.clearing { fill: url(#clearing) }
 
 .hairline { fill: none; stroke: #3d342360; stroke-width: calc(var(--hair) * 0.8) }
 

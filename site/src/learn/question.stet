@@ -123,6 +123,11 @@ pub fn Question.landmarks(self, atlas: Atlas) -> List<Int> {
   atlas.indexes().filter(region => around.has(region) and not @is_about(region))
 }
 
+// Whether all of a region's borders are erased.
+pub fn Question.erases(self, region: Int) -> Bool {
+  @ink == :erased or (@clue == :neighbors and @is_about(region))
+}
+
 pub fn Question.ink_of(self, border: Border) -> Ink {
   claim if @clue != :shape and (border.first == @region or border.second == @region) {
     result == :erased
@@ -136,6 +141,8 @@ pub fn Question.ink_of(self, border: Border) -> Ink {
         } else {
           @ink
         }
+
+  claim (result == :erased) == (@erases(border.first) or @erases(border.second))
 
   outlines_it = @is_about(border.first) or @is_about(border.second)
   if @clue == :neighbors and outlines_it { :erased } else { @ink }

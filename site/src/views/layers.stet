@@ -6,12 +6,17 @@ import ../map/paths { edges_path, region_path, rough_path }
 import ../map/geometry { sheet_height, sheet_width }
 import ../map/lettering { Offset }
 import ../map/region { Region }
+import ./clearings { Clearing }
+
+// A clearing is wholly plain for this share of its disc's radius, and then the grey fades in.
+const clear_share = 0.75
 
 // `shades` has each region's mastery. With none, the `colored` regions are all one color, and give
-// away no border. The others are grey.
-pub view Land(atlas: Frozen<Atlas>, shades: List<Int>? = none, colored: Scope = :whole_map) {
+// away no border. The others are grey, except in the clearings.
+pub view Land(atlas: Frozen<Atlas>, shades: List<Int>? = none, colored: Scope = :whole_map, clearings: List<Clearing> = []) {
   live paths = atlas.regions.map(region_path)
   live rough = atlas.regions.map(rough_path).join("")
+  live grey = atlas.indexes().filter(region => not colored.has(region))
 
   // These outline every region, but the land then covers all except the coast.
   <path class="shallows" d={@rough}/>
@@ -19,14 +24,32 @@ pub view Land(atlas: Frozen<Atlas>, shades: List<Int>? = none, colored: Scope = 
   for region, path in @paths key region { <path class="coast" d={path}/> }
 
   // The grey goes first, so that it covers no member where outlines overlap.
-  for region, path in @paths key region {
-    if not colored.has(region) {
-      <path class="region shade-{shades?.get(region) else 0} outsider" d={path}/>
-    }
+  if not clearings.is_empty() {
+    <ClearingMask clearings={clearings}/>
+    for region in @grey { <path class="under-grey shade-0" d={@paths[region]}/> }
   }
+  <g class.cleared={not clearings.is_empty()}>
+    for region in @grey {
+      <path class="region shade-{shades?.get(region) else 0} outsider" d={@paths[region]}/>
+    }
+  </g>
   for region, path in @paths key region {
     if colored.has(region) { <path class="region shade-{shades?.get(region) else 0}" d={path}/> }
   }
+}
+
+view ClearingMask(clearings: List<Clearing>) {
+  <radialGradient id="clearing">
+    <stop offset={clear_share} stop-color="black"/>
+    <stop offset="1" stop-color="black" stop-opacity="0"/>
+  </radialGradient>
+  <mask id="clearings" maskUnits="userSpaceOnUse">
+    <rect width={sheet_width} height={sheet_height} fill="white"/>
+    for index, clearing in clearings key index {
+      radius = (clearing.radius / clear_share).ceil()
+      <circle class="clearing" cx={clearing.middle.x} cy={clearing.middle.y} r={radius}/>
+    }
+  </mask>
 }
 
 // `inks` has an ink for each of the atlas's borders. With none, they're all drawn.

@@ -4,6 +4,7 @@ import ../learn/question { Question }
 import ../learn/session { Outcome, Session }
 import ../map/atlas { Atlas }
 import ../map/geometry { Point }
+import ./clearings { clearings }
 import ./layers { Borders, Highlight, Land, roomy_regions }
 import ./names { Names, pin_radius }
 import ./opening { opening_zoom }
@@ -26,6 +27,7 @@ pub view QuizMap(session: Session, zoom: Zoom) {
     atlas={@atlas}
     shades={if session.question() is none { some(@shades) } else { none }}
     colored={session.colored()}
+    clearings={clearings(session)}
   />
   <Borders atlas={@atlas} inks={@inks}/>
   match session.stage {
