@@ -87,6 +87,16 @@
   dominant-baseline: central;
 }
 
+/* In a unit's question, a mark may be on grey land. It's dark with a pale edge, to read anywhere. */
+.on-grey {
+  --mark: var(--ink);
+  --edge: #fffaeb;
+
+  .dot { stroke: var(--edge); stroke-width: calc(var(--hair) * 3); paint-order: stroke }
+  .leader-edge { stroke: var(--edge); stroke-width: 40px }
+  .label { stroke: var(--edge) }
+}
+
 .silhouette { display: block; fill: var(--shape); stroke: none }
 
 @media (prefers-reduced-motion: reduce) {

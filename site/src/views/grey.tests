@@ -76,6 +76,16 @@ test "members are plain in every question whatever their scores, and shaded in b
   expect drawn_as(tab, atlas, ".region.shade-5") == "West East Laos"
 }
 
+test "marks have their pale edge in a unit's questions, and look as ever elsewhere" {
+  tab = open_unit(progress: next_in_gulf("Ghana", 3))
+  expect tab.count(css(".on-grey .dot")) == 4 and tab.count(css(".on-grey .label")) == 2
+  expect tab.count(css(".on-grey .leader-edge + .leader")) == 1
+  tab.click("I don’t know")
+  expect tab.count(css(".on-grey")) == 0
+  choose(tab, "The whole map")
+  expect tab.is_visible("I don’t know") and tab.count(css(".on-grey")) == 0
+}
+
 test "nothing is grey on the whole map, or in Study" {
   set_time_limit(120s)
   atlas = Atlas(school())

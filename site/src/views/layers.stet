@@ -89,6 +89,7 @@ pub view Labels(atlas: Frozen<Atlas>, regions: List<Int>, places: [Place] = []) 
     end = places.get(index)?.leader else continue
     heart = atlas.shapes[region].heart
     <g transform="translate({heart.x} {heart.y})">
+      <line class="leader-edge unzoomed" x2={end.x} y2={end.y}/>
       <line class="leader unzoomed" x2={end.x} y2={end.y}/>
     </g>
   }
