@@ -39,7 +39,7 @@ A unit is a named part of a map, such as what's on Friday's test. Its regions ar
 - **Progress.** A region has one score and one lean, whichever unit you earned them in. Only members are met, asked and reviewed, and half-learned outsiders don't hold them up. Drill's totals and scales count just the members, and once all are learned it offers more review or the whole map. Study always shows and counts the whole map, and gives each unit's count beside its name.
 - **Outsiders** are named as neighbors, have their dots, and can be picked or typed, with the same verdicts. One that's next door or a lookalike starts a drill, in which its own questions are always practice, and it counts as a member for the view and the decoys. Its scores, lean and status never change.
 - **The grey.** In Drill, outsiders are grey, both during questions and between them. During a question the members have one plain color, and so has an outsider that's in the drill. A member's land is never grey, so where it overlaps an outsider's, it's on top. Dots, names and their lines have a pale edge in a unit's questions, to be read on grey as on any land.
-- **The grey never redraws an erased border.** Its edge would give back the shape that the question has taken away. So where a member's borders are erased, the grey fades out just short of it, in a soft round patch. A member that's wider than a sixth of the opening view has several smaller patches, so that most of the grey stays. A decoy is treated as the answer is. A small outsider inside a patch looks plain for that question. At a drawn or faint border, the grey comes right up to the line.
+- **The grey never redraws an erased border.** Its edge would give back the shape that the question has taken away. So where a member's borders are erased, the grey fades out just short of it, in a soft round patch. A member that's over a tenth of the opening view across has several smaller patches, so that most of the grey stays, and those do show roughly how it lies. A decoy is treated as the answer is. A small outsider inside a patch looks plain for that question. At a drawn or faint border, the grey comes right up to the line.
 - **Decoys** are members, so there's none if every other member is next door. A neighborhood's third region is a member too, or there's none.
 - **The view.** Wherever Drill would open on the whole map, it closes in on the members' silhouettes, with a margin, up to a zoom of 12. So a find or place question's view never depends on which member is asked. You can still zoom out. After a wrong pick of an outsider, the answer's view takes in all of that outsider's islands.
 - **Names stay in view** while you drill a unit, however you zoom or pan, and keep clear of the zoom buttons. If a region's middle is outside the view, its name comes inside, with a line toward it. On the whole map, they stay by their regions. A finished unit names just those members that have room.

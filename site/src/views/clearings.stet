@@ -7,18 +7,13 @@ import ./sheet { in_view }
 
 // A member is cleared in pieces that are no larger than this share of the opening view's width.
 // One clearing around a large member would leave no grey in view.
-const piece_share = 1.0 / 6.0
+const piece_share = 1.0 / 10.0
 
 // The stroke around a member's land sticks out by less than this, in the sheet's units.
 const margin = 16.0
 
 // There's no grey within `radius` of the middle. It's round, so it says nothing of an outline.
 pub data Clearing { middle: Point, radius: F64 }
-
-fn Clearing.around(bounds: Bounds) -> Clearing {
-  middle = bounds.middle()
-  Clearing { middle, radius: middle.distance(Point(bounds.left, bounds.top)) + margin }
-}
 
 pub fn clearings(session: Session) -> List<Clearing> {
   question = session.question() else return []
@@ -45,17 +40,32 @@ pub fn clearings(session: Session) -> List<Clearing> {
 // Covers the part of an outline that's in `piece`, wherever there may be grey land against it.
 // That goes by bounds and not by borders, since outlines that overlap share none.
 fn cover(piece: Bounds, outline: [Edge], grey: [Bounds], largest: F64) -> List<Clearing> {
-  beside = grey.filter(bounds => bounds.is_near(piece, slack))
-  if beside.is_empty() { return [] }
-  clearing = Clearing.around(piece)
-  inside = outline.filter(edge => {
-    edge.bounds().is_near(piece, 0)
-      and edge.closest_to(clearing.middle).distance(clearing.middle) <= clearing.radius
-  })
-
+  inside = outline.filter(edge => crosses(edge, piece))
   if inside.is_empty() { return [] }
-  if F64(piece.span()) <= largest { return [clearing] }
-  halves(piece).flat_map(half => cover(half, inside, beside, largest))
+  corners = inside.flat_map(edge => corners_within(edge.bounds(), piece))
+  bounds = Bounds.around(corners)
+  beside = grey.filter(land => land.is_near(bounds, slack))
+  if beside.is_empty() { return [] }
+  if F64(bounds.span()) > largest {
+    return halves(bounds).flat_map(half => cover(half, inside, beside, largest))
+  }
+
+  middle = bounds.middle()
+  farthest = corners.map(corner => corner.distance(middle)).max() else panic("an edge is inside")
+  [Clearing { middle, radius: farthest + margin }]
+}
+
+fn crosses(edge: Edge, piece: Bounds) -> Bool {
+  if not edge.bounds().is_near(piece, 0) { return false }
+  sides = corners_within(piece, piece).map(corner => edge.offset(corner))
+  sides.any(side => side <= 0) and sides.any(side => side >= 0)
+}
+
+// The four corners of what the two have in common.
+fn corners_within(bounds: Bounds, piece: Bounds) -> List<Point> {
+  (left, right) = (max(bounds.left, piece.left), min(bounds.right, piece.right))
+  (top, bottom) = (max(bounds.top, piece.top), min(bounds.bottom, piece.bottom))
+  [Point(left, top), Point(right, top), Point(right, bottom), Point(left, bottom)]
 }
 
 fn halves(bounds: Bounds) -> List<Bounds> {

@@ -83,6 +83,19 @@ test "a long member leaves the grey on either side of it" {
   }
 }
 
+test "with every border erased, no outsider between winding members loses its grey" {
+  atlas = Frozen.of(Atlas(invent_continent(3).regions))
+  members = Set.of([2, 5, 6, 11])
+  var progress = Progress()
+  for member in members { answer_well(edit progress, atlas.name(member), 4) }
+  session = Session(atlas, progress, 1, scope: :unit(members))
+  expect session.question()?.ink == :erased
+  found = clearings(session)
+  for region, shape in atlas.shapes {
+    expect members.has(region) or not is_cleared(found, shape.heart)
+  }
+}
+
 test "a member that only overlaps an outsider is cleared too, and one out at sea isn't" {
   overlapping = asking_about(land("Ours", [box(300, 1000, 600, 600)]), ours_after(4))
   expect overlapping.atlas.neighbors(0).is_empty()
