@@ -110,7 +110,13 @@ The proofs say nothing of a call that panics, or of what a view draws.
 **Drilling a unit never changes an outsider's scores, lean or status.**
 
 - *Proved:* No step of a session changes the scores or the lean under any name but a member's, or whether it has been met. Only members are met, and outside a drill only they are asked. An outsider's question is always practice. Every decoy is a member or is in the drill, and a drill has no outsider but the regions that were asked for and picked. The scores that a session gives for the totals are each member's once, and no outsider's.
-- *Only tested:* That the session is given the members of the unit that you chose, and begins again when they change. That Drill shows those totals, and that outsiders are grey just between questions.
+- *Only tested:* That the session is given the members of the unit that you chose, and begins again when they change. That Drill shows those totals.
+
+**A member's land is never grey, and the grey changes no pick, verdict, score or opening view.**
+
+- *Proved:* The regions that a session gives to be drawn in color are all of its members, and its drill's regions while a question is open, and no others. The compiler checks that only the drawing of Drill's map asks which they are.
+- *Only tested:* That the page draws just the others grey, and under the members. That the patches cover every erased border between grey and plain land, unless fog does. That a pick on grey land is judged as before.
+- *Only looked at:* The colors on the screen, in both looks, and how easily the marks on them are read.
 
 **The view that a find or place question opens on never depends on which member is asked.**
 

@@ -8,6 +8,7 @@ import ./learn/session { Session }
 import ./state/library
 import ./state/practice
 import ./views/quiz { Quiz }
+import ./views/quiz_map { QuizMap }
 import ./views/shelf { Shelf }
 import ./views/study { Study }
 import ./views/tracer { Tracer }
@@ -22,6 +23,9 @@ claim before library.forget_progress(_) { dialog.confirm returned true }
 // Nothing gets around a session, to record an answer or to save progress of its own.
 claim never uses Progress.record except [Session.answer]
 claim never uses library.save_progress except [practice.answer, practice.proceed]
+
+// The grey is only drawn. No pick, verdict, score or opening view goes by it.
+claim never uses Session.colored except [QuizMap]
 
 table Screen | label: Str {
   drill      | "Drill"
