@@ -39,7 +39,7 @@ A unit is a named part of a map, such as what's on Friday's test. Its regions ar
 - **Progress.** A region has one score and one lean, whichever unit you earned them in. Only members are met, asked and reviewed, and half-learned outsiders don't hold them up. Drill's totals and scales count just the members, and once all are learned it offers more review or the whole map. Study always shows and counts the whole map, and gives each unit's count beside its name.
 - **Outsiders** are named as neighbors, have their dots, and can be picked or typed, with the same verdicts. One that's next door or a lookalike starts a drill, in which its own questions are always practice, and it counts as a member for the view and the decoys. Its scores, lean and status never change.
 - **The grey.** In Drill, outsiders are grey, both during questions and between them. During a question the members have one plain color, and so has an outsider that's in the drill. A member's land is never grey, so where it overlaps an outsider's, it's on top. Dots, names and their lines have a pale edge in a unit's questions, to be read on grey as on any land.
-- **The grey never redraws an erased border.** Its edge would give back the shape that the question has taken away. So where a member's borders are erased, the grey fades out just short of it, in a soft round patch. A member that's over a tenth of the opening view across has several smaller patches, so that most of the grey stays, and those do show roughly how it lies. A decoy is treated as the answer is. A small outsider inside a patch looks plain for that question. At a drawn or faint border, the grey comes right up to the line.
+- **The grey never redraws an erased border.** Its edge would give back the shape that the question has taken away. So where a member's borders are erased, the grey fades out just short of it, in a soft round patch. A member that's over a tenth of the opening view across has several smaller patches, so that most of the grey stays, and those do show roughly how it lies. A decoy is treated as the answer is. A small outsider inside a patch looks plain for that question. Away from the patches, the grey comes right up to a drawn or faint border.
 - **Decoys** are members, so there's none if every other member is next door. A neighborhood's third region is a member too, or there's none.
 - **The view.** Wherever Drill would open on the whole map, it closes in on the members' silhouettes, with a margin, up to a zoom of 12. So a find or place question's view never depends on which member is asked. You can still zoom out. After a wrong pick of an outsider, the answer's view takes in all of that outsider's islands.
 - **Names stay in view** while you drill a unit, however you zoom or pan, and keep clear of the zoom buttons. If a region's middle is outside the view, its name comes inside, with a line toward it. On the whole map, they stay by their regions. A finished unit names just those members that have room.
@@ -51,7 +51,7 @@ The brief leaves these open.
 
 - **Clues.** Each question gives one. *Shape* is the silhouette, with no names on the map. *Neighbors* is the names around the region, with its own borders erased. They take turns.
 - **Leaning.** You lean on a clue for a region if you succeed with it and fail with the other. Picking a faraway lookalike is leaning on shape. Picking next door while the shape is on show is leaning on neighbors. After a failure with a clue, it takes two right answers running to succeed with it. So the clue that you lean on comes back after two right answers without it.
-- **Fog** covers a region's silhouette, and the shallows around it, while you name it by its neighbors. A pin marks it then. While its shape is taken away, fog also covers it in a find question, and each of its decoys alike, with no pin. Its card then adds "It’s somewhere under the fog." Names and dots show above the fog, and picks count as they do without it. Other find questions have no fog, and it lifts once you answer.
+- **Fog** covers a region's silhouette, and the shallows around it, while you name it by its neighbors. A pin marks it then. While its shape is taken away, fog also covers it in a find question, and each of its decoys alike, with no pin. A find question's card then adds "It’s somewhere under the fog." Names and dots show above the fog, and picks count as they do without it. Other find questions have no fog, and it lifts once you answer.
 - **Drills.** A pick next door starts a drill of that neighborhood, and a lookalike starts one of that pair. Its three rounds have borders that are drawn, faint and then erased. Only a first try in the last round counts. A reload ends a drill, but keeps your progress.
 - **Learned** is a score of two for the name and three for the position. A right answer adds one, and a miss takes one away. A question doesn't count if, while it's open, you look at Study or at a tracing that has its region's name. That holds after a reload too. Study in another tab doesn't make this tab's open question practice until this one is reloaded, since a forgotten tab would stop every answer from counting.
 - **Borders.** A map is rounded to a sheet that's 10,000 units wide, and measured there. Rounding can smear a corner, so outlines have to coincide for 12 units, or stay within 6 units of each other for 40, however many corners either has. A speck, which is under 48 units around, needs to coincide for only a quarter of its outline. Meeting at a corner or a tip isn't a border. So where outlines touch and then draw apart in a wedge, they're measured only as far as the last corner that's within 6 units. A third region that lies between two outlines parts them, though one under 3 units wide may not.

@@ -109,7 +109,10 @@ pub fn Session.fogged(self) -> List<Int> {
 // The regions whose land isn't grey.
 pub fn Session.colored(self) -> Scope {
   // A member is never grey, and nor is the region that she's asked about in a drill.
-  claim every region: Int { if @scope.has(region) { result.has(region) } }
+  claim every region: Int {
+    if @scope.has(region) { result.has(region) }
+  }
+
   claim if @stage is :asking(_) and @drill is some(drill) { result.has(drill.region()) }
 
   // An outsider is grey, unless it's in the drill and a question is open.
@@ -119,7 +122,11 @@ pub fn Session.colored(self) -> Scope {
         == (@stage is :asking(_) and @drill is some(drill) and drill.members.has(region))
   }
 
-  if @stage is :asking(_) and @drill is some(drill) { @scope.including(drill.members) } else { @scope }
+  if @stage is :asking(_) and @drill is some(drill) {
+    @scope.including(drill.members)
+  } else {
+    @scope
+  }
 }
 
 pub fn Session.member_cards(self) -> List<Card> {

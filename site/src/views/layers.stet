@@ -13,7 +13,12 @@ const clear_share = 0.75
 
 // `shades` has each region's mastery. With none, the `colored` regions are all one color, and give
 // away no border. The others are grey, except in the clearings.
-pub view Land(atlas: Frozen<Atlas>, shades: List<Int>? = none, colored: Scope = :whole_map, clearings: List<Clearing> = []) {
+pub view Land(
+  atlas: Frozen<Atlas>,
+  shades: List<Int>? = none,
+  colored: Scope = :whole_map,
+  clearings: List<Clearing> = [],
+) {
   live paths = atlas.regions.map(region_path)
   live rough = atlas.regions.map(rough_path).join("")
   live grey = atlas.indexes().filter(region => not colored.has(region))
@@ -34,7 +39,9 @@ pub view Land(atlas: Frozen<Atlas>, shades: List<Int>? = none, colored: Scope = 
     }
   </g>
   for region, path in @paths key region {
-    if colored.has(region) { <path class="region shade-{shades?.get(region) else 0}" d={path}/> }
+    if colored.has(region) {
+      <path class="region shade-{shades?.get(region) else 0}" d={path}/>
+    }
   }
 }
 

@@ -59,7 +59,11 @@ pub view Quiz(session: Session) {
   }
 
   <div class="desk">
-    <div class="stage" class.covered={@lone_region is not none} class.on-grey={session.scope is :unit(_) and session.question() is not none}>
+    <div
+      class="stage"
+      class.covered={@lone_region is not none}
+      class.on-grey={session.scope is :unit(_) and session.question() is not none}
+    >
       <Sheet label="The blank map" zoom={edit @zoom} aim={edit @aim} on.pick={pick(value)}>
         <QuizMap session={session} zoom={@zoom}/>
         if session.question() is some(question) and question.task == :place and @aim is some(aim) {

@@ -20,6 +20,7 @@ pub view QuizMap(session: Session, zoom: Zoom) {
   live atlas = session.atlas
   live is_unit = session.scope is :unit(_)
   live shades = session.progress.cards(@atlas).map(card => card.mastery())
+  live cleared = clearings(session)
   live inks =
     session.question().map(question => @atlas.borders.map(border => question.ink_of(border)))
 
@@ -27,7 +28,7 @@ pub view QuizMap(session: Session, zoom: Zoom) {
     atlas={@atlas}
     shades={if session.question() is none { some(@shades) } else { none }}
     colored={session.colored()}
-    clearings={clearings(session)}
+    clearings={@cleared}
   />
   <Borders atlas={@atlas} inks={@inks}/>
   match session.stage {
