@@ -1,0 +1,68 @@
+# Reviews
+
+## 2027-01-08, at b4ac9f5
+
+I drove the built page in Chromium. I tried pasting odd names, repeated lines, outlines inside others and huge numbers, tracing, downloading and reopening, double clicks, two tabs at once, a phone's size, and maps of up to 3,000 regions or 700,000 corners. I played a unit to its end in the dark look, with a pair's drill on the way. I saw no panic, and no fault in the scores, the drills' rounds or the outsiders' progress. I didn't try touch, full storage or tracing over a picture.
+
+### Bugs, worst first
+
+Points are in the pasted coordinates, and each map starts with no progress.
+
+**1. A second tab destroys typed outlines.** Open the page in two tabs. In the first, type some outlines into Paste outlines, and close the tab without adding them. In the second, open Paste outlines, click "Try an example" and "Add this map", and reload.
+
+- *Right:* The outlines are still there. README.md says that they're "kept until its map has been saved".
+- *Seen:* The second tab's box was empty, so nothing warned her. After the reload, the outlines are in neither the box nor her maps. Without the second tab, they outlast a reload.
+
+**2. An outline that's pasted twice gives wrong lookalikes.** Paste these, and pick a wrong region when asked to find or place Arden.
+
+    Arden: 0,0 10,0 10,10 0,10
+    Brevia: 20,0 30,0 30,10 20,10
+    Corin: 40,0 52,0 46,10
+
+- *Right:* Repeating a line changes no land, so it changes no verdict. As above, the square Brevia is a lookalike at 100%, and the triangle Corin is none.
+- *Seen:* With Arden's line twice, Brevia "neither borders Arden nor closely matches its shape". With all three lines twice, Corin is "A lookalike", which takes Arden's shape away and starts a drill. The dialog says only "Found 3 regions." A download of the American West, pasted twice, has 11 pairs of lookalikes in place of 4, such as Idaho and New Mexico.
+
+**3. A province that's drawn around a hole in its country gives a false border, or isn't cut out.**
+
+    Italy: 0,0 100,0 100,100 0,100 | 34,34 38,34 38,38 34,38
+    Lazio: 30,30 70,30 70,70 30,70 | 34,34 38,34 38,38 34,38
+    Vatican: 34,34 38,34 38,38 34,38
+    Other: 100,0 130,0 130,100 100,100
+
+- *Right:* Lazio is cut out of Italy, which then has no land near the Vatican. SPEC.md makes neighbors only of regions that share a stretch of border.
+- *Seen:* Italy "borders Lazio, Vatican and Other". Picking 36,36 for Italy is "Next door", and takes its neighbors away.
+
+Here the hole is a lake in the province's middle:
+
+    Land: 0,0 100,0 100,100 0,100 | 45,45 55,45 55,55 45,55
+    Shire: 30,30 70,30 70,70 30,70 | 45,45 55,45 55,55 45,55
+    Other: 100,0 130,0 130,100 100,100
+
+- *Right:* Picking 35,35 for Land is next door, in Shire, as it is without the lake. README.md says that a region that's drawn wholly on another is cut out of it.
+- *Seen:* "Yes, Land". Land's silhouette still takes in Shire, and their border is drawn around the lake.
+
+**4. What provinces leave of a country can be named in the wrong place, and marked wrong when it's placed.**
+
+    Spain: 0,0 100,0 100,100 0,100
+    Leon: 0,8 50,8 50,100 0,100
+    Aragon: 50,8 100,8 100,100 50,100
+    France: 0,-40 100,-40 100,0 0,0
+
+- *Right:* Spain is the strip from y = 0 to 8. Its name is on that strip, and a piece that's dropped over it is right.
+- *Seen:* "Meet Spain" puts the name at 0,50, on Leon's coast. In "Place Spain", the piece is held by that same point. Dropped over the strip, one pixel east of exact, it gets "Next door. You chose Leon", and Spain's neighbors are taken away.
+
+### For the owner to decide
+
+I saw each of these. They may be wanted, and README.md gives some of them, but each could hurt a student.
+
+- **The grey gives way at erased borders,** though the ticket asks for it in every question. In a unit of Nevada, Utah and Wyoming, wide strips of the states around them have the members' color. A small outsider beside the answer can be wholly plain. No card says why.
+- **With no decoy, the color gives the answer away.** In a unit of just Ghana and Togo, "Find Ghana" by its neighbors names Togo, so the only other plain land is the answer.
+- **Coasts are never erased.** With no lean, an island or a coastal region shows its shape when it's to be found by its neighbors.
+- **GeoJSON's names are guessed, and the dialog doesn't show them.** Four provinces with `ADM0_NAME` before `ADM1_NAME` are merged into their two countries, with no warning. With `GID_0` before `COUNTRY`, the regions are called GHA and TGO.
+- **A unit's list forgives a typo silently.** On a map with Ireland and no Iceland, the line "Iceland" adds Ireland, and isn't listed back.
+- **A looked-up answer can still count.** With "Find Ghana" open, open another map, choose "Revise a copy" of the first, which shows its names, and go back: Ghana's question counts. Or look at Study during a drill's "Find Togo", and click Leave: "Find Togo" is asked again, and isn't practice.
+- **A hole in a province becomes sea,** even where the country that it's drawn on had land. Take the lake out of Land's line in bug 3, and a pick in Shire's hole is "open water".
+- **The limits on borders teach wrong neighbors, with no warning.** On a map as wide as the world, a strait of 0.15° is a border, and outlines that overlap by 0.4° aren't neighbors.
+- **Clear in Trace doesn't ask,** and after a reload the tracing is gone for good.
+- **A download that's cut short can open with no warning.** One that was cut after a region's third corner opened without the rest of its regions or its unit.
+- **Some large maps are slow at every load.** With other runs sharing the machine, a region of 8,000 islands took 17 s to read, 27 s to add and 17 s to reload. 3,000 regions with hairline gaps between them took 13 s to reload, against 2 s without the gaps.
