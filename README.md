@@ -70,70 +70,117 @@ Coasts are never erased. A gap between two pasted outlines is drawn as a coast t
 
 ## The rules, and how they're checked
 
-The proofs say nothing of a call that panics, or of what a view draws.
+These gaps are shared by all of the rules:
+
+- **The page is only tested.** The proofs are about what it works out. They don't cover what it draws, what it saves and reads back, or that it passes on just what you clicked or typed. Nor do they cover a step that panics.
+- **Working out each region's land is only tested.** That's fitting outlines to the sheet, cutting one region out of another, finding a region's edges and its middle, and telling whether a point is inside it. The proofs take those results as given, and REVIEWS.md has some maps where they're wrong.
 
 **Regions are neighbors only when they share a stretch of border.**
 
-- *Proved:* Any two neighbors have a seam that's on both outlines, or an island of one fills a hole in the other, or they have stretches whose ends lie on both outlines, to within the 6 units. Unless one is a speck, those stretches spread over at least 12 units in one place, so smeared corners don't pass for a border. Regions are always neighbors, each of the other, if they have a seam that's on both outlines, or a whole edge of 12 units in common, or if an edge of each is measured to coincide for 12 units or to run together for 40 with no third region found in the gap. Passing over distant edges and regions loses none of those.
-- *Only tested:* Finding the seams as outlines are pasted, and keeping them. That every exclave makes a border, and whether an island fills a hole. That a border is found when it's made wholly of shorter pieces, however many corners it has, and that the outlines stay close between a stretch's ends. That one which is only close needs all 40 units, and how much a speck needs. Whether two different edges count as parallel or as coinciding. That a third region in the gap parts two others. Listing the edges that have a region's land beside them, fitting outlines to the sheet, and cutting out enclaves.
+- *Proved:*
+  - Any two neighbors share a seam, or one has an island that fills a hole in the other, or they have a measured border.
+  - A measured border is made of pieces whose ends are within 6 units of both outlines. Unless one region is a speck, some piece and those within 40 units of it spread over at least 12. So one smeared corner isn't a border.
+  - Two regions are always each other's neighbors if they share a seam that's on both outlines, or a whole edge of 12 units or more.
+  - They're also neighbors if an edge of each is found to coincide for 12 units, or to run together for 40 with no third region between.
+- *Only tested:*
+  - Finding seams and exclaves, and whether two different edges coincide or run together.
+  - That a border made wholly of shorter pieces is found.
+  - That two smeared corners close together aren't a border, and nor are outlines that have a third region between them.
+  - That outlines which are only close have to stay so for all 40 units, and how much border a speck needs.
 
 **A click on any of a region's islands counts for it.**
 
-- *Proved:* Unless it's a large region's land under a dot, a point on any island picks a region that has land there, and a point on any island of the region asked for picks that region and is judged right. Only a region that's too thin to hold its own middle has more land than its islands, and then at most that middle and its outline. A drop on the dragged region's own land, or exactly in place, is right even under a dot. Any other pick on a dot goes to the nearest dot, unless it's on a small region's land. Away from land and dots, it goes to the nearest shore of any island or lake, whichever region was asked for, and to nothing just when no shore is within reach. Study's picks follow the same rules, with no dots and no thin regions' extra land.
-- *Only tested:* Whether a point is inside an island, which point of an edge is nearest, and which point is under the pointer. The reach and the dots' radius that the page passes in.
+- *Proved:*
+  - A pick on any island counts for a region that has land there, and is right if that island belongs to the region asked for. The exception is a large region's land under a dot.
+  - A drop on the dragged region's own land, or exactly in place, is right even under a dot.
+  - Any other pick on a dot counts for the nearest dot, unless it's on a small region's land.
+  - Away from land and dots, a pick counts for the nearest shore, whichever region was asked for. It counts for nothing just when no shore is within reach.
+  - A region's land is just its islands. But if its middle isn't on one, as when it's very thin, that point and its outline may count too.
+  - Study's picks follow the same rules for islands and shores.
+- *Only tested:* Which point of a shore is nearest, how far the reach is, and how large the dots are.
 
 **Every region, however small, can be learned.**
 
-- *Proved:* In any question about a small region, a pick on its very middle is right. Every small region has a dot in every find or place question and in no other, and no large one ever has. Outside a drill, each new question counts unless you look it up, toward a score that still has room if there is one. After any history, two right names and three right positions with no miss among them make a region learned.
-- *Only tested:* Which regions are small, where their middles are, and that dots are drawn where they count. That the pointer can reach that middle. That every region gets its turn, so that a student can finish. That a pasted region with next to no land is left out.
+- *Proved:*
+  - A pick on a small region's very middle is right whenever that region is asked for.
+  - Every small region has a dot in every find or place question. There are no other dots.
+  - Outside a drill, each new question starts as one that counts. Until its region is learned, it's for a score that still has room.
+  - Whatever went before, two right names and three right positions make a region learned, if they count and there's no miss among them.
+- *Only tested:* Which regions are small, and that the pointer can reach their middles. That every region gets its turn. That a pasted region with next to no land is left out.
 
 **A region is learned only once its name and its position have been recalled.**
 
-- *Proved:* From a fresh start, a region's scores are exactly what its answers add up to, so it's learned only after two right names and three right positions. A session records each answer once, as it was judged, under the name of the region asked for and no other. Only naming that region raises its name's score, and only finding or placing it raises its position's. A miss that counts leaves it unlearned. Practice changes no score, and nor does any other step of a session. The totals count those scores, and a session is finished only if every region that it drills is learned. The compiler checks that the page records an answer only through a session, and saves progress only when it answers or moves on.
-- *Only tested:* That the page hands the session the region that you picked or typed, and tells it when you've seen the names. That no two regions of a map have one name. That progress is saved with the right map, and read back after a reload or in another tab.
+- *Proved:*
+  - A region's scores are exactly what the answers that count add up to. So it's learned only after two right names and three right positions, and a miss that counts leaves it unlearned.
+  - Each answer is recorded once, as it was judged, and only for the region asked for.
+  - Only naming a region raises its name's score, and only finding or placing it raises its position's.
+  - Practice changes no score, and nor does meeting a region, moving on or leaving a drill.
+  - The totals for Learned, Names and Positions count those scores.
+  - The page has no other way to record an answer, and saves progress only when you answer or move on.
+- *Only tested:* That looking a question up makes it practice, and that other questions still count. That no two regions of a map have one name.
 
 **The clue that you lean on is removed.**
 
-- *Proved:* After any run of answers, your lean is exactly the one that "Leaning" above describes, and right answers alone never give one. No open question has the clue that you lean on for its region, and two right answers without that clue end the lean. A shape question has no names for the map. A neighbors question names exactly the regions that border the answer or a decoy, other than those themselves, and that includes every neighbor of the answer. It erases all of their borders, and never has a loose piece. If you're to find the region, it has a decoy, unless every other region that you're drilling is next door. Every other border has the question's own ink. While a region's shape is taken away, any question about it puts just that region and its decoys under fog. Otherwise only a region that's to be named by its neighbors is.
-- *Only tested:* That the page draws just what the question allows, that the fog hides all of a silhouette's outline, and that the pin is on its region.
+- *Proved:*
+  - Your lean follows from the answers that count, exactly as "Leaning" above says. Right answers alone never give you one, and two right answers without the clue end it.
+  - No open question gives the clue that you lean on for its region.
+  - A shape question puts no names on the map.
+  - A neighbors question names every neighbor of the answer, and otherwise only the decoys' neighbors. It never names the answer or a decoy, and never has a loose piece.
+  - It erases the borders of the answer and the decoys, and leaves the others drawn, faint or erased as they would have been. Coasts aren't borders, so they stay.
+  - If you're to find a region by its neighbors, there's a decoy, unless every other region that you're drilling is next door.
+  - While a region's shape is taken away, each question about it puts just that region and its decoys under fog. Otherwise there's fog only on a region that you're to name by its neighbors.
+- *Only tested:* That the fog hides the whole silhouette, and that the pin is on its region.
 
 **The names on the drill's map can be read.**
 
-- *Proved:* The places that are chosen for any names leave no two overlapping, and a name gets a line just when it has been moved.
-- *Only tested:* That the page draws each name at that place and size, at any zoom, and each line from its own region. That names keep off the dots and stay on the sheet.
+- *Proved:* No two names are given places that overlap, and a name gets a line just when it has been moved.
+- *Only tested:* That each name fits its place at any zoom, and that its line comes from its own region. That names keep off the dots and stay on the sheet.
 
 **A click next door is told from a lookalike, and drilled.**
 
-- *Proved:* An answer is "next door" exactly when it picks a neighbor, and "a lookalike" exactly when it picks another region that resembles the right one. Unless you're in a drill, either starts one that has both regions in it. Its rounds are drawn, faint and erased, each lasts until all of its regions have been answered rightly, and only a member's first try in the third counts. On the whole map, every region is a member.
+- *Proved:*
+  - An answer is "next door" exactly when it picks a neighbor. It's "a lookalike" exactly when it picks any other wrong region that resembles the right one.
+  - Either starts a drill that has both regions in it, unless you're in one already.
+  - A drill's three rounds are drawn, faint and erased. Each lasts until all of its regions have been answered rightly.
+  - Only a first try in the third round counts, and never for an outsider.
 - *Only tested:* Which shapes resemble each other, and the choice of a neighborhood's third region.
 
 **Drilling a unit never changes an outsider's scores, lean or status.**
 
-- *Proved:* No step of a session changes the scores or the lean under any name but a member's, or whether it has been met. Only members are met, and outside a drill only they are asked. An outsider's question is always practice. Every decoy is a member or is in the drill, and a drill has no outsider but the regions that were asked for and picked. The scores that a session gives for the totals are each member's once, and no outsider's.
-- *Only tested:* That the session is given the members of the unit that you chose, and begins again when they change. That Drill shows those totals.
+- *Proved:*
+  - No answer or other step changes an outsider's scores or lean, or marks it as met.
+  - Only members are met. An outsider is asked only in a drill, and always as practice.
+  - A drill has no outsider but those of the mistake that started it. Every decoy is a member or is in the drill.
+  - The totals count each member once, and no outsider.
+- *Only tested:* That the members are those of the unit that you chose, including after you change it.
 
 **A member's land is never grey, and the grey changes no pick, verdict, score or opening view.**
 
-- *Proved:* The regions that a session gives to be drawn in color are all of its members, and its drill's regions while a question is open, and no others. The compiler checks that only the drawing of Drill's map asks which they are.
-- *Only tested:* That the page draws just the others grey, and under the members. That the patches cover every erased border between grey and plain land, unless fog does. That a pick on grey land is judged as before.
+- *Proved:* No member is ever chosen to be grey. Every outsider is, except in the questions of a drill that it's in. Nothing but the drawing of Drill's map uses that choice.
+- *Only tested:* That members are drawn on top of the grey. That the patches where the grey fades out cover every erased border between grey and plain land, unless fog does. That a pick on grey land is judged like any other.
 - *Only looked at:* The colors on the screen, in both looks, and how easily the marks on them are read.
 
 **The view that a find or place question opens on never depends on which member is asked.**
 
-- *Proved:* Any two find or place questions open on the very same view, if they have the same map and members, and the same regions are in a drill.
-- *Only tested:* That it closes in, and shows every member's silhouette. That an answer's view shows a picked outsider. That the page opens on that view, and that names come inside it and keep clear of the buttons.
+- *Proved:* Any two find or place questions get the very same opening view, if they have the same map, the same members and the same regions in a drill.
+- *Only tested:* That the view closes in, and shows every member's silhouette. That an answer's view shows an outsider that you picked. That names come inside the view, and keep clear of the buttons.
 
 **Every unit can be finished, and is finished only when all its members are learned.**
 
-- *Proved:* A session opens as finished just when all its members are learned. After that, it finishes just when you move on from an answer that made a region learned, and they all are.
+- *Proved:* A unit, or the whole map, opens as finished just when all its regions are learned. Otherwise it finishes as you move on from the answer that makes the last one learned, and no sooner.
 - *Only tested:* That every member gets its turn, whatever you did before and however the outsiders stand.
 
 **A unit has two members and a name of its own.**
 
-- *Proved:* Saving a unit is refused just when its name is blank or another unit's, or it has fewer than two members. Saving or deleting one changes no other, and a click changes just that region's membership.
+- *Proved:* Saving a unit is refused just when its name is blank or another unit's, or it has fewer than two members. Saving or deleting one changes no other. Clicking a region on or off changes no other member.
 - *Only tested:* Which names count as the same. Matching a list, downloads, and remembering the choice. That a looked-up question stays practice when you change what you drill.
 
-It's also proved that the page's steps to delete a map or a unit, or to forget its progress, run only after a yes. Everything else is only tested: the shading, typed names, pasting, tracing and inventing. Tracing over a picture has only been looked at. A few limits are checked at run time, as when saved data is read: a point is on the sheet, a ring has three corners, a region has an island, and a score is within its goal.
+**Deleting a map or a unit, or starting over, needs a yes.**
+
+- *Proved:* Each of those steps runs only after a yes.
+- *Only tested:* That it removes just what you were asked about.
+
+Everything else is only tested: the shading, the scales, typed names, pasting, tracing and inventing. Tracing over a picture has only been looked at. A few limits are checked at run time, as when saved data is read: a point is on the sheet, a ring has three corners, a region has an island, and a score is within its goal.
 
 ## The code
 
