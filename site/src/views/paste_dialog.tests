@@ -139,3 +139,36 @@ test "a country that has land left stays, and borders only what that land does" 
   tab.click("Add this map")
   expect neighbors_in_study(tab, "Spain") == ["Aragon"]
 }
+
+const arden_and_brevia: Str = "Arden: 0,0 4,0 4,3 0,3\nBrevia: 4,0 7,1 4,3"
+
+fn reopen_dialog(tab: BrowserTab) {
+  tab.reload()
+  for step in ["Maps", "Paste outlines"] { tab.click(step) }
+}
+
+test "an older tab shows what she typed in another, and keeps it until its own map is saved" {
+  set_time_limit(120s)
+  was_open = each(false, true)
+  (first, second) = (open_dialog(), open_dialog())
+  if not was_open { second.click("Cancel") }
+  first.type("Outlines", arden_and_brevia)
+  first.close()
+  wait(1s)
+  if not was_open { second.click("Paste outlines") }
+  expect second.value("Outlines") == arden_and_brevia and second.is_disabled("Try an example")
+
+  second.add_file("more.txt", "text/plain", homework.bytes)
+  second.drop_files("Outlines", ["more.txt"])
+  second.click("Add this map")
+  expect heading(second) == "Meet West"
+  wait(1s)
+  reopen_dialog(second)
+  expect second.value("Outlines") == arden_and_brevia
+
+  second.click("Add this map")
+  expect heading(second) == "Meet Arden"
+  wait(1s)
+  reopen_dialog(second)
+  expect second.value("Outlines") == ""
+}
