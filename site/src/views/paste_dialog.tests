@@ -172,3 +172,78 @@ test "an older tab shows what she typed in another, and keeps it until its own m
   reopen_dialog(second)
   expect second.value("Outlines") == ""
 }
+
+type Deed = example | typing | deleting | too_long | adding | adding_file
+
+fn perform(tab: BrowserTab, deed: Deed) {
+  match deed {
+    :example => if tab.is_enabled("Try an example") { tab.click("Try an example") }
+    :typing => tab.type("Outlines", "Corin")
+    :deleting => tab.type("Outlines", "")
+    :too_long => tab.paste("Outlines", " ".repeat(200_001))
+    :adding => if tab.is_enabled("Add this map") { tab.click("Add this map") }
+    :adding_file => {
+      tab.add_file("more.txt", "text/plain", homework.bytes)
+      tab.drop_files("Outlines", ["more.txt"])
+      tab.click("Add this map")
+    }
+  }
+
+  wait(1s)
+}
+
+// A tab that's frozen misses what another one stores.
+test "nothing that she does in a tab loses outlines that it hasn't shown her" {
+  set_time_limit(5m)
+  (shown, deed) = (each("", homework), each(Deed.all))
+  tab = open_dialog()
+  tab.type("Outlines", shown)
+  tab.store(:local, draft_key, arden_and_brevia, is_heard: false)
+  perform(tab, deed)
+  reopen_dialog(tab)
+  expect tab.value("Outlines").contains(arden_and_brevia)
+  if deed == :typing { expect tab.value("Outlines").contains("Corin") }
+}
+
+test "nor does it lose those that another tab holds and can't store" {
+  set_time_limit(5m)
+  (first, second) = (open_dialog(), open_dialog())
+  long = "{arden_and_brevia}{" ".repeat(200_000)}"
+  first.paste("Outlines", long)
+  wait(1s)
+  second.type("Outlines", homework)
+  wait(1s)
+  expect first.value("Outlines") == long
+
+  deed = each(Deed.deleting, Deed.too_long, Deed.adding)
+  perform(first, deed)
+  expect second.value("Outlines") == homework
+  if deed == :adding { reopen_dialog(first) }
+  if deed != :too_long { expect first.value("Outlines") == homework }
+}
+
+test "every tab's box follows whatever she does in one" {
+  set_time_limit(5m)
+  (deed, left) = each((Deed.typing, "Corin"), (Deed.deleting, ""), (Deed.adding, ""))
+  (first, second) = (open_dialog(), open_dialog())
+  first.type("Outlines", homework)
+  wait(1s)
+  perform(second, deed)
+  expect first.value("Outlines") == left
+}
+
+test "her outlines stay if their map is deleted before it could be saved" {
+  set_time_limit(120s)
+  tab = open_dialog()
+  tab.type("Outlines", homework)
+  tab.type("Title", "Pair")
+  tab.set_storage_full(true)
+  tab.click("Add this map")
+  wait(1s)
+  for step in ["Maps", "More for Pair", "Delete"] { tab.click(step) }
+  tab.set_storage_full(false)
+  tab.click("Delete the map")
+  wait(1s)
+  reopen_dialog(tab)
+  expect tab.value("Outlines") == homework and not tab.is_visible("Open Pair")
+}
