@@ -27,7 +27,9 @@ A download has a first line that keeps it from being scaled again, and lists eac
 
     Unit {"name":"The coast","members":["Arden","Brevia"]}
 
-A tracing, or up to 200 KB of typed outlines, is kept until its map has been saved. A revised copy starts with no progress. Clear doesn't ask first, and can be undone until a reload.
+Up to 200 KB of typed outlines are kept until you change them or their own map has been saved, and every tab's box shows the latest. A box that holds something that can't be stored keeps that instead, since it's the only copy. If you type in a box that hasn't shown the latest, they're put above what you typed.
+
+A tracing is kept until its map has been saved. A revised copy starts with no progress. Clear doesn't ask first, and can be undone until a reload.
 
 ## Units
 
@@ -174,6 +176,11 @@ These gaps are shared by all of the rules:
 
 - *Proved:* Saving a unit is refused just when its name is blank or another unit's, or it has fewer than two members. Saving or deleting one changes no other. Clicking a region on or off changes no other member.
 - *Only tested:* Which names count as the same. Matching a list, downloads, and remembering the choice. That a looked-up question stays practice when you change what you drill.
+
+**Nothing that you do in one tab loses typed outlines that it didn't show you.**
+
+- *Proved:* When you change the box, stored outlines that it hasn't shown are left as they are, or begin what's stored in their place. What you typed stays in the box. A box takes up another tab's outlines just when its own were stored.
+- *Only tested:* That the dialog goes by those rules and hears other tabs, and that it clears the box only once the box's own map is saved. A browser has no lock on its storage, so two tabs that write within a few milliseconds can still clash.
 
 **Deleting a map or a unit, or starting over, needs a yes.**
 

@@ -1,8 +1,10 @@
 // Where she pastes outlines or opens a file of them, and sees the map before it's added.
+import storage
 import uploads { DropZone, FileButton }
 import widgets/dialog { Dialog }
 import ../learn/remarks { covered_notice, listed }
 import ../map/region { OutlineMap }
+import ../paste/draft { Draft }
 import ../paste/geojson { american_west }
 import ../paste/reading { Reading, read_pasted }
 import ../state/library
@@ -13,12 +15,11 @@ const placeholder = "Arden: 0,0 4,0 4,3 0,3\nBrevia: 4,0 7,1 4,3 | 8,0 9,0 9,1"
 
 const draft_key = "typed-outlines"
 
-// Anything longer was pasted from somewhere else, and would crowd her tracing out of storage.
-const longest_draft = 200_000
-
 // These outlast the dialog, so a stray click outside it loses nothing.
 var title = ""
-var typed = Storage.get(:local, draft_key) else ""
+var draft = Draft { text: stored_draft(), seen: stored_draft() }
+live typed = @draft.text
+live other_tabs = storage.watch(draft_key, on.outside_change: @draft.follow(stored_draft()))
 
 // A file may have megabytes, which would choke the text box.
 var file_text: Text? = none
@@ -37,24 +38,30 @@ action open_file(file: File) {
   @file_text = text
 }
 
-fn fill(new_title: Str, text: Str) {
-  @title = new_title
-  set_typed(text)
+fn stored_draft() -> Text { Storage.get(:local, draft_key) else "" }
+
+fn try_example() {
+  @draft.follow(stored_draft())
+  if not @typed.is_blank() { return }
+  @title = "The American West, roughly"
+  set_typed(american_west)
 }
 
 fn set_typed(text: Str) {
-  @typed = text
-  _ = Storage.set(:local, draft_key, if text.size <= longest_draft { text } else { none })
+  if @draft.change(text, stored_draft()) is some(kept) and Storage.set(:local, draft_key, kept) {
+    @draft.seen = kept
+  }
+
   drop_file()
 }
 
 // Until the map that she has added is on disk, what she typed is her only copy.
-action clear_once_saved() {
+action clear_once_saved(map_id: Text) {
   restart if running
 
   added = copy @typed
   await until library.are_maps_saved
-  if @typed == added { set_typed("") }
+  if @typed == added and library.ids.has(map_id) { set_typed("") }
 }
 
 fn drop_file() {
@@ -67,7 +74,9 @@ pub view PasteDialog(on.add: (OutlineMap, Units), on.close) {
     :ready(fitted, kept) = @reading else return
     on.add((OutlineMap(@title, fitted.regions), kept.units))
     @title = ""
-    if @file_text is none { clear_once_saved() } else { drop_file() }
+
+    // Adding a map has opened it.
+    if @file_text is none { clear_once_saved(library.open_id) } else { drop_file() }
   }
 
   <Dialog class="paste" aria-label="Paste outlines" on.close={on.close()}>
@@ -95,7 +104,7 @@ pub view PasteDialog(on.add: (OutlineMap, Units), on.close) {
           type="button"
           class="small"
           disabled={not @typed.is_blank()}
-          on.click={fill("The American West, roughly", american_west)}
+          on.click={try_example()}
         >
           "Try an example"
         </button>
