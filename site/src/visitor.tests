@@ -137,6 +137,12 @@ pub fn rows_in_study(tab: BrowserTab) -> Map<Text, Text> {
   Map.of(cells.chunks(6).list(), row => (row[0], row[1..5].join(" | ")))
 }
 
+pub fn neighbors_in_study(tab: BrowserTab, name: Str) -> List<Text> {
+  wait(1s)
+  for step in ["Study", css("tbody button", text: name)] { tab.click(step) }
+  tab.texts(css(".neighbors li"))
+}
+
 pub fn choose(tab: BrowserTab, unit: Str) {
   tab.click("Drill")
   tab.type("Drilling", unit)

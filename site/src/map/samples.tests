@@ -1,4 +1,6 @@
 // Small outlines for tests.
+import ../paste/lines { read_lines }
+import ../paste/outline { Extent }
 import ../paste/reading { read_pasted }
 import ./geometry { Point, Ring }
 import ./region { Region, nest }
@@ -64,6 +66,15 @@ pub fn pasted(text: Str) -> List<Region> {
   fitted.regions
 }
 
+// Where a point in the coordinates of these lines is on the sheet, once they're pasted.
+pub fn on_sheet(lines: Str, x: F64, y: F64) -> Point {
+  outlines = read_lines(lines) catch _ { panic("the sample can be read") }
+  corners = outlines.flat_map(outline => outline.rings.flatten())
+  (across, down) = (Extent(corners.map(it => it.x)), Extent(corners.map(it => it.y)))
+  scale = min(9300.0 / across.length, 6300.0 / down.length)
+  Point.nearest(5000.0 + (x - across.middle) * scale, 3500.0 + (y - down.middle) * scale)
+}
+
 // These lines, after two that make the map as wide as the world.
 pub fn widened(lines: Str) -> Text {
   "West: 0,0 60,0 60,60 0,60\nEast: 300,0 360,0 330,60\n{lines}"
@@ -110,3 +121,10 @@ pub const leon: Str = "Leon: 100,20 110,20 110,40 100,40"
 pub fn school() -> List<Region> {
   pasted(widened("Mali: 100,10 177,10 177,26 100,26\n{gulf}\nLaos: 250,40 254,40 254,46 250,46"))
 }
+
+// Sicily is all of one of Italy's islands.
+pub const italy: Str = """
+  Italy: 0,0 40,0 40,60 0,60 | 10,70 30,70 20,85
+  Sicily: 10,70 30,70 20,85
+  Lazio: 5,20 20,20 20,35 5,35
+  """

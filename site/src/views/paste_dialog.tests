@@ -1,6 +1,6 @@
 import test_tabs { BrowserTab, css, wait }
 import ../map/samples { barely_joined, iberia, leon, widened }
-import ../visitor { heading, open_dialog, open_woods }
+import ../visitor { heading, neighbors_in_study, open_dialog, open_woods }
 
 with test_tabs
 
@@ -89,12 +89,6 @@ test "nothing but adding her typed outlines takes them away" {
   tab.reload()
   for step in ["Maps", "Paste outlines"] { tab.click(step) }
   expect tab.value("Outlines") == ""
-}
-
-fn neighbors_in_study(tab: BrowserTab, name: Str) -> List<Text> {
-  wait(1s)
-  for step in ["Study", css("tbody button", text: name)] { tab.click(step) }
-  tab.texts(css(".neighbors li"))
 }
 
 test "a short edge in common makes neighbors, after a reload, a download and a revision too" {

@@ -1,0 +1,47 @@
+// Regions that have several pieces of land.
+import test_tabs { css }
+import ../map/samples { italy, on_sheet, pasted }
+import ../visitor {
+  click, heading, neighbors_in_study, open_asking_about, open_dialog, reload_until,
+}
+
+with test_tabs
+
+test "Sicily borders nothing, after a reload, a download and a revision too" {
+  set_time_limit(120s)
+  tab = open_dialog()
+  tab.paste("Outlines", italy)
+  tab.type("Title", "Boot")
+  tab.click("Add this map")
+  expect neighbors_in_study(tab, "Italy") == ["Lazio"] and neighbors_in_study(tab, "Sicily") == []
+  tab.reload()
+  expect neighbors_in_study(tab, "Italy") == ["Lazio"] and neighbors_in_study(tab, "Sicily") == []
+
+  for step in ["Maps", "More for Boot", "Download the outlines", "Paste outlines"] {
+    tab.click(step)
+  }
+
+  tab.paste("Outlines", tab.downloads()[0].body.utf8_lossy())
+  tab.type("Title", "Again")
+  tab.click("Add this map")
+  expect neighbors_in_study(tab, "Italy") == ["Lazio"] and neighbors_in_study(tab, "Sicily") == []
+
+  for step in ["Maps", "More for Again", "Revise a copy"] { tab.click(step) }
+  expect tab.texts(css(".traced-regions small"))
+    == ["Borders Lazio", "Borders nothing", "Borders Italy"]
+  for step in ["Remove Sicily", "Drill this map", "Study"] { tab.click(step) }
+  click(tab, on_sheet(italy, 20.0, 75.0))
+  expect heading(tab) == "Italy"
+}
+
+test "Sicily for Italy is a miss that starts no drill, and so is the mainland for Sicily" {
+  set_time_limit(120s)
+  (asked, x, y, picked) = each(("Italy", 20.0, 75.0, "Sicily"), ("Sicily", 30.0, 10.0, "Italy"))
+  tab = open_asking_about(asked, 0, pasted(italy))
+  reload_until(tab, "Find {asked}")
+  click(tab, on_sheet(italy, x, y))
+  expect heading(tab) == "This is {asked}" and tab.is_visible("Next")
+  expect tab.is_visible(
+    "You chose {picked}, which neither borders {asked} nor closely matches its shape."
+  )
+}
