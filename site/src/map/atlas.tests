@@ -161,12 +161,90 @@ test "with plots drawn on and around a country, neighbors are those whose land i
 }
 
 fn slanted(cell: (Int, Int), side: Int, slant: (F64, F64)) -> Ring {
-  corners = [(0, 0), (side, 0), (side, side), (0, side)].map(((across, down)) => {
-    (x, y) = (F64(cell.0 + across), F64(cell.1 + down))
-    Point.nearest(2000.0 + 200.25 * x + slant.0 * y, 2000.0 + 200.25 * y + slant.1 * x)
-  })
+  corners = [(0, 0), (side, 0), (side, side), (0, side)]
+  Ring { corners: corners.map(((x, y)) => on_slant(F64(cell.0 + x), F64(cell.1 + y), slant)) }
+}
 
+fn on_slant(x: F64, y: F64, slant: (F64, F64)) -> Point {
+  Point.nearest(2000.0 + 200.25 * x + slant.0 * y, 2000.0 + 200.25 * y + slant.1 * x)
+}
+
+// The same outline as someone else might give it: from any corner, either way around, and perhaps
+// with more corners along its sides.
+fn redrawn(shore: Ring, edit rng: random.Rng) -> Ring {
+  steps = rng.between(1, 4)
+  var corners =
+    shore.edges().flat_map(edge => List.filled_by(steps, step => edge.at(F64(step) / F64(steps))))
+  corners.rotate_left(rng.below(corners.size))
+  if rng.chance(0.5) { corners.reverse() }
   Ring { corners }
+}
+
+test "an island that provinces cover is no part of their country, however each is drawn" (
+  seed: u16,
+  is_divided: Bool,
+) {
+  var rng = random.new(seed)
+  slant = (F64(rng.between(-200, 200)) / 4.0, F64(rng.between(-200, 200)) / 4.0)
+  (mainland, island) = (slanted((3, 0), 4, slant), slanted((0, 0), 2, slant))
+  quarters = List.filled_by(4, cell => slanted((cell % 2, cell / 2), 1, slant))
+  var regions = [land("Country", [mainland, redrawn(island, edit rng)])].list()
+  for shore in if is_divided { quarters } else { [island].list() } {
+    regions.push(land("Province", [redrawn(shore, edit rng)]))
+  }
+
+  rng.shuffle(edit regions)
+  atlas = Atlas(regions)
+  country = regions.find_where(region => region.name == "Country") else panic("it's there")
+  expect atlas.regions[country].rings() == [mainland] and atlas.neighbors(country) == []
+  expect atlas.shapes[country].silhouette.rings() == [mainland]
+  for index, region in regions { expect index == country or atlas.regions[index] == region }
+}
+
+test "a country that has only such islands has no land and no borders" {
+  (north, south) = (box(0, 0, 900, 900), box(0, 2000, 500, 500))
+  atlas = Atlas([land("Realm", [north, south]), land("North", [north]), land("South", [south])])
+  expect atlas.name(0) == "Realm" and atlas.borders == []
+  expect not atlas.regions[0].holds(Point(400, 400)) and not atlas.regions[0].holds(Point(99, 2099))
+}
+
+test "an island stays its country's if a province leaves some of it, or is only next to it" {
+  (island, province) = each(
+    (box(0, 0, 900, 900), box(0, 0, 895, 900)),
+    (
+      box(0, 0, 900, 900),
+      ring([(0, 0), (400, 0), (450, 50), (500, 0), (900, 0), (900, 900), (0, 900)]),
+    ),
+    (box(0, 0, 3, 3), box(1, 1, 1, 1)),
+    (box(0, 0, 1, 1), box(1, 0, 1, 1)),
+  )
+  atlas = Atlas([land("Country", [box(2000, 0, 2000, 2000), island]), land("Province", [province])])
+  expect atlas.regions[0].islands.size == 2
+}
+
+type Lake = Int where 0 <= it < 9
+
+test "a province is cut out of its country wherever a lake or an enclave lies in both" (
+  seed: u16,
+  cell: Lake,
+  is_enclave: Bool,
+) {
+  var rng = random.new(seed)
+  slant = (F64(rng.between(-200, 200)) / 4.0, F64(rng.between(-200, 200)) / 4.0)
+  lake = slanted((2 + cell % 3, 2 + cell / 3), 1, slant)
+  var regions = [
+    land("Country", [slanted((0, 0), 7, slant), lake]),
+    land("Province", [slanted((1, 1), 5, slant), redrawn(lake, edit rng)]),
+  ].list()
+  if is_enclave { regions.push(land("Enclave", [lake])) }
+
+  atlas = Atlas(regions)
+  expect atlas.neighbors(0) == [1] and atlas.neighbors(1).has(2) == is_enclave
+  for spot in 0..49 {
+    (x, y) = (spot % 7, spot / 7)
+    is_on_rim = x is 0 | 6 or y is 0 | 6
+    expect atlas.regions[0].holds(on_slant(F64(x) + 0.5, F64(y) + 0.5, slant)) == is_on_rim
+  }
 }
 
 test "an enclave that's too thin to hold a point borders a region that came with a hole for it" {

@@ -1,5 +1,7 @@
 // Regions that have several pieces of land.
 import test_tabs { css }
+import ../map/atlas { Atlas }
+import ../map/paths { region_path }
 import ../map/samples { italy, on_sheet, pasted }
 import ../visitor {
   click, heading, neighbors_in_study, open_asking_about, open_dialog, reload_until,
@@ -44,4 +46,12 @@ test "Sicily for Italy is a miss that starts no drill, and so is the mainland fo
   expect tab.is_visible(
     "You chose {picked}, which neither borders {asked} nor closely matches its shape."
   )
+}
+
+test "a map's card shades Italy's own land alone" {
+  regions = pasted(italy).reversed()
+  tab = open_asking_about("Italy", 5, regions)
+  tab.click("Maps")
+  shaded = css("[aria-label='Open The World'] path:last-child")
+  expect tab.attribute(shaded, "d") == region_path(Atlas(regions).regions[2])
 }
