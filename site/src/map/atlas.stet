@@ -4,6 +4,7 @@ import ./borders {
   Setting, has_ends_near_both, trailed_border, is_a_border_alone, is_more_than_corners,
   is_on_outline, is_speck, shared_border, slack,
 }
+import ./enclaves { has_land_of, has_same_shores, with_enclaves_cut_out, with_holes }
 import ./geometry { Bounds, Edge, Point }
 import ./region { Region, Seam }
 import ./short_borders { exclave_borders, is_around_exclave, is_seam_between, seams_between }
@@ -85,39 +86,16 @@ pub type Atlas {
   claim every border in @borders { border.is_real(@regions) }
   claim has_every_border(@borders, @regions, @regions.size)
 
-spec fn has_same_shores(region: Region, outline: Region) -> Bool {
-  region.name == outline.name
-    and region.islands.size == outline.islands.size
-    and every index, island in outline.islands { region.islands[index].shore == island.shore }
-}
-
 pub fn Atlas.new(outlines: [Region]) -> Atlas {
   claim result.regions.size == outlines.size
-  claim every index, outline in outlines { has_same_shores(result.regions[index], outline) }
+
+  // A region gains no shore, and loses just the islands that its holes leave no land.
+  claim every index, cut in with_holes(outlines) {
+    has_same_shores(cut, outlines[index]) and has_land_of(result.regions[index], cut)
+  }
 
   regions = with_enclaves_cut_out(outlines)
   Atlas { shapes: regions.map(Shape.new), borders: find_borders(regions), regions }
-}
-
-// A region that was drawn on top of another gets a hole to sit in, and so a border with it.
-pub fn with_enclaves_cut_out(outlines: [Region]) -> List<Region> {
-  var shores = outlines.flat_map(region => region.islands.map(island => island.shore))
-  shores.sort_by(shore => -shore.area())
-  shore_bounds = shores.map(shore => shore.bounds())
-
-  var regions = outlines.list()
-  for edit region in regions {
-    for edit island in region.islands {
-      bounds = island.shore.bounds()
-      for index, shore in shores {
-        if bounds.covers(shore_bounds[index]) and island.surrounds(shore) {
-          island.holes.push(shore)
-        }
-      }
-    }
-  }
-
-  regions
 }
 
 fn find_borders(regions: [Region]) -> List<Border> {

@@ -47,6 +47,10 @@ fn uncovered(edges: [Edge], covers: [Edge]) -> List<Edge> {
 
 pub fn Island.area(self) -> F64 { @shore.area() - @holes.sum(hole => hole.area()) }
 
+// Whether its holes leave it nothing but what rounding explains. A speck may have no edges either,
+// but then it has most of its area.
+pub fn Island.is_bare(self) -> Bool { @area() <= @shore.area() / 10.0 and @edges().is_empty() }
+
 // The west and east ends of each run of land on the level line at height `y`.
 pub fn Island.runs(self, y: F64) -> List<(F64, F64)> {
   ends = (@shore.crossings(y) + @holes.flat_map(hole => hole.crossings(y))).sorted()
@@ -128,6 +132,8 @@ pub fn Region.rings(self) -> List<Ring> {
 }
 
 pub fn Region.edges(self) -> List<Edge> { @islands.flat_map(island => island.edges()) }
+
+pub fn Region.area(self) -> F64 { @islands.sum(island => island.area()) }
 
 pub fn Region.bounds(self) -> Bounds {
   Bounds.around(@islands.flat_map(island => island.shore.corners))

@@ -46,7 +46,7 @@ pub spec fn is_around_exclave(stretch: Edge, owner: Region, host: Region) -> Boo
 pub fn exclave_borders(owner: Region, host: Region, ours: [Edge]) -> List<Edge> {
   claim every stretch in result { is_around_exclave(stretch, owner, host) }
 
-  holes = host.islands.flat_map(island => island.holes)
+  holes = holes_in_land(host)
   if holes.is_empty() { return [] }
   placed = holes.map(hole => (hole.bounds(), hole))
   owner.islands.flat_map(island => {
@@ -54,6 +54,13 @@ pub fn exclave_borders(owner: Region, host: Region, ours: [Edge]) -> List<Edge> 
     nearby = placed.filter(it => it.0.is_near(bounds, 2)).map(it => it.1)
     exclave_border(island, nearby, host, ours)
   })
+}
+
+// An island that's all hole has no land around it, and is passed over.
+fn holes_in_land(host: Region) -> List<Ring> {
+  claim every hole in result { any island in host.islands { island.holes.has(hole) } }
+
+  host.islands.flat_map(island => island.holes.filter(hole => hole != island.shore))
 }
 
 // `nearby` has the host's holes that are near the island.

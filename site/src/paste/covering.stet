@@ -1,32 +1,15 @@
 // Finds the regions that others leave next to no land, such as a country under all of its
 // provinces.
-import ../map/geometry { Ring }
 import ../map/region { Island, Region }
 
 const least_share_left = 0.01
 
 // `lands` has the same regions with their enclaves cut out.
 pub fn covered_among(regions: [Region], lands: [Region]) -> List<Int> {
-  areas = regions.map(region => region.islands.sum(island => island.area()))
-  var shores = List<(Int, Ring)>()
-  for owner, region in regions {
-    shores.append(region.islands.map(island => (owner, island.shore)))
-  }
-
-  shores_by_bounds = shores.group_by(((_, shore)) => shore.bounds())
-
   List.filled_by(lands.size, index => index).filter(index => {
-    // An island that's a province by itself leaves nothing to put a hole in, but is just as
-    // covered.
-    left = lands[index].islands.filter(island => {
-      not shores_by_bounds[island.shore.bounds()].any(((owner, shore)) => {
-        areas[owner] < areas[index] and shore.has_corners_of(island.shore)
-      })
-    })
-
     // The quick sum is too low where holes overlap, but never too high.
-    needed = least_share_left * areas[index]
-    left.sum(island => island.area()) < needed and left.sum(island => dry_area(island)) < needed
+    (needed, land) = (least_share_left * regions[index].area(), lands[index])
+    land.area() < needed and land.islands.sum(island => dry_area(island)) < needed
   })
 }
 

@@ -1,6 +1,6 @@
 // Outlines as they were pasted, in coordinates of their own, and how they're fitted to the sheet.
 import unicode
-import ../map/atlas { with_enclaves_cut_out }
+import ../map/enclaves { with_enclaves_cut_out }
 import ../map/geometry { Point, Ring, sheet_height, sheet_width }
 import ../map/region { Region, Seam, nest }
 import ../map/spelling { identity }

@@ -152,6 +152,11 @@ test "she's told why, if leaving out what's covered leaves too few regions" {
   )
 }
 
+test "rounding doesn't give a sliver away to a slightly smaller one" {
+  text = "{fitted_heading}\nLong: 0,1 28,0 0,0\nShort: 0,1 27,0 0,0"
+  expect pasted(text).map(region => region.name) == ["Long", "Short"]
+}
+
 test "two regions that have the very same outline both stay" {
   expect pasted("Monaco: {strip(0.0, 9.0)}\nIts City: {strip(0.0, 9.0)}").size == 2
 }
