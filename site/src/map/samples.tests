@@ -128,3 +128,16 @@ pub const italy: Str = """
   Sicily: 10,70 30,70 20,85
   Lazio: 5,20 20,20 20,35 5,35
   """
+
+// The peninsula has 24 of Malaysia's 65 square units, and the far islet has 1.
+pub const malaysia: Str = """
+  Malaysia: 0,0 4,0 4,6 0,6 | 12,0 22,0 22,4 12,4 | 60,30 61,30 61,31 60,31
+  Thailand: 0,-10 6,-10 4,0 0,0
+  """
+
+// Arden is Brevia's shape in three pieces, and Corin is that shape without its east end.
+pub const dumbbells: Str = """
+  Arden: 0,0 10,0 10,10 0,10 | 10,4 20,4 20,6 10,6 | 20,2 25,2 25,8 20,8
+  Brevia: 0,20 10,20 10,24 20,24 20,22 25,22 25,28 20,28 20,26 10,26 10,30 0,30
+  Corin: 40,0 50,0 50,4 60,4 60,6 50,6 50,10 40,10
+  """

@@ -2,9 +2,10 @@
 import test_tabs { css }
 import ../map/atlas { Atlas }
 import ../map/paths { region_path }
-import ../map/samples { italy, on_sheet, pasted }
+import ../map/region { Region }
+import ../map/samples { dumbbells, italy, malaysia, on_sheet, pasted }
 import ../visitor {
-  click, heading, neighbors_in_study, open_asking_about, open_dialog, reload_until,
+  click, drag_to, heading, neighbors_in_study, open_asking_about, open_dialog, reload_until,
 }
 
 with test_tabs
@@ -54,4 +55,33 @@ test "a map's card shades Italy's own land alone" {
   tab.click("Maps")
   shaded = css("[aria-label='Open The World'] path:last-child")
   expect tab.attribute(shaded, "d") == region_path(Atlas(regions).regions[2])
+}
+
+test "Malaysia's silhouette and its loose piece have its peninsula, and not its far islet" {
+  set_time_limit(120s)
+  regions = pasted(malaysia)
+  both = region_path(Region { name: "Malaysia", islands: regions[0].islands[..2] })
+  tab = open_asking_about("Malaysia", 0, regions)
+  reload_until(tab, "Place Malaysia")
+  expect tab.attribute(css(".loose .silhouette path"), "d") == both
+  drag_to(tab, 5000, 3500)
+  expect tab.attribute(css(".piece"), "d") == both
+}
+
+test "a click on any of Malaysia's three islands is right" {
+  set_time_limit(120s)
+  (x, y) = each((2.0, 3.0), (17.0, 2.0), (60.5, 30.5))
+  tab = open_asking_about("Malaysia", 0, pasted(malaysia))
+  reload_until(tab, "Find Malaysia")
+  click(tab, on_sheet(malaysia, x, y))
+  expect heading(tab) == "Yes, Malaysia"
+}
+
+test "a region in three pieces looks like its twin, whichever order they're given in" {
+  pieces = ["0,0 10,0 10,10 0,10", "10,4 20,4 20,6 10,6", "20,2 25,2 25,8 20,8"]
+  order = each([0, 1, 2], [0, 2, 1], [1, 0, 2], [1, 2, 0], [2, 0, 1], [2, 1, 0])
+  atlas =
+    Atlas(pasted(dumbbells.replace(pieces.join(" | "), order.map(at => pieces[at]).join(" | "))))
+  expect atlas.shapes[0].silhouette.islands.size == 3
+  expect atlas.indexes().map(region => atlas.lookalikes(region)) == [[1], [0], []]
 }

@@ -3,7 +3,9 @@ import ../learn/card { Attempt }
 import ../learn/progress { Progress }
 import ../map/geometry { Point }
 import ../map/region { OutlineMap }
-import ../map/samples { box, gulf, in_world, land, pasted, ring, twins, widened, woods }
+import ../map/samples {
+  box, dumbbells, gulf, in_world, land, malaysia, on_sheet, pasted, ring, twins, widened, woods,
+}
 import ../visitor { answer_well, click, heading, labels, open_asking_about, open_map }
 
 with test_tabs
@@ -135,4 +137,29 @@ test "the pin is on the land of the region that she's to name" {
   (map, pin) = (tab.bounding_box(css("#map")), tab.bounding_box(css(".pin circle")))
   (x, y) = (pin.x + pin.width / 2.0 - map.x, pin.y + pin.height / 2.0 - map.y)
   expect region.holds(Point.nearest(x * 10_000.0 / map.width, y * 10_000.0 / map.width))
+}
+
+test "both halves of Malaysia are under the fog while she names it by its neighbors" {
+  regions = pasted(malaysia)
+  tab = open_asking_about("Malaysia", 1, regions)
+  expect heading(tab) == "Name this region" and tab.is_visible("Clue: neighbors")
+  for corner in regions[0].islands[..2].flat_map(island => island.shore.corners) {
+    expect is_in_thick_fog(tab, corner)
+  }
+}
+
+test "once she has taken Brevia for Arden, all three of Arden's pieces are under the fog" {
+  set_time_limit(120s)
+  regions = pasted(dumbbells)
+  tab = open_asking_about("Arden", 0, regions)
+  click(tab, on_sheet(dumbbells, 5.0, 25.0))
+  expect heading(tab) == "A lookalike"
+  tab.click("Drill this pair")
+  expect heading(tab) == "Find Brevia"
+  click(tab, on_sheet(dumbbells, 5.0, 25.0))
+  wait(2s)
+  expect heading(tab) == "Find Arden" and tab.is_visible("Taken away: shape")
+  for corner in regions[0].rings().flat_map(shore => shore.corners) {
+    expect is_in_thick_fog(tab, corner)
+  }
 }
