@@ -1,3 +1,5 @@
+import random
+import ./atlas { Atlas }
 import ./geometry { Bounds, Ring }
 import ./samples { box, land, ring }
 
@@ -29,6 +31,84 @@ test "thin shapes are lookalikes with less overlap than blobs need" {
 test "a silhouette keeps a nearby island, and leaves out a distant one" {
   empire = land("Empire", [box(0, 0, 1000, 1000), box(1200, 0, 90, 90), box(8000, 0, 200, 200)])
   expect silhouette_of(empire).bounds() == Bounds { left: 0, top: 0, right: 1290, bottom: 1000 }
+}
+
+// Rectangles that don't overlap, on so coarse a grid that many have a side or a corner in common.
+fn scattered(seed: u16) -> List<Bounds> {
+  var rng = random.new(seed), pieces = List<Bounds>()
+  camps = List.filled_by(3, _ => (rng.below(80), rng.below(50)))
+  for _ in 0..rng.between(2, 14) {
+    camp = camps[rng.below(3)]
+    (x, y) = (camp.0 + rng.below(9), camp.1 + rng.below(9))
+    piece = box(100 * x, 100 * y, 100 * rng.between(1, 5), 100 * rng.between(1, 5)).bounds()
+    if not pieces.any(other => other.is_near(piece, -1)) { pieces.push(piece) }
+  }
+
+  pieces
+}
+
+fn size(piece: Bounds) -> Int { piece.width() * piece.height() }
+
+// README.md's rule, done slowly.
+fn belonging(pieces: [Bounds]) -> List<Bounds> {
+  var near = List<Bounds>()
+  for piece in pieces.sorted_by(piece => -size(piece)) {
+    around = Bounds.around(near.flat_map(it => it.ends()))
+    if near.is_empty() or piece.is_near(around, around.span() / 2) { near.push(piece) }
+  }
+
+  pieces.filter(piece => {
+    var joined = [piece].list()
+    for _ in pieces {
+      joined = pieces.filter(it => joined.any(other => other.is_near(it, 0)))
+    }
+
+    joined.any(it => near.has(it)) or 3 * joined.sum(size) >= pieces.sum(size)
+  })
+}
+
+test "a silhouette has the near pieces, the large ones and all that touch them, and no others" (
+  seed: u16,
+) {
+  pieces = scattered(seed)
+  region = land("Realm", pieces.map(it => box(it.left, it.top, it.width(), it.height())))
+  kept = silhouette_of(region).islands.map(island => island.shore.bounds())
+  expect Set.of(kept) == Set.of(belonging(pieces))
+}
+
+test "a far piece needs a third of the land, and no more" {
+  (width, count) = each((499, 1), (500, 2))
+  realm = land("Realm", [box(0, 0, 1000, 1000), box(9000, 0, width, 1000)])
+  expect silhouette_of(realm).islands.size == count
+}
+
+test "a small far piece is kept if it meets, crosses or all but touches one that's kept" {
+  (last, count) = each(
+    (box(5300, 0, 50, 50), 3),
+    (ring([(5152, 152), (5400, 200), (5400, 250)]), 3),
+    (box(4900, 100, 500, 20), 3),
+    (ring([(5170, 170), (5300, 200), (5200, 300)]), 2),
+  )
+  far = ring([(5000, 0), (5300, 0), (5000, 300)])
+  expect silhouette_of(land("Realm", [box(0, 0, 240, 240), far, last])).islands.size == count
+}
+
+test "a line that's pasted twice changes no silhouette" (seed: u16, repeated: u8) {
+  shores = scattered(seed).map(it => box(it.left, it.top, it.width(), it.height()))
+  twice = shores + shores.first_items(repeated)
+  expect silhouette_of(land("Realm", twice)) == silhouette_of(land("Realm", shores))
+}
+
+type Strait = Int where 200 <= it <= 4500
+
+test "however far apart two halves are, both count toward a likeness" (strait: Strait) {
+  atlas = Atlas([
+    land("Pair", [box(0, 0, 100, 100), box(strait, 0, 100, 60)]),
+    land("Twin", [box(0, 1000, 200, 200), box(2 * strait, 1000, 200, 120)]),
+    land("Upright", [box(9500, 0, 100, 100), box(9500, strait, 100, 60)]),
+    land("Half", [box(0, 3000, 100, 100)]),
+  ])
+  expect atlas.lookalikes(0) == [1] and atlas.likeness(0, 1) >= 95
 }
 
 type Bite = Int where 1 <= it <= 950
