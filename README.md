@@ -61,7 +61,8 @@ The brief leaves these open.
 - **Seams.** Outlines that have an edge in common as they're pasted, with the same two corners, are neighbors however short it is. Both regions keep it as a seam, so they stay neighbors after a reload, in a download and in a revised copy. It doesn't count where another region is cut out of one of them. A download is rounded already, so it gains no new seams, and nor does a map that was saved before there were any, until its outlines are pasted again.
 - **A border is in one place.** Its width plus its height has to come to that same 12 or 40, counting one piece and the others within 6 units of it, or within 40 if the outlines are only close. So neither two smeared corners nor both sides of a sharp tip add up to a border.
 - **An exclave** inside another region makes them neighbors, however small it is, if it can be drawn. An island out in a lake is no exclave.
-- **Lookalikes** share no border, and overlap well when they're centered, north up, at the same area. Thin shapes need 50%, and round ones up to 80%.
+- **A silhouette** has a region's largest piece and the islands near it. Those are taken from the largest down, and each has to be within half the width or height, whichever is more, of the ones so far. It also has any piece that has a third or more of the region's land, however far away, and every piece that touches one that's in it. Pieces touch if they come within 6 units, and those that touch count as one toward the third. Any other island stays out, even one that's near a far piece, but still counts for a click. The loose piece, the lookalikes, the fog and a unit's view all go by the silhouette.
+- **Lookalikes** share no border, and their silhouettes overlap well when they're centered, north up, at the same area. Thin shapes need 50%, and round ones up to 80%.
 - **Picks.** A click or a drop on a region's land counts for that region, at any zoom, with borders drawn, faint or erased. Where outlines overlap, the region asked for wins. A pick just offshore counts for the nearest shore, whichever region was asked for. Open water costs nothing. A pick is rounded to the sheet's units, so a region that's under a unit thick is picked on its outline.
 - **Dots.** In every find or place question, with borders drawn, faint or erased, every small region shows an unnamed dot at its middle. Small means that its largest island, less any lakes and enclaves, has less area than a square of 150 units a side. All dots look alike, have a radius of 50 units on the whole map, and keep their size on screen when zoomed. A name that's given as a clue still shows, above the dot.
 - **Names on the drill's map** don't overlap each other, at any zoom. One that would cover another, a dot, the pin or the middle of another named region, or would run off the sheet, is moved to a free place nearby, and has a line to its region. If there are more than the sheet can hold, some run off it until you zoom in.
@@ -89,6 +90,10 @@ These gaps are shared by all of the rules:
   - That a border made wholly of shorter pieces is found.
   - That two smeared corners close together aren't a border, and nor are outlines that have a third region between them.
   - That outlines which are only close have to stay so for all 40 units, and how much border a speck needs.
+
+**A silhouette never leaves out land that's joined to it.**
+
+- *Only tested:* All of it, against a slow model of the rule above.
 
 **A click on any of a region's islands counts for it.**
 

@@ -7,6 +7,9 @@
   box-shadow: 0 0 0 1px #0002;
 
   .zoomable-frame { background: none }
+
+  /* Land that shows between the zoom buttons can be picked. */
+  .zoomable-buttons { pointer-events: none; > * { pointer-events: auto } }
   &:has(#map:focus-visible) { outline: 2px solid var(--ring); outline-offset: 2px }
 }
 

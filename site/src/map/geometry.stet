@@ -83,6 +83,23 @@ pub fn Edge.flanks(self, distance: F64) -> List<Point> {
 // A point that was put on a slanting edge has been rounded, so it may be just off it.
 pub fn Edge.touches(self, point: Point) -> Bool { @closest_to(point).distance(point) <= rounding }
 
+// Whether each has an end on either side of the other.
+pub fn Edge.crosses(self, other: Edge) -> Bool { @straddles(other) and other.straddles(self) }
+
+fn Edge.straddles(self, line: Edge) -> Bool {
+  (before, after) = (line.offset(@from), line.offset(@to))
+  before < 0 < after or after < 0 < before
+}
+
+pub fn Edge.distance(self, other: Edge) -> F64 {
+  if @crosses(other) { return 0.0 }
+  min(@distance_of_ends(other), other.distance_of_ends(self))
+}
+
+fn Edge.distance_of_ends(self, other: Edge) -> F64 {
+  min(other.closest_to(@from).distance(@from), other.closest_to(@to).distance(@to))
+}
+
 // Whether one edge of the outline touches both ends of this one, which may have no length.
 pub fn Edge.is_part_of(self, outline: [Edge]) -> Bool {
   start = Edge { from: @from, to: @from }.bounds()

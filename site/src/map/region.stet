@@ -16,7 +16,7 @@ pub fn Island.rings(self) -> List<Ring> {
 }
 
 // The edges of its land. Where a hole runs along the shore or another hole, there's none between.
-fn Island.edges(self) -> List<Edge> {
+pub fn Island.edges(self) -> List<Edge> {
   rings = @rings()
   (edges, bounds) = (rings.map(ring => ring.edges()), rings.map(ring => ring.bounds()))
   var kept = List<Edge>()

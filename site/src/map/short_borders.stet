@@ -58,7 +58,9 @@ pub fn exclave_borders(owner: Region, host: Region, ours: [Edge]) -> List<Edge> 
 
 // An island that's all hole has no land around it, and is passed over.
 fn holes_in_land(host: Region) -> List<Ring> {
-  claim every hole in result { any island in host.islands { island.holes.has(hole) } }
+  claim every hole in result {
+    any island in host.islands { island.holes.has(hole) }
+  }
 
   host.islands.flat_map(island => island.holes.filter(hole => hole != island.shore))
 }

@@ -1,46 +1,116 @@
 // A region's shape with its place and size left out, and how alike two such shapes are.
 import math
+import ./borders { slack }
+import ./geometry { Bounds, Edge }
 import ./region { Island, Region }
 
-// The mainland and the islands near it. With a distant colony too, the rest would be a speck.
+// The mainland, the islands near it, any part that has a third of the land, and whatever touches
+// those. With a small, distant colony too, the rest would be a speck.
 pub fn silhouette_of(region: Region) -> Region {
-  islands = region.islands.sorted_by(island => -island.area())
-  var kept = Region { name: region.name, islands: [islands[0]] }
-  var bounds = kept.bounds()
-  for island in islands[1..] {
-    if not island.shore.bounds().is_near(bounds, bounds.span() / 2) { continue }
-    kept.islands.push(island)
-    bounds = kept.bounds()
+  // An island that was given twice is no more land.
+  islands = Set.of(region.islands).keys().sorted_by(island => -island.area())
+  areas = islands.map(island => island.area())
+  var is_kept = near_mainland(islands)
+  if is_kept.has(false) {
+    land = areas.sum()
+    for part in joined_parts(islands) {
+      if part.any(index => is_kept[index]) or 3.0 * part.sum(index => areas[index]) >= land {
+        for index in part { is_kept[index] = true }
+      }
+    }
   }
 
-  kept
+  kept = List.filled_by(islands.size, index => index).filter(index => is_kept[index])
+  Region { name: region.name, islands: kept.map(index => islands[index]) }
 }
 
-const grid_size = 64
+// Whether each island is near the first, or near the larger ones that are. They're in order of
+// size.
+fn near_mainland(islands: [Island]) -> List<Bool> {
+  var around = islands[0].shore.bounds(), found = List<Bool>()
+  for island in islands {
+    bounds = island.shore.bounds()
+    is_near = bounds.is_near(around, around.span() / 2)
+    if is_near { around = Bounds.around(around.ends() + bounds.ends()) }
+    found.push(is_near)
+  }
+
+  found
+}
+
+// Sorts the islands' indexes into parts, so that any two that touch are in one part.
+fn joined_parts(islands: [Island]) -> List<List<Int>> {
+  (edges, bounds) = (islands.map(it => it.edges()), islands.map(it => it.shore.bounds()))
+  var is_placed = List.filled(islands.size, false), parts = List<List<Int>>()
+  for first in 0..islands.size {
+    if is_placed[first] { continue }
+    is_placed[first] = true
+    var part: List<Int> = [first], waiting: List<Int> = [first]
+    while waiting.pop() is some(index) {
+      for other in first + 1..islands.size {
+        if is_placed[other] or not bounds[index].is_near(bounds[other], slack) { continue }
+        if not do_touch(edges[other], edges[index]) { continue }
+        is_placed[other] = true
+        part.push(other)
+        waiting.push(other)
+      }
+    }
+
+    parts.push(part)
+  }
+
+  parts
+}
+
+// A real outline has thousands of edges, so distant ones are passed over for a run at a time.
+fn do_touch(ours: [Edge], theirs: [Edge]) -> Bool {
+  for run in ours.chunks(64) {
+    bounds = Bounds.of_edges(run)
+    nearby = theirs.filter(edge => edge.bounds().is_near(bounds, slack))
+    if nearby.any(other => run.any(edge => edge.distance(other) <= F64(slack))) { return true }
+  }
+
+  false
+}
 
 // Every shape is scaled to the area of a square that's this many cells wide.
 const body_size = 16.0
 
-// The cells that a shape covers, once it's centered on a grid. North stays up, as it does in a
-// student's memory.
-pub type Footprint { cells: List<Int>, is_covered: List<Bool> }
+// A hairline is scaled down further, so that no island is more than this many cells long.
+const most_cells_across = 256.0
+
+// The cells that a shape covers, as (column, row), once it's centered on an endless grid. North
+// stays up, as it does in a student's memory.
+pub type Footprint { cells: Set<(Int, Int)> }
 
 pub fn Footprint.new(islands: [Island]) -> Footprint {
-  cell_size = islands.sum(island => island.area()).sqrt() / body_size
+  var cells = Set<(Int, Int)>()
+  area = islands.sum(island => island.area())
+  if area <= 0.0 { return Footprint { cells } }
+  longest = islands.map(island => island.shore.bounds().span()).max() else 0
+  cell_size = max(area.sqrt() / body_size, F64(longest) / most_cells_across)
   (center_x, center_y) = center_of_mass(islands)
-  half = F64(grid_size - 1) / 2.0
-  var is_covered = List.filled(grid_size * grid_size, false), cells = List<Int>()
-  for row in 0..grid_size {
-    runs = islands.flat_map(island => island.runs(center_y + (F64(row) - half) * cell_size))
-    for column in 0..grid_size {
-      x = center_x + (F64(column) - half) * cell_size
-      if not runs.any(((west, east)) => west <= x < east) { continue }
-      is_covered[row * grid_size + column] = true
-      cells.push(row * grid_size + column)
+  for island in islands {
+    bounds = island.shore.bounds()
+    (top, bottom) = (F64(bounds.top) - center_y, F64(bounds.bottom) - center_y)
+    for row in first_cell(top, cell_size)..first_cell(bottom, cell_size) {
+      for (west, east) in island.runs(center_y + (F64(row) + 0.5) * cell_size) {
+        for column in first_cell(west - center_x, cell_size)..first_cell(
+          east - center_x,
+          cell_size,
+        ) {
+          cells.add((column, row))
+        }
+      }
     }
   }
 
-  Footprint { cells, is_covered }
+  Footprint { cells }
+}
+
+// The first row or column whose middle is at least this far past the grid's center.
+fn first_cell(offset: F64, cell_size: F64) -> Int {
+  (offset / cell_size - 0.5).ceil().to_int() else panic("a shape that has an area has a center")
 }
 
 fn center_of_mass(islands: [Island]) -> (F64, F64) {
@@ -63,9 +133,8 @@ fn center_of_mass(islands: [Island]) -> (F64, F64) {
 // Its likeness to a disc of the same area.
 fn Footprint.roundness(self) -> Int {
   disc_area = body_size * body_size
-  half = F64(grid_size - 1) / 2.0
-  both = F64(@cells.count(cell => {
-    (across, down) = (F64(cell % grid_size) - half, F64(cell / grid_size) - half)
+  both = F64(@cells.count(((column, row)) => {
+    (across, down) = (F64(column) + 0.5, F64(row) + 0.5)
     math.pi * (across * across + down * down) <= disc_area
   }))
 
@@ -81,7 +150,7 @@ pub fn Footprint.resembles(self, other: Footprint) -> Bool {
 
 // Of the cells that either shape covers, the percentage that both do.
 pub fn Footprint.likeness(self, other: Footprint) -> Int {
-  both = @cells.count(cell => other.is_covered[cell])
+  both = @cells.count(cell => other.cells.has(cell))
   either = @cells.size + other.cells.size - both
   if either == 0 { 0 } else { both * 100 / either }
 }

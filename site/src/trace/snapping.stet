@@ -1,5 +1,5 @@
 // Helps a traced outline to meet the others exactly, which no hand could do alone.
-import ../map/geometry { Edge, Point, Ring }
+import ../map/geometry { Point, Ring }
 
 // The corner that's within reach, or else the point of an edge that is, or else the point itself.
 pub fn snapped(point: Point, rings: [Ring], reach: F64) -> Point {
@@ -47,10 +47,5 @@ fn length(path: [Point]) -> F64 {
 
 pub fn crosses_itself(ring: Ring) -> Bool {
   edges = ring.edges()
-  edges.any(first => edges.any(second => straddles(first, second) and straddles(second, first)))
-}
-
-fn straddles(edge: Edge, line: Edge) -> Bool {
-  (before, after) = (line.offset(edge.from), line.offset(edge.to))
-  before < 0 < after or after < 0 < before
+  edges.any(first => edges.any(second => first.crosses(second)))
 }
