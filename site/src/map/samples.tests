@@ -141,3 +141,12 @@ pub const dumbbells: Str = """
   Brevia: 0,20 10,20 10,24 20,24 20,22 25,22 25,28 20,28 20,26 10,26 10,30 0,30
   Corin: 40,0 50,0 50,4 60,4 60,6 50,6 50,10 40,10
   """
+
+// West and East divide Land between them.
+pub fn divided_land() -> List<Region> {
+  [
+    land("Land", [box(2000, 1000, 6000, 5000)]),
+    land("West", [ring([(2000, 1000), (5000, 1000), (5200, 3500), (5000, 6000), (2000, 6000)])]),
+    land("East", [ring([(5000, 1000), (8000, 1000), (8000, 6000), (5000, 6000), (5200, 3500)])]),
+  ]
+}

@@ -1,9 +1,10 @@
 import json
 import test_tabs { BrowserTab, css, open_tab, role, wait }
-import ../map/samples { box, woods }
+import ../map/region { Region }
+import ../map/samples { box, divided_land, woods }
 import ../state/tracing { Tracing }
 import ../trace/sketch { Sketch }
-import ../visitor { click_map, heading }
+import ../visitor { click_map, heading, neighbors_in_study, rows_in_study }
 
 with test_tabs
 
@@ -131,4 +132,45 @@ test "a tracing stays on the sheet if its map can't be saved" {
   wait(1s)
   tab.click("Trace")
   expect tab.count(css(".traced")) == 6
+}
+
+fn click_out(tab: BrowserTab, region: Region) {
+  trace(tab, region.name, region.mainland().shore.corners.map(it => (Int(it.x), Int(it.y))))
+}
+
+fn warnings(tab: BrowserTab) -> List<Text> { tab.texts(css(".finish p")) }
+
+test "a country that's divided into provinces is left out, and she's told so first" {
+  set_time_limit(5m)
+  tab = open_tracer()
+  for region in divided_land()[..2] { click_out(tab, region) }
+  expect warnings(tab) == []
+  click_out(tab, divided_land()[2])
+  expect warnings(tab) == ["Land is left out because others cover it."]
+  tab.click("Remove East")
+  expect warnings(tab) == [] and tab.is_visible("Remove Land")
+  tab.click("Undo")
+  expect warnings(tab) == ["Land is left out because others cover it."]
+
+  tab.click("Drill this map")
+  for _ in 0..2 {
+    tab.click("Got it")
+    wait(1s)
+  }
+
+  expect heading(tab).cut(' ').0 is "Find" | "Place" and tab.count(css("#map .dot")) == 0
+  expect rows_in_study(tab).keys() == ["West", "East"]
+  expect neighbors_in_study(tab, "West") == ["East"]
+}
+
+test "a map can't be drilled if leaving out what's covered leaves one region" {
+  set_time_limit(5m)
+  tab = open_tracer()
+  click_out(tab, divided_land()[0])
+  trace(tab, "Most", [
+    (2000, 1000), (7500, 1000), (7600, 1400), (8000, 1500), (8000, 6000), (2000, 6000),
+  ])
+  expect warnings(tab)
+    == ["Land is left out because others cover it.", "A map needs at least two regions."]
+  expect tab.is_disabled("Drill this map")
 }
