@@ -1,7 +1,8 @@
 import json
 import test_tabs { BrowserTab, css, open_tab, role, wait }
 import ../map/region { Region }
-import ../map/samples { box, divided_land, woods }
+import ../map/samples { box, divided_land, land, pasted, woods }
+import ../paste/lines { write_lines }
 import ../state/tracing { Tracing }
 import ../trace/sketch { Sketch }
 import ../visitor { click_map, heading, neighbors_in_study, rows_in_study }
@@ -173,4 +174,23 @@ test "a map can't be drilled if leaving out what's covered leaves one region" {
   expect warnings(tab)
     == ["Land is left out because others cover it.", "A map needs at least two regions."]
   expect tab.is_disabled("Drill this map")
+}
+
+test "a tracing makes the very map that pasting it would, whatever covers what" {
+  set_time_limit(5m)
+  (width_left, has_island) = (each(0, 30, 70), each(false, true))
+  isle = box(7000, 1000, 500, 500)
+  country = [box(1000, 1000, 5000, 4000), isle].first_items(if has_island { 2 } else { 1 })
+  regions = [
+    land("Isle", [isle]),
+    land("Country", country),
+    land("North", [box(1000, 1000, 2000, 4000)]),
+    land("South", [box(3000, 1000, 3000 - width_left, 4000)]),
+  ]
+
+  tab = open_tracer()
+  tab.store(:local, "tracing", json.encode(Tracing { sketch: Sketch { regions } }))
+  expect warnings(tab).is_empty() == (width_left > 50) and tab.count(css(".traced")) == 4
+  tab.click("Drill this map")
+  expect rows_in_study(tab).keys() == pasted(write_lines(regions)).map(region => region.name)
 }
