@@ -21,7 +21,7 @@ Outlines can be a GeoJSON FeatureCollection, or lines like these, where y grows 
     Arden: 0,0 4,0 4,3 0,3
     Brevia: 4,0 7,1 4,3 | 8,0 9,0 9,1
 
-A name is repeated if it differs only in case, or in the amount of space around its words. A region that's drawn wholly on another is cut out of it, along with any lakes inside it. An island that's also an island of a smaller region is the smaller one's. That island, or one that its provinces fill, is no part of the larger region's land, silhouette or shading, and makes no border. When outlines are pasted, one that has under 1% of its area left after that is left out, and the dialog says so.
+A name is repeated if it differs only in case, or in the amount of space around its words. A region that's drawn wholly on another is cut out of it, along with any lakes inside it. An island that's also an island of a smaller region is the smaller one's. That island, or one that its provinces fill, is no part of the larger region's land, silhouette or shading, and makes no border. A pasted or traced region that has under 1% of its area left after that is left out, and the dialog or Trace says so. It stays in a tracing until you drill the map, which needs two other regions. A map that was saved with such a region keeps it.
 
 A download has a first line that keeps it from being scaled again, and lists each region's seams after its rings. It ends with a line for each unit:
 
@@ -113,7 +113,7 @@ These gaps are shared by all of the rules:
   - Every small region has a dot in every find or place question. There are no other dots.
   - Outside a drill, each new question starts as one that counts. Until its region is learned, it's for a score that still has room.
   - Whatever went before, two right names and three right positions make a region learned, if they count and there's no miss among them.
-- *Only tested:* Which regions are small, and that the pointer can reach their middles. That every region gets its turn. That a pasted region with next to no land is left out.
+- *Only tested:* Which regions are small, and that the pointer can reach their middles. That every region gets its turn. That a pasted or traced region with next to no land is left out.
 
 **A region is learned only once its name and its position have been recalled.**
 

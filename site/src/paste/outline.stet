@@ -1,10 +1,9 @@
 // Outlines as they were pasted, in coordinates of their own, and how they're fitted to the sheet.
 import unicode
-import ../map/enclaves { with_enclaves_cut_out }
+import ../map/covering { Uncovered, leave_out_covered }
 import ../map/geometry { Point, Ring, sheet_height, sheet_width }
 import ../map/region { Region, Seam, nest }
 import ../map/spelling { identity }
-import ./covering { covered_among }
 import ./seams { add_seams }
 
 const margin = 350
@@ -36,19 +35,9 @@ pub fn fit(take outlines: List<Outline>, was_fitted: Bool = false) -> Fitted {
     }
   }
 
-  // Leaving one out can change what's cut out of the rest.
-  var lands = with_enclaves_cut_out(fitted.regions)
-  loop {
-    covered = covered_among(fitted.regions, lands)
-    if covered.is_empty() { break }
-    fitted.covered.append(covered.map(index => fitted.regions[index].name))
-    for index in reverse covered {
-      fitted.regions.remove(index)
-      drawn.remove(index)
-    }
-
-    lands = with_enclaves_cut_out(fitted.regions)
-  }
+  Uncovered { regions, lands, covered } = leave_out_covered(fitted.regions)
+  drawn.retain(outline => not covered.has(outline.name))
+  fitted = Fitted { ..fitted, regions, covered }
 
   // A download has been rounded already, so a short edge in common may be just a smeared corner.
   if not was_fitted { add_seams(edit fitted.regions, drawn, lands, frame) }

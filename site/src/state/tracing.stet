@@ -2,6 +2,7 @@
 import json { Json }
 import storage
 import extra/undo { History }
+import ../map/covering { leave_out_covered }
 import ../map/geometry { Point }
 import ../map/region { OutlineMap, fewest_regions }
 import ../trace/sketch { Sketch }
@@ -21,7 +22,12 @@ pub live title = @saved.value.title
 pub live sketch = @saved.value.sketch
 pub live is_under_way = @sketch != Sketch {}
 pub live can_undo = @history.can_undo() or not @sketch.clicks.is_empty()
-pub live can_finish = @sketch.regions.size >= fewest_regions and @sketch.clicks.is_empty()
+pub live regions = @sketch.regions
+
+// A covered region stays in the tracing, so that she can get it back, but not in its map.
+live uncovered = leave_out_covered(@regions)
+pub live covered = @uncovered.covered
+pub live can_finish = @uncovered.regions.size >= fewest_regions and @sketch.clicks.is_empty()
 
 pub fn set_title(typed: Str) { @saved.change(it => it.title = typed) }
 
@@ -73,7 +79,7 @@ pub fn start_from(map: OutlineMap) {
   set_title("{map.title}, revised")
 }
 
-pub fn as_map() -> OutlineMap { OutlineMap(@title, @sketch.regions) }
+pub fn as_map() -> OutlineMap { OutlineMap(@title, @uncovered.regions) }
 
 // Until the map that she has added is on disk, the tracing is her only copy.
 pub action clear_once_saved() {

@@ -2,7 +2,7 @@
 import icons { Icon }
 import uploads { FileButton }
 import widgets/toasts
-import ../learn/remarks { listed }
+import ../learn/remarks { covered_notice, listed }
 import ../map/atlas { Atlas }
 import ../map/region { OutlineMap }
 import ../state/practice
@@ -14,9 +14,8 @@ import ./tracing_sheet { TracingSheet }
 var picture: File? = none
 
 pub view Tracer(on.finish: OutlineMap) {
-  live regions = tracing.sketch.regions
-  live atlas = Frozen.of(Atlas(@regions))
-  live names = @regions.map(region => region.name)
+  live atlas = Frozen.of(Atlas(tracing.regions))
+  live names = tracing.regions.map(region => region.name)
 
   // A copy of the map that she's drilling gives away as much as Study does.
   task own_up {
@@ -63,6 +62,9 @@ pub view Tracer(on.finish: OutlineMap) {
         tracing.clear_once_saved()
       }
     >
+      if not tracing.covered.is_empty() {
+        <p class="warning" role="status">{covered_notice(tracing.covered)}</p>
+      }
       <div class="one-line">
         <input
           aria-label="Title"

@@ -160,7 +160,7 @@ test "a country that's divided into provinces is left out, and she's told so fir
   }
 
   expect heading(tab).cut(' ').0 is "Find" | "Place" and tab.count(css("#map .dot")) == 0
-  expect rows_in_study(tab).keys() == ["West", "East"]
+  expect rows_in_study(tab).keys() == ["East", "West"]
   expect neighbors_in_study(tab, "West") == ["East"]
 }
 
@@ -192,5 +192,6 @@ test "a tracing makes the very map that pasting it would, whatever covers what" 
   tab.store(:local, "tracing", json.encode(Tracing { sketch: Sketch { regions } }))
   expect warnings(tab).is_empty() == (width_left > 50) and tab.count(css(".traced")) == 4
   tab.click("Drill this map")
-  expect rows_in_study(tab).keys() == pasted(write_lines(regions)).map(region => region.name)
+  expect rows_in_study(tab).keys()
+    == pasted(write_lines(regions)).map(region => region.name).sorted()
 }
