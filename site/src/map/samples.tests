@@ -150,3 +150,11 @@ pub fn divided_land() -> List<Region> {
     land("East", [ring([(5000, 1000), (8000, 1000), (8000, 6000), (5000, 6000), (5200, 3500)])]),
   ]
 }
+
+// A is a square with two of its corners swapped, and D is flat.
+pub const bow_tie: Str = """
+  A: 0,0 2,2 2,0 0,2
+  B: 3,0 5,0 5,2 3,2
+  C: 5,0 7,0 7,2 5,2
+  D: 0,3 1,3 2,3
+  """

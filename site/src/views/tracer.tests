@@ -195,3 +195,10 @@ test "a tracing makes the very map that pasting it would, whatever covers what" 
   expect rows_in_study(tab).keys()
     == pasted(write_lines(regions)).map(region => region.name).sorted()
 }
+
+test "a bow tie can be traced" {
+  set_time_limit(120s)
+  tab = open_tracer()
+  trace(tab, "Bow", [(2000, 2000), (4000, 4000), (4000, 2000), (2000, 4000)])
+  expect tab.count(role(:alert)) == 0 and tab.count(css(".traced")) == 1
+}
