@@ -1,5 +1,6 @@
 import random
 import ./geometry { Ring }
+import ./paths { region_path }
 import ./region { Island, clicked }
 import ./samples {
   ash, birch, box, cedar, dogwood, elm, fir, land, pasted, ring, widened, woods, world,
@@ -288,4 +289,68 @@ test "a border is found though one side of it has hundreds of corners, or both h
   (ours, theirs) = each((200, 1), (250, 1), (400, 1), (400, 100))
   lines = "B: {cut_side(theirs)} 110,10\nA: {cut_side(ours)} 100,30"
   expect Atlas(pasted(widened(lines))).neighbor_names(2) == ["A"]
+}
+
+type Wing = Int where 1 <= it <= 40
+
+// The halves meet at 1000,1000, which may be one of its corners.
+fn bow_tie(west: Wing, east: Wing, has_knot: Bool) -> (Ring, List<Ring>) {
+  (near, far) = (10 * west, 10 * east)
+  left: List<(Int, Int)> = [(1000 - near, 1000 + near), (1000 - near, 1000 - near)]
+  right: List<(Int, Int)> = [(1000 + far, 1000 + far), (1000 + far, 1000 - far)]
+  knot = [(1000, 1000)].list()
+  between = if has_knot { knot } else { [] }
+  (ring(left + between + right + between), [ring(left + knot), ring(right + knot)])
+}
+
+test "a bow tie has the area and the shape of its two halves, and is small only if they are" (
+  west: Wing,
+  east: Wing,
+  has_knot: Bool,
+) {
+  (tie, halves) = bow_tie(west, east, has_knot)
+  area = halves.sum(half => half.area())
+  whole = Atlas([land("Tie", [tie])])
+  expect tie.area().is_near(area, 0.5) and whole.is_small(0) == (area < 22_500.0)
+  expect whole.shapes[0].footprint.likeness(Atlas([land("Pair", halves)]).shapes[0].footprint) >= 90
+}
+
+// SVG fills a point unless the path's turns around it cancel out.
+fn is_filled(path: Str, point: Point) -> Bool {
+  var turns = 0
+  for part in path.split('M') {
+    corners = part.replace("Z", "").split('L').list().filter_map(pair => {
+      (x, y) = pair.cut(' ')
+      Point(try x.to_int(), try y?.to_int())
+    })
+
+    for index, from in corners {
+      edge = Edge { from, to: corners[(index + 1) % corners.size] }
+      if edge.from.y <= point.y < edge.to.y and edge.offset(point) > 0 { turns += 1 }
+      if edge.to.y <= point.y < edge.from.y and edge.offset(point) < 0 { turns -= 1 }
+    }
+  }
+
+  turns != 0
+}
+
+test "a bow tie is cut out of a country, and enclaves out of it, as they're picked and drawn" (
+  west: Wing,
+  east: Wing,
+  has_knot: Bool,
+) {
+  (tie, _) = bow_tie(west, east, has_knot)
+  (left, right) = (1000 - 10 * west, 1000 + 10 * east)
+  atlas = Atlas([
+    land("Country", [box(0, 0, 2000, 2000)]),
+    land("Tie", [tie]),
+    land("Towns", [box(left + 1, 999, 2, 2), box(right - 3, 999, 2, 2)]),
+  ])
+
+  for (x, owner) in [(50, 0), (left + 2, 2), (left + 5, 1), (right - 5, 1), (right - 2, 2)] {
+    for index, region in atlas.regions {
+      expect region.holds(Point(x, 1000)) == (index == owner)
+      expect is_filled(region_path(region), Point(x, 1000)) == (index == owner)
+    }
+  }
 }

@@ -68,3 +68,18 @@ test "a ring takes in the points that it encloses, or that are within rounding o
   expect ring.takes_in(points)
     == points.all(point => ring.encloses(point) or ring.distance(point) <= rounding)
 }
+
+test "a ring's area is that of the points it encloses, however it crosses itself" (
+  first: (Spot, Spot, Spot, Spot),
+  more: List<Spot>,
+) {
+  spots = [first.0, first.1, first.2, first.3].list() + more.first_items(2)
+  ring = Ring { corners: spots.map(spot => spot.point(scale: 5)) }
+  enclosed = List
+    .filled_by(60 * 60, cell => Point(cell % 60, cell / 60))
+    .count(point => ring.encloses(point))
+
+  // The count can be out by half a point for each unit of outline.
+  expect ring.area().is_near(F64(enclosed), ring.edges().sum(edge => edge.length()) / 2.0)
+  if enclosed > 0 { expect Ring.through(ring.corners) is not none }
+}

@@ -160,3 +160,19 @@ test "rounding doesn't give a sliver away to a slightly smaller one" {
 test "two regions that have the very same outline both stay" {
   expect pasted("Monaco: {strip(0.0, 9.0)}\nIts City: {strip(0.0, 9.0)}").size == 2
 }
+
+test "an outline whose corners are in a line is left out, however the line slants" (
+  across: u8,
+  down: u8,
+  steps: List<u8>,
+) {
+  corners = ([u8(0), 1, 2, 3].list() + steps.first_items(3)).map(step => {
+    "{100.0 + F64(step) * F64(across) / 70.0},{F64(step) * F64(down) / 30.0}"
+  })
+
+  expect pasted(widened("Flat: {corners.join(" ")}")).size == 2
+}
+
+test "so is one that goes back the way it came" {
+  expect pasted(widened("Path: 100,0 130,10 120,50 130,10")).size == 2
+}
