@@ -21,6 +21,8 @@ Outlines can be a GeoJSON FeatureCollection, or lines like these, where y grows 
     Arden: 0,0 4,0 4,3 0,3
     Brevia: 4,0 7,1 4,3 | 8,0 9,0 9,1
 
+An outline may cross itself, as a bow tie does, and then both halves are its land. Trace accepts one crossing, and refuses more. An outline that encloses nothing is left out.
+
 A name is repeated if it differs only in case, or in the amount of space around its words. A region that's drawn wholly on another is cut out of it, along with any lakes inside it. An island that's also an island of a smaller region is the smaller one's. That island, or one that its provinces fill, is no part of the larger region's land, silhouette or shading, and makes no border. A pasted or traced region that has under 1% of its area left after that is left out, and the dialog or Trace says so. It stays in a tracing until you drill the map, which needs two other regions. A map that was saved with such a region keeps it.
 
 A download has a first line that keeps it from being scaled again, and lists each region's seams after its rings. It ends with a line for each unit:

@@ -1,6 +1,7 @@
 // Points, edges and rings. Every map is drawn on the same sheet, in whole units, so that a corner
 // that two regions share is exactly the same point in both.
 import json { Json }
+import ./strips { mass_of }
 
 pub const sheet_width = 10_000
 pub const sheet_height = 7000
@@ -89,6 +90,16 @@ pub fn Edge.crosses(self, other: Edge) -> Bool { @straddles(other) and other.str
 fn Edge.straddles(self, line: Edge) -> Bool {
   (before, after) = (line.offset(@from), line.offset(@to))
   before < 0 < after or after < 0 < before
+}
+
+// Where the two cross or touch, unless they're in one line.
+pub fn Edge.meeting(self, other: Edge) -> Point? {
+  (before, after) = (other.offset(@from), other.offset(@to))
+  if before == after or before * after > 0 or @offset(other.from) * @offset(other.to) > 0 {
+    return none
+  }
+
+  @at(F64(before) / F64(before - after))
 }
 
 pub fn Edge.distance(self, other: Edge) -> F64 {
@@ -200,7 +211,7 @@ pub fn Ring.through(take corners: List<Point>) -> Ring? {
   if corners.size > 1 and corners[0] == corners[corners.size - 1] { corners.pop() }
   if corners.size < 3 { return none }
   ring = Ring { corners }
-  if ring.signed_area() == 0.0 { none } else { ring }
+  if ring.signed_area() == 0.0 and ring.area() == 0.0 { none } else { ring }
 }
 
 pub fn Ring.edge(self, index: Int) -> Edge {
@@ -221,9 +232,12 @@ pub fn Ring.matches(self, other: Ring) -> Bool {
     and other.corners.all(corner => @distance(corner) <= rounding)
 }
 
-// This is positive if the ring goes clockwise on the screen.
+// This is positive if the ring goes clockwise on the screen. A bow tie's halves cancel out in it.
 pub fn Ring.signed_area(self) -> F64 { F64(@edges().sum(edge => edge.offset(@corners[0]))) / 2.0 }
-pub fn Ring.area(self) -> F64 { @signed_area().abs() }
+
+// The area that it encloses. It's rounded to a half, which makes it exact unless the ring crosses
+// itself, so that two equal outlines have equal areas.
+pub fn Ring.area(self) -> F64 { (2.0 * mass_of(self).area).round() / 2.0 }
 
 // A point on the border between two rings is in exactly one of them.
 pub fn Ring.encloses(self, point: Point) -> Bool {

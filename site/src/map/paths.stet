@@ -11,11 +11,32 @@ pub fn line_path(points: [Point]) -> Text {
 pub fn region_path(region: Region) -> Text {
   var path = ""
   for island in region.islands {
-    path.add(ring_path(island.shore, true))
-    for hole in island.holes { path.add(ring_path(hole, false)) }
+    for index, ring in island.rings() {
+      parts = if island.holes.is_empty() { [ring].list() } else { loops_of(ring) }
+      for part in parts { path.add(ring_path(part, index == 0)) }
+    }
   }
 
   path
+}
+
+// A bow tie's halves go opposite ways, so each has to be turned by itself. The tiny loops that
+// rounding makes come to less than a unit of area for each corner, and aren't worth looking for.
+fn loops_of(ring: Ring) -> List<Ring> {
+  if ring.area() - ring.signed_area().abs() <= F64(ring.corners.size) { return [ring] }
+  var loops = List<List<Point>>(), open = [ring.corners[0]].list()
+  for edge in ring.edges() {
+    for index in reverse 1..open.size - 1 {
+      last = Edge { from: open[open.size - 1], to: edge.to }
+      knot = last.meeting(Edge { from: open[index - 1], to: open[index] }) else continue
+      loops.push(open.split_off(index) + [knot])
+      open.push(knot)
+    }
+
+    open.push(edge.to)
+  }
+
+  (loops + [open]).filter_map(corners => Ring.through(corners))
 }
 
 fn ring_path(ring: Ring, is_clockwise: Bool) -> Text {

@@ -3,6 +3,7 @@ import math
 import ./borders { slack }
 import ./geometry { Bounds, Edge }
 import ./region { Island, Region }
+import ./strips { mass_of }
 
 // The mainland, the islands near it, any part that has a third of the land, and whatever touches
 // those. With a small, distant colony too, the rest would be a speck.
@@ -87,9 +88,9 @@ pub fn Footprint.new(islands: [Island]) -> Footprint {
   var cells = Set<(Int, Int)>()
   area = islands.sum(island => island.area())
   if area <= 0.0 { return Footprint { cells } }
+  (center_x, center_y) = center_of_mass(islands) else return Footprint { cells }
   longest = islands.map(island => island.shore.bounds().span()).max() else 0
   cell_size = max(area.sqrt() / body_size, F64(longest) / most_cells_across)
-  (center_x, center_y) = center_of_mass(islands)
   for island in islands {
     bounds = island.shore.bounds()
     (top, bottom) = (F64(bounds.top) - center_y, F64(bounds.bottom) - center_y)
@@ -108,26 +109,27 @@ pub fn Footprint.new(islands: [Island]) -> Footprint {
   Footprint { cells }
 }
 
-// The first row or column whose middle is at least this far past the grid's center.
+// The first row or column whose middle is at least this far past the grid's center. A diagonal side
+// can run right through a line of middles, and a float's error mustn't decide those.
 fn first_cell(offset: F64, cell_size: F64) -> Int {
-  (offset / cell_size - 0.5).ceil().to_int() else panic("a shape that has an area has a center")
+  (offset / cell_size - 0.500001).ceil().to_int()
+    else panic("a shape that has an area has a center")
 }
 
-fn center_of_mass(islands: [Island]) -> (F64, F64) {
-  var x = 0.0, y = 0.0, mass = 0.0
+// It's none if they have no land.
+fn center_of_mass(islands: [Island]) -> (F64, F64)? {
+  var x = 0.0, y = 0.0, area = 0.0
   for island in islands {
-    for ring in island.rings() {
-      direction = ring.signed_area().sign() * if ring == island.shore { 1.0 } else { -1.0 }
-      for edge in ring.edges() {
-        weight = direction * F64(edge.from.x * edge.to.y - edge.to.x * edge.from.y)
-        x += weight * F64(edge.from.x + edge.to.x) / 3.0
-        y += weight * F64(edge.from.y + edge.to.y) / 3.0
-        mass += weight
-      }
+    for index, ring in island.rings() {
+      // The first ring is the shore.
+      (mass, sign) = (mass_of(ring), if index == 0 { 1.0 } else { -1.0 })
+      x += sign * mass.x
+      y += sign * mass.y
+      area += sign * mass.area
     }
   }
 
-  (x / mass, y / mass)
+  if area > 0.0 { (x / area, y / area) } else { none }
 }
 
 // Its likeness to a disc of the same area.

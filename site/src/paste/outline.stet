@@ -91,9 +91,21 @@ pub fn Frame.place(self, position: Position) -> Point {
   Point.nearest(x, y)
 }
 
+// Whether its corners are in a line as they were pasted. Rounding would open that into a sliver.
+fn is_flat(ring: [Position]) -> Bool {
+  start = ring.first() else return true
+  steps = ring.map(position => (position.x - start.x, position.y - start.y))
+  (across, down) = steps.max_by(((x, y)) => x.abs() + y.abs()) else return true
+  length = across.hypot(down)
+  length == 0.0
+    or steps.all(((x, y)) => (across / length * y - down / length * x).abs() <= 1e-9 * length)
+}
+
 // Returns none if the outline encloses nothing at the sheet's scale.
 fn Frame.region(self, outline: Outline) -> Region? {
-  rings = outline.rings.filter_map(ring => Ring.through(ring.map(position => @place(position))))
+  rings = outline.rings
+    .filter(ring => not is_flat(ring))
+    .filter_map(ring => Ring.through(ring.map(position => @place(position))))
   islands = nest(rings)
   if islands.is_empty() { return none }
   seams = outline.seams.map(seam => Seam {

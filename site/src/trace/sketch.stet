@@ -4,13 +4,13 @@ import unicode
 import ../map/geometry { Point, Ring }
 import ../map/region { Region, nest }
 import ../map/spelling { identity, name_key }
-import ./snapping { corners_between, crosses_itself }
+import ./snapping { corners_between, is_tangled }
 
 pub table Refusal | message: Str {
   no_name         | "Give the region a name."
   name_taken      | "Another region has that name."
   no_area         | "Click at least three corners that aren’t in a line."
-  tangled         | "This outline crosses itself. Undo back to where it does."
+  tangled         | "This outline crosses itself more than once. Undo back to where it does."
 }
 
 pub data Sketch is Json { regions: List<Region> = [], clicks: List<Point> = [] }
@@ -39,7 +39,7 @@ pub fn Sketch.close_outline(edit self, name: Str) {
   claim if fails { identical(self, old self) } else { @clicks.is_empty() }
 
   ring = Ring.through(@outline()) else fail Refusal.no_area
-  if crosses_itself(ring) { fail Refusal.tangled }
+  if is_tangled(ring) { fail Refusal.tangled }
   if name_key(name).is_empty() { fail Refusal.no_name }
   match @find(name) {
     some(index) => @regions[index].islands = nest(@regions[index].rings() + [ring])

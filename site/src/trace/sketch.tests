@@ -32,13 +32,19 @@ test "a name that's used again adds an island" {
 
 test "an outline that's flat, tangled or nameless is refused" {
   (clicks, name, refusal) = each(
-    ([(3000, 0), (3100, 0), (3200, 0), (3300, 0)], "East", Refusal.no_area),
-    ([(3000, 0), (3900, 900), (3900, 0), (3000, 500)], "East", Refusal.tangled),
-    ([(3000, 0), (3900, 0), (3900, 900), (3000, 500)], " ", Refusal.no_name),
+    ([(3000, 0), (3100, 0), (3200, 0), (3300, 0), (3400, 0)], "East", Refusal.no_area),
+    ([(3000, 0), (3450, 900), (3900, 0), (3900, 500), (3000, 500)], "East", Refusal.tangled),
+    ([(3000, 0), (3900, 0), (3900, 900), (3400, 900), (3000, 500)], " ", Refusal.no_name),
   )
 
   var sketch = beside_west(clicks)
   expect sketch.close_outline(name) fails refusal
+}
+
+test "a bow tie is accepted, even or not" {
+  var sketch = beside_west([(3000, 0), (3900, 900), (3900, 0), (3000, each(900, 500))])
+  sketch.close_outline("Bow")
+  expect sketch.regions[1].holds(Point(3100, 300)) and sketch.regions[1].holds(Point(3800, 300))
 }
 
 test "a region can't be renamed after another" {

@@ -45,7 +45,14 @@ fn length(path: [Point]) -> F64 {
   total
 }
 
-pub fn crosses_itself(ring: Ring) -> Bool {
+// One crossing makes a bow tie, whose halves are plainly its land. With more, it's hard to say what
+// is.
+pub fn is_tangled(ring: Ring) -> Bool {
   edges = ring.edges()
-  edges.any(first => edges.any(second => first.crosses(second)))
+  var crossings = 0
+  for index, edge in edges {
+    crossings += edges[..index].count(other => other.crosses(edge))
+  }
+
+  crossings > 1
 }
