@@ -8,8 +8,7 @@ data Piece { owner: Int, index: Int, shore: Ring, bounds: Bounds, area: F64 }
 // Whether the other is drawn on all of this one, but for rounding. That never explains as much as
 // 1% of `size`, which is the area of this one's region.
 fn Piece.is_filled_by(self, other: Piece, size: F64) -> Bool {
-  @bounds.covers(other.bounds)
-    and (@area - other.area).abs() < min(@area / 10.0, size / 100.0)
+  (@area - other.area).abs() < min(@area / 10.0, size / 100.0)
     and Island { shore: @shore, holes: [other.shore] }.is_bare()
 }
 
@@ -40,64 +39,80 @@ pub fn with_holes(outlines: [Region]) -> List<Region> {
   claim result.size == outlines.size
   claim every index, outline in outlines { has_same_shores(result[index], outline) }
 
-  (enclaves, given_up) = share_out(outlines)
+  holes = find_holes(outlines)
   var regions = outlines.list()
   for owner, edit region in regions {
     for index, edit island in region.islands {
-      island.holes = if given_up.has((owner, index)) {
-        [island.shore]
-      } else {
-        holes_for(island, enclaves)
-      }
+      if holes.get((owner, index)) is some(found) { island.holes = found }
     }
   }
 
   regions
 }
 
-// The islands that stay with their regions, largest first, and those that a smaller region takes.
-fn share_out(outlines: [Region]) -> (List<Piece>, Set<(Int, Int)>) {
-  var pieces = List<Piece>()
+// The holes of each island that has another within its bounds, by its region and its index there.
+fn find_holes(outlines: [Region]) -> Map<(Int, Int), List<Ring>> {
+  var pieces = List<Piece>(), sizes = List.filled(outlines.size, 0.0)
   for owner, region in outlines {
     for index, island in region.islands {
-      shore = island.shore
-      pieces.push(Piece { owner, index, shore, bounds: shore.bounds(), area: shore.area() })
+      (shore, area) = (island.shore, island.shore.area())
+      pieces.push(Piece { owner, index, shore, bounds: shore.bounds(), area })
+      sizes[owner] += area - island.holes.sum(hole => hole.area())
     }
   }
 
-  sizes = outlines.map(region => region.area())
-  var given_up = Set<(Int, Int)>()
-  for piece in pieces {
-    size = sizes[piece.owner]
-    if pieces.any(other => sizes[other.owner] < size and piece.is_filled_by(other, size)) {
-      given_up.add((piece.owner, piece.index))
-    }
-  }
-
-  pieces.retain(piece => not given_up.has((piece.owner, piece.index)))
   pieces.sort_by(piece => -piece.area)
-  (pieces, given_up)
+  bounds = pieces.map(piece => piece.bounds)
+  within = List.filled_by(pieces.size, host => others_within(host, bounds))
+  is_given_up = List.filled_by(pieces.size, host => {
+    size = sizes[pieces[host].owner]
+    within[host].any(
+      other => sizes[pieces[other].owner] < size and pieces[host].is_filled_by(pieces[other], size)
+    )
+  })
+
+  var holes = Map<(Int, Int), List<Ring>>()
+  for host, piece in pieces {
+    if within[host].is_empty() { continue }
+    enclaves =
+      within[host].filter(other => not is_given_up[other] and pieces[other].area < piece.area)
+    holes[(piece.owner, piece.index)] = if is_given_up[host] {
+      [piece.shore]
+    } else {
+      holes_for(
+        outlines[piece.owner].islands[piece.index],
+        enclaves.map(other => pieces[other].shore),
+      )
+    }
+  }
+
+  holes
 }
 
-fn holes_for(island: Island, enclaves: [Piece]) -> List<Ring> {
-  bounds = island.shore.bounds()
-  var cut = island
-  for enclave in enclaves {
-    if not bounds.covers(enclave.bounds) or enclave.shore == island.shore { continue }
-
-    // A lake that's inside the enclave goes with it.
-    inside = Island { shore: enclave.shore }
-    lakes =
-      cut.holes.filter(hole => enclave.bounds.covers(hole.bounds()) and inside.surrounds(hole))
-    cut.holes.retain(hole => not lakes.has(hole))
-    if cut.surrounds(enclave.shore) {
-      cut.holes.push(enclave.shore)
-    } else {
-      cut.holes.append(lakes)
-    }
+fn others_within(host: Int, bounds: [Bounds]) -> List<Int> {
+  var found = List<Int>()
+  for other, theirs in bounds {
+    if bounds[host].covers(theirs) and other != host { found.push(other) }
   }
 
-  cut.holes
+  found
+}
+
+// `enclaves` has the smaller shores that are within the island's bounds, largest first.
+fn holes_for(island: Island, enclaves: [Ring]) -> List<Ring> {
+  var holes = island.holes.map(hole => (hole.bounds(), hole)), host = Island { shore: island.shore }
+  for shore in enclaves {
+    // A lake that's inside the enclave goes with it.
+    (inside, bounds) = (Island { shore }, shore.bounds())
+    nearby = holes.filter(it => it.0.is_near(bounds, 0)).map(it => it.1)
+    lakes = nearby.filter(hole => inside.surrounds(hole))
+    host.holes = nearby.filter(hole => not lakes.has(hole))
+    if not host.has_room_for(shore) { continue }
+    holes.retain(it => not lakes.has(it.1))
+    holes.push((bounds, shore))
+  }
+
+  holes.map(it => it.1)
 }
 
 // A region has to have an island, so one that has no land at all keeps them.
@@ -105,6 +120,6 @@ fn without_bare_islands(cut: Region, outline: Region) -> Region {
   claim has_land_of(result, cut)
 
   // An atoll that was drawn with next to no land is still there.
-  islands = cut.islands.filter(island => outline.islands.has(island) or not island.is_bare())
+  islands = cut.islands.filter(island => not island.is_bare() or outline.islands.has(island))
   if islands.is_empty() { cut } else { Region { ..cut, islands } }
 }

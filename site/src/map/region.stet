@@ -1,6 +1,6 @@
 // A region is a name and the pieces of land that belong to it.
 import json { Json }
-import ./geometry { Bounds, Edge, Point, Ring }
+import ./geometry { Bounds, Edge, Point, Ring, rounding }
 
 // One piece of land. A hole in it is a lake, or another region's enclave.
 pub data Island is Json { shore: Ring, holes: List<Ring> = [] }
@@ -49,7 +49,11 @@ pub fn Island.area(self) -> F64 { @shore.area() - @holes.sum(hole => hole.area()
 
 // Whether its holes leave it nothing but what rounding explains. A speck may have no edges either,
 // but then it has most of its area.
-pub fn Island.is_bare(self) -> Bool { @area() <= @shore.area() / 10.0 and @edges().is_empty() }
+pub fn Island.is_bare(self) -> Bool {
+  if @holes.is_empty() { return false }
+  length = @rings().sum(ring => ring.edges().sum(edge => edge.length()))
+  @area() <= min(rounding * length, @shore.area() / 10.0) and @edges().is_empty()
+}
 
 // The west and east ends of each run of land on the level line at height `y`.
 pub fn Island.runs(self, y: F64) -> List<(F64, F64)> {
@@ -90,7 +94,11 @@ fn Island.sample(self) -> Point {
 
 // Whether the ring lies wholly on this island's land. It may touch the shore.
 pub fn Island.surrounds(self, ring: Ring) -> Bool {
-  if not @shore.bounds().covers(ring.bounds()) or ring.area() >= @shore.area() { return false }
+  @shore.bounds().covers(ring.bounds()) and @has_room_for(ring) and ring.area() < @shore.area()
+}
+
+// The same, for a ring that's known to be smaller and within this island's bounds.
+pub fn Island.has_room_for(self, ring: Ring) -> Bool {
   if not @holds(Island { shore: ring }.sample()) { return false }
 
   // A hole may be too thin to hold its own heart.

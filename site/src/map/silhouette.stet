@@ -8,6 +8,8 @@ import ./strips { mass_of }
 // The mainland, the islands near it, any part that has a third of the land, and whatever touches
 // those. With a small, distant colony too, the rest would be a speck.
 pub fn silhouette_of(region: Region) -> Region {
+  if region.islands.size == 1 { return Region { name: region.name, islands: region.islands } }
+
   // An island that was given twice is no more land.
   islands = Set.of(region.islands).keys().sorted_by(island => -island.area())
   areas = islands.map(island => island.area())

@@ -28,14 +28,14 @@ pub fn mass_of(ring: Ring) -> Mass {
   mass
 }
 
+fn is_in_order(sides: [Edge], y: F64) -> Bool { sides.is_sorted_by(side => side.x_at(y)) }
+
 fn Mass.add_strip(edit self, edit sides: [Edge], top: F64, bottom: F64) {
   middle = (top + bottom) / 2.0
-  sides.sort_by(side => side.x_at(middle))
+  if not is_in_order(sides, middle) { sides.sort_by(side => side.x_at(middle)) }
 
   // Where two sides cross, it's halved until the error is less than rounding's.
-  is_crossed =
-    bottom - top > 1.0 and [top, bottom].any(y => not sides.is_sorted_by(side => side.x_at(y)))
-  if is_crossed {
+  if bottom - top > 1.0 and not (is_in_order(sides, top) and is_in_order(sides, bottom)) {
     @add_strip(edit sides, top, middle)
     @add_strip(edit sides, middle, bottom)
     return

@@ -2,7 +2,6 @@
 import ../learn/question { Ink }
 import ../learn/scope { Scope }
 import ../map/atlas { Atlas }
-import ../map/enclaves { with_enclaves_cut_out }
 import ../map/paths { edges_path, region_path, rough_path }
 import ../map/geometry { sheet_height, sheet_width }
 import ../map/lettering { Offset }
@@ -140,7 +139,7 @@ pub view Silhouette(atlas: Frozen<Atlas>, region: Int) {
 }
 
 pub view Thumbnail(regions: [Region], shades: [Int] = []) {
-  live paths = with_enclaves_cut_out(regions).map(region_path)
+  live paths = regions.map(region_path)
 
   <svg class="thumbnail" viewBox="0 0 {sheet_width} {sheet_height}" aria-hidden="true">
     for region, path in @paths key region {
