@@ -1,11 +1,16 @@
 // Regions that have several pieces of land.
 import test_tabs { css }
+import ../learn/card { Attempt }
+import ../learn/progress { Progress }
 import ../map/atlas { Atlas }
 import ../map/paths { region_path }
 import ../map/region { Region }
-import ../map/samples { bow_tie, dumbbells, italy, malaysia, on_sheet, pasted }
+import ../map/samples {
+  bow_tie, divided_land, dumbbells, italy, malaysia, on_sheet, pasted, widened,
+}
 import ../visitor {
-  click, drag_to, heading, neighbors_in_study, open_asking_about, open_dialog, reload_until,
+  answer_well, click, drag_to, drawn_view, heading, learned, neighbors_in_study, open_asking_about,
+  open_dialog, open_unit, reload_until, rows_in_study,
 }
 
 with test_tabs
@@ -104,4 +109,42 @@ test "both halves of a bow tie are its land, and what's between them is water" {
   expect tab.is_visible("That’s open water. Try again.")
   click(tab, on_sheet(bow_tie, x, 1.0))
   expect heading(tab) == "Yes, A"
+}
+
+test "a unit's view takes in both halves of a member, and not its far islet" {
+  set_time_limit(120s)
+  regions = pasted(widened("""
+    Malaysia: 100,20 104,20 104,26 100,26 | 130,20 140,20 140,24 130,24 | 280,50 281,50 281,51
+    Brunei: 134,19 136,19 136,20 134,20
+    """))
+  var progress = Progress()
+  for name in ["Malaysia", "Brunei"] { progress.see(name) }
+  view = drawn_view(open_unit(members: "Malaysia Brunei", progress: progress, regions: regions))
+  expect regions[2].islands.map(island => view.covers(island.shore.bounds())) == [true, true, false]
+}
+
+// A map is saved with its outlines as they were given, and nothing that's worked out from them.
+test "a map that was saved earlier keeps its regions, unit and progress, and is corrected" {
+  set_time_limit(5m)
+  (regions, beside_second) =
+    each((pasted(italy), ""), (pasted(malaysia), "Malaysia"), (divided_land(), "East"))
+  (first, second) = (regions[0].name, regions[1].name)
+  var progress = Progress()
+  answer_well(edit progress, first, 5)
+  progress.see(second)
+  progress.record(second, Attempt { skill: :locating, clue: :shape, verdict: :next_door })
+  tab = open_unit(members: "{first} {second}", progress: progress, regions: regions)
+  expect learned(tab) == "1 of 2"
+
+  rows = rows_in_study(tab)
+  expect rows.keys() == regions.map(region => region.name).sorted()
+  expect rows[first] == "Learned | 2 of 2 | 3 of 3 | –"
+  expect rows[second] == "Learning | 0 of 2 | 0 of 3 | neighbors"
+  expect neighbors_in_study(tab, second).join(", ") == beside_second
+
+  if first == "Malaysia" {
+    _ = neighbors_in_study(tab, first)
+    both = region_path(Region { name: first, islands: regions[0].islands[..2] })
+    expect tab.attribute(css(".titled-shape path"), "d") == both
+  }
 }
