@@ -78,7 +78,7 @@ Coasts are never erased. A gap between two pasted outlines is drawn as a coast t
 These gaps are shared by all of the rules:
 
 - **The page is only tested.** The proofs are about what it works out. They don't cover what it draws, what it saves and reads back, or that it passes on just what you clicked or typed. Nor do they cover a step that panics.
-- **Working out each region's land is only tested.** That's fitting outlines to the sheet, cutting one region out of another, finding a region's edges and its middle, and telling whether a point is inside it. The proofs take those results as given, and REVIEWS.md has some maps where they're wrong.
+- **Working out each region's land is only tested.** That's fitting outlines to the sheet, cutting one region out of another, finding a region's edges and its middle, and telling whether a point is inside it. The proofs take those results as given, and bug 4 in REVIEWS.md has a map where a middle is wrong.
 
 **Regions are neighbors only when they share a stretch of border.**
 

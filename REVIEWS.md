@@ -1,5 +1,7 @@
 # Reviews
 
+Of the bugs below, only 4 is still open. Of the questions for the owner, the one about far islands led to README.md's rule for silhouettes, and the owner has settled that the other things stay as they are.
+
 ## 2027-01-08, at b4ac9f5
 
 I drove the built page in Chromium. I tried pasting odd names, repeated lines, outlines inside others and huge numbers, tracing, downloading and reopening, double clicks, two tabs at once, a phone's size, and maps of up to 3,000 regions or 700,000 corners. I played a unit to its end in the dark look, with a pair's drill on the way. I saw no panic, and no fault in the scores, the drills' rounds or the outsiders' progress. I didn't try touch, full storage or tracing over a picture.

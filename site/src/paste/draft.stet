@@ -11,6 +11,7 @@ pub data Draft { text: Text = "", seen: Text = "" }
 // Takes up what's stored, unless that would lose the only copy.
 pub fn Draft.follow(edit self, stored: Str) {
   claim @text == if old @text == old @seen { stored } else { old @text }
+  claim @seen == old @seen or @seen == @text
 
   if @text == @seen or @text == stored { self = Draft { text: stored, seen: stored } }
 }
@@ -20,6 +21,7 @@ pub fn Draft.change(edit self, typed: Str, stored: Str) -> Text? {
   spec is_unseen = stored != old @seen and not stored.is_blank()
 
   claim if is_unseen and result is some(kept) { kept.starts_with(stored) and @text == kept }
+  claim if is_unseen and result is none { @seen == old @seen }
   claim typed.is_blank() or @text.ends_with(typed)
   claim if not is_unseen {
     @text == typed and result == if typed.size <= 200_000 { typed } else { "" }
