@@ -6,7 +6,7 @@ import ./learn/progress { Progress }
 import ./map/atlas { Atlas }
 import ./map/geometry { Bounds, Point }
 import ./map/region { OutlineMap, Region }
-import ./map/samples { school, woods }
+import ./map/samples { gulf_members, school, woods }
 import ./map/paths { region_path }
 import ./units/units { Units }
 
@@ -18,16 +18,14 @@ pub fn open_school_map(progress: Progress = Progress()) -> BrowserTab {
   open_map(OutlineMap { title: "School", regions: school() }, progress)
 }
 
-pub const gulf_members: Str = "Ghana Togo Benin Nigeria"
-
-// She has made a unit called Gulf, and has chosen it. `members` has its names, with spaces between.
+// She has made a unit called Gulf, and has chosen it.
 pub fn open_unit(
-  members: Str = gulf_members,
+  members: [Text] = gulf_members,
   progress: Progress = Progress(),
   regions: List<Region> = school(),
 ) -> BrowserTab {
   var units = Units()
-  units.save("gulf", "Gulf", Set.of(members.words().list().map(name => "{name}")))
+  units.save("gulf", "Gulf", Set.of(members))
   tab = open_map(OutlineMap { title: "School", regions }, progress, units: units)
   choose(tab, "Gulf")
   tab
@@ -46,12 +44,7 @@ pub fn open_map(map: OutlineMap, progress: Progress, units: Units? = none) -> Br
 }
 
 pub fn open_asking_about(name: Str, right_answers: Int, regions: List<Region>) -> BrowserTab {
-  var progress = Progress()
-  answer_well(edit progress, name, right_answers)
-  for region in regions.repeat(3) {
-    if region.name != name { progress.see(region.name) }
-  }
-
+  progress = next_among(regions.map(region => region.name), name, right_answers)
   open_map(OutlineMap { title: "The World", regions }, progress)
 }
 
@@ -103,12 +96,27 @@ pub fn drag_to(tab: BrowserTab, x: Int, y: Int) {
   aim_at(tab, x, y)
 }
 
-// Progress in which Ash has had this many right answers, and is the next to be asked about.
-pub fn ash_after(right_answers: Int) -> Progress {
+// Progress in which she has met all of `names`, and `name` has had this many right answers and is
+// the next to be asked about.
+fn next_among(names: [Text], name: Str, right_answers: Int) -> Progress {
   var progress = Progress()
-  answer_well(edit progress, "Ash", right_answers)
-  for name in ["Birch", "Cedar", "Dogwood", "Elm", "Fir"].repeat(3) { progress.see(name) }
+  answer_well(edit progress, name, right_answers)
+  let_rest(edit progress, names.filter(other => other != name))
   progress
+}
+
+pub fn ash_after(right_answers: Int) -> Progress {
+  next_among(woods().map(region => region.name), "Ash", right_answers)
+}
+
+pub fn next_in_gulf(name: Str, right_answers: Int) -> Progress {
+  next_among(gulf_members, name, right_answers)
+}
+
+// Shows her the others until the region that she last answered about is the most overdue. That
+// rests for up to five turns and they rest for one, so if there are just two it takes three rounds.
+pub fn let_rest(edit progress: Progress, others: [Text]) {
+  for other in others.repeat(3) { progress.see(other) }
 }
 
 pub fn answer_well(edit progress: Progress, name: Str, right_answers: Int) {
@@ -122,11 +130,11 @@ pub fn answer_well(edit progress: Progress, name: Str, right_answers: Int) {
 pub fn heading(tab: BrowserTab) -> Text { tab.texts(css(".prompt h2")).join("") }
 pub fn labels(tab: BrowserTab) -> List<Text> { tab.texts(css("#map .label")).sorted() }
 
-// `members` has their names, with spaces between. This leaves her in Study.
-pub fn make_unit(tab: BrowserTab, name: Str, members: Str) {
+// This leaves her in Study.
+pub fn make_unit(tab: BrowserTab, name: Str, members: [Text]) {
   for step in ["Study", "New unit"] { tab.click(step) }
   tab.type("Unit’s name", name)
-  tab.type("Or paste a list, one name a line", members.replace(" ", "\n"))
+  tab.type("Or paste a list, one name a line", members.join("\n"))
   tab.click("Save the unit")
 }
 
@@ -150,17 +158,6 @@ pub fn choose(tab: BrowserTab, unit: Str) {
 }
 
 pub fn learned(tab: BrowserTab) -> Text { tab.texts(css(".totals dd"))[0] }
-
-// Progress in which this region has had this many right answers, and is Gulf's next to be asked.
-pub fn next_in_gulf(name: Str, right_answers: Int) -> Progress {
-  var progress = Progress()
-  answer_well(edit progress, name, right_answers)
-  for other in gulf_members.words().list().repeat(3) {
-    if other != name { progress.see(other) }
-  }
-
-  progress
-}
 
 // The name of the region that she's meeting or being asked about.
 pub fn subject(tab: BrowserTab, atlas: Atlas) -> Text {

@@ -1,26 +1,22 @@
 // Sessions with a unit.
-import ../map/samples { school }
+import ../map/samples { gulf_members, school }
 import ./card { Attempt, Card }
 import ./drill { Drill }
 import ./progress { Progress }
 import ./question { Question, question_about }
 import ./session { Outcome, Session }
 
-const gulf: Str = "Ghana Togo Benin Nigeria"
-
 fn index_of(name: Str) -> Int {
   school().find_where(region => region.name == name) else panic("it's on the map")
 }
 
-fn unit_of(names: Str) -> Scope {
-  :unit(Set.of(names.words().list().map(name => index_of(name))))
-}
+fn unit_of(names: [Text]) -> Scope { :unit(Set.of(names.map(name => index_of(name)))) }
 
 fn names_of(atlas: Atlas, regions: [Int]) -> Text {
   regions.map(it => atlas.name(it)).sorted().join(" ")
 }
 
-fn drilling(names: Str, progress: Progress = Progress()) -> Session {
+fn drilling(names: [Text], progress: Progress = Progress()) -> Session {
   Session(Frozen.of(Atlas(school())), progress, 1, scope: unit_of(names))
 }
 
@@ -42,8 +38,9 @@ fn finish(edit session: Session, steps: Int = 1000) {
 }
 
 test "decoys are members, and there's none if every other member is next door" {
+  pair: List<Text> = ["Ghana", "Togo"]
   (members, asked, decoys, named) =
-    each((gulf, "Ghana", "Benin Nigeria", "Mali Togo"), ("Ghana Togo", "Togo", "", "Benin Ghana"))
+    each((gulf_members, "Ghana", "Benin Nigeria", "Mali Togo"), (pair, "Togo", "", "Benin Ghana"))
   atlas = Atlas(school())
   var card = Card()
   card.record(Attempt { skill: :naming, clue: :shape, verdict: :right })
@@ -54,25 +51,26 @@ test "decoys are members, and there's none if every other member is next door" {
 }
 
 test "a neighborhood's third region is a member, or there's none" {
-  (members, drilled) = each((gulf, "Ghana Mali Togo"), ("Ghana Nigeria", "Ghana Mali"))
+  ends: List<Text> = ["Ghana", "Nigeria"]
+  (members, drilled) = each((gulf_members, "Ghana Mali Togo"), (ends, "Ghana Mali"))
   atlas = Atlas(school())
   drill = Drill.after(atlas, unit_of(members), :next_door, index_of("Ghana"), index_of("Mali"))
   expect names_of(atlas, drill?.members else []) == drilled
 }
 
 test "four half-learned outsiders don't hold up a unit" {
-  var session = drilling("West East Mali Laos")
+  var session = drilling(["West", "East", "Mali", "Laos"])
   while not ["West", "East", "Mali", "Laos"].all(name => session.progress.has_met(name)) {
     step(edit session)
   }
 
   expect not session.member_cards().any(card => card.is_learned())
-  session = drilling(gulf, progress: session.progress)
-  expect session.stage is :meeting(region) and unit_of(gulf).has(region)
+  session = drilling(gulf_members, progress: session.progress)
+  expect session.stage is :meeting(region) and unit_of(gulf_members).has(region)
 }
 
 test "while she reviews a finished unit, an outsider's answer doesn't finish it again" {
-  var session = drilling("Ghana Nigeria")
+  var session = drilling(["Ghana", "Nigeria"])
   finish(edit session)
   while session.question()?.region != index_of("Ghana") { step(edit session) }
   session.peek()

@@ -43,24 +43,6 @@ pub fn woods() -> List<Region> {
   ]
 }
 
-pub const west = 0
-pub const ghana = 1
-pub const togo = 2
-pub const benin = 3
-
-// Three small countries lie side by side on a map as wide as the world. `more` has lines to add.
-pub fn world(more: Str = "") -> List<Region> {
-  text = """
-    West: 0,0 60,0 60,60 0,60
-    Ghana: 177,20 181,20 181,26 177,26
-    Togo: 181,20 182,20 182,26 181,26
-    Benin: 182,20 184,20 184,26 182,26
-    East: 300,0 360,0 330,60
-    {more}
-    """
-  pasted(text)
-}
-
 pub fn pasted(text: Str) -> List<Region> {
   :ready(fitted, _) = read_pasted(text) else panic("the sample can be read")
   fitted.regions
@@ -80,13 +62,24 @@ pub fn widened(lines: Str) -> Text {
   "West: 0,0 60,0 60,60 0,60\nEast: 300,0 360,0 330,60\n{lines}"
 }
 
-pub const twins: Str = "Cuba: 100,20 130,20 130,26 100,26\nJava: 200,20 230,20 230,26 200,26"
+// Where a point in a widened map's pasted coordinates is on the sheet.
+pub fn in_world(x: F64, y: F64) -> Point { on_sheet(widened(""), x, y) }
 
-// Where a point in the world's pasted coordinates is on the sheet.
-pub fn in_world(x: F64, y: F64) -> Point {
-  scale = 9300.0 / 360.0
-  Point.nearest(5000.0 + (x - 180.0) * scale, 3500.0 + (y - 30.0) * scale)
-}
+// On a widened map, these lie side by side, and the names of Togo and Benin are far wider than they
+// are.
+const small_countries: Str = """
+  Ghana: 177,20 181,20 181,26 177,26
+  Togo: 181,20 182,20 182,26 181,26
+  Benin: 182,20 184,20 184,26 182,26
+  """
+
+// `more` has lines to add.
+pub fn world(more: Str = "") -> List<Region> { pasted(widened("{small_countries}\n{more}")) }
+
+// This is its index in `world`.
+pub const togo = 3
+
+pub const twins: Str = "Cuba: 100,20 130,20 130,26 100,26\nJava: 200,20 230,20 230,26 200,26"
 
 // These have an edge in common that's 10 units long on a widened map.
 pub const barely_joined: Str = """
@@ -101,14 +94,6 @@ pub const specks: Str = """
   Speck: 30,30 30.2,30 30.2,30.2 30,30.2
   """
 
-// On a widened map, the names of Togo and Benin are far wider than they are.
-pub const gulf: Str = """
-  Ghana: 177,20 181,20 181,26 177,26
-  Togo: 181,20 182,20 182,26 181,26
-  Benin: 182,20 184,20 184,26 182,26
-  Nigeria: 184,16 196,16 196,27 184,27
-  """
-
 // Aragon covers the half of Spain that's next to France, and Leon would cover the rest.
 pub const iberia: Str = """
   Spain: 100,20 120,20 120,40 100,40
@@ -117,9 +102,14 @@ pub const iberia: Str = """
   """
 pub const leon: Str = "Leon: 100,20 110,20 110,40 100,40"
 
+pub const gulf_outlines: Text = "{small_countries}\nNigeria: 184,16 196,16 196,27 184,27"
+pub const gulf_members: List<Text> = ["Ghana", "Togo", "Benin", "Nigeria"]
+
 // The Gulf's four countries, with Mali next to Ghana, and Laos shaped like Ghana but far away.
 pub fn school() -> List<Region> {
-  pasted(widened("Mali: 100,10 177,10 177,26 100,26\n{gulf}\nLaos: 250,40 254,40 254,46 250,46"))
+  pasted(
+    widened("Mali: 100,10 177,10 177,26 100,26\n{gulf_outlines}\nLaos: 250,40 254,40 254,46 250,46")
+  )
 }
 
 // Sicily is all of one of Italy's islands.

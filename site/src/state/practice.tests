@@ -87,7 +87,7 @@ test "an interrupted question counts just if she hasn't seen the names, before s
     (Look.at_a_copy, false),
   )
   (tab, atlas) = (open_unit(), Atlas(school()))
-  make_unit(tab, "Ends", "West East")
+  make_unit(tab, "Ends", ["West", "East"])
   tab.click("Drill")
   tab.store_file("progress/sample", json.encode(next_in_gulf("Ghana", 2)).bytes)
   wait(1s)
@@ -115,7 +115,7 @@ test "a looked-up review is still practice when she comes back to a finished uni
   set_time_limit(120s)
   var progress = Progress()
   for name in ["Ghana", "Togo"] { answer_well(edit progress, name, 5) }
-  tab = open_unit(members: "Ghana Togo", progress: progress)
+  tab = open_unit(members: ["Ghana", "Togo"], progress: progress)
   for step in ["Keep reviewing", "Study"] { tab.click(step) }
   for unit in ["The whole map", "Gulf"] { choose(tab, unit) }
   tab.click("Keep reviewing")
@@ -123,7 +123,7 @@ test "a looked-up review is still practice when she comes back to a finished uni
 }
 
 test "a question that comes up as she changes the members in Study is practice" {
-  tab = open_unit(members: "West East", progress: next_in_gulf("Ghana", 2))
+  tab = open_unit(members: ["West", "East"], progress: next_in_gulf("Ghana", 2))
   expect heading(tab).starts_with("Meet ")
   for step in ["Study", "Change Gulf", "Clear"] { tab.click(step) }
   tab.type("Or paste a list, one name a line", "Ghana\nTogo")

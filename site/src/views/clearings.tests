@@ -5,7 +5,7 @@ import ../learn/progress { Progress }
 import ../map/atlas { Atlas }
 import ../map/region { Region }
 import ../map/samples { box, in_world, land, ring }
-import ../visitor { answer_well, heading, next_in_gulf, open_unit }
+import ../visitor { answer_well, heading, let_rest, next_in_gulf, open_unit }
 
 fn is_cleared(found: [Clearing], point: Point) -> Bool {
   found.any(clearing => clearing.middle.distance(point) <= clearing.radius)
@@ -50,7 +50,7 @@ fn asking_about(ours: Region, take progress: Progress) -> Session {
     land("Around", [box(500, 500, 9000, 6000)]),
   ]
 
-  for _ in 0..3 { progress.see("Other") }
+  let_rest(edit progress, ["Other"])
   session = Session(Frozen.of(Atlas(regions)), progress, 1, scope: :unit(Set.of([0, 1])))
   expect session.question()?.region == 0
   session

@@ -65,7 +65,7 @@ test "an outsider is plain in its drill's questions, and grey between them and a
 
 test "members are plain in every question whatever their scores, and shaded in between" {
   set_time_limit(5m)
-  (tab, atlas) = (open_unit(members: "West East Laos"), Atlas(school()))
+  (tab, atlas) = (open_unit(members: ["West", "East", "Laos"]), Atlas(school()))
   for _ in 0..30 {
     expect drawn_as(tab, atlas, ".outsider") == "Mali Ghana Togo Benin Nigeria"
     if heading(tab) == "You know Gulf by heart" { break }
@@ -105,7 +105,7 @@ test "a member is on top of an outsider that overlaps it, during a question and 
     Togo: 200,20 210,20 210,40 200,40
     Mali: 110,30 130,30 130,50 110,50
     """))
-  tab = open_unit(members: "Ghana Togo", progress: next_in_gulf("Ghana", 0), regions: regions)
+  tab = open_unit(members: ["Ghana", "Togo"], progress: next_in_gulf("Ghana", 0), regions: regions)
   for step in ["I don’t know", "Next"] {
     expect drawn_as(tab, Atlas(regions), ".outsider") == "West East Mali"
     expect tab.count(css(".region:not(.outsider) ~ :is(.outsider, :has(.outsider))")) == 0

@@ -119,7 +119,8 @@ test "a unit's view takes in both halves of a member, and not its far islet" {
     """))
   var progress = Progress()
   for name in ["Malaysia", "Brunei"] { progress.see(name) }
-  view = drawn_view(open_unit(members: "Malaysia Brunei", progress: progress, regions: regions))
+  view =
+    drawn_view(open_unit(members: ["Malaysia", "Brunei"], progress: progress, regions: regions))
   expect regions[2].islands.map(island => view.covers(island.shore.bounds())) == [true, true, false]
 }
 
@@ -133,7 +134,7 @@ test "a map that was saved earlier keeps its regions, unit and progress, and is 
   answer_well(edit progress, first, 5)
   progress.see(second)
   progress.record(second, Attempt { skill: :locating, clue: :shape, verdict: :next_door })
-  tab = open_unit(members: "{first} {second}", progress: progress, regions: regions)
+  tab = open_unit(members: [first, second], progress: progress, regions: regions)
   expect learned(tab) == "1 of 2"
 
   rows = rows_in_study(tab)

@@ -5,7 +5,7 @@ import ../learn/progress { Progress }
 import ../map/atlas { Atlas }
 import ../map/geometry { Point }
 import ../map/region { OutlineMap }
-import ../map/samples { box, gulf, in_world, land, pasted, school, widened }
+import ../map/samples { box, gulf_outlines, in_world, land, pasted, school, widened }
 import ../visitor {
   answer_well, click, heading, labels, next_in_gulf, open_asking_about, open_map, open_unit,
   zoom_to_8,
@@ -63,12 +63,12 @@ fn expect_clear_names(tab: BrowserTab, atlas: Atlas) {
 
 test "Togo and Benin can both be read, on the whole map and at a zoom of 8" {
   set_time_limit(120s)
-  tab = open_asking_about("Ghana", 3, pasted(widened(gulf)))
+  tab = open_asking_about("Ghana", 3, pasted(widened(gulf_outlines)))
   expect heading(tab) == "Find Ghana" and labels(tab) == ["Benin", "Togo"]
   if each(false, true) { zoom_to_8(tab) }
   names = drawn_names(tab)
   expect not names["Togo"].overlaps(names["Benin"])
-  expect_clear_names(tab, Atlas(pasted(widened(gulf))))
+  expect_clear_names(tab, Atlas(pasted(widened(gulf_outlines))))
 }
 
 type Moment = meeting | finding | naming | corrected
@@ -181,7 +181,7 @@ test "in a unit, the names of large neighbors on every side can be read, on any 
     :corrected => next_in_gulf("Ghana", 0)
   }
 
-  tab = open_unit(members: "Ghana Togo", progress: progress, regions: regions)
+  tab = open_unit(members: ["Ghana", "Togo"], progress: progress, regions: regions)
   if moment == :corrected { click(tab, Point(4900, 3400)) }
   expect labels(tab).size
     == if moment == :meeting { 6 } else if moment == :corrected { 3 } else { 5 }

@@ -1,14 +1,12 @@
 import random
 import test_tabs { BrowserTab, css, wait }
 import ../learn/progress { Progress }
-import ../map/samples { box, in_world, land, school }
+import ../map/samples { box, gulf_members, in_world, land, school }
 import ../visitor {
   click, do_well, drawn_view, heading, labels, next_in_gulf, open_unit, reload_until, rows_in_study,
   subject,
 }
 import ./sheet { in_view }
-
-const gulf: List<Text> = ["Ghana", "Togo", "Benin", "Nigeria"]
 
 fn shows(view: Bounds, names: [Text]) -> Bool {
   school().all(region => not names.has(region.name) or view.covers(region.bounds()))
@@ -91,8 +89,8 @@ test "every find or place question of a unit opens on the same close view" with 
     _ = do_well(tab, atlas)
   }
 
-  expect asked == Set.of(gulf) and views.all(view => view == views[0])
-  expect views[0].width() <= 10_000 / 8 and shows(views[0], gulf)
+  expect asked == Set.of(gulf_members) and views.all(view => view == views[0])
+  expect views[0].width() <= 10_000 / 8 and shows(views[0], gulf_members)
   expect drawn_view(tab) == views[0]
 }
 
@@ -106,7 +104,7 @@ test "an outsider next door joins a drill and its view, but only for practice" w
   expect shows(drawn_view(tab), ["Ghana", "Mali"])
   tab.click("Drill this neighborhood")
   view = drawn_view(tab)
-  expect shows(view, gulf + ["Mali"]) and view.width() < 5000
+  expect shows(view, gulf_members + ["Mali"]) and view.width() < 5000
   for round in 1..=3 {
     var asked = List<Text>()
     for _ in 0..3 {

@@ -4,9 +4,10 @@ import ../learn/progress { Progress }
 import ../map/geometry { Point }
 import ../map/region { OutlineMap }
 import ../map/samples {
-  box, dumbbells, gulf, in_world, land, malaysia, on_sheet, pasted, ring, twins, widened, woods,
+  box, dumbbells, gulf_outlines, in_world, land, malaysia, on_sheet, pasted, ring, twins, widened,
+  woods,
 }
-import ../visitor { answer_well, click, heading, labels, open_asking_about, open_map }
+import ../visitor { answer_well, click, heading, labels, let_rest, open_asking_about, open_map }
 
 with test_tabs
 
@@ -98,7 +99,7 @@ test "while a shape is taken away, nothing that follows its coast or a decoy's c
   var progress = Progress()
   for _ in 0..if is_naming { 2 } else { 0 } { answer_well(edit progress, "Isle", 1) }
   progress.record("Isle", Attempt { skill: :locating, clue: :shape, verdict: :lookalike })
-  for name in ["Main", "Spit"].repeat(3) { progress.see(name) }
+  let_rest(edit progress, ["Main", "Spit"])
   tab = open_map(OutlineMap { title: "The Isles", regions }, progress)
   if is_phone { tab.resize(390, 800) }
   wait(1s)
@@ -118,7 +119,7 @@ test "while a shape is taken away, nothing that follows its coast or a decoy's c
 }
 
 test "a decoy has its neighbor named and their border erased, just as the answer has" {
-  tab = open_asking_about("Ghana", 3, pasted(widened(gulf)))
+  tab = open_asking_about("Ghana", 3, pasted(widened(gulf_outlines)))
   expect heading(tab) == "Find Ghana" and labels(tab) == ["Benin", "Togo"]
 
   // These are Ghana's border with Togo, Togo's with Benin, and Benin's with Nigeria.

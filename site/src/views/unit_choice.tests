@@ -2,10 +2,10 @@
 import test_tabs { BrowserTab, css, open_tab, wait }
 import ../learn/card { Attempt }
 import ../map/atlas { Atlas }
-import ../map/samples { in_world, school }
+import ../map/samples { gulf_members, school }
 import ../visitor {
-  choose, click, do_well, gulf_members, heading, learned, make_unit, next_in_gulf, open_school_map,
-  open_unit, rows_in_study,
+  choose, click, do_well, heading, learned, make_unit, next_in_gulf, open_school_map, open_unit,
+  rows_in_study,
 }
 
 with test_tabs
@@ -29,7 +29,7 @@ fn finish_gulf(tab: BrowserTab) -> List<Text> {
 test "only a unit's members are met and asked, and it ends once she knows them" {
   set_time_limit(5m)
   tab = open_unit()
-  expect finish_gulf(tab) == ["Benin", "Ghana", "Nigeria", "Togo"]
+  expect finish_gulf(tab) == gulf_members.sorted()
   expect tab.is_visible("You’ve recalled the name and the position of all 4 regions.")
   tab.reload()
   tab.click("Keep reviewing")
@@ -40,7 +40,7 @@ test "only a unit's members are met and asked, and it ends once she knows them" 
 
   rows = rows_in_study(tab)
   for name in outsiders { expect rows[name] == not_met }
-  make_unit(tab, "Sahel", "Ghana Mali")
+  make_unit(tab, "Sahel", ["Ghana", "Mali"])
   choose(tab, "Sahel")
   expect learned(tab) == "1 of 2"
 }
@@ -48,7 +48,7 @@ test "only a unit's members are met and asked, and it ends once she knows them" 
 test "half-learned outsiders don't hold a unit up, and stay as they were" {
   set_time_limit(5m)
   tab = open_unit()
-  make_unit(tab, "Others", outsiders.join(" "))
+  make_unit(tab, "Others", outsiders)
   choose(tab, "Others")
   atlas = Atlas(school())
   var met = List<Text>()
@@ -58,7 +58,7 @@ test "half-learned outsiders don't hold a unit up, and stay as they were" {
 
   choose(tab, "Gulf")
   expect heading(tab) == "Meet Ghana"
-  expect finish_gulf(tab) == ["Benin", "Ghana", "Nigeria", "Togo"]
+  expect finish_gulf(tab) == gulf_members.sorted()
   after = rows_in_study(tab)
   for name in outsiders { expect after[name] == before[name] }
 }

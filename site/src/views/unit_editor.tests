@@ -55,7 +55,7 @@ test "renaming a unit, changing its members and deleting it leave her progress a
 
   tab = open_school_map(progress)
   rows = rows_in_study(tab)
-  make_unit(tab, "Gulf", "Ghana Togo Benin")
+  make_unit(tab, "Gulf", ["Ghana", "Togo", "Benin"])
   expect units(tab) == ["Gulf", "1 of 3 learned"]
   tab.click("Change Gulf")
   expect members(tab) == ["Ghana", "Togo", "Benin"] and tab.value("Unit’s name") == "Gulf"
@@ -82,7 +82,7 @@ test "a unit that she's making outlasts what another tab does, and can't take a 
 
   second = open_tab("/")
   second.click("Got it")
-  make_unit(second, "gulf", "Mali Laos West")
+  make_unit(second, "gulf", ["Mali", "Laos", "West"])
   wait(1s)
   first.click("Save the unit")
   expect first.texts(role(:alert)) == ["Another unit has that name."]
@@ -96,7 +96,7 @@ test "a unit that she's making outlasts what another tab does, and can't take a 
 
 test "units belong to their map, and are deleted with it" {
   tab = open_school_map()
-  make_unit(tab, "Gulf", "Ghana Togo")
+  make_unit(tab, "Gulf", ["Ghana", "Togo"])
   for step in ["Maps", "Invent a continent", "Study"] { tab.click(step) }
   expect units(tab) == [] and tab.stored_file("units/sample") is not none
   for step in ["Maps", "More for School", "Delete", "Delete the map"] { tab.click(step) }
@@ -107,7 +107,7 @@ test "units belong to their map, and are deleted with it" {
 test "Enter in the search for members never saves the unit" {
   (typed, expected) = each(("lao", "Ghana Togo Laos"), ("Narnia", "Ghana Togo"))
   tab = open_school_map()
-  make_unit(tab, "Gulf", "Ghana Togo")
+  make_unit(tab, "Gulf", ["Ghana", "Togo"])
   tab.click("Change Gulf")
   tab.type("Members", typed)
   tab.press("enter")
