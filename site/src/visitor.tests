@@ -1,6 +1,6 @@
 // Steps that the page tests share.
 import json
-import test_tabs { BrowserTab, css, open_tab, wait }
+import test_tabs { BrowserTab, TestFile, css, open_tab, wait }
 import ./learn/card { Attempt, Skill }
 import ./learn/progress { Progress }
 import ./map/atlas { Atlas }
@@ -50,10 +50,49 @@ pub fn open_asking_about(name: Str, right_answers: Int, regions: List<Region>) -
 
 pub fn open_dialog() -> BrowserTab {
   tab = open_tab("/")
-  tab.click("Maps")
-  tab.click("Paste outlines")
+  go_to_dialog(tab)
   tab
 }
+
+pub fn go_to_dialog(tab: BrowserTab) {
+  for step in ["Maps", "Paste outlines"] { tab.click(step) }
+}
+
+// Pastes these outlines and adds their map, which opens it.
+pub fn paste_map(tab: BrowserTab, title: Str, outlines: Str) {
+  go_to_dialog(tab)
+  tab.paste("Outlines", outlines)
+  tab.type("Title", title)
+  tab.click("Add this map")
+}
+
+// Drops a file on the dialog, which has to be open.
+pub fn give_file(tab: BrowserTab, name: Str, contents: [u8]) {
+  tab.add_file(name, "text/plain", contents)
+  tab.drop_files("Outlines", [name])
+}
+
+// Chooses an item from the menu of the map that has this title.
+pub fn choose_for_map(tab: BrowserTab, title: Str, item: Str) {
+  for step in ["Maps", "More for {title}", item] { tab.click(step) }
+}
+
+pub fn download(tab: BrowserTab, title: Str) -> TestFile {
+  choose_for_map(tab, title, "Download the outlines")
+  tab.downloads().last() else panic("it was downloaded")
+}
+
+// Downloads a map, and adds that file as a map that's called `new_title`.
+pub fn reopen_download(tab: BrowserTab, title: Str, new_title: Str) {
+  file = download(tab, title)
+  go_to_dialog(tab)
+  give_file(tab, "{new_title}.txt", file.body)
+  tab.click("Add this map")
+  expect tab.texts(css(".map-title")) == [new_title]
+}
+
+// This leaves her in Trace.
+pub fn revise(tab: BrowserTab, title: Str) { choose_for_map(tab, title, "Revise a copy") }
 
 // A coin decides whether she finds a region or places it, and each visit tosses it again.
 pub fn reload_until(tab: BrowserTab, wanted: Str) {
@@ -138,11 +177,16 @@ pub fn make_unit(tab: BrowserTab, name: Str, members: [Text]) {
   tab.click("Save the unit")
 }
 
-// Each region's status, scores and lean, by its name. This leaves her in Study.
-pub fn rows_in_study(tab: BrowserTab) -> Map<Text, Text> {
+// Each row has a region's name, status, two scores, lean and number of neighbors. This leaves her
+// in Study.
+pub fn table_in_study(tab: BrowserTab) -> List<List<Text>> {
   tab.click("Study")
-  cells = tab.texts(css("tbody td, tbody th"))
-  Map.of(cells.chunks(6).list(), row => (row[0], row[1..5].join(" | ")))
+  tab.texts(css("tbody td, tbody th")).chunks(6).map(row => row.list())
+}
+
+// Each region's status, scores and lean, by its name.
+pub fn rows_in_study(tab: BrowserTab) -> Map<Text, Text> {
+  Map.of(table_in_study(tab), row => (row[0], row[1..5].join(" | ")))
 }
 
 pub fn neighbors_in_study(tab: BrowserTab, name: Str) -> List<Text> {

@@ -5,7 +5,7 @@ import ../map/atlas { Atlas }
 import ../map/samples { school }
 import ../visitor {
   answer_well, ash_after, choose, do_well, heading, learned, make_unit, next_in_gulf, open_unit,
-  open_woods, rows_in_study, subject,
+  open_woods, revise, rows_in_study, subject,
 }
 
 with test_tabs
@@ -20,7 +20,7 @@ fn look(tab: BrowserTab, way: Look, title: Str = "The Woods") {
   match way {
     :nowhere => tab.click("Trace")
     :at_study => tab.click("Study")
-    :at_a_copy => for step in ["Maps", "More for {title}", "Revise a copy"] { tab.click(step) }
+    :at_a_copy => revise(tab, title)
   }
 }
 

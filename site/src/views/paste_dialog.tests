@@ -1,6 +1,9 @@
-import test_tabs { BrowserTab, css, wait }
+import test_tabs { BrowserTab, css, open_tab, wait }
 import ../map/samples { barely_joined, iberia, leon, widened }
-import ../visitor { heading, neighbors_in_study, open_dialog, open_woods }
+import ../visitor {
+  download, give_file, go_to_dialog, heading, neighbors_in_study, open_dialog, open_woods,
+  paste_map, reopen_download, revise,
+}
 
 with test_tabs
 
@@ -35,16 +38,12 @@ test "closing the dialog keeps what's in it, and adding the map clears that" {
 
 test "a map that's downloaded can be opened again, and a picture can't" {
   tab = open_woods()
-  for step in ["Maps", "More for The Woods", "Download the outlines", "Paste outlines"] {
-    tab.click(step)
-  }
-
+  file = download(tab, "The Woods")
+  go_to_dialog(tab)
   tab.add_file("photo.jpg", "image/jpeg", [0xff, 0xd8, 0xff])
   tab.drop_files("Outlines", ["photo.jpg"])
   expect tab.is_visible("That file isn’t text.")
-  download = tab.downloads()[0]
-  tab.add_file(download.name, "text/plain", download.body)
-  tab.drop_files("Outlines", [download.name])
+  give_file(tab, file.name, file.body)
   expect tab.is_visible("Found 6 regions.") and tab.value("Title") == "The Woods"
   expect not tab.is_visible("That file isn’t text.")
 }
@@ -55,7 +54,7 @@ test "outlines that she has typed outlast a reload" {
   tab = open_dialog()
   tab.type("Outlines", homework)
   tab.reload()
-  for step in ["Maps", "Paste outlines"] { tab.click(step) }
+  go_to_dialog(tab)
   expect tab.value("Outlines") == homework
 }
 
@@ -81,36 +80,29 @@ test "nothing but adding her typed outlines takes them away" {
   }
 
   tab.click(if interruption == :added_file { "Add this map" } else { "Cancel" })
-  for step in ["Maps", "Paste outlines"] { tab.click(step) }
+  go_to_dialog(tab)
   expect tab.value("Outlines") == homework
   if interruption == :file { tab.click("Use what’s typed") }
   tab.click("Add this map")
   expect tab.texts(css(".totals dd"))[0] == "0 of 2"
   tab.reload()
-  for step in ["Maps", "Paste outlines"] { tab.click(step) }
+  go_to_dialog(tab)
   expect tab.value("Outlines") == ""
 }
 
 test "a short edge in common makes neighbors, after a reload, a download and a revision too" {
   set_time_limit(120s)
-  tab = open_dialog()
-  tab.type("Outlines", widened(barely_joined))
-  tab.type("Title", "Pair")
-  tab.click("Add this map")
+  tab = open_tab("/")
+  paste_map(tab, "Pair", widened(barely_joined))
   expect neighbors_in_study(tab, "A") == ["B"]
   tab.reload()
   expect neighbors_in_study(tab, "B") == ["A"]
 
-  for step in ["Maps", "More for Pair", "Download the outlines", "Paste outlines"] {
-    tab.click(step)
-  }
+  reopen_download(tab, "Pair", "Again")
+  expect neighbors_in_study(tab, "A") == ["B"]
 
-  tab.add_file("Again.txt", "text/plain", tab.downloads()[0].body)
-  tab.drop_files("Outlines", ["Again.txt"])
-  tab.click("Add this map")
-  expect neighbors_in_study(tab, "A") == ["B"] and tab.texts(css(".map-title")) == ["Again"]
-
-  for step in ["Maps", "More for Again", "Revise a copy", "Remove West"] { tab.click(step) }
+  revise(tab, "Again")
+  tab.click("Remove West")
   tab.type("Rename B", "Brevia")
   tab.press("enter")
   tab.click("Drill this map")
@@ -138,7 +130,7 @@ const arden_and_brevia: Str = "Arden: 0,0 4,0 4,3 0,3\nBrevia: 4,0 7,1 4,3"
 
 fn reopen_dialog(tab: BrowserTab) {
   tab.reload()
-  for step in ["Maps", "Paste outlines"] { tab.click(step) }
+  go_to_dialog(tab)
 }
 
 test "an older tab shows what she typed in another, and keeps it until its own map is saved" {
@@ -152,8 +144,7 @@ test "an older tab shows what she typed in another, and keeps it until its own m
   if not was_open { second.click("Paste outlines") }
   expect second.value("Outlines") == arden_and_brevia and second.is_disabled("Try an example")
 
-  second.add_file("more.txt", "text/plain", homework.bytes)
-  second.drop_files("Outlines", ["more.txt"])
+  give_file(second, "more.txt", homework.bytes)
   second.click("Add this map")
   expect heading(second) == "Meet West"
   wait(1s)
@@ -177,8 +168,7 @@ fn perform(tab: BrowserTab, deed: Deed) {
     :too_long => tab.paste("Outlines", " ".repeat(200_001))
     :adding => if tab.is_enabled("Add this map") { tab.click("Add this map") }
     :adding_file => {
-      tab.add_file("more.txt", "text/plain", homework.bytes)
-      tab.drop_files("Outlines", ["more.txt"])
+      give_file(tab, "more.txt", homework.bytes)
       tab.click("Add this map")
     }
   }

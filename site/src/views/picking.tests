@@ -3,7 +3,9 @@ import test_tabs { BrowserTab, css, wait }
 import ../map/atlas { Atlas }
 import ../map/geometry { Point }
 import ../map/samples { box, in_world, land, pasted, ring, specks, widened, world }
-import ../visitor { click, click_map, drag_to, heading, open_asking_about, reload_until, zoom_to_8 }
+import ../visitor {
+  click, click_map, drag_to, heading, open_asking_about, reload_until, table_in_study, zoom_to_8,
+}
 
 with test_tabs
 
@@ -36,8 +38,7 @@ test "Togo dropped on Benin is next door, at any zoom, and earns nothing" {
   drop_piece(tab, in_world(183.0, 23.0))
   expect heading(tab) == "Next door" and tab.is_visible("Drill this neighborhood")
   expect tab.is_visible("You chose Benin, which shares a border with Togo.")
-  tab.click("Study")
-  rows = tab.texts(css("tbody td, tbody th")).chunks(6).list().map(row => row.join(" | "))
+  rows = table_in_study(tab).map(row => row.join(" | "))
   expect rows.has("Togo | Learning | 0 of 2 | 0 of 3 | neighbors | 2")
 }
 

@@ -1,7 +1,7 @@
 import test_tabs { BrowserTab, css, open_tab, role, wait }
 import ../learn/progress { Progress }
 import ../map/samples { box, land }
-import ../visitor { answer_well, ash_after, click_map, heading, labels, open_woods }
+import ../visitor { answer_well, ash_after, click_map, heading, labels, open_woods, table_in_study }
 
 with test_tabs
 
@@ -214,7 +214,6 @@ test "two tabs that have the same question open get one answer's worth between t
   wait(1s)
   for tab in [first, second] {
     tab.reload()
-    tab.click("Study")
-    expect tab.texts(css("tbody td, tbody th"))[..4] == ["Ash", "Learning", "1 of 2", "1 of 3"]
+    expect table_in_study(tab)[0][..4] == ["Ash", "Learning", "1 of 2", "1 of 3"]
   }
 }

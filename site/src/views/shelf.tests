@@ -1,5 +1,8 @@
 import test_tabs { BrowserTab, css, open_tab, wait }
-import ../visitor { ash_after, choose, heading, learned, next_in_gulf, open_unit, open_woods }
+import ../visitor {
+  ash_after, choose, download, go_to_dialog, heading, learned, next_in_gulf, open_unit, open_woods,
+  revise,
+}
 
 with test_tabs
 
@@ -74,11 +77,8 @@ test "a download carries a map's units, less any member that she takes out of it
   set_time_limit(120s)
   has_benin = each(true, false)
   tab = open_unit(progress: next_in_gulf("Ghana", 5))
-  for step in ["Maps", "More for School", "Download the outlines", "Paste outlines"] {
-    tab.click(step)
-  }
-
-  lines = tab.downloads()[0].body.utf8_lossy().lines().map(line => "{line}")
+  lines = download(tab, "School").text().lines().map(line => "{line}")
+  go_to_dialog(tab)
   tab.type("Outlines", lines.filter(line => has_benin or not line.starts_with("Benin:")).join("\n"))
   expect tab.texts(css(".preview p")).join(" ")
     == if has_benin {
@@ -105,6 +105,7 @@ test "starting over keeps a map's units, and a revised copy has none" {
   }
 
   expect learned(tab) == "0 of 4" and tab.value("Drilling") == "gulf"
-  for step in ["Maps", "More for School", "Revise a copy", "Drill this map"] { tab.click(step) }
+  revise(tab, "School")
+  tab.click("Drill this map")
   expect learned(tab) == "0 of 8" and tab.count(css("select")) == 0
 }

@@ -1,7 +1,7 @@
 import test_tabs { css }
 import ../learn/card { Attempt }
 import ../learn/progress { Progress }
-import ../visitor { answer_well, heading, open_woods }
+import ../visitor { answer_well, heading, open_woods, table_in_study }
 
 with test_tabs
 
@@ -35,9 +35,7 @@ test "a newcomer has learned nothing, and leans on nothing" {
 
 test "the table and the shading give each region's standing" {
   tab = open_woods(midway())
-  tab.click("Study")
-  cells = tab.texts(css("tbody td, tbody th"))
-  expect cells.chunks(6).list().map(row => row.join(" | ")) == [
+  expect table_in_study(tab).map(row => row.join(" | ")) == [
     "Ash | Learned | 2 of 2 | 3 of 3 | – | 2",
     "Birch | Learning | 1 of 2 | 3 of 3 | shape | 3",
     "Cedar | Learning | 2 of 2 | 1 of 3 | neighbors | 2",
