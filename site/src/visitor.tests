@@ -214,21 +214,27 @@ pub fn subject(tab: BrowserTab, atlas: Atlas) -> Text {
   atlas.name(found else panic("a region is shown"))
 }
 
+// This leaves her with the verdict.
+pub fn answer_rightly(tab: BrowserTab, atlas: Atlas) {
+  name = subject(tab, atlas)
+  if heading(tab) == "Name this region" {
+    tab.type("Its name", name)
+    tab.click("Check")
+  } else {
+    region = atlas.regions.find_where(it => it.name == name) else panic("it's on the map")
+    click(tab, atlas.shapes[region].heart)
+  }
+
+  expect heading(tab) == "Yes, {name}"
+}
+
 // Meets a region or answers rightly, and goes on to what's next. Returns the region's name.
 pub fn do_well(tab: BrowserTab, atlas: Atlas) -> Text {
   name = subject(tab, atlas)
   if heading(tab).starts_with("Meet ") {
     tab.click("Got it")
   } else {
-    if heading(tab) == "Name this region" {
-      tab.type("Its name", name)
-      tab.click("Check")
-    } else {
-      region = atlas.regions.find_where(it => it.name == name) else panic("it's on the map")
-      click(tab, atlas.shapes[region].heart)
-    }
-
-    expect heading(tab) == "Yes, {name}"
+    answer_rightly(tab, atlas)
     if tab.count(css(".news")) > 0 { tab.click("Next") }
   }
 

@@ -148,3 +148,18 @@ pub const bow_tie: Str = """
   C: 5,0 7,0 7,2 5,2
   D: 0,3 1,3 2,3
   """
+
+// Corin is Arden's shape, far away.
+pub const arden_and_corin: Str = """
+  Arden: 0,0 10,0 10,10 0,10
+  Brevia: 10,0 40,0 40,10 10,10
+  Corin: 60,0 70,0 70,10 60,10
+  """
+
+// Strip is one fine step of the crosshair wide.
+pub const stripes: Str = """
+  Already fitted to the sheet
+  West: 4000,3000 5275,3000 5275,4000 4000,4000
+  Strip: 5275,3000 5325,3000 5325,4000 5275,4000
+  East: 5325,3000 6000,3000 6000,4000 5325,4000
+  """

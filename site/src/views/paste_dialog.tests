@@ -1,5 +1,5 @@
 import test_tabs { BrowserTab, css, open_tab, wait }
-import ../map/samples { barely_joined, iberia, leon, widened }
+import ../map/samples { barely_joined, iberia, leon, stripes, widened }
 import ../visitor {
   download, give_file, go_to_dialog, heading, neighbors_in_study, open_dialog, open_woods,
   paste_map, reopen_download, revise,
@@ -46,6 +46,14 @@ test "a map that's downloaded can be opened again, and a picture can't" {
   give_file(tab, file.name, file.body)
   expect tab.is_visible("Found 6 regions.") and tab.value("Title") == "The Woods"
   expect not tab.is_visible("That file isn’t text.")
+}
+
+test "a file's byte order mark is dropped, and its fitted corners stay where they are" {
+  tab = open_dialog()
+  give_file(tab, "Stripes.txt", "\u{feff}{stripes}\n".bytes)
+  expect tab.texts(css(".preview p")) == ["Found 3 regions."]
+  tab.click("Add this map")
+  expect download(tab, "Stripes").body == "{stripes}\n".bytes
 }
 
 const homework: Str = "West: 0,0 1,0 1,1 0,1\nEast: 1,0 2,0 1,1"

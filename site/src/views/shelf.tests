@@ -1,7 +1,8 @@
-import test_tabs { BrowserTab, css, open_tab, wait }
+import test_tabs { BrowserTab, css, open_tab, role, wait }
+import ../map/samples { stripes }
 import ../visitor {
-  ash_after, choose, download, go_to_dialog, heading, learned, next_in_gulf, open_unit, open_woods,
-  revise,
+  ash_after, choose, choose_for_map, download, go_to_dialog, heading, learned, make_unit,
+  next_in_gulf, open_unit, open_woods, paste_map, revise,
 }
 
 with test_tabs
@@ -108,4 +109,43 @@ test "starting over keeps a map's units, and a revised copy has none" {
   revise(tab, "School")
   tab.click("Drill this map")
   expect learned(tab) == "0 of 8" and tab.count(css("select")) == 0
+}
+
+test "deleting a map says whether it has units to lose, and a no keeps both" {
+  set_time_limit(120s)
+  tab = open_tab("/")
+  paste_map(tab, "Stripes", stripes)
+  choose_for_map(tab, "Stripes", "Delete")
+  expect tab.is_visible("Delete Stripes?") and tab.is_visible("Your progress with it goes too.")
+  tab.click("Cancel")
+  make_unit(tab, "Ends", ["West", "East"])
+  choose_for_map(tab, "Stripes", "Delete")
+  expect tab.is_visible("Its units and your progress go too.")
+  tab.click("Cancel")
+  expect tab.is_visible("Open Stripes")
+  tab.click("Study")
+  expect tab.texts(css(".units li :is(b, small)")) == ["Ends", "0 of 2 learned"]
+}
+
+// Its first region has 9,997 corners.
+fn comb(isle: Str) -> Text {
+  teeth = List.filled_by(9995, x => "{x},{if x % 2 == 0 { 1000 } else { 1100 }}").join(" ")
+  "Already fitted to the sheet\nComb: {teeth} 9994,3000 0,3000\nIsle: {isle}"
+}
+
+test "a map of 10,000 corners can be revised" {
+  set_time_limit(5m)
+  tab = open_tab("/")
+  paste_map(tab, "Comb", comb("1000,5000 2000,5000 2000,6000"))
+  revise(tab, "Comb")
+  expect tab.count(css(".traced")) == 2 and tab.value("Title") == "Comb, revised"
+  expect tab.is_visible("Remove Comb") and tab.is_visible("Remove Isle")
+}
+
+test "one that has a corner more can't" {
+  set_time_limit(5m)
+  tab = open_tab("/")
+  paste_map(tab, "Comb", comb("1000,5000 2000,5000 2000,6000 1000,6000"))
+  for step in ["Maps", "More for Comb"] { tab.click(step) }
+  expect tab.texts(role(:menuitem)) == ["Download the outlines", "Start over", "Delete"]
 }

@@ -1,6 +1,6 @@
-import test_tabs { css, wait }
-import ../map/samples { box, land }
-import ../visitor { aim_at, click_map, open_woods }
+import test_tabs { css, open_tab, wait }
+import ../map/samples { box, land, stripes }
+import ../visitor { aim_at, click_map, open_woods, paste_map }
 
 with test_tabs
 
@@ -70,4 +70,15 @@ test "the keyboard can pick a region" {
   tab.focus(css("#map"))
   for key in ["up", "up", "enter"] { tab.press(key) }
   expect tab.texts(css("h2")) == ["Dogwood"]
+}
+
+test "the crosshair starts in the middle, and Shift moves it finely" {
+  tab = open_tab("/")
+  paste_map(tab, "Stripes", stripes)
+  tab.click("Study")
+  tab.focus(css("#map"))
+  for (key, chosen) in [("right", "West"), ("shift+right", "Strip"), ("shift+right", "East")] {
+    for step in [key, "enter"] { tab.press(step) }
+    expect tab.texts(css("h2")) == [chosen]
+  }
 }

@@ -5,7 +5,7 @@ import ../map/samples { box, divided_land, land, pasted, woods }
 import ../paste/lines { write_lines }
 import ../state/tracing { Tracing }
 import ../trace/sketch { Sketch }
-import ../visitor { click_map, heading, neighbors_in_study, rows_in_study }
+import ../visitor { click_map, heading, learned, neighbors_in_study, rows_in_study }
 
 with test_tabs
 
@@ -201,4 +201,32 @@ test "a bow tie can be traced" {
   tab = open_tracer()
   trace(tab, "Bow", [(2000, 2000), (4000, 4000), (4000, 2000), (2000, 4000)])
   expect tab.count(role(:alert)) == 0 and tab.count(css(".traced")) == 1
+}
+
+fn choose_picture(tab: BrowserTab) {
+  drawing = `<svg xmlns="http://www.w3.org/2000/svg" width="10" height="7"/>`
+  tab.add_file("worksheet.svg", "image/svg+xml", drawing.bytes)
+  tab.type("Trace a picture", "worksheet.svg")
+}
+
+fn pictures_and_regions(tab: BrowserTab) -> (Int, Int) {
+  tab.click("Trace")
+  (tab.count(css(".underlay")), tab.count(css(".traced")))
+}
+
+test "her picture outlasts a look at Study, but not a reload or its map" {
+  set_time_limit(5m)
+  tab = open_tracer()
+  choose_picture(tab)
+  trace(tab, "West", [(1000, 1000), (3000, 1000), (2000, 3000)])
+  trace(tab, "East", [(5000, 1000), (7000, 1000), (6000, 3000)])
+  tab.click("Study")
+  expect pictures_and_regions(tab) == (1, 2)
+  tab.reload()
+  expect pictures_and_regions(tab) == (0, 2)
+  choose_picture(tab)
+  expect pictures_and_regions(tab) == (1, 2)
+  tab.click("Drill this map")
+  wait(1s)
+  expect learned(tab) == "0 of 2" and pictures_and_regions(tab) == (0, 0)
 }
