@@ -1,6 +1,6 @@
 import random
 import ../map/geometry { Bounds }
-import ../map/samples { ash, birch, box, cedar, dogwood, elm, fir, land, ring, woods }
+import ../map/samples { ash, birch, box, cedar, dogwood, elm, fir, outlined, ring, woods }
 import ./card { Attempt }
 
 fn find(region: Int, clue: Clue = :shape, ink: Ink = :drawn) -> Question {
@@ -41,25 +41,26 @@ test "each kind of answer gets its own verdict" {
 }
 
 test "being near the middle of the region that's asked for isn't enough" {
-  atlas = Atlas([land("Sliver", [box(0, 0, 40, 40)]), land("Plain", [box(40, 0, 900, 900)])])
+  atlas =
+    Atlas([outlined("Sliver", [box(0, 0, 40, 40)]), outlined("Plain", [box(40, 0, 900, 900)])])
   expect find(0).picked_at(atlas, Point(120, 20), 0.0, 50.0) == 1
   expect find(0, ink: :erased).picked_at(atlas, Point(120, 20), 0.0, 50.0) == 1
   expect find(0, ink: :erased).picked_at(atlas, Point(180, 20), 0.0, 50.0) == 1
 }
 
 test "a region that's too thin to hold a point is picked on its outline, and no further out" {
-  thread = land("Thread", [ring([(700, 200), (700, 201), (300, 201)])])
-  atlas = Atlas([thread, land("Plain", [box(0, 0, 900, 900)])])
+  thread = outlined("Thread", [ring([(700, 200), (700, 201), (300, 201)])])
+  atlas = Atlas([thread, outlined("Plain", [box(0, 0, 900, 900)])])
   expect [200, 201, 202].map(y => find(0).picked_at(atlas, Point(350, y), 130.0, 50.0)) == [1, 0, 1]
 }
 
 test "a region is small by the area of its largest island" {
   atlas = Atlas([
-    land("Square", [box(0, 0, 150, 150)]),
-    land("Nearly", [box(150, 0, 149, 151)]),
-    land("Isles", [box(1000, 0, 140, 140), box(2000, 0, 145, 145)]),
-    land("Strip", [box(0, 1000, 2000, 10)]),
-    land("Empire", [box(0, 2000, 900, 900), box(2000, 2000, 10, 10)]),
+    outlined("Square", [box(0, 0, 150, 150)]),
+    outlined("Nearly", [box(150, 0, 149, 151)]),
+    outlined("Isles", [box(1000, 0, 140, 140), box(2000, 0, 145, 145)]),
+    outlined("Strip", [box(0, 1000, 2000, 10)]),
+    outlined("Empire", [box(0, 2000, 900, 900), box(2000, 2000, 10, 10)]),
   ])
   expect find(0, ink: :erased).dotted(atlas) == [1, 2, 3]
   expect find(0, ink: :erased).dot_at(atlas, Point(2072, 72), 50.0) == 2
@@ -67,7 +68,7 @@ test "a region is small by the area of its largest island" {
 
 test "there are dots just while she locates a region" (clue: Clue, ink: Ink) {
   speck = 6
-  atlas = Atlas(woods() + [land("Speck", [box(9000, 100, 20, 20)])])
+  atlas = Atlas(woods() + [outlined("Speck", [box(9000, 100, 20, 20)])])
   question = find(each(ash, fir), clue: clue, ink: ink)
   expect Task.all.map(task => Question { ..question, task }.dotted(atlas)) == [[speck], [speck], []]
 }
@@ -89,7 +90,7 @@ test "on a crowded map, a pick counts for what's there, whatever was asked" (
     box(30 * rng.below(12), 30 * rng.below(12), 30 + 30 * rng.below(8), 30 + 30 * rng.below(8))
   })
 
-  atlas = Atlas(boxes.map(shore => land("Box", [shore])))
+  atlas = Atlas(boxes.map(shore => outlined("Box", [shore])))
   question = Question {
     region: rng.below(6),
     task: if is_drop { :place } else { :find },

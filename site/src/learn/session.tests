@@ -1,6 +1,6 @@
 import json
 import ../invent/continent { invent_continent }
-import ../map/samples { ash, birch, box, cedar, in_world, land, ring, togo, woods, world }
+import ../map/samples { ash, birch, box, cedar, in_world, outlined, ring, togo, woods, world }
 import ./card { Clue }
 
 // Plays until she has finished, or for this many steps, and returns every outcome.
@@ -91,11 +91,11 @@ test "a student who always picks Benin for Togo never learns where Togo is" (see
 
 test "a student who picks the middle of each region learns them all, however small" (seed: u8) {
   atlas = Frozen.of(Atlas([
-    land("Plain", [box(0, 0, 900, 900)]),
-    land("Duchy", [box(400, 400, 100, 100)]),
-    land("Keep", [box(450, 450, 1, 1)]),
-    land("Mote", [ring([(101, 100), (101, 101), (100, 101)])]),
-    land("Thread", [ring([(700, 200), (700, 201), (300, 201)])]),
+    outlined("Plain", [box(0, 0, 900, 900)]),
+    outlined("Duchy", [box(400, 400, 100, 100)]),
+    outlined("Keep", [box(450, 450, 1, 1)]),
+    outlined("Mote", [ring([(101, 100), (101, 101), (100, 101)])]),
+    outlined("Thread", [ring([(700, 200), (700, 201), (300, 201)])]),
   ]))
   var session = Session(atlas, Progress(), seed)
   outcomes = play(edit session, 400, question => {

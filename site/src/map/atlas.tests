@@ -3,7 +3,7 @@ import ./geometry { Ring }
 import ./paths { region_path }
 import ./region { Island, clicked }
 import ./samples {
-  ash, birch, box, cedar, dogwood, elm, fir, land, pasted, ring, widened, woods, world,
+  ash, birch, box, cedar, dogwood, elm, fir, outlined, pasted, ring, widened, woods, world,
 }
 
 test "each region's neighbors are those that share a side with it" {
@@ -23,21 +23,22 @@ test "a region next door is told from a lookalike far away" {
 }
 
 test "a twin that's next door is a neighbor, and not a lookalike" {
-  atlas = Atlas([land("West", [box(0, 0, 500, 500)]), land("East", [box(500, 0, 500, 500)])])
+  atlas =
+    Atlas([outlined("West", [box(0, 0, 500, 500)]), outlined("East", [box(500, 0, 500, 500)])])
   expect atlas.relation(0, 1) == :next_door and atlas.lookalikes(0) == []
 }
 
 test "a border on an island makes neighbors too" {
-  north = land("North", [box(0, 0, 900, 900), box(5000, 0, 100, 50)])
-  south = land("South", [box(0, 2000, 900, 900), box(5000, 50, 100, 50)])
+  north = outlined("North", [box(0, 0, 900, 900), box(5000, 0, 100, 50)])
+  south = outlined("South", [box(0, 2000, 900, 900), box(5000, 50, 100, 50)])
   expect Atlas([north, south]).neighbors(0) == [1]
 }
 
 test "an enclave borders only what's around it, and takes its own clicks" {
   atlas = Atlas([
-    land("Inner", [box(400, 400, 100, 100)]),
-    land("Middle", [box(300, 300, 300, 300)]),
-    land("Outer", [box(0, 0, 900, 900)]),
+    outlined("Inner", [box(400, 400, 100, 100)]),
+    outlined("Middle", [box(300, 300, 300, 300)]),
+    outlined("Outer", [box(0, 0, 900, 900)]),
   ])
   expect atlas.indexes().map(region => atlas.neighbors(region)) == [[1], [0, 2], [1]]
   expect [450, 350, 50].map(x => clicked(atlas.regions, Point(x, 450), 0.0)) == [0, 1, 2]
@@ -89,7 +90,7 @@ test "an exclave of any size borders the region that it's in" (
   }
 
   host = Region { name: "Host", islands: [Island { shore: box(0, 0, 900, 900), holes }] }
-  empire = land("Empire", [box(2000, 0, 900, 900), exclave])
+  empire = outlined("Empire", [box(2000, 0, 900, 900), exclave])
   expect Atlas([empire, host]).neighbors(0) == [1] and Atlas([host, empire]).neighbors(0) == [1]
 }
 
@@ -98,24 +99,24 @@ test "an islet is no exclave if it's off a corner, out in a lake or inside an en
   height: Breadth,
 ) {
   (x, y) = each((900, 899), (203, 203), (603, 603))
-  host = land("Host", [box(0, 0, 900, 900), box(200, 200, width + 6, height + 6)])
-  enclave = land("Enclave", [box(600, 600, width + 6, height + 6)])
-  empire = land("Empire", [box(2000, 0, 900, 900), box(x, y, width, height)])
+  host = outlined("Host", [box(0, 0, 900, 900), box(200, 200, width + 6, height + 6)])
+  enclave = outlined("Enclave", [box(600, 600, width + 6, height + 6)])
+  empire = outlined("Empire", [box(2000, 0, 900, 900), box(x, y, width, height)])
   expect Atlas([empire, host, enclave]).neighbors(0) == if x == 603 { [2].list() } else { [] }
 }
 
 test "the smallest exclave borders its host from a lake's shore, but not past other enclaves" {
-  empire = land("Empire", [box(2000, 0, 900, 900), box(400, 400, 1, 1)])
-  lakeland = land("Host", [box(0, 0, 900, 900), box(401, 300, 200, 200)])
+  empire = outlined("Empire", [box(2000, 0, 900, 900), box(400, 400, 1, 1)])
+  lakeland = outlined("Host", [box(0, 0, 900, 900), box(401, 300, 200, 200)])
   expect Atlas([empire, lakeland]).neighbors(0) == [1]
-  sliver = land("Empire", [box(2000, 0, 900, 900), ring([(401, 400), (401, 402), (400, 402)])])
+  sliver = outlined("Empire", [box(2000, 0, 900, 900), ring([(401, 400), (401, 402), (400, 402)])])
   expect Atlas([sliver, lakeland]).neighbors(0) == [1]
 
   // These leave the host just its corners.
   arms = [
     box(300, 400, 100, 1), box(401, 400, 100, 1), box(400, 300, 1, 100), box(400, 401, 1, 100),
   ]
-  atlas = Atlas([empire, land("Host", [box(0, 0, 900, 900)]), land("Cross", arms)])
+  atlas = Atlas([empire, outlined("Host", [box(0, 0, 900, 900)]), outlined("Cross", arms)])
   expect not atlas.neighbors(0).has(1)
 }
 
@@ -129,10 +130,10 @@ test "a tiny exclave makes neighbors of its region and the one around it" {
 
 test "a region has neither a border nor a shape where another was drawn over it" {
   atlas = Atlas([
-    land("Rump", [box(0, 0, 1000, 1000)]),
-    land("Breakaway", [box(300, 0, 700, 1000)]),
-    land("Beyond", [box(1000, 0, 1000, 1000)]),
-    land("Strip", [box(3000, 0, 300, 1000)]),
+    outlined("Rump", [box(0, 0, 1000, 1000)]),
+    outlined("Breakaway", [box(300, 0, 700, 1000)]),
+    outlined("Beyond", [box(1000, 0, 1000, 1000)]),
+    outlined("Strip", [box(3000, 0, 300, 1000)]),
   ])
   expect atlas.indexes().map(region => atlas.neighbors(region)) == [[1], [0, 2], [1], []]
   expect atlas.likeness(0, 3) == 100
@@ -153,7 +154,7 @@ test "with plots drawn on and around a country, neighbors are those whose land i
   rng.shuffle(edit cells)
   (plots, rest) = (cells[..24], cells[24..].filter(((x, y)) => 0 <= x < 4 and 0 <= y < 4))
   outlines = plots.map(cell => slanted(cell, 1, slant)) + [slanted((0, 0), 4, slant)]
-  atlas = Atlas(outlines.map(shore => land("Plot", [shore])))
+  atlas = Atlas(outlines.map(shore => outlined("Plot", [shore])))
   holdings = plots.map(cell => [cell].list()) + [rest]
   for region, ours in holdings {
     expect atlas.neighbors(region) == atlas.indexes()
@@ -189,9 +190,9 @@ test "an island that provinces cover is no part of their country, however each i
   slant = (F64(rng.between(-200, 200)) / 4.0, F64(rng.between(-200, 200)) / 4.0)
   (mainland, island) = (slanted((3, 0), 4, slant), slanted((0, 0), 2, slant))
   quarters = List.filled_by(4, cell => slanted((cell % 2, cell / 2), 1, slant))
-  var regions = [land("Country", [mainland, redrawn(island, edit rng)])].list()
+  var regions = [outlined("Country", [mainland, redrawn(island, edit rng)])].list()
   for shore in if is_divided { quarters } else { [island].list() } {
-    regions.push(land("Province", [redrawn(shore, edit rng)]))
+    regions.push(outlined("Province", [redrawn(shore, edit rng)]))
   }
 
   rng.shuffle(edit regions)
@@ -204,7 +205,11 @@ test "an island that provinces cover is no part of their country, however each i
 
 test "a country that has only such islands has no land and no borders" {
   (north, south) = (box(0, 0, 900, 900), box(0, 2000, 500, 500))
-  atlas = Atlas([land("Realm", [north, south]), land("North", [north]), land("South", [south])])
+  atlas = Atlas([
+    outlined("Realm", [north, south]),
+    outlined("North", [north]),
+    outlined("South", [south]),
+  ])
   expect atlas.name(0) == "Realm" and atlas.borders == []
   expect not atlas.regions[0].holds(Point(400, 400)) and not atlas.regions[0].holds(Point(99, 2099))
 }
@@ -219,7 +224,10 @@ test "an island stays its country's if a province leaves some of it, or is only 
     (box(0, 0, 3, 3), box(1, 1, 1, 1)),
     (box(0, 0, 1, 1), box(1, 0, 1, 1)),
   )
-  atlas = Atlas([land("Country", [box(2000, 0, 2000, 2000), island]), land("Province", [province])])
+  atlas = Atlas([
+    outlined("Country", [box(2000, 0, 2000, 2000), island]),
+    outlined("Province", [province]),
+  ])
   expect atlas.regions[0].islands.size == 2
 }
 
@@ -234,10 +242,10 @@ test "a province is cut out of its country wherever a lake or an enclave lies in
   slant = (F64(rng.between(-200, 200)) / 4.0, F64(rng.between(-200, 200)) / 4.0)
   lake = slanted((2 + cell % 3, 2 + cell / 3), 1, slant)
   var regions = [
-    land("Country", [slanted((0, 0), 7, slant), lake]),
-    land("Province", [slanted((1, 1), 5, slant), redrawn(lake, edit rng)]),
+    outlined("Country", [slanted((0, 0), 7, slant), lake]),
+    outlined("Province", [slanted((1, 1), 5, slant), redrawn(lake, edit rng)]),
   ].list()
-  if is_enclave { regions.push(land("Enclave", [lake])) }
+  if is_enclave { regions.push(outlined("Enclave", [lake])) }
 
   atlas = Atlas(regions)
   expect atlas.neighbors(0) == [1] and atlas.neighbors(1).has(2) == is_enclave
@@ -250,8 +258,8 @@ test "a province is cut out of its country wherever a lake or an enclave lies in
 
 test "an enclave that's too thin to hold a point borders a region that came with a hole for it" {
   corners: List<(Int, Int)> = [(101, 100), (101, 101), (100, 101)]
-  host = land("Host", [box(0, 0, 900, 900), ring(corners.reversed())])
-  expect Atlas([host, land("Mote", [ring(corners)])]).neighbors(0) == [1]
+  host = outlined("Host", [box(0, 0, 900, 900), ring(corners.reversed())])
+  expect Atlas([host, outlined("Mote", [ring(corners)])]).neighbors(0) == [1]
 }
 
 test "countries on either side of a narrow corridor aren't neighbors" {
@@ -271,7 +279,7 @@ test "however narrow some stripes are, each borders just those on either side of
   atlas = Atlas(List.filled_by(6, stripe => {
     (near, far) = (sides[stripe], sides[stripe + 1])
     corners = [(near, 0), (far, 0), (far + slant, 500), (near + slant, 500)]
-    land("Stripe", [ring(corners.map(((x, y)) => if is_upright { (x, y) } else { (y, x) }))])
+    outlined("Stripe", [ring(corners.map(((x, y)) => if is_upright { (x, y) } else { (y, x) }))])
   }))
 
   for stripe in atlas.indexes() {
@@ -310,9 +318,10 @@ test "a bow tie has the area and the shape of its two halves, and is small only 
 ) {
   (tie, halves) = bow_tie(west, east, has_knot)
   area = halves.sum(half => half.area())
-  whole = Atlas([land("Tie", [tie])])
+  whole = Atlas([outlined("Tie", [tie])])
   expect tie.area().is_near(area, 0.5) and whole.is_small(0) == (area < 22_500.0)
-  expect whole.shapes[0].footprint.likeness(Atlas([land("Pair", halves)]).shapes[0].footprint) >= 90
+  expect whole.shapes[0].footprint.likeness(Atlas([outlined("Pair", halves)]).shapes[0].footprint)
+    >= 90
 }
 
 // SVG fills a point unless the path's turns around it cancel out.
@@ -342,9 +351,9 @@ test "a bow tie is cut out of a country, and enclaves out of it, as they're pick
   (tie, _) = bow_tie(west, east, has_knot)
   (left, right) = (1000 - 10 * west, 1000 + 10 * east)
   atlas = Atlas([
-    land("Country", [box(0, 0, 2000, 2000)]),
-    land("Tie", [tie]),
-    land("Towns", [box(left + 1, 999, 2, 2), box(right - 3, 999, 2, 2)]),
+    outlined("Country", [box(0, 0, 2000, 2000)]),
+    outlined("Tie", [tie]),
+    outlined("Towns", [box(left + 1, 999, 2, 2), box(right - 3, 999, 2, 2)]),
   ])
 
   for (x, owner) in [(50, 0), (left + 2, 2), (left + 5, 1), (right - 5, 1), (right - 2, 2)] {

@@ -4,7 +4,7 @@ import random { Rng }
 import ./atlas { Atlas }
 import ./geometry { Point, Ring }
 import ./region { Region }
-import ./samples { land }
+import ./samples { outlined }
 
 // Where a scene lies on the sheet, and how far it's turned.
 data Pose { x: F64, y: F64, angle: F64 }
@@ -32,7 +32,7 @@ fn Pose.region(self, corners: [(F64, F64)], edit rng: Rng) -> Region {
 
   points.rotate_left(rng.below(points.size))
   if rng.chance(0.5) { points.reverse() }
-  land("Plot", [Ring.through(points) else panic("it has an area")])
+  outlined("Plot", [Ring.through(points) else panic("it has an area")])
 }
 
 fn rectangle(left: F64, top: F64, right: F64, bottom: F64) -> List<(F64, F64)> {

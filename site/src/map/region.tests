@@ -1,9 +1,9 @@
-import ./samples { box, land, ring }
+import ./samples { box, outlined, ring }
 
 test "a click on any island counts, and one on the water between them doesn't" {
   regions = [
-    land("Main", [box(0, 0, 500, 500)]),
-    land("Isles", [box(1000, 0, 500, 500), box(3000, 3000, 20, 20)]),
+    outlined("Main", [box(0, 0, 500, 500)]),
+    outlined("Isles", [box(1000, 0, 500, 500), box(3000, 3000, 20, 20)]),
   ]
   expect clicked(regions, Point(100, 100), 0.0) == 0
   expect clicked(regions, Point(1100, 100), 0.0) == 1
@@ -12,7 +12,7 @@ test "a click on any island counts, and one on the water between them doesn't" {
 }
 
 test "a click just offshore counts for the nearest shore" {
-  regions = [land("West", [box(0, 0, 500, 500)]), land("East", [box(560, 0, 500, 500)])]
+  regions = [outlined("West", [box(0, 0, 500, 500)]), outlined("East", [box(560, 0, 500, 500)])]
   expect clicked(regions, Point(520, 100), 50.0) == 0
   expect clicked(regions, Point(540, 100), 50.0) == 1
   expect clicked(regions, Point(100, 550), 50.0) == 0
@@ -21,7 +21,7 @@ test "a click just offshore counts for the nearest shore" {
 
 test "a lake isn't land, but an island in the lake is" {
   lakeland =
-    land("Lakeland", [box(400, 400, 100, 100), box(0, 0, 900, 900), box(300, 300, 300, 300)])
+    outlined("Lakeland", [box(400, 400, 100, 100), box(0, 0, 900, 900), box(300, 300, 300, 300)])
   expect lakeland.islands.map(island => island.area()) == [720_000.0, 10_000.0]
   expect lakeland.holds(Point(100, 100)) and lakeland.holds(Point(450, 450))
   expect not lakeland.holds(Point(350, 350))

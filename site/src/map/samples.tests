@@ -14,7 +14,7 @@ pub fn box(left: Int, top: Int, width: Int, height: Int) -> Ring {
   ring([(left, top), (right, top), (right, bottom), (left, bottom)])
 }
 
-pub fn land(name: Str, rings: [Ring]) -> Region { Region { name, islands: nest(rings) } }
+pub fn outlined(name: Str, rings: [Ring]) -> Region { Region { name, islands: nest(rings) } }
 
 pub const ash = 0
 pub const birch = 1
@@ -34,12 +34,12 @@ pub const fir = 5
 //     C C     c       F
 pub fn woods() -> List<Region> {
   [
-    land("Ash", [box(500, 500, 2000, 2000)]),
-    land("Birch", [box(2500, 500, 4000, 2000)]),
-    land("Cedar", [box(500, 2500, 2000, 4000), box(5000, 6000, 300, 300)]),
-    land("Dogwood", [box(2500, 2500, 4000, 800)]),
-    land("Elm", [box(6500, 500, 2000, 2000)]),
-    land("Fir", [box(9200, 4500, 300, 2000)]),
+    outlined("Ash", [box(500, 500, 2000, 2000)]),
+    outlined("Birch", [box(2500, 500, 4000, 2000)]),
+    outlined("Cedar", [box(500, 2500, 2000, 4000), box(5000, 6000, 300, 300)]),
+    outlined("Dogwood", [box(2500, 2500, 4000, 800)]),
+    outlined("Elm", [box(6500, 500, 2000, 2000)]),
+    outlined("Fir", [box(9200, 4500, 300, 2000)]),
   ]
 }
 
@@ -135,9 +135,13 @@ pub const dumbbells: Str = """
 // West and East divide Land between them.
 pub fn divided_land() -> List<Region> {
   [
-    land("Land", [box(2000, 1000, 6000, 5000)]),
-    land("West", [ring([(2000, 1000), (5000, 1000), (5200, 3500), (5000, 6000), (2000, 6000)])]),
-    land("East", [ring([(5000, 1000), (8000, 1000), (8000, 6000), (5000, 6000), (5200, 3500)])]),
+    outlined("Land", [box(2000, 1000, 6000, 5000)]),
+    outlined("West", [
+      ring([(2000, 1000), (5000, 1000), (5200, 3500), (5000, 6000), (2000, 6000)]),
+    ]),
+    outlined("East", [
+      ring([(5000, 1000), (8000, 1000), (8000, 6000), (5000, 6000), (5200, 3500)]),
+    ]),
   ]
 }
 

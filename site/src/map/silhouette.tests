@@ -1,7 +1,7 @@
 import random
 import ./atlas { Atlas }
 import ./geometry { Bounds, Ring }
-import ./samples { box, land, ring }
+import ./samples { box, outlined, ring }
 
 fn footprint(shore: Ring) -> Footprint { Footprint([Island { shore }]) }
 
@@ -29,7 +29,7 @@ test "thin shapes are lookalikes with less overlap than blobs need" {
 }
 
 test "a silhouette keeps a nearby island, and leaves out a distant one" {
-  empire = land("Empire", [box(0, 0, 1000, 1000), box(1200, 0, 90, 90), box(8000, 0, 200, 200)])
+  empire = outlined("Empire", [box(0, 0, 1000, 1000), box(1200, 0, 90, 90), box(8000, 0, 200, 200)])
   expect silhouette_of(empire).bounds() == Bounds { left: 0, top: 0, right: 1290, bottom: 1000 }
 }
 
@@ -71,14 +71,14 @@ test "a silhouette has the near pieces, the large ones and all that touch them, 
   seed: u16,
 ) {
   pieces = scattered(seed)
-  region = land("Realm", pieces.map(it => box(it.left, it.top, it.width(), it.height())))
+  region = outlined("Realm", pieces.map(it => box(it.left, it.top, it.width(), it.height())))
   kept = silhouette_of(region).islands.map(island => island.shore.bounds())
   expect Set.of(kept) == Set.of(belonging(pieces))
 }
 
 test "a far piece needs a third of the land, and no more" {
   (width, count) = each((499, 1), (500, 2))
-  realm = land("Realm", [box(0, 0, 1000, 1000), box(9000, 0, width, 1000)])
+  realm = outlined("Realm", [box(0, 0, 1000, 1000), box(9000, 0, width, 1000)])
   expect silhouette_of(realm).islands.size == count
 }
 
@@ -90,23 +90,23 @@ test "a small far piece is kept if it meets, crosses or all but touches one that
     (ring([(5170, 170), (5300, 200), (5200, 300)]), 2),
   )
   far = ring([(5000, 0), (5300, 0), (5000, 300)])
-  expect silhouette_of(land("Realm", [box(0, 0, 240, 240), far, last])).islands.size == count
+  expect silhouette_of(outlined("Realm", [box(0, 0, 240, 240), far, last])).islands.size == count
 }
 
 test "a line that's pasted twice changes no silhouette" (seed: u16, repeated: u8) {
   shores = scattered(seed).map(it => box(it.left, it.top, it.width(), it.height()))
   twice = shores + shores.first_items(repeated)
-  expect silhouette_of(land("Realm", twice)) == silhouette_of(land("Realm", shores))
+  expect silhouette_of(outlined("Realm", twice)) == silhouette_of(outlined("Realm", shores))
 }
 
 type Strait = Int where 200 <= it <= 4500
 
 test "however far apart two halves are, both count toward a likeness" (strait: Strait) {
   atlas = Atlas([
-    land("Pair", [box(0, 0, 100, 100), box(strait, 0, 100, 60)]),
-    land("Twin", [box(0, 1000, 200, 200), box(2 * strait, 1000, 200, 120)]),
-    land("Upright", [box(9500, 0, 100, 100), box(9500, strait, 100, 60)]),
-    land("Half", [box(0, 3000, 100, 100)]),
+    outlined("Pair", [box(0, 0, 100, 100), box(strait, 0, 100, 60)]),
+    outlined("Twin", [box(0, 1000, 200, 200), box(2 * strait, 1000, 200, 120)]),
+    outlined("Upright", [box(9500, 0, 100, 100), box(9500, strait, 100, 60)]),
+    outlined("Half", [box(0, 3000, 100, 100)]),
   ])
   expect atlas.lookalikes(0) == [1] and atlas.likeness(0, 1) >= 95
 }

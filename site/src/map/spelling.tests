@@ -1,11 +1,11 @@
 import ../paste/lines { read_lines }
 import ../paste/outline { fit }
 import ../trace/sketch { Sketch }
-import ./samples { box, land }
+import ./samples { box, outlined }
 
 fn meant(typed: Str) -> Text? {
   names = ["Côte d’Ivoire", "Niger", "Nigeria", "Iran", "Gambia", "Iceland", "Ireland"]
-  regions = names.map(name => land(name, [box(0, 0, 9, 9)]))
+  regions = names.map(name => outlined(name, [box(0, 0, 9, 9)]))
   regions[try region_named(regions, typed)].name
 }
 
@@ -27,7 +27,7 @@ test "what's unclear means nothing" {
 }
 
 test "accents matter where they're all that tells two names apart" {
-  regions = ["Shānxī", "Shǎnxī"].map(name => land(name, [box(0, 0, 9, 9)]))
+  regions = ["Shānxī", "Shǎnxī"].map(name => outlined(name, [box(0, 0, 9, 9)]))
   expect region_named(regions, " SHǍNXĪ ") == 1 and region_named(regions, "Shanxi") is none
 }
 

@@ -3,7 +3,7 @@ import random
 import ../map/atlas { Atlas }
 import ../map/geometry { Point, Ring }
 import ../map/region { Region }
-import ../map/samples { barely_joined, box, land, pasted, ring, widened }
+import ../map/samples { barely_joined, box, outlined, pasted, ring, widened }
 import ./lines { write_lines }
 
 fn pasted_back(regions: [Region]) -> List<Region> {
@@ -12,8 +12,8 @@ fn pasted_back(regions: [Region]) -> List<Region> {
 
 test "a small tracing keeps its borders when it's downloaded and opened again" {
   regions = [
-    land("Slope", [ring([(0, 0), (300, 100), (0, 100)])]),
-    land("Ledge", [ring([(100, 33), (250, 83), (250, 0)])]),
+    outlined("Slope", [ring([(0, 0), (300, 100), (0, 100)])]),
+    outlined("Ledge", [ring([(100, 33), (250, 83), (250, 0)])]),
   ]
   expect Atlas(regions).neighbors(0) == [1]
   expect Atlas(pasted_back(regions)).neighbors(0) == [1]
@@ -25,7 +25,7 @@ test "a download opens as the very same map, less any region that others cover" 
   name = each("Ward", "\{Ward}", "Ward: 1,2 | 3")
   shores = triangles.filter_map(((a, b, c)) => Ring.through([a, b, c]))
   if shores.size < fewest_regions { return }
-  regions = List.filled_by(shores.size, index => land("{name} {index}", [shores[index]]))
+  regions = List.filled_by(shores.size, index => outlined("{name} {index}", [shores[index]]))
   covered = fit(read_lines(write_lines(regions)), was_fitted: true).covered
   kept = regions.filter(region => not covered.has(region.name))
   expect pasted_back(regions) == if kept.size < fewest_regions { [] } else { kept }
@@ -112,13 +112,13 @@ test "a seam stops counting once another region is traced over it" {
   regions = pasted(widened(barely_joined))
   expect regions[2].seams.size == 1 and regions[2].seams == regions[3].seams
   corner = regions[2].seams[0].to
-  atlas = Atlas(regions + [land("C", [box(corner.x - 100, corner.y - 100, 100, 100)])])
+  atlas = Atlas(regions + [outlined("C", [box(corner.x - 100, corner.y - 100, 100, 100)])])
   expect atlas.neighbor_names(2) == ["C"]
 }
 
 test "a map that was saved before there were seams still opens" {
   saved = `{"name":"A","islands":[{"shore":{"corners":[{"x":0,"y":0},{"x":9,"y":0},{"x":0,"y":9}]},"holes":[]}]}`
-  expect json.decode<Region>(saved) == land("A", [ring([(0, 0), (9, 0), (0, 9)])])
+  expect json.decode<Region>(saved) == outlined("A", [ring([(0, 0), (9, 0), (0, 9)])])
 }
 
 fn strip(from: F64, to: F64) -> Text { "{from},20 {to},20 {to},60 {from},60" }

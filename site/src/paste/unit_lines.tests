@@ -1,4 +1,4 @@
-import ../map/samples { box, iberia, land, leon, widened }
+import ../map/samples { box, iberia, leon, outlined, widened }
 import ./lines { write_lines }
 import ./reading { read_pasted }
 
@@ -14,7 +14,7 @@ fn summary(units: Units) -> List<Text> {
 test "a download's units come back as they were, whatever is in their names" (typed: Text) {
   odd = each("Ward: 1,2 | 3", `Unit {"name":"A","members":[]}`, `"Ward", \ é`)
   names = List.filled_by(3, index => "{odd}{"}".repeat(index)}")
-  regions = List.filled_by(3, index => land(names[index], [box(100 * index, 0, 50, 50)]))
+  regions = List.filled_by(3, index => outlined(names[index], [box(100 * index, 0, 50, 50)]))
   var units = Units()
   units.save("a", "A{typed}: 0,0 1,0 1,1", Set.of(names[..2]))
   units.save("b", odd, Set.of(names))

@@ -1,11 +1,11 @@
 import ../map/atlas { Atlas }
-import ../map/samples { box, land, ring }
+import ../map/samples { box, outlined, ring }
 import ./snapping { snapped }
 
 // West has a zigzag for its east side.
 fn beside_west(clicks: [(Int, Int)]) -> Sketch {
   west = ring([(0, 0), (1000, 0), (1200, 300), (900, 600), (1000, 1000), (0, 1000)])
-  Sketch { regions: [land("West", [west])], clicks: clicks.map(((x, y)) => Point(x, y)) }
+  Sketch { regions: [outlined("West", [west])], clicks: clicks.map(((x, y)) => Point(x, y)) }
 }
 
 test "a click snaps to a corner before an edge, and to neither from afar" {

@@ -1,8 +1,10 @@
-import ../map/samples { box, land }
+import ../map/samples { box, outlined }
 
 const names: List<Text> = ["Ghana", "Togo", "Benin", "Nigeria", "Niger"]
 
-fn spellings() -> Spellings { Spellings(names.map(name => land(name, [box(0, 0, 9, 9)]))) }
+fn spellings() -> Spellings {
+  Spellings(names.map(name => outlined(name, [box(0, 0, 9, 9)])))
+}
 
 fn members(roster: Roster) -> List<Text> {
   names.filter(name => roster.has(names.find(name) else -1))

@@ -4,7 +4,7 @@ import ../learn/card { Attempt }
 import ../learn/progress { Progress }
 import ../map/atlas { Atlas }
 import ../map/region { Region }
-import ../map/samples { box, in_world, land, ring }
+import ../map/samples { box, in_world, outlined, ring }
 import ../visitor { answer_well, heading, let_rest, next_in_gulf, open_unit }
 
 fn is_cleared(found: [Clearing], point: Point) -> Bool {
@@ -46,8 +46,8 @@ test "the grey's edge never follows an erased border, whatever the unit and her 
 fn asking_about(ours: Region, take progress: Progress) -> Session {
   regions = [
     ours,
-    land("Other", [box(8000, 6000, 200, 200)]),
-    land("Around", [box(500, 500, 9000, 6000)]),
+    outlined("Other", [box(8000, 6000, 200, 200)]),
+    outlined("Around", [box(500, 500, 9000, 6000)]),
   ]
 
   let_rest(edit progress, ["Other"])
@@ -63,8 +63,8 @@ fn ours_after(right_answers: Int) -> Progress {
 }
 
 test "a square and a triangle leave the same clearing, and none while their borders are drawn" {
-  square = land("Ours", [box(1000, 1000, 600, 800)])
-  triangle = land("Ours", [ring([(1000, 1000), (1600, 1000), (1000, 1800)])])
+  square = outlined("Ours", [box(1000, 1000, 600, 800)])
+  triangle = outlined("Ours", [ring([(1000, 1000), (1600, 1000), (1000, 1800)])])
   expect clearings(asking_about(square, ours_after(0))).is_empty()
 
   // After three right answers she's to find it by its neighbors, and after four all is erased.
@@ -76,7 +76,7 @@ test "a square and a triangle leave the same clearing, and none while their bord
 }
 
 test "a long member leaves the grey on either side of it" {
-  found = clearings(asking_about(land("Ours", [box(1000, 3000, 7000, 200)]), ours_after(4)))
+  found = clearings(asking_about(outlined("Ours", [box(1000, 3000, 7000, 200)]), ours_after(4)))
   for x in 1000..=8000 by 100 {
     expect is_cleared(found, Point(x, 3000)) and is_cleared(found, Point(x, 3200))
     expect not is_cleared(found, Point(x, 2400)) and not is_cleared(found, Point(x, 3800))
@@ -97,18 +97,20 @@ test "with every border erased, no outsider between winding members loses its gr
 }
 
 test "a member that only overlaps an outsider is cleared too, and one out at sea isn't" {
-  overlapping = asking_about(land("Ours", [box(300, 1000, 600, 600)]), ours_after(4))
+  overlapping = asking_about(outlined("Ours", [box(300, 1000, 600, 600)]), ours_after(4))
   expect overlapping.atlas.neighbors(0).is_empty()
   expect is_cleared(clearings(overlapping), Point(900, 1600))
-  offshore = asking_about(land("Ours", [box(100, 1000, 380, 600)]), ours_after(4))
+  offshore = asking_about(outlined("Ours", [box(100, 1000, 380, 600)]), ours_after(4))
   expect clearings(offshore).map(clearing => clearing.middle) == [Point(8100, 6100)]
 }
 
 test "nothing is cleared around what's under fog, but a distant exclave still is" {
   var progress = ours_after(0)
   progress.record("Ours", Attempt { skill: :locating, clue: :shape, verdict: :lookalike })
-  session =
-    asking_about(land("Ours", [box(1000, 1000, 2000, 800), box(8000, 1000, 100, 100)]), progress)
+  session = asking_about(
+    outlined("Ours", [box(1000, 1000, 2000, 800), box(8000, 1000, 100, 100)]),
+    progress,
+  )
   expect session.fogged().sorted() == [0, 1]
   expect clearings(session).map(clearing => clearing.middle) == [Point(8050, 1050)]
 }

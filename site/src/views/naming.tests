@@ -5,7 +5,7 @@ import ../learn/progress { Progress }
 import ../map/atlas { Atlas }
 import ../map/geometry { Point }
 import ../map/region { OutlineMap }
-import ../map/samples { box, gulf_outlines, in_world, land, pasted, school, widened }
+import ../map/samples { box, gulf_outlines, in_world, outlined, pasted, school, widened }
 import ../visitor {
   answer_well, click, heading, labels, next_in_gulf, open_asking_about, open_map, open_unit,
   zoom_to_8,
@@ -88,8 +88,8 @@ test "on a crowded map, every name can be read and marks its own region, at any 
     "Benin",
     "Chad",
   ]
-  regions = [land("Spine", [box(3000, 2000, 400, 60)])].list() + List.filled_by(8, index => {
-    land(names[index], [box(3000 + index / 2 * 100, 1900 + index % 2 * 160, 100, 100)])
+  regions = [outlined("Spine", [box(3000, 2000, 400, 60)])].list() + List.filled_by(8, index => {
+    outlined(names[index], [box(3000 + index / 2 * 100, 1900 + index % 2 * 160, 100, 100)])
   })
 
   tab = match moment {
@@ -126,7 +126,8 @@ test "on a crowded map, every name can be read and marks its own region, at any 
 test "the names of a finished map don't overlap, though its regions are thin" {
   set_time_limit(120s)
   names = ["Upper Reach", "Middle Reach", "Lower Reach"]
-  regions = List.filled_by(3, index => land(names[index], [box(1000, 3000 + 90 * index, 3000, 90)]))
+  regions =
+    List.filled_by(3, index => outlined(names[index], [box(1000, 3000 + 90 * index, 3000, 90)]))
   var progress = Progress()
   for name in names { answer_well(edit progress, name, 5) }
   tab = open_map(OutlineMap { title: "Reaches", regions }, progress)
@@ -167,12 +168,12 @@ test "in a unit, the names of large neighbors on every side can be read, on any 
   moment = each(Moment.all)
   long_name = "The United Kingdom of Great Britain and Northern Ireland and its Territories"
   regions = [
-    land("Ghana", [box(5000, 3500, 100, 100)]),
-    land("Togo", [box(5100, 3500, 100, 100)]),
-    land(long_name, [box(1000, 500, 4050, 3000)]),
-    land("Northeast", [box(5050, 500, 4000, 3000)]),
-    land("Southwest", [box(1000, 3500, 4000, 3000)]),
-    land("Southeast", [box(5000, 3600, 4000, 3000)]),
+    outlined("Ghana", [box(5000, 3500, 100, 100)]),
+    outlined("Togo", [box(5100, 3500, 100, 100)]),
+    outlined(long_name, [box(1000, 500, 4050, 3000)]),
+    outlined("Northeast", [box(5050, 500, 4000, 3000)]),
+    outlined("Southwest", [box(1000, 3500, 4000, 3000)]),
+    outlined("Southeast", [box(5000, 3600, 4000, 3000)]),
   ]
   progress = match moment {
     :meeting => Progress()

@@ -1,7 +1,7 @@
 import random
 import test_tabs { BrowserTab, css, wait }
 import ../learn/progress { Progress }
-import ../map/samples { box, gulf_members, in_world, land, school }
+import ../map/samples { box, gulf_members, in_world, outlined, school }
 import ../visitor {
   click, do_well, drawn_view, heading, labels, next_in_gulf, open_unit, reload_until, rows_in_study,
   subject,
@@ -26,7 +26,7 @@ test "each stage's view shows what it has to, whatever the unit and her answers"
     (left, top) = if corner == 0 { (x, y) } else { (9000 - x, 6000 - y) }
     size = [5, 200, 1000][rng.below(3)]
     islet = box(rng.below(9000), rng.below(6000), 2, 2)
-    land("Plot {index}", [box(left, top, size, size), islet][..1 + rng.below(2)])
+    outlined("Plot {index}", [box(left, top, size, size), islet][..1 + rng.below(2)])
   })))
 
   members = atlas.indexes().first_items(2 + rng.below(4)).list()
@@ -55,9 +55,9 @@ test "each stage's view shows what it has to, whatever the unit and her answers"
 
 test "a unit's view has a margin, and leaves out a member's distant islet" {
   atlas = Atlas([
-    land("Near", [box(4000, 3000, 1000, 500), box(100, 100, 10, 10)]),
-    land("Next", [box(5000, 3000, 500, 500)]),
-    land("Far", [box(9000, 6000, 500, 500)]),
+    outlined("Near", [box(4000, 3000, 1000, 500), box(100, 100, 10, 10)]),
+    outlined("Next", [box(5000, 3000, 500, 500)]),
+    outlined("Far", [box(9000, 6000, 500, 500)]),
   ])
   expect in_view(overview(atlas, :unit(Set.of([0, 1]))))
     == Bounds { left: 3750, top: 2550, right: 5750, bottom: 3950 }

@@ -2,7 +2,7 @@
 import test_tabs { BrowserTab, css, wait }
 import ../map/atlas { Atlas }
 import ../map/geometry { Point }
-import ../map/samples { box, in_world, land, pasted, ring, specks, widened, world }
+import ../map/samples { box, in_world, outlined, pasted, ring, specks, widened, world }
 import ../visitor {
   click, click_map, drag_to, heading, open_asking_about, reload_until, table_in_study, zoom_to_8,
 }
@@ -109,8 +109,12 @@ test "a click on a speck's dot counts for it, and one off the dot for the land a
 
 test "the smallest region that a sheet can have is hit by zooming in" {
   set_time_limit(120s)
-  mote = land("Mote", [ring([(5001, 3500), (5001, 3501), (5000, 3501)])])
-  tab = open_asking_about("Mote", 0, world() + [land("Plain", [box(4800, 3450, 400, 400)]), mote])
+  mote = outlined("Mote", [ring([(5001, 3500), (5001, 3501), (5000, 3501)])])
+  tab = open_asking_about(
+    "Mote",
+    0,
+    world() + [outlined("Plain", [box(4800, 3450, 400, 400)]), mote],
+  )
   reload_until(tab, "Find Mote")
   for _ in 0..5 {
     tab.click("Zoom in")
@@ -123,11 +127,11 @@ test "the smallest region that a sheet can have is hit by zooming in" {
 
 test "a speck that has no border of its own still shows while the borders are faint" {
   regions = [
-    land("Pass", [box(1990, 1500, 20, 20)]),
-    land("Hither", [box(1000, 1000, 1000, 3000)]),
-    land("Yon", [box(2000, 1000, 1000, 3000)]),
-    land("Near Isle", [box(5000, 1000, 500, 500)]),
-    land("Far Isle", [box(7000, 1000, 500, 500)]),
+    outlined("Pass", [box(1990, 1500, 20, 20)]),
+    outlined("Hither", [box(1000, 1000, 1000, 3000)]),
+    outlined("Yon", [box(2000, 1000, 1000, 3000)]),
+    outlined("Near Isle", [box(5000, 1000, 500, 500)]),
+    outlined("Far Isle", [box(7000, 1000, 500, 500)]),
   ]
   tab = open_asking_about("Pass", 3, regions)
   expect tab.count(css(".border.faint")) == 1 and tab.count(css("#map .dot")) == 1

@@ -1,6 +1,6 @@
 import test_tabs { BrowserTab, css, open_tab, role, wait }
 import ../learn/progress { Progress }
-import ../map/samples { box, land }
+import ../map/samples { box, outlined }
 import ../visitor { answer_well, ash_after, click_map, heading, labels, open_woods, table_in_study }
 
 with test_tabs
@@ -179,7 +179,7 @@ test "the last answer finishes the map, which is still finished after a reload" 
 test "the view closes in on a speck only once that gives nothing away" {
   var progress = Progress()
   for name in ["Gum", "Ash", "Birch"] { progress.see(name) }
-  tab = open_woods(progress, more: [land("Gum", [box(0, 0, 140, 140)])])
+  tab = open_woods(progress, more: [outlined("Gum", [box(0, 0, 140, 140)])])
   frame = tab.bounding_box(css(".sheet"))
   expect tab.bounding_box(css("#map")).width.is_near(frame.width, 1.0)
   tab.click("I don’t know")

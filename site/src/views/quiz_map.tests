@@ -4,8 +4,8 @@ import ../learn/progress { Progress }
 import ../map/geometry { Point }
 import ../map/region { OutlineMap }
 import ../map/samples {
-  box, dumbbells, gulf_outlines, in_world, land, malaysia, on_sheet, pasted, ring, twins, widened,
-  woods,
+  box, dumbbells, gulf_outlines, in_world, malaysia, on_sheet, outlined, pasted, ring, twins,
+  widened, woods,
 }
 import ../visitor { answer_well, click, heading, labels, let_rest, open_asking_about, open_map }
 
@@ -38,7 +38,7 @@ test "the fog hides all of a region's silhouette" {
     [box(500, 500, 1000, 1000), box(1800, 1800, 50, 50)].list(),
     [box(500, 500, 1, 1)].list(),
   )
-  regions = [land("Isle", shores), land("Main", [box(5000, 3000, 2000, 2000)])]
+  regions = [outlined("Isle", shores), outlined("Main", [box(5000, 3000, 2000, 2000)])]
   tab = open_asking_about("Isle", 1, regions)
   for corner in shores.flat_map(shore => shore.corners) { expect is_in_thick_fog(tab, corner) }
 }
@@ -93,7 +93,7 @@ test "while a shape is taken away, nothing that follows its coast or a decoy's c
     [box(500, 500, 90, 30)].list(),
   )
   decoys = [box(5000, 3000, 2000, 2000), box(9000, 500, 10, 200)]
-  regions = [land("Isle", shores), land("Main", decoys[..1]), land("Spit", decoys[1..])]
+  regions = [outlined("Isle", shores), outlined("Main", decoys[..1]), outlined("Spit", decoys[1..])]
 
   // She's asked for its name if a position is left after her mistake.
   var progress = Progress()

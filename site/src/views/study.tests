@@ -1,5 +1,5 @@
 import test_tabs { css, open_tab, wait }
-import ../map/samples { box, land, stripes }
+import ../map/samples { box, outlined, stripes }
 import ../visitor { aim_at, click_map, open_woods, paste_map }
 
 with test_tabs
@@ -45,8 +45,8 @@ test "a click counts for its own side of a border, wherever in a pixel that fall
   set_time_limit(120s)
   offset = each(0, 4, 8)
   (x, y) = (7000 + offset, 5000 + offset)
-  around = land("Gum", [box(6000, 4000, 2500, 2000)])
-  tab = open_woods(more: [around, land("Holly", [box(x, y, 100, 100)])])
+  around = outlined("Gum", [box(6000, 4000, 2500, 2000)])
+  tab = open_woods(more: [around, outlined("Holly", [box(x, y, 100, 100)])])
   tab.click("Study")
   for (step, owner) in [(-2, "Gum"), (2, "Holly"), (98, "Holly"), (102, "Gum")] {
     click_map(tab, x + step, y + 50)
@@ -57,7 +57,9 @@ test "a click counts for its own side of a border, wherever in a pixel that fall
 }
 
 test "a lake is drawn the other way around from its shore, which leaves it unfilled" {
-  tab = open_woods(more: [land("Gum", [box(6000, 4000, 2500, 2000), box(6500, 4300, 1500, 1400)])])
+  tab = open_woods(more: [
+    outlined("Gum", [box(6000, 4000, 2500, 2000), box(6500, 4300, 1500, 1400)]),
+  ])
   tab.click("Study")
   shore = "M6000 4000L8500 4000L8500 6000L6000 6000Z"
   lake = "M6500 5700L8000 5700L8000 4300L6500 4300Z"

@@ -1,7 +1,7 @@
 import json
 import test_tabs { BrowserTab, css, open_tab, role, wait }
 import ../map/region { Region }
-import ../map/samples { box, divided_land, land, pasted, woods }
+import ../map/samples { box, divided_land, outlined, pasted, woods }
 import ../paste/lines { write_lines }
 import ../state/tracing { Tracing }
 import ../trace/sketch { Sketch }
@@ -182,10 +182,10 @@ test "a tracing makes the very map that pasting it would, whatever covers what" 
   isle = box(7000, 1000, 500, 500)
   country = [box(1000, 1000, 5000, 4000), isle].first_items(if has_island { 2 } else { 1 })
   regions = [
-    land("Isle", [isle]),
-    land("Country", country),
-    land("North", [box(1000, 1000, 2000, 4000)]),
-    land("South", [box(3000, 1000, 3000 - width_left, 4000)]),
+    outlined("Isle", [isle]),
+    outlined("Country", country),
+    outlined("North", [box(1000, 1000, 2000, 4000)]),
+    outlined("South", [box(3000, 1000, 3000 - width_left, 4000)]),
   ]
 
   tab = open_tracer()
