@@ -7,7 +7,7 @@ import ./map/atlas { Atlas }
 import ./map/geometry { Bounds, Point }
 import ./map/region { OutlineMap, Region }
 import ./map/samples { gulf_members, school, woods }
-import ./map/paths { region_path }
+import ./map/paths { islands_path }
 import ./units/units { Units }
 
 pub fn open_woods(progress: Progress = Progress(), more: List<Region> = []) -> BrowserTab {
@@ -208,7 +208,7 @@ pub fn subject(tab: BrowserTab, atlas: Atlas) -> Text {
   if heading(tab) != "Name this region" { return heading(tab).cut(' ').1 else "" }
   found = atlas.shapes.find_where(shape => {
     pin = ".pin[transform='translate({shape.heart.x} {shape.heart.y})']"
-    tab.count(css("{pin}, .lone path[d='{region_path(shape.silhouette)}']")) == 1
+    tab.count(css("{pin}, .lone path[d='{islands_path(shape.silhouette)}']")) == 1
   })
 
   atlas.name(found else panic("a region is shown"))
@@ -221,7 +221,7 @@ pub fn answer_rightly(tab: BrowserTab, atlas: Atlas) {
     tab.type("Its name", name)
     tab.click("Check")
   } else {
-    region = atlas.regions.find_where(it => it.name == name) else panic("it's on the map")
+    region = atlas.lands.find_where(it => it.name == name) else panic("it's on the map")
     click(tab, atlas.shapes[region].heart)
   }
 

@@ -59,7 +59,7 @@ pub fn Progress.cards(self, atlas: Atlas) -> List<Card> {
   claim result.size == atlas.size()
   claim every region, card in result { card == @card(atlas.name(region)) }
 
-  atlas.regions.map(region => @card(region.name))
+  atlas.lands.map(land => @card(land.name))
 }
 
 pub fn Progress.was_just_seen(self, name: Str) -> Bool { @entries.get(name)?.seen_at == @turn }

@@ -1,7 +1,7 @@
 // A question, what it lets her see, and how an answer to it is judged.
 import ../map/atlas { Atlas, Border }
 import ../map/geometry { Point }
-import ../map/region { clicked }
+import ../map/land { clicked }
 import ./card { Card, Clue, Skill, Verdict, name_goal }
 import ./scope { Scope }
 
@@ -191,19 +191,19 @@ pub fn Question.picked_at(self, atlas: Atlas, point: Point, reach: F64, dot_radi
   // A pick on any of a region's islands counts for a region that has land there, unless it's a
   // large region's land under a dot.
   claim every region in 0..atlas.size() {
-    if atlas.regions[region].holds(point) and (atlas.is_small(region) or not is_on_dot) {
+    if atlas.lands[region].holds(point) and (atlas.is_small(region) or not is_on_dot) {
       result is some(picked) and atlas.has_land_at(picked, point)
     }
   }
 
   // With that same exception, a pick on any of the right region's islands is never marked wrong.
-  claim every island in atlas.regions[@region].islands {
+  claim every island in atlas.lands[@region].islands {
     if island.holds(point) and (atlas.is_small(@region) or not is_on_dot) { result == @region }
   }
 
   // A piece that's dropped on its own land, or exactly in place, is right even under a dot.
   claim if @task == :place
-      and (atlas.regions[@region].holds(point) or point == atlas.shapes[@region].heart) {
+      and (atlas.lands[@region].holds(point) or point == atlas.shapes[@region].heart) {
     result == @region
   }
 
@@ -220,7 +220,7 @@ pub fn Question.picked_at(self, atlas: Atlas, point: Point, reach: F64, dot_radi
   // Away from land and dots, it goes to the nearest shore, whichever region was asked for.
   claim if not is_on_dot
       and every region in 0..atlas.size() { not atlas.has_land_at(region, point) } {
-    result == clicked(atlas.regions, point, reach)
+    result == clicked(atlas.lands, point, reach)
   }
 
   dot = @dot_at(atlas, point, dot_radius)
@@ -228,7 +228,7 @@ pub fn Question.picked_at(self, atlas: Atlas, point: Point, reach: F64, dot_radi
   if atlas.has_land_at(@region, point) and (beats_dot or dot is none) { return @region }
 
   small_owner = @dotted(atlas).last_where(region => atlas.has_land_at(region, point))
-  small_owner else dot else clicked(atlas.regions, point, reach)
+  small_owner else dot else clicked(atlas.lands, point, reach)
 }
 
 // `picked` is none if she gave up.

@@ -99,14 +99,14 @@ test "on a crowded map, a pick counts for what's there, whatever was asked" (
   }
 
   dotted = atlas.indexes().filter(region => {
-    atlas.regions[region].islands.all(island => island.area() < 22_500.0)
+    atlas.lands[region].islands.all(island => island.area() < 22_500.0)
   })
 
   for _ in 0..100 {
     point = Point(rng.below(700), rng.below(700))
     picked = question.picked_at(atlas, point, 130.0, 50.0)
     dots = dotted.filter(region => point.distance(atlas.shapes[region].heart) <= 50.0)
-    var owners = atlas.indexes().filter(region => atlas.regions[region].holds(point))
+    var owners = atlas.indexes().filter(region => atlas.lands[region].holds(point))
     is_in_place = is_drop and owners.has(question.region)
     if not dots.is_empty() and not is_in_place { owners.retain(region => dotted.has(region)) }
     if owners.has(question.region) {

@@ -4,9 +4,10 @@ import ./borders {
   Setting, has_ends_near_both, trailed_border, is_a_border_alone, is_more_than_corners,
   is_on_outline, is_speck, shared_border, slack,
 }
-import ./enclaves { has_land_of, has_same_shores, with_enclaves_cut_out, with_holes }
+import ./enclaves { has_land_of, has_same_shores, lands_of, with_holes }
 import ./geometry { Bounds, Edge, Point }
-import ./region { Region, Seam }
+import ./land { Land }
+import ./region { Island, Region, Seam, bounds_of }
 import ./short_borders { exclave_borders, is_around_exclave, is_seam_between, seams_between }
 import ./silhouette { Footprint, silhouette_of }
 
@@ -16,16 +17,16 @@ const small_area = 150.0 * 150.0
 pub data Border { first: Int, second: Int, stretches: List<Edge> }
 
 pub data Shape {
-  silhouette: Region,
+  silhouette: List<Island>,
   bounds: Bounds,
   heart: Point,
   footprint: Footprint,
   is_small: Bool,
 }
 
-fn Shape.new(region: Region) -> Shape {
-  (silhouette, mainland) = (silhouette_of(region), region.mainland())
-  (bounds, footprint) = (silhouette.bounds(), Footprint(silhouette.islands))
+fn Shape.new(land: Land) -> Shape {
+  (silhouette, mainland) = (silhouette_of(land.islands), land.mainland())
+  (bounds, footprint) = (bounds_of(silhouette), Footprint(silhouette))
   is_small = mainland.area() < small_area
   Shape { silhouette, bounds, heart: mainland.heart(), footprint, is_small }
 }
@@ -38,7 +39,7 @@ spec fn is_measured_border(stretches: [Edge], ours: [Edge], theirs: [Edge]) -> B
   }
 }
 
-spec fn is_border_between(stretches: [Edge], first: Region, second: Region) -> Bool {
+spec fn is_border_between(stretches: [Edge], first: Land, second: Land) -> Bool {
   (ours, theirs) = (first.edges(), second.edges())
   is_known = every stretch in stretches {
     is_seam_between(stretch, first, second, ours, theirs)
@@ -49,19 +50,19 @@ spec fn is_border_between(stretches: [Edge], first: Region, second: Region) -> B
   not stretches.is_empty() and (is_known or is_measured_border(stretches, ours, theirs))
 }
 
-spec fn Border.is_real(self, regions: [Region]) -> Bool {
-  if not (0 <= @first < @second < regions.size) { return false }
-  is_border_between(@stretches, regions[@first], regions[@second])
+spec fn Border.is_real(self, lands: [Land]) -> Bool {
+  if not (0 <= @first < @second < lands.size) { return false }
+  is_border_between(@stretches, lands[@first], lands[@second])
 }
 
 // Whether these two have a seam, or `shared_border` finds any for them, without the shortcut that
 // `find_borders` takes.
-spec fn do_touch(regions: [Region], first: Int, second: Int) -> Bool {
-  if not (0 <= first < second < regions.size) { return false }
-  (ours, theirs) = (regions[first].edges(), regions[second].edges())
-  not shared_border(ours, theirs, Setting { regions, first, second }).is_empty()
-    or any seam in regions[first].seams {
-      is_seam_between(seam.edge(), regions[first], regions[second], ours, theirs)
+spec fn do_touch(lands: [Land], first: Int, second: Int) -> Bool {
+  if not (0 <= first < second < lands.size) { return false }
+  (ours, theirs) = (lands[first].edges(), lands[second].edges())
+  not shared_border(ours, theirs, Setting { lands, first, second }).is_empty()
+    or any seam in lands[first].seams {
+      is_seam_between(seam.edge(), lands[first], lands[second], ours, theirs)
     }
 }
 
@@ -69,53 +70,53 @@ spec fn is_listed(borders: [Border], first: Int, second: Int) -> Bool {
   any border in borders { border.first == first and border.second == second }
 }
 
-spec fn has_every_border(borders: [Border], regions: [Region], size: Int) -> Bool {
+spec fn has_every_border(borders: [Border], lands: [Land], size: Int) -> Bool {
   every second in 0..size {
     every first in 0..second {
-      if do_touch(regions, first, second) { is_listed(borders, first, second) }
+      if do_touch(lands, first, second) { is_listed(borders, first, second) }
     }
   }
 }
 
 pub type Atlas {
-  pub readonly regions: List<Region>,
+  pub readonly lands: List<Land>,
   pub readonly shapes: List<Shape>,
   pub readonly borders: List<Border>,
 }
-  claim @shapes.size == @regions.size
-  claim every border in @borders { border.is_real(@regions) }
-  claim has_every_border(@borders, @regions, @regions.size)
+  claim @shapes.size == @lands.size
+  claim every border in @borders { border.is_real(@lands) }
+  claim has_every_border(@borders, @lands, @lands.size)
 
-pub fn Atlas.new(outlines: [Region]) -> Atlas {
-  claim result.regions.size == outlines.size
+pub fn Atlas.new(regions: [Region]) -> Atlas {
+  claim result.lands.size == regions.size
 
   // A region gains no shore, and loses just the islands that its holes leave no land.
-  claim every index, cut in with_holes(outlines) {
-    has_same_shores(cut, outlines[index]) and has_land_of(result.regions[index], cut)
+  claim every index, cut in with_holes(regions) {
+    has_same_shores(cut, regions[index]) and has_land_of(result.lands[index], cut)
   }
 
-  regions = with_enclaves_cut_out(outlines)
-  Atlas { shapes: regions.map(Shape.new), borders: find_borders(regions), regions }
+  lands = lands_of(regions)
+  Atlas { shapes: lands.map(Shape.new), borders: find_borders(lands), lands }
 }
 
-fn find_borders(regions: [Region]) -> List<Border> {
-  claim every border in result { border.is_real(regions) }
-  claim has_every_border(result, regions, regions.size)
+fn find_borders(lands: [Land]) -> List<Border> {
+  claim every border in result { border.is_real(lands) }
+  claim has_every_border(result, lands, lands.size)
 
-  edges = regions.map(region => region.edges())
+  edges = lands.map(land => land.edges())
   bounds = edges.map(outline => Bounds.of_edges(outline))
   var found = List<Border>()
-  for second in 0..regions.size {
-    invariant has_every_border(found, regions, second)
+  for second in 0..lands.size {
+    invariant has_every_border(found, lands, second)
 
     for first in 0..second {
-      invariant has_every_border(found, regions, second)
+      invariant has_every_border(found, lands, second)
       invariant every done in 0..first {
-        if do_touch(regions, done, second) { is_listed(found, done, second) }
+        if do_touch(lands, done, second) { is_listed(found, done, second) }
       }
 
       if not bounds[first].is_near(bounds[second], slack) { continue }
-      stretches = border_between(edges[first], edges[second], Setting { regions, first, second })
+      stretches = border_between(edges[first], edges[second], Setting { lands, first, second })
       if not stretches.is_empty() { found.push(Border { first, second, stretches }) }
     }
   }
@@ -125,51 +126,52 @@ fn find_borders(regions: [Region]) -> List<Border> {
 
 // `ours` and `theirs` are the edges of the setting's two regions.
 fn border_between(ours: [Edge], theirs: [Edge], setting: Setting) -> List<Edge> {
-  proved require 0 <= setting.first < setting.second < setting.regions.size
-  proved require ours == setting.regions[setting.first].edges()
-  proved require theirs == setting.regions[setting.second].edges()
+  proved require 0 <= setting.first < setting.second < setting.lands.size
+  proved require ours == setting.lands[setting.first].edges()
+  proved require theirs == setting.lands[setting.second].edges()
 
   claim result.is_empty()
-    or is_border_between(result, setting.regions[setting.first], setting.regions[setting.second])
-  claim if do_touch(setting.regions, setting.first, setting.second) { not result.is_empty() }
+    or is_border_between(result, setting.lands[setting.first], setting.lands[setting.second])
+  claim if do_touch(setting.lands, setting.first, setting.second) { not result.is_empty() }
 
   measured = shared_border(ours, theirs, setting)
   if not measured.is_empty() { return measured }
   trailed = trailed_border(ours, theirs, setting)
   if not trailed.is_empty() { return trailed }
-  (first, second) = (setting.regions[setting.first], setting.regions[setting.second])
+  (first, second) = (setting.lands[setting.first], setting.lands[setting.second])
   seams_between(first, second, ours, theirs)
     + exclave_borders(first, second, ours)
     + exclave_borders(second, first, theirs)
 }
 
-pub fn Atlas.size(self) -> Int { @regions.size }
+pub fn Atlas.size(self) -> Int { @lands.size }
 
 pub fn Atlas.indexes(self) -> List<Int> {
   claim every region: Int { result.has(region) == (0 <= region < @size()) }
 
-  List.filled_by(@regions.size, index => index)
+  List.filled_by(@lands.size, index => index)
 }
 
-pub fn Atlas.name(self, region: Int) -> Str { @regions[region].name }
+pub fn Atlas.name(self, region: Int) -> Str { @lands[region].name }
+pub fn Atlas.names(self) -> List<Text> { @lands.map(land => land.name) }
 pub fn Atlas.is_small(self, region: Int) -> Bool { @shapes[region].is_small }
 
 // Points are whole units, and a region may be too thin to hold even its own heart. Then a pick on
 // it is rounded to its outline, so that and its heart stand for its land.
 pub fn Atlas.has_land_at(self, region: Int, point: Point) -> Bool {
-  claim if @regions[region].holds(@shapes[region].heart) { result == @regions[region].holds(point) }
-  claim if result and not @regions[region].holds(point) {
-    point == @shapes[region].heart or @regions[region].distance(point) == 0.0
+  claim if @lands[region].holds(@shapes[region].heart) { result == @lands[region].holds(point) }
+  claim if result and not @lands[region].holds(point) {
+    point == @shapes[region].heart or @lands[region].distance(point) == 0.0
   }
 
-  land = @regions[region]
+  land = @lands[region]
   heart = @shapes[region].heart
   if land.holds(point) { return true }
   not land.holds(heart) and (point == heart or land.distance(point) == 0.0)
 }
 
 pub fn Atlas.neighbors(self, region: Int) -> List<Int> {
-  claim every other in result { 0 <= region < @regions.size and 0 <= other < @regions.size }
+  claim every other in result { 0 <= region < @lands.size and 0 <= other < @lands.size }
 
   // Regions count as neighbors only when they share a stretch of border, since the atlas claims
   // that every border which it lists is real.
@@ -193,40 +195,36 @@ pub proof fn long_border_makes_neighbors(
   ours: Edge,
   theirs: Edge,
 ) {
-  spec setting = Setting { regions: atlas.regions, first, second }
+  spec setting = Setting { lands: atlas.lands, first, second }
 
   require 0 <= first < second < atlas.size()
-  require atlas.regions[first].edges().has(ours), atlas.regions[second].edges().has(theirs)
+  require atlas.lands[first].edges().has(ours), atlas.lands[second].edges().has(theirs)
   require is_a_border_alone(ours, theirs, setting)
-  require shared_border(
-    atlas.regions[first].edges(),
-    atlas.regions[second].edges(),
-    setting,
-  ) returns _
+  require shared_border(atlas.lands[first].edges(), atlas.lands[second].edges(), setting) returns _
 
   claim atlas.neighbors(first).has(second) and atlas.neighbors(second).has(first)
 
-  prove do_touch(atlas.regions, first, second)
+  prove do_touch(atlas.lands, first, second)
 }
 
 pub proof fn seam_makes_neighbors(atlas: Atlas, first: Int, second: Int, seam: Seam) {
   require 0 <= first < second < atlas.size()
-  require atlas.regions[first].seams.has(seam), atlas.regions[second].seams.has(seam)
-  require seam.edge().is_part_of(atlas.regions[first].edges())
-  require seam.edge().is_part_of(atlas.regions[second].edges())
-  require shared_border(atlas.regions[first].edges(), atlas.regions[second].edges(), Setting {
-    regions: atlas.regions,
+  require atlas.lands[first].seams.has(seam), atlas.lands[second].seams.has(seam)
+  require seam.edge().is_part_of(atlas.lands[first].edges())
+  require seam.edge().is_part_of(atlas.lands[second].edges())
+  require shared_border(atlas.lands[first].edges(), atlas.lands[second].edges(), Setting {
+    lands: atlas.lands,
     first,
     second,
   }) returns _
 
   claim atlas.neighbors(first).has(second) and atlas.neighbors(second).has(first)
 
-  prove do_touch(atlas.regions, first, second)
+  prove do_touch(atlas.lands, first, second)
 }
 
 pub fn Atlas.neighbor_names(self, region: Int) -> List<Text> {
-  @neighbors(region).map(other => @regions[other].name)
+  @neighbors(region).map(other => @lands[other].name)
 }
 
 pub fn Atlas.likeness(self, first: Int, second: Int) -> Int {

@@ -1,7 +1,8 @@
 import random
 import ./geometry { Ring }
-import ./paths { region_path }
-import ./region { Island, clicked }
+import ./land { clicked }
+import ./paths { land_path }
+import ./region { Island }
 import ./samples {
   ash, birch, box, cedar, dogwood, elm, fir, outlined, pasted, ring, widened, woods, world,
 }
@@ -41,7 +42,7 @@ test "an enclave borders only what's around it, and takes its own clicks" {
     outlined("Outer", [box(0, 0, 900, 900)]),
   ])
   expect atlas.indexes().map(region => atlas.neighbors(region)) == [[1], [0, 2], [1]]
-  expect [450, 350, 50].map(x => clicked(atlas.regions, Point(x, 450), 0.0)) == [0, 1, 2]
+  expect [450, 350, 50].map(x => clicked(atlas.lands, Point(x, 450), 0.0)) == [0, 1, 2]
 }
 
 test "in a patchwork with smeared corners, neighbors are those that have patches side by side" (
@@ -198,9 +199,11 @@ test "an island that provinces cover is no part of their country, however each i
   rng.shuffle(edit regions)
   atlas = Atlas(regions)
   country = regions.find_where(region => region.name == "Country") else panic("it's there")
-  expect atlas.regions[country].rings() == [mainland] and atlas.neighbors(country) == []
-  expect atlas.shapes[country].silhouette.rings() == [mainland]
-  for index, region in regions { expect index == country or atlas.regions[index] == region }
+  expect atlas.lands[country].rings() == [mainland] and atlas.neighbors(country) == []
+  expect atlas.shapes[country].silhouette == [Island { shore: mainland }]
+  for index, region in regions {
+    expect index == country or atlas.lands[index].islands == region.islands
+  }
 }
 
 test "a country that has only such islands has no land and no borders" {
@@ -211,7 +214,7 @@ test "a country that has only such islands has no land and no borders" {
     outlined("South", [south]),
   ])
   expect atlas.name(0) == "Realm" and atlas.borders == []
-  expect not atlas.regions[0].holds(Point(400, 400)) and not atlas.regions[0].holds(Point(99, 2099))
+  expect not atlas.lands[0].holds(Point(400, 400)) and not atlas.lands[0].holds(Point(99, 2099))
 }
 
 test "an island stays its country's if a province leaves some of it, or is only next to it" {
@@ -228,7 +231,7 @@ test "an island stays its country's if a province leaves some of it, or is only 
     outlined("Country", [box(2000, 0, 2000, 2000), island]),
     outlined("Province", [province]),
   ])
-  expect atlas.regions[0].islands.size == 2
+  expect atlas.lands[0].islands.size == 2
 }
 
 type Lake = Int where 0 <= it < 9
@@ -252,7 +255,7 @@ test "a province is cut out of its country wherever a lake or an enclave lies in
   for spot in 0..49 {
     (x, y) = (spot % 7, spot / 7)
     is_on_rim = x is 0 | 6 or y is 0 | 6
-    expect atlas.regions[0].holds(on_slant(F64(x) + 0.5, F64(y) + 0.5, slant)) == is_on_rim
+    expect atlas.lands[0].holds(on_slant(F64(x) + 0.5, F64(y) + 0.5, slant)) == is_on_rim
   }
 }
 
@@ -357,9 +360,9 @@ test "a bow tie is cut out of a country, and enclaves out of it, as they're pick
   ])
 
   for (x, owner) in [(50, 0), (left + 2, 2), (left + 5, 1), (right - 5, 1), (right - 2, 2)] {
-    for index, region in atlas.regions {
+    for index, region in atlas.lands {
       expect region.holds(Point(x, 1000)) == (index == owner)
-      expect is_filled(region_path(region), Point(x, 1000)) == (index == owner)
+      expect is_filled(land_path(region), Point(x, 1000)) == (index == owner)
     }
   }
 }

@@ -1,6 +1,6 @@
 // Works out which regions share a stretch of border. Meeting at a point isn't enough.
 import ./geometry { Bounds, Edge, Point, rounding, squared_distance }
-import ./region { Region }
+import ./land { Land }
 
 part border_lemmas
 part trails
@@ -25,11 +25,11 @@ const run_size = 64
 data Stretch { edge: Edge, is_exact: Bool, gap: List<Point> = [] }
 
 // The map that two outlines are on, and which of its regions they belong to.
-pub data Setting { regions: [Region], first: Int, second: Int }
+pub data Setting { lands: [Land], first: Int, second: Int }
 
 spec fn Setting.has_nobody_in(self, gap: [Point]) -> Bool {
-  every other, region in @regions {
-    other == @first or other == @second or every point in gap { not region.holds(point) }
+  every other, land in @lands {
+    other == @first or other == @second or every point in gap { not land.holds(point) }
   }
 }
 
@@ -45,16 +45,14 @@ fn Setting.unparted(self, stretches: [Stretch]) -> List<Edge> {
 
   place = Bounds.of_edges(stretches.map(stretch => stretch.edge))
   var kept = stretches.list()
-  for other, region in @regions {
+  for other, land in @lands {
     invariant every stretch in stretches {
       if @has_nobody_in(stretch.gap) { kept.has(stretch) }
     }
 
-    bounds = region.bounds()
+    bounds = land.bounds()
     if other == @first or other == @second or not bounds.is_near(place, slack) { continue }
-    kept.retain(
-      stretch => not stretch.gap.any(point => bounds.holds(point) and region.holds(point))
-    )
+    kept.retain(stretch => not stretch.gap.any(point => bounds.holds(point) and land.holds(point)))
   }
 
   kept.map(stretch => stretch.edge)

@@ -3,7 +3,7 @@ import ./geometry { Ring }
 import ./samples { box, ring }
 
 fn border_alone(ours: [Edge], theirs: [Edge]) -> List<Edge> {
-  setting = Setting { regions: [], first: 0, second: 1 }
+  setting = Setting { lands: [], first: 0, second: 1 }
   measured = shared_border(ours, theirs, setting)
   if measured.is_empty() { trailed_border(ours, theirs, setting) } else { measured }
 }

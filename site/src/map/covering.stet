@@ -1,15 +1,16 @@
 // Finds the regions that others leave next to no land, such as a country under all of its
 // provinces.
-import ./enclaves { with_enclaves_cut_out }
+import ./enclaves { lands_of }
+import ./land { Land }
 import ./region { Island, Region }
 
 const least_share_left = 0.01
 
-// `lands` has the regions that stay, with their enclaves cut out. `covered` names the others.
-pub data Uncovered { regions: List<Region>, lands: List<Region>, covered: List<Text> = [] }
+// The regions that stay, the land of each, and the names of the others.
+pub data Uncovered { regions: List<Region>, lands: List<Land>, covered: List<Text> = [] }
 
 pub fn leave_out_covered(take regions: List<Region>) -> Uncovered {
-  var left = Uncovered { lands: with_enclaves_cut_out(regions), regions }
+  var left = Uncovered { lands: lands_of(regions), regions }
 
   // Leaving one out can change what's cut out of the rest.
   loop {
@@ -17,11 +18,11 @@ pub fn leave_out_covered(take regions: List<Region>) -> Uncovered {
     if covered.is_empty() { return left }
     left.covered.append(covered.map(index => left.regions[index].name))
     for index in reverse covered { left.regions.remove(index) }
-    left.lands = with_enclaves_cut_out(left.regions)
+    left.lands = lands_of(left.regions)
   }
 }
 
-fn covered_among(regions: [Region], lands: [Region]) -> List<Int> {
+fn covered_among(regions: [Region], lands: [Land]) -> List<Int> {
   List.filled_by(lands.size, index => index).filter(index => {
     // The quick sum is too low where holes overlap, but never too high.
     (needed, land) = (least_share_left * regions[index].area(), lands[index])

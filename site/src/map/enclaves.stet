@@ -1,5 +1,6 @@
 // Works out the land that each region is left with, once those that were drawn on it are cut out.
 import ./geometry { Bounds, Ring }
+import ./land { Land }
 import ./region { Island, Region }
 
 // One region's island, with the measures that are too slow to take for every pair.
@@ -12,48 +13,48 @@ fn Piece.is_filled_by(self, other: Piece, size: F64) -> Bool {
     and Island { shore: @shore, holes: [other.shore] }.is_bare()
 }
 
-pub spec fn has_same_shores(region: Region, outline: Region) -> Bool {
-  region.name == outline.name
-    and region.islands.size == outline.islands.size
-    and every index, island in outline.islands { region.islands[index].shore == island.shore }
+pub spec fn has_same_shores(cut: Land, region: Region) -> Bool {
+  cut.name == region.name
+    and cut.islands.size == region.islands.size
+    and every index, island in region.islands { cut.islands[index].shore == island.shore }
 }
 
-// `region` has the islands of `cut`, less some that have no land.
-pub spec fn has_land_of(region: Region, cut: Region) -> Bool {
-  region.name == cut.name
-    and (every island in region.islands { cut.islands.has(island) })
-    and every island in cut.islands { region.islands.has(island) or island.is_bare() }
+// `land` has the islands of `cut`, less some that are bare.
+pub spec fn has_land_of(land: Land, cut: Land) -> Bool {
+  land.name == cut.name
+    and (every island in land.islands { cut.islands.has(island) })
+    and every island in cut.islands { land.islands.has(island) or island.is_bare() }
 }
 
-pub fn with_enclaves_cut_out(outlines: [Region]) -> List<Region> {
-  claim result.size == outlines.size
-  claim every index, cut in with_holes(outlines) { has_land_of(result[index], cut) }
+pub fn lands_of(regions: [Region]) -> List<Land> {
+  claim result.size == regions.size
+  claim every index, cut in with_holes(regions) { has_land_of(result[index], cut) }
 
-  cut = with_holes(outlines)
-  List.filled_by(outlines.size, index => without_bare_islands(cut[index], outlines[index]))
+  cut = with_holes(regions)
+  List.filled_by(regions.size, index => without_bare_islands(cut[index], regions[index]))
 }
 
 // A region that was drawn on top of another gets a hole to sit in, and so a border with it. An
 // island that two regions have is the smaller one's, and is all hole in the other.
-pub fn with_holes(outlines: [Region]) -> List<Region> {
-  claim result.size == outlines.size
-  claim every index, outline in outlines { has_same_shores(result[index], outline) }
+pub fn with_holes(regions: [Region]) -> List<Land> {
+  claim result.size == regions.size
+  claim every index, region in regions { has_same_shores(result[index], region) }
 
-  holes = find_holes(outlines)
-  var regions = outlines.list()
-  for owner, edit region in regions {
-    for index, edit island in region.islands {
+  holes = find_holes(regions)
+  var cut = regions.map(it => Land { name: it.name, islands: it.islands, seams: it.seams })
+  for owner, edit land in cut {
+    for index, edit island in land.islands {
       if holes.get((owner, index)) is some(found) { island.holes = found }
     }
   }
 
-  regions
+  cut
 }
 
 // The holes of each island that has another within its bounds, by its region and its index there.
-fn find_holes(outlines: [Region]) -> Map<(Int, Int), List<Ring>> {
-  var pieces = List<Piece>(), sizes = List.filled(outlines.size, 0.0)
-  for owner, region in outlines {
+fn find_holes(regions: [Region]) -> Map<(Int, Int), List<Ring>> {
+  var pieces = List<Piece>(), sizes = List.filled(regions.size, 0.0)
+  for owner, region in regions {
     for index, island in region.islands {
       (shore, area) = (island.shore, island.shore.area())
       pieces.push(Piece { owner, index, shore, bounds: shore.bounds(), area })
@@ -80,7 +81,7 @@ fn find_holes(outlines: [Region]) -> Map<(Int, Int), List<Ring>> {
       [piece.shore]
     } else {
       holes_for(
-        outlines[piece.owner].islands[piece.index],
+        regions[piece.owner].islands[piece.index],
         enclaves.map(other => pieces[other].shore),
       )
     }
@@ -116,10 +117,10 @@ fn holes_for(island: Island, enclaves: [Ring]) -> List<Ring> {
 }
 
 // A region has to have an island, so one that has no land at all keeps them.
-fn without_bare_islands(cut: Region, outline: Region) -> Region {
+fn without_bare_islands(cut: Land, region: Region) -> Land {
   claim has_land_of(result, cut)
 
   // An atoll that was drawn with next to no land is still there.
-  islands = cut.islands.filter(island => not island.is_bare() or outline.islands.has(island))
-  if islands.is_empty() { cut } else { Region { ..cut, islands } }
+  islands = cut.islands.filter(island => not island.is_bare() or region.islands.has(island))
+  if islands.is_empty() { cut } else { Land { ..cut, islands } }
 }

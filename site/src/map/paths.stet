@@ -1,16 +1,19 @@
 // Outlines as SVG's path data.
 import ./geometry { Edge, Point, Ring }
-import ./region { Region }
+import ./land { Land }
+import ./region { Island }
 
 pub fn line_path(points: [Point]) -> Text {
   if points.is_empty() { return "" }
   "M" + points.map(point => "{point.x} {point.y}").join("L")
 }
 
+pub fn land_path(land: Land) -> Text { islands_path(land.islands) }
+
 // Shores go clockwise and holes go the other way, which is how SVG tells them apart.
-pub fn region_path(region: Region) -> Text {
+pub fn islands_path(islands: [Island]) -> Text {
   var path = ""
-  for island in region.islands {
+  for island in islands {
     for index, ring in island.rings() {
       parts = if island.holes.is_empty() { [ring].list() } else { loops_of(ring) }
       for part in parts { path.add(ring_path(part, index == 0)) }
@@ -45,9 +48,9 @@ fn ring_path(ring: Ring, is_clockwise: Bool) -> Text {
 }
 
 // A rough outline, which is far quicker to paint with a wide brush.
-pub fn rough_path(region: Region) -> Text {
+pub fn rough_path(land: Land) -> Text {
   var path = ""
-  for ring in region.rings() {
+  for ring in land.rings() {
     var kept = copy ring.corners
     kept.dedup_by(corner => (corner.x / 80, corner.y / 80))
     path.add(line_path(kept) + "Z")

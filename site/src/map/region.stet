@@ -1,4 +1,5 @@
-// A region is a name and the pieces of land that belong to it.
+// A map as it was pasted, traced or invented, which is also how it's saved. land.stet has what's
+// left of each region once the others are cut out of it.
 import json { Json }
 import ./geometry { Bounds, Edge, Point, Ring, rounding }
 
@@ -106,6 +107,10 @@ pub fn Island.has_room_for(self, ring: Ring) -> Bool {
   @shore.takes_in(ring.corners)
 }
 
+pub fn bounds_of(islands: [Island]) -> Bounds {
+  Bounds.around(islands.flat_map(island => island.shore.corners))
+}
+
 // Sorts loose rings into islands, largest first. A ring that lies on an island is a hole in it.
 pub fn nest(rings: [Ring]) -> List<Island> {
   var islands = List<Island>()
@@ -126,38 +131,13 @@ pub data Seam is Json { number: Int, from: Point, to: Point }
 
 pub fn Seam.edge(self) -> Edge { Edge { from: @from, to: @to } }
 
+// A region as it was given, so others may be drawn on top of it.
 pub data Region is Json { name: Text, islands: List<Island>, seams: List<Seam> = [] }
   where islands.size >= 1
 
-pub fn Region.holds(self, point: Point) -> Bool { @islands.any(island => island.holds(point)) }
-
-pub fn Region.rings(self) -> List<Ring> {
-  claim every island in @islands {
-    result.has(island.shore) and every hole in island.holes { result.has(hole) }
-  }
-
-  @islands.flat_map(island => island.rings())
-}
-
-pub fn Region.edges(self) -> List<Edge> { @islands.flat_map(island => island.edges()) }
+pub fn Region.rings(self) -> List<Ring> { @islands.flat_map(island => island.rings()) }
 
 pub fn Region.area(self) -> F64 { @islands.sum(island => island.area()) }
-
-pub fn Region.bounds(self) -> Bounds {
-  Bounds.around(@islands.flat_map(island => island.shore.corners))
-}
-
-pub fn Region.mainland(self) -> Island {
-  @islands.max_by(island => island.area()) else panic("a region has at least one island")
-}
-
-pub fn Region.distance(self, point: Point) -> F64 {
-  // It's to the nearest shore of any of its islands or lakes.
-  claim result >= 0.0 and any ring in @rings() { result == ring.distance(point) }
-  claim every ring in @rings() { result <= ring.distance(point) }
-
-  @rings().map(ring => ring.distance(point)).min() else F64.infinity()
-}
 
 // With fewer, there would be nothing to tell apart.
 pub const fewest_regions = 2
@@ -166,31 +146,4 @@ pub data OutlineMap is Json { title: Text, regions: List<Region> }
 
 pub fn OutlineMap.new(title: Str, regions: List<Region>) -> OutlineMap {
   OutlineMap { title: if title.is_blank() { "Untitled map" } else { title.trim() }, regions }
-}
-
-// The region that a click counts for. A click in the water counts for the nearest shore within
-// `reach`, so that a speck of an island can be hit.
-pub fn clicked(regions: [Region], point: Point, reach: F64) -> Int? {
-  claim if result is some(index) { 0 <= index < regions.size }
-
-  // A click on any island counts for a region that has land there.
-  claim every region in regions {
-    every island in region.islands {
-      if island.holds(point) { result is some(index) and regions[index].holds(point) }
-    }
-  }
-
-  // Off the land, it counts for the nearest shore, and for nothing only if none is within reach.
-  claim if every region in regions { not region.holds(point) } {
-    if result is some(index) {
-      gap = regions[index].distance(point)
-      gap <= reach and every region in regions { gap <= region.distance(point) }
-    } else {
-      not any region in regions { region.distance(point) <= reach }
-    }
-  }
-
-  if regions.find_last_where(region => region.holds(point)) is some(index) { return index }
-  nearest = try regions.find_min_by(region => region.distance(point))
-  if regions[nearest].distance(point) <= reach { nearest } else { none }
 }

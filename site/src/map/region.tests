@@ -1,27 +1,9 @@
-import ./samples { box, outlined, ring }
-
-test "a click on any island counts, and one on the water between them doesn't" {
-  regions = [
-    outlined("Main", [box(0, 0, 500, 500)]),
-    outlined("Isles", [box(1000, 0, 500, 500), box(3000, 3000, 20, 20)]),
-  ]
-  expect clicked(regions, Point(100, 100), 0.0) == 0
-  expect clicked(regions, Point(1100, 100), 0.0) == 1
-  expect clicked(regions, Point(3010, 3010), 0.0) == 1
-  expect clicked(regions, Point(2000, 2000), 50.0) is none
-}
-
-test "a click just offshore counts for the nearest shore" {
-  regions = [outlined("West", [box(0, 0, 500, 500)]), outlined("East", [box(560, 0, 500, 500)])]
-  expect clicked(regions, Point(520, 100), 50.0) == 0
-  expect clicked(regions, Point(540, 100), 50.0) == 1
-  expect clicked(regions, Point(100, 550), 50.0) == 0
-  expect clicked(regions, Point(100, 551), 50.0) is none
-}
+import ./samples { alone, box, outlined, ring }
 
 test "a lake isn't land, but an island in the lake is" {
-  lakeland =
-    outlined("Lakeland", [box(400, 400, 100, 100), box(0, 0, 900, 900), box(300, 300, 300, 300)])
+  lakeland = alone(outlined("Lakeland", [
+    box(400, 400, 100, 100), box(0, 0, 900, 900), box(300, 300, 300, 300),
+  ]))
   expect lakeland.islands.map(island => island.area()) == [720_000.0, 10_000.0]
   expect lakeland.holds(Point(100, 100)) and lakeland.holds(Point(450, 450))
   expect not lakeland.holds(Point(350, 350))

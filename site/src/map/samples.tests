@@ -2,7 +2,9 @@
 import ../paste/lines { read_lines }
 import ../paste/outline { Extent }
 import ../paste/reading { read_pasted }
+import ./enclaves { lands_of }
 import ./geometry { Point, Ring }
+import ./land { Land }
 import ./region { Region, nest }
 
 pub fn ring(corners: [(Int, Int)]) -> Ring {
@@ -15,6 +17,9 @@ pub fn box(left: Int, top: Int, width: Int, height: Int) -> Ring {
 }
 
 pub fn outlined(name: Str, rings: [Ring]) -> Region { Region { name, islands: nest(rings) } }
+
+// The land that it has on a map of its own.
+pub fn alone(region: Region) -> Land { lands_of([region])[0] }
 
 pub const ash = 0
 pub const birch = 1

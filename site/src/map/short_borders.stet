@@ -1,7 +1,8 @@
 // Borders that are too short to be told from a smeared corner by measuring, but are known to be
 // real.
 import ./geometry { Edge, Ring, rounding }
-import ./region { Island, Region }
+import ./land { Land }
+import ./region { Island }
 
 // An exclave that's at least this wide each way has sides that can be measured.
 const narrow = 12
@@ -10,8 +11,8 @@ const narrow = 12
 // `theirs` are their edges.
 pub spec fn is_seam_between(
   stretch: Edge,
-  first: Region,
-  second: Region,
+  first: Land,
+  second: Land,
   ours: [Edge],
   theirs: [Edge],
 ) -> Bool {
@@ -20,7 +21,7 @@ pub spec fn is_seam_between(
     and any seam in first.seams { second.seams.has(seam) and seam.edge() == stretch }
 }
 
-pub fn seams_between(first: Region, second: Region, ours: [Edge], theirs: [Edge]) -> List<Edge> {
+pub fn seams_between(first: Land, second: Land, ours: [Edge], theirs: [Edge]) -> List<Edge> {
   claim every stretch: Edge {
     result.has(stretch) == is_seam_between(stretch, first, second, ours, theirs)
   }
@@ -29,21 +30,21 @@ pub fn seams_between(first: Region, second: Region, ours: [Edge], theirs: [Edge]
   common.filter(edge => edge.is_part_of(ours) and edge.is_part_of(theirs))
 }
 
-spec fn fills_hole(shore: Ring, host: Region) -> Bool {
+spec fn fills_hole(shore: Ring, host: Land) -> Bool {
   any island in host.islands {
     any hole in island.holes { hole.matches(shore) }
   }
 }
 
 // It's on the shore of one of the owner's islands, which fills a hole in the host.
-pub spec fn is_around_exclave(stretch: Edge, owner: Region, host: Region) -> Bool {
+pub spec fn is_around_exclave(stretch: Edge, owner: Land, host: Land) -> Bool {
   any island in owner.islands {
     island.shore.edges().has(stretch) and fills_hole(island.shore, host)
   }
 }
 
 // The border around each island that `owner` has inside `host`. `ours` is the owner's edges.
-pub fn exclave_borders(owner: Region, host: Region, ours: [Edge]) -> List<Edge> {
+pub fn exclave_borders(owner: Land, host: Land, ours: [Edge]) -> List<Edge> {
   claim every stretch in result { is_around_exclave(stretch, owner, host) }
 
   holes = holes_in_land(host)
@@ -57,7 +58,7 @@ pub fn exclave_borders(owner: Region, host: Region, ours: [Edge]) -> List<Edge> 
 }
 
 // An island that's all hole has no land around it, and is passed over.
-fn holes_in_land(host: Region) -> List<Ring> {
+fn holes_in_land(host: Land) -> List<Ring> {
   claim every hole in result {
     any island in host.islands { island.holes.has(hole) }
   }
@@ -66,7 +67,7 @@ fn holes_in_land(host: Region) -> List<Ring> {
 }
 
 // `nearby` has the host's holes that are near the island.
-fn exclave_border(island: Island, nearby: [Ring], host: Region, ours: [Edge]) -> List<Edge> {
+fn exclave_border(island: Island, nearby: [Ring], host: Land, ours: [Edge]) -> List<Edge> {
   claim every stretch in result {
     island.shore.edges().has(stretch) and any hole in nearby { hole.matches(island.shore) }
   }

@@ -2,16 +2,16 @@
 import math
 import ./borders { slack }
 import ./geometry { Bounds, Edge }
-import ./region { Island, Region }
+import ./region { Island }
 import ./strips { mass_of }
 
 // The mainland, the islands near it, any part that has a third of the land, and whatever touches
 // those. With a small, distant colony too, the rest would be a speck.
-pub fn silhouette_of(region: Region) -> Region {
-  if region.islands.size == 1 { return Region { name: region.name, islands: region.islands } }
+pub fn silhouette_of(all: [Island]) -> List<Island> {
+  if all.size == 1 { return all }
 
   // An island that was given twice is no more land.
-  islands = Set.of(region.islands).keys().sorted_by(island => -island.area())
+  islands = Set.of(all).keys().sorted_by(island => -island.area())
   areas = islands.map(island => island.area())
   var is_kept = near_mainland(islands)
   if is_kept.has(false) {
@@ -24,7 +24,7 @@ pub fn silhouette_of(region: Region) -> Region {
   }
 
   kept = List.filled_by(islands.size, index => index).filter(index => is_kept[index])
-  Region { name: region.name, islands: kept.map(index => islands[index]) }
+  kept.map(index => islands[index])
 }
 
 // Whether each island is near the first, or near the larger ones that are. They're in order of

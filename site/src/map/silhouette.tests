@@ -1,6 +1,7 @@
 import random
 import ./atlas { Atlas }
 import ./geometry { Bounds, Ring }
+import ./region { bounds_of }
 import ./samples { box, outlined, ring }
 
 fn footprint(shore: Ring) -> Footprint { Footprint([Island { shore }]) }
@@ -30,7 +31,8 @@ test "thin shapes are lookalikes with less overlap than blobs need" {
 
 test "a silhouette keeps a nearby island, and leaves out a distant one" {
   empire = outlined("Empire", [box(0, 0, 1000, 1000), box(1200, 0, 90, 90), box(8000, 0, 200, 200)])
-  expect silhouette_of(empire).bounds() == Bounds { left: 0, top: 0, right: 1290, bottom: 1000 }
+  expect bounds_of(silhouette_of(empire.islands))
+    == Bounds { left: 0, top: 0, right: 1290, bottom: 1000 }
 }
 
 // Rectangles that don't overlap, on so coarse a grid that many have a side or a corner in common.
@@ -72,14 +74,14 @@ test "a silhouette has the near pieces, the large ones and all that touch them, 
 ) {
   pieces = scattered(seed)
   region = outlined("Realm", pieces.map(it => box(it.left, it.top, it.width(), it.height())))
-  kept = silhouette_of(region).islands.map(island => island.shore.bounds())
+  kept = silhouette_of(region.islands).map(island => island.shore.bounds())
   expect Set.of(kept) == Set.of(belonging(pieces))
 }
 
 test "a far piece needs a third of the land, and no more" {
   (width, count) = each((499, 1), (500, 2))
   realm = outlined("Realm", [box(0, 0, 1000, 1000), box(9000, 0, width, 1000)])
-  expect silhouette_of(realm).islands.size == count
+  expect silhouette_of(realm.islands).size == count
 }
 
 test "a small far piece is kept if it meets, crosses or all but touches one that's kept" {
@@ -90,13 +92,14 @@ test "a small far piece is kept if it meets, crosses or all but touches one that
     (ring([(5170, 170), (5300, 200), (5200, 300)]), 2),
   )
   far = ring([(5000, 0), (5300, 0), (5000, 300)])
-  expect silhouette_of(outlined("Realm", [box(0, 0, 240, 240), far, last])).islands.size == count
+  expect silhouette_of(outlined("Realm", [box(0, 0, 240, 240), far, last]).islands).size == count
 }
 
 test "a line that's pasted twice changes no silhouette" (seed: u16, repeated: u8) {
   shores = scattered(seed).map(it => box(it.left, it.top, it.width(), it.height()))
   twice = shores + shores.first_items(repeated)
-  expect silhouette_of(outlined("Realm", twice)) == silhouette_of(outlined("Realm", shores))
+  expect silhouette_of(outlined("Realm", twice).islands)
+    == silhouette_of(outlined("Realm", shores).islands)
 }
 
 type Strait = Int where 200 <= it <= 4500

@@ -1,7 +1,6 @@
 // Works out which region a typed name means. The drill is of geography, so it forgives a typo.
 import text_search
 import unicode
-import ./region { Region }
 
 // In a shorter name, one letter makes too much difference, as in Iran and Iraq.
 const shortest_forgiven = 5
@@ -23,10 +22,10 @@ pub fn name_key(name: Str) -> Text {
 // A map's names in both forms, so that a long list can be matched without working them out again.
 pub type Spellings { identities: List<Text>, keys: List<Text> }
 
-pub fn Spellings.new(regions: [Region]) -> Spellings {
+pub fn Spellings.new(names: [Text]) -> Spellings {
   Spellings {
-    identities: regions.map(region => identity(region.name)),
-    keys: regions.map(region => name_key(region.name)),
+    identities: names.map(name => identity(name)),
+    keys: names.map(name => name_key(name)),
   }
 }
 
@@ -41,9 +40,7 @@ pub fn Spellings.region_named(self, typed: Str) -> Int? {
   @keys.find_where(name => is_typo(wanted, name))
 }
 
-pub fn region_named(regions: [Region], typed: Str) -> Int? {
-  Spellings(regions).region_named(typed)
-}
+pub fn region_named(names: [Text], typed: Str) -> Int? { Spellings(names).region_named(typed) }
 
 // A typo adds, drops or changes one letter, or swaps two. It spares the first letter, so that
 // Zambia isn't taken for Gambia.

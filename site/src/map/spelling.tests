@@ -1,12 +1,11 @@
 import ../paste/lines { read_lines }
 import ../paste/outline { fit }
 import ../trace/sketch { Sketch }
-import ./samples { box, outlined }
+import ./samples { box }
 
 fn meant(typed: Str) -> Text? {
-  names = ["Côte d’Ivoire", "Niger", "Nigeria", "Iran", "Gambia", "Iceland", "Ireland"]
-  regions = names.map(name => outlined(name, [box(0, 0, 9, 9)]))
-  regions[try region_named(regions, typed)].name
+  names: List<Text> = ["Côte d’Ivoire", "Niger", "Nigeria", "Iran", "Gambia", "Iceland", "Ireland"]
+  names[try region_named(names, typed)]
 }
 
 test "case, accents, spaces and punctuation don't matter" {
@@ -27,8 +26,8 @@ test "what's unclear means nothing" {
 }
 
 test "accents matter where they're all that tells two names apart" {
-  regions = ["Shānxī", "Shǎnxī"].map(name => outlined(name, [box(0, 0, 9, 9)]))
-  expect region_named(regions, " SHǍNXĪ ") == 1 and region_named(regions, "Shanxi") is none
+  names: List<Text> = ["Shānxī", "Shǎnxī"]
+  expect region_named(names, " SHǍNXĪ ") == 1 and region_named(names, "Shanxi") is none
 }
 
 table Mark | text: Str {
@@ -54,6 +53,7 @@ test "pasted or traced, each different name is a region, which typing that name 
 
   for regions in [fit(read_lines(lines)).regions, sketch.regions] {
     expect regions.map(region => region.name) == names
-    for index, name in names { expect region_named(regions, name) == index }
   }
+
+  for index, name in names { expect region_named(names, name) == index }
 }

@@ -26,7 +26,7 @@ test "the western states have their real neighbors, and none across the Four Cor
     "Washington: Idaho, Oregon",
     "Wyoming: Colorado, Idaho, Montana, Utah",
   ]
-  expect atlas.regions[1].islands.size == 4
+  expect atlas.lands[1].islands.size == 4
 }
 
 test "north is up, and a degree of longitude is half as long at 60 degrees" {

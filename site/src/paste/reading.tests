@@ -2,8 +2,8 @@ import json
 import random
 import ../map/atlas { Atlas }
 import ../map/geometry { Point, Ring }
-import ../map/region { Region }
-import ../map/samples { barely_joined, box, outlined, pasted, ring, widened }
+import ../map/region { Region, bounds_of }
+import ../map/samples { alone, barely_joined, box, outlined, pasted, ring, widened }
 import ./lines { write_lines }
 
 fn pasted_back(regions: [Region]) -> List<Region> {
@@ -30,8 +30,10 @@ test "a download opens as the very same map, less any region that others cover" 
   kept = regions.filter(region => not covered.has(region.name))
   expect pasted_back(regions) == if kept.size < fewest_regions { [] } else { kept }
   for region in regions.filter(region => covered.has(region.name)) {
-    others = regions.filter(other => other != region and region.bounds().covers(other.bounds()))
-    expect others.sum(other => other.mainland().area()) > 0.99 * region.mainland().area()
+    others = regions.filter(
+      other => other != region and bounds_of(region.islands).covers(bounds_of(other.islands))
+    )
+    expect others.sum(other => other.area()) > 0.99 * region.area()
   }
 }
 
@@ -103,7 +105,7 @@ test "corners that rounding has smeared into an edge don't become a border in a 
     A: 100,20 110,20 110,29.8 110,30 100,30
     B: 110.001,29.8 120,29.8 120,40 110.001,40 110.001,30
     """))
-  (ours, theirs) = (regions[2].edges()[2], regions[3].edges()[4])
+  (ours, theirs) = (alone(regions[2]).edges()[2], alone(regions[3]).edges()[4])
   expect ours.from == theirs.to and ours.to == theirs.from
   expect Atlas(regions).borders == [] and Atlas(pasted_back(regions)).borders == []
 }

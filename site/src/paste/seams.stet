@@ -1,5 +1,6 @@
 // Finds the edges that outlines have in common as they're pasted, which rounding would lose.
 import ../map/geometry { Edge }
+import ../map/land { Land }
 import ../map/region { Region, Seam }
 import ./outline { Frame, Outline, Position }
 
@@ -12,8 +13,8 @@ data Side { from: Position, to: Position, region: Int }
 fn Side.ends(self) -> (F64, F64, F64, F64) { (@from.x, @from.y, @to.x, @to.y) }
 
 // Gives a seam to each pair of regions that needs one. `outlines` has the same regions as they were
-// pasted, and `lands` has them with their enclaves cut out.
-pub fn add_seams(edit regions: [Region], outlines: [Outline], lands: [Region], frame: Frame) {
+// pasted, and `lands` has the land of each.
+pub fn add_seams(edit regions: [Region], outlines: [Outline], lands: [Land], frame: Frame) {
   enclaves = List.filled_by(regions.size, host => enclaves_of(regions[host], lands[host], regions))
   land_edges = lands.map(land => land.edges())
   var number = 0
@@ -32,7 +33,7 @@ pub fn add_seams(edit regions: [Region], outlines: [Outline], lands: [Region], f
 }
 
 // The regions that were cut out of `host`, which left it with `land`.
-fn enclaves_of(host: Region, land: Region, regions: [Region]) -> Set<Int> {
+fn enclaves_of(host: Region, land: Land, regions: [Region]) -> Set<Int> {
   pasted = host.rings()
   cuts = land.rings().filter(ring => not pasted.has(ring))
   var found = Set<Int>()

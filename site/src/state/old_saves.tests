@@ -2,7 +2,7 @@
 import test_tabs { BrowserTab, css, open_tab, wait }
 import ../learn/card { Attempt }
 import ../learn/progress { Progress }
-import ../map/paths { region_path }
+import ../map/paths { islands_path }
 import ../map/region { Region }
 import ../map/samples { divided_land, italy, malaysia, pasted }
 import ../visitor {
@@ -32,7 +32,7 @@ test "a map that was saved earlier keeps its regions, unit and progress, and is 
 
   if first == "Malaysia" {
     _ = neighbors_in_study(tab, first)
-    both = region_path(Region { name: first, islands: regions[0].islands[..2] })
+    both = islands_path(regions[0].islands[..2])
     expect tab.attribute(css(".titled-shape path"), "d") == both
   }
 }

@@ -1,5 +1,5 @@
 import ../map/atlas { Atlas }
-import ../map/samples { box, outlined, ring }
+import ../map/samples { alone, box, outlined, ring }
 import ./snapping { snapped }
 
 // West has a zigzag for its east side.
@@ -44,7 +44,8 @@ test "an outline that's flat, tangled or nameless is refused" {
 test "a bow tie is accepted, even or not" {
   var sketch = beside_west([(3000, 0), (3900, 900), (3900, 0), (3000, each(900, 500))])
   sketch.close_outline("Bow")
-  expect sketch.regions[1].holds(Point(3100, 300)) and sketch.regions[1].holds(Point(3800, 300))
+  expect alone(sketch.regions[1]).holds(Point(3100, 300))
+    and alone(sketch.regions[1]).holds(Point(3800, 300))
 }
 
 test "a region can't be renamed after another" {

@@ -1,6 +1,6 @@
 // Outlines that cross themselves, as the page shows them.
 import test_tabs { css }
-import ../map/paths { region_path }
+import ../map/paths { islands_path }
 import ../map/samples { bow_tie, on_sheet, pasted }
 import ../visitor { click, heading, open_asking_about, open_dialog, reload_until }
 
@@ -19,7 +19,7 @@ test "both halves of a bow tie are its land, and what's between them is water" {
   tab = open_asking_about("A", 0, regions)
   reload_until(tab, "Find A")
   expect tab.count(css("#map .dot")) == 0
-  expect tab.attribute(css(".prompt .silhouette path"), "d") == region_path(regions[0])
+  expect tab.attribute(css(".prompt .silhouette path"), "d") == islands_path(regions[0].islands)
   click(tab, on_sheet(bow_tie, 1.0, 0.1))
   expect tab.is_visible("That’s open water. Try again.")
   click(tab, on_sheet(bow_tie, x, 1.0))

@@ -20,12 +20,12 @@ pub fn clearings(session: Session) -> List<Clearing> {
   (atlas, colored, fogged) = (session.atlas, session.colored(), session.fogged())
   grey = atlas.indexes()
     .filter(region => not colored.has(region))
-    .flat_map(region => atlas.regions[region].islands.map(island => island.shore.bounds()))
+    .flat_map(region => atlas.lands[region].islands.map(island => island.shore.bounds()))
   largest = piece_share * F64(in_view(overview(atlas, colored)).width())
 
   var found = List<Clearing>()
   for member in colored.members(atlas).filter(member => question.erases(member)) {
-    for island in atlas.regions[member].islands {
+    for island in atlas.lands[member].islands {
       bounds = island.shore.bounds()
 
       // The fog hides this one already, and a clearing that stuck out would hint at its shape.

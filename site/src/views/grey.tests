@@ -1,7 +1,7 @@
 // The grey of a unit's outsiders, as the page shows it.
 import test_tabs { BrowserTab, css, wait }
 import ../map/atlas { Atlas }
-import ../map/paths { region_path }
+import ../map/paths { land_path }
 import ../map/samples { in_world, pasted, school, widened }
 import ../visitor { choose, click, do_well, heading, next_in_gulf, open_unit }
 
@@ -11,8 +11,8 @@ const plain: Str = "[class='region shade-0']"
 
 // The names of the regions whose land matches the selector, in the map's order.
 fn drawn_as(tab: BrowserTab, atlas: Atlas, selector: Str) -> Text {
-  atlas.regions
-    .filter(region => tab.count(css("#map {selector}[d='{region_path(region)}']")) == 1)
+  atlas.lands
+    .filter(region => tab.count(css("#map {selector}[d='{land_path(region)}']")) == 1)
     .map(region => region.name)
     .join(" ")
 }

@@ -2,7 +2,7 @@
 import test_tabs { css, open_tab }
 import ../learn/progress { Progress }
 import ../map/atlas { Atlas }
-import ../map/paths { region_path }
+import ../map/paths { islands_path, land_path }
 import ../map/region { Region }
 import ../map/samples { dumbbells, italy, malaysia, on_sheet, pasted, widened }
 import ../visitor {
@@ -48,13 +48,13 @@ test "a map's card shades Italy's own land alone" {
   tab = open_asking_about("Italy", 5, regions)
   tab.click("Maps")
   shaded = css("[aria-label='Open The World'] path:last-child")
-  expect tab.attribute(shaded, "d") == region_path(Atlas(regions).regions[2])
+  expect tab.attribute(shaded, "d") == land_path(Atlas(regions).lands[2])
 }
 
 test "Malaysia's silhouette and its loose piece have its peninsula, and not its far islet" {
   set_time_limit(120s)
   regions = pasted(malaysia)
-  both = region_path(Region { name: "Malaysia", islands: regions[0].islands[..2] })
+  both = islands_path(regions[0].islands[..2])
   tab = open_asking_about("Malaysia", 0, regions)
   reload_until(tab, "Place Malaysia")
   expect tab.attribute(css(".loose .silhouette path"), "d") == both
@@ -76,7 +76,7 @@ test "a region in three pieces looks like its twin, whichever order they're give
   order = each([0, 1, 2], [0, 2, 1], [1, 0, 2], [1, 2, 0], [2, 0, 1], [2, 1, 0])
   atlas =
     Atlas(pasted(dumbbells.replace(pieces.join(" | "), order.map(at => pieces[at]).join(" | "))))
-  expect atlas.shapes[0].silhouette.islands.size == 3
+  expect atlas.shapes[0].silhouette.size == 3
   expect atlas.indexes().map(region => atlas.lookalikes(region)) == [[1], [0], []]
 }
 

@@ -2,10 +2,9 @@
 import ../learn/question { Ink }
 import ../learn/scope { Scope }
 import ../map/atlas { Atlas }
-import ../map/paths { edges_path, region_path, rough_path }
+import ../map/paths { edges_path, islands_path, land_path, rough_path }
 import ../map/geometry { sheet_height, sheet_width }
 import ../map/lettering { Offset }
-import ../map/region { Region }
 import ./clearings { Clearing }
 
 // A clearing is wholly plain for this share of its disc's radius, and then the grey fades in.
@@ -13,14 +12,14 @@ const clear_share = 0.75
 
 // `shades` has each region's mastery. With none, the `colored` regions are all one color, and give
 // away no border. The others are grey, except in the clearings.
-pub view Land(
+pub view Ground(
   atlas: Frozen<Atlas>,
   shades: List<Int>? = none,
   colored: Scope = :whole_map,
   clearings: List<Clearing> = [],
 ) {
-  live paths = atlas.regions.map(region_path)
-  live rough = atlas.regions.map(rough_path).join("")
+  live paths = atlas.lands.map(land_path)
+  live rough = atlas.lands.map(rough_path).join("")
   live grey = atlas.indexes().filter(region => not colored.has(region))
 
   // These outline every region, but the land then covers all except the coast.
@@ -62,7 +61,7 @@ view ClearingMask(clearings: List<Clearing>) {
 // `inks` has an ink for each of the atlas's borders. With none, they're all drawn.
 pub view Borders(atlas: Frozen<Atlas>, inks: List<Ink>? = none) {
   live paths = atlas.borders.map(border => edges_path(border.stretches))
-  live outlines = atlas.regions.map(region_path)
+  live outlines = atlas.lands.map(land_path)
 
   // Outlines that overlap share no border, and would look like one region without these.
   if inks?.all(ink => ink == :drawn) else true {
@@ -84,7 +83,7 @@ pub view Borders(atlas: Frozen<Atlas>, inks: List<Ink>? = none) {
 pub type Tint = chosen | right | wrong | neighbor | lookalike
 
 pub view Highlight(atlas: Frozen<Atlas>, region: Int, tint: Tint) {
-  <path class="highlight {tint.name}" d={region_path(atlas.regions[region])}/>
+  <path class="highlight {tint.name}" d={land_path(atlas.lands[region])}/>
 }
 
 // `leader` is where the line to a name ends, if it has been moved.
@@ -134,15 +133,13 @@ pub view Silhouette(atlas: Frozen<Atlas>, region: Int) {
     viewBox="{F64(@middle.x) - @half} {F64(@middle.y) - @half} {2.0 * @half} {2.0 * @half}"
     aria-hidden="true"
   >
-    <path d={region_path(@shape.silhouette)}/>
+    <path d={islands_path(@shape.silhouette)}/>
   </svg>
 }
 
-pub view Thumbnail(regions: [Region], shades: [Int] = []) {
-  live paths = regions.map(region_path)
-
+pub view Thumbnail(paths: [Text], shades: [Int] = []) {
   <svg class="thumbnail" viewBox="0 0 {sheet_width} {sheet_height}" aria-hidden="true">
-    for region, path in @paths key region {
+    for region, path in paths key region {
       <path class="shade-{shades.get(region) else 0}" d={path}/>
     }
   </svg>

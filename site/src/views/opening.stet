@@ -44,7 +44,7 @@ fn picked_outsider(session: Session) -> List<Point> {
   :answered(outcome) = session.stage else return []
   picked = outcome.picked else return []
   if outcome.verdict == :right or session.scope.has(picked) { return [] }
-  session.atlas.regions[picked].bounds().ends()
+  session.atlas.lands[picked].bounds().ends()
 }
 
 // All of the members' silhouettes, and these points too.

@@ -1,6 +1,7 @@
 import random
 import test_tabs { BrowserTab, css, wait }
 import ../learn/progress { Progress }
+import ../map/region { bounds_of }
 import ../map/samples { box, gulf_members, in_world, outlined, school }
 import ../visitor {
   click, do_well, drawn_view, heading, labels, next_in_gulf, open_unit, reload_until, rows_in_study,
@@ -9,7 +10,7 @@ import ../visitor {
 import ./sheet { in_view }
 
 fn shows(view: Bounds, names: [Text]) -> Bool {
-  school().all(region => not names.has(region.name) or view.covers(region.bounds()))
+  school().all(region => not names.has(region.name) or view.covers(bounds_of(region.islands)))
 }
 
 fn is_locating(tab: BrowserTab) -> Bool { heading(tab).cut(' ').0 is "Find" | "Place" }
@@ -48,7 +49,7 @@ test "each stage's view shows what it has to, whatever the unit and her answers"
     view = in_view(opening_zoom(session))
     expect view.covers(atlas.shapes[question.region].bounds)
     if picked != question.region and not members.has(picked) {
-      expect view.covers(atlas.regions[picked].bounds())
+      expect view.covers(atlas.lands[picked].bounds())
     }
   }
 }
@@ -134,7 +135,7 @@ test "a distant lookalike is in view for the answer and the drill, and no longer
   expect do_well(tab, atlas) == "Laos" and heading(tab) == "Find Ghana"
   expect shows(drawn_view(tab), ["Ghana", "Laos"]) and tab.count(css(".fog")) == 2
   for region in school().filter(region => region.name is "Ghana" | "Laos") {
-    middle = region.bounds().middle()
+    middle = bounds_of(region.islands).middle()
     expect tab.count(css(".fog[cx='{middle.x}'][cy='{middle.y}']")) == 1
   }
 

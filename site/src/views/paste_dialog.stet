@@ -3,6 +3,7 @@ import storage
 import uploads { DropZone, FileButton }
 import widgets/dialog { Dialog }
 import ../learn/remarks { covered_notice, listed }
+import ../map/paths { islands_path }
 import ../map/region { OutlineMap }
 import ../paste/draft { Draft }
 import ../paste/geojson { american_west }
@@ -128,7 +129,7 @@ view Preview(reading: Reading) {
     :blank => {}
     :refused(reason) => <p class="danger" role="status">{reason}</p>
     :ready(fitted, kept) => <div class="preview" role="status">
-      <Thumbnail regions={fitted.regions}/>
+      <Thumbnail paths={fitted.regions.map(region => islands_path(region.islands))}/>
       <div>
         <p><b>"Found {fitted.regions.size} regions."</b></p>
         if not kept.units.all.is_empty() {

@@ -1,7 +1,7 @@
 // A loose shape, which she drags from its tray onto the map.
 import ../map/atlas { Atlas, Shape }
 import ../map/geometry { Point }
-import ../map/paths { region_path }
+import ../map/paths { islands_path }
 import ./layers { Silhouette }
 import ./sheet { point_under }
 
@@ -51,7 +51,7 @@ pub view PieceInTray(atlas: Frozen<Atlas>, region: Int, edit aim: Point?, on.pla
 
 // Over the map, the piece has its true size, and is held by its heart.
 pub view PieceOnMap(shape: Shape, aim: Point) {
-  live path = region_path(shape.silhouette)
+  live path = islands_path(shape.silhouette)
 
   <path
     class="piece"

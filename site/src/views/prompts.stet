@@ -61,7 +61,7 @@ view NameForm(atlas: Frozen<Atlas>) {
   var refused: Text? = none
 
   fn submit() {
-    match region_named(atlas.regions, @typed) {
+    match region_named(atlas.names(), @typed) {
       some(region) => practice.answer(region)
       none => @refused = @typed
     }

@@ -2,7 +2,7 @@
 import extra/zoomable { Zoom }
 import ../learn/session { Session }
 import ../map/geometry { Point }
-import ../map/region { clicked }
+import ../map/land { clicked }
 import ../state/library
 import ../state/practice
 import ./conditions { ClueBadges, DrillBanner }
@@ -42,7 +42,7 @@ pub view Quiz(session: Session) {
 
   fn pick(point: Point) {
     match session.stage {
-      :meeting(region) => if clicked(@atlas.regions, point, reach(@zoom)) == region {
+      :meeting(region) => if clicked(@atlas.lands, point, reach(@zoom)) == region {
         practice.proceed()
       }
       :asking(question) if question.task != :identify => match question.picked_at(

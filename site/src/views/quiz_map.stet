@@ -5,7 +5,7 @@ import ../learn/session { Outcome, Session }
 import ../map/atlas { Atlas }
 import ../map/geometry { Point }
 import ./clearings { clearings }
-import ./layers { Borders, Highlight, Land, roomy_regions }
+import ./layers { Borders, Ground, Highlight, roomy_regions }
 import ./names { Names, pin_radius }
 import ./opening { opening_zoom }
 import ./sheet { dot_radius, pen_unit }
@@ -24,7 +24,7 @@ pub view QuizMap(session: Session, zoom: Zoom) {
   live inks =
     session.question().map(question => @atlas.borders.map(border => question.ink_of(border)))
 
-  <Land
+  <Ground
     atlas={@atlas}
     shades={if session.question() is none { some(@shades) } else { none }}
     colored={session.colored()}

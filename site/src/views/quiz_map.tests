@@ -4,7 +4,7 @@ import ../learn/progress { Progress }
 import ../map/geometry { Point }
 import ../map/region { OutlineMap }
 import ../map/samples {
-  box, dumbbells, gulf_outlines, in_world, malaysia, on_sheet, outlined, pasted, ring, twins,
+  alone, box, dumbbells, gulf_outlines, in_world, malaysia, on_sheet, outlined, pasted, ring, twins,
   widened, woods,
 }
 import ../visitor { answer_well, click, heading, labels, let_rest, open_asking_about, open_map }
@@ -64,7 +64,7 @@ test "once she has taken Java for Cuba, both are under fog while she finds Cuba"
 
   expect heading(tab) == "Find Cuba" and tab.is_visible("Taken away: shape")
   expect tab.is_visible("Leave") == is_in_drill and tab.count(css(".pin")) == 0
-  for corner in regions[2..].flat_map(region => region.mainland().shore.corners) {
+  for corner in regions[2..].flat_map(region => alone(region).mainland().shore.corners) {
     expect is_in_thick_fog(tab, corner)
   }
 
@@ -137,7 +137,7 @@ test "the pin is on the land of the region that she's to name" {
   expect heading(tab) == "Name this region" and tab.is_visible("Clue: neighbors")
   (map, pin) = (tab.bounding_box(css("#map")), tab.bounding_box(css(".pin circle")))
   (x, y) = (pin.x + pin.width / 2.0 - map.x, pin.y + pin.height / 2.0 - map.y)
-  expect region.holds(Point.nearest(x * 10_000.0 / map.width, y * 10_000.0 / map.width))
+  expect alone(region).holds(Point.nearest(x * 10_000.0 / map.width, y * 10_000.0 / map.width))
 }
 
 test "both halves of Malaysia are under the fog while she names it by its neighbors" {

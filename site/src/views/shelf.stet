@@ -4,7 +4,8 @@ import icons { Icon }
 import widgets/dialog
 import widgets/menus { Menu, MenuItem }
 import ../invent/continent { invent_continent }
-import ../map/enclaves { with_enclaves_cut_out }
+import ../map/enclaves { lands_of }
+import ../map/paths { land_path }
 import ../map/region { OutlineMap }
 import ../paste/lines { write_lines }
 import ../state/library
@@ -58,7 +59,7 @@ view Way(name: Str, icon: icons.Drawing, children: view(), ...button) {
 }
 
 view MapCard(id: Str, map: OutlineMap, on.open, on.trace) {
-  live lands = with_enclaves_cut_out(map.regions)
+  live paths = lands_of(map.regions).map(land_path)
   live progress = library.progress_with(id)
   live cards = map.regions.map(region => @progress.card(region.name))
 
@@ -82,7 +83,7 @@ view MapCard(id: Str, map: OutlineMap, on.open, on.trace) {
 
   <li class="panel map-card" aria-current={if id == library.open_id { "true" }}>
     <button class="plain" aria-label="Open {map.title}" on.click={on.open()}>
-      <Thumbnail regions={@lands} shades={@cards.map(card => card.mastery())}/>
+      <Thumbnail paths={@paths} shades={@cards.map(card => card.mastery())}/>
     </button>
     <header>
       <div>

@@ -3,11 +3,11 @@ import extra/zoomable { Zoom }
 import ../learn/session { Session }
 import ../map/atlas { Atlas }
 import ../map/geometry { Point }
-import ../map/region { clicked }
+import ../map/land { clicked }
 import ../state/library
 import ../state/practice
 import ../units/roster { Roster }
-import ./layers { Borders, Highlight, Labels, Land, Silhouette, roomy_regions }
+import ./layers { Borders, Ground, Highlight, Labels, Silhouette, roomy_regions }
 import ./sheet { Sheet, reach, zoom_on }
 import ./region_table { RegionTable }
 import ./standing { Standing }
@@ -27,11 +27,11 @@ pub view Study(session: Session) {
   task own_up {
     restart on practice.edition
 
-    practice.peek(@atlas.regions.map(region => region.name))
+    practice.peek(@atlas.names())
   }
 
   fn pick(point: Point) {
-    @chosen = clicked(@atlas.regions, point, reach(@zoom))
+    @chosen = clicked(@atlas.lands, point, reach(@zoom))
     if @edited_id is not none and @chosen is some(region) { @roster.toggle(region) }
   }
 
@@ -55,7 +55,7 @@ pub view Study(session: Session) {
 
   <div class="desk" id="desk">
     <Sheet label="The map with its names" zoom={edit @zoom} on.pick={pick(value)}>
-      <Land atlas={@atlas} shades={session.progress.cards(@atlas).map(card => card.mastery())}/>
+      <Ground atlas={@atlas} shades={session.progress.cards(@atlas).map(card => card.mastery())}/>
       <Borders atlas={@atlas}/>
       if @edited_id is not none {
         for member in @atlas.indexes().filter(region => @roster.has(region)) {

@@ -49,8 +49,8 @@ pub view Tracer(on.finish: OutlineMap) {
       </div>
       <OutlineForm/>
       <ul class="traced-regions" tabindex="-1">
-        for index, region in @atlas.regions key index {
-          <TracedRegion index={index} name={region.name} neighbors={@atlas.neighbor_names(index)}/>
+        for index, land in @atlas.lands key index {
+          <TracedRegion index={index} name={land.name} neighbors={@atlas.neighbor_names(index)}/>
         }
       </ul>
     </section>

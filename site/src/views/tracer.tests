@@ -136,7 +136,7 @@ test "a tracing stays on the sheet if its map can't be saved" {
 }
 
 fn click_out(tab: BrowserTab, region: Region) {
-  trace(tab, region.name, region.mainland().shore.corners.map(it => (Int(it.x), Int(it.y))))
+  trace(tab, region.name, region.islands[0].shore.corners.map(it => (Int(it.x), Int(it.y))))
 }
 
 fn warnings(tab: BrowserTab) -> List<Text> { tab.texts(css(".finish p")) }

@@ -2,7 +2,7 @@
 import extra/zoomable { Zoom }
 import ../map/atlas { Atlas }
 import ../map/geometry { Point, sheet_height, sheet_width }
-import ../map/paths { line_path, region_path }
+import ../map/paths { land_path, line_path }
 import ../state/tracing
 import ../trace/sketch { Sketch }
 import ../trace/snapping { snapped }
@@ -46,7 +46,7 @@ pub view TracingSheet(atlas: Frozen<Atlas>, picture: File?, on.close) {
         <img class="underlay" file={file} alt=""/>
       </foreignObject>
     }
-    for index, region in atlas.regions key index { <path class="traced" d={region_path(region)}/> }
+    for index, land in atlas.lands key index { <path class="traced" d={land_path(land)}/> }
     <Labels atlas={atlas} regions={atlas.indexes()}/>
     <path class="outline" d={line_path(@outline)}/>
     for index, click in @clicks key index {

@@ -10,7 +10,7 @@ import ../units/units { Refusal }
 pub view UnitEditor(atlas: Frozen<Atlas>, id: Str, edit roster: Roster, on.close) {
   var name = library.open_units.all.get(id)?.name else ""
   var refusal: Refusal? = none
-  live spellings = Spellings(atlas.regions)
+  live spellings = Spellings(atlas.names())
 
   task drop_stale_refusal {
     restart on @name, @roster
@@ -23,7 +23,7 @@ pub view UnitEditor(atlas: Frozen<Atlas>, id: Str, edit roster: Roster, on.close
     library.save_unit(
       id,
       @name,
-      Set.of(members.map(region => atlas.regions[region].name)),
+      Set.of(members.map(region => atlas.lands[region].name)),
     ) catch reason {
       @refusal = reason
       return
@@ -64,7 +64,7 @@ pub view UnitEditor(atlas: Frozen<Atlas>, id: Str, edit roster: Roster, on.close
 
 view Members(atlas: Frozen<Atlas>, edit roster: Roster) {
   var query = ""
-  live options = atlas.regions.map(region => Option { value: region.name, label: region.name })
+  live options = atlas.names().map(name => Option { value: name, label: name })
   live chosen =
     atlas.indexes().filter(region => @roster.has(region)).map(region => @options[region])
   live found =
