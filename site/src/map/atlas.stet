@@ -4,7 +4,7 @@ import ./borders {
   Setting, has_ends_near_both, trailed_border, is_a_border_alone, is_more_than_corners,
   is_on_outline, is_speck, shared_border, slack,
 }
-import ./enclaves { has_land_of, has_same_shores, lands_of, with_holes }
+import ./enclaves { cuts_of, has_land_of, has_same_shores, lands_of }
 import ./geometry { Bounds, Edge, Point }
 import ./land { Land }
 import ./region { Island, Region, Seam, bounds_of }
@@ -91,8 +91,10 @@ pub fn Atlas.new(regions: [Region]) -> Atlas {
   claim result.lands.size == regions.size
 
   // A region gains no shore, and loses just the islands that its holes leave no land.
-  claim every index, cut in with_holes(regions) {
-    has_same_shores(cut, regions[index]) and has_land_of(result.lands[index], cut)
+  claim every index, cuts in cuts_of(regions) {
+    result.lands[index].name == regions[index].name
+      and has_same_shores(cuts, regions[index])
+      and has_land_of(result.lands[index], cuts)
   }
 
   lands = lands_of(regions)

@@ -1,10 +1,31 @@
 // The land that a region is left with, once those that were drawn on it are cut out. Picks, borders
 // and shapes all go by this. enclaves.stet works it out, and it's never saved.
 import ./geometry { Bounds, Edge, Point, Ring }
-import ./region { Island, Seam, bounds_of }
+import ./region { Island, Region, Seam, bounds_of }
 
-// The name and the seams are its region's.
-pub data Land { name: Text, islands: List<Island>, seams: List<Seam> } where islands.size >= 1
+// What cutting leaves of an island. `is_lost` says that all of it is another region's.
+pub data Cut { island: Island, is_lost: Bool = false }
+
+// The name and the seams are its region's. `inner_shores` has the holes in which another region can
+// sit and so border it.
+pub type Land {
+  pub readonly name: Text,
+  pub readonly islands: List<Island>,
+  pub readonly inner_shores: List<Ring>,
+  pub readonly seams: List<Seam>,
+} where islands.size >= 1
+  claim every ring in @inner_shores {
+    any island in @islands { island.holes.has(ring) }
+  }
+
+pub fn Land.new(region: Region, cuts: [Cut]) -> Land {
+  Land {
+    name: region.name,
+    islands: cuts.map(cut => cut.island),
+    inner_shores: cuts.flat_map(cut => if cut.is_lost { [] } else { cut.island.holes }),
+    seams: region.seams,
+  }
+}
 
 pub fn Land.holds(self, point: Point) -> Bool { @islands.any(island => island.holds(point)) }
 

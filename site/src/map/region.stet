@@ -46,14 +46,45 @@ fn uncovered(edges: [Edge], covers: [Edge]) -> List<Edge> {
   kept
 }
 
+// Where holes overlap, this takes their common part away twice, so it's too low and may be
+// negative. It's never too high. `dry_area` allows for that.
 pub fn Island.area(self) -> F64 { @shore.area() - @holes.sum(hole => hole.area()) }
 
-// Whether its holes leave it nothing but what rounding explains. A speck may have no edges either,
-// but then it has most of its area.
+// The area that's in none of its holes, however they overlap. It's added up a row at a time, which
+// is far slower.
+pub fn Island.dry_area(self) -> F64 {
+  var rows = Map<Int, List<(F64, Int)>>()
+  for index, ring in @rings() {
+    for edge in ring.edges() {
+      for y in min(edge.from.y, edge.to.y)..max(edge.from.y, edge.to.y) {
+        rows.get_or_insert(y, []).push((edge.x_at(F64(y) + 0.5), index))
+      }
+    }
+  }
+
+  var area = 0.0
+  for _, crossings in rows {
+    var inside = Set<Int>(), west = 0.0
+    for (x, ring) in crossings.sorted() {
+      // The first ring is the shore.
+      if inside.size == 1 and inside.has(0) { area += x - west }
+      if inside.has(ring) { inside.swap_remove(ring) } else { inside.add(ring) }
+      west = x
+    }
+  }
+
+  area
+}
+
+// A speck is hardly wider than rounding, so rounding could explain any part of it. It's never taken
+// to explain more than a tenth of an island's area.
+pub fn most_rounded_off(area: F64) -> F64 { area / 10.0 }
+
+// Whether its holes leave it nothing but what rounding explains.
 pub fn Island.is_bare(self) -> Bool {
   if @holes.is_empty() { return false }
   length = @rings().sum(ring => ring.edges().sum(edge => edge.length()))
-  @area() <= min(rounding * length, @shore.area() / 10.0) and @edges().is_empty()
+  @area() <= min(rounding * length, most_rounded_off(@shore.area())) and @edges().is_empty()
 }
 
 // The west and east ends of each run of land on the level line at height `y`.

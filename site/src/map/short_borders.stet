@@ -47,23 +47,13 @@ pub spec fn is_around_exclave(stretch: Edge, owner: Land, host: Land) -> Bool {
 pub fn exclave_borders(owner: Land, host: Land, ours: [Edge]) -> List<Edge> {
   claim every stretch in result { is_around_exclave(stretch, owner, host) }
 
-  holes = holes_in_land(host)
-  if holes.is_empty() { return [] }
-  placed = holes.map(hole => (hole.bounds(), hole))
+  if host.inner_shores.is_empty() { return [] }
+  placed = host.inner_shores.map(hole => (hole.bounds(), hole))
   owner.islands.flat_map(island => {
     bounds = island.shore.bounds()
     nearby = placed.filter(it => it.0.is_near(bounds, 2)).map(it => it.1)
     exclave_border(island, nearby, host, ours)
   })
-}
-
-// An island that's all hole has no land around it, and is passed over.
-fn holes_in_land(host: Land) -> List<Ring> {
-  claim every hole in result {
-    any island in host.islands { island.holes.has(hole) }
-  }
-
-  host.islands.flat_map(island => island.holes.filter(hole => hole != island.shore))
 }
 
 // `nearby` has the host's holes that are near the island.
