@@ -1,8 +1,8 @@
 // All that's worked out from a map's outlines: who borders whom, and who looks like whom. The rest
 // of the page knows a region by its index here.
 import ./borders {
-  Setting, has_ends_near_both, trailed_border, is_a_border_alone, is_more_than_corners,
-  is_on_outline, is_speck, shared_border, slack,
+  PairOnMap, aligned_border, has_ends_near_both, is_a_border_alone, is_more_than_corners,
+  is_on_outline, is_speck, slack, trailed_border,
 }
 import ./enclaves { cuts_of, has_land_of, has_same_shores, lands_of }
 import ./geometry { Bounds, Edge, Point }
@@ -55,12 +55,12 @@ spec fn Border.is_real(self, lands: [Land]) -> Bool {
   is_border_between(@stretches, lands[@first], lands[@second])
 }
 
-// Whether these two have a seam, or `shared_border` finds any for them, without the shortcut that
-// `find_borders` takes.
-spec fn do_touch(lands: [Land], first: Int, second: Int) -> Bool {
+// The pairs that are proved never to be missed, though `find_borders` passes over distant ones:
+// those that have a seam or an aligned border.
+spec fn must_be_listed(lands: [Land], first: Int, second: Int) -> Bool {
   if not (0 <= first < second < lands.size) { return false }
   (ours, theirs) = (lands[first].edges(), lands[second].edges())
-  not shared_border(ours, theirs, Setting { lands, first, second }).is_empty()
+  not aligned_border(ours, theirs, PairOnMap { lands, first, second }).is_empty()
     or any seam in lands[first].seams {
       is_seam_between(seam.edge(), lands[first], lands[second], ours, theirs)
     }
@@ -73,7 +73,7 @@ spec fn is_listed(borders: [Border], first: Int, second: Int) -> Bool {
 spec fn has_every_border(borders: [Border], lands: [Land], size: Int) -> Bool {
   every second in 0..size {
     every first in 0..second {
-      if do_touch(lands, first, second) { is_listed(borders, first, second) }
+      if must_be_listed(lands, first, second) { is_listed(borders, first, second) }
     }
   }
 }
@@ -114,11 +114,11 @@ fn find_borders(lands: [Land]) -> List<Border> {
     for first in 0..second {
       invariant has_every_border(found, lands, second)
       invariant every done in 0..first {
-        if do_touch(lands, done, second) { is_listed(found, done, second) }
+        if must_be_listed(lands, done, second) { is_listed(found, done, second) }
       }
 
       if not bounds[first].is_near(bounds[second], slack) { continue }
-      stretches = border_between(edges[first], edges[second], Setting { lands, first, second })
+      stretches = border_between(edges[first], edges[second], PairOnMap { lands, first, second })
       if not stretches.is_empty() { found.push(Border { first, second, stretches }) }
     }
   }
@@ -126,21 +126,31 @@ fn find_borders(lands: [Land]) -> List<Border> {
   found
 }
 
-// `ours` and `theirs` are the edges of the setting's two regions.
-fn border_between(ours: [Edge], theirs: [Edge], setting: Setting) -> List<Edge> {
-  proved require 0 <= setting.first < setting.second < setting.lands.size
-  proved require ours == setting.lands[setting.first].edges()
-  proved require theirs == setting.lands[setting.second].edges()
+// `ours` and `theirs` are the edges of the pair's two regions. It's empty if they aren't neighbors.
+//
+// There are four ways to find a border. The two that measure come first, since each gives the whole
+// of a border, to be drawn. The other two know only of short pieces, which a measured border would
+// have covered.
+fn border_between(ours: [Edge], theirs: [Edge], pair: PairOnMap) -> List<Edge> {
+  proved require 0 <= pair.first < pair.second < pair.lands.size
+  proved require ours == pair.lands[pair.first].edges()
+  proved require theirs == pair.lands[pair.second].edges()
 
   claim result.is_empty()
-    or is_border_between(result, setting.lands[setting.first], setting.lands[setting.second])
-  claim if do_touch(setting.lands, setting.first, setting.second) { not result.is_empty() }
+    or is_border_between(result, pair.lands[pair.first], pair.lands[pair.second])
+  claim if must_be_listed(pair.lands, pair.first, pair.second) { not result.is_empty() }
 
-  measured = shared_border(ours, theirs, setting)
-  if not measured.is_empty() { return measured }
-  trailed = trailed_border(ours, theirs, setting)
+  // Most borders are edges that run side by side. That's exact, and quick to find.
+  aligned = aligned_border(ours, theirs, pair)
+  if not aligned.is_empty() { return aligned }
+
+  // Tiny or jagged edges can stay close and never be parallel. Finding those takes a slow walk.
+  trailed = trailed_border(ours, theirs, pair)
   if not trailed.is_empty() { return trailed }
-  (first, second) = (setting.lands[setting.first], setting.lands[setting.second])
+
+  // What's too short to measure is still a border if it was pasted as an edge in common, or goes
+  // around an island that's inside the other region.
+  (first, second) = (pair.lands[pair.first], pair.lands[pair.second])
   seams_between(first, second, ours, theirs)
     + exclave_borders(first, second, ours)
     + exclave_borders(second, first, theirs)
@@ -197,16 +207,16 @@ pub proof fn long_border_makes_neighbors(
   ours: Edge,
   theirs: Edge,
 ) {
-  spec setting = Setting { lands: atlas.lands, first, second }
+  spec pair = PairOnMap { lands: atlas.lands, first, second }
 
   require 0 <= first < second < atlas.size()
   require atlas.lands[first].edges().has(ours), atlas.lands[second].edges().has(theirs)
-  require is_a_border_alone(ours, theirs, setting)
-  require shared_border(atlas.lands[first].edges(), atlas.lands[second].edges(), setting) returns _
+  require is_a_border_alone(ours, theirs, pair)
+  require aligned_border(atlas.lands[first].edges(), atlas.lands[second].edges(), pair) returns _
 
   claim atlas.neighbors(first).has(second) and atlas.neighbors(second).has(first)
 
-  prove do_touch(atlas.lands, first, second)
+  prove must_be_listed(atlas.lands, first, second)
 }
 
 pub proof fn seam_makes_neighbors(atlas: Atlas, first: Int, second: Int, seam: Seam) {
@@ -214,7 +224,7 @@ pub proof fn seam_makes_neighbors(atlas: Atlas, first: Int, second: Int, seam: S
   require atlas.lands[first].seams.has(seam), atlas.lands[second].seams.has(seam)
   require seam.edge().is_part_of(atlas.lands[first].edges())
   require seam.edge().is_part_of(atlas.lands[second].edges())
-  require shared_border(atlas.lands[first].edges(), atlas.lands[second].edges(), Setting {
+  require aligned_border(atlas.lands[first].edges(), atlas.lands[second].edges(), PairOnMap {
     lands: atlas.lands,
     first,
     second,
@@ -222,7 +232,7 @@ pub proof fn seam_makes_neighbors(atlas: Atlas, first: Int, second: Int, seam: S
 
   claim atlas.neighbors(first).has(second) and atlas.neighbors(second).has(first)
 
-  prove do_touch(atlas.lands, first, second)
+  prove must_be_listed(atlas.lands, first, second)
 }
 
 pub fn Atlas.neighbor_names(self, region: Int) -> List<Text> {

@@ -1,4 +1,5 @@
-// Works out which regions share a stretch of border. Meeting at a point isn't enough.
+// Measures the stretches where two outlines run together. Meeting at a point isn't enough.
+// `border_between`, in atlas.stet, says how these finders and the others fit together.
 import ./geometry { Bounds, Edge, Point, rounding, squared_distance }
 import ./land { Land }
 
@@ -24,17 +25,17 @@ const run_size = 64
 // `gap` has points between the two outlines, if they're further apart than rounding explains.
 data Stretch { edge: Edge, is_exact: Bool, gap: List<Point> = [] }
 
-// The map that two outlines are on, and which of its regions they belong to.
-pub data Setting { lands: [Land], first: Int, second: Int }
+// Two regions, by their indexes, and all the land of their map, since a third may lie between them.
+pub data PairOnMap { lands: [Land], first: Int, second: Int }
 
-spec fn Setting.has_nobody_in(self, gap: [Point]) -> Bool {
+spec fn PairOnMap.has_nobody_in(self, gap: [Point]) -> Bool {
   every other, land in @lands {
     other == @first or other == @second or every point in gap { not land.holds(point) }
   }
 }
 
 // The stretches where no third region has land between the two outlines.
-fn Setting.unparted(self, stretches: [Stretch]) -> List<Edge> {
+fn PairOnMap.unparted(self, stretches: [Stretch]) -> List<Edge> {
   claim every edge in result {
     any stretch in stretches { stretch.edge == edge }
   }
@@ -109,14 +110,14 @@ spec fn Stretch.is_long(self) -> Bool {
 }
 
 // Two edges that make a border by themselves, whatever the rest of their outlines do.
-pub spec fn is_a_border_alone(first: Edge, second: Edge, setting: Setting) -> Bool {
+pub spec fn is_a_border_alone(first: Edge, second: Edge, pair: PairOnMap) -> Bool {
   if is_same_side(first, second) and first.from != first.to and first.length() >= 12.0 {
     return true
   }
 
   overlap(first, second) is some(stretch)
     and stretch.is_long()
-    and (stretch.is_exact or setting.has_nobody_in(stretch.gap))
+    and (stretch.is_exact or pair.has_nobody_in(stretch.gap))
 }
 
 // The part of their lengths that two edges have in common.
@@ -174,8 +175,9 @@ fn gap_between(from: Point, to: Point) -> List<Point> {
   if crossing.length() <= rounding { [] } else { [crossing.at(1.0 / 3.0), crossing.at(2.0 / 3.0)] }
 }
 
-// The stretches where edges of two outlines run together. It's empty unless those make a border.
-pub fn shared_border(ours: [Edge], theirs: [Edge], setting: Setting) -> List<Edge> {
+// The stretches where an edge of each outline lies along the other's. It's empty unless those make
+// a border.
+pub fn aligned_border(ours: [Edge], theirs: [Edge], pair: PairOnMap) -> List<Edge> {
   claim every stretch in result {
     is_on_outline(stretch, ours) and is_on_outline(stretch, theirs)
   }
@@ -183,7 +185,7 @@ pub fn shared_border(ours: [Edge], theirs: [Edge], setting: Setting) -> List<Edg
   claim result.is_empty() or is_more_than_corners(result) or is_speck(ours) or is_speck(theirs)
   claim every our_edge in ours {
     every their_edge in theirs {
-      if is_a_border_alone(our_edge, their_edge, setting) { not result.is_empty() }
+      if is_a_border_alone(our_edge, their_edge, pair) { not result.is_empty() }
     }
   }
 
@@ -224,7 +226,7 @@ pub fn shared_border(ours: [Edge], theirs: [Edge], setting: Setting) -> List<Edg
   if length(stretches) < shortest_inexact_border { return [] }
 
   // Outlines that are only close may have a narrow region between them.
-  close = setting.unparted(found)
+  close = pair.unparted(found)
   proof more_stretches_spread_further(close, stretches)
   if goes_on_for(close, shortest_inexact_border, widest_break) { stretches } else { [] }
 }

@@ -3,9 +3,9 @@ import ./geometry { Ring }
 import ./samples { box, ring }
 
 fn border_alone(ours: [Edge], theirs: [Edge]) -> List<Edge> {
-  setting = Setting { lands: [], first: 0, second: 1 }
-  measured = shared_border(ours, theirs, setting)
-  if measured.is_empty() { trailed_border(ours, theirs, setting) } else { measured }
+  pair = PairOnMap { lands: [], first: 0, second: 1 }
+  aligned = aligned_border(ours, theirs, pair)
+  if aligned.is_empty() { trailed_border(ours, theirs, pair) } else { aligned }
 }
 
 fn border_length(first: Ring, second: Ring) -> F64 {

@@ -52,7 +52,7 @@ fn joined_parts(islands: [Island]) -> List<List<Int>> {
     while waiting.pop() is some(index) {
       for other in first + 1..islands.size {
         if is_placed[other] or not bounds[index].is_near(bounds[other], slack) { continue }
-        if not do_touch(edges[other], edges[index]) { continue }
+        if not come_within_slack(edges[other], edges[index]) { continue }
         is_placed[other] = true
         part.push(other)
         waiting.push(other)
@@ -66,7 +66,7 @@ fn joined_parts(islands: [Island]) -> List<List<Int>> {
 }
 
 // A real outline has thousands of edges, so distant ones are passed over for a run at a time.
-fn do_touch(ours: [Edge], theirs: [Edge]) -> Bool {
+fn come_within_slack(ours: [Edge], theirs: [Edge]) -> Bool {
   for run in ours.chunks(64) {
     bounds = Bounds.of_edges(run)
     nearby = theirs.filter(edge => edge.bounds().is_near(bounds, slack))

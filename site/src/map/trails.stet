@@ -26,14 +26,14 @@ pub spec fn has_ends_near_both(stretch: Edge, ours: [Edge], theirs: [Edge]) -> B
 
 // The stretches where two outlines stay close. It's empty unless they do so for long enough, with
 // no break and no third region between them.
-pub fn trailed_border(ours: [Edge], theirs: [Edge], setting: Setting) -> List<Edge> {
+pub fn trailed_border(ours: [Edge], theirs: [Edge], pair: PairOnMap) -> List<Edge> {
   claim every stretch in result { has_ends_near_both(stretch, ours, theirs) }
   claim result.is_empty() or is_more_than_corners(result)
 
   our_part = edges_near(ours, Bounds.of_edges(theirs))
   their_part = edges_near(theirs, Bounds.of_edges(our_part))
-  onward = border_along(contacts(our_part, their_part), setting)
-  if onward.is_empty() { border_along(contacts(their_part, our_part), setting) } else { onward }
+  onward = border_along(contacts(our_part, their_part), pair)
+  if onward.is_empty() { border_along(contacts(their_part, our_part), pair) } else { onward }
 }
 
 fn edges_near(edges: [Edge], bounds: Bounds) -> List<Edge> {
@@ -90,13 +90,13 @@ spec fn is_between_contacts(stretch: Edge, found: [Contact]) -> Bool {
     and any contact in found { contact.point == stretch.to }
 }
 
-fn border_along(found: [Contact], setting: Setting) -> List<Edge> {
+fn border_along(found: [Contact], pair: PairOnMap) -> List<Edge> {
   claim every stretch in result { is_between_contacts(stretch, found) }
   claim result.is_empty() or is_more_than_corners(result)
 
   stretches = trails(found).flat_map(trail => strides_along(trail))
   if length(stretches.map(stretch => stretch.edge)) < shortest_inexact_border { return [] }
-  close = setting.unparted(stretches)
+  close = pair.unparted(stretches)
   var start = 0
   for end in 1..=close.size {
     if end < close.size and close[end - 1].to == close[end].from { continue }
@@ -138,9 +138,10 @@ fn strides_along(trail: [Contact]) -> List<Stretch> {
 
   // Two straight sides that touch and then draw apart are a wedge, and have only met at its tip. So
   // if the outlines touch, the trail goes from its first corner to its last.
-  do_touch = trail.any(contact => contact.point.distance(contact.facing) <= rounding)
-  first = trail.find_where(contact => contact.is_at_corner or not do_touch) else return []
-  last = trail.find_last_where(contact => contact.is_at_corner or not do_touch) else return []
+  do_outlines_meet = trail.any(contact => contact.point.distance(contact.facing) <= rounding)
+  first = trail.find_where(contact => contact.is_at_corner or not do_outlines_meet) else return []
+  last =
+    trail.find_last_where(contact => contact.is_at_corner or not do_outlines_meet) else return []
   var stretches = List<Stretch>(), from = first
   for to in first + 1..=last {
     edge = Edge { from: trail[from].point, to: trail[to].point }
