@@ -140,7 +140,7 @@ fn border_between(ours: [Edge], theirs: [Edge], pair: PairOnMap) -> List<Edge> {
     or is_border_between(result, pair.lands[pair.first], pair.lands[pair.second])
   claim if must_be_listed(pair.lands, pair.first, pair.second) { not result.is_empty() }
 
-  // Most borders are edges that run side by side. That's exact, and quick to find.
+  // Most borders are edges that lie along each other, and those are quick to find.
   aligned = aligned_border(ours, theirs, pair)
   if not aligned.is_empty() { return aligned }
 

@@ -2,6 +2,7 @@
 // `border_between`, in atlas.stet, says how these finders and the others fit together.
 import ./geometry { Bounds, Edge, Point, rounding, squared_distance }
 import ./land { Land }
+import ./runs { Run, edges_near, runs_of }
 
 part border_lemmas
 part trails
@@ -18,9 +19,6 @@ const speck_perimeter = 4.0 * shortest_exact_border
 
 // Outlines that wobble run together in pieces, which are one border if they're this close.
 const widest_break = 40
-
-// A real outline has thousands of edges, so distant ones are passed over this many at a time.
-const run_size = 64
 
 // `gap` has points between the two outlines, if they're further apart than rounding explains.
 data Stretch { edge: Edge, is_exact: Bool, gap: List<Point> = [] }
@@ -276,21 +274,41 @@ fn overlaps(ours: [Edge], theirs: [Edge]) -> List<Stretch> {
   claim every our_edge in ours { has_overlaps(result, our_edge, theirs) }
 
   var found = List<Stretch>()
-  runs = bounds_of_runs(theirs)
+  runs = runs_of(theirs)
   for done, our_edge in ours {
     invariant every edge in ours[..done] { has_overlaps(found, edge, theirs) }
 
-    our_bounds = our_edge.bounds()
-    for run, bounds in runs {
-      invariant has_overlaps(found, our_edge, theirs[..min(run * run_size, theirs.size)])
+    found.append(overlaps_along(our_edge, runs))
+  }
 
-      if not our_bounds.is_near(bounds, slack) { continue }
-      for index in run * run_size..min((run + 1) * run_size, theirs.size) {
-        invariant has_overlaps(found, our_edge, theirs[..index])
+  found
+}
 
-        if not our_bounds.is_near(theirs[index].bounds(), slack) { continue }
-        found.push(overlap(our_edge, theirs[index]) else continue)
-      }
+fn overlaps_along(our_edge: Edge, runs: [Run]) -> List<Stretch> {
+  proved require every run in runs {
+    every edge in run.edges { run.bounds.holds_edge(edge) }
+  }
+
+  claim every stretch in result {
+    any run in runs {
+      any their_edge in run.edges { overlap(our_edge, their_edge) == stretch }
+    }
+  }
+
+  claim every run in runs { has_overlaps(result, our_edge, run.edges) }
+
+  var found = List<Stretch>()
+  our_bounds = our_edge.bounds()
+  for done, run in runs {
+    invariant every earlier in runs[..done] { has_overlaps(found, our_edge, earlier.edges) }
+
+    if not our_bounds.is_near(run.bounds, slack) { continue }
+    for index, their_edge in run.edges {
+      invariant every earlier in runs[..done] { has_overlaps(found, our_edge, earlier.edges) }
+      invariant has_overlaps(found, our_edge, run.edges[..index])
+
+      if not our_bounds.is_near(their_edge.bounds(), slack) { continue }
+      found.push(overlap(our_edge, their_edge) else continue)
     }
   }
 
@@ -301,11 +319,4 @@ fn length(edges: [Edge]) -> F64 {
   claim result >= 0.0 and every edge in edges { edge.length() <= result }
 
   edges.sum(edge => edge.length())
-}
-
-fn bounds_of_runs(edges: [Edge]) -> List<Bounds> {
-  claim result.size == edges.size.ceil_div(run_size)
-  claim every index, edge in edges { result[index / run_size].holds_edge(edge) }
-
-  edges.chunks(run_size).map(run => Bounds.of_edges(run))
 }

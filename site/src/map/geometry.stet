@@ -1,6 +1,7 @@
 // Points, edges and rings. Every map is drawn on the same sheet, in whole units, so that a corner
 // that two regions share is exactly the same point in both.
 import json { Json }
+import ./runs { edges_near, runs_of }
 import ./strips { mass_of }
 
 pub const sheet_width = 10_000
@@ -8,6 +9,10 @@ pub const sheet_height = 7000
 
 // This is how far rounding to whole units can move a point off an edge.
 pub const rounding = 1.5
+
+// A point that touches an edge is within rounding of it. Points are whole units, so it's at most
+// this far outside the edge's bounds.
+pub const touch_margin = 1
 
 pub type Across = Int where 0 <= it <= sheet_width
 pub type Down = Int where 0 <= it <= sheet_height
@@ -34,6 +39,8 @@ pub fn Point.distance(self, other: Point) -> F64 {
 }
 
 pub data Edge { from: Point, to: Point }
+
+pub fn Point.as_edge(self) -> Edge { Edge { from: self, to: self } }
 
 pub fn Edge.across(self) -> Int { @to.x - @from.x }
 pub fn Edge.down(self) -> Int { @to.y - @from.y }
@@ -113,8 +120,10 @@ fn Edge.distance_of_ends(self, other: Edge) -> F64 {
 
 // Whether one edge of the outline touches both ends of this one, which may have no length.
 pub fn Edge.is_part_of(self, outline: [Edge]) -> Bool {
-  start = Edge { from: @from, to: @from }.bounds()
-  outline.any(edge => edge.bounds().is_near(start, 2) and edge.touches(@from) and edge.touches(@to))
+  start = @from.as_edge().bounds()
+  outline.any(
+    edge => edge.bounds().is_near(start, touch_margin) and edge.touches(@from) and edge.touches(@to)
+  )
 }
 
 // The parts of this edge that none of the others runs along.
@@ -131,7 +140,7 @@ pub fn Edge.without(self, others: [Edge]) -> List<Edge> {
 }
 
 fn Edge.part_along(self, other: Edge) -> Edge? {
-  if not @bounds().is_near(other.bounds(), 1) { return none }
+  if not @bounds().is_near(other.bounds(), touch_margin) { return none }
   ends = [@from, @to, other.from, other.to].filter(end => @touches(end) and other.touches(end))
   from = try ends.min_by(end => @advance(end))
   to = try ends.max_by(end => @advance(end))
@@ -244,14 +253,14 @@ pub fn Ring.encloses(self, point: Point) -> Bool {
   @edges().count(edge => edge.is_east_of(point)) % 2 == 1
 }
 
-// Whether every point is inside the ring or touches it. A real ring has thousands of edges, so only
-// those that are level with a run of points are tried.
+// Whether every point is inside the ring or touches it.
 pub fn Ring.takes_in(self, points: [Point]) -> Bool {
   edges = @edges()
-  for run in points.chunks(64) {
-    band = Bounds { ..Bounds.around(run), left: 0, right: sheet_width }
-    level = edges.filter(edge => edge.bounds().is_near(band, 2))
-    for point in run {
+  for run in runs_of(points.map(point => point.as_edge())) {
+    // Only an edge that's level with a point can be east of it, or touch it.
+    band = Bounds { ..run.bounds, left: 0, right: sheet_width }
+    level = edges_near(edges, band, touch_margin)
+    for point in run.edges.map(edge => edge.from) {
       is_inside = level.count(edge => edge.is_east_of(point)) % 2 == 1
       if not is_inside and not level.any(edge => edge.touches(point)) { return false }
     }

@@ -1,7 +1,8 @@
 // A map as it was pasted, traced or invented, which is also how it's saved. land.stet has what's
 // left of each region once the others are cut out of it.
 import json { Json }
-import ./geometry { Bounds, Edge, Point, Ring, rounding }
+import ./geometry { Bounds, Edge, Point, Ring, rounding, touch_margin }
+import ./runs { edges_near, runs_of }
 
 // One piece of land. A hole in it is a lake, or another region's enclave.
 pub data Island is Json { shore: Ring, holes: List<Ring> = [] }
@@ -24,8 +25,8 @@ pub fn Island.edges(self) -> List<Edge> {
   for ring, ours in edges {
     var nearby = List<Edge>()
     for other, theirs in edges {
-      if other == ring or not bounds[other].is_near(bounds[ring], 1) { continue }
-      nearby.append(theirs.filter(edge => edge.bounds().is_near(bounds[ring], 1)))
+      if other == ring or not bounds[other].is_near(bounds[ring], touch_margin) { continue }
+      nearby.append(edges_near(theirs, bounds[ring], touch_margin))
     }
 
     kept.append(if nearby.is_empty() { ours } else { uncovered(ours, nearby) })
@@ -34,13 +35,12 @@ pub fn Island.edges(self) -> List<Edge> {
   kept
 }
 
-// A real ring has thousands of edges, so distant covers are passed over for a run at a time.
+// The parts of `edges` that none of `covers` runs along.
 fn uncovered(edges: [Edge], covers: [Edge]) -> List<Edge> {
   var kept = List<Edge>()
-  for run in edges.chunks(64) {
-    bounds = Bounds.of_edges(run)
-    nearby = covers.filter(cover => cover.bounds().is_near(bounds, 1))
-    for edge in run { kept.append(edge.without(nearby)) }
+  for run in runs_of(edges) {
+    nearby = edges_near(covers, run.bounds, touch_margin)
+    for edge in run.edges { kept.append(edge.without(nearby)) }
   }
 
   kept

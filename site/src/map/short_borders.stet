@@ -7,6 +7,10 @@ import ./region { Island }
 // An exclave that's at least this wide each way has sides that can be measured.
 const narrow = 12
 
+// The land beside an edge is looked for at its flanks, which are rounded to whole units and so may
+// be this far outside its bounds. A hole that's any further away can't have taken that land.
+const flank_margin = 2
+
 // Both regions had this edge as they were pasted, and both still have land beside it. `ours` and
 // `theirs` are their edges.
 pub spec fn is_seam_between(
@@ -51,7 +55,7 @@ pub fn exclave_borders(owner: Land, host: Land, ours: [Edge]) -> List<Edge> {
   placed = host.inner_shores.map(hole => (hole.bounds(), hole))
   owner.islands.flat_map(island => {
     bounds = island.shore.bounds()
-    nearby = placed.filter(it => it.0.is_near(bounds, 2)).map(it => it.1)
+    nearby = placed.filter(it => it.0.is_near(bounds, flank_margin)).map(it => it.1)
     exclave_border(island, nearby, host, ours)
   })
 }

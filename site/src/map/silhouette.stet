@@ -3,6 +3,7 @@ import math
 import ./borders { slack }
 import ./geometry { Bounds, Edge }
 import ./region { Island }
+import ./runs { edges_near, runs_of }
 import ./strips { mass_of }
 
 // The mainland, the islands near it, any part that has a third of the land, and whatever touches
@@ -65,15 +66,11 @@ fn joined_parts(islands: [Island]) -> List<List<Int>> {
   parts
 }
 
-// A real outline has thousands of edges, so distant ones are passed over for a run at a time.
 fn come_within_slack(ours: [Edge], theirs: [Edge]) -> Bool {
-  for run in ours.chunks(64) {
-    bounds = Bounds.of_edges(run)
-    nearby = theirs.filter(edge => edge.bounds().is_near(bounds, slack))
-    if nearby.any(other => run.any(edge => edge.distance(other) <= F64(slack))) { return true }
-  }
-
-  false
+  runs_of(ours).any(run => {
+    nearby = edges_near(theirs, run.bounds, slack)
+    nearby.any(other => run.edges.any(edge => edge.distance(other) <= F64(slack)))
+  })
 }
 
 // Every shape is scaled to the area of a square that's this many cells wide.

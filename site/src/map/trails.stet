@@ -30,16 +30,10 @@ pub fn trailed_border(ours: [Edge], theirs: [Edge], pair: PairOnMap) -> List<Edg
   claim every stretch in result { has_ends_near_both(stretch, ours, theirs) }
   claim result.is_empty() or is_more_than_corners(result)
 
-  our_part = edges_near(ours, Bounds.of_edges(theirs))
-  their_part = edges_near(theirs, Bounds.of_edges(our_part))
+  our_part = edges_near(ours, Bounds.of_edges(theirs), slack)
+  their_part = edges_near(theirs, Bounds.of_edges(our_part), slack)
   onward = border_along(contacts(our_part, their_part), pair)
   if onward.is_empty() { border_along(contacts(their_part, our_part), pair) } else { onward }
-}
-
-fn edges_near(edges: [Edge], bounds: Bounds) -> List<Edge> {
-  claim every edge in result { edges.has(edge) }
-
-  edges.filter(edge => edge.bounds().is_near(bounds, slack))
 }
 
 // They're in the order of our outline.
@@ -47,10 +41,9 @@ fn contacts(ours: [Edge], theirs: [Edge]) -> List<Contact> {
   claim every contact in result { is_near_both(contact.point, ours, theirs) }
 
   var found = List<Contact>()
-  for start in 0..ours.size by run_size {
-    end = min(start + run_size, ours.size)
-    nearby = edges_near(theirs, Bounds.of_edges(ours[start..end]))
-    for index in start..end { found.append(contacts_along(ours[index], nearby)) }
+  for run in runs_of(ours) {
+    nearby = edges_near(theirs, run.bounds, slack)
+    for edge in run.edges { found.append(contacts_along(edge, nearby)) }
   }
 
   found
@@ -62,7 +55,7 @@ fn contacts_along(our_edge: Edge, theirs: [Edge]) -> List<Contact> {
       and any edge in theirs { is_within_slack(contact.point, edge) }
   }
 
-  nearby = edges_near(theirs, our_edge.bounds())
+  nearby = edges_near(theirs, our_edge.bounds(), slack)
   if nearby.is_empty() { return [] }
   steps = (our_edge.length() / pace).ceil().to_int_clamped(low: 1)
   points = List.filled_by(steps + 1, step => our_edge.at(F64(step) / F64(steps)))
@@ -75,7 +68,7 @@ fn contact_at(facing: Point, our_edge: Edge, theirs: [Edge]) -> Contact? {
       and any edge in theirs { is_within_slack(contact.point, edge) }
   }
 
-  nearby = edges_near(theirs, Edge { from: facing, to: facing }.bounds())
+  nearby = edges_near(theirs, facing.as_edge().bounds(), slack)
   their_edge = try nearby.min_by(edge => edge.closest_to(facing).distance(facing))
   point = their_edge.closest_to(facing)
   if point.distance(facing) > F64(slack) { return none }
