@@ -52,8 +52,9 @@ fn update(edit subjects: Set<Subject>, map_id: Str, before: Set<Text>, after: Se
   // Other maps keep theirs, and so does another tab that has just added one.
   claim every subject: Subject {
     (is_ours, region) = (subject.map_id == map_id, subject.region)
-    subjects.has(subject) == ((is_ours and after.has(region))
-      or (old subjects.has(subject) and not (is_ours and before.has(region))))
+    subjects.has(subject)
+      == ((is_ours and after.has(region))
+        or (old subjects.has(subject) and not (is_ours and before.has(region))))
   }
 
   subjects.retain(it => not (it.map_id == map_id and before.has(it.region)))

@@ -1,5 +1,6 @@
 import test_tabs { BrowserTab, css, open_tab, wait }
 import ../map/samples { barely_joined, iberia, leon, stripes, widened }
+import ../state/pasting { draft_key }
 import ../visitor {
   download, give_file, go_to_dialog, heading, neighbors_in_study, open_dialog, open_woods,
   paste_map, reopen_download, revise,
