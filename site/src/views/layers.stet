@@ -2,7 +2,7 @@
 import ../learn/question { Ink }
 import ../learn/scope { Scope }
 import ../map/atlas { Atlas }
-import ../map/paths { edges_path, islands_path, land_path, rough_path }
+import ../map/paths { edges_path, land_path, rough_path }
 import ../map/geometry { sheet_height, sheet_width }
 import ../map/lettering { Offset }
 import ./clearings { Clearing }
@@ -10,17 +10,20 @@ import ./clearings { Clearing }
 // A clearing is wholly plain for this share of its disc's radius, and then the grey fades in.
 const clear_share = 0.75
 
-// `shades` has each region's mastery. With none, the `colored` regions are all one color, and give
-// away no border. The others are grey, except in the clearings.
-pub view Ground(
-  atlas: Frozen<Atlas>,
-  shades: List<Int>? = none,
-  colored: Scope = :whole_map,
-  clearings: List<Clearing> = [],
-) {
+// Shaded land shows each region's mastery. Blank land is all one color, so that it gives away no
+// border, and its grey fades out in the clearings.
+pub type Look = shaded(List<Int>) | blank(List<Clearing>)
+
+fn Look.shade(self, region: Int) -> Int {
+  if self is :shaded(masteries) { masteries[region] } else { 0 }
+}
+
+// The regions that aren't `colored` are grey.
+pub view Ground(atlas: Frozen<Atlas>, look: Look, colored: Scope) {
   live paths = atlas.lands.map(land_path)
   live rough = atlas.lands.map(rough_path).join("")
   live grey = atlas.indexes().filter(region => not colored.has(region))
+  live clearings: List<Clearing> = if look is :blank(found) { found } else { [] }
 
   // These outline every region, but the land then covers all except the coast.
   <path class="shallows" d={@rough}/>
@@ -28,18 +31,18 @@ pub view Ground(
   for region, path in @paths key region { <path class="coast" d={path}/> }
 
   // The grey goes first, so that it covers no member where outlines overlap.
-  if not clearings.is_empty() {
-    <ClearingMask clearings={clearings}/>
+  if not @clearings.is_empty() {
+    <ClearingMask clearings={@clearings}/>
     for region in @grey { <path class="under-grey shade-0" d={@paths[region]}/> }
   }
-  <g class.cleared={not clearings.is_empty()}>
+  <g class.cleared={not @clearings.is_empty()}>
     for region in @grey {
-      <path class="region shade-{shades?.get(region) else 0} outsider" d={@paths[region]}/>
+      <path class="region shade-{look.shade(region)} outsider" d={@paths[region]}/>
     }
   </g>
   for region, path in @paths key region {
     if colored.has(region) {
-      <path class="region shade-{shades?.get(region) else 0}" d={path}/>
+      <path class="region shade-{look.shade(region)}" d={path}/>
     }
   }
 }
@@ -58,25 +61,32 @@ view ClearingMask(clearings: List<Clearing>) {
   </mask>
 }
 
-// `inks` has an ink for each of the atlas's borders. With none, they're all drawn.
-pub view Borders(atlas: Frozen<Atlas>, inks: List<Ink>? = none) {
+// `inks` has an ink for each of the atlas's borders.
+pub view Borders(atlas: Frozen<Atlas>, inks: List<Ink>) {
   live paths = atlas.borders.map(border => edges_path(border.stretches))
   live outlines = atlas.lands.map(land_path)
+  live faintest = faintest_of(inks)
 
-  // Outlines that overlap share no border, and would look like one region without these.
-  if inks?.all(ink => ink == :drawn) else true {
-    for region, path in @outlines key region { <path class="hairline" d={path}/> }
-  } else if inks?.has(:erased) == false {
-    // A small region with no border would lose its outline in what it overlaps.
-    for region, path in @outlines key region {
-      if atlas.is_small(region) and atlas.neighbors(region).is_empty() {
-        <path class="hairline" d={path}/>
-      }
-    }
+  for region, path in @outlines key region {
+    if has_hairline(atlas, region, @faintest) { <path class="hairline" d={path}/> }
   }
-  for border, path in @paths key border {
-    ink = inks?.get(border) else Ink.drawn
-    <path class="border {ink.name}" d={path}/>
+  for border, path in @paths key border { <path class="border {inks[border].name}" d={path}/> }
+}
+
+pub fn all_drawn(atlas: Atlas) -> List<Ink> { List.filled(atlas.borders.size, Ink.drawn) }
+
+fn faintest_of(inks: [Ink]) -> Ink {
+  if inks.has(:erased) { :erased } else if inks.has(:faint) { :faint } else { :drawn }
+}
+
+// A hairline goes all the way around a region, so it fades before the borders do.
+fn has_hairline(atlas: Atlas, region: Int, faintest: Ink) -> Bool {
+  match faintest {
+    // Outlines that overlap share no border, and would look like one region without it.
+    :drawn => true
+    // A small region with no border would lose its outline in what it overlaps.
+    :faint => atlas.is_small(region) and atlas.neighbors(region).is_empty()
+    :erased => false
   }
 }
 
@@ -113,34 +123,4 @@ pub view Labels(atlas: Frozen<Atlas>, regions: List<Int>, places: [Place] = []) 
       </text>
     </g>
   }
-}
-
-// The regions that have room for their names at this scale.
-pub fn roomy_regions(atlas: Atlas, scale: F64) -> List<Int> {
-  atlas.indexes().filter(region => {
-    F64(atlas.shapes[region].bounds.width()) * scale >= 75.0 * F64(atlas.name(region).char_count())
-  })
-}
-
-// Every silhouette fills the same square, so its size gives nothing away.
-pub view Silhouette(atlas: Frozen<Atlas>, region: Int) {
-  live shape = atlas.shapes[region]
-  live middle = @shape.bounds.middle()
-  live half = F64(@shape.bounds.span()) * 0.54
-
-  <svg
-    class="silhouette"
-    viewBox="{F64(@middle.x) - @half} {F64(@middle.y) - @half} {2.0 * @half} {2.0 * @half}"
-    aria-hidden="true"
-  >
-    <path d={islands_path(@shape.silhouette)}/>
-  </svg>
-}
-
-pub view Thumbnail(paths: [Text], shades: [Int] = []) {
-  <svg class="thumbnail" viewBox="0 0 {sheet_width} {sheet_height}" aria-hidden="true">
-    for region, path in paths key region {
-      <path class="shade-{shades.get(region) else 0}" d={path}/>
-    }
-  </svg>
 }

@@ -1,4 +1,5 @@
-// The names on the drill's map, which keep clear of each other at any zoom.
+// Which names a map has room for, and the names on the drill's map, which keep clear of each other
+// at any zoom.
 import extra/zoomable { Zoom }
 import ../map/atlas { Atlas }
 import ../map/geometry { Point, sheet_height, sheet_width }
@@ -14,15 +15,27 @@ const lift = 150
 // This much of a dot has to be kept clear. The rest fits in the air around a name.
 const dot_core = 30
 
+// A region has room for its name if it's this wide for each letter, in the sheet's units at a zoom
+// of one. That's a little under a usual letter's width, so a name may stick out slightly.
+const room_for_a_letter = 75.0
+
+// The regions that have room for their names at this scale.
+pub fn roomy_regions(atlas: Atlas, scale: F64) -> List<Int> {
+  atlas.indexes().filter(region => {
+    needed = room_for_a_letter * F64(atlas.name(region).char_count())
+    F64(atlas.shapes[region].bounds.width()) * scale >= needed
+  })
+}
+
 // `dotted` has the regions that show a dot, and `pinned` the one that has the pin. With
 // `stay_in_view`, the name of a region that's out of view comes inside.
 pub view Names(
   atlas: Frozen<Atlas>,
   regions: List<Int>,
   zoom: Zoom,
-  dotted: List<Int> = [],
-  pinned: Int? = none,
-  stay_in_view: Bool = false,
+  dotted: List<Int>,
+  pinned: Int?,
+  stay_in_view: Bool,
 ) {
   live unit = pen_unit(zoom)
   live shown = if stay_in_view { some(view_at(zoom, @unit)) } else { none }

@@ -8,7 +8,7 @@ import ../paste/reading { Reading }
 import ../state/library
 import ../state/pasting
 import ../units/units { Units }
-import ./layers { Thumbnail }
+import ./pictures { Thumbnail }
 
 const placeholder = "Arden: 0,0 4,0 4,3 0,3\nBrevia: 4,0 7,1 4,3 | 8,0 9,0 9,1"
 

@@ -2,7 +2,7 @@
 import ../map/atlas { Atlas, Shape }
 import ../map/geometry { Point }
 import ../map/paths { islands_path }
-import ./layers { Silhouette }
+import ./pictures { Silhouette }
 import ./sheet { point_under }
 
 data Hand { pointer: Int, x: F64, y: F64 }

@@ -6,11 +6,11 @@ import ../learn/remarks
 import ../learn/session { Outcome }
 import ../map/atlas { Atlas }
 import ../map/geometry { Point }
+import ./pictures { Silhouette }
 import ./piece { PieceInTray }
 import ../map/spelling { region_named }
 import ../state/library
 import ../state/practice
-import ./layers { Silhouette }
 
 pub view Meeting(atlas: Frozen<Atlas>, region: Int) {
   <p class="eyebrow">"A new region"</p>

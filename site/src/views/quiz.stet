@@ -6,8 +6,8 @@ import ../map/land { clicked }
 import ../state/library
 import ../state/practice
 import ./conditions { ClueBadges, DrillBanner }
-import ./layers { Silhouette }
 import ./opening { opening_zoom }
+import ./pictures { Silhouette }
 import ./piece { PieceOnMap }
 import ./prompts { Asking, Feedback, Finished, Meeting }
 import ./quiz_map { QuizMap }

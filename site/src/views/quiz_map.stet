@@ -1,12 +1,12 @@
 // The map as it's shown in a drill. Its members are blank during a question, and shaded otherwise.
 import extra/zoomable { Zoom }
-import ../learn/question { Question }
+import ../learn/question { Ink }
 import ../learn/session { Outcome, Session }
 import ../map/atlas { Atlas }
 import ../map/geometry { Point }
 import ./clearings { clearings }
-import ./layers { Borders, Ground, Highlight, roomy_regions }
-import ./names { Names, pin_radius }
+import ./layers { Borders, Ground, Highlight, Look, all_drawn }
+import ./names { Names, pin_radius, roomy_regions }
 import ./opening { opening_zoom }
 import ./sheet { dot_radius, pen_unit }
 
@@ -18,69 +18,79 @@ const thick_share = 0.86
 
 pub view QuizMap(session: Session, zoom: Zoom) {
   live atlas = session.atlas
-  live is_unit = session.scope is :unit(_)
-  live shades = session.progress.cards(@atlas).map(card => card.mastery())
-  live cleared = clearings(session)
-  live inks =
-    session.question().map(question => @atlas.borders.map(border => question.ink_of(border)))
+  live look = look_of(session)
+  live inks = inks_of(session)
+  live named = named_in(session)
+  live dotted = session.question()?.dotted(@atlas) else []
+  live pinned = pinned_in(session)
 
-  <Ground
-    atlas={@atlas}
-    shades={if session.question() is none { some(@shades) } else { none }}
-    colored={session.colored()}
-    clearings={@cleared}
-  />
+  // A unit's view is close, so a neighbor's name would often be outside it. A finished unit names
+  // only members, and leaves them where they are.
+  live stay_in_view = session.scope is :unit(_) and session.stage is not :finished
+
+  <Ground atlas={@atlas} look={@look} colored={session.colored()}/>
   <Borders atlas={@atlas} inks={@inks}/>
   match session.stage {
-    :meeting(region) => {
-      <Highlight atlas={@atlas} region={region} tint={:chosen}/>
-      <Names
-        atlas={@atlas}
-        regions={[region].list() + @atlas.neighbors(region)}
-        zoom={zoom}
-        stay_in_view={@is_unit}
-      />
-    }
-    :asking(question) => {
-      <Fog
-        atlas={@atlas}
-        regions={session.fogged()}
-        has_pin={question.task == :identify}
-        zoom={zoom}
-      />
-      <Hints atlas={@atlas} question={question} zoom={zoom} stay_in_view={@is_unit}/>
-    }
-    :answered(outcome) => <Answer
+    :meeting(region) => <Highlight atlas={@atlas} region={region} tint={:chosen}/>
+    :asking(_) => <Fog
       atlas={@atlas}
-      outcome={outcome}
+      regions={session.fogged()}
+      has_pin={@pinned is not none}
       zoom={zoom}
-      stay_in_view={@is_unit}
     />
-    :finished => <Names atlas={@atlas} regions={roomy_members(session)} zoom={zoom}/>
+    :answered(outcome) => <Answer atlas={@atlas} outcome={outcome}/>
+    :finished => {}
   }
-}
-
-fn roomy_members(session: Session) -> List<Int> {
-  roomy_regions(session.atlas, opening_zoom(session).scale)
-    .filter(region => session.scope.has(region))
-}
-
-view Hints(atlas: Frozen<Atlas>, question: Question, zoom: Zoom, stay_in_view: Bool) {
-  live dotted = question.dotted(atlas)
-  live landmarks = question.landmarks(atlas)
-
   <Names
-    atlas={atlas}
-    regions={@landmarks}
+    atlas={@atlas}
+    regions={@named}
     zoom={zoom}
     dotted={@dotted}
-    pinned={if question.task == :identify { question.region } else { none }}
-    stay_in_view={stay_in_view}
+    pinned={@pinned}
+    stay_in_view={@stay_in_view}
   />
   for region in @dotted {
-    heart = atlas.shapes[region].heart
+    heart = @atlas.shapes[region].heart
     <circle class="dot" cx={heart.x} cy={heart.y} r={dot_radius(zoom)}/>
   }
+}
+
+fn look_of(session: Session) -> Look {
+  if session.question() is not none { return :blank(clearings(session)) }
+  :shaded(session.progress.cards(session.atlas).map(card => card.mastery()))
+}
+
+fn inks_of(session: Session) -> List<Ink> {
+  question = session.question() else return all_drawn(session.atlas)
+  session.atlas.borders.map(border => question.ink_of(border))
+}
+
+fn pinned_in(session: Session) -> Int? {
+  question = try session.question()
+  if question.task == :identify { question.region } else { none }
+}
+
+// The regions whose names are on the map.
+fn named_in(session: Session) -> List<Int> {
+  atlas = session.atlas
+  match session.stage {
+    :meeting(region) => [region].list() + atlas.neighbors(region)
+    :asking(question) => question.landmarks(atlas)
+    :answered(outcome) =>
+      [some(outcome.question.region), mistaken(outcome)].filter_map(it => it) + bystanders(outcome)
+    :finished =>
+      roomy_regions(atlas, opening_zoom(session).scale).filter(region => session.scope.has(region))
+  }
+}
+
+fn mistaken(outcome: Outcome) -> Int? {
+  if outcome.verdict == :right { none } else { outcome.picked }
+}
+
+// The others in the drill that her mistake has called for.
+fn bystanders(outcome: Outcome) -> List<Int> {
+  members = outcome.new_drill?.members else []
+  members.filter(region => region != outcome.question.region and region != mistaken(outcome))
 }
 
 view Fog(atlas: Frozen<Atlas>, regions: List<Int>, has_pin: Bool, zoom: Zoom) {
@@ -102,22 +112,16 @@ view Fog(atlas: Frozen<Atlas>, regions: List<Int>, has_pin: Bool, zoom: Zoom) {
   }
 }
 
-view Answer(atlas: Frozen<Atlas>, outcome: Outcome, zoom: Zoom, stay_in_view: Bool) {
-  live region = outcome.question.region
-  live mistaken = if outcome.verdict == :right { none } else { outcome.picked }
-  live others = (outcome.new_drill?.members else []).filter(it => it != @region and it != @mistaken)
-  live named = [some(@region), @mistaken].filter_map(it => it) + @others
-
-  for other in @others {
+view Answer(atlas: Frozen<Atlas>, outcome: Outcome) {
+  for other in bystanders(outcome) {
     <Highlight atlas={atlas} region={other} tint={:neighbor}/>
   }
-  if @mistaken is some(picked) {
+  if mistaken(outcome) is some(picked) {
     <Highlight atlas={atlas} region={picked} tint={:wrong}/>
   }
   <Highlight
     atlas={atlas}
-    region={@region}
+    region={outcome.question.region}
     tint={if outcome.verdict == :right { :right } else { :chosen }}
   />
-  <Names atlas={atlas} regions={@named} zoom={zoom} stay_in_view={stay_in_view}/>
 }

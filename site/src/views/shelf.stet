@@ -10,8 +10,8 @@ import ../map/region { OutlineMap }
 import ../paste/lines { write_lines }
 import ../state/library
 import ../state/tracing
-import ./layers { Thumbnail }
 import ./paste_dialog { PasteDialog }
+import ./pictures { Thumbnail }
 
 // `on.open` gives the id of the map that she has chosen to drill.
 pub view Shelf(on.open: Text, on.trace) {

@@ -7,7 +7,9 @@ import ../map/land { clicked }
 import ../state/library
 import ../state/practice
 import ../units/roster { Roster }
-import ./layers { Borders, Ground, Highlight, Labels, Silhouette, roomy_regions }
+import ./layers { Borders, Ground, Highlight, Labels, all_drawn }
+import ./names { roomy_regions }
+import ./pictures { Silhouette }
 import ./sheet { Sheet, reach, zoom_on }
 import ./region_table { RegionTable }
 import ./standing { Standing }
@@ -22,6 +24,7 @@ pub view Study(session: Session) {
   var edited_id: Text? = none
   var roster = Roster()
   live atlas = session.atlas
+  live masteries = session.progress.cards(@atlas).map(card => card.mastery())
   live roomy = roomy_regions(@atlas, @zoom.scale)
 
   task own_up {
@@ -55,8 +58,8 @@ pub view Study(session: Session) {
 
   <div class="desk" id="desk">
     <Sheet label="The map with its names" zoom={edit @zoom} on.pick={pick(value)}>
-      <Ground atlas={@atlas} shades={session.progress.cards(@atlas).map(card => card.mastery())}/>
-      <Borders atlas={@atlas}/>
+      <Ground atlas={@atlas} look={:shaded(@masteries)} colored={:whole_map}/>
+      <Borders atlas={@atlas} inks={all_drawn(@atlas)}/>
       if @edited_id is not none {
         for member in @atlas.indexes().filter(region => @roster.has(region)) {
           <Highlight atlas={@atlas} region={member} tint={:chosen}/>
