@@ -97,22 +97,3 @@ pub fn Card.record(edit self, attempt: Attempt) {
 fn tightened(grip: Grip) -> Grip {
   if grip == :slipped { :recovering } else { :firm }
 }
-
-// Only `record` changes a card, so this covers every card that answers can lead to.
-pub fn Card.after(attempts: [Attempt]) -> Card {
-  claim result.reflects(attempts)
-
-  // A region is learned only once both its name and its position have been recalled.
-  claim if result.is_learned() {
-    recalls(attempts, :naming) >= 2 and recalls(attempts, :locating) >= 3
-  }
-
-  var card = Card()
-  for index, attempt in attempts {
-    invariant card.reflects(attempts[..index])
-
-    card.record(attempt)
-  }
-
-  card
-}

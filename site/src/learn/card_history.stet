@@ -64,6 +64,22 @@ pub spec fn Card.adds(self, attempt: Attempt, before: Card) -> Bool {
   }
 }
 
+spec fn card_earned_by(attempts: [Attempt]) -> Card {
+  last = attempts.last() else return Card()
+  var card = card_earned_by(attempts[..attempts.size - 1])
+  card.record(last)
+  card
+}
+
+// Only `record` changes a card, so the proofs below cover every card that answers can lead to.
+pub proof fn every_card_reflects_its_answers(attempts: [Attempt]) {
+  claim card_earned_by(attempts).reflects(attempts)
+
+  if attempts.size > 0 {
+    every_card_reflects_its_answers(attempts[..attempts.size - 1])
+  }
+}
+
 pub proof fn lean_follows_from_answers(card: Card, attempts: [Attempt], clue: Clue) {
   require card.reflects(attempts)
 

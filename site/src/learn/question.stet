@@ -129,11 +129,8 @@ pub fn Question.erases(self, region: Int) -> Bool {
 }
 
 pub fn Question.ink_of(self, border: Border) -> Ink {
-  claim if @clue != :shape and (border.first == @region or border.second == @region) {
-    result == :erased
-  }
-
-  // A decoy loses its borders too, and every other border has the question's own ink.
+  // A question by neighbors erases the borders of its region and of each decoy. Every other border
+  // has the question's own ink.
   claim result
     == if @clue == :neighbors
         and any side in [border.first, border.second] { side == @region or @decoys.has(side) } {
@@ -150,12 +147,8 @@ pub fn Question.ink_of(self, border: Border) -> Ink {
 
 // The regions that show a dot at their heart, since they may be too small to see or to hit.
 pub fn Question.dotted(self, atlas: Atlas) -> List<Int> {
-  // Every small region has one or none does, so a dot never gives the answer away.
-  claim every region in 0..atlas.size() {
-    result.has(region) == (atlas.is_small(region) and not result.is_empty())
-  }
-
-  // They show just when she has to locate a region, whatever the borders' ink.
+  // Every small region has one just when she has to locate a region, whatever the borders' ink. So
+  // a dot never gives the answer away.
   spec has_dots = @task.skill == :locating
   claim every region: Int {
     result.has(region) == (has_dots and 0 <= region < atlas.size() and atlas.is_small(region))
