@@ -1,5 +1,6 @@
 // What the page says about a question and its answer.
 import ../map/atlas { Atlas }
+import ../wording { listed }
 import ./card { Clue }
 import ./question { Task }
 import ./session { Outcome }
@@ -57,14 +58,4 @@ pub table instruction(task: Task, clue: Clue, has_neighbors: Bool) -> Str {
 pub fn surroundings(atlas: Atlas, region: Int) -> Text {
   names = atlas.neighbor_names(region)
   if names.is_empty() { "It borders no other region." } else { "It borders {listed(names)}." }
-}
-
-pub fn covered_notice(names: [Text]) -> Text {
-  (verb, pronoun) = if names.size == 1 { ("is", "it") } else { ("are", "them") }
-  "{listed(names)} {verb} left out because others cover {pronoun}."
-}
-
-pub fn listed(names: [Text]) -> Text {
-  if names.size <= 1 { return names.join("") }
-  "{names[..names.size - 1].join(", ")} and {names[names.size - 1]}"
 }

@@ -9,23 +9,23 @@ const shortest_forgiven = 5
 pub fn identity(name: Str) -> Text { unicode.name_key(name.words().list().join(" ")) }
 
 // What's left of a name without its case, accents, spaces and punctuation.
-pub fn name_key(name: Str) -> Text {
-  var letters = ""
+pub fn bare_letters(name: Str) -> Text {
+  var kept = ""
   for letter in text_search.fold(name).chars {
     if letter.is_space() or letter is '.' | ',' | '-' | '\'' | '’' { continue }
-    letters.push_char(letter)
+    kept.push_char(letter)
   }
 
-  letters
+  kept
 }
 
 // A map's names in both forms, so that a long list can be matched without working them out again.
-pub type Spellings { identities: List<Text>, keys: List<Text> }
+pub type Spellings { identities: List<Text>, letters: List<Text> }
 
 pub fn Spellings.new(names: [Text]) -> Spellings {
   Spellings {
     identities: names.map(name => identity(name)),
-    keys: names.map(name => name_key(name)),
+    letters: names.map(name => bare_letters(name)),
   }
 }
 
@@ -33,11 +33,11 @@ pub fn Spellings.new(names: [Text]) -> Spellings {
 pub fn Spellings.region_named(self, typed: Str) -> Int? {
   if @identities.find(identity(typed)) is some(exact) { return exact }
 
-  wanted = name_key(typed)
-  if @keys.count(name => name == wanted) > 1 { return none }
-  if @keys.find(wanted) is some(alike) { return alike }
-  if @keys.count(name => is_typo(wanted, name)) != 1 { return none }
-  @keys.find_where(name => is_typo(wanted, name))
+  wanted = bare_letters(typed)
+  if @letters.count(name => name == wanted) > 1 { return none }
+  if @letters.find(wanted) is some(alike) { return alike }
+  if @letters.count(name => is_typo(wanted, name)) != 1 { return none }
+  @letters.find_where(name => is_typo(wanted, name))
 }
 
 pub fn region_named(names: [Text], typed: Str) -> Int? { Spellings(names).region_named(typed) }

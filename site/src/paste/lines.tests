@@ -18,8 +18,8 @@ test "a bar or a repeated name adds an island, and a ring inside another is a ho
 
 test "an outline that's too small to draw is reported" {
   fitted = fit(read_lines("Big: 0,0 1000000,0 0,1000000\nSpeck: 0,0 1,0 0,1\nDot: 5,5 5,5 5,5"))
-  expect fitted.left_out == ["Speck", "Dot"]
-  expect fit(read_lines("Dot: 5,5 5,5 5,5")).left_out == ["Dot"]
+  expect fitted.too_small == ["Speck", "Dot"]
+  expect fit(read_lines("Dot: 5,5 5,5 5,5")).too_small == ["Dot"]
 }
 
 test "a mistake is reported with its line" {
@@ -38,7 +38,7 @@ test "a mistake is reported with its line" {
 
 test "any positions can be fitted" (outlines: List<Outline>) {
   fitted = fit(outlines)
-  expect fitted.regions.size + fitted.left_out.size <= outlines.size
+  expect fitted.regions.size + fitted.too_small.size <= outlines.size
 }
 
 test "a map that's written out and pasted back has the same neighbors" {

@@ -17,9 +17,9 @@ pub data Outline { name: Text, rings: List<List<Position>>, seams: List<ListedSe
 
 pub data Unreadable { reason: Text }
 
-// `left_out` names the outlines that enclose nothing at the sheet's scale, and `covered` those that
-// are left out because others cover them.
-pub data Fitted { regions: List<Region> = [], left_out: List<Text> = [], covered: List<Text> = [] }
+// Outlines are left out for two reasons. `too_small` names those that enclose nothing at the
+// sheet's scale, and `covered` those that others cover.
+pub data Fitted { regions: List<Region> = [], too_small: List<Text> = [], covered: List<Text> = [] }
 
 // Outlines that were fitted before stay where they are, unless some have strayed off the sheet.
 pub fn fit(take outlines: List<Outline>, was_fitted: Bool = false) -> Fitted {
@@ -31,7 +31,7 @@ pub fn fit(take outlines: List<Outline>, was_fitted: Bool = false) -> Fitted {
       fitted.regions.push(region)
       drawn.push(outline)
     } else {
-      fitted.left_out.push(outline.name)
+      fitted.too_small.push(outline.name)
     }
   }
 

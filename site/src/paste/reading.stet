@@ -1,6 +1,6 @@
 // Turns pasted text, in either format, into regions that can be drilled.
-import ../learn/remarks { covered_notice }
 import ../map/region { fewest_regions }
+import ../wording { covered_notice }
 import ./geojson { read_geojson }
 import ./lines { fitted_heading, read_lines }
 import ./outline { Fitted, fit }

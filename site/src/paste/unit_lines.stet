@@ -1,9 +1,9 @@
 // A download's units, each on a line such as: Unit {"name":"Gulf","members":["Ghana","Togo"]}
 import json { Json }
-import ../learn/remarks { listed }
 import ../map/region { Region }
 import ../map/spelling { identity }
 import ../units/units { Units }
+import ../wording { listed }
 import ./outline { Unreadable }
 
 const unit_word = "Unit "

@@ -3,7 +3,7 @@ import json { Json }
 import unicode
 import ../map/geometry { Point, Ring }
 import ../map/region { Region, nest }
-import ../map/spelling { identity, name_key }
+import ../map/spelling { bare_letters, identity }
 import ./snapping { corners_between, is_tangled }
 
 pub table Refusal | message: Str {
@@ -40,7 +40,7 @@ pub fn Sketch.close_outline(edit self, name: Str) {
 
   ring = Ring.through(@outline()) else fail Refusal.no_area
   if is_tangled(ring) { fail Refusal.tangled }
-  if name_key(name).is_empty() { fail Refusal.no_name }
+  if bare_letters(name).is_empty() { fail Refusal.no_name }
   match @find(name) {
     some(index) => @regions[index].islands = nest(@regions[index].rings() + [ring])
     none => @regions.push(Region { name: unicode.trim(name), islands: nest([ring]) })
@@ -50,7 +50,7 @@ pub fn Sketch.close_outline(edit self, name: Str) {
 }
 
 pub fn Sketch.rename(edit self, index: Int, name: Str) {
-  if name_key(name).is_empty() { fail Refusal.no_name }
+  if bare_letters(name).is_empty() { fail Refusal.no_name }
   if @find(name) is some(other) and other != index { fail Refusal.name_taken }
   @regions[index].name = unicode.trim(name)
 }

@@ -1,13 +1,13 @@
 // Where she pastes outlines or opens a file of them, and sees the map before it's added.
 import uploads { DropZone, FileButton }
 import widgets/dialog { Dialog }
-import ../learn/remarks { covered_notice, listed }
 import ../map/paths { islands_path }
 import ../map/region { OutlineMap }
 import ../paste/reading { Reading }
 import ../state/library
 import ../state/pasting
 import ../units/units { Units }
+import ../wording { covered_notice, listed }
 import ./pictures { Thumbnail }
 
 const placeholder = "Arden: 0,0 4,0 4,3 0,3\nBrevia: 4,0 7,1 4,3 | 8,0 9,0 9,1"
@@ -84,8 +84,8 @@ view Preview(reading: Reading) {
         if not kept.units.all.is_empty() {
           <p>"Units: {listed(kept.units.ids().map(id => kept.units.all[id].name))}."</p>
         }
-        if not fitted.left_out.is_empty() {
-          <p class="warning">"Left out, as too small to draw: {listed(fitted.left_out)}."</p>
+        if not fitted.too_small.is_empty() {
+          <p class="warning">"Left out, as too small to draw: {listed(fitted.too_small)}."</p>
         }
         if not fitted.covered.is_empty() { <p class="warning">{covered_notice(fitted.covered)}</p> }
         for index, notice in kept.notices key index { <p class="warning">{notice}</p> }

@@ -2,12 +2,12 @@
 import icons { Icon }
 import uploads { FileButton }
 import widgets/toasts
-import ../learn/remarks { covered_notice, listed }
 import ../map/atlas { Atlas }
 import ../map/region { OutlineMap }
 import ../state/practice
 import ../state/tracing
 import ../trace/sketch { Refusal }
+import ../wording { covered_notice, listed }
 import ./tracing_sheet { TracingSheet }
 
 // This outlasts a look at another screen, though not a reload.
