@@ -155,6 +155,9 @@ fn Edge.is_east_of(self, point: Point) -> Bool {
 
 pub data Bounds { left: Across, top: Down, right: Across, bottom: Down }
 
+// These bounds are inside out, so they hold no point.
+const nowhere = Bounds { left: sheet_width, top: sheet_height, right: 0, bottom: 0 }
+
 pub fn Bounds.holds(self, point: Point) -> Bool {
   @left <= point.x <= @right and @top <= point.y <= @bottom
 }
@@ -169,14 +172,8 @@ pub fn Bounds.around(points: [Point]) -> Bounds {
     }
   }
 
-  var bounds = Bounds { left: sheet_width, top: sheet_height, right: 0, bottom: 0 }
-  for point in points {
-    bounds.left = min(bounds.left, point.x)
-    bounds.top = min(bounds.top, point.y)
-    bounds.right = max(bounds.right, point.x)
-    bounds.bottom = max(bounds.bottom, point.y)
-  }
-
+  var bounds = nowhere
+  for point in points { bounds.extend_to(point) }
   bounds
 }
 
@@ -188,7 +185,20 @@ pub fn Bounds.of_edges(edges: [Edge]) -> Bounds {
     }
   }
 
-  Bounds.around(edges.flat_map(edge => [edge.from, edge.to]))
+  var bounds = nowhere
+  for edge in edges {
+    bounds.extend_to(edge.from)
+    bounds.extend_to(edge.to)
+  }
+
+  bounds
+}
+
+fn Bounds.extend_to(edit self, point: Point) {
+  @left = min(@left, point.x)
+  @top = min(@top, point.y)
+  @right = max(@right, point.x)
+  @bottom = max(@bottom, point.y)
 }
 
 pub fn Bounds.width(self) -> Int { @right - @left }

@@ -144,15 +144,17 @@ pub fn bounds_of(islands: [Island]) -> Bounds {
 
 // Sorts loose rings into islands, largest first. A ring that lies on an island is a hole in it.
 pub fn nest(rings: [Ring]) -> List<Island> {
-  var islands = List<Island>()
+  // There may be thousands, so each one's bounds are taken just once.
+  var placed = List<(Bounds, Island)>()
   for ring in rings.sorted_by(ring => -ring.area()) {
-    match islands.find_where(island => island.surrounds(ring)) {
-      some(outer) => islands[outer].holes.push(ring)
-      none => islands.push(Island { shore: ring })
+    bounds = ring.bounds()
+    match placed.find_where(it => it.0.covers(bounds) and it.1.surrounds(ring)) {
+      some(outer) => placed[outer].1.holes.push(ring)
+      none => placed.push((bounds, Island { shore: ring }))
     }
   }
 
-  islands
+  placed.map(it => it.1)
 }
 
 // A short edge that two regions had in common as they were pasted. Each of them keeps it, since on
