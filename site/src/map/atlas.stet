@@ -128,9 +128,9 @@ fn find_borders(lands: [Land]) -> List<Border> {
 
 // `ours` and `theirs` are the edges of the pair's two regions. It's empty if they aren't neighbors.
 //
-// There are four ways to find a border. The two that measure come first, since each gives the whole
-// of a border, to be drawn. The other two know only of short pieces, which a measured border would
-// have covered.
+// There are four ways to find a border. The two that measure come first, since they give the long
+// stretches that have to be drawn. The other two find only short pieces, which matter just when
+// nothing else makes the regions neighbors.
 fn border_between(ours: [Edge], theirs: [Edge], pair: PairOnMap) -> List<Edge> {
   proved require 0 <= pair.first < pair.second < pair.lands.size
   proved require ours == pair.lands[pair.first].edges()

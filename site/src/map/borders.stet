@@ -300,8 +300,6 @@ fn overlaps_along(our_edge: Edge, runs: [Run]) -> List<Stretch> {
   var found = List<Stretch>()
   our_bounds = our_edge.bounds()
   for done, run in runs {
-    invariant every earlier in runs[..done] { has_overlaps(found, our_edge, earlier.edges) }
-
     if not our_bounds.is_near(run.bounds, slack) { continue }
     for index, their_edge in run.edges {
       invariant every earlier in runs[..done] { has_overlaps(found, our_edge, earlier.edges) }

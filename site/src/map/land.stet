@@ -39,6 +39,7 @@ pub fn Land.rings(self) -> List<Ring> {
 
 pub fn Land.edges(self) -> List<Edge> { @islands.flat_map(island => island.edges()) }
 
+// Like `Island.area`, this is too low where holes overlap.
 pub fn Land.area(self) -> F64 { @islands.sum(island => island.area()) }
 
 pub fn Land.bounds(self) -> Bounds { bounds_of(@islands) }
